@@ -1,0 +1,206 @@
+// A pool of four teams that all play each other, and the places that each can still finish in.
+// Teams are ranked by wins, then by score difference, and then by their seats in the draw.
+
+pub const seat_count = 4
+pub const game_count = 6
+pub const max_points = 999
+
+// A team's position in its pool's draw.
+pub type Seat = Int where 0 <= it < seat_count
+pub type Game = Int where 0 <= it < game_count
+
+// The home team's points less the away team's. A tie is played out, so it's never zero.
+pub type Margin = Int where -max_points <= it <= max_points and it != 0
+
+// A game that hasn't finished has no margin.
+pub type Results = List<Margin?> where it.size == game_count
+
+// The home and away seats of a game.
+pub table pairing(game: Game) -> (Seat, Seat) {
+  0 => (0, 3)
+  1 => (1, 2)
+  2 => (0, 2)
+  3 => (1, 3)
+  4 => (0, 1)
+  5 => (2, 3)
+}
+
+// The margins of a pool's six games, once they've all been played.
+pub data Ending { margins: List<Margin> } where margins.size == game_count
+
+pub spec fn can_end_as(results: Results, ending: Ending) -> Bool {
+  every game in 0..game_count {
+    results[game] is none or results[game] == ending.margins[game]
+  }
+}
+
+// A team's three margins, from its own side.
+spec fn leads(ending: Ending, seat: Seat) -> (Int, Int, Int) {
+  margins = ending.margins
+  match seat {
+    0 => (margins[0], margins[2], margins[4])
+    1 => (margins[1], margins[3], -margins[4])
+    2 => (-margins[1], -margins[2], margins[5])
+    else => (-margins[0], -margins[3], -margins[5])
+  }
+}
+
+spec fn final_wins(ending: Ending, seat: Seat) -> Int {
+  (a, b, c) = leads(ending, seat)
+  Int(a > 0) + Int(b > 0) + Int(c > 0)
+}
+
+spec fn final_difference(ending: Ending, seat: Seat) -> Int {
+  (a, b, c) = leads(ending, seat)
+  a + b + c
+}
+
+spec fn ends_above(ending: Ending, a: Seat, b: Seat) -> Bool {
+  if final_wins(ending, a) != final_wins(ending, b) {
+    final_wins(ending, a) > final_wins(ending, b)
+  } else if final_difference(ending, a) != final_difference(ending, b) {
+    final_difference(ending, a) > final_difference(ending, b)
+  } else {
+    a < b
+  }
+}
+
+// This is what a place means. The code below has to agree with it.
+pub spec fn final_place(ending: Ending, seat: Seat) -> Int {
+  1
+    + Int(ends_above(ending, 0, seat))
+    + Int(ends_above(ending, 1, seat))
+    + Int(ends_above(ending, 2, seat))
+    + Int(ends_above(ending, 3, seat))
+}
+
+// The least and the most that a game's margin can be.
+data Span { low: Margin, high: Margin } where low <= high
+type Spans = List<Span> where it.size == game_count
+
+spec fn is_within(ending: Ending, spans: Spans) -> Bool {
+  every game in 0..game_count { spans[game].low <= ending.margins[game] <= spans[game].high }
+}
+
+pub data Tally { seat: Seat, played: Int = 0, wins: Int = 0, difference: Int = 0 }
+
+fn Tally.is_above(self, other: Tally) -> Bool {
+  (@wins, @difference, other.seat) > (other.wins, other.difference, @seat)
+}
+
+fn Tally.add(edit self, lead: Int) {
+  @played += 1
+  @wins += Int(lead > 0)
+  @difference += lead
+}
+
+// A team's tallies if all of its games go as badly as they can, and as well as they can.
+fn extremes(spans: Spans, seat: Seat) -> (Tally, Tally) {
+  claim result.0.seat == seat and result.1.seat == seat
+  claim every ending: Ending {
+    if is_within(ending, spans) {
+      result.0.wins <= final_wins(ending, seat) <= result.1.wins
+        and result.0.difference <= final_difference(ending, seat) <= result.1.difference
+    }
+  }
+
+  var worst = Tally { seat }, best = Tally { seat }
+  for game in 0..game_count {
+    (home, away) = pairing(game)
+    if seat == home {
+      worst.add(spans[game].low)
+      best.add(spans[game].high)
+    } else if seat == away {
+      worst.add(-spans[game].high)
+      best.add(-spans[game].low)
+    }
+  }
+
+  (worst, best)
+}
+
+// The best and the worst place that a team can finish in.
+pub data Reach { best: Int, worst: Int }
+
+// Compares a team with each rival in turn, as if their games had nothing to do with each other.
+fn rough_reach(spans: Spans, seat: Seat) -> Reach {
+  claim every ending: Ending {
+    if is_within(ending, spans) { result.best <= final_place(ending, seat) <= result.worst }
+  }
+
+  (own_worst, own_best) = extremes(spans, seat)
+  var reach = Reach { best: 1, worst: 1 }
+  for rival in 0..seat_count {
+    if rival == seat { continue }
+    (rival_worst, rival_best) = extremes(spans, rival)
+    reach.best += Int(rival_worst.is_above(own_best))
+    reach.worst += Int(rival_best.is_above(own_worst))
+  }
+
+  reach
+}
+
+// Tries both winners of each open game, since two rivals who have yet to meet can't both win.
+fn reach_within(spans: Spans, seat: Seat) -> Reach {
+  claim every ending: Ending {
+    if is_within(ending, spans) { result.best <= final_place(ending, seat) <= result.worst }
+  }
+
+  open = spans.find_where(span => span.low < 0 < span.high) else return rough_reach(spans, seat)
+  var narrowed = spans
+  narrowed[open] = Span { low: 1, high: spans[open].high }
+  if_home_wins = reach_within(narrowed, seat)
+  narrowed[open] = Span { low: spans[open].low, high: -1 }
+  if_away_wins = reach_within(narrowed, seat)
+  Reach {
+    best: min(if_home_wins.best, if_away_wins.best),
+    worst: max(if_home_wins.worst, if_away_wins.worst),
+  }
+}
+
+pub fn reach(results: Results, seat: Seat) -> Reach {
+  claim every ending: Ending {
+    if can_end_as(results, ending) { result.best <= final_place(ending, seat) <= result.worst }
+  }
+
+  spans = results.map(margin => Span { low: margin else -max_points, high: margin else max_points })
+  reach_within(spans, seat)
+}
+
+// However the games that are left turn out, this team finishes in this place.
+pub spec fn is_certain(results: Results, seat: Seat, place: Int) -> Bool {
+  every ending: Ending {
+    if can_end_as(results, ending) { final_place(ending, seat) == place }
+  }
+}
+
+// The team that a place belongs to, if it's settled.
+pub fn holder(results: Results, place: Int) -> Seat? {
+  claim if result is some(seat) { is_certain(results, seat, place) }
+
+  for seat in 0..seat_count {
+    if reach(results, seat) == (Reach { best: place, worst: place }) { return seat }
+  }
+
+  none
+}
+
+// The table as it stands, from the top down.
+pub fn standings(results: Results) -> List<Tally> {
+  var tallies = List.filled_by(seat_count, seat => Tally { seat })
+  for game, margin in results {
+    lead = margin else continue
+    (home, away) = pairing(game)
+    tallies[home].add(lead)
+    tallies[away].add(-lead)
+  }
+
+  tallies.sort_with((a, b) => a.is_above(b))
+  tallies
+}
+
+// Two teams never share a place, so a settled place has just one holder.
+pub proof fn places_differ(ending: Ending, a: Seat, b: Seat) {
+  require a != b
+  claim final_place(ending, a) != final_place(ending, b)
+}

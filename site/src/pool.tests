@@ -1,0 +1,81 @@
+// The games are, by seat: 0–3, 1–2, 0–2, 1–3, 0–1 and 2–3.
+
+fn holders(results: Results) -> List<Seat?> {
+  List.filled_by(4, above => holder(results, above + 1))
+}
+
+test "nothing is settled before a game has been played" {
+  results: Results = List.filled(6, none)
+  expect holders(results) == [none, none, none, none]
+  expect reach(results, 2) == Reach { best: 1, worst: 4 }
+}
+
+test "two wins out of two take a team through, but not yet to the top" {
+  results: Results = [5, 5, 5, 5, none, none]
+  expect reach(results, 0) == Reach { best: 1, worst: 2 }
+  expect reach(results, 3) == Reach { best: 3, worst: 4 }
+  expect holders(results) == [none, none, none, none]
+}
+
+test "the top places are settled while a game that can't affect them is still to come" {
+  expect holders([5, 5, 5, 5, -1, none]) == [1, 0, none, none]
+}
+
+test "a place that a big enough win could take isn't settled" {
+  // Seat 1 has two wins and is 59 points up. Seat 2 would join it by beating seat 3.
+  results: Results = [1, 30, -1, 30, 1, none]
+  expect holder(results, 1) is none
+  expect reach(results, 1) == Reach { best: 1, worst: 2 }
+  expect reach(results, 2) == Reach { best: 1, worst: 4 }
+}
+
+test "a place is settled if either winner of the last game is sure to pass the team" {
+  // Seat 0 has two wins and is 18 points down. Seats 2 and 3 have a win each, and meet last.
+  results: Results = [1, -9, 1, -9, -20, none]
+  expect reach(results, 0) == Reach { best: 2, worst: 2 }
+}
+
+test "teams that are level on wins go by score difference, and then by the draw" {
+  expect holders([4, 4, -4, 4, 4, 4]) == [0, 1, 2, 3]
+  expect holders([4, 4, -9, 4, 4, 4]) == [2, 1, 0, 3]
+}
+
+test "the table counts only the games that have finished" {
+  expect standings([-3, 7, none, 2, none, none]) == [
+    Tally { seat: 1, played: 2, wins: 2, difference: 9 },
+    Tally { seat: 3, played: 2, wins: 1, difference: 1 },
+    Tally { seat: 0, played: 1, wins: 0, difference: -3 },
+    Tally { seat: 2, played: 1, wins: 0, difference: -7 },
+  ]
+}
+
+test "once every game is played, every place is settled as the table shows it" (
+  a: Margin,
+  b: Margin,
+  c: Margin,
+  d: Margin,
+  e: Margin,
+  f: Margin,
+) {
+  results: Results = [a, b, c, d, e, f]
+  expect holders(results) == standings(results).map(tally => some(tally.seat))
+}
+
+test "a place that's settled stays settled as the other results come in" (
+  a: Margin,
+  b: Margin,
+  c: Margin,
+  d: Margin,
+  e: Margin,
+  f: Margin,
+  first: Game,
+) {
+  margins = [a, b, c, d, e, f]
+  var results: Results = List.filled(6, none)
+  for step in 0..game_count {
+    earlier = holders(results)
+    game = (first + step) % game_count
+    results[game] = margins[game]
+    for at, seat in holders(results) { expect earlier[at] is none or earlier[at] == seat }
+  }
+}
