@@ -1,0 +1,283 @@
+// The record of the evening: who has arrived, and which matches have been called and played.
+// The tournament's rules are claims on Day, so nothing that's built on it can break them.
+import ./draw { MatchId, PoolId, Side, TeamId, match_count, team_count }
+import ./pool
+
+// Minutes since the evening began.
+pub type Minute = Int
+
+pub type Rest = Int where 0 <= it <= 60, "Agree on a rest of 0 to 60 minutes."
+pub type Points = Int where 0 <= it <= pool.max_points
+
+// The time between a call and the first whistle, in which the call can still be changed.
+pub const walk_on_minutes = 3
+
+pub table Mat | title: Str {
+  one         | "Mat 1"
+  two         | "Mat 2"
+  three       | "Mat 3"
+}
+
+pub table Referee | title: Str {
+  patil           | "S. Patil"
+  shaikh          | "A. Shaikh"
+  kamble          | "R. Kamble"
+  desai           | "M. Desai"
+}
+
+// A tie is played out, so a finished match always has a winner.
+pub data Score { home: Points, away: Points } where home != away
+pub data Finish { at: Minute, score: Score }
+
+// A match that has been called. It has its teams, its mat and its referee until it finishes.
+pub data Bout {
+  home: TeamId,
+  away: TeamId,
+  mat: Mat,
+  referee: Referee,
+  called: Minute,
+  finish: Finish? = none,
+}
+
+pub fn Bout.has(self, team: TeamId) -> Bool { @home == team or @away == team }
+
+pub fn Bout.winner(self) -> TeamId? {
+  score = (try @finish).score
+  if score.home > score.away { @home } else { @away }
+}
+
+// There's an entry for each match, which is none until it's called.
+type Bouts = List<Bout?> where it.size == match_count
+type Arrivals = List<Minute?> where it.size == team_count
+
+fn margin_of(bout: Bout?) -> pool.Margin? {
+  score = (try (try bout).finish).score
+  score.home - score.away
+}
+
+fn results_of(bouts: Bouts, group: PoolId) -> pool.Results {
+  claim every game in 0..pool.game_count { result[game] == margin_of(bouts[group * 6 + game]) }
+
+  List.filled_by(pool.game_count, game => margin_of(bouts[draw.match_in(group, game)]))
+}
+
+// This side belongs to this team, whatever happens from here on.
+spec fn is_settled(bouts: Bouts, side: Side, team: TeamId) -> Bool {
+  opaque
+  match side {
+    :team(drawn) => drawn == team
+    :place(group, place) =>
+      team / 4 == group and pool.is_certain(results_of(bouts, group), team % 4, place)
+    :winner(id) => bouts[id] is some(bout) and bout.winner() == team
+  }
+}
+
+spec fn keeps_results(before: Bouts, after: Bouts) -> Bool {
+  every id in 0..match_count {
+    if before[id]?.finish is not none { after[id] == before[id] }
+  }
+}
+
+// More results only rule out ways for a pool to end.
+proof fn side_stays_settled(before: Bouts, after: Bouts, side: Side, team: TeamId) {
+  require keeps_results(before, after), is_settled(before, side, team)
+  claim is_settled(after, side, team)
+}
+
+proof fn all_stay_settled(before: Bouts, after: Bouts) {
+  require keeps_results(before, after)
+  claim every side: Side, team: TeamId {
+    if is_settled(before, side, team) { is_settled(after, side, team) }
+  } by {
+    side_stays_settled(before, after, side, team)
+  }
+}
+
+spec fn had_arrived(arrivals: Arrivals, team: TeamId, by: Minute) -> Bool {
+  arrivals[team] is some(arrival) and arrival <= by
+}
+
+spec fn ended_by(bout: Bout, minute: Int) -> Bool { bout.finish is some(end) and end.at <= minute }
+
+spec fn are_apart(a: Bout, b: Bout, gap: Int) -> Bool {
+  ended_by(a, b.called - gap) or ended_by(b, a.called - gap)
+}
+
+spec fn can_both_be(a: Bout, b: Bout, rest: Int) -> Bool {
+  (if a.has(b.home) or a.has(b.away) { are_apart(a, b, rest) })
+    and (if a.referee == b.referee or a.mat == b.mat { are_apart(a, b, 0) })
+}
+
+pub type Day {
+  pub readonly now: Minute,
+  pub readonly rest: Rest,
+  pub readonly arrivals: Arrivals,
+  pub readonly bouts: Bouts,
+}
+  // Both teams of every match that has been called are the ones that the draw settled on.
+  claim every id, entry in @bouts {
+    if entry is some(bout) {
+      is_settled(@bouts, draw.sides(id).0, bout.home)
+        and is_settled(@bouts, draw.sides(id).1, bout.away)
+    }
+  }
+  // They were both in the hall when it was called.
+  claim every entry in @bouts {
+    if entry is some(bout) {
+      had_arrived(@arrivals, bout.home, bout.called)
+        and had_arrived(@arrivals, bout.away, bout.called)
+    }
+  }
+  // A team's matches have the agreed rest between them, and a referee's or a mat's don't overlap.
+  claim every i, first in @bouts {
+    every j, second in @bouts {
+      if i != j and first is some(a) and second is some(b) { can_both_be(a, b, @rest) }
+    }
+  }
+  // Nothing is recorded ahead of the clock, and no match ends before its call.
+  claim every arrival in @arrivals {
+    if arrival is some(at) { at <= @now }
+  }
+  claim every entry in @bouts {
+    if entry is some(bout) {
+      bout.called <= @now and (if bout.finish is some(end) { bout.called <= end.at <= @now })
+    }
+  }
+  // A result is never changed or taken back.
+  claim every method { keeps_results(old @bouts, @bouts) }
+
+pub fn Day.new(rest: Rest) -> Day {
+  Day {
+    now: 0,
+    rest,
+    arrivals: List.filled(team_count, none),
+    bouts: List.filled(match_count, none),
+  }
+}
+
+pub fn Day.results(self, group: PoolId) -> pool.Results { results_of(@bouts, group) }
+
+// The team that a side belongs to, if it's settled.
+pub fn Day.entrant(self, side: Side) -> TeamId? {
+  claim if result is some(team) { is_settled(@bouts, side, team) }
+
+  match side {
+    :team(team) => team
+    :place(group, place) => draw.team_in(group, try pool.holder(@results(group), place))
+    :winner(id) => (try @bouts[id]).winner()
+  }
+}
+
+// A match's two teams, if both are settled.
+pub fn Day.teams(self, id: MatchId) -> (TeamId, TeamId)? {
+  claim if result is some(both) {
+    is_settled(@bouts, draw.sides(id).0, both.0) and is_settled(@bouts, draw.sides(id).1, both.1)
+  }
+
+  (home, away) = draw.sides(id)
+  (try @entrant(home), try @entrant(away))
+}
+
+pub fn Day.is_finished(self, id: MatchId) -> Bool { @bouts[id]?.finish is not none }
+
+// Finds a match that has been called and hasn't finished.
+pub fn Day.find_current(self, is_wanted: pure fn(Bout) -> Bool) -> MatchId? {
+  @bouts.find_where(entry => entry is some(bout) and bout.finish is none and is_wanted(bout))
+}
+
+// When a team's rest from the matches that it has finished is over. It's none if there are none.
+pub fn Day.rested_at(self, team: TeamId) -> Minute? {
+  claim every entry in @bouts {
+    if entry is some(bout) and bout.has(team) and bout.finish is some(end) {
+      result is some(rested) and end.at + @rest <= rested
+    }
+  }
+
+  var latest: Minute? = none
+  for entry in @bouts {
+    if entry is some(bout) and bout.has(team) and bout.finish is some(end) {
+      latest = max(latest else end.at, end.at)
+    }
+  }
+
+  (try latest) + @rest
+}
+
+pub type Refusal =
+  | already_called
+  | unsettled
+  | absent(TeamId)
+  | playing(TeamId)
+  | resting(TeamId, until: Minute)
+  | mat_in_use
+  | referee_in_use
+
+// Why a team can't be called now, if it can't.
+pub fn Day.hindrance(self, team: TeamId) -> Refusal? {
+  if @arrivals[team] is none { return :absent(team) }
+  if @find_current(bout => bout.has(team)) is not none { return :playing(team) }
+  if @rested_at(team) is some(until) and @now < until { return :resting(team, until) }
+  none
+}
+
+spec fn Day.is_fit(self, team: TeamId) -> Bool {
+  @arrivals[team] is not none and every entry in @bouts {
+    if entry is some(bout) and bout.has(team) { ended_by(bout, @now - @rest) }
+  }
+}
+
+spec fn Day.are_free(self, mat: Mat, referee: Referee) -> Bool {
+  every entry in @bouts {
+    if entry is some(bout) and bout.finish is none { bout.mat != mat and bout.referee != referee }
+  }
+}
+
+pub fn Day.call(edit self, id: MatchId, mat: Mat, referee: Referee) {
+  // A call that the rules allow is never refused.
+  claim succeeds
+    == (old @bouts[id] is none
+      and (old self).are_free(mat, referee)
+      and (old self).teams(id) is some((home, away))
+      and (old self).is_fit(home)
+      and (old self).is_fit(away))
+  claim if fails { identical(self, old self) }
+  claim if succeeds {
+    @bouts[id] is some(bout) and bout.called == @now and bout.mat == mat and bout.referee == referee
+  }
+
+  claim every other in 0..match_count { other == id or @bouts[other] == old @bouts[other] }
+
+  if @bouts[id] is not none { fail Refusal.already_called }
+  (home, away) = @teams(id) else fail Refusal.unsettled
+  if @hindrance(home) is some(refusal) { fail refusal }
+  if @hindrance(away) is some(refusal) { fail refusal }
+  if @find_current(bout => bout.mat == mat) is not none { fail Refusal.mat_in_use }
+  if @find_current(bout => bout.referee == referee) is not none { fail Refusal.referee_in_use }
+  @bouts[id] = Bout { home, away, mat, referee, called: @now }
+  proof all_stay_settled(old @bouts, @bouts)
+}
+
+// Whether a match has been called, and its teams are still walking on.
+pub fn Day.can_withdraw(self, id: MatchId) -> Bool {
+  @bouts[id] is some(bout) and bout.finish is none and @now < bout.called + walk_on_minutes
+}
+
+pub fn Day.withdraw(edit self, id: MatchId) {
+  require @can_withdraw(id)
+
+  @bouts[id] = none
+  proof all_stay_settled(old @bouts, @bouts)
+}
+
+pub fn Day.finish(edit self, id: MatchId, score: Score) {
+  require @bouts[id] is some(bout) and bout.finish is none
+
+  if edit @bouts[id] is some(bout) { bout.finish = Finish { at: @now, score } }
+  proof all_stay_settled(old @bouts, @bouts)
+}
+
+pub fn Day.check_in(edit self, team: TeamId) {
+  if @arrivals[team] is none { @arrivals[team] = @now }
+}
+
+pub fn Day.tick(edit self) { @now += 1 }
