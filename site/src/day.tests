@@ -1,3 +1,5 @@
+import ./helpers { pass, play_out }
+
 // A day on which every team but one has arrived.
 fn day_without(missing: TeamId, rest: Rest = 20) -> Day {
   var day = Day(rest)
@@ -6,18 +8,6 @@ fn day_without(missing: TeamId, rest: Rest = 20) -> Day {
   }
 
   day
-}
-
-fn pass(edit day: Day, minutes: Int) {
-  for _ in 0..minutes { day.tick() }
-}
-
-// Plays a match on Mat 1, and waits until its teams have rested.
-fn play_out(edit day: Day, id: MatchId, home: Points, away: Points) {
-  day.call(id, :one, :patil)
-  pass(edit day, 21)
-  day.finish(id, Score { home, away })
-  pass(edit day, day.rest)
 }
 
 test "a team that hasn't arrived isn't called" {
