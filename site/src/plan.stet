@@ -1,0 +1,120 @@
+// Lays out the rest of the evening on the mats. The console makes the calls that the plan has for
+// the present minute, so what it shows and what it does come from the same place.
+import ./day { Day, Mat, Minute }
+import ./draw { MatchId, TeamId, match_count, team_count }
+import ./needs { Needs, Stakes }
+
+// What the organizer has asked for.
+pub data Orders {
+  // A mat waits for the match that's lined up for it, and that match's teams play no other first.
+  lined_up: Map<Mat, MatchId> = Map(),
+  held_until: Map<MatchId, Minute> = Map(),
+}
+
+// Guesses at what nobody knows yet.
+pub data Timings {
+  // For each match, the minutes until its final whistle: from now if it's on, or else from its
+  // call.
+  durations: List<Int>,
+  // For each team that isn't here, when it will be.
+  arrivals: List<Minute>,
+}
+
+pub data Booking { key id: MatchId, mat: Mat, start: Minute, end: Minute }
+
+// A booking for every match, by its number. Those that are over have their real times.
+pub data Plan { bookings: List<Booking> }
+
+pub fn Plan.finish(self) -> Minute { @bookings.map(booking => booking.end).max() else 0 }
+
+// A plan that's partly made.
+type Draft {
+  rest: Int,
+  bookings: List<Booking?> = List.filled(match_count, none),
+  waiting: List<MatchId> = [],
+  mat_free_at: List<Minute> = List.filled(Mat.all.size, 0),
+  team_ready_at: List<Minute> = List.filled(team_count, 0),
+  matches_left: List<Int>,
+}
+
+// Starts from what has happened. Whatever is still awaited is at least a minute away, even if it's
+// overdue, so the calls for the present minute never rest on a guess.
+fn Draft.new(today: Day, all: [Needs], timings: Timings) -> Draft {
+  var draft = Draft { rest: today.rest, matches_left: needs.matches_left(today, all) }
+  for team, arrival in today.arrivals {
+    draft.team_ready_at[team] = arrival else max(timings.arrivals[team], today.now + 1)
+  }
+
+  for id, entry in today.bouts {
+    if entry is some(bout) {
+      end = bout.finish?.at else (today.now + max(timings.durations[id], 1))
+      draft.record(Booking { id, mat: bout.mat, start: bout.called, end }, all[id].teams)
+    } else {
+      draft.waiting.push(id)
+    }
+  }
+
+  draft
+}
+
+fn Draft.record(edit self, booking: Booking, teams: [TeamId]) {
+  @bookings[booking.id] = booking
+  @mat_free_at[Int(booking.mat)] = max(@mat_free_at[Int(booking.mat)], booking.end)
+  for team in teams {
+    @team_ready_at[team] = max(@team_ready_at[team], booking.end + @rest)
+  }
+}
+
+fn Draft.book(edit self, booking: Booking, teams: [TeamId]) {
+  @record(booking, teams)
+  @waiting.retain(id => id != booking.id)
+  for team in teams { @matches_left[team] -= 1 }
+}
+
+// A side that isn't settled could go to any team in its feeders, so the match waits out a full
+// rest after every one of them.
+fn Draft.is_ready(self, wanted: Needs, minute: Minute) -> Bool {
+  wanted.teams.all(team => @team_ready_at[team] <= minute)
+    and wanted.feeders.all(id => @bookings[id] is some(feeder) and feeder.end + @rest <= minute)
+}
+
+// Whether a match would use a team that's being kept for one that the organizer has lined up.
+fn Draft.is_spoken_for(self, id: MatchId, all: [Needs], orders: Orders) -> Bool {
+  orders.lined_up.any(
+    (_, kept) => @bookings[kept] is none and all[kept].teams.any(team => all[id].teams.has(team))
+  )
+}
+
+// The match for a free mat: the organizer's choice if there is one, or else the ready match that
+// the most depends on. Of equals, the earlier in the programme goes first.
+fn Draft.choose(self, mat: Mat, minute: Minute, all: [Needs], orders: Orders) -> MatchId? {
+  if orders.lined_up.get(mat) is some(id) and @bookings[id] is none {
+    return if @is_ready(all[id], minute) { id } else { none }
+  }
+
+  var best: (Stakes, MatchId)? = none
+  for id in @waiting {
+    if not @is_ready(all[id], minute) or @is_spoken_for(id, all, orders) { continue }
+    if orders.held_until.get(id) is some(until) and minute < until { continue }
+    stakes = all[id].stakes(@matches_left)
+    if best is none or best is some((highest, _)) and stakes > highest { best = (stakes, id) }
+  }
+
+  (try best).1
+}
+
+pub fn make(today: Day, all: [Needs], orders: Orders, timings: Timings) -> Plan {
+  var draft = Draft(today, all, timings), minute = today.now
+  while not draft.waiting.is_empty() {
+    for mat in Mat.all {
+      if draft.mat_free_at[Int(mat)] > minute { continue }
+      id = draft.choose(mat, minute, all, orders) else continue
+      end = minute + timings.durations[id]
+      draft.book(Booking { id, mat, start: minute, end }, all[id].teams)
+    }
+
+    minute = max(minute + 1, draft.mat_free_at.min() else 0)
+  }
+
+  Plan { bookings: draft.bookings.filter_map(booking => booking) }
+}
