@@ -180,6 +180,8 @@ pub fn Day.teams(self, id: MatchId) -> (TeamId, TeamId)? {
 
 pub fn Day.is_finished(self, id: MatchId) -> Bool { @bouts[id]?.finish is not none }
 
+pub fn Day.finished_count(self) -> Int { @bouts.count(entry => entry?.finish is not none) }
+
 // Finds a match that has been called and hasn't finished.
 pub fn Day.find_current(self, is_wanted: pure fn(Bout) -> Bool) -> MatchId? {
   @bouts.find_where(entry => entry is some(bout) and bout.finish is none and is_wanted(bout))

@@ -40,6 +40,9 @@ pub fn sides(id: MatchId) -> (Side, Side) {
   }
 }
 
+// The places that lead to the knockout.
+pub fn qualifying_places() -> List<Side> { List.filled_by(8, at => Side.place(at / 2, at % 2 + 1)) }
+
 pub table Round | title: Str {
   pools         | "Pools"
   quarter_final | "Quarter-final"

@@ -1,0 +1,159 @@
+// Runs an evening: the simulated hall says what happens, the plan proposes calls, and Day has the
+// last word on each.
+import ./day { Bout, Day, Mat, Minute, Referee, Refusal, Rest }
+import ./draw { MatchId, Side, TeamId, match_count, team_count }
+import ./luck { Bus, Luck }
+import ./needs { Needs, Stakes }
+import ./plan { Orders, Plan, Timings }
+import ./play { Play, Stoppage }
+
+pub type Seed = Int where 1 <= it <= 9999, "Pick an evening from 1 to 9999."
+
+pub data Setup { seed: Seed = 1, rest: Rest = 20, luck: Luck = :usual }
+
+pub type Happening =
+  | called(MatchId, Bout)
+  | halted(MatchId, Stoppage)
+  | tied(MatchId, points: Int)
+  | finished(MatchId, Bout)
+  | settled(Side, TeamId)
+  | bus_late(TeamId, due: Minute)
+  | bus_arrived(TeamId)
+
+pub data News { at: Minute, what: Happening }
+
+pub type Evening {
+  pub readonly setup: Setup,
+  pub readonly today: Day,
+  // This changes only with a result, and is costly to work out, so it's kept.
+  pub readonly needs: List<Needs>,
+  pub readonly plays: Map<Mat, Play> = Map(),
+  pub readonly orders: Orders = Orders {},
+  pub readonly news: List<News> = [],
+  // The buses that are still on the road.
+  pub readonly buses: List<Bus>,
+}
+
+pub fn Evening.new(setup: Setup) -> Evening {
+  buses = setup.luck.buses(setup.seed)
+  var today = Day(setup.rest)
+  for team in 0..team_count {
+    if not buses.any(bus => bus.team == team) { today.check_in(team) }
+  }
+
+  var evening = Evening { setup, needs: needs.of_all(today), today, buses }
+  for bus in buses { evening.announce(:bus_late(bus.team, bus.promised)) }
+  evening.make_calls()
+  evening
+}
+
+pub fn Evening.is_over(self) -> Bool { @today.finished_count() == match_count }
+
+fn Evening.announce(edit self, what: Happening) { @news.push(News { at: @today.now, what }) }
+
+// Lets a minute go by.
+pub fn Evening.tick(edit self) {
+  if @is_over() { return }
+  @today.tick()
+  @watch_buses()
+  for mat in Mat.all { @play_minute(mat) }
+  @make_calls()
+}
+
+pub fn Evening.run_until(edit self, minute: Minute) {
+  while @today.now < minute and not @is_over() { @tick() }
+}
+
+pub fn Evening.run_to_end(edit self) { @run_until(Int.max_value()) }
+
+fn Evening.watch_buses(edit self) {
+  now = @today.now
+  for bus in copy @buses {
+    if now == bus.owns_up_at() { @announce(:bus_late(bus.team, bus.arrives)) }
+    if now == bus.arrives {
+      @today.check_in(bus.team)
+      @announce(:bus_arrived(bus.team))
+    }
+  }
+
+  @buses.retain(bus => now < bus.arrives)
+}
+
+fn Evening.play_minute(edit self, mat: Mat) {
+  before = copy @plays.get(mat) else return
+  var after = before
+  after.step(@setup.luck.stoppage_chance)
+  if before.halt is none and after.halt is some(halt) { @announce(:halted(after.id, halt.reason)) }
+  if before.period == :second_half and after.period == :extra_raids {
+    @announce(:tied(after.id, after.home.points))
+  }
+
+  if after.final_score() is some(score) {
+    _ = @plays.swap_remove(mat)
+    @record_result(after.id, score)
+  } else {
+    @plays[mat] = after
+  }
+}
+
+fn Evening.record_result(edit self, id: MatchId, score: day.Score) {
+  were_open = draw.qualifying_places().filter(side => @today.entrant(side) is none)
+  @today.finish(id, score)
+  @needs = needs.of_all(@today)
+  @announce(:finished(id, @today.bouts[id] else panic("a match that finishes was called")))
+  for side in were_open {
+    if @today.entrant(side) is some(team) { @announce(:settled(side, team)) }
+  }
+}
+
+// Guesses from what the organizer can see. `overrun` is how far a whole match would run over, and
+// one that's under way gets the share of that which it has left to play.
+pub fn Evening.timings(self, overrun: pure fn(MatchId) -> Int) -> Timings {
+  var durations = List.filled_by(match_count, id => play.scheduled_minutes + overrun(id))
+  for _, current in @plays {
+    left = current.scheduled_left()
+    stopped_for = if current.halt is some(halt) { halt.reason.shortest } else { 0 }
+    durations[current.id] = left + stopped_for + overrun(current.id) * left / play.scheduled_minutes
+  }
+
+  var arrivals = List.filled(team_count, 0)
+  for bus in @buses { arrivals[bus.team] = bus.due(@today.now) }
+  Timings { durations, arrivals }
+}
+
+pub fn Evening.plan_with(self, timings: Timings) -> Plan {
+  plan.make(@today, @needs, @orders, timings)
+}
+
+// The plan if every match from here on overruns by the usual amount.
+pub fn Evening.likely_plan(self) -> Plan {
+  overrun = @setup.luck.usual_overrun()
+  @plan_with(@timings(_ => overrun))
+}
+
+fn Evening.make_calls(edit self) {
+  if @plays.size == Mat.all.size { return }
+  due = @likely_plan().bookings.filter(it => it.start == @today.now and @today.bouts[it.id] is none)
+  for booking in due.sorted_by(it => Int(it.mat)) {
+    @call(booking.id, booking.mat) catch refusal { panic("the plan broke a rule: {refusal}") }
+  }
+}
+
+fn Evening.call(edit self, id: MatchId, mat: Mat) {
+  @today.call(id, mat, @freshest_referee())
+  bout = copy @today.bouts[id] else panic("the call was accepted")
+  @plays[mat] = Play(@setup.seed, id, bout.home, bout.away)
+  @announce(:called(id, bout))
+}
+
+// The referee who has been off the mats for longest. With four for three mats, one always is off.
+fn Evening.freshest_referee(self) -> Referee {
+  var off_since = List.filled(Referee.all.size, -1)
+  for entry in @today.bouts {
+    bout = entry else continue
+    at = Int(bout.referee)
+    off_since[at] = max(off_since[at], bout.finish?.at else Int.max_value())
+  }
+
+  Referee.all.min_by(referee => off_since[Int(referee)]) else panic("there are referees")
+}

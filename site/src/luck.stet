@@ -1,0 +1,56 @@
+// How much goes wrong in an evening: how often play stops, and whose bus is late.
+import random
+import ./day { Minute }
+import ./draw { TeamId }
+import ./play { Play }
+
+pub table Luck | title: Str                                    | stoppage_chance: F64 | late_buses: Int {
+  calm         | "Calm: few stoppages, and every bus on time"  | 0.04                 | 0
+  usual        | "Usual: stoppages, and one late bus"          | 0.09                 | 1
+  rough        | "Rough: many stoppages, and three late buses" | 0.15                 | 3
+}
+
+// The driver's first estimate is always too hopeful, and he owns up shortly before it runs out.
+pub data Bus { key team: TeamId, promised: Minute, arrives: Minute }
+
+const warning_minutes = 10
+pub const shortest_slip = 8
+pub const longest_slip = 35
+
+pub fn Bus.owns_up_at(self) -> Minute { @promised - warning_minutes }
+
+// When the organizer has been told to expect it.
+pub fn Bus.due(self, now: Minute) -> Minute {
+  if now < @owns_up_at() { @promised } else { @arrives }
+}
+
+pub fn Luck.buses(self, seed: Int) -> List<Bus> {
+  // The streams before this one are the matches'.
+  var rng = random.stream(seed, draw.match_count), buses = List<Bus>()
+  for team in rng.sample(List.filled_by(draw.team_count, team => team), @late_buses) {
+    promised = 5 * rng.between(8, 14)
+    buses.push(Bus { team, promised, arrives: promised + rng.between(shortest_slip, longest_slip) })
+  }
+
+  buses
+}
+
+const past_match_count = 400
+
+fn simulate_overruns(luck: Luck) -> List<Int> {
+  List.filled_by(past_match_count, number => {
+    // These seeds are negative, so none of them is a real evening's.
+    past = Play(-1 - number, 0, number % 8, 8 + number % 7)
+    play.length_of(past, luck.stoppage_chance) - play.scheduled_minutes
+  })
+}
+
+const overruns_by_luck: List<List<Int>> = Luck.all.map(simulate_overruns)
+
+// How many minutes over its time each match ran, on other evenings like this one. Forecasts go by
+// these, and never by what tonight's simulation has in store.
+pub fn Luck.past_overruns(self) -> [Int] { overruns_by_luck[Int(self)] }
+
+pub fn Luck.usual_overrun(self) -> Int {
+  (@past_overruns().sum() + past_match_count / 2) / past_match_count
+}
