@@ -1,5 +1,6 @@
 // The record of the evening: who has arrived, and which matches have been called and played.
 // The tournament's rules are claims on Day, so nothing that's built on it can break them.
+import json { Json }
 import ./draw { MatchId, PoolId, Side, TeamId, match_count, team_count }
 import ./pool
 
@@ -17,6 +18,8 @@ pub table Mat | title: Str {
   two         | "Mat 2"
   three       | "Mat 3"
 }
+
+pub Mat is Json
 
 pub table Referee | title: Str {
   patil           | "S. Patil"
@@ -213,6 +216,7 @@ pub type Refusal =
   | resting(TeamId, until: Minute)
   | mat_in_use
   | referee_in_use
+  | too_late
 
 // Why a team can't be called now, if it can't.
 pub fn Day.hindrance(self, team: TeamId) -> Refusal? {
@@ -265,8 +269,9 @@ pub fn Day.can_withdraw(self, id: MatchId) -> Bool {
 }
 
 pub fn Day.withdraw(edit self, id: MatchId) {
-  require @can_withdraw(id)
+  claim succeeds == (old self).can_withdraw(id)
 
+  if not @can_withdraw(id) { fail Refusal.too_late }
   @bouts[id] = none
   proof all_stay_settled(old @bouts, @bouts)
 }

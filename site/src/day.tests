@@ -48,6 +48,7 @@ test "a call can be withdrawn until the first whistle, which frees everyone" {
   day.call(2, :one, :patil)
   pass(edit day, 3)
   expect not day.can_withdraw(2) and not day.can_withdraw(0)
+  expect day.withdraw(2) fails Refusal.too_late
 }
 
 test "a quarter-final waits for its places, but not for games that can't change them" {

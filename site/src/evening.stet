@@ -1,18 +1,16 @@
 // Runs an evening: the simulated hall says what happens, the plan proposes calls, and Day has the
 // last word on each.
-import ./day { Bout, Day, Mat, Minute, Referee, Refusal, Rest }
+import ./day { Bout, Day, Mat, Minute, Referee, Refusal }
+import ./diary { Change, Diary, Entry, Setup }
 import ./draw { MatchId, Side, TeamId, match_count, team_count }
-import ./luck { Bus, Luck }
-import ./needs { Needs, Stakes }
+import ./luck { Bus }
+import ./needs { Needs }
 import ./plan { Orders, Plan, Timings }
-import ./play { Play, Stoppage }
-
-pub type Seed = Int where 1 <= it <= 9999, "Pick an evening from 1 to 9999."
-
-pub data Setup { seed: Seed = 1, rest: Rest = 20, luck: Luck = :usual }
+import ./play { Halt, Play, Stoppage }
 
 pub type Happening =
   | called(MatchId, Bout)
+  | withdrawn(MatchId)
   | halted(MatchId, Stoppage)
   | tied(MatchId, points: Int)
   | finished(MatchId, Bout)
@@ -30,6 +28,7 @@ pub type Evening {
   pub readonly plays: Map<Mat, Play> = Map(),
   pub readonly orders: Orders = Orders {},
   pub readonly news: List<News> = [],
+  pub readonly changes: List<Entry> = [],
   // The buses that are still on the road.
   pub readonly buses: List<Bus>,
 }
@@ -143,6 +142,7 @@ fn Evening.call(edit self, id: MatchId, mat: Mat) {
   @today.call(id, mat, @freshest_referee())
   bout = copy @today.bouts[id] else panic("the call was accepted")
   @plays[mat] = Play(@setup.seed, id, bout.home, bout.away)
+  @orders.forget(id)
   @announce(:called(id, bout))
 }
 
@@ -156,4 +156,64 @@ fn Evening.freshest_referee(self) -> Referee {
   }
 
   Referee.all.min_by(referee => off_since[Int(referee)]) else panic("there are referees")
+}
+
+fn Evening.withdraw(edit self, id: MatchId) {
+  @today.withdraw(id)
+  @plays.retain((_, current) => current.id != id)
+  @announce(:withdrawn(id))
+}
+
+// The evening as it would be after the organizer's change, and the calls that follow from it. It
+// fails with a Refusal if the change can't be made.
+pub fn Evening.changed(self, change: Change) -> Evening {
+  var next = copy self
+  next.carry_out(change)
+  next.changes.push(Entry { at: @today.now, change })
+  next.make_calls()
+  next
+}
+
+fn Evening.carry_out(edit self, change: Change) {
+  match change {
+    :call_instead(mat, id) => {
+      @withdraw(@plays.get(mat)?.id else fail Refusal.too_late)
+      @call(id, mat)
+    }
+    :line_up(mat, id) => {
+      if @today.bouts[id] is not none { fail Refusal.already_called }
+
+      // A mat that waited for an unsettled match might be the one that's needed to settle it.
+      if @today.teams(id) is none { fail Refusal.unsettled }
+      @orders.forget(id)
+      @orders.lined_up[mat] = id
+    }
+    :hold(id) => {
+      if @today.bouts[id] is not none { @withdraw(id) }
+      @orders.forget(id)
+      @orders.held_until[id] = @today.now + diary.hold_minutes
+    }
+    :release(id) => @orders.forget(id)
+    :injure(mat) => {
+      edit current = @plays.get(mat) else fail Refusal.too_late
+      if not current.can_halt() { fail Refusal.too_late }
+      current.stop_for(Halt { reason: :injury, minutes_left: diary.injury_minutes })
+      @announce(:halted(current.id, :injury))
+    }
+  }
+}
+
+pub fn Evening.diary(self) -> Diary { Diary { setup: @setup, changes: @changes, now: @today.now } }
+
+// Runs an evening again from its diary. A change that can't be made is passed over, since a saved
+// diary may have come from another version of the page.
+pub fn replay(kept: Diary) -> Evening {
+  var evening = Evening(kept.setup)
+  for entry in kept.changes {
+    evening.run_until(entry.at)
+    evening = evening.changed(entry.change) catch _ { continue }
+  }
+
+  evening.run_until(kept.now)
+  evening
 }

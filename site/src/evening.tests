@@ -1,3 +1,5 @@
+import ./luck { Luck }
+
 fn finished_evening(setup: Setup) -> Evening {
   var evening = Evening(setup)
   evening.run_to_end()
@@ -45,4 +47,75 @@ test "the referees take turns" {
   for referee in Referee.all {
     expect 6 <= bouts.count(bout => bout.referee == referee) <= 9
   }
+}
+
+fn calm_evening() -> Evening { Evening(Setup { luck: :calm }) }
+
+fn end_of(evening: Evening, id: MatchId) -> Minute {
+  evening.today.bouts[id]?.finish?.at else panic("the match has finished")
+}
+
+fn on_mats(evening: Evening) -> List<Text> {
+  Mat.all.map(mat => evening.plays.get(mat).map(current => draw.code(current.id)) else "free")
+}
+
+test "a call can be changed to one that needs the same team, until the whistle" {
+  var evening = calm_evening().changed(:call_instead(:three, 8))
+  expect on_mats(evening) == ["A1", "A2", "B3"]
+  expect evening.changed(:call_instead(:three, 2)) fails Refusal.playing(0)
+  expect evening.changed(:call_instead(:three, 24)) fails Refusal.unsettled
+  evening.run_until(3)
+  expect evening.changed(:call_instead(:three, 6)) fails Refusal.too_late
+}
+
+test "holding a match that has just been called gives its mat to the next" {
+  held = calm_evening().changed(:hold(1))
+  expect on_mats(held) == ["A1", "B2", "B1"]
+  expect held.orders.held_until.get(1) == 15
+  expect held.changed(:release(1)).orders == Orders {}
+}
+
+test "a match that's lined up gets its mat as soon as its teams have rested" {
+  var evening = calm_evening().changed(:line_up(:two, 4)).changed(:line_up(:one, 4))
+  expect evening.orders.lined_up.keys() == [:one]
+  evening.run_to_end()
+  rested = max(end_of(evening, 0), end_of(evening, 1)) + 20
+  expect evening.today.bouts[4] is some(Bout { mat: :one, called, .. }) and called == rested
+  expect evening.orders == Orders {}
+}
+
+test "only a settled match that's still waiting can be lined up" {
+  expect calm_evening().changed(:line_up(:one, 24)) fails Refusal.unsettled
+  expect calm_evening().changed(:line_up(:one, 1)) fails Refusal.already_called
+}
+
+test "an injury puts a match's finish back ten minutes" {
+  var evening = calm_evening()
+  expect evening.changed(:injure(:one)) fails Refusal.too_late
+  evening.run_until(3)
+  var injured = evening.changed(:injure(:one))
+  evening.run_to_end()
+  injured.run_to_end()
+  expect end_of(injured, 0) == end_of(evening, 0) + 10
+}
+
+type Gap = Int where 0 <= it <= 25
+
+test "whatever the organizer does, the evening ends, and its diary brings it back" (
+  setup: Setup,
+  steps: List<(Gap, Change)>,
+) {
+  set_time_limit(120s)
+  var evening = Evening(setup)
+  for (gap, change) in steps {
+    evening.run_until(evening.today.now + gap)
+    evening = evening.changed(change) catch _ { continue }
+    expect evening.needs == needs.of_all(evening.today)
+  }
+
+  again = replay(evening.diary())
+  expect again.today == evening.today and again.news == evening.news
+  expect again.likely_plan() == evening.likely_plan() and again.orders == evening.orders
+  evening.run_until(evening.today.now + 3000)
+  expect evening.is_over()
 }

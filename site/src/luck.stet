@@ -1,4 +1,5 @@
 // How much goes wrong in an evening: how often play stops, and whose bus is late.
+import json { Json }
 import random
 import ./day { Minute }
 import ./draw { TeamId }
@@ -9,6 +10,8 @@ pub table Luck | title: Str                                    | stoppage_chance
   usual        | "Usual: stoppages, and one late bus"          | 0.09                 | 1
   rough        | "Rough: many stoppages, and three late buses" | 0.15                 | 3
 }
+
+pub Luck is Json
 
 // The driver's first estimate is always too hopeful, and he owns up shortly before it runs out.
 pub data Bus { key team: TeamId, promised: Minute, arrives: Minute }

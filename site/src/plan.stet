@@ -11,6 +11,11 @@ pub data Orders {
   held_until: Map<MatchId, Minute> = Map(),
 }
 
+pub fn Orders.forget(edit self, id: MatchId) {
+  @lined_up.retain((_, kept) => kept != id)
+  _ = @held_until.swap_remove(id)
+}
+
 // Guesses at what nobody knows yet.
 pub data Timings {
   // For each match, the minutes until its final whistle: from now if it's on, or else from its

@@ -157,10 +157,10 @@ fn put_out(edit scorers: Squad, edit losers: Squad, players: Int, how: Raid) -> 
 }
 
 // The minutes from the call to the final whistle of a match that's left to run.
-pub fn length_of(take match_play: Play, stoppage_chance: F64) -> Int {
-  var minutes = 0
-  while match_play.period != :over {
-    match_play.step(stoppage_chance)
+pub fn length_of(start: Play, stoppage_chance: F64) -> Int {
+  var current = copy start, minutes = 0
+  while current.period != :over {
+    current.step(stoppage_chance)
     minutes += 1
   }
 

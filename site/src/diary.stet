@@ -1,0 +1,35 @@
+// All that it takes to run an evening again: how it was set up, and what the organizer did when.
+// This is what's saved, and what Undo shortens.
+import json { Json }
+import ./day { Mat, Minute, Rest }
+import ./draw { MatchId }
+import ./luck { Luck }
+
+pub type Seed = Int where 1 <= it <= 9999, "Pick an evening from 1 to 9999."
+
+pub data Setup is Json { seed: Seed = 1, rest: Rest = 20, luck: Luck = :usual }
+
+pub const hold_minutes = 15
+pub const injury_minutes = 10
+
+pub type Change =
+  // Withdraws the call that's just been made for a mat, and calls this match at once.
+  | call_instead(Mat, MatchId)
+  | line_up(Mat, MatchId)
+  | hold(MatchId)
+  // Gives a match that's lined up or held back to the console again.
+  | release(MatchId)
+  // Makes trouble, to see how the console copes.
+  | injure(Mat)
+
+pub Change is Json
+
+pub data Entry is Json { at: Minute, change: Change }
+
+pub data Diary is Json { setup: Setup = Setup {}, changes: List<Entry> = [], now: Minute = 0 }
+
+// The evening just before the latest change.
+pub fn Diary.undone(self) -> Diary? {
+  latest = try @changes.last()
+  Diary { setup: @setup, changes: @changes[..@changes.size - 1], now: latest.at }
+}
