@@ -126,7 +126,7 @@ pub fn Evening.plan_with(self, timings: Timings) -> Plan {
 
 // The plan if every match from here on overruns by the usual amount.
 pub fn Evening.likely_plan(self) -> Plan {
-  overrun = @setup.luck.usual_overrun()
+  overrun = @setup.luck.allowance()
   @plan_with(@timings(_ => overrun))
 }
 

@@ -54,6 +54,8 @@ const overruns_by_luck: List<List<Int>> = Luck.all.map(simulate_overruns)
 // these, and never by what tonight's simulation has in store.
 pub fn Luck.past_overruns(self) -> [Int] { overruns_by_luck[Int(self)] }
 
-pub fn Luck.usual_overrun(self) -> Int {
-  (@past_overruns().sum() + past_match_count / 2) / past_match_count
+// What a plan allows each match. It's a minute over the average, since a round of the knockout
+// waits for the slowest match before it.
+pub fn Luck.allowance(self) -> Int {
+  (@past_overruns().sum() + past_match_count / 2) / past_match_count + 1
 }

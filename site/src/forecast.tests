@@ -1,0 +1,45 @@
+import ./diary { Setup }
+
+test "the printed programme is twelve turns of 21 minutes and two rests" {
+  // The pools take eight turns, the quarter-finals two, and the semi-finals and the final one each.
+  expect programme(20).finish() == 12 * 21 + 2 * 20
+}
+
+test "a spread gives its average, its middle eight tenths and its bars" {
+  even = Spread { finishes: List.filled_by(100, at => 301 + at) }
+  expect even.likely() == 351 and even.range() == (311, 390)
+  expect even.percent_by(375) == 75 and even.percent_by(300) == 0
+  expect even.bars() == List.filled_by(20, at => Bar { until: 305 + 5 * at, count: 5 })
+}
+
+test "once the evening is over, every future is what happened" {
+  var current = Evening(Setup {})
+  current.run_to_end()
+  expect spread(current).finishes == List.filled(100, current.today.now)
+}
+
+test "an injury in the final puts the likely finish back" {
+  var current = Evening(Setup {})
+  while not current.plays.any((_, it) => it.id == draw.final_match and it.can_halt()) {
+    current.tick()
+  }
+
+  expect spread(current.changed(:injure(:one))).likely() > spread(current).likely()
+}
+
+test "about eight evenings in ten end within the range that was forecast" {
+  set_time_limit(120s)
+  var hits = 0, error = 0
+  for seed in 1..=60 {
+    var current = Evening(Setup { seed })
+    current.run_until(seed * 4)
+    forecast = spread(current)
+    (earliest, latest) = forecast.range()
+    current.run_to_end()
+    hits += Int(earliest <= current.today.now <= latest)
+    error += current.today.now - forecast.likely()
+  }
+
+  expect 42 <= hits <= 56
+  expect (error / 60).abs() <= 3
+}
