@@ -132,8 +132,7 @@ pub fn Evening.likely_plan(self) -> Plan {
 
 fn Evening.make_calls(edit self) {
   if @plays.size == Mat.all.size { return }
-  due = @likely_plan().bookings.filter(it => it.start == @today.now and @today.bouts[it.id] is none)
-  for booking in due.sorted_by(it => Int(it.mat)) {
+  for booking in @likely_plan().waiting(@today).filter(it => it.start == @today.now) {
     @call(booking.id, booking.mat) catch refusal { panic("the plan broke a rule: {refusal}") }
   }
 }

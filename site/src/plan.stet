@@ -32,6 +32,11 @@ pub data Plan { bookings: List<Booking> }
 
 pub fn Plan.finish(self) -> Minute { @bookings.map(booking => booking.end).max() else 0 }
 
+// The matches that haven't been called, in the order that they will be.
+pub fn Plan.waiting(self, today: Day) -> List<Booking> {
+  @bookings.filter(it => today.bouts[it.id] is none).sorted_by(it => (it.start, Int(it.mat)))
+}
+
 // A plan that's partly made.
 type Draft {
   rest: Int,

@@ -1,0 +1,101 @@
+// Where each team is, and when it should start to warm up. A team whose next match isn't settled
+// gets the time of the earliest one that it could be in.
+import ./day { Day, Mat, Minute }
+import ./draw { MatchId, Side, TeamId, team_count }
+import ./evening { Evening }
+import ./plan { Booking, Plan }
+import ./pool
+
+pub const warm_up_minutes = 10
+
+// Whether a side is a team's, or could yet be.
+fn could_take(today: Day, team: TeamId, side: Side) -> Bool {
+  match side {
+    :team(drawn) => drawn == team
+    :place(group, place) => {
+      if draw.pool_of(team) != group { return false }
+      reach = pool.reach(today.results(group), team % pool.seat_count)
+      reach.best <= place <= reach.worst
+    }
+    :winner(id) if today.is_finished(id) => today.entrant(side) == team
+    :winner(id) => side_for(today, team, id) is not none
+  }
+}
+
+fn side_for(today: Day, team: TeamId, id: MatchId) -> Side? {
+  (home, away) = draw.sides(id)
+  [home, away].first_where(side => could_take(today, team, side))
+}
+
+pub data Next {
+  booking: Booking,
+  warm_up: Minute,
+  // The side that the team has still to earn. It's none if the team is sure to be in the match.
+  depends_on: Side?,
+}
+
+pub type Status =
+  | on_bus(due: Minute)
+  | playing(Mat)
+  | resting(until: Minute)
+  | ready
+  | out
+  | champions
+
+pub data Notice { key team: TeamId, status: Status, next: Next? }
+
+fn next_match(current: Evening, waiting: [Booking], team: TeamId, free_at: Minute) -> Next? {
+  for booking in waiting {
+    side = side_for(current.today, team, booking.id) else continue
+    return Next {
+      booking,
+      warm_up: max(booking.start - warm_up_minutes, free_at),
+      depends_on: if current.needs[booking.id].teams.has(team) { none } else { side },
+    }
+  }
+
+  none
+}
+
+fn notice_for(current: Evening, likely: Plan, waiting: [Booking], team: TeamId) -> Notice {
+  today = current.today
+  if current.buses.first_where(bus => bus.team == team) is some(bus) {
+    due = bus.due(today.now)
+    return Notice { team, status: :on_bus(due), next: next_match(current, waiting, team, due) }
+  }
+
+  if today.find_current(bout => bout.has(team)) is some(id) {
+    booking = likely.bookings[id]
+    next = next_match(current, waiting, team, booking.end)
+    return Notice { team, status: :playing(booking.mat), next }
+  }
+
+  next = next_match(current, waiting, team, today.now)
+  status: Status = if next is none {
+    if today.entrant(:winner(draw.final_match)) == team { :champions } else { :out }
+  } else if today.hindrance(team) is some(:resting(_, until)) {
+    :resting(until)
+  } else {
+    :ready
+  }
+
+  Notice { team, status, next }
+}
+
+// A notice for every team, by its number.
+pub fn notices(current: Evening, likely: Plan) -> List<Notice> {
+  waiting = likely.waiting(current.today)
+  List.filled_by(team_count, team => notice_for(current, likely, waiting, team))
+}
+
+// How many minutes later each team's warm-up is after a change, for those whose time has moved.
+pub fn shifts(before: [Notice], after: [Notice]) -> Map<TeamId, Int> {
+  var moved = Map<TeamId, Int>()
+  for team, notice in after {
+    if notice.next is some(now) and before[team].next is some(was) and now.warm_up != was.warm_up {
+      moved[team] = now.warm_up - was.warm_up
+    }
+  }
+
+  moved
+}
