@@ -7,7 +7,8 @@ import ./luck { Luck }
 
 pub type Seed = Int where 1 <= it <= 9999, "Pick an evening from 1 to 9999."
 
-pub data Setup is Json { seed: Seed = 1, rest: Rest = 20, luck: Luck = :usual }
+// On the first evening that people see, it's a favorite whose bus is late.
+pub data Setup is Json { seed: Seed = 4, rest: Rest = 20, luck: Luck = :usual }
 
 pub const hold_minutes = 15
 pub const injury_minutes = 10

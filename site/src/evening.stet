@@ -65,6 +65,11 @@ pub fn Evening.run_until(edit self, minute: Minute) {
 
 pub fn Evening.run_to_end(edit self) { @run_until(Int.max_value()) }
 
+pub fn Evening.run_to_next_call(edit self) {
+  @tick()
+  while not @is_over() and not @today.bouts.any(entry => entry?.called == @today.now) { @tick() }
+}
+
 fn Evening.watch_buses(edit self) {
   now = @today.now
   for bus in copy @buses {

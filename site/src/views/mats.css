@@ -1,0 +1,34 @@
+.mats { display: grid; grid-template-columns: repeat(3, minmax(0, 1fr)); gap: var(--gutter) }
+.mat { padding: 0; overflow: hidden; display: flex; flex-direction: column; gap: 0 }
+.mat > header, .progress, .next, .scoreboard { padding-inline: 0.85rem; margin: 0 }
+.mat > header { display: flex; align-items: center; gap: 0.5rem; padding-top: 0.6rem }
+.referee { margin-inline-start: auto; color: var(--muted-foreground); white-space: nowrap }
+
+.scoreboard {
+  display: grid;
+  grid-template-columns: 1fr auto 1fr;
+  align-items: center;
+  gap: 0.4rem;
+  height: 3rem;
+  font-weight: 600;
+}
+.scoreboard strong { font-size: 1.6rem; font-variant-numeric: tabular-nums; letter-spacing: -0.02em }
+.scoreboard span { justify-self: start; border-bottom: 3px solid }
+.scoreboard span:last-child { justify-self: end }
+.scoreboard.free { display: flex; justify-content: center; color: var(--muted-foreground) }
+
+.progress {
+  display: flex;
+  align-items: center;
+  justify-content: space-between;
+  gap: 0.5rem;
+  min-height: 2.3rem;
+  font-size: 0.85rem;
+}
+.next { display: grid; gap: 0.15rem; padding-block: 0.5rem; border-top: 1px solid var(--border) }
+.next small { color: var(--muted-foreground) }
+.next > span { font-size: 0.9rem; white-space: nowrap; overflow: hidden; text-overflow: ellipsis }
+
+@media (max-width: 800px) {
+  .mats { grid-template-columns: minmax(0, 1fr) }
+}

@@ -1,0 +1,81 @@
+// A card for each mat: what's on it, and what's next.
+import ../day { Mat }
+import ../draw
+import ../plan { Booking }
+import ../play { Play }
+import ../session
+import ../words { clock }
+import ./court { Court }
+import ./parts { Code }
+
+pub view Mats() {
+  <div class="mats">
+    for mat in Mat.all { <MatCard mat={mat}/> }
+  </div>
+}
+
+view MatCard(mat: Mat) {
+  live current: Play? = session.tonight.plays.get(mat)
+  live next: Booking? = session.waiting.first_where(booking => booking.mat == mat)
+
+  <section class="mat panel" id="mat-{mat.name}" aria-label={mat.title}>
+    <header>
+      <h2>{mat.title}</h2>
+      if @current is some(current) and session.today.bouts[current.id] is some(bout) {
+        <Code id={current.id}/>
+        <small class="referee">"Referee {bout.referee.title}"</small>
+      }
+    </header>
+    if @current is some(current) {
+      <Scoreboard current={current}/>
+    } else {
+      <p class="scoreboard free">
+        {if @next is none { "No more matches here" } else { "Free" }}
+      </p>
+    }
+    <Court current={@current}/>
+    if @current is some(current) { <Progress current={current}/> } else { <Idle next={@next}/> }
+    <p class="next">
+      if @next is some(next) {
+        <small>"Next, about {clock(next.start)}"</small>
+        <span><Code id={next.id}/>" {words.versus(session.today, next.id)}"</span>
+      } else {
+        <small>"Next"</small>
+        <span>"Nothing planned"</span>
+      }
+    </p>
+  </section>
+}
+
+view Scoreboard(current: Play) {
+  <p class="scoreboard">
+    <span style.border-color={draw.color(current.home.team)}>{draw.town(current.home.team)}</span>
+    <strong>" {current.home.points}–{current.away.points} "</strong>
+    <span style.border-color={draw.color(current.away.team)}>{draw.town(current.away.team)}</span>
+  </p>
+}
+
+view Progress(current: Play) {
+  bout = session.today.bouts[current.id] else return
+  behind = session.today.now + current.scheduled_left() - bout.called - play.scheduled_minutes
+
+  <p class="progress">
+    if current.halt is some(halt) {
+      <span class="status danger">"Stopped: {halt.reason.title}"</span>
+    } else {
+      <span class="status" class.success={current.period.has_raids}>
+        "{current.period.title}, {current.minutes_left} min left"
+      </span>
+    }
+    if behind > 0 { <span class="badge warning">"{behind} min over"</span> }
+  </p>
+}
+
+// Says why a free mat hasn't been given its next match.
+view Idle(next: Booking?) {
+  <p class="progress">
+    if next is some(booking) {
+      <span class="status warning">{words.wait(session.tonight, booking.id)}</span>
+    }
+  </p>
+}

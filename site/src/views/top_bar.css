@@ -1,0 +1,27 @@
+.top-bar {
+  position: sticky;
+  top: 0;
+  z-index: 5;
+  display: flex;
+  flex-wrap: wrap;
+  align-items: center;
+  gap: 0.5rem 1.5rem;
+  padding: 0.6rem var(--margin);
+  background: #171535;
+  color: white;
+  border-bottom: 3px solid #e2672a;
+}
+hgroup { margin-inline-end: auto }
+h1 { margin: 0; font-size: 1.35rem; line-height: 1.2; font-style: italic; font-weight: 800 }
+hgroup p, .clock small { margin: 0; font-size: 0.8rem; color: #b9b6dd }
+.clock { display: grid; text-align: end; line-height: 1.15 }
+.clock strong { font-size: 1.7rem; font-variant-numeric: tabular-nums }
+.controls { display: flex; flex-wrap: wrap; align-items: center; gap: 0.5rem }
+.play { min-width: 6rem }
+
+@media (max-width: 800px) {
+  hgroup p { display: none }
+  .clock strong { font-size: 1.3rem }
+  .controls { width: 100%; gap: 0.3rem; justify-content: space-between }
+  .play { min-width: 0 }
+}

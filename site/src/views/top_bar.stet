@@ -1,0 +1,39 @@
+// The clock, and the controls that run it.
+import icons { Icon }
+import ../draw
+import ../session { Speed }
+import ../words
+
+pub view TopBar() {
+  live is_over = session.tonight.is_over()
+
+  <header class="top-bar dark">
+    <hgroup>
+      <h1>"Running Late"</h1>
+      <p>"District kabaddi · 16 teams, 3 mats, one evening"</p>
+    </hgroup>
+    <div class="clock">
+      <strong role="timer">{words.full_clock(session.today.now)}</strong>
+      <small>"{session.today.finished_count()} of {draw.match_count} played"</small>
+    </div>
+    <div class="controls">
+      <button class="primary play" disabled={@is_over} on.click={session.toggle_clock()}>
+        if session.is_playing and not @is_over {
+          <Icon name={icons.pause}/>"Pause"
+        } else {
+          <Icon name={icons.play}/>"Play"
+        }
+      </button>
+      <button disabled={@is_over} on.click={session.skip_to_next_call()}>
+        <Icon name={icons.skip_forward}/>"Next call"
+      </button>
+      <div class="segmented" role="group" aria-label="Speed">
+        for speed in Speed.all {
+          <button aria-pressed={session.speed == speed} on.click={session.set_speed(speed)}>
+            {speed.title}
+          </button>
+        }
+      </div>
+    </div>
+  </header>
+}

@@ -1,0 +1,76 @@
+// How the console words its times, matches and refusals.
+import ./day { Day, Minute, Refusal }
+import ./draw { MatchId, Side, town }
+import ./evening { Evening }
+
+// The evening begins at 4:30 pm.
+pub const opening_minute_of_day = 16 * 60 + 30
+
+pub fn clock(minute: Minute) -> Text {
+  of_day = opening_minute_of_day + minute
+  "{(of_day / 60 + 11) % 12 + 1}:{(of_day % 60).zero_pad(2)}"
+}
+
+pub fn full_clock(minute: Minute) -> Text {
+  "{clock(minute)} {if (opening_minute_of_day + minute) / 60 % 24 < 12 { "am" } else { "pm" }}"
+}
+
+pub fn span(minutes: Int) -> Text {
+  if minutes < 60 { return "{minutes} min" }
+  if minutes % 60 == 0 { "{minutes / 60} h" } else { "{minutes / 60} h {minutes % 60} min" }
+}
+
+pub fn signed(number: Int) -> Text {
+  if number > 0 { "+{number}" } else if number < 0 { "−{-number}" } else { "0" }
+}
+
+pub fn side_name(today: Day, side: Side) -> Text {
+  if today.entrant(side) is some(team) { town(team) } else { side.label() }
+}
+
+pub fn versus(today: Day, id: MatchId) -> Text {
+  (home, away) = draw.sides(id)
+  "{side_name(today, home)} v {side_name(today, away)}"
+}
+
+pub fn refusal(reason: Refusal) -> Text {
+  match reason {
+    :already_called => "That match has already been called"
+    :unsettled => "Its teams aren't settled"
+    :absent(team) => "{town(team)} haven't arrived"
+    :playing(team) => "{town(team)} are on a mat"
+    :resting(team, until) => "{town(team)} rest until {clock(until)}"
+    :mat_in_use => "That mat is in use"
+    :referee_in_use => "That referee is on another mat"
+    :too_late => "It's too late for that"
+  }
+}
+
+// What a match that hasn't been called is waiting for. Of two teams, it names the one that's
+// further from being ready.
+pub fn wait(tonight: Evening, id: MatchId) -> Text {
+  needs = tonight.needs[id]
+  if needs.feeders.size > 3 { return "Waits for {needs.feeders.size} pool results" }
+  if needs.feeders.size > 0 { return "Waits for {needs.feeders.map(draw.code).join(", ")}" }
+
+  hindrances = needs.teams.filter_map(team => tonight.today.hindrance(team))
+  if hindrances.max_by(distance) is some(reason) { return refusal(reason) }
+  if tonight.orders.held_until.get(id) is some(until) and tonight.today.now < until {
+    return "Held until {clock(until)}"
+  }
+
+  "Ready"
+}
+
+fn distance(hindrance: Refusal) -> (Int, Minute) {
+  match hindrance {
+    :resting(_, until) => (0, until)
+    :playing(_) => (1, 0)
+    else => (2, 0)
+  }
+}
+
+expect [full_clock(0), full_clock(35), full_clock(449), full_clock(450), full_clock(515)]
+  == ["4:30 pm", "5:05 pm", "11:59 pm", "12:00 am", "1:05 am"]
+
+expect [span(59), span(60), span(125)] == ["59 min", "1 h", "2 h 5 min"]
