@@ -6,11 +6,25 @@
   --gutter: 0.85rem;
   --margin: clamp(0.6rem, 1.5vw, 1.5rem);
   --font-size: 15px;
+  --late: light-dark(#c92a2a, #ff8080);
 }
 
-body { background: light-dark(#f1f0f6, #0e0d1c) }
+html, body { background: light-dark(#f1f0f6, #0e0d1c) }
 
-.console > main { max-width: 1700px; margin-inline: auto; padding: var(--gutter) var(--margin) 2rem }
+.console > main {
+  display: grid;
+  grid-template-columns: minmax(0, 1fr) 26rem;
+  align-items: start;
+  gap: var(--gutter);
+  max-width: 1760px;
+  margin-inline: auto;
+  padding: var(--gutter) var(--margin) 2rem;
+}
+.floor, .outlook { display: grid; grid-template-columns: minmax(0, 1fr); gap: var(--gutter) }
+
+@media (max-width: 1200px) {
+  .console > main { grid-template-columns: minmax(0, 1fr) }
+}
 
 .panel {
   min-width: 0;

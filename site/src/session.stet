@@ -1,6 +1,7 @@
 // The page's state: the evening that's being run, and its clock.
 import ./diary { Setup }
 import ./evening { Evening }
+import ./forecast
 
 pub table Speed | title: Str | minute: Duration {
   steady        | "1×"       | 1s
@@ -15,6 +16,7 @@ pub var speed = Speed.brisk
 pub live today = @tonight.today
 pub live likely_plan = @tonight.likely_plan()
 pub live waiting = @likely_plan.waiting(@today)
+pub live spread = forecast.spread(@tonight)
 
 task run_clock {
   run while @is_playing and not @tonight.is_over()

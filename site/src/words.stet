@@ -20,6 +20,16 @@ pub fn span(minutes: Int) -> Text {
   if minutes % 60 == 0 { "{minutes / 60} h" } else { "{minutes / 60} h {minutes % 60} min" }
 }
 
+pub fn lateness(minutes: Int) -> Text {
+  if minutes > 0 {
+    "{span(minutes)} late"
+  } else if minutes < 0 {
+    "{span(-minutes)} early"
+  } else {
+    "On time"
+  }
+}
+
 pub fn signed(number: Int) -> Text {
   if number > 0 { "+{number}" } else if number < 0 { "−{-number}" } else { "0" }
 }

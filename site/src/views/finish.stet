@@ -1,0 +1,67 @@
+// The likely finish, and the spread of futures that it comes from.
+import ../forecast { Spread, bar_minutes, hall_closes }
+import ../session
+import ../words { clock, full_clock }
+
+pub view Finish() {
+  live rest = session.today.rest
+  live printed = forecast.programme(@rest).finish()
+  live likely = session.spread.likely()
+  live range = session.spread.range()
+
+  <section class="finish panel" aria-label="Finish">
+    <header>
+      <div>
+        <h2>"Likely finish"</h2>
+        <strong id="finish" class.danger={@likely > hall_closes}>{full_clock(@likely)}</strong>
+      </div>
+      <p id="lateness">
+        <span class="badge warning">{words.lateness(@likely - @printed)}</span>
+        <small>" The programme said {clock(@printed)}"</small>
+      </p>
+    </header>
+    <Histogram spread={session.spread}/>
+    <p id="odds">
+      "8 in 10 futures end from {clock(@range.0)} to {clock(@range.1)}. "
+      <b>"{session.spread.percent_by(hall_closes)}%"</b>
+      " end by {clock(hall_closes)}, when the hall closes."
+    </p>
+  </section>
+}
+
+const width = 360
+const bar_height = 44
+
+view Histogram(spread: Spread) {
+  bars = spread.bars()
+  tallest = bars.map(bar => bar.count).max() else return
+
+  // The axis is in whole half hours, so that it seldom moves.
+  from = min(hall_closes - 45, (spread.finishes[0] - bar_minutes) / 30 * 30)
+  to = max(hall_closes + 45, (spread.finishes[forecast.future_count - 1] + 1).ceil_div(30) * 30)
+  scale = F64(width) / F64(to - from)
+  closing = F64(hall_closes - from) * scale
+
+  <svg viewBox="0 0 {width} {bar_height + 16}" role="img" aria-label="When the futures end">
+    for bar in bars {
+      height = (bar_height * bar.count).ceil_div(tallest)
+      <rect
+        class.late={bar.until > hall_closes}
+        x={F64(bar.until - bar_minutes - from) * scale + 1.0}
+        y={bar_height - height}
+        width={F64(bar_minutes) * scale * 0.88}
+        height={height}
+        rx="1.5"
+        data-tip="{bar.count} of 100 end from {clock(bar.until - bar_minutes + 1)} to {clock(bar.until)}"
+      />
+    }
+    <path class="axis" d="M0 {bar_height}h{width}"/>
+    <path class="closing" d="M{closing} 0v{bar_height}"/>
+    <text class="closing-label" x={closing + 4.0} y="9">"Hall closes"</text>
+    for minute in from + 30..to by 30 {
+      <text x={F64(minute - from) * scale} y={bar_height + 13} text-anchor="middle">
+        {clock(minute)}
+      </text>
+    }
+  </svg>
+}

@@ -1,0 +1,30 @@
+import test_tabs { css, open_tab }
+
+with test_tabs
+
+test "the timeline lays the plan out by mat, with Kagal's first match after its bus is due" {
+  tab = open_tab("/")
+  expect tab.count(css("button.block")) == 31
+  expect tab.texts(css("button.current b")) == ["A2", "B1", "B2"]
+  expect tab.texts(css("button.unsettled b")).sorted()
+    == ["Final", "QF1", "QF2", "QF3", "QF4", "SF1", "SF2"]
+
+  // A usual evening's plan allows each match 27 minutes, and the bus is due at 5:40. Nesari are
+  // resting then, so Kagal begin with Ajara.
+  expect tab.texts(css("#lane-one button b"))[..4] == ["A2", "C1", "D2", "A3"]
+  expect tab.is_visible("A3, Kagal v Ajara, 5:51 to 6:18")
+}
+
+test "a block sits under its time on the axis, and the line at the present minute" {
+  tab = open_tab("/")
+  tab.resize(1440, 900)
+  start = tab.bounding_box(css(".axis span", text: "4:30"))
+  hour = tab.bounding_box(css(".axis span", text: "5:30"))
+  origin = start.x + start.width / 2.0
+  minute = (hour.x + hour.width / 2.0 - origin) / 60.0
+  block = tab.bounding_box("A3, Kagal v Ajara, 5:51 to 6:18")
+  expect (block.x - origin - 81.0 * minute).abs() < 1.5
+  expect (block.width - 27.0 * minute).abs() < 1.5
+  expect (tab.bounding_box(css(".line.closing")).x - origin - 375.0 * minute).abs() < 2.0
+  expect (tab.bounding_box(css(".line.now")).x - origin).abs() < 1.5
+}
