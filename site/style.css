@@ -53,3 +53,19 @@ html, body { background: light-dark(#f1f0f6, #0e0d1c) }
 
 .team { display: inline-flex; align-items: center; gap: 0.45em; white-space: nowrap }
 .team i { flex: none; width: 0.65em; height: 0.65em; border-radius: 50% }
+
+.panel-heading { display: flex; flex-wrap: wrap; align-items: baseline; justify-content: space-between; gap: 0 1rem }
+.panel-heading small { color: var(--muted-foreground) }
+
+/* A data table with short rows, which sits in a panel and so needs no frame. */
+.compact { border: 0; background: none; font-size: 0.88rem; font-variant-numeric: tabular-nums }
+.compact tr { --row-background: var(--card) }
+.compact :is(th, td) { height: 1.95rem; padding: 0 0.35rem; white-space: nowrap }
+.shift { color: var(--primary-text); font-weight: 700 }
+
+.modal { width: min(31rem, 100vw - 1rem); max-width: none }
+.modal.wide { width: min(54rem, 100vw - 1rem) }
+.modal > header { display: flex; align-items: center; justify-content: space-between; gap: 1rem }
+.modal > header h2 { margin: 0 }
+.toasts { --toasts-inset: auto auto 1rem 1rem }
+.compact.roomy td { height: 2.4rem }

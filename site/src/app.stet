@@ -1,5 +1,9 @@
+import widgets/toasts
 import widgets/tooltips
+import ./views/warm_ups { WarmUps }
 import ./views/mats { Mats }
+import ./session
+import ./views/choices { Chooser, MatchDetails }
 import ./views/finish { Finish }
 import ./views/timeline { Timeline }
 import ./views/top_bar { TopBar }
@@ -9,8 +13,15 @@ view Page() {
     <TopBar/>
     <main>
       <div class="floor"><Mats/><Timeline/></div>
-      <div class="outlook"><Finish/></div>
+      <div class="outlook"><Finish/><WarmUps/></div>
     </main>
+    match session.dialog {
+      some(:change_call(mat)) => <Chooser mat={mat} replaces_call={true}/>
+      some(:choose_next(mat)) => <Chooser mat={mat} replaces_call={false}/>
+      some(:match_details(id)) => <MatchDetails id={id}/>
+      none => {}
+    }
+    <toasts.ToastList/>
     <tooltips.Tooltips/>
   </div>
 }

@@ -4,7 +4,7 @@ import ./day { Bout, Day, Mat, Minute, Referee, Refusal }
 import ./diary { Change, Diary, Entry, Setup }
 import ./draw { MatchId, Side, TeamId, match_count, team_count }
 import ./luck { Bus }
-import ./needs { Needs }
+import ./needs { Needs, Stakes }
 import ./plan { Orders, Plan, Timings }
 import ./play { Halt, Play, Stoppage }
 
@@ -108,6 +108,11 @@ fn Evening.record_result(edit self, id: MatchId, score: day.Score) {
   for side in were_open {
     if @today.entrant(side) is some(team) { @announce(:settled(side, team)) }
   }
+}
+
+// How much depends on a match that hasn't been called.
+pub fn Evening.stakes(self, id: MatchId) -> Stakes {
+  @needs[id].stakes(needs.matches_left(@today, @needs))
 }
 
 // Guesses from what the organizer can see. `overrun` is how far a whole match would run over, and

@@ -1,6 +1,7 @@
 // When the evening is likely to end, and how far off that could be.
 import random
-import ./day { Day, Minute, Rest }
+import ./day { Day, Minute, Refusal, Rest }
+import ./diary { Change }
 import ./draw { match_count, team_count }
 import ./evening { Evening }
 import ./luck
@@ -71,4 +72,12 @@ pub fn Spread.bars(self) -> List<Bar> {
   }
 
   counts.map((until, count) => Bar { until, count })
+}
+
+pub type Effect = finish_at(Minute) | refused(Refusal)
+
+// What a change would do to the likely finish, without making it.
+pub fn effect(current: Evening, change: Change) -> Effect {
+  changed = current.changed(change) catch reason { return :refused(reason) }
+  :finish_at(spread(changed).likely())
 }

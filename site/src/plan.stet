@@ -11,6 +11,14 @@ pub data Orders {
   held_until: Map<MatchId, Minute> = Map(),
 }
 
+pub fn Orders.is_holding(self, id: MatchId, minute: Minute) -> Bool {
+  @held_until.get(id) is some(until) and minute < until
+}
+
+pub fn Orders.covers(self, id: MatchId, minute: Minute) -> Bool {
+  @is_holding(id, minute) or @lined_up.any((_, kept) => kept == id)
+}
+
 pub fn Orders.forget(edit self, id: MatchId) {
   @lined_up.retain((_, kept) => kept != id)
   _ = @held_until.swap_remove(id)
@@ -105,7 +113,7 @@ fn Draft.choose(self, mat: Mat, minute: Minute, all: [Needs], orders: Orders) ->
   var best: (Stakes, MatchId)? = none
   for id in @waiting {
     if not @is_ready(all[id], minute) or @is_spoken_for(id, all, orders) { continue }
-    if orders.held_until.get(id) is some(until) and minute < until { continue }
+    if orders.is_holding(id, minute) { continue }
     stakes = all[id].stakes(@matches_left)
     if best is none or best is some((highest, _)) and stakes > highest { best = (stakes, id) }
   }

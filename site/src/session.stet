@@ -1,7 +1,12 @@
 // The page's state: the evening that's being run, and its clock.
-import ./diary { Setup }
+import widgets/toasts
+import ./day { Mat }
+import ./diary { Change, Setup }
+import ./draw { MatchId, TeamId }
 import ./evening { Evening }
 import ./forecast
+import ./warm_up
+import ./words
 
 pub table Speed | title: Str | minute: Duration {
   steady        | "1×"       | 1s
@@ -9,22 +14,35 @@ pub table Speed | title: Str | minute: Duration {
   fast          | "10×"      | 100ms
 }
 
+pub type Dialog = change_call(Mat) | choose_next(Mat) | match_details(MatchId)
+
 pub var tonight = Evening(Setup {})
 pub var is_playing = false
 pub var speed = Speed.brisk
+pub var dialog: Dialog? = none
+
+// How far the latest change moved each team's warm-up. It's shown until the clock moves on.
+pub var shifts = Map<TeamId, Int>()
 
 pub live today = @tonight.today
 pub live likely_plan = @tonight.likely_plan()
 pub live waiting = @likely_plan.waiting(@today)
+pub live settled_waiting = @waiting.filter(it => @tonight.needs[it.id].feeders.is_empty())
 pub live spread = forecast.spread(@tonight)
+pub live notices = warm_up.notices(@tonight, @likely_plan)
 
 task run_clock {
   run while @is_playing and not @tonight.is_over()
 
   loop {
     await sleep(@speed.minute)
-    @tonight.tick()
+    advance(it => it.tick())
   }
+}
+
+fn advance(run: pure fn(edit Evening)) {
+  run(edit @tonight)
+  @shifts = Map()
 }
 
 pub fn toggle_clock() { @is_playing = not @is_playing }
@@ -33,5 +51,33 @@ pub fn set_speed(chosen: Speed) { @speed = chosen }
 
 pub fn skip_to_next_call() {
   @is_playing = false
-  @tonight.run_to_next_call()
+  advance(it => it.run_to_next_call())
+}
+
+// The clock stops, so that the choices stay true while the organizer thinks.
+pub fn open(wanted: Dialog) {
+  @is_playing = false
+  @dialog = wanted
+}
+
+pub fn close() { @dialog = none }
+
+pub fn make(change: Change) {
+  changed = @tonight.changed(change) catch reason {
+    toasts.show("{words.refusal(reason)}.", kind: :error)
+    return
+  }
+
+  (finish_before, notices_before) = (@spread.likely(), copy @notices)
+  @tonight = changed
+  @shifts = warm_up.shifts(notices_before, @notices)
+  close()
+  toasts.show("{words.done(change)} {words.outcome(finish_before, @spread.likely(), @shifts.size)}")
+}
+
+pub fn undo() {
+  earlier = @tonight.diary().undone() else return
+  @is_playing = false
+  advance(it => it = evening.replay(earlier))
+  toasts.show("Back at {words.full_clock(earlier.now)}, before your change.")
 }

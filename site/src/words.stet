@@ -1,7 +1,9 @@
 // How the console words its times, matches and refusals.
 import ./day { Day, Minute, Refusal }
+import ./diary { Change }
 import ./draw { MatchId, Side, town }
 import ./evening { Evening }
+import ./needs { Stakes }
 
 // The evening begins at 4:30 pm.
 pub const opening_minute_of_day = 16 * 60 + 30
@@ -59,11 +61,13 @@ pub fn refusal(reason: Refusal) -> Text {
 // What a match that hasn't been called is waiting for. Of two teams, it names the one that's
 // further from being ready.
 pub fn wait(tonight: Evening, id: MatchId) -> Text {
-  needs = tonight.needs[id]
-  if needs.feeders.size > 3 { return "Waits for {needs.feeders.size} pool results" }
-  if needs.feeders.size > 0 { return "Waits for {needs.feeders.map(draw.code).join(", ")}" }
+  wanted = tonight.needs[id]
+  if wanted.feeders.size > 3 { return "Waits for {wanted.feeders.size} pool results" }
+  if wanted.feeders.size > 0 {
+    return "Waits for {wanted.feeders.map(draw.code).join(", ")}"
+  }
 
-  hindrances = needs.teams.filter_map(team => tonight.today.hindrance(team))
+  hindrances = wanted.teams.filter_map(team => tonight.today.hindrance(team))
   if hindrances.max_by(distance) is some(reason) { return refusal(reason) }
   if tonight.orders.held_until.get(id) is some(until) and tonight.today.now < until {
     return "Held until {clock(until)}"
@@ -78,6 +82,32 @@ fn distance(hindrance: Refusal) -> (Int, Minute) {
     :playing(_) => (1, 0)
     else => (2, 0)
   }
+}
+
+pub fn stakes(at_stake: Stakes) -> Text {
+  if at_stake.followers == 0 { return "Nothing" }
+  if at_stake.followers == 1 { return "1 match" }
+  "{at_stake.followers} matches, {at_stake.chain} in a row"
+}
+
+pub fn done(change: Change) -> Text {
+  match change {
+    :call_instead(mat, id) => "{draw.code(id)} is called to {mat.title}."
+    :line_up(mat, id) => "{draw.code(id)} goes next on {mat.title}."
+    :hold(id) => "{draw.code(id)} is held for {diary.hold_minutes} minutes."
+    :release(id) => "{draw.code(id)} is back in the queue."
+    :injure(mat) => "Play stops on {mat.title} for {diary.injury_minutes} minutes."
+  }
+}
+
+pub fn outcome(finish_before: Minute, finish_after: Minute, warm_ups_moved: Int) -> Text {
+  finish = if finish_after == finish_before {
+    "stays at {clock(finish_after)}"
+  } else {
+    "goes from {clock(finish_before)} to {clock(finish_after)}"
+  }
+
+  "The likely finish {finish}, and {warm_ups_moved.with_noun("warm-up moves", "warm-ups move")}."
 }
 
 expect [full_clock(0), full_clock(35), full_clock(449), full_clock(450), full_clock(515)]

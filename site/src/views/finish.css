@@ -11,4 +11,4 @@ rect.late { fill: var(--late) }
 .axis { stroke: var(--border) }
 .closing { stroke: var(--late); stroke-dasharray: 3 2 }
 text { font-size: 10px; fill: var(--muted-foreground) }
-.closing-label { fill: var(--late); paint-order: stroke; stroke: var(--card); stroke-width: 3px }
+.closing-label { fill: var(--late) }

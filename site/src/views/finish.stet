@@ -30,7 +30,7 @@ pub view Finish() {
 }
 
 const width = 360
-const bar_height = 44
+const bar_height = 38
 
 view Histogram(spread: Spread) {
   bars = spread.bars()
@@ -42,7 +42,7 @@ view Histogram(spread: Spread) {
   scale = F64(width) / F64(to - from)
   closing = F64(hall_closes - from) * scale
 
-  <svg viewBox="0 0 {width} {bar_height + 16}" role="img" aria-label="When the futures end">
+  <svg viewBox="0 -12 {width} {bar_height + 28}" role="img" aria-label="When the futures end">
     for bar in bars {
       height = (bar_height * bar.count).ceil_div(tallest)
       <rect
@@ -56,8 +56,8 @@ view Histogram(spread: Spread) {
       />
     }
     <path class="axis" d="M0 {bar_height}h{width}"/>
-    <path class="closing" d="M{closing} 0v{bar_height}"/>
-    <text class="closing-label" x={closing + 4.0} y="9">"Hall closes"</text>
+    <path class="closing" d="M{closing} -11V{bar_height}"/>
+    <text class="closing-label" x={closing + 4.0} y="-3">"Hall closes"</text>
     for minute in from + 30..to by 30 {
       <text x={F64(minute - from) * scale} y={bar_height + 13} text-anchor="middle">
         {clock(minute)}

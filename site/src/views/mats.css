@@ -28,6 +28,8 @@
 .next { display: grid; gap: 0.15rem; padding-block: 0.5rem; border-top: 1px solid var(--border) }
 .next small { color: var(--muted-foreground) }
 .next > span { font-size: 0.9rem; white-space: nowrap; overflow: hidden; text-overflow: ellipsis }
+footer { display: flex; flex-wrap: wrap; gap: 0.35rem; margin-top: auto; padding: 0 0.5rem 0.7rem 0.85rem }
+footer .ghost { margin-inline-start: auto }
 
 @media (max-width: 800px) {
   .mats { grid-template-columns: minmax(0, 1fr) }

@@ -1,5 +1,6 @@
 // A card for each mat: what's on it, and what's next.
 import ../day { Mat }
+import ../diary
 import ../draw
 import ../plan { Booking }
 import ../play { Play }
@@ -35,16 +36,58 @@ view MatCard(mat: Mat) {
     }
     <Court current={@current}/>
     if @current is some(current) { <Progress current={current}/> } else { <Idle next={@next}/> }
-    <p class="next">
-      if @next is some(next) {
-        <small>"Next, about {clock(next.start)}"</small>
-        <span><Code id={next.id}/>" {words.versus(session.today, next.id)}"</span>
-      } else {
-        <small>"Next"</small>
-        <span>"Nothing planned"</span>
-      }
-    </p>
+    <UpNext mat={mat} next={@next}/>
+    <Actions mat={mat} current={@current}/>
   </section>
+}
+
+view UpNext(mat: Mat, next: Booking?) {
+  <p class="next">
+    if next is some(booking) {
+      is_chosen = session.tonight.orders.lined_up.has(mat)
+      <small>
+        "{if is_chosen { "Your choice" } else { "Next" }}, about {clock(booking.start)}"
+      </small>
+      <span><Code id={booking.id}/>" {words.versus(session.today, booking.id)}"</span>
+    } else {
+      <small>"Next"</small>
+      <span>"Nothing planned"</span>
+    }
+  </p>
+}
+
+view Actions(mat: Mat, current: Play?) {
+  has_choices = not session.settled_waiting.is_empty()
+
+  <footer>
+    <button
+      class="small"
+      aria-label="Change call on {mat.title}"
+      disabled={
+        not (has_choices and current is some(called) and session.today.can_withdraw(called.id))
+      }
+      on.click={session.open(:change_call(mat))}
+    >
+      "Change call"
+    </button>
+    <button
+      class="small"
+      aria-label="Choose next on {mat.title}"
+      disabled={not has_choices}
+      on.click={session.open(:choose_next(mat))}
+    >
+      "Choose next"
+    </button>
+    <button
+      class="small ghost"
+      aria-label="Simulate an injury on {mat.title}"
+      data-tip="Simulate a {diary.injury_minutes}-minute injury"
+      disabled={current?.can_halt() != true}
+      on.click={session.make(:injure(mat))}
+    >
+      "Injury"
+    </button>
+  </footer>
 }
 
 view Scoreboard(current: Play) {

@@ -1,5 +1,8 @@
 // Small pieces that several panels share.
+import icons { Icon }
+import widgets/dialog
 import ../draw { MatchId, TeamId }
+import ../session
 
 pub view TeamName(team: TeamId) {
   <span class="team"><i style.background-color={draw.color(team)}></i>{draw.town(team)}</span>
@@ -12,3 +15,15 @@ pub view Code(id: MatchId) {
 
 // 0 to 3 for the pools, and 4 for the knockout.
 pub fn stage(id: MatchId) -> Int { min(id / 6, 4) }
+
+pub view Modal(title: Str, is_wide: Bool = false, children: view()) {
+  <dialog.Dialog class="modal" class.wide={is_wide} aria-label={title} on.close={session.close()}>
+    <header>
+      <h2>{title}</h2>
+      <button class="ghost icon" aria-label="Close" on.click={session.close()}>
+        <Icon name={icons.x}/>
+      </button>
+    </header>
+    children()
+  </dialog.Dialog>
+}

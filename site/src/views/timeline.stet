@@ -81,6 +81,7 @@ view Block(booking: Booking) {
     style.width="{percent(minutes)}%"
     aria-label={summary}
     data-tip={summary}
+    on.click={session.open(:match_details(id))}
   >
     <b>{draw.code(id)}</b>
     <span>{initials(home)}</span>

@@ -34,6 +34,15 @@ pub view TopBar() {
           </button>
         }
       </div>
+      <button
+        class="ghost icon"
+        aria-label="Undo"
+        data-tip="Go back to just before your last change"
+        disabled={session.tonight.changes.is_empty()}
+        on.click={session.undo()}
+      >
+        <Icon name={icons.undo_2}/>
+      </button>
     </div>
   </header>
 }

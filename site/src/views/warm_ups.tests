@@ -1,0 +1,24 @@
+import test_tabs { css, open_tab }
+
+with test_tabs
+
+test "warm-ups are listed soonest first, ten minutes before each team's call" {
+  tab = open_tab("/")
+
+  // Turns of 27 minutes begin at 4:57, 5:24 and 5:51.
+  expect tab.texts(css(".warm-ups tbody td:nth-child(4)"))
+    == List<Text>.filled(6, "4:47") + List<Text>.filled(6, "5:14") + List<Text>.filled(4, "5:41")
+  expect tab.texts(css(".warm-ups tbody tr:first-child td"))
+    == ["Vadgaon", "Ready", "C1 Mat 1", "4:47"]
+  expect tab.texts(css(".warm-ups tbody tr:nth-child(13) td"))
+    == ["Kagal", "Bus due 5:40", "A3 Mat 1", "5:41"]
+}
+
+test "a team whose next match isn't settled is told what it depends on" {
+  tab = open_tab("/")
+  for _ in 0..20 { tab.click("Next call") }
+  rows = tab.texts(css(".warm-ups tbody td")).chunks(4).map(cells => cells.join("|"))
+  expect rows.has("Gargoti|Rest to 7:55|QF2 if 2nd|8:09")
+  expect rows.has("Hupari|On Mat 2|SF1 if they win|8:56")
+  expect rows.has("Panhala|Out||")
+}
