@@ -69,3 +69,7 @@ html, body { background: light-dark(#f1f0f6, #0e0d1c) }
 .modal > header h2 { margin: 0 }
 .toasts { --toasts-inset: auto auto 1rem 1rem }
 .compact.roomy td { height: 2.4rem }
+
+.boards { padding-top: 0.2rem; container-type: inline-size }
+.boards [role=tabpanel] { margin: 0; padding-top: 0.4rem }
+.footnote { margin: 0.5rem 0 0; font-size: 0.8rem; color: var(--muted-foreground) }

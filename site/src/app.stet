@@ -3,6 +3,7 @@ import widgets/tooltips
 import ./views/warm_ups { WarmUps }
 import ./views/mats { Mats }
 import ./session
+import ./views/boards { Boards }
 import ./views/choices { Chooser, MatchDetails }
 import ./views/finish { Finish }
 import ./views/timeline { Timeline }
@@ -12,7 +13,7 @@ view Page() {
   <div class="console">
     <TopBar/>
     <main>
-      <div class="floor"><Mats/><Timeline/></div>
+      <div class="floor"><Mats/><Timeline/><Boards/></div>
       <div class="outlook"><Finish/><WarmUps/></div>
     </main>
     match session.dialog {

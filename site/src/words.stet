@@ -36,6 +36,13 @@ pub fn signed(number: Int) -> Text {
   if number > 0 { "+{number}" } else if number < 0 { "−{-number}" } else { "0" }
 }
 
+pub table ordinal(place: Int) -> Str {
+  1    => "1st"
+  2    => "2nd"
+  3    => "3rd"
+  else => "4th"
+}
+
 pub fn side_name(today: Day, side: Side) -> Text {
   if today.entrant(side) is some(team) { town(team) } else { side.label() }
 }

@@ -1,0 +1,61 @@
+// The knockout, from the quarter-finals to the final.
+import ../day { Bout }
+import ../draw { MatchId, Round, Side }
+import ../session
+import ../words { clock }
+import ./parts { Code, TeamName }
+
+pub view Bracket() {
+  <div class="bracket">
+    for round in Round.all[1..] {
+      <div class="round" role="group" aria-label={round.title}>
+        for id in draw.pool_match_count..draw.match_count {
+          if draw.round_of(id) == round { <div class="slot"><Tie id={id}/></div> }
+        }
+      </div>
+    }
+  </div>
+}
+
+// The points so far, or none before the match is called.
+fn points(id: MatchId) -> (Int, Int)? {
+  bout = try session.today.bouts[id]
+  if bout.finish is some(end) { return (end.score.home, end.score.away) }
+  current = try session.tonight.plays.get(bout.mat)
+  (current.home.points, current.away.points)
+}
+
+view Tie(id: MatchId) {
+  booking = session.likely_plan.bookings[id]
+  (home, away) = draw.sides(id)
+  bout = session.today.bouts[id]
+
+  <button
+    class="plain tie"
+    class.current={bout is not none and bout?.finish is none}
+    on.click={session.open(:match_details(id))}
+  >
+    <span class="when">
+      <Code id={id}/>
+      <small>
+        " {if bout is none { "~{clock(booking.start)}" } else if bout?.finish is none { booking.mat.title } else { "Played" }}"
+      </small>
+    </span>
+    <Entrant side={home} points={points(id)?.0} bout={bout}/>
+    <Entrant side={away} points={points(id)?.1} bout={bout}/>
+  </button>
+}
+
+view Entrant(side: Side, points: Int?, bout: Bout?) {
+  team = session.today.entrant(side)
+  winner = bout?.winner()
+
+  <span class="entrant" class.won={winner is not none and winner == team}>
+    if team is some(known) {
+      <TeamName team={known}/>
+    } else {
+      <span class="muted">{side.label()}</span>
+    }
+    if points is some(scored) { <span>" {scored}"</span> }
+  </span>
+}
