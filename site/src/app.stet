@@ -6,6 +6,7 @@ import ./session
 import ./views/boards { Boards }
 import ./views/choices { Chooser, MatchDetails }
 import ./views/finish { Finish }
+import ./views/news { Ticker }
 import ./views/timeline { Timeline }
 import ./views/top_bar { TopBar }
 
@@ -13,6 +14,7 @@ view Page() {
   <div class="console">
     <TopBar/>
     <main>
+      <Ticker/>
       <div class="floor"><Mats/><Timeline/><Boards/></div>
       <div class="outlook"><Finish/><WarmUps/></div>
     </main>

@@ -9,7 +9,7 @@ import ./plan { Orders, Plan, Timings }
 import ./play { Halt, Play, Stoppage }
 
 pub type Happening =
-  | called(MatchId, Bout)
+  | called(MatchId, Bout, Stakes)
   | withdrawn(MatchId)
   | halted(MatchId, Stoppage)
   | tied(MatchId, points: Int)
@@ -148,11 +148,12 @@ fn Evening.make_calls(edit self) {
 }
 
 fn Evening.call(edit self, id: MatchId, mat: Mat) {
+  at_stake = @stakes(id)
   @today.call(id, mat, @freshest_referee())
   bout = copy @today.bouts[id] else panic("the call was accepted")
   @plays[mat] = Play(@setup.seed, id, bout.home, bout.away)
   @orders.forget(id)
-  @announce(:called(id, bout))
+  @announce(:called(id, bout, at_stake))
 }
 
 // The referee who has been off the mats for longest. With four for three mats, one always is off.

@@ -1,11 +1,15 @@
 // The tabs under the timeline.
 import widgets/tabs
 import ./bracket { Bracket }
+import ./news { Announcements }
 import ./pools { Pools }
+import ./queue { Queue }
 
 table Board | title: Str {
   pools     | "Pools"
   knockout  | "Knockout"
+  queue     | "Queue"
+  log       | "Log"
 }
 
 pub view Boards() {
@@ -25,6 +29,8 @@ pub view Boards() {
       match @board {
         :pools => <Pools/>
         :knockout => <Bracket/>
+        :queue => <Queue/>
+        :log => <Announcements/>
       }
     </tabs.Panel>
   </section>

@@ -40,3 +40,33 @@ test "the bracket fills in as places are settled and matches are won" {
   expect tab.texts(css(".when small"))
     == ["Played", "Played", "Mat 1", "Played", "Mat 2", "~9:35", "~10:22"]
 }
+
+test "the queue says when each match is likely, what depends on it and what it waits for" {
+  tab = open_tab("/")
+  for _ in 0..20 { tab.click("Next call") }
+  tab.click("Queue")
+  rows = tab.texts(css(".boards tbody td:not(:empty)")).chunks(4).map(cells => cells.join("|"))
+  expect rows.size == 7
+
+  // A3 now decides only Pool A's second place, which leads to QF3, SF2 and the final.
+  expect rows[0] == "A3 Kagal v Ajara|8:06 on Mat 1|3 matches, 3 in a row|Kagal are on a mat"
+  expect rows[3]
+    == "QF3 Shirol v Pool A second|8:53 on Mat 1|2 matches, 2 in a row|Waits for A1, A3"
+  tab.click(css(".boards button", text: "A3 Kagal v Ajara"))
+  expect tab.is_visible("Next on Mat 3")
+}
+
+test "the log has everything, latest first, and the ticker has the results" {
+  tab = open_tab("/")
+  expect tab.count(css(".welcome")) == 1
+  for _ in 0..2 { tab.click("Next call") }
+  expect tab.texts(css(".ticker p")) == [
+    "4:55 B1: Uttur beat Panhala 27–25.",
+    "4:55 A2: Hupari beat Ajara 27–24.",
+    "4:51 B2: Murgud beat Shirol 24–21.",
+  ]
+  tab.click("Log")
+  lines = tab.texts(css(".log p"))
+  expect lines.first() == "4:55 D1: Gargoti and Kurundwad to Mat 2. 9 matches depend on it."
+  expect lines.last() == "4:30 Kagal's bus is late, and now due at 5:40."
+}

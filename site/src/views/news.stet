@@ -1,0 +1,53 @@
+// The announcements: the latest along the top, and all of them in the log.
+import ../announcer
+import ../evening { Happening, News }
+import ../session
+import ../words { clock }
+import icons { Icon }
+
+const ticker_size = 3
+
+// The mats show calls and stoppages as they happen, so the ticker leaves those out.
+fn is_headline(news: News) -> Bool { news.what is not :called(_, _, _) | :halted(_, _) }
+
+pub view Ticker() {
+  <div class="ticker">
+    if session.today.now == 0 {
+      <p class="welcome">
+        <b>"You're the organizer. "</b>
+        "Press Play, and the console calls each match as a mat comes free. "
+        "Overrule it when you like, and try to finish before the hall closes."
+      </p>
+    } else {
+      for i, news in session.tonight.news.filter(is_headline).reversed() key i {
+        if i < ticker_size { <Line news={news}/> }
+      }
+    }
+  </div>
+}
+
+pub view Announcements() {
+  <div class="log" role="group" aria-label="Announcements, latest first" tabindex="0">
+    for i, news in session.tonight.news.reversed() key i { <Line news={news}/> }
+  </div>
+}
+
+view Line(news: News) {
+  <p class="line">
+    <time>"{clock(news.at)} "</time>
+    <Symbol what={news.what}/>
+    <span>{announcer.say(news.what)}</span>
+  </p>
+}
+
+view Symbol(what: Happening) {
+  match what {
+    :called(_, _, _) => <Icon name={icons.megaphone}/>
+    :withdrawn(_) => <Icon name={icons.undo_2}/>
+    :halted(_, _) | :tied(_, _) => <Icon class="warning" name={icons.timer}/>
+    :finished(_, _) => <Icon name={icons.flag}/>
+    :settled(_, _) => <Icon class="success" name={icons.lock}/>
+    :bus_late(_, _) => <Icon class="danger" name={icons.bus}/>
+    :bus_arrived(_) => <Icon class="success" name={icons.bus}/>
+  }
+}

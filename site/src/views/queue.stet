@@ -1,0 +1,46 @@
+// The matches that haven't been called, in the order that they're likely to be.
+import ../draw { MatchId }
+import ../session
+import ../words { clock }
+import ./parts { Code }
+import extra/data_table
+import fields
+
+data Row { id: MatchId }
+
+Row is fields.Fields
+
+pub view Queue() {
+  live rows = session.waiting.map(booking => Row { id: booking.id })
+  live columns = [
+    data_table.column("match", "Match", cell_class: "card-top", has_data: false),
+    data_table.column("call", "Likely call", has_data: false),
+    data_table.column("stakes", "What depends on it", has_data: false),
+    data_table.column("state", "State", has_data: false),
+  ]
+  live table = data_table.table(@rows, row => "{row.id}", @columns, is_paged: false)
+
+  <data_table.Table
+    table={@table}
+    label="Queue"
+    empty="Every match has been called."
+    class="compact"
+    style.max-height="20rem"
+  >
+    view cell(row, field) {
+      booking = session.likely_plan.bookings[row.id]
+      match field {
+        "match" => <button class="link" on.click={session.open(:match_details(row.id))}>
+          <Code id={row.id}/>" {words.versus(session.today, row.id)}"
+        </button>
+        "call" => "{clock(booking.start)} on {booking.mat.title}"
+        "stakes" => "{words.stakes(session.tonight.stakes(row.id))}"
+        else => "{words.wait(session.tonight, row.id)}"
+      }
+    }
+  </data_table.Table>
+  <p class="footnote">
+    "A free mat gets the ready match with the most matches in a row still to follow it, "
+    "and of those, the one with the most in all."
+  </p>
+}
