@@ -6,7 +6,9 @@ import ./session
 import ./views/boards { Boards }
 import ./views/choices { Chooser, MatchDetails }
 import ./views/finish { Finish }
+import ./views/new_evening { NewEvening }
 import ./views/news { Ticker }
+import ./views/summary { Summary }
 import ./views/timeline { Timeline }
 import ./views/top_bar { TopBar }
 
@@ -15,13 +17,18 @@ view Page() {
     <TopBar/>
     <main>
       <Ticker/>
-      <div class="floor"><Mats/><Timeline/><Boards/></div>
+      <div class="floor">
+        if session.tonight.is_over() { <Summary/> } else { <Mats/> }
+        <Timeline/>
+        <Boards/>
+      </div>
       <div class="outlook"><Finish/><WarmUps/></div>
     </main>
     match session.dialog {
       some(:change_call(mat)) => <Chooser mat={mat} replaces_call={true}/>
       some(:choose_next(mat)) => <Chooser mat={mat} replaces_call={false}/>
       some(:match_details(id)) => <MatchDetails id={id}/>
+      some(:new_evening) => <NewEvening/>
       none => {}
     }
     <toasts.ToastList/>

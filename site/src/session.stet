@@ -1,7 +1,8 @@
 // The page's state: the evening that's being run, and its clock.
+import storage
 import widgets/toasts
 import ./day { Mat }
-import ./diary { Change, Setup }
+import ./diary { Change, Diary, Setup }
 import ./draw { MatchId, TeamId }
 import ./evening { Evening }
 import ./forecast
@@ -14,9 +15,11 @@ pub table Speed | title: Str | minute: Duration {
   fast          | "10×"      | 100ms
 }
 
-pub type Dialog = change_call(Mat) | choose_next(Mat) | match_details(MatchId)
+pub type Dialog = change_call(Mat) | choose_next(Mat) | match_details(MatchId) | new_evening
 
-pub var tonight = Evening(Setup {})
+live saved = storage.slot("evening", Diary {}, on.outside_change: follow_other_tab())
+
+pub var tonight = evening.replay(@saved.value)
 pub var is_playing = false
 pub var speed = Speed.brisk
 pub var dialog: Dialog? = none
@@ -36,13 +39,22 @@ task run_clock {
 
   loop {
     await sleep(@speed.minute)
-    advance(it => it.tick())
+    update(it => it.tick())
   }
 }
 
-fn advance(run: pure fn(edit Evening)) {
-  run(edit @tonight)
+// Whatever this tab does to the evening goes through here, and so is saved.
+fn update(change: pure fn(edit Evening)) {
+  change(edit @tonight)
   @shifts = Map()
+  @saved.set(@tonight.diary())
+}
+
+// There's one evening, so a tab stops its own clock and follows whichever was used last.
+fn follow_other_tab() {
+  @is_playing = false
+  @shifts = Map()
+  @tonight = evening.replay(@saved.value)
 }
 
 pub fn toggle_clock() { @is_playing = not @is_playing }
@@ -51,7 +63,15 @@ pub fn set_speed(chosen: Speed) { @speed = chosen }
 
 pub fn skip_to_next_call() {
   @is_playing = false
-  advance(it => it.run_to_next_call())
+  update(it => it.run_to_next_call())
+}
+
+pub fn skip_to_end() { update(it => it.run_to_end()) }
+
+pub fn start(setup: Setup) {
+  @is_playing = false
+  close()
+  update(it => it = Evening(setup))
 }
 
 // The clock stops, so that the choices stay true while the organizer thinks.
@@ -69,7 +89,7 @@ pub fn make(change: Change) {
   }
 
   (finish_before, notices_before) = (@spread.likely(), copy @notices)
-  @tonight = changed
+  update(it => it = copy changed)
   @shifts = warm_up.shifts(notices_before, @notices)
   close()
   toasts.show("{words.done(change)} {words.outcome(finish_before, @spread.likely(), @shifts.size)}")
@@ -78,6 +98,6 @@ pub fn make(change: Change) {
 pub fn undo() {
   earlier = @tonight.diary().undone() else return
   @is_playing = false
-  advance(it => it = evening.replay(earlier))
+  update(it => it = evening.replay(earlier))
   toasts.show("Back at {words.full_clock(earlier.now)}, before your change.")
 }

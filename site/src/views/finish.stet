@@ -4,15 +4,15 @@ import ../session
 import ../words { clock, full_clock }
 
 pub view Finish() {
+  live is_over = session.tonight.is_over()
   live rest = session.today.rest
   live printed = forecast.programme(@rest).finish()
   live likely = session.spread.likely()
-  live range = session.spread.range()
 
   <section class="finish panel" aria-label="Finish">
     <header>
       <div>
-        <h2>"Likely finish"</h2>
+        <h2>{if @is_over { "Finished" } else { "Likely finish" }}</h2>
         <strong id="finish" class.danger={@likely > hall_closes}>{full_clock(@likely)}</strong>
       </div>
       <p id="lateness">
@@ -20,13 +20,20 @@ pub view Finish() {
         <small>" The programme said {clock(@printed)}"</small>
       </p>
     </header>
-    <Histogram spread={session.spread}/>
-    <p id="odds">
-      "8 in 10 futures end from {clock(@range.0)} to {clock(@range.1)}. "
-      <b>"{session.spread.percent_by(hall_closes)}%"</b>
-      " end by {clock(hall_closes)}, when the hall closes."
-    </p>
+    if not @is_over {
+      <Histogram spread={session.spread}/>
+      <Odds spread={session.spread}/>
+    }
   </section>
+}
+
+view Odds(spread: Spread) {
+  (earliest, latest) = spread.range()
+  <p id="odds">
+    "8 in 10 futures end from {clock(earliest)} to {clock(latest)}. "
+    <b>"{spread.percent_by(hall_closes)}%"</b>
+    " end by {clock(hall_closes)}, when the hall closes."
+  </p>
 }
 
 const width = 360

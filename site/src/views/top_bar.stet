@@ -1,5 +1,6 @@
 // The clock, and the controls that run it.
 import icons { Icon }
+import widgets/menus
 import ../draw
 import ../session { Speed }
 import ../words
@@ -43,6 +44,11 @@ pub view TopBar() {
       >
         <Icon name={icons.undo_2}/>
       </button>
+      <menus.Menu class="ghost icon" aria-label="More">
+        view label() { <Icon name={icons.ellipsis_vertical}/> }
+        <menus.MenuItem disabled={@is_over} on.click={session.skip_to_end()}>"Skip to the end"</menus.MenuItem>
+        <menus.MenuItem on.click={session.open(:new_evening)}>"New evening…"</menus.MenuItem>
+      </menus.Menu>
     </div>
   </header>
 }

@@ -1,0 +1,91 @@
+import test_tabs { css, open_tab, wait }
+
+with test_tabs
+
+test "a reload brings back the evening, with its changes still there to undo" {
+  tab = open_tab("/")
+  tab.click("Next call")
+  tab.click("Change call on Mat 3")
+  tab.click("Call D2")
+  tab.click("Next call")
+  before = tab.texts(css("main"))
+  tab.reload()
+  expect tab.texts(css("main")) == before
+  tab.click("Undo")
+  expect tab.texts(css("[role=timer]")) == ["4:51 pm"]
+  expect tab.texts(css("#mat-three .scoreboard")) == ["Vadgaon 0–0 Rukadi"]
+}
+
+test "a second tab stops its clock and follows the one that was used last" {
+  first = open_tab("/")
+  second = open_tab("/")
+  first.click("1×")
+  first.click("Play")
+  wait(2500ms)
+  expect second.texts(css("[role=timer]")) == ["4:32 pm"]
+  second.click("Next call")
+  wait(5s)
+  expect first.texts(css("[role=timer]")) == ["4:51 pm"] and first.is_visible("Play")
+}
+
+test "a saved evening that's damaged, or has a change that breaks a rule, does no harm" {
+  tab = open_tab("/")
+  tab.store(:local, "evening", `{"setup":{"rest":-5},"now":50}`)
+  tab.reload()
+  expect tab.texts(css("[role=timer]")) == ["4:30 pm"]
+  tab.store(:local, "evening", `{"changes":[{"at":0,"change":{"call_instead":["one",0]}}],"now":1}`)
+  tab.reload()
+  expect tab.texts(css("[role=timer]")) == ["4:31 pm"]
+  expect tab.texts(css("#mat-one .scoreboard")) == ["Hupari 0–0 Ajara"]
+}
+
+test "a new evening needs a rest that's in range, and then keeps to it" {
+  tab = open_tab("/")
+  tab.click("Next call")
+  tab.click("More")
+  tab.click("New evening…")
+  for bad in ["", "61", "soon"] {
+    tab.type(css("dialog label:nth-child(1) input"), bad)
+    tab.click("Replace this evening")
+    expect tab.count(css("dialog")) == 1 and tab.texts(css("[role=timer]")) == ["4:51 pm"]
+  }
+
+  tab.type(css("dialog label:nth-child(1) input"), "35")
+  tab.type(css("dialog select"), "calm")
+  tab.click("Replace this evening")
+  expect tab.texts(css("[role=timer]")) == ["4:30 pm"]
+  expect tab.texts(css("#mat-one .scoreboard")) == ["Kagal 0–0 Nesari"]
+  tab.click("More")
+  tab.click("Skip to the end")
+  expect tab.texts(css(".summary dd"))[2] == "35 min"
+}
+
+test "the summary gives the champions and the evening's figures" {
+  tab = open_tab("/")
+  tab.click("More")
+  tab.click("Skip to the end")
+  expect tab.texts(css(".summary h2")) == ["Vadgaon Warriors are district champions"]
+  expect tab.texts(css(".summary p"))
+    == ["Final: Vadgaon beat Murgud 30–28.", "You finished at 10:36, with 9 min to spare."]
+
+  // The 31 matches took 769 minutes, where 651 were scheduled.
+  expect tab.texts(css(".summary dd")) == ["1 h 58 min", "4", "20 min", "0"]
+  tab.click("Log")
+  expect tab.texts(css(".log p")).count(line => line.contains("goes to extra raids")) == 4
+  expect tab.texts(css("#finish")) == ["10:36 pm"] and tab.is_disabled("Play")
+  tab.click("Try this one again")
+  expect tab.texts(css("[role=timer]")) == ["4:30 pm"] and not tab.is_disabled("Play")
+}
+
+test "the summary compares the organizer's evening with the console's own" {
+  tab = open_tab("/")
+  for mat in 1..=3 {
+    tab.click("Choose next on Mat {mat}")
+    tab.click("Line up A{2 * mat - 1}")
+  }
+
+  tab.click("More")
+  tab.click("Skip to the end")
+  expect tab.has_text(css("#verdict"), "after the hall should have closed.")
+  expect tab.has_text(css("#verdict"), "With none of your changes, it would have been 10:36.")
+}

@@ -1,0 +1,46 @@
+// What takes the place of the mats once the last match is over.
+import ../announcer
+import ../draw { final_match }
+import ../forecast { hall_closes }
+import ../review
+import ../session
+import ../words { clock, span }
+import icons { Icon }
+
+pub view Summary() {
+  live setup = session.tonight.setup
+  live unaided = review.unaided_finish(@setup)
+
+  final = session.today.bouts[final_match] else return
+  champions = final.winner() else return
+  now = session.today.now
+  <section class="summary panel dark" aria-label="Summary">
+    <div class="trophy" style.background-color={draw.color(champions)}><Icon name={icons.trophy}/></div>
+    <div class="story">
+      <h2>"{draw.full_name(champions)} are district champions"</h2>
+      <p>{announcer.result(final_match, final)}</p>
+      <p id="verdict">
+        if now <= hall_closes {
+          "You finished at {clock(now)}, with {span(hall_closes - now)} to spare."
+        } else {
+          "You finished at {clock(now)}, {span(now - hall_closes)} after the hall should have closed."
+        }
+        if not session.tonight.changes.is_empty() {
+          " With none of your changes, it would have been {clock(@unaided)}."
+        }
+      </p>
+    </div>
+    <dl>
+      <div><dt>"Overruns in all"</dt><dd>{span(review.minutes_overrun(session.today))}</dd></div>
+      <div><dt>"Ties played out"</dt><dd>"{review.tie_count(session.tonight)}"</dd></div>
+      if review.shortest_rest(session.today) is some(minutes) {
+        <div><dt>"Shortest rest"</dt><dd>{span(minutes)}</dd></div>
+      }
+      <div><dt>"Your changes"</dt><dd>"{session.tonight.changes.size}"</dd></div>
+    </dl>
+    <footer>
+      <button class="primary" on.click={session.open(:new_evening)}>"Run another evening"</button>
+      <button on.click={session.start(@setup)}>"Try this one again"</button>
+    </footer>
+  </section>
+}
