@@ -1,5 +1,6 @@
-header { display: flex; flex-wrap: wrap; justify-content: space-between; gap: 0.2rem 1rem }
-.legend { display: flex; flex-wrap: wrap; gap: 0.2rem 0.9rem; margin: 0; padding: 0; --stage: var(--foreground) }
+header { display: flex; flex-wrap: wrap; align-items: center; gap: 0.3rem 1rem }
+select { width: auto; min-height: 0; height: 1.8rem; padding-block: 0; margin-inline-end: auto; font-size: 0.85rem }
+.legend { display: flex; flex-wrap: wrap; gap: 0.2rem 0.9rem; margin: 0; padding: 0; --stage: var(--primary) }
 .legend li { display: flex; align-items: center; gap: 0.3rem; margin: 0; font-size: 0.78rem; color: var(--muted-foreground) }
 .legend i { position: static; width: 1rem; height: 0.7rem; padding: 0; border-radius: 2px }
 .legend i.overrun { height: 4px }
@@ -8,7 +9,7 @@ header { display: flex; flex-wrap: wrap; justify-content: space-between; gap: 0.
 .chart { position: relative; min-width: 46rem; margin: 0 0.2rem 1.2rem 3rem }
 .axis { position: relative; height: 1.3rem; font-size: 0.72rem; color: var(--muted-foreground) }
 .axis span { position: absolute; translate: -50% }
-.lane { position: relative; height: 3.5rem; border-top: 1px solid var(--border) }
+.lane { position: relative; height: 3.3rem; border-top: 1px solid var(--border) }
 .lane > b { position: absolute; top: 50%; left: -3rem; translate: 0 -50%; font-size: 0.8rem }
 
 .block {
@@ -37,10 +38,10 @@ button.block:hover { filter: brightness(0.95) }
 .overrun { position: absolute; inset: auto 0 0 auto; height: 4px; background: var(--late) }
 
 .band { position: absolute; inset-block: 1.3rem 0; background: light-dark(#4d46b524, #8f89f038) }
-.line { position: absolute; inset-block: 1.3rem -0.1rem; pointer-events: none; font-size: 0.72rem }
-.line span { position: absolute; top: 100%; white-space: nowrap }
+.marker { position: absolute; inset-block: 1.3rem -0.1rem; pointer-events: none; font-size: 0.72rem }
+.marker span { position: absolute; top: 100%; white-space: nowrap }
 .now { border-left: 2px solid var(--foreground); font-weight: 700 }
-.now span { right: -0.2rem }
+.now span { right: -0.2rem; padding-left: 0.3rem; background: var(--card) }
 .closing { border-left: 1px dashed var(--late); color: var(--late) }
 .closing span { right: -1.9rem }
 

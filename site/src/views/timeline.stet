@@ -1,68 +1,87 @@
 // The whole evening, mat by mat: what has been played, and the plan for the rest.
 import ../day { Mat, Minute }
-import ../draw
+import ../draw { MatchId, Side, TeamId }
 import ../forecast { hall_closes }
 import ../plan { Booking }
 import ../play
 import ../session
 import ../words { clock }
 import ./parts
+import ./team_lane { TeamLane }
 
 // The axis grows half an hour at a time, so that it seldom moves.
 live last_minute = (
   max(hall_closes, max(session.likely_plan.finish(), session.spread.range().1)) + 5
 ).ceil_div(30) * 30
 
-fn percent(minutes: Int) -> F64 { 100.0 * F64(minutes) / F64(@last_minute) }
+pub fn percent(minutes: Int) -> F64 { 100.0 * F64(minutes) / F64(@last_minute) }
 
 pub view Timeline() {
-  live range = session.spread.range()
+  var followed: TeamId = 0
 
   <section class="timeline panel" aria-label="Timeline">
     <header>
       <h2>"The evening"</h2>
-      <ul class="legend">
-        <li><i class="block played"></i>"Played"</li>
-        <li><i class="overrun"></i>"Overrun"</li>
-        <li><i class="block planned"></i>"Planned"</li>
-        <li><i class="block unsettled"></i>"Teams not settled"</li>
-        <li><i class="band"></i>"Likely finish"</li>
-      </ul>
+      <select aria-label="Team to follow" value={edit @followed}>
+        for team in 0..draw.team_count {
+          <option value="{team}">"Follow {draw.town(team)}"</option>
+        }
+      </select>
+      <Legend/>
     </header>
     <div class="scroller">
       <div class="chart">
-        <div class="axis">
-          for minute in 0..@last_minute by 30 {
-            <span style.left="{percent(minute)}%">{clock(minute)}</span>
-          }
-        </div>
-        <div
-          class="band"
-          style.left="{percent(@range.0)}%"
-          style.width="{percent(@range.1 - @range.0)}%"
-        ></div>
-        for mat in Mat.all {
-          <div class="lane" id="lane-{mat.name}" role="group" aria-label="Matches on {mat.title}">
-            <b>{mat.title}</b>
-            for booking in session.likely_plan.bookings
-                .filter(it => it.mat == mat)
-                .sorted_by(it => it.start) {
-              <Block booking={booking}/>
-            }
-          </div>
-        }
-        <div class="line closing" style.left="{percent(hall_closes)}%">
+        <Backdrop/>
+        for mat in Mat.all { <Lane mat={mat}/> }
+        <TeamLane team={@followed}/>
+        <div class="marker closing" style.left="{percent(hall_closes)}%">
           <span>"Hall closes"</span>
         </div>
-        <div class="line now" style.left="{percent(session.today.now)}%"><span>"Now"</span></div>
+        if not session.tonight.is_over() {
+          <div class="marker now" style.left="{percent(session.today.now)}%">
+            <span>"Now"</span>
+          </div>
+        }
       </div>
     </div>
   </section>
 }
 
+view Legend() {
+  <ul class="legend">
+    <li><i class="overrun"></i>"Overrun"</li>
+    <li><i class="block unsettled"></i>"Teams not settled"</li>
+    <li><i class="band"></i>"Likely finish"</li>
+  </ul>
+}
+
+view Backdrop() {
+  (earliest, latest) = session.spread.range()
+
+  <div class="axis">
+    for minute in 0..@last_minute by 30 {
+      <span style.left="{percent(minute)}%">{clock(minute)}</span>
+    }
+  </div>
+  <div
+    class="band"
+    style.left="{percent(earliest)}%"
+    style.width="{percent(latest - earliest)}%"
+  ></div>
+}
+
+view Lane(mat: Mat) {
+  bookings = session.likely_plan.bookings.filter(it => it.mat == mat).sorted_by(it => it.start)
+
+  <div class="lane" id="lane-{mat.name}" role="group" aria-label="Matches on {mat.title}">
+    <b>{mat.title}</b>
+    for booking in bookings { <Block booking={booking}/> }
+  </div>
+}
+
 type Look = played | current | planned | unsettled
 
-fn look_of(id: draw.MatchId) -> Look {
+fn look_of(id: MatchId) -> Look {
   if session.today.is_finished(id) { return :played }
   if session.today.bouts[id] is not none { return :current }
   if session.tonight.needs[id].feeders.is_empty() { :planned } else { :unsettled }
@@ -92,6 +111,6 @@ view Block(booking: Booking) {
   </button>
 }
 
-fn initials(side: draw.Side) -> Text {
-  if session.today.entrant(side) is some(team) { draw.town(team)[..3].upper_ascii() } else { "?" }
+fn initials(side: Side) -> Text {
+  if session.today.entrant(side) is some(team) { draw.initials(team) } else { "?" }
 }

@@ -25,6 +25,17 @@ test "a block sits under its time on the axis, and the line at the present minut
   block = tab.bounding_box("A3, Kagal v Ajara, 5:51 to 6:18")
   expect (block.x - origin - 81.0 * minute).abs() < 1.5
   expect (block.width - 27.0 * minute).abs() < 1.5
-  expect (tab.bounding_box(css(".line.closing")).x - origin - 375.0 * minute).abs() < 2.0
-  expect (tab.bounding_box(css(".line.now")).x - origin).abs() < 1.5
+  expect (tab.bounding_box(css(".marker.closing")).x - origin - 375.0 * minute).abs() < 2.0
+  expect (tab.bounding_box(css(".marker.now")).x - origin).abs() < 1.5
+}
+
+test "following a team shows its bus, its matches and the rest between them" {
+  tab = open_tab("/")
+  expect tab.texts(css(".team-lane span")) == ["On the bus", "A3", "Rest", "A1", "Rest", "A5"]
+  expect tab.attribute(css(".team-lane .bus"), "data-tip") == "On the bus, 4:30 to 5:40"
+  expect tab.attribute(css(".team-lane span:nth-of-type(3)"), "data-tip") == "Rest, 6:18 to 6:38"
+
+  for _ in 0..20 { tab.click("Next call") }
+  tab.type("Team to follow", "Follow Gargoti")
+  expect tab.texts(css(".team-lane span")) == ["D1", "Rest", "D3", "Rest", "D5", "Rest", "QF2?"]
 }

@@ -1,0 +1,19 @@
+.team-lane { position: relative; height: 1.9rem; border-top: 1px solid var(--border) }
+b { position: absolute; top: 50%; left: -3rem; translate: 0 -50%; font-size: 0.8rem; color: var(--foreground) }
+small { font-size: 0.72rem; color: var(--foreground); white-space: nowrap }
+
+span {
+  position: absolute;
+  inset-block: 4px;
+  display: grid;
+  place-content: center;
+  overflow: hidden;
+  border: 2px solid;
+  border-radius: 0.3rem;
+  background: color-mix(in srgb, currentColor 25%, var(--card));
+  font-weight: 700;
+}
+.possible { border-style: dashed; background: none }
+.bus, .rest { border: 0; font-weight: 400 }
+.bus { background: color-mix(in srgb, var(--late) 16%, var(--card)) }
+.rest { background: repeating-linear-gradient(135deg, var(--border) 0 2px, transparent 2px 5px) }

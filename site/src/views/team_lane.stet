@@ -1,0 +1,35 @@
+// A lane of the timeline that follows one team, to show the rest between its matches.
+import ../draw { TeamId }
+import ../itinerary { Activity }
+import ../session
+import ../words { clock }
+import ./timeline { percent }
+
+fn title(activity: Activity) -> Text {
+  match activity {
+    :bus => "On the bus"
+    :sure(id) => draw.code(id)
+    :possible(id) => "{draw.code(id)}?"
+    :rest => "Rest"
+  }
+}
+
+pub view TeamLane(team: TeamId) {
+  live stretches = itinerary.of_team(session.tonight, session.likely_plan, session.notices[team])
+
+  <div class="team-lane" role="group" aria-label="{draw.town(team)}'s evening" style.color={draw.color(team)}>
+    <b>{draw.initials(team)}</b>
+    for stretch in @stretches key stretch.from {
+      <span
+        class.bus={stretch.activity == :bus}
+        class.rest={stretch.activity == :rest}
+        class.possible={stretch.activity is :possible(_)}
+        style.left="{percent(stretch.from)}%"
+        style.width="{percent(stretch.to - stretch.from)}%"
+        data-tip="{title(stretch.activity)}, {clock(stretch.from)} to {clock(stretch.to)}"
+      >
+        <small>{title(stretch.activity)}</small>
+      </span>
+    }
+  </div>
+}
