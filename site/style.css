@@ -13,7 +13,7 @@ html, body { background: light-dark(#f1f0f6, #0e0d1c) }
 
 .console > main {
   display: grid;
-  grid-template-columns: minmax(0, 1fr) 26rem;
+  grid-template-columns: minmax(0, 1fr) 25.5rem;
   align-items: start;
   gap: var(--gutter);
   max-width: 1760px;
@@ -22,8 +22,12 @@ html, body { background: light-dark(#f1f0f6, #0e0d1c) }
 }
 .floor, .outlook { display: grid; grid-template-columns: minmax(0, 1fr); gap: var(--gutter) }
 
+/* In one column, the finish comes first, and the warm-ups go before the boards. */
 @media (max-width: 1200px) {
-  .console > main { grid-template-columns: minmax(0, 1fr) }
+  .console > main { grid-template-columns: minmax(0, 1fr); align-items: stretch }
+  .floor, .outlook { display: contents }
+  .ticker, .finish { order: -1 }
+  .boards { order: 1 }
 }
 
 .panel {
@@ -61,6 +65,13 @@ html, body { background: light-dark(#f1f0f6, #0e0d1c) }
 .compact { border: 0; background: none; font-size: 0.88rem; font-variant-numeric: tabular-nums }
 .compact tr { --row-background: var(--card) }
 .compact :is(th, td) { height: 1.95rem; padding: 0 0.35rem; white-space: nowrap }
+@media (max-width: 480px) {
+  .compact { font-size: 0.8rem }
+  .compact :is(th, td) { padding-inline: 0.15rem }
+  .compact td { white-space: normal }
+  .warm-ups { padding-inline: 0.5rem }
+}
+
 .shift { color: var(--primary-text); font-weight: 700 }
 
 .modal { width: min(31rem, 100vw - 1rem); max-width: none }
@@ -68,7 +79,10 @@ html, body { background: light-dark(#f1f0f6, #0e0d1c) }
 .modal > header { display: flex; align-items: center; justify-content: space-between; gap: 1rem }
 .modal > header h2 { margin: 0 }
 .toasts { --toasts-inset: auto auto 1rem 1rem }
-.compact.roomy td { height: 2.4rem }
+
+@media (min-width: 800px) {
+  .compact.roomy td { height: 2.4rem }
+}
 
 .boards { padding-top: 0.2rem; container-type: inline-size }
 .boards [role=tabpanel] { margin: 0; padding-top: 0.4rem }

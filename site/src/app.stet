@@ -1,6 +1,8 @@
+import widgets/shortcuts
 import widgets/toasts
 import widgets/tooltips
 import ./views/warm_ups { WarmUps }
+import ./views/help { Help }
 import ./views/mats { Mats }
 import ./session
 import ./views/boards { Boards }
@@ -13,7 +15,12 @@ import ./views/timeline { Timeline }
 import ./views/top_bar { TopBar }
 
 view Page() {
-  <div class="console">
+  var keys = shortcuts.Listener()
+
+  <div
+    class="console"
+    on.keydown={if @keys.press(event, help.commands) is some(shortcut) { help.run(shortcut) }}
+  >
     <TopBar/>
     <main>
       <Ticker/>
@@ -29,6 +36,7 @@ view Page() {
       some(:choose_next(mat)) => <Chooser mat={mat} replaces_call={false}/>
       some(:match_details(id)) => <MatchDetails id={id}/>
       some(:new_evening) => <NewEvening/>
+      some(:help) => <Help/>
       none => {}
     }
     <toasts.ToastList/>

@@ -34,3 +34,42 @@ test "Next call stops the clock just as a match is called" {
   expect tab.texts(css(".progress")).has("Walking on, 3 min left") and tab.is_visible("Play")
   expect tab.texts(css("[role=timer]")) != ["4:30 pm"]
 }
+
+test "the keys do what the help says, but not behind a dialog" {
+  tab = open_tab("/")
+  tab.click("Tell me more")
+  tab.press("n")
+  tab.click("Close")
+  expect tab.texts(css("[role=timer]")) == ["4:30 pm"]
+  tab.press("n")
+  expect tab.texts(css("[role=timer]")) == ["4:51 pm"]
+  tab.press("p")
+  expect tab.is_visible("Pause")
+  tab.press("?")
+  expect tab.is_visible("The rules, which bind you too") and not tab.is_visible("Pause")
+}
+
+test "an evening that's left to play reaches its summary, and the clock stops there" {
+  set_time_limit(120s)
+  tab = open_tab("/")
+  tab.click("10×")
+  tab.click("Play")
+  wait(45s)
+  expect tab.texts(css("[role=timer]")) == ["10:36 pm"] and tab.is_visible("Try this one again")
+}
+
+test "the page fits a phone" {
+  tab = open_tab("/")
+  tab.resize(360, 740)
+  for board in ["Pools", "Knockout", "Queue", "Log"] {
+    tab.click(board)
+    expect not tab.overflows_horizontally(css("html"))
+  }
+
+  expect not tab.overflows_horizontally(css(".warm-ups .compact"))
+}
+
+test "clicking and typing at random breaks nothing" {
+  set_time_limit(120s)
+  open_tab("/").run_random_steps(80)
+}

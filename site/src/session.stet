@@ -15,7 +15,7 @@ pub table Speed | title: Str | minute: Duration {
   fast          | "10×"      | 100ms
 }
 
-pub type Dialog = change_call(Mat) | choose_next(Mat) | match_details(MatchId) | new_evening
+pub type Dialog = change_call(Mat) | choose_next(Mat) | match_details(MatchId) | new_evening | help
 
 live saved = storage.slot("evening", Diary {}, on.outside_change: follow_other_tab())
 

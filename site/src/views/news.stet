@@ -16,7 +16,8 @@ pub view Ticker() {
       <p class="welcome">
         <b>"You're the organizer. "</b>
         "Press Play, and the console calls each match as a mat comes free. "
-        "Overrule it when you like, and try to finish before the hall closes."
+        "Overrule it when you like, and try to finish before the hall closes. "
+        <button class="link" on.click={session.open(:help)}>"Tell me more"</button>
       </p>
     } else {
       for i, news in session.tonight.news.filter(is_headline).reversed() key i {

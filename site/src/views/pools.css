@@ -7,6 +7,6 @@
 @container (min-width: 500px) {
   .pools { grid-template-columns: repeat(2, minmax(0, 1fr)) }
 }
-@container (min-width: 940px) {
+@container (min-width: 900px) {
   .pools { grid-template-columns: repeat(4, minmax(0, 1fr)) }
 }

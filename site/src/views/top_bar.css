@@ -22,6 +22,8 @@ hgroup p, .clock small { margin: 0; font-size: 0.8rem; color: #b9b6dd }
 @media (max-width: 800px) {
   hgroup p { display: none }
   .clock strong { font-size: 1.3rem }
-  .controls { width: 100%; gap: 0.3rem; justify-content: space-between }
-  .play { min-width: 0 }
+  .controls { width: 100%; flex-wrap: nowrap; gap: 0.2rem; justify-content: space-between }
+  .controls button { min-width: 0; padding-inline: 0.5rem; font-size: 0.85rem }
+  .controls > button:not(.icon) :global(svg) { display: none }
+  .controls .play { min-width: 3.6rem }
 }

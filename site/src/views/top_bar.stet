@@ -48,6 +48,7 @@ pub view TopBar() {
         view label() { <Icon name={icons.ellipsis_vertical}/> }
         <menus.MenuItem disabled={@is_over} on.click={session.skip_to_end()}>"Skip to the end"</menus.MenuItem>
         <menus.MenuItem on.click={session.open(:new_evening)}>"New evening…"</menus.MenuItem>
+        <menus.MenuItem on.click={session.open(:help)}>"How it works"</menus.MenuItem>
       </menus.Menu>
     </div>
   </header>
