@@ -135,14 +135,14 @@ pub fn Evening.plan_with(self, timings: Timings) -> Plan {
 }
 
 // The plan if every match from here on overruns by the usual amount.
-pub fn Evening.likely_plan(self) -> Plan {
+pub fn Evening.steady_plan(self) -> Plan {
   overrun = @setup.luck.allowance()
   @plan_with(@timings(_ => overrun))
 }
 
 fn Evening.make_calls(edit self) {
   if @plays.size == Mat.all.size { return }
-  for booking in @likely_plan().waiting(@today).filter(it => it.start == @today.now) {
+  for booking in @steady_plan().waiting(@today).filter(it => it.start == @today.now) {
     @call(booking.id, booking.mat) catch refusal { panic("the plan broke a rule: {refusal}") }
   }
 }

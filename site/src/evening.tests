@@ -10,7 +10,7 @@ test "an evening plays all of its matches, whatever goes wrong" (setup: Setup) {
   set_time_limit(120s)
   evening = finished_evening(setup)
   expect every id in 0..match_count { evening.today.is_finished(id) }
-  expect evening.likely_plan().finish() == evening.today.now
+  expect evening.steady_plan().finish() == evening.today.now
   expect evening.news.count(news => news.what is :settled(_, _)) == 8
 }
 
@@ -115,7 +115,7 @@ test "whatever the organizer does, the evening ends, and its diary brings it bac
 
   again = replay(evening.diary())
   expect again.today == evening.today and again.news == evening.news
-  expect again.likely_plan() == evening.likely_plan() and again.orders == evening.orders
+  expect again.steady_plan() == evening.steady_plan() and again.orders == evening.orders
   evening.run_until(evening.today.now + 3000)
   expect evening.is_over()
 }

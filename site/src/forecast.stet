@@ -74,6 +74,28 @@ pub fn Spread.bars(self) -> List<Bar> {
   counts.map((until, count) => Bar { until, count })
 }
 
+const longest_allowance = 12
+
+// The plan to show. One in which every match overruns alike can end twenty minutes from the likely
+// finish, when a few matches happen to fall into step. So the knockout matches that are still to be
+// called are allowed whatever overrun brings the two closest.
+pub fn likely_plan(current: Evening, likely_finish: Minute) -> Plan {
+  usual = current.setup.luck.allowance()
+  plans = List
+    .filled_by(longest_allowance + 1, allowance => allowance)
+    .sorted_by(allowance => (allowance - usual).abs())
+    .map(
+      allowance => current.plan_with(
+        current.timings(id => if id >= draw.pool_match_count and current.today.bouts[id] is none {
+          allowance
+        } else {
+          usual
+        })
+      )
+    )
+  plans.min_by(it => (it.finish() - likely_finish).abs()) else panic("there are plans")
+}
+
 pub type Effect = finish_at(Minute) | refused(Refusal)
 
 // What a change would do to the likely finish, without making it.

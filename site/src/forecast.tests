@@ -43,3 +43,14 @@ test "about eight evenings in ten end within the range that was forecast" {
   expect 42 <= hits <= 56
   expect (error / 60).abs() <= 3
 }
+
+test "the plan that's shown ends near the likely finish, and has no call that's overdue" {
+  for seed in 1..=40 {
+    var current = Evening(Setup { seed })
+    current.run_until(seed * 8 - 8)
+    finish = spread(current).likely()
+    shown = likely_plan(current, finish)
+    expect (shown.finish() - finish).abs() <= 3
+    expect shown.waiting(current.today).all(booking => booking.start > current.today.now)
+  }
+}

@@ -11,8 +11,15 @@ pub data Stretch { from: Minute, to: Minute, activity: Activity }
 
 pub fn of_team(tonight: Evening, likely: Plan, notice: Notice) -> List<Stretch> {
   var stretches = List<Stretch>()
-  arrival = if notice.status is :on_bus(due) { due } else { tonight.today.arrivals[notice.team] else 0 }
-  if arrival > 0 { stretches.push(Stretch { from: 0, to: arrival, activity: :bus }) }
+  arrival = if notice.status is :on_bus(due) {
+    due
+  } else {
+    tonight.today.arrivals[notice.team] else 0
+  }
+
+  if arrival > 0 {
+    stretches.push(Stretch { from: 0, to: arrival, activity: :bus })
+  }
 
   var last_end: Minute? = none
   for booking in likely.bookings.sorted_by(it => it.start) {

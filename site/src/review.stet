@@ -9,7 +9,10 @@ import ./play
 pub fn shortest_rest(today: Day) -> Int? {
   var rests = List<Int>()
   for team in 0..team_count {
-    own = today.bouts.filter_map(entry => entry).filter(bout => bout.has(team)).sorted_by(bout => bout.called)
+    own = today.bouts
+      .filter_map(entry => entry)
+      .filter(bout => bout.has(team))
+      .sorted_by(bout => bout.called)
     for at in 1..own.size {
       if own[at - 1].finish is some(end) { rests.push(own[at].called - end.at) }
     }
@@ -19,7 +22,9 @@ pub fn shortest_rest(today: Day) -> Int? {
 }
 
 pub fn minutes_overrun(today: Day) -> Int {
-  today.bouts.filter_map(entry => (try entry?.finish).at - (try entry).called - play.scheduled_minutes).sum()
+  today.bouts
+    .filter_map(entry => (try entry?.finish).at - (try entry).called - play.scheduled_minutes)
+    .sum()
 }
 
 pub fn tie_count(tonight: Evening) -> Int { tonight.news.count(news => news.what is :tied(_, _)) }

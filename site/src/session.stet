@@ -28,10 +28,10 @@ pub var dialog: Dialog? = none
 pub var shifts = Map<TeamId, Int>()
 
 pub live today = @tonight.today
-pub live likely_plan = @tonight.likely_plan()
+pub live spread = forecast.spread(@tonight)
+pub live likely_plan = forecast.likely_plan(@tonight, @spread.likely())
 pub live waiting = @likely_plan.waiting(@today)
 pub live settled_waiting = @waiting.filter(it => @tonight.needs[it.id].feeders.is_empty())
-pub live spread = forecast.spread(@tonight)
 pub live notices = warm_up.notices(@tonight, @likely_plan)
 
 task run_clock {

@@ -1,6 +1,6 @@
 import ./diary { Setup }
 
-fn notices_of(current: Evening) -> List<Notice> { notices(current, current.likely_plan()) }
+fn notices_of(current: Evening) -> List<Notice> { notices(current, current.steady_plan()) }
 
 test "a team warms up ten minutes before its likely call" {
   // On a calm evening, a plan allows each match 24 minutes.
@@ -22,7 +22,7 @@ test "nobody is told to warm up on a bus, or in the middle of a match" (seed: di
   set_time_limit(120s)
   var current = Evening(Setup { seed, rest: 0, luck: :rough })
   current.run_until(seed % 150)
-  likely = current.likely_plan()
+  likely = current.steady_plan()
   for notice in notices(current, likely) {
     next = notice.next else continue
     expect current.today.now <= next.warm_up <= next.booking.start

@@ -38,7 +38,7 @@ test "the bracket fills in as places are settled and matches are won" {
   ]
   expect tab.texts(css(".entrant.won")) == ["Murgud 24", "Kodoli 21", "Vadgaon 32"]
   expect tab.texts(css(".when small"))
-    == ["Played", "Played", "Mat 1", "Played", "Mat 2", "~9:35", "~10:22"]
+    == ["Played", "Played", "Mat 1", "Played", "Mat 2", "~9:35", "~10:21"]
 }
 
 test "the queue says when each match is likely, what depends on it and what it waits for" {

@@ -12,7 +12,9 @@ pub view Finish() {
   <section class="finish panel" aria-label="Finish">
     <header>
       <div>
-        <h2>{if @is_over { "Finished" } else { "Likely finish" }}</h2>
+        <h2>
+          {if @is_over { "Finished" } else { "Likely finish" }}
+        </h2>
         <strong id="finish" class.danger={@likely > hall_closes}>{full_clock(@likely)}</strong>
       </div>
       <p id="lateness">
@@ -29,6 +31,7 @@ pub view Finish() {
 
 view Odds(spread: Spread) {
   (earliest, latest) = spread.range()
+
   <p id="odds">
     "8 in 10 futures end from {clock(earliest)} to {clock(latest)}. "
     <b>"{spread.percent_by(hall_closes)}%"</b>

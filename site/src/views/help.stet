@@ -1,7 +1,7 @@
 // How the console works, and its keyboard shortcuts.
+import widgets/shortcuts { Command }
 import ../session
 import ./parts { Modal }
-import widgets/shortcuts { Command }
 
 pub type Shortcut = toggle_clock | next_call | undo | help
 
@@ -41,7 +41,7 @@ pub view Help() {
         <p>
           "The timeline allows each match a typical overrun. While an opponent is unknown, it "
           "leaves a full rest for everyone who might go through. The likely finish is the average "
-          "of a hundred futures with uneven overruns, so it can differ a little from the timeline."
+          "of a hundred futures, with overruns drawn from other evenings like this one."
         </p>
       </div>
       <div>
@@ -49,7 +49,9 @@ pub view Help() {
         <ul>
           <li><b>"Change call"</b>" swaps a match in the three minutes that its teams walk on."</li>
           <li><b>"Choose next"</b>" keeps a mat for a match, even if the mat has to wait."</li>
-          <li><b>"Click a match"</b>" on the timeline to hold it back, or to take back a choice."</li>
+          <li>
+            <b>"Click a match"</b>" on the timeline to hold it back, or to take back a choice."
+          </li>
           <li><b>"Injury"</b>" stops play, to see how the console copes."</li>
         </ul>
         <h3>"Keys"</h3>

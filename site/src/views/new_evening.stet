@@ -30,7 +30,9 @@ pub view NewEvening() {
       <label>
         "Evening number"
         <input inputmode="numeric" required value={edit @seed}/>
-        <small>"The same number and trouble give the same evening, so you can race a friend."</small>
+        <small>
+          "The same number and trouble give the same evening, so you can race a friend."
+        </small>
       </label>
       <footer>
         <button type="button" on.click={session.close()}>"Cancel"</button>

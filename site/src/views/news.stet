@@ -1,9 +1,9 @@
 // The announcements: the latest along the top, and all of them in the log.
+import icons { Icon }
 import ../announcer
 import ../evening { Happening, News }
 import ../session
 import ../words { clock }
-import icons { Icon }
 
 const ticker_size = 3
 

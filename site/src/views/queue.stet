@@ -1,10 +1,10 @@
 // The matches that haven't been called, in the order that they're likely to be.
+import fields
+import extra/data_table
 import ../draw { MatchId }
 import ../session
 import ../words { clock }
 import ./parts { Code }
-import extra/data_table
-import fields
 
 data Row { id: MatchId }
 

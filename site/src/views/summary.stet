@@ -1,11 +1,11 @@
 // What takes the place of the mats once the last match is over.
+import icons { Icon }
 import ../announcer
 import ../draw { final_match }
 import ../forecast { hall_closes }
 import ../review
 import ../session
 import ../words { clock, span }
-import icons { Icon }
 
 pub view Summary() {
   live setup = session.tonight.setup
@@ -14,8 +14,11 @@ pub view Summary() {
   final = session.today.bouts[final_match] else return
   champions = final.winner() else return
   now = session.today.now
+
   <section class="summary panel dark" aria-label="Summary">
-    <div class="trophy" style.background-color={draw.color(champions)}><Icon name={icons.trophy}/></div>
+    <div class="trophy" style.background-color={draw.color(champions)}>
+      <Icon name={icons.trophy}/>
+    </div>
     <div class="story">
       <h2>"{draw.full_name(champions)} are district champions"</h2>
       <p>{announcer.result(final_match, final)}</p>

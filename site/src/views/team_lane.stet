@@ -17,7 +17,12 @@ fn title(activity: Activity) -> Text {
 pub view TeamLane(team: TeamId) {
   live stretches = itinerary.of_team(session.tonight, session.likely_plan, session.notices[team])
 
-  <div class="team-lane" role="group" aria-label="{draw.town(team)}'s evening" style.color={draw.color(team)}>
+  <div
+    class="team-lane"
+    role="group"
+    aria-label="{draw.town(team)}'s evening"
+    style.color={draw.color(team)}
+  >
     <b>{draw.initials(team)}</b>
     for stretch in @stretches key stretch.from {
       <span

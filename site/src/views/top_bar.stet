@@ -46,7 +46,9 @@ pub view TopBar() {
       </button>
       <menus.Menu class="ghost icon" aria-label="More">
         view label() { <Icon name={icons.ellipsis_vertical}/> }
-        <menus.MenuItem disabled={@is_over} on.click={session.skip_to_end()}>"Skip to the end"</menus.MenuItem>
+        <menus.MenuItem disabled={@is_over} on.click={session.skip_to_end()}>
+          "Skip to the end"
+        </menus.MenuItem>
         <menus.MenuItem on.click={session.open(:new_evening)}>"New evening…"</menus.MenuItem>
         <menus.MenuItem on.click={session.open(:help)}>"How it works"</menus.MenuItem>
       </menus.Menu>

@@ -19,6 +19,6 @@ test "a team whose next match isn't settled is told what it depends on" {
   for _ in 0..20 { tab.click("Next call") }
   rows = tab.texts(css(".warm-ups tbody td")).chunks(4).map(cells => cells.join("|"))
   expect rows.has("Gargoti|Rest to 7:55|QF2 if 2nd|8:09")
-  expect rows.has("Hupari|On Mat 2|SF1 if they win|8:56")
+  expect rows.has("Hupari|On Mat 2|SF1 if they win|8:54")
   expect rows.has("Panhala|Out||")
 }
