@@ -121,7 +121,7 @@ pub fn Evening.timings(self, overrun: pure fn(MatchId) -> Int) -> Timings {
   var durations = List.filled_by(match_count, id => play.scheduled_minutes + overrun(id))
   for _, current in @plays {
     left = current.scheduled_left()
-    stopped_for = if current.halt is some(halt) { halt.reason.shortest } else { 0 }
+    stopped_for = current.halt?.minutes_left else 0
     durations[current.id] = left + stopped_for + overrun(current.id) * left / play.scheduled_minutes
   }
 

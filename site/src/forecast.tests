@@ -18,13 +18,13 @@ test "once the evening is over, every future is what happened" {
   expect spread(current).finishes == List.filled(100, current.today.now)
 }
 
-test "an injury in the final puts the likely finish back" {
+test "an injury in the final puts the likely finish back by all of its ten minutes" {
   var current = Evening(Setup {})
   while not current.plays.any((_, it) => it.id == draw.final_match and it.can_halt()) {
     current.tick()
   }
 
-  expect spread(current.changed(:injure(:one))).likely() > spread(current).likely()
+  expect spread(current.changed(:injure(:one))).likely() == spread(current).likely() + 10
 }
 
 test "about eight evenings in ten end within the range that was forecast" {

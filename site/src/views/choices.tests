@@ -82,7 +82,7 @@ test "an injury stops a match, and its overrun grows" {
   tab.click("Simulate an injury on Mat 1")
   expect tab.is_disabled("Simulate an injury on Mat 1")
   wait(6s)
-  expect tab.texts(css("#mat-one .progress span")) == ["Stopped: Injury", "6 min over"]
+  expect tab.texts(css("#mat-one .progress span")) == ["Injury, back in 4 min", "6 min over"]
 }
 
 test "a match whose teams aren't settled can be held, but not lined up" {

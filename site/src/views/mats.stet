@@ -104,7 +104,7 @@ view Progress(current: Play) {
 
   <p class="progress">
     if current.halt is some(halt) {
-      <span class="status danger">"Stopped: {halt.reason.title}"</span>
+      <span class="status danger">"{halt.reason.title}, back in {halt.minutes_left} min"</span>
     } else {
       <span class="status" class.success={current.period.has_raids}>
         "{current.period.title}, {current.minutes_left} min left"
