@@ -80,6 +80,12 @@ pub fn wait(tonight: Evening, id: MatchId) -> Text {
     return "Held until {clock(until)}"
   }
 
+  if tonight.orders.mat_for(id) is some(mat) { return "Lined up for {mat.title}" }
+  for _, kept in tonight.orders.lined_up {
+    team = wanted.teams.first_where(it => tonight.needs[kept].teams.has(it)) else continue
+    return "{town(team)} are kept for {draw.code(kept)}"
+  }
+
   "Ready"
 }
 

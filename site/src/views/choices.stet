@@ -123,7 +123,7 @@ view Orders(id: MatchId) {
 
   <div class="orders">
     if is_waiting and session.today.teams(id) is not none {
-      for mat in Mat.all.filter(mat => orders.lined_up.get(mat) != id) {
+      for mat in Mat.all.filter(mat => orders.mat_for(id) != mat) {
         <Order label="Next on {mat.title}" change={:line_up(mat, id)}/>
       }
     }

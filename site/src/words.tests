@@ -1,0 +1,27 @@
+import ./day { Mat }
+import ./diary { Setup }
+
+test "a match says so when it's lined up or held, or its team is kept for another" {
+  tonight = Evening(Setup {}).changed(:line_up(:two, 12)).changed(:hold(18))
+  expect wait(tonight, 12) == "Lined up for Mat 2"
+  expect wait(tonight, 14) == "Vadgaon are kept for C1"
+  expect wait(tonight, 18) == "Held until 4:45"
+  expect wait(tonight, 13) == "Ready"
+  expect wait(tonight, 24) == "Waits for 12 pool results"
+}
+
+type Gap = Int where 0 <= it <= 40
+
+test "an idle mat always has a reason to give" (setup: Setup, steps: List<(Change, Gap)>) {
+  set_time_limit(120s)
+  var tonight = Evening(setup)
+  for (change, gap) in steps {
+    tonight = tonight.changed(change) catch _ { continue }
+    tonight.run_until(tonight.today.now + gap)
+    waiting = tonight.steady_plan().waiting(tonight.today)
+    for mat in Mat.all.filter(mat => not tonight.plays.has(mat)) {
+      next = waiting.first_where(booking => booking.mat == mat) else continue
+      expect wait(tonight, next.id) != "Ready"
+    }
+  }
+}
