@@ -64,6 +64,12 @@ fn results_of(bouts: Bouts, group: PoolId) -> pool.Results {
   List.filled_by(pool.game_count, game => margin_of(bouts[draw.match_in(group, game)]))
 }
 
+spec fn has_won(bout: Bout, team: TeamId) -> Bool {
+  bout.finish is some(end)
+    and (team == bout.home and end.score.home > end.score.away
+      or team == bout.away and end.score.away > end.score.home)
+}
+
 // This side belongs to this team, whatever happens from here on.
 spec fn is_settled(bouts: Bouts, side: Side, team: TeamId) -> Bool {
   opaque
@@ -71,7 +77,7 @@ spec fn is_settled(bouts: Bouts, side: Side, team: TeamId) -> Bool {
     :team(drawn) => drawn == team
     :place(group, place) =>
       team / 4 == group and pool.is_certain(results_of(bouts, group), team % 4, place)
-    :winner(id) => bouts[id] is some(bout) and bout.winner() == team
+    :winner(id) => bouts[id] is some(bout) and has_won(bout, team)
   }
 }
 
@@ -146,8 +152,8 @@ pub type Day {
       bout.called <= @now and (if bout.finish is some(end) { bout.called <= end.at <= @now })
     }
   }
-  // A result is never changed or taken back.
-  claim every method { keeps_results(old @bouts, @bouts) }
+  // A result is never changed or taken back, and nor is the agreed rest.
+  claim every method { keeps_results(old @bouts, @bouts) and @rest == old @rest }
 
 pub fn Day.new(rest: Rest) -> Day {
   Day {
@@ -278,6 +284,7 @@ pub fn Day.withdraw(edit self, id: MatchId) {
 
 pub fn Day.finish(edit self, id: MatchId, score: Score) {
   require @bouts[id] is some(bout) and bout.finish is none
+  claim @bouts[id]?.finish == Finish { at: @now, score }
 
   if edit @bouts[id] is some(bout) { bout.finish = Finish { at: @now, score } }
   proof all_stay_settled(old @bouts, @bouts)

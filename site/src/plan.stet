@@ -15,7 +15,9 @@ pub fn Orders.is_holding(self, id: MatchId, minute: Minute) -> Bool {
   @held_until.get(id) is some(until) and minute < until
 }
 
-pub fn Orders.mat_for(self, id: MatchId) -> Mat? { Mat.all.first_where(mat => @lined_up.get(mat) == id) }
+pub fn Orders.mat_for(self, id: MatchId) -> Mat? {
+  Mat.all.first_where(mat => @lined_up.get(mat) == id)
+}
 
 pub fn Orders.covers(self, id: MatchId, minute: Minute) -> Bool {
   @is_holding(id, minute) or @mat_for(id) is not none

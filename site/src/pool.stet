@@ -34,6 +34,10 @@ pub spec fn can_end_as(results: Results, ending: Ending) -> Bool {
   }
 }
 
+spec fn has_ended_as(results: Results, ending: Ending) -> Bool {
+  every game in 0..game_count { results[game] == ending.margins[game] }
+}
+
 // A team's three margins, from its own side.
 spec fn leads(ending: Ending, seat: Seat) -> (Int, Int, Int) {
   margins = ending.margins
@@ -82,6 +86,12 @@ spec fn is_within(ending: Ending, spans: Spans) -> Bool {
   every game in 0..game_count { spans[game].low <= ending.margins[game] <= spans[game].high }
 }
 
+spec fn is_only(ending: Ending, spans: Spans) -> Bool {
+  every game in 0..game_count {
+    spans[game].low == ending.margins[game] and spans[game].high == ending.margins[game]
+  }
+}
+
 pub data Tally { seat: Seat, played: Int = 0, wins: Int = 0, difference: Int = 0 }
 
 fn Tally.is_above(self, other: Tally) -> Bool {
@@ -101,6 +111,12 @@ fn extremes(spans: Spans, seat: Seat) -> (Tally, Tally) {
     if is_within(ending, spans) {
       result.0.wins <= final_wins(ending, seat) <= result.1.wins
         and result.0.difference <= final_difference(ending, seat) <= result.1.difference
+    }
+  }
+
+  claim every ending: Ending {
+    if is_only(ending, spans) {
+      result.0.wins == result.1.wins and result.0.difference == result.1.difference
     }
   }
 
@@ -128,6 +144,10 @@ fn rough_reach(spans: Spans, seat: Seat) -> Reach {
     if is_within(ending, spans) { result.best <= final_place(ending, seat) <= result.worst }
   }
 
+  claim every ending: Ending {
+    if is_only(ending, spans) { result.best == result.worst }
+  }
+
   (own_worst, own_best) = extremes(spans, seat)
   var reach = Reach { best: 1, worst: 1 }
   for rival in 0..seat_count {
@@ -144,6 +164,10 @@ fn rough_reach(spans: Spans, seat: Seat) -> Reach {
 fn reach_within(spans: Spans, seat: Seat) -> Reach {
   claim every ending: Ending {
     if is_within(ending, spans) { result.best <= final_place(ending, seat) <= result.worst }
+  }
+
+  claim every ending: Ending {
+    if is_only(ending, spans) { result.best == result.worst }
   }
 
   open = spans.find_where(span => span.low < 0 < span.high) else return rough_reach(spans, seat)
@@ -163,6 +187,10 @@ pub fn reach(results: Results, seat: Seat) -> Reach {
     if can_end_as(results, ending) { result.best <= final_place(ending, seat) <= result.worst }
   }
 
+  claim every ending: Ending {
+    if has_ended_as(results, ending) { result.best == result.worst }
+  }
+
   spans = results.map(margin => Span { low: margin else -max_points, high: margin else max_points })
   reach_within(spans, seat)
 }
@@ -177,6 +205,11 @@ pub spec fn is_certain(results: Results, seat: Seat, place: Int) -> Bool {
 // The team that a place belongs to, if it's settled.
 pub fn holder(results: Results, place: Int) -> Seat? {
   claim if result is some(seat) { is_certain(results, seat, place) }
+
+  // Once every game is played, each team has its place.
+  claim every ending: Ending, seat: Seat {
+    if has_ended_as(results, ending) and final_place(ending, seat) == place { result == seat }
+  }
 
   for seat in 0..seat_count {
     if reach(results, seat) == (Reach { best: place, worst: place }) { return seat }
