@@ -13,7 +13,7 @@ html, body { background: light-dark(#f1f0f6, #0e0d1c) }
 
 .console > main {
   display: grid;
-  grid-template-columns: minmax(0, 1fr) 25.5rem;
+  grid-template-columns: minmax(0, 1fr) 26rem;
   align-items: start;
   gap: var(--gutter);
   max-width: 1760px;
@@ -58,13 +58,19 @@ html, body { background: light-dark(#f1f0f6, #0e0d1c) }
 .team { display: inline-flex; align-items: center; gap: 0.45em; white-space: nowrap }
 .team i { flex: none; width: 0.65em; height: 0.65em; border-radius: 50% }
 
-.panel-heading { display: flex; flex-wrap: wrap; align-items: baseline; justify-content: space-between; gap: 0 1rem }
+.panel-heading {
+  display: flex;
+  flex-wrap: wrap;
+  align-items: baseline;
+  justify-content: space-between;
+  gap: 0 1rem;
+}
 .panel-heading small { color: var(--muted-foreground) }
 
 /* A data table with short rows, which sits in a panel and so needs no frame. */
 .compact { border: 0; background: none; font-size: 0.88rem; font-variant-numeric: tabular-nums }
 .compact tr { --row-background: var(--card) }
-.compact :is(th, td) { height: 1.95rem; padding: 0 0.35rem; white-space: nowrap }
+.compact :is(th, td) { height: 1.95rem; padding: 0 0.25rem; white-space: nowrap }
 @media (max-width: 480px) {
   .compact { font-size: 0.8rem }
   .compact :is(th, td) { padding-inline: 0.15rem }
@@ -72,6 +78,8 @@ html, body { background: light-dark(#f1f0f6, #0e0d1c) }
   .warm-ups { padding-inline: 0.5rem }
 }
 
+.compact .link { color: inherit; text-decoration: none }
+.compact .link:hover { text-decoration: underline }
 .shift { color: var(--primary-text); font-weight: 700 }
 
 .modal { width: min(31rem, 100vw - 1rem); max-width: none }

@@ -1,18 +1,18 @@
 import widgets/shortcuts
 import widgets/toasts
 import widgets/tooltips
-import ./views/warm_ups { WarmUps }
-import ./views/help { Help }
-import ./views/mats { Mats }
 import ./session
 import ./views/boards { Boards }
 import ./views/choices { Chooser, MatchDetails }
 import ./views/finish { Finish }
+import ./views/help { Help }
+import ./views/mats { Mats }
 import ./views/new_evening { NewEvening }
 import ./views/news { Ticker }
 import ./views/summary { Summary }
 import ./views/timeline { Timeline }
 import ./views/top_bar { TopBar }
+import ./views/warm_ups { WarmUps }
 
 view Page() {
   var keys = shortcuts.Listener()

@@ -73,3 +73,13 @@ test "clicking and typing at random breaks nothing" {
   set_time_limit(120s)
   open_tab("/").run_random_steps(80)
 }
+
+test "nothing is cut off on a small laptop, even with the longest names" {
+  tab = open_tab("/")
+  tab.resize(1280, 720)
+  for _ in 0..20 { tab.click("Next call") }
+  expect tab.texts(css("#mat-one .scoreboard")) == ["Bambavade 0–0 Kurundwad"]
+  for part in ["#mat-one", "#mat-two", "#mat-three", ".warm-ups .compact", ".scroller"] {
+    expect not tab.overflows_horizontally(css(part))
+  }
+}

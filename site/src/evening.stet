@@ -73,7 +73,7 @@ pub fn Evening.run_to_next_call(edit self) {
 fn Evening.watch_buses(edit self) {
   now = @today.now
   for bus in copy @buses {
-    if now == bus.owns_up_at() { @announce(:bus_late(bus.team, bus.arrives)) }
+    if now == bus.corrected_at() { @announce(:bus_late(bus.team, bus.arrives)) }
     if now == bus.arrives {
       @today.check_in(bus.team)
       @announce(:bus_arrived(bus.team))

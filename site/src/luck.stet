@@ -5,26 +5,26 @@ import ./day { Minute }
 import ./draw { TeamId }
 import ./play { Play }
 
-pub table Luck | title: Str                                    | stoppage_chance: F64 | late_buses: Int {
-  calm         | "Calm: few stoppages, and every bus on time"  | 0.04                 | 0
-  usual        | "Usual: stoppages, and one late bus"          | 0.09                 | 1
-  rough        | "Rough: many stoppages, and three late buses" | 0.15                 | 3
+pub table Luck | title: Str                                | stoppage_chance: F64 | late_buses: Int {
+  calm         | "Calm: few stoppages, no late bus"        | 0.04                 | 0
+  usual        | "Usual: stoppages, one late bus"          | 0.09                 | 1
+  rough        | "Rough: many stoppages, three late buses" | 0.15                 | 3
 }
 
 pub Luck is Json
 
-// The driver's first estimate is always too hopeful, and he owns up shortly before it runs out.
+// The driver's first estimate is always too hopeful, and is put right shortly before it runs out.
 pub data Bus { key team: TeamId, promised: Minute, arrives: Minute }
 
 const warning_minutes = 10
 pub const shortest_slip = 8
 pub const longest_slip = 35
 
-pub fn Bus.owns_up_at(self) -> Minute { @promised - warning_minutes }
+pub fn Bus.corrected_at(self) -> Minute { @promised - warning_minutes }
 
 // When the organizer has been told to expect it.
 pub fn Bus.due(self, now: Minute) -> Minute {
-  if now < @owns_up_at() { @promised } else { @arrives }
+  if now < @corrected_at() { @promised } else { @arrives }
 }
 
 pub fn Luck.buses(self, seed: Int) -> List<Bus> {

@@ -10,7 +10,7 @@ pub view Bracket() {
     for round in Round.all[1..] {
       <div class="round" role="group" aria-label={round.title}>
         for id in draw.pool_match_count..draw.match_count {
-          if draw.round_of(id) == round { <div class="slot"><Tie id={id}/></div> }
+          if draw.round_of(id) == round { <div class="slot"><Fixture id={id}/></div> }
         }
       </div>
     }
@@ -25,21 +25,24 @@ fn points(id: MatchId) -> (Int, Int)? {
   (current.home.points, current.away.points)
 }
 
-view Tie(id: MatchId) {
+fn when(id: MatchId) -> Text {
+  if session.today.is_finished(id) { return "Played" }
   booking = session.likely_plan.bookings[id]
+  if session.today.bouts[id] is none { "~{clock(booking.start)}" } else { booking.mat.title }
+}
+
+view Fixture(id: MatchId) {
   (home, away) = draw.sides(id)
   bout = session.today.bouts[id]
 
   <button
-    class="plain tie"
+    class="plain fixture"
     class.current={bout is not none and bout?.finish is none}
     on.click={session.open(:match_details(id))}
   >
     <span class="when">
       <Code id={id}/>
-      <small>
-        " {if bout is none { "~{clock(booking.start)}" } else if bout?.finish is none { booking.mat.title } else { "Played" }}"
-      </small>
+      <small>" {when(id)}"</small>
     </span>
     <Entrant side={home} points={points(id)?.0} bout={bout}/>
     <Entrant side={away} points={points(id)?.1} bout={bout}/>

@@ -1,7 +1,12 @@
 .finish { display: grid; gap: 0.4rem }
 header { display: flex; justify-content: space-between; align-items: center; gap: 0.5rem }
-#finish { font-size: 2.1rem; line-height: 1.15; font-variant-numeric: tabular-nums; white-space: nowrap }
-#lateness { display: grid; justify-items: end; gap: 0.2rem }
+#finish {
+  font-size: 2.1rem;
+  line-height: 1.15;
+  font-variant-numeric: tabular-nums;
+  white-space: nowrap;
+}
+#lateness { display: grid; justify-items: end; gap: 0.2rem; text-align: end }
 p { margin: 0; font-size: 0.85rem; color: var(--muted-foreground) }
 b { color: var(--foreground) }
 
@@ -12,3 +17,8 @@ rect.late { fill: var(--late) }
 .closing { stroke: var(--late); stroke-dasharray: 3 2 }
 text { font-size: 10px; fill: var(--muted-foreground) }
 .closing-label { fill: var(--late) }
+
+@media (min-width: 801px) and (max-width: 1200px) {
+  .finish { grid-template-columns: 1fr 1fr; column-gap: 3rem }
+  svg { grid-area: 1 / 2 / span 2 }
+}

@@ -1,5 +1,12 @@
 .mats { display: grid; grid-template-columns: repeat(3, minmax(0, 1fr)); gap: var(--gutter) }
-.mat { padding: 0; overflow: hidden; display: flex; flex-direction: column; gap: 0 }
+.mat {
+  container-type: inline-size;
+  display: flex;
+  flex-direction: column;
+  gap: 0;
+  padding: 0;
+  overflow: hidden;
+}
 .mat > header, .progress, .next, .scoreboard { padding-inline: 0.85rem; margin: 0 }
 .mat > header { display: flex; align-items: center; gap: 0.5rem; padding-top: 0.6rem }
 .referee { margin-inline-start: auto; color: var(--muted-foreground); white-space: nowrap }
@@ -10,9 +17,14 @@
   align-items: center;
   gap: 0.4rem;
   height: 3rem;
+  font-size: min(1rem, 5cqw);
   font-weight: 600;
 }
-.scoreboard strong { font-size: 1.6rem; font-variant-numeric: tabular-nums; letter-spacing: -0.02em }
+.scoreboard strong {
+  font-size: 1.6em;
+  font-variant-numeric: tabular-nums;
+  letter-spacing: -0.02em;
+}
 .scoreboard span { justify-self: start; border-bottom: 3px solid }
 .scoreboard span:last-child { justify-self: end }
 .scoreboard.free { display: flex; justify-content: center; color: var(--muted-foreground) }
@@ -23,12 +35,20 @@
   justify-content: space-between;
   gap: 0.5rem;
   min-height: 2.3rem;
-  font-size: 0.85rem;
+  font-size: min(0.85rem, 4.6cqw);
 }
+.progress .badge { font-size: inherit }
 .next { display: grid; gap: 0.15rem; padding-block: 0.5rem; border-top: 1px solid var(--border) }
 .next small { color: var(--muted-foreground) }
 .next > span { font-size: 0.9rem; white-space: nowrap; overflow: hidden; text-overflow: ellipsis }
-footer { display: flex; flex-wrap: wrap; gap: 0.35rem; margin-top: auto; padding: 0 0.5rem 0.7rem 0.85rem }
+footer {
+  display: flex;
+  flex-wrap: wrap;
+  gap: 0.35rem;
+  margin-top: auto;
+  padding: 0 0.5rem 0.7rem 0.85rem;
+}
+footer button { padding-inline: 0.45rem; font-size: min(0.875rem, 4.9cqw) }
 footer .ghost { margin-inline-start: auto }
 
 @media (max-width: 800px) {

@@ -3,7 +3,14 @@ p { margin: 0 }
 .line :global(svg) { flex: none }
 time { color: var(--muted-foreground); font-variant-numeric: tabular-nums }
 
-.ticker { grid-column: 1 / -1; display: flex; align-items: center; gap: 2rem; min-height: 1.5rem; overflow: hidden }
+.ticker {
+  grid-column: 1 / -1;
+  display: flex;
+  align-items: center;
+  gap: 2rem;
+  min-height: 1.5rem;
+  overflow: hidden;
+}
 .ticker .line { flex: none; white-space: nowrap }
 .ticker .line:first-child { font-weight: 600 }
 

@@ -13,7 +13,7 @@ Row is fields.Fields
 pub view Queue() {
   live rows = session.waiting.map(booking => Row { id: booking.id })
   live columns = [
-    data_table.column("match", "Match", cell_class: "card-top", has_data: false),
+    data_table.column("match", "Match", width: 290, cell_class: "card-top", has_data: false),
     data_table.column("call", "Likely call", has_data: false),
     data_table.column("stakes", "What depends on it", has_data: false),
     data_table.column("state", "State", has_data: false),

@@ -8,7 +8,13 @@
   background: linear-gradient(120deg, #171535, #3a3491);
   color: white;
 }
-.trophy { display: grid; place-items: center; width: clamp(3.5rem, 7vw, 6rem); aspect-ratio: 1; border-radius: 50% }
+.trophy {
+  display: grid;
+  place-items: center;
+  width: clamp(3.5rem, 7vw, 6rem);
+  aspect-ratio: 1;
+  border-radius: 50%;
+}
 .trophy :global(svg) { width: 55%; height: 55% }
 .summary h2 { font-size: clamp(1.25rem, 2.3vw, 2rem); line-height: 1.2 }
 p { margin: 0.3rem 0 0; color: #d5d3f2 }

@@ -92,7 +92,8 @@ view Block(booking: Booking) {
   minutes = booking.end - booking.start
   overrun = min(booking.end, session.today.now) - booking.start - play.scheduled_minutes
   (home, away) = draw.sides(id)
-  summary = "{draw.code(id)}, {words.versus(session.today, id)}, {clock(booking.start)} to {clock(booking.end)}"
+  times = "{clock(booking.start)} to {clock(booking.end)}"
+  summary = "{draw.code(id)}, {words.versus(session.today, id)}, {times}"
 
   <button
     class="plain block {look_of(id).name} stage-{parts.stage(id)}"
