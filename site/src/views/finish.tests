@@ -20,3 +20,17 @@ test "the finish panel gives the average, the range and the odds of the hundred 
   late_bars = Set.of(finishes.filter(it => it > 375).map(it => (it - 1) / 5))
   expect tab.count(css(".finish rect.late")) == late_bars.size
 }
+
+test "each bar is as tall as its share of the futures, and the late ones are past the line" {
+  finishes = forecast.spread(Evening(Setup {})).finishes
+  var counts = Map<Int, Int>()
+  for finish in finishes { counts.get_or_insert((finish - 1) / 5, 0) += 1 }
+  tallest = counts.values().max() else 0
+  tab = open_tab("/")
+  line = tab.bounding_box(css(".finish .closing")).x
+  for at, fifth in counts.keys() {
+    bar = css(".finish rect:nth-of-type({at + 1})")
+    expect tab.attribute(bar, "height") == "{(38 * counts[fifth]).ceil_div(tallest)}"
+    expect (tab.bounding_box(bar).x > line) == (fifth * 5 >= 375)
+  }
+}

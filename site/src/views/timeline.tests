@@ -39,3 +39,16 @@ test "following a team shows its bus, its matches and the rest between them" {
   tab.type("Team to follow", "Follow Gargoti")
   expect tab.texts(css(".team-lane span")) == ["D1", "Rest", "D3", "Rest", "D5", "Rest", "QF2?"]
 }
+
+test "only minutes that have really been overrun are marked, and a played match gives its result" {
+  tab = open_tab("/")
+  expect tab.count(css(".block .overrun")) == 0
+  for _ in 0..2 { tab.click("Next call") }
+
+  // B2 ended on time, and A2 and B1 each took 25 minutes, of which 4 is 16%.
+  expect tab.count(css(".block .overrun")) == 2
+  expect tab.attribute(css("#lane-two .overrun"), "style") == "width: 16%;"
+  tab.click("B1, Panhala v Uttur, 4:30 to 4:55")
+  expect tab.texts(css("dialog dd")) == ["4:30 on Mat 2", "A. Shaikh", "25–27, at 4:55"]
+  expect tab.count(css(".orders button")) == 0
+}

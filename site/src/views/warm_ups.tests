@@ -22,3 +22,16 @@ test "a team whose next match isn't settled is told what it depends on" {
   expect rows.has("Hupari|On Mat 2|SF1 if they win|8:54")
   expect rows.has("Panhala|Out||")
 }
+
+test "a warm-up says Now from the minute that it's due" {
+  tab = open_tab("/")
+  tab.store(:local, "evening", `{"now":203}`)
+  tab.reload()
+
+  // Kagal's rest ends at 8:04, which is minute 214.
+  expect tab.texts(css(".warm-ups tbody tr:first-child td"))
+    == ["Kagal", "Rest to 8:04", "A3 Mat 1", "7:54"]
+  tab.store(:local, "evening", `{"now":204}`)
+  tab.reload()
+  expect tab.texts(css(".warm-ups tbody tr:first-child td:last-child")) == ["Now"]
+}
