@@ -1,4 +1,6 @@
 import ./diary { Setup }
+import ./forecast
+import ./words { clock }
 
 fn notices_of(current: Evening) -> List<Notice> { notices(current, current.steady_plan()) }
 
@@ -60,4 +62,65 @@ test "changing a call moves the warm-ups of the teams that it affects" {
   before = Evening(Setup { luck: :calm })
   moved = shifts(notices_of(before), notices_of(before.changed(:line_up(:one, 18))))
   expect moved.get(12) == -24 and moved.get(15) == -24 and not moved.has(5)
+}
+
+fn evening_at(setup: Setup, time: Str) -> Evening {
+  var current = Evening(setup)
+  while clock(current.today.now) != time { current.tick() }
+  current
+}
+
+// The plan that the page shows.
+fn timeline_of(current: Evening) -> Plan {
+  forecast.likely_plan(current, forecast.spread(current).likely())
+}
+
+// The next match and the warm-up of each of these teams.
+fn listed(current: Evening, towns: [Str]) -> List<Text> {
+  all = notices(current, timeline_of(current))
+  towns.map(town => {
+    next = all.first_where(it => draw.town(it.team) == town)?.next else return "Out"
+    time = if next.warm_up == current.today.now { "Now" } else { clock(next.warm_up) }
+    "{draw.code(next.booking.id)} {time}"
+  })
+}
+
+fn calls_of(current: Evening) -> List<Text> {
+  current.today.bouts
+    .filter_map(entry => entry)
+    .filter(bout => bout.called == current.today.now)
+    .map(bout => "{draw.town(bout.home)} v {draw.town(bout.away)}, {bout.mat.title}")
+}
+
+test "teams that will have rested warm up for the final whistle of the match that they wait on" {
+  // Bambavade are playing D6, which the timeline ends at 7:58, and later at 7:57.
+  towns: List<Str> = ["Vadgaon", "Kodoli", "Gargoti", "Malkapur", "Bambavade"]
+  expect listed(evening_at(Setup {}, "7:40"), towns)
+    == ["QF4 7:48", "QF2 7:48", "QF2 7:48", "QF2 7:48", "QF2 8:08"]
+  expect listed(evening_at(Setup {}, "7:50"), towns)
+    == ["QF4 Now", "QF2 Now", "QF2 Now", "QF2 Now", "QF2 8:07"]
+}
+
+test "a team's warm-up leaves a rest for its opponent, if every possible one needs it" {
+  // It's Kagal or Ajara, who meet in A3 until 8:31.
+  expect listed(evening_at(Setup {}, "7:50"), ["Shirol"]) == ["QF3 8:41"]
+}
+
+test "once both sides are settled, the warm-up goes by the likely call" {
+  var current = evening_at(Setup {}, "7:56")
+  expect calls_of(current) == ["Malkapur v Vadgaon, Mat 1"]
+  expect listed(current, ["Kodoli", "Bambavade", "Murgud", "Vadgaon", "Malkapur"])
+    == ["QF2 8:06", "QF2 8:06", "SF1 8:51", "SF2 9:26", "SF2 9:26"]
+  current.run_to_end()
+  expect clock(current.today.now) == "10:36"
+}
+
+test "teams are warming up when a pool's last result calls them at once" {
+  (setup, before, called, rested) = each(
+    (Setup { seed: 2 }, "8:18", "8:23", "8:34"),
+    (Setup { seed: 15, luck: :calm }, "7:50", "7:54", "8:04"),
+  )
+  times = listed(evening_at(setup, before), ["Vadgaon", "Malkapur", "Bambavade", "Kurundwad"])
+  expect times.map(it => it[4..]) == ["Now", "Now", rested, rested]
+  expect calls_of(evening_at(setup, called)).any(it => it.starts_with("Vadgaon v Malkapur"))
 }
