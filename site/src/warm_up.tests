@@ -1,5 +1,8 @@
-import ./diary { Setup }
+import random
+import ./day { Referee, Score }
+import ./diary { Change, Setup }
 import ./forecast
+import ./needs
 import ./words { clock }
 
 fn notices_of(current: Evening) -> List<Notice> { notices(current, current.steady_plan()) }
@@ -123,4 +126,89 @@ test "teams are warming up when a pool's last result calls them at once" {
   times = listed(evening_at(setup, before), ["Vadgaon", "Malkapur", "Bambavade", "Kurundwad"])
   expect times.map(it => it[4..]) == ["Now", "Now", rested, rested]
   expect calls_of(evening_at(setup, called)).any(it => it.starts_with("Vadgaon v Malkapur"))
+}
+
+// A result of any size, though most are close, since that's where score differences decide.
+fn any_score(edit rng: random.Rng) -> Score {
+  margin = rng.between(1, [3, 12, 40, pool.max_points][rng.below(4)])
+  if rng.chance(0.5) { Score { home: margin, away: 0 } } else { Score { home: 0, away: margin } }
+}
+
+// Plays on as the console would, with drawn results, and with each match as long as the timeline
+// has it. It stops at a match that ends sooner than the timeline says.
+fn play_on(current: Evening, likely: Plan, edit rng: random.Rng) -> Day {
+  var today = copy current.today, all = copy current.needs
+  var timings = current.timings(_ => 0)
+  timings.durations = likely.bookings.map(it => it.end - it.start)
+  while today.finished_count() < draw.match_count {
+    today.tick()
+    for bus in current.buses {
+      if timings.arrivals[bus.team] == today.now { today.check_in(bus.team) }
+    }
+
+    for mat in Mat.all {
+      id = today.find_current(bout => bout.mat == mat) else continue
+      if today.bouts[id]?.called != today.now - timings.durations[id] { continue }
+      if today.now < likely.bookings[id].end { return today }
+      today.finish(id, any_score(edit rng))
+      all = needs.of_all(today)
+    }
+
+    if Mat.all.all(mat => today.find_current(bout => bout.mat == mat) is not none) { continue }
+    for booking in plan.make(today, all, current.orders, timings).waiting(today) {
+      if booking.start > today.now { break }
+      referee =
+        Referee.all.first_where(it => today.find_current(bout => bout.referee == it) is none)
+      today.call(booking.id, booking.mat, referee else panic("one of the four is always free"))
+    }
+  }
+
+  today
+}
+
+// When a team is next called, after this minute.
+fn next_call(today: Day, team: TeamId, after: Minute) -> Minute? {
+  today.bouts
+    .filter_map(entry => entry)
+    .filter(bout => bout.has(team) and bout.called > after)
+    .map(bout => bout.called)
+    .min()
+}
+
+type Gap = Int where 0 <= it <= 25
+type Steps = List<(Gap, Change)> where it.size <= 8
+
+// Runs an evening into its last round of pool matches or beyond, with the organizer's changes.
+fn late_evening(setup: Setup, steps: Steps, edit rng: random.Rng) -> Evening {
+  var current = Evening(setup)
+  played = rng.between(14, 25)
+  while current.today.finished_count() < played { current.tick() }
+  for (gap, change) in steps {
+    current.run_until(current.today.now + gap / 4)
+    current = current.changed(change) catch _ { continue }
+  }
+
+  current
+}
+
+// This knows nothing of how a warm-up is worked out. The calls are the console's own.
+test "whoever wins, a team that waits on a result isn't called before its warm-up" (
+  setup: Setup,
+  steps: Steps,
+  seed: u16,
+) {
+  set_time_limit(120s)
+  var rng = random.new(seed)
+  current = late_evening(setup, steps, edit rng)
+  likely = timeline_of(current)
+  all = notices(current, likely)
+  for _ in 0..6 {
+    later = play_on(current, likely, edit rng)
+    for notice in all {
+      next = notice.next else continue
+      if current.today.teams(next.booking.id) is not none { continue }
+      called = next_call(later, notice.team, current.today.now) else continue
+      expect called >= next.warm_up
+    }
+  }
 }
