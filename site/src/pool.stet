@@ -182,6 +182,10 @@ fn reach_within(spans: Spans, seat: Seat) -> Reach {
   }
 }
 
+fn spans_of(results: Results) -> Spans {
+  results.map(margin => Span { low: margin else -max_points, high: margin else max_points })
+}
+
 pub fn reach(results: Results, seat: Seat) -> Reach {
   claim every ending: Ending {
     if can_end_as(results, ending) { result.best <= final_place(ending, seat) <= result.worst }
@@ -191,8 +195,7 @@ pub fn reach(results: Results, seat: Seat) -> Reach {
     if has_ended_as(results, ending) { result.best == result.worst }
   }
 
-  spans = results.map(margin => Span { low: margin else -max_points, high: margin else max_points })
-  reach_within(spans, seat)
+  reach_within(spans_of(results), seat)
 }
 
 // However the games that are left turn out, this team finishes in this place.
@@ -216,6 +219,76 @@ pub fn holder(results: Results, place: Int) -> Seat? {
   }
 
   none
+}
+
+// A game's span cut in two: by who wins if that's open, and otherwise by the size of the win.
+fn halves(spans: Spans, game: Game) -> List<Spans> {
+  Span { low, high } = spans[game]
+  middle = (low + high).floor_div(2)
+  var lower = copy spans, upper = copy spans
+  lower[game] = Span { low, high: if low < 0 < high { -1 } else { middle } }
+  upper[game] = Span { low: if low < 0 < high { 1 } else { middle + 1 }, high }
+  [lower, upper]
+}
+
+// The most that the coming games could make a team sure of, and the least that they could leave it
+// to hope for.
+fn limits_after(spans: Spans, coming: [Game], seat: Seat) -> (Tally, Tally) {
+  var floor = Tally { seat }, ceiling = Tally { seat }
+  for game, span in spans {
+    (home, away) = pairing(game)
+    if seat != home and seat != away { continue }
+    (worst, best) = if seat == home { (span.low, span.high) } else { (-span.high, -span.low) }
+    floor.add(if coming.has(game) { best } else { worst })
+    ceiling.add(if coming.has(game) { worst } else { best })
+  }
+
+  (floor, ceiling)
+}
+
+// Whoever wins the later games, the coming ones have to put each rival surely above the team or
+// surely below it. Like rough_reach, this takes the rivals one at a time.
+fn rough_could_settle(spans: Spans, coming: [Game], seat: Seat, place: Int) -> Bool {
+  for game, span in spans {
+    if span.low < 0 < span.high and not coming.has(game) {
+      return halves(spans, game).all(half => rough_could_settle(half, coming, seat, place))
+    }
+  }
+
+  (own_floor, own_ceiling) = limits_after(spans, coming, seat)
+  var above = 0, below = 0
+  for rival in 0..seat_count {
+    if rival == seat { continue }
+    (floor, ceiling) = limits_after(spans, coming, rival)
+    if not floor.is_above(own_ceiling) and not own_floor.is_above(ceiling) { return false }
+    above += Int(floor.is_above(own_ceiling))
+    below += Int(own_floor.is_above(ceiling))
+  }
+
+  above >= place - 1 and below >= seat_count - place
+}
+
+// A win that's big enough to sink one rival may lift another, so one margin has to suit them all.
+fn has_margin(spans: Spans, coming: [Game], seat: Seat, place: Int, game: Game) -> Bool {
+  if not rough_could_settle(spans, coming, seat, place) { return false }
+  spans[game].low == spans[game].high
+    or halves(spans, game).any(half => has_margin(half, coming, seat, place, game))
+}
+
+fn could_settle_within(spans: Spans, coming: [Game], seat: Seat, place: Int) -> Bool {
+  if not rough_could_settle(spans, coming, seat, place) { return false }
+  if coming.first_where(game => spans[game].low < 0 < spans[game].high) is some(open) {
+    return halves(spans, open).any(half => could_settle_within(half, coming, seat, place))
+  }
+
+  coming.all(game => has_margin(spans, coming, seat, place, game))
+}
+
+// Whether some results of the coming games would make a team the holder of a place, while any
+// other games are still to be played. It tries the margins of one game at a time, so with several
+// to come it errs toward yes.
+pub fn could_settle(results: Results, coming: [Game], seat: Seat, place: Int) -> Bool {
+  could_settle_within(spans_of(results), coming, seat, place)
 }
 
 // The table as it stands, from the top down.

@@ -1,3 +1,5 @@
+import random
+
 // The games are, by seat: 0–3, 1–2, 0–2, 1–3, 0–1 and 2–3.
 
 fn holders(results: Results) -> List<Seat?> {
@@ -77,5 +79,68 @@ test "a place that's settled stays settled as the other results come in" (
     game = (first + step) % game_count
     results[game] = margins[game]
     for at, seat in holders(results) { expect earlier[at] is none or earlier[at] == seat }
+  }
+}
+
+test "a place could be settled before the last game, but only by the games that decide it" {
+  // Seats 0 and 1 have two wins each, so whoever wins game 4 is first, however game 5 goes.
+  results: Results = [5, 5, 5, 5, none, none]
+  expect could_settle(results, [4], 0, 1) and could_settle(results, [4], 0, 2)
+  expect not could_settle(results, [5], 0, 1) and not could_settle(results, [4, 5], 2, 2)
+}
+
+test "a place that needs a win of just the right size is found, unless there's no such size" {
+  // If seat 2 beats seat 3, both are level on wins with seat 0, which is 10 points up. Seat 3 is
+  // 14 up, so it must lose by 4 or more. Seat 2 is 6 up and may win by 4, or 7 up and may not.
+  expect could_settle([-13, -7, 1, -1, 22, none], [5], 0, 1)
+  expect not could_settle([-13, -8, 1, -1, 22, none], [5], 0, 1)
+}
+
+// Six margins of about one size, which is often small enough for score differences to be close.
+fn any_ending(edit rng: random.Rng) -> Results {
+  widest = [2, 6, 30, max_points][rng.below(4)]
+  List.filled_by(game_count, _ => some(rng.between(1, widest) * (2 * rng.below(2) - 1)))
+}
+
+fn without(results: Results, games: [Game]) -> Results {
+  List.filled_by(game_count, game => if games.has(game) { none } else { results[game] })
+}
+
+const all_games: List<Game> = [0, 1, 2, 3, 4, 5]
+
+test "no results settle a place on a team that was told that they couldn't" (seed: u16) {
+  var rng = random.new(seed)
+  for _ in 0..50 {
+    open = rng.sample(all_games, rng.between(1, game_count))
+    later_count = rng.below(min(open.size, 3))
+    after = without(any_ending(edit rng), open[..later_count])
+    for at, found in holders(after) {
+      seat = found else continue
+      expect could_settle(without(after, open), open[later_count..], seat, at + 1)
+    }
+  }
+}
+
+test "with one game to come, a place could be settled just if one of its margins settles it" (
+  seed: u16,
+) {
+  set_time_limit(120s)
+  var rng = random.new(seed)
+  open = rng.sample(all_games, rng.between(1, 3))
+  before = without(any_ending(edit rng), open)
+  var after = copy before, settled = Set<(Seat, Int)>()
+  for size in 1..=max_points {
+    for margin in [size, -size] {
+      after[open[0]] = margin
+      for place in 1..=2 {
+        if holder(after, place) is some(seat) { settled.add((seat, place)) }
+      }
+    }
+  }
+
+  for seat in 0..seat_count {
+    for place in 1..=2 {
+      expect could_settle(before, open[..1], seat, place) == settled.has((seat, place))
+    }
   }
 }
