@@ -50,6 +50,8 @@ These are **only tested**.
   the organizer has asked for that.
 - That the plan leaves a full rest for an unknown opponent, whoever wins.
 - That an evening ends whatever the organizer does, and comes back the same after a reload.
+- That if matches end when the timeline says and the organizer changes nothing, a team that waits
+  on a result is never called before its listed warm-up, whoever wins.
 - The simulation, the warm-up times and the forecast. On 60 simulated evenings, about eight in ten
   end within the range that was forecast.
 - Everything that the page draws, including the order of a pool's table.
@@ -63,8 +65,19 @@ These are **only tested**.
 - **How much depends on a match** is the longest run of matches that must follow it, one after
   another, and then the number in all. That's a rule of thumb, so an organizer can sometimes beat it.
 - **An unknown opponent** could be anyone in the matches that decide it, so the plan leaves a full
-  rest after all of those. A team that may go through is given the earliest time that it could play.
+  rest after all of those.
 - **A warm-up** starts ten minutes before the likely call, but never on the bus or during a match.
+- **While a team's next match has an unsettled side,** its warm-up goes by the earliest call that
+  some result could bring it, whether it's already through or only may be. At that call both sides
+  are settled, the two teams that would play are present and rested, a mat is available and any hold
+  is over. A team that could be in either of two matches is given the one that could come sooner.
+  - The deciding matches are taken to end when the timeline says. **A match can still end sooner
+    than that,** by running short or by being called early, and a team may then be called with less
+    than ten minutes' warm-up, or before its listed time.
+  - Where there's doubt, the time errs toward early. Any score up to 999 counts as a result, and
+    two matches that might want the same mat are both given it.
+  - A pool's table sometimes leaves a team a chance that no score really gives it. That team stays
+    in the list, at the timeline's time.
 - **The likely finish** is the average of a hundred futures, with overruns from other simulated
   evenings. It uses only what the organizer can see, and not what tonight has in store.
 
@@ -78,7 +91,7 @@ It's all in `site/src`. Only `session.stet`, `app.stet` and `views/` have vars o
 | `needs`, `plan` | What depends on each match, and the plan that proposes calls |
 | `play`, `luck` | The simulated matches and buses |
 | `evening`, `diary` | Running an evening, changing it and replaying it |
-| `forecast`, `warm_up`, `itinerary`, `review` | The figures that the page shows |
+| `forecast`, `warm_up`, `earliest`, `itinerary`, `review` | The figures that the page shows |
 | `words`, `announcer` | Its sentences |
 
 The page uses Stet's look, data tables, dialogs, tabs, menus, toasts, tooltips, shortcuts and icons.

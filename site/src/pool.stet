@@ -9,6 +9,8 @@ pub const max_points = 999
 pub type Seat = Int where 0 <= it < seat_count
 pub type Game = Int where 0 <= it < game_count
 
+pub const games: List<Game> = List.filled_by(game_count, game => game)
+
 // The home team's points less the away team's. A tie is played out, so it's never zero.
 pub type Margin = Int where -max_points <= it <= max_points and it != 0
 

@@ -102,16 +102,14 @@ fn any_ending(edit rng: random.Rng) -> Results {
   List.filled_by(game_count, _ => some(rng.between(1, widest) * (2 * rng.below(2) - 1)))
 }
 
-fn without(results: Results, games: [Game]) -> Results {
-  List.filled_by(game_count, game => if games.has(game) { none } else { results[game] })
+fn without(results: Results, open: [Game]) -> Results {
+  List.filled_by(game_count, game => if open.has(game) { none } else { results[game] })
 }
-
-const all_games: List<Game> = [0, 1, 2, 3, 4, 5]
 
 test "no results settle a place on a team that was told that they couldn't" (seed: u16) {
   var rng = random.new(seed)
   for _ in 0..50 {
-    open = rng.sample(all_games, rng.between(1, game_count))
+    open = rng.sample(games, rng.between(1, game_count))
     later_count = rng.below(min(open.size, 3))
     after = without(any_ending(edit rng), open[..later_count])
     for at, found in holders(after) {
@@ -126,7 +124,7 @@ test "with one game to come, a place could be settled just if one of its margins
 ) {
   set_time_limit(120s)
   var rng = random.new(seed)
-  open = rng.sample(all_games, rng.between(1, 3))
+  open = rng.sample(games, rng.between(1, 3))
   before = without(any_ending(edit rng), open)
   var after = copy before, settled = Set<(Seat, Int)>()
   for size in 1..=max_points {

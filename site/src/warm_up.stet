@@ -1,7 +1,8 @@
 // Where each team is, and when it should start to warm up. A team whose next match isn't settled
-// gets the time of the earliest one that it could be in.
+// warms up for the earliest call that some result could bring it.
 import ./day { Day, Mat, Minute }
 import ./draw { MatchId, Side, TeamId, team_count }
+import ./earliest { Call, Calls }
 import ./evening { Evening }
 import ./plan { Booking, Plan }
 import ./pool
@@ -32,6 +33,8 @@ pub data Next {
   warm_up: Minute,
   // The side that the team has still to earn. It's none if the team is sure to be in the match.
   depends_on: Side?,
+  // Until both sides are settled, the warm-up goes by the earliest call, and not by the booking.
+  is_earliest: Bool = false,
 }
 
 pub type Status =
@@ -44,33 +47,57 @@ pub type Status =
 
 pub data Notice { key team: TeamId, status: Status, next: Next? }
 
-fn next_match(current: Evening, waiting: [Booking], team: TeamId, free_at: Minute) -> Next? {
-  for booking in waiting {
-    side = side_for(current.today, team, booking.id) else continue
-    return Next {
-      booking,
-      warm_up: max(booking.start - warm_up_minutes, free_at),
-      depends_on: if current.needs[booking.id].teams.has(team) { none } else { side },
-    }
-  }
+fn next_match(
+  current: Evening,
+  waiting: [Booking],
+  calls: Calls,
+  team: TeamId,
+  free_at: Minute,
+) -> Next? {
+  first = try waiting.first_where(it => side_for(current.today, team, it.id) is not none)
+  is_earliest = not current.needs[first.id].feeders.is_empty()
 
-  none
+  // A team has no earliest call if its pool's table allows it a place that no score really gives
+  // it. The plan's time then stands.
+  var call = Call { booking: first, at: first.start }
+  if is_earliest and calls.get(team) is some(soonest) { call = soonest }
+  id = call.booking.id
+  Next {
+    booking: call.booking,
+    warm_up: max(call.at - warm_up_minutes, free_at),
+    depends_on: if current.needs[id].teams.has(team) {
+      none
+    } else {
+      side_for(current.today, team, id)
+    },
+    is_earliest,
+  }
 }
 
-fn notice_for(current: Evening, likely: Plan, waiting: [Booking], team: TeamId) -> Notice {
+fn notice_for(
+  current: Evening,
+  likely: Plan,
+  waiting: [Booking],
+  calls: Calls,
+  team: TeamId,
+) -> Notice {
   today = current.today
   if current.buses.first_where(bus => bus.team == team) is some(bus) {
     due = bus.due(today.now)
-    return Notice { team, status: :on_bus(due), next: next_match(current, waiting, team, due) }
+    return Notice {
+      team,
+      status: :on_bus(due),
+      next: next_match(current, waiting, calls, team, due),
+    }
   }
 
   if today.find_current(bout => bout.has(team)) is some(id) {
     booking = likely.bookings[id]
-    next = next_match(current, waiting, team, booking.end)
+    next = next_match(current, waiting, calls, team, booking.end)
     return Notice { team, status: :playing(booking.mat), next }
   }
 
-  next = next_match(current, waiting, team, today.now)
+  next = next_match(current, waiting, calls, team, today.now)
   status: Status = if next is none {
     if today.entrant(:winner(draw.final_match)) == team { :champions } else { :out }
   } else if today.hindrance(team) is some(:resting(_, until)) {
@@ -85,7 +112,8 @@ fn notice_for(current: Evening, likely: Plan, waiting: [Booking], team: TeamId) 
 // A notice for every team, by its number.
 pub fn notices(current: Evening, likely: Plan) -> List<Notice> {
   waiting = likely.waiting(current.today)
-  List.filled_by(team_count, team => notice_for(current, likely, waiting, team))
+  calls = earliest.calls(current, likely)
+  List.filled_by(team_count, team => notice_for(current, likely, waiting, calls, team))
 }
 
 // How many minutes later each team's warm-up is after a change, for those whose time has moved.

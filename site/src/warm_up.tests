@@ -128,6 +128,48 @@ test "teams are warming up when a pool's last result calls them at once" {
   expect calls_of(evening_at(setup, called)).any(it => it.starts_with("Vadgaon v Malkapur"))
 }
 
+test "a warm-up allows for a place that's settled before its pool is over" {
+  // If Nesari win A1, which ends at 7:45, they're second whatever happens in A3 at 8:05.
+  expect listed(evening_at(Setup {}, "7:40"), ["Shirol", "Nesari", "Kagal"])
+    == ["QF3 7:55", "QF3 7:55", "A3 7:55"]
+}
+
+test "a warm-up waits for a hold, and goes by the team's other match if that could come sooner" {
+  held = evening_at(Setup {}, "7:50").changed(:hold(25))
+
+  // QF2 is held until 8:05. Malkapur could also be in QF4, but Kodoli and Gargoti couldn't.
+  expect listed(held, ["Kodoli", "Malkapur", "Gargoti"]) == ["QF2 7:55", "QF4 Now", "QF2 7:55"]
+  all = notices(held, timeline_of(held))
+  expect all[13].next?.depends_on == Side.place(3, 1) and all[9].next?.depends_on is none
+}
+
+test "a warm-up waits for a mat" {
+  // Panhala and Shirol will have rested at 7:41, when every mat is in use. The one that comes free
+  // at 7:43 goes to C6, on which more depends, and the next is free at 7:48.
+  expect listed(evening_at(Setup { seed: 11 }, "7:09"), ["Kagal", "Panhala"])
+    == ["QF1 7:38", "QF1 7:38"]
+}
+
+test "a mat that's kept for the organizer's choice isn't free for an earlier call" {
+  // D5 could settle QF4, whose teams would have rested at 7:56. If Mat 1 waits for A3 at 8:08, the
+  // first free mat is D6's, at 8:03.
+  current = evening_at(Setup {}, "7:30")
+  expect listed(current, ["Vadgaon"]) == ["QF4 7:46"]
+  expect listed(current.changed(:line_up(:one, 2)), ["Vadgaon"]) == ["QF4 7:53"]
+}
+
+test "a semi-final's warm-up leaves a rest after the later of its quarter-finals" {
+  // QF1 ends at 8:00, and the timeline ends QF2 at 8:43.
+  expect listed(evening_at(Setup {}, "7:40"), ["Hupari"]) == ["SF1 8:53"]
+}
+
+test "a team keeps the timeline's time if only the pool table gives it a chance" {
+  // Malkapur need Kurundwad to win D6 by 7 or more, to pass Bambavade, but by 4 or less, to stay
+  // above Kurundwad. The timeline has QF2 at 8:52.
+  expect listed(evening_at(Setup { seed: 3 }, "7:45"), ["Malkapur", "Kurundwad"])
+    == ["QF2 8:42", "QF2 8:25"]
+}
+
 // A result of any size, though most are close, since that's where score differences decide.
 fn any_score(edit rng: random.Rng) -> Score {
   margin = rng.between(1, [3, 12, 40, pool.max_points][rng.below(4)])
@@ -209,6 +251,42 @@ test "whoever wins, a team that waits on a result isn't called before its warm-u
       if current.today.teams(next.booking.id) is not none { continue }
       called = next_call(later, notice.team, current.today.now) else continue
       expect called >= next.warm_up
+
+      // It gets all ten minutes, or else starts as soon as it's free to.
+      playing = current.today.find_current(bout => bout.has(notice.team))
+      soonest = playing.map(id => likely.bookings[id].end) else current.today.now
+      expect next.warm_up <= max(called - 10, soonest)
     }
   }
+}
+
+// A list that said "Now" to everyone would pass the test above.
+test "some result does bring the call that a team warms up for, or gives away the last mat" {
+  set_time_limit(120s)
+  var rng = random.new(1)
+  for seed in 1..=12 {
+    var current = Evening(Setup { seed })
+    while current.today.bouts[..draw.pool_match_count].has(none) { current.tick() }
+    likely = timeline_of(current)
+    futures = List.filled_by(150, _ => play_on(current, likely, edit rng))
+    for notice in notices(current, likely) {
+      next = notice.next else continue
+      if not next.is_earliest or draw.round_of(next.booking.id) != :quarter_final { continue }
+      real = futures.filter_map(it => next_call(it, notice.team, current.today.now)).min()
+      if real is none or next.warm_up == current.today.now { continue }
+      call = next.warm_up + 10
+      expect real == call or futures.any(later => loses_last_mat(later, notice.team, call))
+    }
+  }
+}
+
+// Whether a quarter-final without this team takes the last free mat at this minute.
+fn loses_last_mat(today: Day, team: TeamId, minute: Minute) -> Bool {
+  on_mats = today.bouts
+    .filter_map(entry => entry)
+    .filter(bout => bout.called <= minute < (bout.finish?.at else Int.max_value()))
+  on_mats.size == Mat.all.size
+    and today.bouts[24..28].any(
+      entry => entry is some(bout) and bout.called == minute and not bout.has(team)
+    )
 }

@@ -1,6 +1,10 @@
-import test_tabs { css, open_tab }
+import test_tabs { BrowserTab, css, open_tab }
 
 with test_tabs
+
+fn rows_of(tab: BrowserTab) -> List<Text> {
+  tab.texts(css(".warm-ups tbody td")).chunks(4).map(cells => cells.join("|"))
+}
 
 test "warm-ups are listed soonest first, ten minutes before each team's call" {
   tab = open_tab("/")
@@ -17,8 +21,8 @@ test "warm-ups are listed soonest first, ten minutes before each team's call" {
 test "a team whose next match isn't settled is told what it depends on" {
   tab = open_tab("/")
   for _ in 0..20 { tab.click("Next call") }
-  rows = tab.texts(css(".warm-ups tbody td")).chunks(4).map(cells => cells.join("|"))
-  expect rows.has("Gargoti|Rest to 7:55|QF2 if 2nd|8:09")
+  rows = rows_of(tab)
+  expect rows.has("Gargoti|Rest to 7:55|QF2 if 2nd|7:49")
   expect rows.has("Hupari|On Mat 2|SF1 if they win|8:54")
   expect rows.has("Panhala|Out||")
 }
@@ -29,9 +33,8 @@ test "a warm-up says Now from the minute that it's due" {
   tab.reload()
 
   // Kagal's rest ends at 8:04, which is minute 214.
-  expect tab.texts(css(".warm-ups tbody tr:first-child td"))
-    == ["Kagal", "Rest to 8:04", "A3 Mat 1", "7:54"]
+  expect rows_of(tab).has("Kagal|Rest to 8:04|A3 Mat 1|7:54")
   tab.store(:local, "evening", `{"now":204}`)
   tab.reload()
-  expect tab.texts(css(".warm-ups tbody tr:first-child td:last-child")) == ["Now"]
+  expect rows_of(tab).has("Kagal|Rest to 8:04|A3 Mat 1|Now")
 }
