@@ -71,6 +71,7 @@ These are **only tested**.
   some result could bring it, whether it's already through or only may be. At that call both sides
   are settled, the two teams that would play are present and rested, a mat is available and any hold
   is over. A team that could be in either of two matches is given the one that could come sooner.
+  Its row says "earliest", since the timeline may have the match later.
   - The deciding matches are taken to end when the timeline says. **A match can still end sooner
     than that,** by running short or by being called early, and a team may then be called with less
     than ten minutes' warm-up, or before its listed time.

@@ -81,6 +81,8 @@ html, body { background: light-dark(#f1f0f6, #0e0d1c) }
 .compact .link { color: inherit; text-decoration: none }
 .compact .link:hover { text-decoration: underline }
 .shift { color: var(--primary-text); font-weight: 700 }
+.earliest { display: block; font-size: 0.75rem; line-height: 1.1 }
+.compact td:has(.earliest) { padding-block: 0.2rem }
 
 .modal { width: min(31rem, 100vw - 1rem); max-width: none }
 .modal.wide { width: min(54rem, 100vw - 1rem) }

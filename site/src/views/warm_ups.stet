@@ -47,6 +47,12 @@ pub view WarmUps() {
         }
       }
     </data_table.Table>
+    if session.notices.any(notice => notice.next?.is_earliest == true) {
+      <p class="footnote">
+        "“Earliest” is for the soonest call that a result could bring. The timeline may show a "
+        "later one, since it leaves a rest for everyone who might go through."
+      </p>
+    }
   </section>
 }
 
@@ -81,4 +87,5 @@ view WarmUpTime(next: Next, shift: Int?) {
   } else {
     <b class.muted={next.depends_on is not none}>{clock(next.warm_up)}</b>
   }
+  if next.is_earliest { <small class="earliest muted">" earliest"</small> }
 }

@@ -22,8 +22,8 @@ test "a team whose next match isn't settled is told what it depends on" {
   tab = open_tab("/")
   for _ in 0..20 { tab.click("Next call") }
   rows = rows_of(tab)
-  expect rows.has("Gargoti|Rest to 7:55|QF2 if 2nd|7:49")
-  expect rows.has("Hupari|On Mat 2|SF1 if they win|8:54")
+  expect rows.has("Gargoti|Rest to 7:55|QF2 if 2nd|7:49 earliest")
+  expect rows.has("Hupari|On Mat 2|SF1 if they win|8:54 earliest")
   expect rows.has("Panhala|Out||")
 }
 
@@ -37,4 +37,40 @@ test "a warm-up says Now from the minute that it's due" {
   tab.store(:local, "evening", `{"now":204}`)
   tab.reload()
   expect rows_of(tab).has("Kagal|Rest to 8:04|A3 Mat 1|Now")
+}
+
+test "a time is marked as the earliest until both sides are settled" {
+  tab = open_tab("/")
+  expect tab.count(css(".earliest")) == 0 and tab.count(css(".warm-ups .footnote")) == 0
+  tab.store(:local, "evening", `{"now":200}`)
+  tab.reload()
+  expect rows_of(tab)[..8] == [
+    "Vadgaon|Ready|QF4 Mat 3|Now earliest",
+    "Kodoli|Ready|QF2 Mat 2|Now earliest",
+    "Gargoti|Rest to 7:55|QF2 if 2nd|Now earliest",
+    "Malkapur|Rest to 7:55|QF2 if 2nd|Now earliest",
+    "Kagal|Rest to 8:04|A3 Mat 1|7:54",
+    "Ajara|Ready|A3 Mat 1|7:54",
+    "Bambavade|On Mat 1|QF2 if 2nd|8:07 earliest",
+    "Shirol|Ready|QF3 Mat 1|8:41 earliest",
+  ]
+  expect tab.count(css(".warm-ups .footnote")) == 1
+
+  // D6 ends at 7:56, and settles QF2.
+  tab.click("Next call")
+  expect rows_of(tab).has("Kodoli|Ready|QF2 Mat 3|8:06")
+}
+
+test "the earliest times show on a phone and a small laptop, even beside a change" {
+  tab = open_tab("/")
+  tab.store(:local, "evening", `{"now":200}`)
+  tab.reload()
+  tab.click("QF2, Kodoli v Pool D second, 8:17 to 8:42")
+  tab.click("Hold for 15 minutes")
+  for width in [360, 1280] {
+    tab.resize(width, 740)
+    expect rows_of(tab).has("Kodoli|Ready|QF2 Mat 2|+5 7:55 earliest")
+    expect tab.is_visible(css(".warm-ups tbody tr:first-child .earliest"))
+    expect not tab.overflows_horizontally(css(".warm-ups .compact"))
+  }
 }
