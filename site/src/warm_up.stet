@@ -112,7 +112,11 @@ fn notice_for(
 // A notice for every team, by its number.
 pub fn notices(current: Evening, likely: Plan) -> List<Notice> {
   waiting = likely.waiting(current.today)
-  calls = earliest.calls(current, likely)
+
+  // The search is slowest early in the evening, when every team has a settled match to go by.
+  settled = waiting.filter(it => current.needs[it.id].feeders.is_empty())
+  booked = Set.of(settled.flat_map(it => current.needs[it.id].teams))
+  calls = if booked.size == team_count { Calls() } else { earliest.calls(current, likely) }
   List.filled_by(team_count, team => notice_for(current, likely, waiting, calls, team))
 }
 
