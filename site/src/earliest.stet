@@ -92,14 +92,17 @@ fn Search.ahead_of(self, id: MatchId, minute: Minute) -> List<Booking> {
     .map(it => Booking { ..it, end: (@sooner.get(it.id) else it.start) + it.end - it.start })
 }
 
-// The teams that could take a side at this minute, rested. A team has to play to earn a side, so
-// it's present too.
+// The teams that could take a side at this minute, rested from the matches that earned it and from
+// any that are ahead. A team has to play to earn a side, so it's present too.
 fn Search.ready_for(self, side: Side, minute: Minute, ahead: [Booking]) -> List<TeamId> {
-  tiring = ahead.filter(it => minute < it.end + @current.today.rest)
-  @contenders[side]
-    .filter(it => it.from <= minute)
-    .map(it => it.team)
-    .filter(team => not tiring.any(it => @current.needs[it.id].teams.has(team)))
+  var ready = List<TeamId>()
+  for Contender { team, from } in @contenders[side] {
+    played = @likely.bookings.filter(it => it.end <= from) + ahead
+    own = played.filter(it => @current.needs[it.id].teams.has(team))
+    if from <= minute and own.all(it => it.end + @current.today.rest <= minute) { ready.push(team) }
+  }
+
+  ready
 }
 
 // The teams that could be called to a match at this minute.

@@ -109,6 +109,13 @@ test "a team's warm-up leaves a rest for its opponent, if every possible one nee
   expect listed(evening_at(Setup {}, "7:50"), ["Shirol"]) == ["QF3 8:41"]
 }
 
+test "an opponent needs its rest after a match that another result would have made moot" {
+  // B5 could settle Pool B at 9:10, and its teams rest until 9:55. A team that comes through B6 at
+  // 9:39 instead rests until 10:24.
+  current = evening_at(Setup { seed: 49, rest: 45, luck: :rough }, "8:50")
+  expect listed(current, ["Kagal"]) == ["QF1 9:45"]
+}
+
 test "once both sides are settled, the warm-up goes by the likely call" {
   var current = evening_at(Setup {}, "7:56")
   expect calls_of(current) == ["Malkapur v Vadgaon, Mat 1"]
