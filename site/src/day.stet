@@ -154,8 +154,17 @@ pub type Day {
   }
   // A result is never changed or taken back, and nor is the agreed rest.
   claim every method { keeps_results(old @bouts, @bouts) and @rest == old @rest }
+  // The clock never goes back, and an arrival is never changed.
+  claim every method { old @now <= @now }
+  claim every method {
+    every team, arrival in old @arrivals { arrival is none or @arrivals[team] == arrival }
+  }
 
 pub fn Day.new(rest: Rest) -> Day {
+  claim result.now == 0 and result.rest == rest
+  claim every arrival in result.arrivals { arrival is none }
+  claim every entry in result.bouts { entry is none }
+
   Day {
     now: 0,
     rest,
@@ -244,6 +253,13 @@ spec fn Day.are_free(self, mat: Mat, referee: Referee) -> Bool {
   }
 }
 
+// Every other match is as it was, and so are the clock and the arrivals.
+spec fn changes_only(before: Day, after: Day, id: MatchId) -> Bool {
+  after.now == before.now
+    and after.arrivals == before.arrivals
+    and every other in 0..match_count { other == id or after.bouts[other] == before.bouts[other] }
+}
+
 pub fn Day.call(edit self, id: MatchId, mat: Mat, referee: Referee) {
   // A call that the rules allow is never refused.
   claim succeeds
@@ -254,10 +270,11 @@ pub fn Day.call(edit self, id: MatchId, mat: Mat, referee: Referee) {
       and (old self).is_fit(away))
   claim if fails { identical(self, old self) }
   claim if succeeds {
-    @bouts[id] is some(bout) and bout.called == @now and bout.mat == mat and bout.referee == referee
+    @bouts[id] is some(bout)
+      and bout == Bout { home: bout.home, away: bout.away, mat, referee, called: @now }
   }
 
-  claim every other in 0..match_count { other == id or @bouts[other] == old @bouts[other] }
+  claim changes_only(old self, self, id)
 
   if @bouts[id] is not none { fail Refusal.already_called }
   (home, away) = @teams(id) else fail Refusal.unsettled
@@ -276,6 +293,8 @@ pub fn Day.can_withdraw(self, id: MatchId) -> Bool {
 
 pub fn Day.withdraw(edit self, id: MatchId) {
   claim succeeds == (old self).can_withdraw(id)
+  claim if fails { identical(self, old self) } else { @bouts[id] is none }
+  claim changes_only(old self, self, id)
 
   if not @can_withdraw(id) { fail Refusal.too_late }
   @bouts[id] = none
@@ -284,14 +303,24 @@ pub fn Day.withdraw(edit self, id: MatchId) {
 
 pub fn Day.finish(edit self, id: MatchId, score: Score) {
   require @bouts[id] is some(bout) and bout.finish is none
-  claim @bouts[id]?.finish == Finish { at: @now, score }
+  claim old @bouts[id] is some(was)
+    and @bouts[id] == Bout { ..was, finish: Finish { at: @now, score } }
+  claim changes_only(old self, self, id)
 
   if edit @bouts[id] is some(bout) { bout.finish = Finish { at: @now, score } }
   proof all_stay_settled(old @bouts, @bouts)
 }
 
 pub fn Day.check_in(edit self, team: TeamId) {
+  claim @arrivals[team] == (old @arrivals[team] else @now)
+  claim every other in 0..team_count { other == team or @arrivals[other] == old @arrivals[other] }
+  claim @now == old @now and @bouts == old @bouts
+
   if @arrivals[team] is none { @arrivals[team] = @now }
 }
 
-pub fn Day.tick(edit self) { @now += 1 }
+pub fn Day.tick(edit self) {
+  claim @now == old @now + 1 and @arrivals == old @arrivals and @bouts == old @bouts
+
+  @now += 1
+}

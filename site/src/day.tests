@@ -1,4 +1,4 @@
-import ./helpers { pass, play_out }
+import ./helpers { full_hall, pass, play_out }
 
 // A day on which every team but one has arrived.
 fn day_without(missing: TeamId, rest: Rest = 20) -> Day {
@@ -62,4 +62,18 @@ test "a quarter-final waits for its places, but not for games that can't change 
   play_out(edit day, 24, 20, 21)
   expect day.entrant(:winner(24)) == 4
   expect day.call(28, :one, :patil) fails Refusal.unsettled
+}
+
+test "withdrawing or finishing one quarter-final leaves the next on its mat" {
+  var day = full_hall()
+  for id in 0..draw.pool_match_count { play_out(edit day, id, 30, 20) }
+  day.call(25, :two, :desai)
+  before = copy day.bouts
+  day.call(24, :one, :patil)
+  day.withdraw(24)
+  expect day.bouts == before
+
+  day.call(24, :one, :patil)
+  day.finish(24, Score { home: 30, away: 20 })
+  expect day.bouts[..24] == before[..24] and day.bouts[25..] == before[25..]
 }
