@@ -42,9 +42,19 @@ pub data Bout {
   finish: Finish? = none,
 }
 
-pub fn Bout.has(self, team: TeamId) -> Bool { @home == team or @away == team }
+// The rules are stated with spec functions like this one, so that a slip in the code can't move
+// them.
+pub spec fn plays_in(team: TeamId, bout: Bout) -> Bool { team == bout.home or team == bout.away }
+
+pub fn Bout.has(self, team: TeamId) -> Bool {
+  claim result == plays_in(team, self)
+
+  @home == team or @away == team
+}
 
 pub fn Bout.winner(self) -> TeamId? {
+  claim every team: TeamId { (result == team) == has_won(self, team) }
+
   score = (try @finish).score
   if score.home > score.away { @home } else { @away }
 }
@@ -54,6 +64,11 @@ type Bouts = List<Bout?> where it.size == match_count
 type Arrivals = List<Minute?> where it.size == team_count
 
 fn margin_of(bout: Bout?) -> pool.Margin? {
+  claim match bout?.finish {
+    some(end) => result is some(margin) and end.score.home == end.score.away + margin
+    none => result is none
+  }
+
   score = (try (try bout).finish).score
   score.home - score.away
 }
@@ -113,8 +128,26 @@ spec fn are_apart(a: Bout, b: Bout, gap: Int) -> Bool {
 }
 
 spec fn can_both_be(a: Bout, b: Bout, rest: Int) -> Bool {
-  (if a.has(b.home) or a.has(b.away) { are_apart(a, b, rest) })
+  (if plays_in(b.home, a) or plays_in(b.away, a) { are_apart(a, b, rest) })
     and (if a.referee == b.referee or a.mat == b.mat { are_apart(a, b, 0) })
+}
+
+// The three minutes are written out, so that they don't follow a slip in `walk_on_minutes`.
+spec fn is_walking_on(entry: Bout?, now: Minute) -> Bool {
+  entry is some(bout) and bout.finish is none and now - bout.called < 3
+}
+
+spec fn is_same_call(a: Bout, b: Bout) -> Bool {
+  (a.home, a.away, a.mat, a.referee, a.called) == (b.home, b.away, b.mat, b.referee, b.called)
+}
+
+// A match that's past its first whistle is still there, with the same teams, mat and referee.
+pub spec fn keeps_started(before: Day, after: Day) -> Bool {
+  every id, entry in before.bouts {
+    if entry is some(was) and not is_walking_on(entry, before.now) {
+      after.bouts[id] is some(bout) and is_same_call(was, bout)
+    }
+  }
 }
 
 pub type Day {
@@ -154,11 +187,41 @@ pub type Day {
   }
   // A result is never changed or taken back, and nor is the agreed rest.
   claim every method { keeps_results(old @bouts, @bouts) and @rest == old @rest }
+  // Nor is a call, once its first whistle has blown.
+  claim every method { keeps_started(old self, self) }
   // The clock never goes back, and an arrival is never changed.
   claim every method { old @now <= @now }
   claim every method {
     every team, arrival in old @arrivals { arrival is none or @arrivals[team] == arrival }
   }
+
+pub spec fn Day.under_way(self, id: MatchId) -> Bout? {
+  if @bouts[id] is some(bout) and bout.finish is none { bout } else { none }
+}
+
+// The harm that the rules are there to prevent, said without their helpers.
+pub proof fn nobody_is_on_two_mats(today: Day, first: MatchId, second: MatchId) {
+  require first != second
+  claim if today.under_way(first) is some(a) and today.under_way(second) is some(b) {
+    a.mat != b.mat
+      and a.referee != b.referee
+      and a.home != b.home
+      and a.home != b.away
+      and a.away != b.home
+      and a.away != b.away
+  }
+}
+
+pub proof fn nobody_is_called_tired(today: Day, first: MatchId, second: MatchId, team: TeamId) {
+  require first != second
+  claim if today.bouts[first] is some(a) and today.bouts[second] is some(b) {
+    if (team == a.home or team == a.away)
+        and (team == b.home or team == b.away)
+        and a.called < b.called {
+      a.finish is some(end) and b.called - end.at >= today.rest
+    }
+  }
+}
 
 pub fn Day.new(rest: Rest) -> Day {
   claim result.now == 0 and result.rest == rest
@@ -196,7 +259,11 @@ pub fn Day.teams(self, id: MatchId) -> (TeamId, TeamId)? {
   (try @entrant(home), try @entrant(away))
 }
 
-pub fn Day.is_finished(self, id: MatchId) -> Bool { @bouts[id]?.finish is not none }
+pub fn Day.is_finished(self, id: MatchId) -> Bool {
+  claim result == (@bouts[id] is some(bout) and bout.finish is not none)
+
+  @bouts[id]?.finish is not none
+}
 
 pub fn Day.finished_count(self) -> Int { @bouts.count(entry => entry?.finish is not none) }
 
@@ -208,7 +275,7 @@ pub fn Day.find_current(self, is_wanted: pure fn(Bout) -> Bool) -> MatchId? {
 // When a team's rest from the matches that it has finished is over. It's none if there are none.
 pub fn Day.rested_at(self, team: TeamId) -> Minute? {
   claim every entry in @bouts {
-    if entry is some(bout) and bout.has(team) and bout.finish is some(end) {
+    if entry is some(bout) and plays_in(team, bout) and bout.finish is some(end) {
       result is some(rested) and end.at + @rest <= rested
     }
   }
@@ -243,7 +310,7 @@ pub fn Day.hindrance(self, team: TeamId) -> Refusal? {
 
 spec fn Day.is_fit(self, team: TeamId) -> Bool {
   @arrivals[team] is not none and every entry in @bouts {
-    if entry is some(bout) and bout.has(team) { ended_by(bout, @now - @rest) }
+    if entry is some(bout) and plays_in(team, bout) { ended_by(bout, @now - @rest) }
   }
 }
 
@@ -288,11 +355,13 @@ pub fn Day.call(edit self, id: MatchId, mat: Mat, referee: Referee) {
 
 // Whether a match has been called, and its teams are still walking on.
 pub fn Day.can_withdraw(self, id: MatchId) -> Bool {
+  claim result == is_walking_on(@bouts[id], @now)
+
   @bouts[id] is some(bout) and bout.finish is none and @now < bout.called + walk_on_minutes
 }
 
 pub fn Day.withdraw(edit self, id: MatchId) {
-  claim succeeds == (old self).can_withdraw(id)
+  claim succeeds == is_walking_on(old @bouts[id], old @now)
   claim if fails { identical(self, old self) } else { @bouts[id] is none }
   claim changes_only(old self, self, id)
 
