@@ -236,11 +236,37 @@ pub fn Day.new(rest: Rest) -> Day {
   }
 }
 
-pub fn Day.results(self, group: PoolId) -> pool.Results { results_of(@bouts, group) }
+// Each margin in a pool's table is from the match between the two teams that it's counted for.
+pub fn Day.results(self, group: PoolId) -> pool.Results {
+  claim every game in 0..pool.game_count {
+    if @bouts[group * 6 + game] is some(bout) and bout.finish is some(end) {
+      result[game] is some(margin)
+        and end.score.home == end.score.away + margin
+        and bout.home == group * 4 + pool.pairing(game).0
+        and bout.away == group * 4 + pool.pairing(game).1
+    } else {
+      result[game] is none
+    }
+  }
+
+  results_of(@bouts, group)
+}
+
+spec fn Day.is_decided(self, side: Side) -> Bool {
+  match side {
+    :team(_) => true
+    :place(group, place) => 1 <= place <= 4
+      and every game in 0..6 { @bouts[group * 6 + game]?.finish is not none }
+    :winner(id) => @bouts[id]?.finish is not none
+  }
+}
 
 // The team that a side belongs to, if it's settled.
 pub fn Day.entrant(self, side: Side) -> TeamId? {
   claim if result is some(team) { is_settled(@bouts, side, team) }
+
+  // A side is found as soon as the matches that decide it are over, if not before.
+  claim if @is_decided(side) { result is not none }
 
   match side {
     :team(team) => team
@@ -254,6 +280,8 @@ pub fn Day.teams(self, id: MatchId) -> (TeamId, TeamId)? {
   claim if result is some(both) {
     is_settled(@bouts, draw.sides(id).0, both.0) and is_settled(@bouts, draw.sides(id).1, both.1)
   }
+
+  claim if @is_decided(draw.sides(id).0) and @is_decided(draw.sides(id).1) { result is not none }
 
   (home, away) = draw.sides(id)
   (try @entrant(home), try @entrant(away))

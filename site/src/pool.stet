@@ -207,6 +207,10 @@ pub spec fn is_certain(results: Results, seat: Seat, place: Int) -> Bool {
   }
 }
 
+pub spec fn is_played_out(results: Results) -> Bool {
+  every game in 0..game_count { results[game] is not none }
+}
+
 // The team that a place belongs to, if it's settled.
 pub fn holder(results: Results, place: Int) -> Seat? {
   claim if result is some(seat) { is_certain(results, seat, place) }
@@ -214,6 +218,12 @@ pub fn holder(results: Results, place: Int) -> Seat? {
   // Once every game is played, each team has its place.
   claim every ending: Ending, seat: Seat {
     if has_ended_as(results, ending) and final_place(ending, seat) == place { result == seat }
+  }
+
+  claim if is_played_out(results) and 1 <= place <= seat_count { result is not none }
+
+  proof if is_played_out(results) and 1 <= place <= seat_count {
+    every_place_is_taken(an_ending(results), place)
   }
 
   for seat in 0..seat_count {
@@ -305,6 +315,21 @@ pub fn standings(results: Results) -> List<Tally> {
 
   tallies.sort_with((a, b) => a.is_above(b))
   tallies
+}
+
+// One way for a pool to end: the home team wins each game that's left by a point.
+spec fn an_ending(results: Results) -> Ending {
+  claim can_end_as(results, result)
+
+  Ending { margins: results.map(margin => margin else 1) }
+}
+
+proof fn every_place_is_taken(ending: Ending, place: Int) {
+  require 1 <= place <= seat_count
+  claim final_place(ending, 0) == place
+    or final_place(ending, 1) == place
+    or final_place(ending, 2) == place
+    or final_place(ending, 3) == place
 }
 
 // Two teams never share a place, so a settled place has just one holder.
