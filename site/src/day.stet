@@ -96,7 +96,7 @@ spec fn is_settled(bouts: Bouts, side: Side, team: TeamId) -> Bool {
   }
 }
 
-spec fn keeps_results(before: Bouts, after: Bouts) -> Bool {
+pub spec fn keeps_results(before: Bouts, after: Bouts) -> Bool {
   every id in 0..match_count {
     if before[id]?.finish is not none { after[id] == before[id] }
   }

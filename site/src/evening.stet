@@ -32,8 +32,43 @@ pub type Evening {
   // The buses that are still on the road.
   pub readonly buses: List<Bus>,
 }
+  // What's on a mat is a match that the record has under way there, between the same two teams.
+  claim every mat, current in @plays {
+    @today.under_way(current.id) is some(bout)
+      and bout.mat == mat
+      and bout.home == current.home.team
+      and bout.away == current.away.team
+  }
+  // Every match that the record has under way is on its mat.
+  claim every id in 0..match_count {
+    if @today.under_way(id) is some(bout) { @plays.get(bout.mat)?.id == id }
+  }
+  // The record keeps the rest that was agreed, and is never swapped for one that has lost a match.
+  claim @today.rest == @setup.rest
+  claim every method { carries_on(old self, self) }
+
+spec fn carries_on(before: Evening, after: Evening) -> Bool {
+  after.setup == before.setup
+    and after.today.now >= before.today.now
+    and day.keeps_results(before.today.bouts, after.today.bouts)
+    and day.keeps_started(before.today, after.today)
+}
+
+// The page draws the mats from `plays`, so this is the rule as the organizer sees it.
+pub proof fn no_team_is_shown_on_two_mats(evening: Evening, first: Mat, second: Mat) {
+  require first != second
+  claim if evening.plays.get(first) is some(a) and evening.plays.get(second) is some(b) {
+    a.home.team != b.home.team
+      and a.home.team != b.away.team
+      and a.away.team != b.home.team
+      and a.away.team != b.away.team
+      and evening.today.bouts[a.id]?.referee != evening.today.bouts[b.id]?.referee
+  }
+}
 
 pub fn Evening.new(setup: Setup) -> Evening {
+  claim result.setup == setup
+
   buses = setup.luck.buses(setup.seed)
   var today = Day(setup.rest)
   for team in 0..team_count {
@@ -92,16 +127,12 @@ fn Evening.play_minute(edit self, mat: Mat) {
     @announce(:tied(after.id, after.home.points))
   }
 
-  if after.final_score() is some(score) {
-    _ = @plays.swap_remove(mat)
-    @record_result(after.id, score)
-  } else {
-    @plays[mat] = after
-  }
+  if after.final_score() is some(score) { @record_result(mat, score) } else { @plays[mat] = after }
 }
 
-fn Evening.record_result(edit self, id: MatchId, score: day.Score) {
+fn Evening.record_result(edit self, mat: Mat, score: day.Score) {
   were_open = draw.qualifying_places().filter(side => @today.entrant(side) is none)
+  id = @plays.swap_remove(mat)?.id else panic("a match finishes on a mat")
   @today.finish(id, score)
   @needs = needs.of_all(@today)
   @announce(:finished(id, @today.bouts[id] else panic("a match that finishes was called")))
@@ -177,6 +208,8 @@ fn Evening.withdraw(edit self, id: MatchId) {
 // The evening as it would be after the organizer's change, and the calls that follow from it. It
 // fails with a Refusal if the change can't be made.
 pub fn Evening.changed(self, change: Change) -> Evening {
+  claim if succeeds { carries_on(self, result) and result.today.now == @today.now }
+
   var next = copy self
   next.carry_out(change)
   next.changes.push(Entry { at: @today.now, change })

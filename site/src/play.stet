@@ -48,6 +48,9 @@ pub type Play {
   pub readonly did_home_raid: Bool = false,
   rng: Rng,
 }
+  claim every method {
+    @id == old @id and @home.team == old @home.team and @away.team == old @away.team
+  }
 
 pub fn Play.new(seed: Int, id: MatchId, home: TeamId, away: TeamId) -> Play {
   Play { id, home: Squad { team: home }, away: Squad { team: away }, rng: random.stream(seed, id) }
