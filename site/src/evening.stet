@@ -43,9 +43,23 @@ pub type Evening {
   claim every id in 0..match_count {
     if @today.under_way(id) is some(bout) { @plays.get(bout.mat)?.id == id }
   }
+  // A late team is present from the minute that its own bus arrives, and any other from the start.
+  claim every bus in late_buses(@setup) {
+    if @today.now < bus.arrives {
+      @today.arrivals[bus.team] is none and @buses.has(bus)
+    } else {
+      @today.arrivals[bus.team] == bus.arrives
+    }
+  }
+  claim every team in 0..team_count {
+    @today.arrivals[team] == 0 or any bus in late_buses(@setup) { bus.team == team }
+  }
+  claim every bus in @buses { late_buses(@setup).has(bus) and @today.now < bus.arrives }
   // The record keeps the rest that was agreed, and is never swapped for one that has lost a match.
   claim @today.rest == @setup.rest
   claim every method { carries_on(old self, self) }
+
+spec fn late_buses(setup: Setup) -> [Bus] { setup.luck.buses(setup.seed) }
 
 spec fn carries_on(before: Evening, after: Evening) -> Bool {
   after.setup == before.setup
@@ -88,8 +102,7 @@ fn Evening.announce(edit self, what: Happening) { @news.push(News { at: @today.n
 // Lets a minute go by.
 pub fn Evening.tick(edit self) {
   if @is_over() { return }
-  @today.tick()
-  @watch_buses()
+  @advance_clock()
   for mat in Mat.all { @play_minute(mat) }
   @make_calls()
 }
@@ -105,17 +118,30 @@ pub fn Evening.run_to_next_call(edit self) {
   while not @is_over() and not @today.bouts.any(entry => entry?.called == @today.now) { @tick() }
 }
 
-fn Evening.watch_buses(edit self) {
+// The buses move with the clock, so that no minute has a team absent whose bus has come.
+fn Evening.advance_clock(edit self) {
+  @today.tick()
   now = @today.now
-  for bus in copy @buses {
-    if now == bus.corrected_at() { @announce(:bus_late(bus.team, bus.arrives)) }
-    if now == bus.arrives {
-      @today.check_in(bus.team)
-      @announce(:bus_arrived(bus.team))
+  on_road = copy @buses
+  for at, bus in on_road {
+    invariant every done in on_road[..at] {
+      if now == done.arrives { @today.arrivals[done.team] == now }
     }
+
+    invariant every team in 0..team_count {
+      @today.arrivals[team] == old @today.arrivals[team]
+        or @today.arrivals[team] == now
+          and any come in on_road { come.team == team and come.arrives == now }
+    }
+
+    if now == bus.arrives { @today.check_in(bus.team) }
   }
 
   @buses.retain(bus => now < bus.arrives)
+  for bus in on_road {
+    if now == bus.corrected_at() { @announce(:bus_late(bus.team, bus.arrives)) }
+    if now == bus.arrives { @announce(:bus_arrived(bus.team)) }
+  }
 }
 
 fn Evening.play_minute(edit self, mat: Mat) {

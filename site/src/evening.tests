@@ -42,6 +42,19 @@ test "a late team's matches wait for its bus, whose first estimate slips" {
   ]
 }
 
+test "each of three late teams is absent until its own bus arrives" {
+  setup = Setup { luck: :rough }
+  buses = setup.luck.buses(setup.seed).sorted_by(bus => bus.arrives)
+  expect buses[0].arrives < buses[1].arrives < buses[2].arrives
+  var evening = Evening(setup)
+  for arrived, bus in buses {
+    evening.run_until(bus.arrives - 1)
+    expect evening.today.arrivals.count(arrival => arrival is none) == 3 - arrived
+    evening.tick()
+    expect evening.today.arrivals[bus.team] == bus.arrives
+  }
+}
+
 test "the referees take turns" {
   bouts = finished_evening(Setup {}).today.bouts.filter_map(entry => entry)
   for referee in Referee.all {

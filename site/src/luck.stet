@@ -24,10 +24,19 @@ pub fn Bus.corrected_at(self) -> Minute { @promised - warning_minutes }
 
 // When the organizer has been told to expect it.
 pub fn Bus.due(self, now: Minute) -> Minute {
+  // A bus that's still on the road is never said to be due already.
+  claim if now < @arrives { now < result }
+
   if now < @corrected_at() { @promised } else { @arrives }
 }
 
 pub fn Luck.buses(self, seed: Int) -> List<Bus> {
+  claim result.size == @late_buses
+  claim every bus in result { 0 < bus.promised < bus.arrives }
+  claim every later in 0..result.size {
+    every earlier in 0..later { result[earlier].team != result[later].team }
+  }
+
   // The streams before this one are the matches'.
   var rng = random.stream(seed, draw.match_count), buses = List<Bus>()
   for team in rng.sample(List.filled_by(draw.team_count, team => team), @late_buses) {
