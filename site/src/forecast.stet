@@ -80,6 +80,8 @@ const longest_allowance = 12
 // finish, when a few matches happen to fall into step. So the knockout matches that are still to be
 // called are allowed whatever overrun brings the two closest.
 pub fn likely_plan(current: Evening, likely_finish: Minute) -> Plan {
+  claim result.follows(current.today)
+
   usual = current.setup.luck.allowance()
   plans = List
     .filled_by(longest_allowance + 1, allowance => allowance)

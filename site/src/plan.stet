@@ -42,6 +42,15 @@ pub data Booking { key id: MatchId, mat: Mat, start: Minute, end: Minute }
 // A booking for every match, by its number. Those that are over have their real times.
 pub data Plan { bookings: List<Booking> }
 
+// The plan has each match that's under way on its own mat, with at least a minute to go.
+pub fn Plan.follows(self, today: Day) -> Bool {
+  @bookings.size == match_count and every id, entry in today.bouts {
+    entry is none
+      or entry?.finish is not none
+      or entry?.mat == @bookings[id].mat and today.now < @bookings[id].end
+  }
+}
+
 pub fn Plan.finish(self) -> Minute { @bookings.map(booking => booking.end).max() else 0 }
 
 // The matches that haven't been called, in the order that they will be.
@@ -58,10 +67,25 @@ type Draft {
   team_ready_at: List<Minute> = List.filled(team_count, 0),
   matches_left: List<Int>,
 }
+  claim @bookings.size == match_count
+
+// The matches that have been called are booked as they are, and aren't booked again.
+spec fn Draft.follows(self, today: Day) -> Bool {
+  (every id in @waiting { today.bouts[id] is none })
+    and every id in 0..match_count { @has_running(today, id) }
+}
+
+spec fn Draft.has_running(self, today: Day, id: MatchId) -> Bool {
+  if today.under_way(id) is some(bout) {
+    @bookings[id] is some(booking) and booking.mat == bout.mat and today.now < booking.end
+  }
+}
 
 // Starts from what has happened. Whatever is still awaited is at least a minute away, even if it's
 // overdue, so the calls for the present minute never rest on a guess.
 fn Draft.new(today: Day, all: [Needs], timings: Timings) -> Draft {
+  claim result.follows(today)
+
   var draft = Draft { rest: today.rest, matches_left: needs.matches_left(today, all) }
   for team, arrival in today.arrivals {
     draft.team_ready_at[team] = arrival else max(timings.arrivals[team], today.now + 1)
@@ -88,6 +112,9 @@ fn Draft.record(edit self, booking: Booking, teams: [TeamId]) {
 }
 
 fn Draft.book(edit self, booking: Booking, teams: [TeamId]) {
+  claim every id in @waiting { (old @waiting).has(id) }
+  claim every id in 0..match_count { id == booking.id or @bookings[id] == old @bookings[id] }
+
   @record(booking, teams)
   @waiting.retain(id => id != booking.id)
   for team in teams { @matches_left[team] -= 1 }
@@ -110,6 +137,8 @@ fn Draft.is_spoken_for(self, id: MatchId, all: [Needs], orders: Orders) -> Bool 
 // The match for a free mat: the organizer's choice if there is one, or else the ready match that
 // the most depends on. Of equals, the earlier in the programme goes first.
 fn Draft.choose(self, mat: Mat, minute: Minute, all: [Needs], orders: Orders) -> MatchId? {
+  claim if result is some(id) { @bookings[id] is none or @waiting.has(id) }
+
   if orders.lined_up.get(mat) is some(id) and @bookings[id] is none {
     return if @is_ready(all[id], minute) { id } else { none }
   }
@@ -126,9 +155,15 @@ fn Draft.choose(self, mat: Mat, minute: Minute, all: [Needs], orders: Orders) ->
 }
 
 pub fn make(today: Day, all: [Needs], orders: Orders, timings: Timings) -> Plan {
+  claim result.follows(today)
+
   var draft = Draft(today, all, timings), minute = today.now
   while not draft.waiting.is_empty() {
+    invariant draft.follows(today)
+
     for mat in Mat.all {
+      invariant draft.follows(today)
+
       if draft.mat_free_at[Int(mat)] > minute { continue }
       id = draft.choose(mat, minute, all, orders) else continue
       end = minute + timings.durations[id]
@@ -138,5 +173,5 @@ pub fn make(today: Day, all: [Needs], orders: Orders, timings: Timings) -> Plan 
     minute = max(minute + 1, draft.mat_free_at.min() else 0)
   }
 
-  Plan { bookings: draft.bookings.filter_map(booking => booking) }
+  Plan { bookings: draft.bookings.map(booking => booking else panic("no match is left waiting")) }
 }

@@ -47,6 +47,40 @@ pub type Status =
 
 pub data Notice { key team: TeamId, status: Status, next: Next? }
 
+// Where the notice says that a team is, the record and the mats agree.
+spec fn is_placed_rightly(current: Evening, notice: Notice) -> Bool {
+  (notice.status is :on_bus(_)) == (current.today.arrivals[notice.team] is none)
+    and every mat: Mat {
+      (notice.status == :playing(mat))
+        == (current.plays.get(mat) is some(it)
+          and (it.home.team == notice.team or it.away.team == notice.team))
+    }
+}
+
+// When a team will be off its bus or its mat, as far as the organizer knows.
+spec fn free_from(current: Evening, likely: Plan, status: Status) -> Minute {
+  match status {
+    :on_bus(due) => due
+    :playing(mat) if current.plays.get(mat) is some(it) => likely.bookings[it.id].end
+    else => current.today.now
+  }
+}
+
+// No warm-up starts before its team is free. One for a settled match starts ten minutes before the
+// call, or as soon after that as it can.
+spec fn is_timed_rightly(next: Next, free: Minute) -> Bool {
+  next.warm_up >= free and (next.is_earliest or next.warm_up == max(next.booking.start - 10, free))
+}
+
+// The page says "Now" once a warm-up's minute has come. No team reads that on a bus or a mat.
+spec fn is_harmless(today: Day, notice: Notice) -> Bool {
+  if notice.next is some(next) and next.warm_up <= today.now {
+    today.arrivals[notice.team] is not none and every id in 0..draw.match_count {
+      if today.under_way(id) is some(bout) { not day.plays_in(notice.team, bout) }
+    }
+  }
+}
+
 fn next_match(
   current: Evening,
   waiting: [Booking],
@@ -54,6 +88,8 @@ fn next_match(
   team: TeamId,
   free_at: Minute,
 ) -> Next? {
+  claim if result is some(next) { is_timed_rightly(next, free_at) }
+
   first = try waiting.first_where(it => side_for(current.today, team, it.id) is not none)
   is_earliest = not current.needs[first.id].feeders.is_empty()
 
@@ -81,6 +117,14 @@ fn notice_for(
   calls: Calls,
   team: TeamId,
 ) -> Notice {
+  proved require likely.follows(current.today)
+  claim result.team == team and is_placed_rightly(current, result)
+  claim if result.next is some(next) {
+    is_timed_rightly(next, free_from(current, likely, result.status))
+  }
+
+  claim is_harmless(current.today, result)
+
   today = current.today
   if current.buses.first_where(bus => bus.team == team) is some(bus) {
     due = bus.due(today.now)
@@ -111,6 +155,17 @@ fn notice_for(
 
 // A notice for every team, by its number.
 pub fn notices(current: Evening, likely: Plan) -> List<Notice> {
+  require likely.follows(current.today)
+  claim result.size == team_count
+  claim every team, notice in result { notice.team == team and is_placed_rightly(current, notice) }
+  claim every notice in result {
+    if notice.next is some(next) {
+      is_timed_rightly(next, free_from(current, likely, notice.status))
+    }
+  }
+
+  claim every notice in result { is_harmless(current.today, notice) }
+
   waiting = likely.waiting(current.today)
 
   // The search is slowest early in the evening, when every team has a settled match to go by.

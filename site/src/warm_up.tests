@@ -26,15 +26,19 @@ test "a team warms up ten minutes before its likely call" {
 test "nobody is told to warm up on a bus, or in the middle of a match" (seed: diary.Seed) {
   set_time_limit(120s)
   var current = Evening(Setup { seed, rest: 0, luck: :rough })
-  current.run_until(seed % 150)
-  likely = current.steady_plan()
-  for notice in notices(current, likely) {
-    next = notice.next else continue
-    expect current.today.now <= next.warm_up <= next.booking.start
-    if notice.status is :on_bus(due) { expect next.warm_up >= due }
-    if notice.status is :playing(mat) {
-      expect next.warm_up >= likely.bookings[current.plays[mat].id].end
+  current.run_until(seed % 9)
+  while not current.is_over() {
+    likely = current.steady_plan()
+    for notice in notices(current, likely) {
+      next = notice.next else continue
+      expect current.today.now <= next.warm_up <= next.booking.start
+      if notice.status is :on_bus(due) { expect next.warm_up >= due > current.today.now }
+      if notice.status is :playing(mat) {
+        expect next.warm_up >= likely.bookings[current.plays[mat].id].end > current.today.now
+      }
     }
+
+    current.run_until(current.today.now + 9)
   }
 }
 

@@ -74,3 +74,15 @@ test "the earliest times show on a phone and a small laptop, even beside a chang
     expect not tab.overflows_horizontally(css(".warm-ups .compact"))
   }
 }
+
+test "with no rest, a team on a mat is told to warm up at its final whistle, and not Now" {
+  tab = open_tab("/")
+  tab.store(:local, "evening", `{"setup":{"rest":0},"now":225}`)
+  tab.reload()
+
+  // It's 8:15, and the winners of QF2 could be called to SF1 the minute that it ends.
+  expect tab.is_visible(css("#lane-two button.current[aria-label$='to 8:18']"))
+  rows = rows_of(tab)
+  expect rows.has("Kodoli|On Mat 2|SF1 if they win|8:18 earliest")
+  expect not rows.any(row => row.contains("|On Mat") and row.contains("Now"))
+}
