@@ -1,6 +1,8 @@
 import widgets/shortcuts
 import widgets/toasts
 import widgets/tooltips
+import ./evening { Evening }
+import ./review
 import ./session
 import ./views/boards { Boards }
 import ./views/choices { Chooser, MatchDetails }
@@ -13,6 +15,18 @@ import ./views/summary { Summary }
 import ./views/timeline { Timeline }
 import ./views/top_bar { TopBar }
 import ./views/warm_ups { WarmUps }
+
+// An evening keeps its results, so losing one takes another evening. The page makes one only to
+// load what's saved, for Undo, to start again, and to work out the summary's finish without any
+// changes.
+claim never uses evening.replay except [session.load, session.undo]
+
+claim never uses Evening.new except [
+  session.load,
+  session.undo,
+  session.start,
+  review.unaided_finish,
+]
 
 view Page() {
   var keys = shortcuts.Listener()

@@ -113,6 +113,7 @@ test "an injury puts a match's finish back ten minutes" {
 }
 
 type Gap = Int where 0 <= it <= 25
+type Steps = List<(Gap, Change)> where it.size <= 8
 
 test "whatever the organizer does, the evening ends, and its diary brings it back" (
   setup: Setup,
@@ -131,4 +132,26 @@ test "whatever the organizer does, the evening ends, and its diary brings it bac
   expect again.steady_plan() == evening.steady_plan() and again.orders == evening.orders
   evening.run_until(evening.today.now + 3000)
   expect evening.is_over()
+}
+
+test "each Undo brings back the evening as it was just before a change" (
+  setup: Setup,
+  steps: Steps,
+) {
+  set_time_limit(120s)
+  var evening = Evening(setup), earlier = List<Evening>()
+  for (gap, change) in steps {
+    evening.run_until(evening.today.now + gap)
+    next = evening.changed(change) catch _ { continue }
+    earlier.push(replace(edit evening, next))
+  }
+
+  evening.run_until(evening.today.now + 30)
+  for before in reverse earlier {
+    evening = replay(evening.diary().undone() else panic("there's a change to undo"))
+    expect evening.today == before.today and evening.news == before.news
+    expect evening.orders == before.orders and evening.steady_plan() == before.steady_plan()
+  }
+
+  expect evening.diary().undone() is none
 }

@@ -19,7 +19,7 @@ pub type Dialog = change_call(Mat) | choose_next(Mat) | match_details(MatchId) |
 
 live saved = storage.slot("evening", Diary {}, on.outside_change: follow_other_tab())
 
-pub var tonight = evening.replay(@saved.value)
+pub var tonight = load()
 pub var is_playing = false
 pub var speed = Speed.brisk
 pub var dialog: Dialog? = none
@@ -43,6 +43,8 @@ task run_clock {
   }
 }
 
+fn load() -> Evening { evening.replay(@saved.value) }
+
 // Whatever this tab does to the evening goes through here, and so is saved.
 fn update(change: pure fn(edit Evening)) {
   change(edit @tonight)
@@ -54,7 +56,7 @@ fn update(change: pure fn(edit Evening)) {
 fn follow_other_tab() {
   @is_playing = false
   @shifts = Map()
-  @tonight = evening.replay(@saved.value)
+  @tonight = load()
 }
 
 pub fn toggle_clock() { @is_playing = not @is_playing }

@@ -16,6 +16,20 @@ test "a reload brings back the evening, with its changes still there to undo" {
   expect tab.texts(css("#mat-three .scoreboard")) == ["Vadgaon 0–0 Rukadi"]
 }
 
+test "Undo takes back the results since the last change, and keeps those before it" {
+  tab = open_tab("/")
+  tab.click("Next call")
+  before = tab.texts(css("main"))
+  tab.click("Change call on Mat 3")
+  tab.click("Call D2")
+  for _ in 0..3 { tab.click("Next call") }
+  expect tab.count(css("button.played")) > 1
+  tab.click("Undo")
+  expect tab.texts(css("button.played b")) == ["B2"] and tab.texts(css("main")) == before
+  tab.reload()
+  expect tab.texts(css("main")) == before
+}
+
 test "a second tab stops its clock and follows the one that was used last" {
   first = open_tab("/")
   second = open_tab("/")
