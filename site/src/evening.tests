@@ -1,3 +1,5 @@
+import random
+import ./helpers { any_change }
 import ./luck { Luck }
 
 fn finished_evening(setup: Setup) -> Evening {
@@ -154,4 +156,101 @@ test "each Undo brings back the evening as it was just before a change" (
   }
 
   expect evening.diary().undone() is none
+}
+
+// What follows is a slow model of the console's calls, from README.md. It asks Day what's allowed,
+// and knows nothing of the plan or of Needs.
+const all_matches: List<MatchId> = List.filled_by(match_count, id => id)
+
+fn sides_of(id: MatchId) -> List<Side> { [draw.sides(id).0, draw.sides(id).1] }
+
+fn known_teams(today: Day, id: MatchId) -> List<TeamId> {
+  sides_of(id).filter_map(side => today.entrant(side))
+}
+
+// The matches with an unsettled side that this one has a say in.
+fn decided_by(today: Day, id: MatchId) -> List<MatchId> {
+  all_matches.filter(later => sides_of(later).any(side => match side {
+    :team(_) => false
+    :place(group, _) => id / 6 == group and today.entrant(side) is none
+    :winner(earlier) => earlier == id
+  }))
+}
+
+fn model_stakes(today: Day, id: MatchId) -> Stakes {
+  var rounds = 0, later = Set<MatchId>(), round = decided_by(today, id)
+  while not round.is_empty() {
+    rounds += 1
+    for next in round { later.add(next) }
+    round = round.flat_map(next => decided_by(today, next))
+  }
+
+  // A team's other matches can only be in its pool, since each round of the knockout waits for the
+  // last.
+  uncalled =
+    all_matches[..draw.pool_match_count].filter(other => other != id and today.bouts[other] is none)
+  others =
+    known_teams(today, id).map(team => uncalled.count(other => known_teams(today, other).has(team)))
+  Stakes { chain: rounds + (others.max() else 0), followers: later.size + others.sum() }
+}
+
+// The record once this match is called to this mat, if the rules allow that.
+fn with_call(today: Day, id: MatchId, mat: Mat) -> Day? {
+  referee =
+    try Referee.all.first_where(it => today.find_current(bout => bout.referee == it) is none)
+  var after = copy today
+  after.call(id, mat, referee) catch _ { return none }
+  after
+}
+
+fn model_choice(today: Day, orders: Orders, mat: Mat) -> MatchId? {
+  if orders.lined_up.get(mat) is some(id) and today.bouts[id] is none { return id }
+  kept = orders.lined_up.values()
+    .filter(id => today.bouts[id] is none)
+    .flat_map(id => known_teams(today, id))
+  all_matches
+    .filter(id => today.bouts[id] is none and (orders.held_until.get(id) else 0) <= today.now)
+    .filter(id => with_call(today, id, mat) is not none)
+    .filter(id => not known_teams(today, id).any(team => kept.has(team)))
+    .max_by(id => (model_stakes(today, id), -id))
+}
+
+fn model_calls(before: Day, orders: Orders) -> List<(Mat, MatchId)> {
+  var today = copy before, calls = List<(Mat, MatchId)>()
+  for mat in Mat.all {
+    if today.find_current(bout => bout.mat == mat) is not none { continue }
+    id = model_choice(today, orders, mat) else continue
+    today = with_call(today, id, mat) else continue
+    calls.push((mat, id))
+  }
+
+  calls
+}
+
+test "each free mat gets the organizer's choice, or else the ready match that most depends on" (
+  setup: Setup,
+  seed: u16,
+) {
+  set_time_limit(120s)
+  var evening = Evening(setup), rng = random.new(seed)
+  while not evening.is_over() {
+    if rng.chance(0.1) {
+      evening = evening.changed(any_change(evening, edit rng)) catch _ { continue }
+      expect model_calls(evening.today, evening.orders).is_empty()
+    }
+
+    orders = copy evening.orders
+    evening.tick()
+
+    // Taking back this minute's calls gives the record that the console chose from.
+    var before = copy evening.today, calls = List<(Mat, MatchId)>()
+    for mat in Mat.all {
+      id = evening.plays.get(mat)?.id else continue
+      if before.bouts[id]?.called != before.now { continue }
+      before.withdraw(id)
+      calls.push((mat, id))
+    }
+
+    expect calls == model_calls(before, orders)
+  }
 }

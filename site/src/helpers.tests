@@ -1,5 +1,8 @@
-import ./day { Day, Points, Rest, Score }
+import random { Rng }
+import ./day { Day, Mat, Points, Rest, Score }
+import ./diary { Change }
 import ./draw { MatchId }
+import ./evening { Evening }
 
 // A day on which every team has arrived.
 pub fn full_hall(rest: Rest = 20) -> Day {
@@ -18,4 +21,20 @@ pub fn play_out(edit today: Day, id: MatchId, home: Points, away: Points) {
   pass(edit today, 21)
   today.finish(id, Score { home, away })
   pass(edit today, today.rest)
+}
+
+// A change of any kind, to a match that's still to be played. Late in an evening, most generated
+// changes name one that's over, and are refused.
+pub fn any_change(evening: Evening, edit rng: Rng) -> Change {
+  open = List<MatchId>
+    .filled_by(draw.match_count, id => id)
+    .filter(id => not evening.today.is_finished(id))
+  (mat, id) = (Mat.all[rng.below(Mat.all.size)], open[rng.below(open.size)])
+  match rng.below(5) {
+    0 => :call_instead(mat, id)
+    1 => :line_up(mat, id)
+    2 => :hold(id)
+    3 => :release(id)
+    else => :injure(mat)
+  }
 }
