@@ -1,4 +1,5 @@
 import ./diary { Setup }
+import ./warm_up
 
 test "the printed programme is twelve turns of 21 minutes and two rests" {
   // The pools take eight turns, the quarter-finals two, and the semi-finals and the final one each.
@@ -53,4 +54,28 @@ test "the plan that's shown ends near the likely finish, and has no call that's 
     expect (shown.finish() - finish).abs() <= 3
     expect shown.waiting(current.today).all(booking => booking.start > current.today.now)
   }
+}
+
+// The plan that's shown, the spread and the warm-ups.
+fn outlook(current: Evening) -> (Plan, Spread, List<warm_up.Notice>) {
+  finishes = spread(current)
+  shown = likely_plan(current, finishes.likely())
+  (shown, finishes, warm_up.notices(current, shown))
+}
+
+test "evenings that look alike have the same outlook, whatever they have in store" {
+  var seen = Map<(draw.TeamId, Minute), Evening>(), pairs = 0
+  for seed in 1..=60 {
+    // Until the first raid, all that shows of an evening is whose bus is late, and its promise.
+    var current = Evening(Setup { seed })
+    current.run_until(3)
+    [bus] = current.buses else panic("one bus is late")
+    other = seen.get_or_insert((bus.team, bus.promised), copy current)
+    if other.buses != current.buses {
+      expect outlook(current) == outlook(other)
+      pairs += 1
+    }
+  }
+
+  expect pairs >= 5
 }

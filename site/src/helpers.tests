@@ -1,6 +1,6 @@
 import random { Rng }
 import ./day { Day, Mat, Points, Rest, Score }
-import ./diary { Change }
+import ./diary { Change, Setup }
 import ./draw { MatchId }
 import ./evening { Evening }
 
@@ -37,4 +37,18 @@ pub fn any_change(evening: Evening, edit rng: Rng) -> Change {
     3 => :release(id)
     else => :injure(mat)
   }
+}
+
+// An evening that's stopped at any stage before its end, with a change about every ten minutes.
+pub fn meddled_evening(setup: Setup, edit rng: Rng) -> Evening {
+  var evening = Evening(setup)
+  played = rng.below(draw.match_count - 2)
+  while evening.today.finished_count() < played {
+    evening = evening.changed(any_change(evening, edit rng)) catch _ { copy evening }
+    for _ in 0..rng.below(20) {
+      if evening.today.finished_count() < played { evening.tick() }
+    }
+  }
+
+  evening
 }

@@ -1,6 +1,8 @@
 import random
 import ./day { Referee, Rest, Score }
-import ./helpers { full_hall, play_out }
+import ./diary { Setup }
+import ./forecast
+import ./helpers { full_hall, meddled_evening, play_out }
 
 fn steady(minutes: Int) -> Timings {
   Timings { durations: List.filled(match_count, minutes), arrivals: List.filled(team_count, 0) }
@@ -86,6 +88,41 @@ test "a plan keeps every rule, whoever wins" (seed: u16, rest: Rest) {
 
     for booking in plan.bookings.filter(it => it.start == today.now) {
       today.call(booking.id, booking.mat, Referee.all[Int(booking.mat)])
+    }
+  }
+
+  expect every id in 0..match_count { today.is_finished(id) }
+}
+
+test "the timeline keeps every rule and order from any point of an evening, whoever wins" (
+  setup: Setup,
+  seed: u16,
+) {
+  set_time_limit(120s)
+  var rng = random.new(seed)
+  current = meddled_evening(setup, edit rng)
+  plan = forecast.likely_plan(current, forecast.spread(current).likely())
+  waiting = plan.waiting(current.today)
+  for id, until in current.orders.held_until { expect plan.bookings[id].start >= until }
+  for mat, id in current.orders.lined_up {
+    expect waiting.first_where(it => it.mat == mat)?.id == id
+  }
+
+  var today = copy current.today
+  while today.now < plan.finish() {
+    today.tick()
+    for bus in current.buses {
+      if bus.due(current.today.now) == today.now { today.check_in(bus.team) }
+    }
+
+    for booking in plan.bookings.filter(it => it.end == today.now) {
+      today.finish(booking.id, Score { home: 2 * rng.below(20), away: 1 + 2 * rng.below(20) })
+    }
+
+    for booking in waiting.filter(it => it.start == today.now) {
+      referee =
+        Referee.all.first_where(it => today.find_current(bout => bout.referee == it) is none)
+      today.call(booking.id, booking.mat, referee else panic("one of the four is always free"))
     }
   }
 
