@@ -11,14 +11,17 @@ pub const warm_up_minutes = 10
 
 // Whether a side is a team's, or could yet be.
 fn could_take(today: Day, team: TeamId, side: Side) -> Bool {
+  claim if today.entrant(side) is some(holder) { result == (holder == team) }
+
+  // A team's range of places may span one that's settled, as when it can only be first or third.
+  if today.entrant(side) is some(holder) { return holder == team }
   match side {
-    :team(drawn) => drawn == team
+    :team(_) => false
     :place(group, place) => {
       if draw.pool_of(team) != group { return false }
       reach = pool.reach(today.results(group), team % pool.seat_count)
       reach.best <= place <= reach.worst
     }
-    :winner(id) if today.is_finished(id) => today.entrant(side) == team
     :winner(id) => side_for(today, team, id) is not none
   }
 }
@@ -72,6 +75,14 @@ spec fn is_timed_rightly(next: Next, free: Minute) -> Bool {
   next.warm_up >= free and (next.is_earliest or next.warm_up == max(next.booking.start - 10, free))
 }
 
+// No team is sent to a match by way of a side that's settled on another.
+spec fn is_open_to(today: Day, team: TeamId, next: Next) -> Bool {
+  (if next.depends_on is some(side) and today.entrant(side) is some(holder) { holder == team })
+    and (if not next.is_earliest and today.teams(next.booking.id) is some((home, away)) {
+      team == home or team == away
+    })
+}
+
 // The page says "Now" once a warm-up's minute has come. No team reads that on a bus or a mat.
 spec fn is_harmless(today: Day, notice: Notice) -> Bool {
   if notice.next is some(next) and next.warm_up <= today.now {
@@ -89,6 +100,7 @@ fn next_match(
   free_at: Minute,
 ) -> Next? {
   claim if result is some(next) { is_timed_rightly(next, free_at) }
+  claim if result is some(next) { is_open_to(current.today, team, next) }
 
   first = try waiting.first_where(it => side_for(current.today, team, it.id) is not none)
   is_earliest = not current.needs[first.id].feeders.is_empty()
@@ -124,6 +136,7 @@ fn notice_for(
   }
 
   claim is_harmless(current.today, result)
+  claim if result.next is some(next) { is_open_to(current.today, team, next) }
 
   today = current.today
   if current.buses.first_where(bus => bus.team == team) is some(bus) {
@@ -165,6 +178,9 @@ pub fn notices(current: Evening, likely: Plan) -> List<Notice> {
   }
 
   claim every notice in result { is_harmless(current.today, notice) }
+  claim every notice in result {
+    if notice.next is some(next) { is_open_to(current.today, notice.team, next) }
+  }
 
   waiting = likely.waiting(current.today)
 

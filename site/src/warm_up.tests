@@ -2,6 +2,7 @@ import random
 import ./day { Referee, Score }
 import ./diary { Change, Setup }
 import ./forecast
+import ./helpers { meddled_evening }
 import ./needs
 import ./words { clock }
 
@@ -181,6 +182,16 @@ test "a team keeps the timeline's time if only the pool table gives it a chance"
     == ["QF2 8:42", "QF2 8:25"]
 }
 
+test "a team that can only be first or third isn't listed for the match of its pool's second" {
+  // Kurundwad are second whoever wins D5, and are in QF2. Gargoti or Malkapur will be in QF4.
+  expect listed(evening_at(Setup { seed: 8 }, "7:32"), ["Gargoti", "Malkapur", "Kurundwad"])
+    == ["QF4 7:49", "QF4 7:49", "QF2 7:42"]
+
+  // Panhala and Murgud are in B3 until after QF1 is called, and its winner goes to QF3.
+  current = evening_at(Setup { seed: 100, rest: 0, luck: :rough }, "8:07")
+  expect listed(current, ["Panhala", "Murgud"]).map(it => it[..3]) == ["QF3", "QF3"]
+}
+
 // A result of any size, though most are close, since that's where score differences decide.
 fn any_score(edit rng: random.Rng) -> Score {
   margin = rng.between(1, [3, 12, 40, pool.max_points][rng.below(4)])
@@ -259,7 +270,11 @@ test "whoever wins, a team that waits on a result isn't called before its warm-u
     later = play_on(current, likely, edit rng)
     for notice in all {
       next = notice.next else continue
-      if current.today.teams(next.booking.id) is not none { continue }
+      if current.today.teams(next.booking.id) is some((home, away)) {
+        expect notice.team == home or notice.team == away
+        continue
+      }
+
       called = next_call(later, notice.team, current.today.now) else continue
       expect called >= next.warm_up
 
@@ -268,6 +283,28 @@ test "whoever wins, a team that waits on a result isn't called before its warm-u
       soonest = playing.map(id => likely.bookings[id].end) else current.today.now
       expect next.warm_up <= max(called - 10, soonest)
     }
+  }
+}
+
+test "a team that's out plays no more, and a row is marked just while it waits on a result" (
+  setup: Setup,
+  seed: u16,
+) {
+  set_time_limit(120s)
+  var rng = random.new(seed)
+  current = meddled_evening(setup, edit rng)
+  likely = timeline_of(current)
+  later = play_on(current, likely, edit rng)
+  for notice in notices(current, likely) {
+    next = notice.next else {
+      expect next_call(later, notice.team, current.today.now) is none
+      continue
+    }
+
+    (home, away) = draw.sides(next.booking.id)
+    is_in = [home, away].any(side => current.today.entrant(side) == notice.team)
+    expect is_in == (next.depends_on is none)
+    expect next.is_earliest == (current.today.teams(next.booking.id) is none)
   }
 }
 
