@@ -308,6 +308,12 @@ pub fn Day.rested_at(self, team: TeamId) -> Minute? {
     }
   }
 
+  claim if result is some(rested) {
+    any entry in @bouts {
+      entry is some(bout) and plays_in(team, bout) and bout.finish?.at == rested - @rest
+    }
+  }
+
   var latest: Minute? = none
   for entry in @bouts {
     if entry is some(bout) and bout.has(team) and bout.finish is some(end) {
@@ -336,7 +342,7 @@ pub fn Day.hindrance(self, team: TeamId) -> Refusal? {
   none
 }
 
-spec fn Day.is_fit(self, team: TeamId) -> Bool {
+pub spec fn Day.is_fit(self, team: TeamId) -> Bool {
   @arrivals[team] is not none and every entry in @bouts {
     if entry is some(bout) and plays_in(team, bout) { ended_by(bout, @now - @rest) }
   }

@@ -16,6 +16,27 @@ test "an evening plays all of its matches, whatever goes wrong" (setup: Setup) {
   expect evening.news.count(news => news.what is :settled(_, _)) == 8
 }
 
+test "the record and the announcements have each match as it was played" (setup: Setup) {
+  set_time_limit(120s)
+  evening = finished_evening(setup)
+  for id, entry in evening.today.bouts {
+    bout = entry else panic("every match is played")
+    var alone = Play(setup.seed, id, bout.home, bout.away), at = bout.called
+    while alone.period != :over {
+      alone.step(setup.luck.stoppage_chance)
+      at += 1
+    }
+
+    expect bout.finish
+      == day.Finish { at, score: day.Score { home: alone.home.points, away: alone.away.points } }
+    expect evening.news.has(News { at, what: :finished(id, bout) })
+  }
+
+  for news in evening.news {
+    if news.what is :settled(side, team) { expect evening.today.entrant(side) == team }
+  }
+}
+
 // This asks Day about every match, and knows nothing of the plan.
 test "no mat stands idle while a match could be called" {
   for seed in 1..=3 {
@@ -81,6 +102,14 @@ test "a call can be changed to one that needs the same team, until the whistle" 
   expect evening.changed(:call_instead(:three, 24)) fails Refusal.unsettled
   evening.run_until(3)
   expect evening.changed(:call_instead(:three, 6)) fails Refusal.too_late
+}
+
+test "a changed call goes to the organizer's mat, even if another is free" {
+  // Mat 1 stands empty for A5, since Hupari are in A2.
+  var evening = calm_evening().changed(:line_up(:one, 4)).changed(:hold(0))
+  expect on_mats(evening)[0] == "free"
+  evening = evening.changed(:call_instead(:three, 18))
+  expect on_mats(evening) == ["free", "A2", "D1"]
 }
 
 test "holding a match that has just been called gives its mat to the next" {

@@ -48,6 +48,8 @@ pub type Play {
   pub readonly did_home_raid: Bool = false,
   rng: Rng,
 }
+  // Every tie is played out.
+  claim if @period == :over { @home.points != @away.points }
   claim every method {
     @id == old @id and @home.team == old @home.team and @away.team == old @away.team
   }
@@ -59,6 +61,9 @@ pub fn Play.new(seed: Int, id: MatchId, home: TeamId, away: TeamId) -> Play {
 pub fn Play.lead(self) -> Int { @home.points - @away.points }
 
 pub fn Play.final_score(self) -> Score? {
+  claim (result is not none) == (@period == :over)
+  claim if result is some(score) { score.home == @home.points and score.away == @away.points }
+
   if @period == :over { Score { home: @home.points, away: @away.points } } else { none }
 }
 
@@ -106,6 +111,8 @@ fn Play.next_period(self) -> Period {
 }
 
 fn Play.play_raids(edit self) {
+  proved require @period.has_raids
+
   for _ in 0..raids_a_minute {
     @did_home_raid = not @did_home_raid
     is_closing = @period == :second_half and @minutes_left <= 2

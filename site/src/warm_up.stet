@@ -60,6 +60,17 @@ spec fn is_placed_rightly(current: Evening, notice: Notice) -> Bool {
     }
 }
 
+spec fn is_labeled_rightly(today: Day, notice: Notice) -> Bool {
+  match notice.status {
+    :ready => today.is_fit(notice.team)
+    :resting(until) => today.now < until and today.rested_at(notice.team) == until
+    :champions => today.bouts[draw.final_match]?.winner() == notice.team
+    :out => notice.next is none and today.bouts[draw.final_match]?.winner() != notice.team
+    :on_bus(due) => today.now < due
+    :playing(_) => true
+  }
+}
+
 // When a team will be off its bus or its mat, as far as the organizer knows.
 spec fn free_from(current: Evening, likely: Plan, status: Status) -> Minute {
   match status {
@@ -135,6 +146,7 @@ fn notice_for(
     is_timed_rightly(next, free_from(current, likely, result.status))
   }
 
+  claim is_labeled_rightly(current.today, result)
   claim is_harmless(current.today, result)
   claim if result.next is some(next) { is_open_to(current.today, team, next) }
 
@@ -177,6 +189,7 @@ pub fn notices(current: Evening, likely: Plan) -> List<Notice> {
     }
   }
 
+  claim every notice in result { is_labeled_rightly(current.today, notice) }
   claim every notice in result { is_harmless(current.today, notice) }
   claim every notice in result {
     if notice.next is some(next) { is_open_to(current.today, notice.team, next) }
