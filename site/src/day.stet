@@ -103,17 +103,10 @@ pub spec fn keeps_results(before: Bouts, after: Bouts) -> Bool {
 }
 
 // More results only rule out ways for a pool to end.
-proof fn side_stays_settled(before: Bouts, after: Bouts, side: Side, team: TeamId) {
-  require keeps_results(before, after), is_settled(before, side, team)
-  claim is_settled(after, side, team)
-}
-
 proof fn all_stay_settled(before: Bouts, after: Bouts) {
   require keeps_results(before, after)
   claim every side: Side, team: TeamId {
     if is_settled(before, side, team) { is_settled(after, side, team) }
-  } by {
-    side_stays_settled(before, after, side, team)
   }
 }
 

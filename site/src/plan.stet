@@ -162,8 +162,6 @@ pub fn make(today: Day, all: [Needs], orders: Orders, timings: Timings) -> Plan 
     invariant draft.follows(today)
 
     for mat in Mat.all {
-      invariant draft.follows(today)
-
       if draft.mat_free_at[Int(mat)] > minute { continue }
       id = draft.choose(mat, minute, all, orders) else continue
       end = minute + timings.durations[id]

@@ -60,6 +60,7 @@ spec fn is_placed_rightly(current: Evening, notice: Notice) -> Bool {
     }
 }
 
+// The word beside a team, such as "Ready", is true of the record.
 spec fn is_labeled_rightly(today: Day, notice: Notice) -> Bool {
   match notice.status {
     :ready => today.is_fit(notice.team)
