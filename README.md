@@ -28,33 +28,79 @@ evening is saved in the browser, and **New evening** sets the agreed rest and ho
 
 ## The rules
 
-These are **proved**, for the console's calls and the organizer's alike. They're claims on the
-record of the day (`day.stet`) and on the pools (`pool.stet`).
+### Proved
+
+These hold for the console's calls and the organizer's alike.
+
+**Calls** (`day.stet`, `evening.stet`)
 
 - A match is called only when both of its teams are settled and have arrived, and each has had the
   agreed rest since its last final whistle.
 - No team or referee is in two matches at once, and no mat has two.
+- The matches on the mats are just those that the record has under way, each on its own mat and
+  with its own teams.
+- A late team is present from the minute that its own bus arrives, and any other from the start.
+- The record never refuses a call that keeps those rules, once it has found both teams settled. It
+  finds a side settled at the latest when all the matches that decide it are over.
+
+**The record** (`day.stet`, `evening.stet`, `play.stet`)
+
+- Calling, withdrawing or finishing a match changes no other match, and nor does a team's arrival
+  or a minute going by.
+- A call can be withdrawn for three minutes. After that, its teams, mat and referee are final.
+- A match never ends level. As an evening goes on, no result changes, and nor does the agreed rest.
+- **That stops at Undo and New evening, which replace the record.** Undo drops every result since
+  your last change, and New evening or Try this one again drops them all. A reload rebuilds the
+  record from what's saved, and so does a change in another tab. The compiler checks that nothing
+  else on the page builds an evening afresh, apart from the summary's comparison (`app.stet`).
+
+**Pools** (`pool.stet`, `day.stet`)
+
 - A pool place is settled only when every way that the remaining matches could end gives it to the
   same team. That covers any score up to 999 points. A team's final place is always within the
   range worked out for it, and once a pool's matches are all played, every place is settled.
-- The record never refuses a call that keeps those rules, once it has found both teams settled.
-- A result, once it's recorded, never changes, and nor does the agreed rest.
+- Each margin that counts for two teams comes from the score of their own match.
 
-These are **only tested**.
+**Warm-ups** (`warm_up.stet`)
 
-- The draw: who meets whom, and which places and winners lead to which match. The proofs take it as
-  given, along with the step that reads a pool's margins from its scores.
+- No team's warm-up is due while it's on its bus or in a match. Nor is one listed for before the
+  bus is due, or before the timeline ends that match.
+- A row that isn't marked "earliest" starts ten minutes before the timeline's call to its match, or
+  else as soon as the team is free. If that match has both teams settled, the row's team is one of
+  them. Finding a team's next match, and which rows get the mark, is only tested.
+- A team is listed as on its bus or on a mat just when it is. One that's listed as ready has had
+  its rest, and one that's resting has the right time.
+
+The proofs take the draw as given: who meets whom, and which places and winners lead to which
+match. They end at the values that the page draws from. They're about calls that return, and don't
+rule out a panic.
+
+### Checked as it runs
+
+- The plan only proposes calls. If the record refused one, that step would panic, and the call
+  wouldn't be made.
+- The warm-ups need a timeline that has each running match on its mat, with a minute or more to go.
+  Every plan is proved to have that when it's made. That the page passes the present one is checked
+  on every call.
+
+### Only tested
+
+- The draw.
 - That a place is settled early when it can be. The check errs toward waiting, so in a rare
   coincidence of score differences it may wait for a match that couldn't have changed the place.
 - Which match a free mat gets, and that no mat stands idle while a match could be called, unless
-  the organizer has asked for that.
-- That the plan leaves a full rest for an unknown opponent, whoever wins.
-- That an evening ends whatever the organizer does, and comes back the same after a reload.
+  the organizer has asked for that. Whole evenings, with changes, are compared with a slow model.
+- That the timeline keeps the rules and the organizer's orders from any point of an evening, and
+  leaves a full rest for an unknown opponent, whoever wins.
+- That the result on the record, and in the announcements, is the one that was played.
+- That an evening ends whatever the organizer does, and comes back the same after a reload, and
+  that Undo brings back the evening as it was before the change.
 - That if matches end when the timeline says and the organizer changes nothing, a team that waits
-  on a result is never called before its listed warm-up, whoever wins.
-- The simulation, the warm-up times and the forecast. On 60 simulated evenings, about eight in ten
-  end within the range that was forecast.
-- Everything that the page draws, including the order of a pool's table.
+  on a result is never called before its listed warm-up, whoever wins. A team that's listed as out
+  plays no more.
+- The simulation and the forecast, and that the forecast doesn't use what tonight has in store. On
+  60 simulated evenings, about eight in ten end within the range that was forecast.
+- Everything that the page draws, including the word "Now" and the order of a pool's table.
 
 ## What the brief left open
 
@@ -77,6 +123,8 @@ These are **only tested**.
     than ten minutes' warm-up, or before its listed time.
   - Where there's doubt, the time errs toward early. Any score up to 999 counts as a result, and
     two matches that might want the same mat are both given it.
+  - A team is never listed for a place that's settled on another, even if its range in the pool's
+    table spans that place, as when it can only be first or third.
   - A pool's table sometimes leaves a team a chance that no score really gives it. That team stays
     in the list, at the timeline's time.
 - **The likely finish** is the average of a hundred futures, with overruns from other simulated
@@ -88,7 +136,7 @@ It's all in `site/src`. Only `session.stet`, `app.stet` and `views/` have vars o
 
 | Files | Job |
 |-|-|
-| `draw`, `pool`, `day` | The tournament, and its proved rules |
+| `draw`, `pool`, `day` | The tournament, and the record that keeps its rules |
 | `needs`, `plan` | What depends on each match, and the plan that proposes calls |
 | `play`, `luck` | The simulated matches and buses |
 | `evening`, `diary` | Running an evening, changing it and replaying it |
