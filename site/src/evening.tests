@@ -95,6 +95,13 @@ fn on_mats(evening: Evening) -> List<Text> {
   Mat.all.map(mat => evening.plays.get(mat).map(current => draw.code(current.id)) else "free")
 }
 
+test "a game that decides nothing doesn't take a mat from one that the knockout waits for" {
+  // It's 7:07. Murgud and Uttur, who meet in B6, are both out, and Pool C is wide open.
+  var evening = Evening(Setup { seed: 2 })
+  evening.run_until(157)
+  expect on_mats(evening)[2] == "C5"
+}
+
 test "a call can be changed to one that needs the same team, until the whistle" {
   var evening = calm_evening().changed(:call_instead(:three, 8))
   expect on_mats(evening) == ["A1", "A2", "B3"]

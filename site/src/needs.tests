@@ -26,6 +26,14 @@ test "nothing depends on a game that can't change who goes through" {
   expect stakes_of(today, 5) == Stakes { chain: 0, followers: 0 }
 }
 
+test "nothing depends on a game between two teams that are out, even while the places are open" {
+  // Teams 0 and 1 have each beaten 2 and 3, so A5 alone decides who's first and who's second.
+  var today = full_hall()
+  for id in 0..4 { play_out(edit today, id, 30, 20) }
+  expect stakes_of(today, 4) == Stakes { chain: 3, followers: 5 }
+  expect stakes_of(today, 5) == Stakes { chain: 0, followers: 0 }
+}
+
 test "a quarter-final needs the team that's settled, and the games that decide the other" {
   var today = full_hall()
   for id in [0, 1, 2, 3, 4, 6, 7, 8, 9] { play_out(edit today, id, 30, 20) }
