@@ -1,6 +1,7 @@
 import random
 import ./helpers { any_change }
 import ./luck { Luck }
+import ./pool
 
 fn finished_evening(setup: Setup) -> Evening {
   var evening = Evening(setup)
@@ -204,11 +205,37 @@ fn known_teams(today: Day, id: MatchId) -> List<TeamId> {
   sides_of(id).filter_map(side => today.entrant(side))
 }
 
+// The highest that a team can finish, with its own games won by as much as they can be.
+fn highest_place(results: pool.Results, seat: pool.Seat) -> Int {
+  game = results.find(none)
+    else return 1
+      + (pool.standings(results).find_where(it => it.seat == seat) else panic("it's seated"))
+
+  (home, away) = pool.pairing(game)
+  margins: List<pool.Margin> = if seat == home {
+    [pool.max_points]
+  } else if seat == away {
+    [-pool.max_points]
+  } else {
+    [1, -1]
+  }
+
+  var after = copy results, highest = pool.seat_count
+  for margin in margins {
+    after[game] = margin
+    highest = min(highest, highest_place(after, seat))
+  }
+
+  highest
+}
+
 // The matches with an unsettled side that this one has a say in.
 fn decided_by(today: Day, id: MatchId) -> List<MatchId> {
   all_matches.filter(later => sides_of(later).any(side => match side {
     :team(_) => false
-    :place(group, _) => id / 6 == group and today.entrant(side) is none
+    :place(group, place) => id / 6 == group
+      and today.entrant(side) is none
+      and known_teams(today, id).any(team => highest_place(today.results(group), team % 4) <= place)
     :winner(earlier) => earlier == id
   }))
 }

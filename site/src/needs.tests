@@ -1,3 +1,4 @@
+import random
 import ./helpers { full_hall, play_out }
 
 fn stakes_of(today: Day, id: MatchId) -> Stakes {
@@ -40,4 +41,51 @@ test "a quarter-final needs the team that's settled, and the games that decide t
   needs = of_all(today)[24]
   expect needs.teams == [0] and needs.feeders == [10, 11]
   expect stakes_of(today, 24) == Stakes { chain: 2, followers: 2 }
+}
+
+// Whether some results of the other games leave it to this one who takes a place. This goes by the
+// final table alone.
+fn could_change(results: pool.Results, game: pool.Game, place: Int) -> Bool {
+  var ending = copy results
+  if pool.games.first_where(it => it != game and results[it] is none) is some(other) {
+    return [-pool.max_points, -1, 1, pool.max_points].any(margin => {
+      ending[other] = margin
+      could_change(ending, game, place)
+    })
+  }
+
+  var holders = Set<pool.Seat>()
+  for size in List.filled_by(40, at => at + 1) + [pool.max_points] {
+    for margin in [size, -size] {
+      ending[game] = margin
+      holders.add(pool.standings(ending)[place - 1].seat)
+    }
+  }
+
+  holders.size > 1
+}
+
+test "a quarter-final waits for just the games that could change who's in it" (seed: u16) {
+  // The stronger team usually wins, which is how games come to decide nothing.
+  var rng = random.new(seed), today = full_hall()
+  strengths = rng.sample([0, 1, 2, 3], 4)
+  for id in rng.sample(pool.games, rng.between(3, 5)) {
+    (home, away) = pool.pairing(id)
+    is_home_win = (strengths[home] > strengths[away]) == rng.chance(0.85)
+    play_out(edit today, id, 20 + rng.between(1, 6) * (2 * Int(is_home_win) - 1), 20)
+  }
+
+  results = today.results(0)
+  for (id, place) in [(24, 1), (26, 2)] {
+    feeders = of_all(today)[id].feeders.filter(feeder => feeder < pool.game_count)
+    deciding =
+      pool.games.filter(game => results[game] is none and could_change(results, game, place))
+
+    // The record may be late to see that a place is settled, and there's then a game to wait for.
+    if deciding.is_empty() and today.entrant(:place(0, place)) is none {
+      expect not feeders.is_empty()
+    } else {
+      expect feeders == deciding
+    }
+  }
 }
