@@ -59,6 +59,7 @@ These hold for the console's calls and the organizer's alike.
 - A pool place is settled only when every way that the remaining matches could end gives it to the
   same team. That covers any score up to 999 points. A team's final place is always within the
   range worked out for it, and once a pool's matches are all played, every place is settled.
+- A game that isn't counted as deciding a place can't change who takes it.
 - Each margin that counts for two teams comes from the score of their own match.
 
 **Warm-ups** (`warm_up.stet`)
@@ -88,6 +89,7 @@ rule out a panic.
 - The draw.
 - That a place is settled early when it can be. The check errs toward waiting, so in a rare
   coincidence of score differences it may wait for a match that couldn't have changed the place.
+- That a quarter-final waits for just the games that could change who's in it.
 - Which match a free mat gets, and that no mat stands idle while a match could be called, unless
   the organizer has asked for that. Whole evenings, with changes, are compared with a slow model.
 - That the timeline keeps the rules and the organizer's orders from any point of an evening, and
@@ -110,6 +112,7 @@ rule out a panic.
   break of two. Rest runs to the next call, so the walk on isn't part of it. Four referees take turns.
 - **How much depends on a match** is the longest run of matches that must follow it, one after
   another, and then the number in all. That's a rule of thumb, so an organizer can sometimes beat it.
+  A quarter-final waits only for the games in which a team can still reach its place, or a higher one.
 - **An unknown opponent** could be anyone in the matches that decide it, so the plan leaves a full
   rest after all of those.
 - **A warm-up** starts ten minutes before the likely call, but never on the bus or during a match.

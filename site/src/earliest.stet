@@ -48,11 +48,26 @@ fn contenders(today: Day, likely: Plan) -> Map<Side, List<Contender>> {
   all
 }
 
+// The first minute at which both teams of a pool match could be out, if that's before its call.
+fn both_out_from(today: Day, likely: Plan, booking: Booking) -> Minute? {
+  group = booking.id / pool.game_count
+  ends = pool.games.map(game => likely.bookings[draw.match_in(group, game)].end)
+  for from in [today.now] + ends.filter(end => today.now < end <= booking.start).sorted() {
+    coming = pool.games.filter(game => today.now < ends[game] <= from)
+    if pool.could_both_be_out(today.results(group), coming, booking.id % pool.game_count) {
+      return from
+    }
+  }
+
+  none
+}
+
 // Goes through the rest of the evening a minute at a time.
 type Search {
   current: read Evening,
   likely: read Plan,
   contenders: Map<Side, List<Contender>>,
+  both_out_from: List<Minute?>,
   // The matches that could by now have been called ahead of the plan, and how soon.
   sooner: Map<MatchId, Minute> = Map(),
 }
@@ -63,8 +78,9 @@ fn Search.could_fill(self, side: Side, minute: Minute) -> Bool {
 
 // Whether a pool match could have nothing left to decide by this minute, and so give way to others.
 fn Search.could_be_moot(self, id: MatchId, minute: Minute) -> Bool {
-  id < draw.pool_match_count
-    and [1, 2].all(place => @could_fill(:place(id / pool.game_count, place), minute))
+  if id >= draw.pool_match_count { return false }
+  if @both_out_from[id] is some(from) and from <= minute { return true }
+  [1, 2].all(place => @could_fill(:place(id / pool.game_count, place), minute))
 }
 
 // The bookings that would come before a call at this minute, whoever wins. The console keeps to the
@@ -124,7 +140,15 @@ pub type Calls = Map<TeamId, Call>
 pub fn calls(current: Evening, likely: Plan) -> Calls {
   unsettled =
     likely.waiting(current.today).filter(it => not current.needs[it.id].feeders.is_empty())
-  var search = Search { current, likely, contenders: contenders(current.today, likely) }
+  var search = Search {
+    current,
+    likely,
+    contenders: contenders(current.today, likely),
+    both_out_from: likely.bookings[..draw.pool_match_count].map(
+      it => both_out_from(current.today, likely, it)
+    ),
+  }
+
   var found = Calls()
   for minute in current.today.now + 1..likely.finish() {
     for booking in unsettled {

@@ -16,9 +16,8 @@ pub data Needs {
 fn deciders(day: Day, side: Side) -> List<MatchId> {
   match side {
     :team(_) => []
-    :place(group, _) => List
-      .filled_by(pool.game_count, game => draw.match_in(group, game))
-      .filter(id => not day.is_finished(id))
+    :place(group, place) =>
+      pool.deciding_games(day.results(group), place).map(game => draw.match_in(group, game))
     :winner(id) => [id]
   }
 }

@@ -39,7 +39,7 @@ test "a quarter-final needs the team that's settled, and the games that decide t
   var today = full_hall()
   for id in [0, 1, 2, 3, 4, 6, 7, 8, 9] { play_out(edit today, id, 30, 20) }
   needs = of_all(today)[24]
-  expect needs.teams == [0] and needs.feeders == [10, 11]
+  expect needs.teams == [0] and needs.feeders == [10]
   expect stakes_of(today, 24) == Stakes { chain: 2, followers: 2 }
 }
 
@@ -82,10 +82,7 @@ test "a quarter-final waits for just the games that could change who's in it" (s
       pool.games.filter(game => results[game] is none and could_change(results, game, place))
 
     // The record may be late to see that a place is settled, and there's then a game to wait for.
-    if deciding.is_empty() and today.entrant(:place(0, place)) is none {
-      expect not feeders.is_empty()
-    } else {
-      expect feeders == deciding
-    }
+    is_late = deciding.is_empty() and today.entrant(:place(0, place)) is none
+    expect if is_late { not feeders.is_empty() } else { feeders == deciding }
   }
 }

@@ -233,6 +233,15 @@ pub fn holder(results: Results, place: Int) -> Seat? {
   none
 }
 
+// The games that are left and have a say in who takes a place. One between two teams that are sure
+// to finish below it has none.
+pub fn deciding_games(results: Results, place: Int) -> List<Game> {
+  in_reach = List.filled_by(seat_count, seat => reach(results, seat).best <= place)
+  games.filter(
+    game => results[game] is none and (in_reach[pairing(game).0] or in_reach[pairing(game).1])
+  )
+}
+
 // A game's span cut in two: by who wins if that's open, and otherwise by the size of the win.
 fn halves(spans: Spans, game: Game) -> List<Spans> {
   Span { low, high } = spans[game]
@@ -303,6 +312,23 @@ pub fn could_settle(results: Results, coming: [Game], seat: Seat, place: Int) ->
   could_settle_within(spans_of(results), coming, seat, place)
 }
 
+fn could_both_be_out_within(spans: Spans, coming: [Game], game: Game) -> Bool {
+  if coming.first_where(it => spans[it].low < 0 < spans[it].high) is some(open) {
+    return halves(spans, open).any(half => could_both_be_out_within(half, coming, game))
+  }
+
+  (home, away) = pairing(game)
+  limits = List.filled_by(seat_count, seat => limits_after(spans, coming, seat))
+  limits.count(((floor, _)) => floor.is_above(limits[home].1) and floor.is_above(limits[away].1))
+    >= 2
+}
+
+// Whether some results of the coming games would leave both teams of a later game out of the top
+// two. It lets each team have the margins that suit, so it errs toward yes.
+pub fn could_both_be_out(results: Results, coming: [Game], game: Game) -> Bool {
+  could_both_be_out_within(spans_of(results), coming, game)
+}
+
 // The table as it stands, from the top down.
 pub fn standings(results: Results) -> List<Tally> {
   var tallies = List.filled_by(seat_count, seat => Tally { seat })
@@ -336,4 +362,33 @@ proof fn every_place_is_taken(ending: Ending, place: Int) {
 pub proof fn places_differ(ending: Ending, a: Seat, b: Seat) {
   require a != b
   claim final_place(ending, a) != final_place(ending, b)
+}
+
+// If the deciding games go the same way, the same team takes the place, however the others go.
+pub proof fn other_games_have_no_say(
+  results: Results,
+  place: Int,
+  first: Ending,
+  second: Ending,
+  seat: Seat,
+) {
+  require can_end_as(results, first) and can_end_as(results, second)
+  require every game in deciding_games(results, place) {
+    first.margins[game] == second.margins[game]
+  }
+
+  require final_place(first, seat) == place
+  claim final_place(second, seat) == place
+
+  prove every game in 0..game_count {
+    if reach(results, pairing(game).0).best <= place
+        or reach(results, pairing(game).1).best <= place {
+      first.margins[game] == second.margins[game]
+    }
+  }
+
+  prove every team in 0..seat_count {
+    leads(first, team) == leads(second, team)
+      or final_place(first, team) > place and final_place(second, team) > place
+  }
 }

@@ -119,6 +119,22 @@ test "no results settle a place on a team that was told that they couldn't" (see
   }
 }
 
+test "no results leave a game with nothing to decide if it was told that they couldn't" (
+  seed: u16,
+) {
+  var rng = random.new(seed)
+  for _ in 0..50 {
+    open = rng.sample(games, rng.between(1, game_count))
+    later_count = rng.between(1, min(open.size, 2))
+    after = without(any_ending(edit rng), open[..later_count])
+    is_moot = not deciding_games(after, 2).has(open[0])
+    expect could_both_be_out(after, [], open[0]) == is_moot
+    if is_moot {
+      expect could_both_be_out(without(after, open), open[later_count..], open[0])
+    }
+  }
+}
+
 test "with one game to come, a place could be settled just if one of its margins settles it" (
   seed: u16,
 ) {

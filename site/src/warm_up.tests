@@ -72,11 +72,12 @@ test "changing a call moves the warm-ups of the teams that it affects" {
   expect moved.get(12) == -24 and moved.get(15) == -24 and not moved.has(5)
 }
 
-fn evening_at(setup: Setup, time: Str) -> Evening {
-  var current = Evening(setup)
-  while clock(current.today.now) != time { current.tick() }
+fn run_to(take current: Evening, time: Str) -> Evening {
+  while clock(current.today.now) != time and not current.is_over() { current.tick() }
   current
 }
+
+fn evening_at(setup: Setup, time: Str) -> Evening { run_to(Evening(setup), time) }
 
 // The plan that the page shows.
 fn timeline_of(current: Evening) -> Plan {
@@ -131,13 +132,19 @@ test "once both sides are settled, the warm-up goes by the likely call" {
 }
 
 test "teams are warming up when a pool's last result calls them at once" {
-  (setup, before, called, rested) = each(
-    (Setup { seed: 2 }, "8:18", "8:23", "8:34"),
-    (Setup { seed: 15, luck: :calm }, "7:50", "7:54", "8:04"),
+  // On evening 2, it takes an early call to B6 to leave D6 until last.
+  (start, before, called, rested) = each(
+    (
+      evening_at(Setup { seed: 2 }, "7:07").changed(:call_instead(:three, 11)),
+      "8:18",
+      "8:23",
+      "8:34",
+    ),
+    (Evening(Setup { seed: 15, luck: :calm }), "7:50", "7:54", "8:04"),
   )
-  times = listed(evening_at(setup, before), ["Vadgaon", "Malkapur", "Bambavade", "Kurundwad"])
+  times = listed(run_to(start, before), ["Vadgaon", "Malkapur", "Bambavade", "Kurundwad"])
   expect times.map(it => it[4..]) == ["Now", "Now", rested, rested]
-  expect calls_of(evening_at(setup, called)).any(it => it.starts_with("Vadgaon v Malkapur"))
+  expect calls_of(run_to(start, called)).any(it => it.starts_with("Vadgaon v Malkapur"))
 }
 
 test "a warm-up allows for a place that's settled before its pool is over" {
@@ -156,10 +163,10 @@ test "a warm-up waits for a hold, and goes by the team's other match if that cou
 }
 
 test "a warm-up waits for a mat" {
-  // Panhala and Shirol will have rested at 7:41, when every mat is in use. The one that comes free
-  // at 7:43 goes to C6, on which more depends, and the next is free at 7:48.
+  // Panhala and Shirol will have rested at 7:41, when every mat is in use. One comes free at 7:43.
+  // The timeline gives that to C6, but C6 will decide nothing if Vadgaon win C1.
   expect listed(evening_at(Setup { seed: 11 }, "7:09"), ["Kagal", "Panhala"])
-    == ["QF1 7:38", "QF1 7:38"]
+    == ["QF1 7:33", "QF1 7:33"]
 }
 
 test "a mat that's kept for the organizer's choice isn't free for an earlier call" {
@@ -177,9 +184,11 @@ test "a semi-final's warm-up leaves a rest after the later of its quarter-finals
 
 test "a team keeps the timeline's time if only the pool table gives it a chance" {
   // Malkapur need Kurundwad to win D6 by 7 or more, to pass Bambavade, but by 4 or less, to stay
-  // above Kurundwad. The timeline has QF2 at 8:52.
-  expect listed(evening_at(Setup { seed: 3 }, "7:45"), ["Malkapur", "Kurundwad"])
-    == ["QF2 8:42", "QF2 8:25"]
+  // above Kurundwad.
+  current = evening_at(Setup { seed: 3 }, "7:45")
+  likely = timeline_of(current)
+  expect not earliest.calls(current, likely).has(13) and clock(likely.bookings[25].start) == "8:35"
+  expect listed(current, ["Malkapur", "Kurundwad"]) == ["QF2 8:25", "QF2 8:25"]
 }
 
 test "a team that can only be first or third isn't listed for the match of its pool's second" {
