@@ -53,6 +53,20 @@ test "a saved evening that's damaged, or has a change that breaks a rule, does n
   expect tab.texts(css("#mat-one .scoreboard")) == ["Hupari 0–0 Ajara"]
 }
 
+test "a reload says so if it can't bring back a change, or the evening" {
+  // An earlier version of the page hadn't called C5 by 7:07, so it could be lined up.
+  tab = open_tab("/")
+  change = `{"at":157,"change":{"line_up":["one",16]}}`
+  tab.store(:local, "evening", `{"setup":{"seed":2},"changes":[` + change + `],"now":160}`)
+  tab.reload()
+  expect tab.is_disabled("Undo")
+  expect tab.is_visible("Your saved evening is back without 1 change that can no longer be made.")
+
+  tab.store(:local, "evening", `{"now":"soon"}`)
+  tab.reload()
+  expect tab.is_visible("Your saved evening couldn't be read, so this is a new one.")
+}
+
 test "a new evening needs a rest that's in range, and then keeps to it" {
   tab = open_tab("/")
   tab.click("Next call")
