@@ -1,4 +1,7 @@
+import json
+import random
 import test_tabs { css, open_tab, wait }
+import ./helpers { any_change }
 
 with test_tabs
 
@@ -65,6 +68,31 @@ test "a reload says so if it can't bring back a change, or the evening" {
   tab.store(:local, "evening", `{"now":"soon"}`)
   tab.reload()
   expect tab.is_visible("Your saved evening couldn't be read, so this is a new one.")
+}
+
+test "every change that was saved is there to undo after a reload, or is counted as lost" {
+  set_time_limit(120s)
+  var rng = random.new(each(0..8)), kept = Diary {}
+  for _ in 0..rng.between(1, 4) {
+    kept.now += rng.below(4)
+    kept.changes.push(diary.Entry {
+      at: kept.now,
+      change: any_change(Evening(kept.setup), edit rng),
+    })
+  }
+
+  tab = open_tab("/")
+  tab.store(:local, "evening", json.encode(kept))
+  tab.reload()
+  warnings = tab.texts(css("[data-kind=warning]"))
+  var lost = kept.changes.size
+  while not tab.is_disabled("Undo") {
+    tab.click("Undo")
+    lost -= 1
+  }
+
+  expect warnings.size == Int(lost > 0)
+  expect warnings.all(warning => warning.contains("without {lost} change"))
 }
 
 test "a new evening needs a rest that's in range, and then keeps to it" {
