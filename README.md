@@ -25,6 +25,7 @@ Press **Play**, or step with **Next call**. Try to finish before the hall closes
 Each choice shows what it would do to the likely finish, and afterward the warm-up list shows whose
 time moved. **Undo** goes back to just before your last change, clock and all. The
 evening is saved in the browser, and **New evening** sets the agreed rest and how much goes wrong.
+If a saved evening can't be read, or has a change that can no longer be made, the page says so.
 
 ## The rules
 

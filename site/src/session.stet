@@ -43,6 +43,24 @@ task run_clock {
   }
 }
 
+live lost_count = @saved.value.changes.size - @tonight.changes.size
+
+// What was saved may have come from another version of the page, and the next save replaces it.
+task report_losses {
+  restart on @lost_count, @saved.is_unreadable
+
+  if @saved.is_unreadable {
+    warn("Your saved evening couldn't be read, so this is a new one.")
+  }
+
+  if @lost_count > 0 {
+    changes = @lost_count.with_noun("change", "changes")
+    warn("Your saved evening is back without {changes} that can no longer be made.")
+  }
+}
+
+fn warn(text: Str) { toasts.show(text, kind: :warning, duration: 0s) }
+
 fn load() -> Evening { evening.replay(@saved.value) }
 
 // Whatever this tab does to the evening goes through here, and so is saved.

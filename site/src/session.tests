@@ -95,6 +95,17 @@ test "every change that was saved is there to undo after a reload, or is counted
   expect warnings.all(warning => warning.contains("without {lost} change"))
 }
 
+test "nothing is called lost when another tab makes a change, or a save fails" {
+  first = open_tab("/")
+  second = open_tab("/")
+  first.click("Change call on Mat 3")
+  first.click("Call D2")
+  expect second.texts(css("#mat-three .scoreboard")) == ["Malkapur 0–0 Bambavade"]
+  second.set_storage_full(true)
+  second.click("Undo")
+  expect [first, second].all(tab => tab.count(css("[data-kind=warning]")) == 0)
+}
+
 test "a new evening needs a rest that's in range, and then keeps to it" {
   tab = open_tab("/")
   tab.click("Next call")
