@@ -49,6 +49,16 @@ test "the keys do what the help says, but not behind a dialog" {
   expect tab.is_visible("The rules, which bind you too") and not tab.is_visible("Pause")
 }
 
+test "the keyboard can read a bar of the forecast, and the times of a team's lane" {
+  tab = open_tab("/")
+  tab.focus(css(".team-lane .bus"))
+  wait(1s)
+  expect tab.texts(css("[role=tooltip]")) == ["On the bus, 4:30 to 5:40"]
+  tab.focus(css(".finish rect:first-of-type"))
+  wait(1s)
+  expect tab.has_text(css("[role=tooltip]"), "of 100 end from")
+}
+
 test "an evening that's left to play reaches its summary, and the clock stops there" {
   set_time_limit(120s)
   tab = open_tab("/")
