@@ -59,6 +59,17 @@ test "the keyboard can read a bar of the forecast, and the times of a team's lan
   expect tab.has_text(css("[role=tooltip]"), "of 100 end from")
 }
 
+test "whatever has a tooltip can be reached with Tab" {
+  tab = open_tab("/")
+  tab.store(:local, "evening", "\{\"now\":{each(0, 200, 999)}}")
+  tab.reload()
+  for board in ["Pools", "Knockout", "Queue", "Log"] {
+    tab.click(board)
+    expect tab.count(css("[data-tip]")) > 31
+    expect tab.count(css("[data-tip]:not(button):not([tabindex='0'])")) == 0
+  }
+}
+
 test "an evening that's left to play reaches its summary, and the clock stops there" {
   set_time_limit(120s)
   tab = open_tab("/")
