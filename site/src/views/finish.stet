@@ -52,17 +52,21 @@ view Histogram(spread: Spread) {
   scale = F64(width) / F64(to - from)
   closing = F64(hall_closes - from) * scale
 
-  <svg viewBox="0 -12 {width} {bar_height + 28}" role="img" aria-label="When the futures end">
+  <svg viewBox="0 -12 {width} {bar_height + 28}" role="group" aria-label="When the futures end">
     for bar in bars {
       height = (bar_height * bar.count).ceil_div(tallest)
+      summary = "{bar.count} of 100 end from {clock(bar.until - bar_minutes + 1)} to {clock(bar.until)}"
       <rect
+        tabindex="0"
+        role="img"
+        aria-label={summary}
         class.late={bar.until > hall_closes}
         x={F64(bar.until - bar_minutes - from) * scale + 1.0}
         y={bar_height - height}
         width={F64(bar_minutes) * scale * 0.88}
         height={height}
         rx="1.5"
-        data-tip="{bar.count} of 100 end from {clock(bar.until - bar_minutes + 1)} to {clock(bar.until)}"
+        data-tip={summary}
       />
     }
     <path class="axis" d="M0 {bar_height}h{width}"/>

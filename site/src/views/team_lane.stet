@@ -26,6 +26,7 @@ pub view TeamLane(team: TeamId) {
     <b>{draw.initials(team)}</b>
     for stretch in @stretches key stretch.from {
       <span
+        tabindex="0"
         class.bus={stretch.activity == :bus}
         class.rest={stretch.activity == :rest}
         class.possible={stretch.activity is :possible(_)}
