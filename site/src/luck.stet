@@ -26,6 +26,7 @@ pub fn Bus.corrected_at(self) -> Minute { @promised - warning_minutes }
 pub fn Bus.due(self, now: Minute) -> Minute {
   // A bus that's still on the road is never said to be due already.
   claim if now < @arrives { now < result }
+  claim result == @promised or result == @arrives
 
   if now < @corrected_at() { @promised } else { @arrives }
 }

@@ -50,9 +50,14 @@ pub type Status =
 
 pub data Notice { key team: TeamId, status: Status, next: Next? }
 
-// Where the notice says that a team is, the record and the mats agree.
+// Where the notice says that a team is, the record, the buses and the mats agree.
 spec fn is_placed_rightly(current: Evening, notice: Notice) -> Bool {
   (notice.status is :on_bus(_)) == (current.today.arrivals[notice.team] is none)
+    and (if notice.status is :on_bus(due) {
+      any bus in current.buses {
+        bus.team == notice.team and due == bus.due(current.today.now)
+      }
+    })
     and every mat: Mat {
       (notice.status == :playing(mat))
         == (current.plays.get(mat) is some(it)
@@ -87,6 +92,11 @@ spec fn is_timed_rightly(next: Next, free: Minute) -> Bool {
   next.warm_up >= free and (next.is_earliest or next.warm_up == max(next.booking.start - 10, free))
 }
 
+// A row that isn't marked goes by the timeline's own booking, of a match that's still to be called.
+spec fn is_from_timeline(today: Day, likely: Plan, next: Next) -> Bool {
+  next.is_earliest or likely.bookings.has(next.booking) and today.bouts[next.booking.id] is none
+}
+
 // No team is sent to a match by way of a side that's settled on another.
 spec fn is_open_to(today: Day, team: TeamId, next: Next) -> Bool {
   (if next.depends_on is some(side) and today.entrant(side) is some(holder) { holder == team })
@@ -113,6 +123,7 @@ fn next_match(
 ) -> Next? {
   claim if result is some(next) { is_timed_rightly(next, free_at) }
   claim if result is some(next) { is_open_to(current.today, team, next) }
+  claim if result is some(next) { next.is_earliest or waiting.has(next.booking) }
 
   first = try waiting.first_where(it => side_for(current.today, team, it.id) is not none)
   is_earliest = not current.needs[first.id].feeders.is_empty()
@@ -150,6 +161,7 @@ fn notice_for(
   claim is_labeled_rightly(current.today, result)
   claim is_harmless(current.today, result)
   claim if result.next is some(next) { is_open_to(current.today, team, next) }
+  claim if result.next is some(next) { next.is_earliest or waiting.has(next.booking) }
 
   today = current.today
   if current.buses.first_where(bus => bus.team == team) is some(bus) {
@@ -194,6 +206,10 @@ pub fn notices(current: Evening, likely: Plan) -> List<Notice> {
   claim every notice in result { is_harmless(current.today, notice) }
   claim every notice in result {
     if notice.next is some(next) { is_open_to(current.today, notice.team, next) }
+  }
+
+  claim every notice in result {
+    if notice.next is some(next) { is_from_timeline(current.today, likely, next) }
   }
 
   waiting = likely.waiting(current.today)

@@ -55,7 +55,8 @@ view Histogram(spread: Spread) {
   <svg viewBox="0 -12 {width} {bar_height + 28}" role="group" aria-label="When the futures end">
     for bar in bars {
       height = (bar_height * bar.count).ceil_div(tallest)
-      summary = "{bar.count} of 100 end from {clock(bar.until - bar_minutes + 1)} to {clock(bar.until)}"
+      summary =
+        "{bar.count} of 100 end from {clock(bar.until - bar_minutes + 1)} to {clock(bar.until)}"
       <rect
         tabindex="0"
         role="img"
