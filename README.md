@@ -12,6 +12,25 @@ been tried only in Chromium.
     stet prove
     stet release        # writes the site to site/dist
 
+## Questions for the owner
+
+1. **Should a call wait for its teams to warm up?** It doesn't, so a team can be called cold. Once
+   both sides are settled, the warm-up goes by the likely call, and a result elsewhere can bring that
+   forward even if every match ends on time. On usual evening 119, Vadgaon and Kodoli are listed
+   for 7:05 and called at 6:58. That happens on 2 of the first 200 usual evenings, and about one team
+   in 70 is called with under five minutes' warm-up. The organizer's own changes can call a team
+   with none. Waiting would leave mats idle, and listing every team's earliest call would have many
+   warm up too soon.
+2. **Should the forecast play out results?** Its futures don't foresee a place being settled early,
+   or a game coming to decide nothing, so it runs late. Of 1,000 usual evenings, 66% end within the
+   range that holds eight futures in ten, and on average 3 minutes before the likely finish. With no
+   rest, that's 61% and 5 minutes. Playing out results would make each minute costlier to work out.
+3. **Should a pool's table be exact about score differences?** It errs toward leaving places open.
+   On about 7 usual evenings in 100, a team that no score can save still shows a chance, and is told
+   to warm up. On 3 in 1,000, a place is locked a match later than it could be.
+4. **Should Undo and Try this one again ask first?** Each drops results at one press, and there's
+   no Redo.
+
 ## Using it
 
 Press **Play**, or step with **Next call**. Try to finish before the hall closes at 10:45.
@@ -60,7 +79,8 @@ These hold for the console's calls and the organizer's alike.
 - A pool place is settled only when every way that the remaining matches could end gives it to the
   same team. That covers any score up to 999 points. A team's final place is always within the
   range worked out for it, and once a pool's matches are all played, every place is settled.
-- A game that isn't counted as deciding a place can't change who takes it.
+- A game that isn't counted as deciding a place can't change who takes it. That the plan goes by
+  that count is only tested.
 - Each margin that counts for two teams comes from the score of their own match.
 
 **Warm-ups** (`warm_up.stet`)
@@ -101,8 +121,9 @@ rule out a panic.
 - That if matches end when the timeline says and the organizer changes nothing, a team that waits
   on a result is never called before its listed warm-up, whoever wins. A team that's listed as out
   plays no more.
-- The simulation and the forecast, and that the forecast doesn't use what tonight has in store. On
-  60 simulated evenings, about eight in ten end within the range that was forecast.
+- The simulation and the forecast, and that the forecast doesn't use what tonight has in store. Of
+  60 simulated evenings, at least 42 end within the range that was forecast. Over many more, it's
+  about two in three (question 2).
 - Everything that the page draws, including the word "Now" and the order of a pool's table.
 
 ## What the brief left open
@@ -113,10 +134,11 @@ rule out a panic.
   break of two. Rest runs to the next call, so the walk on isn't part of it. Four referees take turns.
 - **How much depends on a match** is the longest run of matches that must follow it, one after
   another, and then the number in all. That's a rule of thumb, so an organizer can sometimes beat it.
-  A quarter-final waits only for the games in which a team can still reach its place, or a higher one.
+  A pool game counts toward a place only while one of its teams can still finish that high.
 - **An unknown opponent** could be anyone in the matches that decide it, so the plan leaves a full
   rest after all of those.
 - **A warm-up** starts ten minutes before the likely call, but never on the bus or during a match.
+  The real call can come sooner (question 1).
 - **While a team's next match has an unsettled side,** its warm-up goes by the earliest call that
   some result could bring it, whether it's already through or only may be. At that call both sides
   are settled, the two teams that would play are present and rested, a mat is available and any hold
