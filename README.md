@@ -12,25 +12,6 @@ been tried only in Chromium.
     stet prove
     stet release        # writes the site to site/dist
 
-## Questions for the owner
-
-1. **Should a call wait for its teams to warm up?** It doesn't, so a team can be called cold. Once
-   both sides are settled, the warm-up goes by the likely call, and a result elsewhere can bring that
-   forward even if every match ends on time. On usual evening 119, Vadgaon and Kodoli are listed
-   for 7:05 and called at 6:58. That happens on 2 of the first 200 usual evenings, and about one team
-   in 70 is called with under five minutes' warm-up. The organizer's own changes can call a team
-   with none. Waiting would leave mats idle, and listing every team's earliest call would have many
-   warm up too soon.
-2. **Should the forecast play out results?** Its futures don't foresee a place being settled early,
-   or a game coming to decide nothing, so it runs late. Of 1,000 usual evenings, 66% end within the
-   range that holds eight futures in ten, and on average 3 minutes before the likely finish. With no
-   rest, that's 61% and 5 minutes. Playing out results would make each minute costlier to work out.
-3. **Should a pool's table be exact about score differences?** It errs toward leaving places open.
-   On about 7 usual evenings in 100, a team that no score can save still shows a chance, and is told
-   to warm up. On 3 in 1,000, a place is locked a match later than it could be.
-4. **Should Undo and Try this one again ask first?** Each drops results at one press, and there's
-   no Redo.
-
 ## Using it
 
 Press **Play**, or step with **Next call**. Try to finish before the hall closes at 10:45.
@@ -45,6 +26,33 @@ Each choice shows what it would do to the likely finish, and afterward the warm-
 time moved. **Undo** goes back to just before your last change, clock and all. The
 evening is saved in the browser, and **New evening** sets the agreed rest and how much goes wrong.
 If a saved evening can't be read, or has a change that can no longer be made, the page says so.
+
+## A real evening
+
+**New evening** also sets up a real one, with the same format, calls, changes, warm-ups and forecast.
+
+- **Setting up.** Give sixteen teams in draw order, four referees, the start, the hall's closing
+  time, the rest and the length of a half (5 to 20 minutes). The form offers the present evening's.
+  Names are trimmed, and have 1 to 30 characters, where a letter with its marks counts as one. Two
+  teams, or two referees, can't share a name, ignoring case. The start is today, and may be past.
+  The hall closes at the first such time after it.
+- **The clock** is the device's, and doesn't stop for a dialog. If the device's goes back, the
+  evening's waits. Nothing is called before the start. A call that falls due while the page is
+  closed or asleep is made when it's next open, and timed from then. A page that's out of sight,
+  behind another tab or a locked screen, counts as asleep.
+- **Arrivals.** A team is absent until you mark it, singly or with all the rest. It's due at the
+  start unless you give another time, which is taken as the nearest such time to now, or to the
+  start if that's still to come. From the minute after, it's overdue, and planned for as ten minutes
+  away.
+- **Scores.** After a match's walk on, enter its final score: whole numbers from 0 to 999, never
+  level. The minute that you save is the final whistle. Until then the match goes on. It's forecast
+  to end after its scheduled time and a usual evening's overrun, or in a minute if that has passed.
+- **Undo** takes back the last thing that you did, if that was a score or a marking of arrival, and
+  every match called since is still walking on. Those calls are withdrawn and leave the log, the
+  console calls afresh, and the clock doesn't go back. Otherwise it says why it can't.
+- **Keeping it.** The record has just the arrivals and scores that you entered, and the calls made
+  while the page was open. A reload or a second tab never loses, adds or moves one. Replacing an
+  unfinished real evening asks first. If one can't be saved, the page says so until it can.
 
 ## The rules
 
@@ -123,7 +131,7 @@ rule out a panic.
   plays no more.
 - The simulation and the forecast, and that the forecast doesn't use what tonight has in store. Of
   60 simulated evenings, at least 42 end within the range that was forecast. Over many more, it's
-  about two in three (question 2).
+  about two in three (see Limits).
 - Everything that the page draws, including the word "Now" and the order of a pool's table.
 
 ## What the brief left open
@@ -138,12 +146,13 @@ rule out a panic.
 - **An unknown opponent** could be anyone in the matches that decide it, so the plan leaves a full
   rest after all of those.
 - **A warm-up** starts ten minutes before the likely call, but never on the bus or during a match.
-  The real call can come sooner (question 1).
+  The real call can come sooner (see Limits).
 - **While a team's next match has an unsettled side,** its warm-up goes by the earliest call that
   some result could bring it, whether it's already through or only may be. At that call both sides
   are settled, the two teams that would play are present and rested, a mat is available and any hold
   is over. A team that could be in either of two matches is given the one that could come sooner.
-  Its row says "earliest", since the timeline may have the match later.
+  Its row says "earliest", since the timeline may have the match later, or "Now, just in case" once
+  that time has come. It names no mat for the match, since the call may go to another.
   - The deciding matches are taken to end when the timeline says. **A match can still end sooner
     than that,** by running short or by being called early, and a team may then be called with less
     than ten minutes' warm-up, or before its listed time.
@@ -154,7 +163,22 @@ rule out a panic.
   - A pool's table sometimes leaves a team a chance that no score really gives it. That team stays
     in the list, at the timeline's time.
 - **The likely finish** is the average of a hundred futures, with overruns from other simulated
-  evenings. It uses only what the organizer can see, and not what tonight has in store.
+  evenings. It uses only what the organizer can see, and not what tonight has in store. How late
+  that is is worded as a forecast until the evening ends.
+- **A timeline that's too wide for the screen** opens at Now, and follows it until you scroll it.
+
+## Limits
+
+- **A call doesn't wait for a warm-up,** so a team can be called cold. A result elsewhere can bring a
+  settled match forward. On usual evenings, about one team in 70 gets under five minutes, and the
+  organizer's own changes can call a team with none.
+- **The forecast doesn't play out results,** so it runs late. Of 1,000 usual evenings, 66% end within
+  the range that holds eight futures in ten, and on average 3 minutes before the likely finish. With
+  no rest, that's 61% and 5 minutes.
+- **A pool's table errs toward leaving places open.** On about 7 usual evenings in 100, a team that
+  no score can save still shows a chance, and is told to warm up. On 3 in 1,000, a place is locked a
+  match later than it could be.
+- **A simulated evening doesn't ask before it drops results,** and there's no Redo.
 
 ## The code
 
