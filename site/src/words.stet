@@ -32,6 +32,8 @@ pub fn lateness(minutes: Int) -> Text {
   }
 }
 
+pub fn likely_lateness(minutes: Int) -> Text { "Likely to end {lateness(minutes).lower_ascii()}" }
+
 pub fn signed(number: Int) -> Text {
   if number > 0 { "+{number}" } else if number < 0 { "−{-number}" } else { "0" }
 }
@@ -127,3 +129,6 @@ expect [full_clock(0), full_clock(35), full_clock(449), full_clock(450), full_cl
   == ["4:30 pm", "5:05 pm", "11:59 pm", "12:00 am", "1:05 am"]
 
 expect [span(59), span(60), span(125)] == ["59 min", "1 h", "2 h 5 min"]
+
+expect [likely_lateness(0), likely_lateness(-5)]
+  == ["Likely to end on time", "Likely to end 5 min early"]

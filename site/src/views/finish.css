@@ -7,6 +7,7 @@ header { display: flex; justify-content: space-between; align-items: center; gap
   white-space: nowrap;
 }
 #lateness { display: grid; justify-items: end; gap: 0.2rem; text-align: end }
+#lateness .badge { white-space: normal }
 p { margin: 0; font-size: 0.85rem; color: var(--muted-foreground) }
 b { color: var(--foreground) }
 

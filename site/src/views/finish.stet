@@ -8,6 +8,7 @@ pub view Finish() {
   live rest = session.today.rest
   live printed = forecast.programme(@rest).finish()
   live likely = session.spread.likely()
+  live late_by = @likely - @printed
 
   <section class="finish panel" aria-label="Finish">
     <header>
@@ -18,7 +19,9 @@ pub view Finish() {
         <strong id="finish" class.danger={@likely > hall_closes}>{full_clock(@likely)}</strong>
       </div>
       <p id="lateness">
-        <span class="badge warning">{words.lateness(@likely - @printed)}</span>
+        <span class="badge warning">
+          {if @is_over { words.lateness(@late_by) } else { words.likely_lateness(@late_by) }}
+        </span>
         <small>" The programme said {clock(@printed)}"</small>
       </p>
     </header>

@@ -12,7 +12,7 @@ test "the finish panel gives the average, the range and the odds of the hundred 
 
   // The programme's 292 minutes end at 9:22.
   expect tab.texts(css("#lateness"))
-    == ["1 h {average - 292 - 60} min late The programme said 9:22"]
+    == ["Likely to end 1 h {average - 292 - 60} min late The programme said 9:22"]
   expect tab.texts(css("#odds")) == [
     "8 in 10 futures end from {clock(finishes[10])} to {clock(finishes[89])}. "
       + "{finishes.count(it => it <= 375)}% end by 10:45, when the hall closes.",
@@ -33,4 +33,12 @@ test "each bar is as tall as its share of the futures, and the late ones are pas
     expect tab.attribute(bar, "height") == "{(38 * counts[fifth]).ceil_div(tallest)}"
     expect (tab.bounding_box(bar).x > line) == (fifth * 5 >= 375)
   }
+}
+
+test "lateness is a forecast until the evening ends" {
+  tab = open_tab("/")
+  expect tab.texts(css("#lateness .badge")) == ["Likely to end 1 h 14 min late"]
+  tab.click("More")
+  tab.click("Skip to the end")
+  expect tab.texts(css("#lateness .badge")) == ["1 h 14 min late"]
 }

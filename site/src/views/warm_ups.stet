@@ -49,8 +49,9 @@ pub view WarmUps() {
     </data_table.Table>
     if session.notices.any(notice => notice.next?.is_earliest == true) {
       <p class="footnote">
-        "“Earliest” is for the soonest call that a result could bring. The timeline may show a "
-        "later one, since it leaves a rest for everyone who might go through."
+        "“Earliest” and “just in case” are for the soonest call that a result could bring, on any "
+        "mat. The timeline may show a later one, since it leaves a rest for everyone who might go "
+        "through."
       </p>
     }
   </section>
@@ -75,17 +76,26 @@ table condition(side: Side) -> Str {
 
 view NextMatch(next: Next) {
   <Code id={next.booking.id}/>
-  <small class="muted">
-    " {if next.depends_on is some(side) { condition(side) } else { next.booking.mat.title }}"
-  </small>
+  if next.depends_on is some(side) {
+    <small class="muted">" {condition(side)}"</small>
+  } else if not next.is_earliest {
+    // An earlier call may go to another mat than the timeline's.
+    <small class="muted">" {next.booking.mat.title}"</small>
+  }
 }
 
 view WarmUpTime(next: Next, shift: Int?) {
+  is_due = next.warm_up <= session.today.now
+
   if shift is some(minutes) { <small class="shift">"{words.signed(minutes)} "</small> }
-  if next.warm_up <= session.today.now {
+  if is_due {
     <span class="badge primary">"Now"</span>
   } else {
     <b class.muted={next.depends_on is not none}>{clock(next.warm_up)}</b>
   }
-  if next.is_earliest { <small class="earliest muted">" earliest"</small> }
+  if next.is_earliest {
+    <small class="earliest muted">
+      {if is_due { " just in case" } else { " earliest" }}
+    </small>
+  }
 }

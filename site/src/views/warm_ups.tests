@@ -45,14 +45,14 @@ test "a time is marked as the earliest until both sides are settled" {
   tab.store(:local, "evening", `{"now":200}`)
   tab.reload()
   expect rows_of(tab)[..8] == [
-    "Vadgaon|Ready|QF4 Mat 3|Now earliest",
-    "Kodoli|Ready|QF2 Mat 2|Now earliest",
-    "Gargoti|Rest to 7:55|QF2 if 2nd|Now earliest",
-    "Malkapur|Rest to 7:55|QF2 if 2nd|Now earliest",
+    "Vadgaon|Ready|QF4|Now just in case",
+    "Kodoli|Ready|QF2|Now just in case",
+    "Gargoti|Rest to 7:55|QF2 if 2nd|Now just in case",
+    "Malkapur|Rest to 7:55|QF2 if 2nd|Now just in case",
     "Kagal|Rest to 8:04|A3 Mat 1|7:54",
     "Ajara|Ready|A3 Mat 1|7:54",
     "Bambavade|On Mat 1|QF2 if 2nd|8:07 earliest",
-    "Shirol|Ready|QF3 Mat 1|8:41 earliest",
+    "Shirol|Ready|QF3|8:41 earliest",
   ]
   expect tab.count(css(".warm-ups .footnote")) == 1
 
@@ -69,7 +69,7 @@ test "the earliest times show on a phone and a small laptop, even beside a chang
   tab.click("Hold for 15 minutes")
   for width in [360, 1280] {
     tab.resize(width, 740)
-    expect rows_of(tab).has("Kodoli|Ready|QF2 Mat 2|+5 7:55 earliest")
+    expect rows_of(tab).has("Kodoli|Ready|QF2|+5 7:55 earliest")
     expect tab.is_visible(css(".warm-ups tbody tr:first-child .earliest"))
     expect not tab.overflows_horizontally(css(".warm-ups .compact"))
   }
