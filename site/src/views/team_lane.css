@@ -1,12 +1,4 @@
 .team-lane { position: relative; height: 1.9rem; border-top: 1px solid var(--border) }
-b {
-  position: absolute;
-  top: 50%;
-  left: -3rem;
-  translate: 0 -50%;
-  font-size: 0.8rem;
-  color: var(--foreground);
-}
 small { font-size: 0.72rem; color: var(--foreground); white-space: nowrap }
 
 span {

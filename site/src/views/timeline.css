@@ -26,12 +26,27 @@ select {
 .legend i { position: static; width: 1rem; height: 0.7rem; padding: 0; border-radius: 2px }
 .legend i.overrun { height: 4px }
 
-.scroller { overflow-x: auto; margin-top: 0.4rem }
+.scroller { overflow-x: auto; margin-top: 0.4rem; scroll-padding-left: 3rem }
 .chart { position: relative; min-width: 40rem; margin: 0 0.2rem 1.2rem 3rem }
 .axis { position: relative; height: 1.3rem; font-size: 0.72rem; color: var(--muted-foreground) }
 .axis span { position: absolute; translate: -50% }
 .lane { position: relative; height: 3.3rem; border-top: 1px solid var(--border) }
-.lane > b { position: absolute; top: 50%; left: -3rem; translate: 0 -50%; font-size: 0.8rem }
+
+/* The lanes' names stay in sight as the chart scrolls. */
+.chart :global([role=group] > b) {
+  position: sticky;
+  left: 0;
+  z-index: 1;
+  display: grid;
+  align-items: center;
+  width: 3rem;
+  height: 100%;
+  margin-left: -3rem;
+  overflow: hidden;
+  background: var(--card);
+  color: var(--foreground);
+  font-size: 0.8rem;
+}
 
 .block {
   position: absolute;

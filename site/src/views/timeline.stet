@@ -1,4 +1,5 @@
 // The whole evening, mat by mat: what has been played, and the plan for the rest.
+import browser
 import ../day { Mat, Minute }
 import ../draw { MatchId, Side, TeamId }
 import ../forecast { hall_closes }
@@ -29,7 +30,7 @@ pub view Timeline() {
       </select>
       <Legend/>
     </header>
-    <div class="scroller">
+    <Scroller key={session.tonight.setup}>
       <div class="chart">
         <Backdrop/>
         for mat in Mat.all { <Lane mat={mat}/> }
@@ -43,8 +44,40 @@ pub view Timeline() {
           </div>
         }
       </div>
-    </div>
+    </Scroller>
   </section>
+}
+
+// Opens with Now near its left edge, and keeps it there until the organizer scrolls elsewhere.
+view Scroller(children: view()) {
+  var box: HTMLElement? = none
+  var left_at = 0.0
+
+  fn follow_now() {
+    element = @box else return
+    furthest = F64(element.scroll_width - element.client_width)
+    if (element.scroll_left - min(@left_at, furthest)).abs() > 1.0 { return }
+    now = F64(element.scroll_width) * percent(session.today.now) / 100.0
+    element.scroll_left = now - F64(element.client_width) / 4.0
+    @left_at = element.scroll_left
+  }
+
+  task follow_clock {
+    restart on session.today.now
+
+    await next_draw()
+    follow_now()
+  }
+
+  <div
+    class="scroller"
+    on.mount={
+      @box = element
+      ResizeObserver(_ => follow_now()).observe(element)
+    }
+  >
+    children()
+  </div>
 }
 
 view Legend() {

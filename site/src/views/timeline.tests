@@ -1,4 +1,4 @@
-import test_tabs { css, open_tab }
+import test_tabs { BrowserTab, css, open_blank_tab, open_tab }
 
 with test_tabs
 
@@ -51,4 +51,41 @@ test "only minutes that have really been overrun are marked, and a played match 
   tab.click("B1, Panhala v Uttur, 4:30 to 4:55")
   expect tab.texts(css("dialog dd")) == ["4:30 on Mat 2", "A. Shaikh", "25–27, at 4:55"]
   expect tab.count(css(".orders button")) == 0
+}
+
+fn phone_at_ten_to_eight() -> BrowserTab {
+  tab = open_blank_tab()
+  tab.resize(360, 740)
+  tab.store(
+    :local,
+    "evening",
+    `{"setup":{"seed":4,"rest":20,"luck":"usual"},"changes":[],"now":200}`,
+  )
+  tab.visit("/")
+  tab
+}
+
+// Whether all of something is between the lanes' names and the timeline's right edge.
+fn is_in_sight(tab: BrowserTab, target: Str) -> Bool {
+  (name, frame) = (tab.bounding_box(css("#lane-one > b")), tab.bounding_box(css(".scroller")))
+  box = tab.bounding_box(target)
+  name.x >= frame.x and box.x >= name.x + name.width and box.x + box.width <= frame.x + frame.width
+}
+
+test "on a phone, a saved evening opens with Now and the next matches in sight" {
+  tab = phone_at_ten_to_eight()
+  expect tab.texts(css("[role=timer]")) == ["7:50 pm"]
+  expect is_in_sight(tab, css(".marker.now span"))
+  for code in ["A3", "QF2", "QF4"] { expect is_in_sight(tab, css(".block[aria-label^={code}]")) }
+  tab.click("More")
+  tab.click("Skip to the end")
+  expect tab.texts(css("#finish")) == ["10:36 pm"]
+  expect is_in_sight(tab, css(".block[aria-label^=Final]"))
+}
+
+test "a timeline that the organizer has scrolled stays put" {
+  tab = phone_at_ten_to_eight()
+  tab.scroll_by(css(".scroller"), -1000.0, 0.0)
+  tab.click("Next call")
+  expect is_in_sight(tab, css(".block[aria-label^=C2]"))
 }
