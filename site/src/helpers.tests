@@ -1,8 +1,10 @@
 import random { Rng }
-import ./day { Day, Mat, Points, Rest, Score }
+import time
+import ./day { Day, Mat, Points, Referee, Rest, Score }
 import ./diary { Change, Setup }
 import ./draw { MatchId }
 import ./evening { Evening }
+import ./sheet { Form }
 
 // A day on which every team has arrived.
 pub fn full_hall(rest: Rest = 20) -> Day {
@@ -51,4 +53,19 @@ pub fn meddled_evening(setup: Setup, edit rng: Rng) -> Evening {
   }
 
   evening
+}
+
+// A test's clock starts on the morning of this day.
+pub const six_pm = time.parse("2027-03-01T18:00:00Z") else panic("it's a time")
+
+// Today's names, from 6:00 pm until 12:30 am.
+pub fn usual_form() -> Form {
+  Form {
+    teams: List.filled_by(draw.team_count, team => Text(draw.town(team))),
+    referees: Referee.all.map(referee => Text(referee.title)),
+    starts: six_pm,
+    closes: six_pm + 390m,
+    rest: 20,
+    half: 8,
+  }
 }
