@@ -92,8 +92,6 @@ table Club  | town: Str   | mascot: Str | color: Literal | strength: Int {
 
 pub fn town(team: TeamId) -> Str { Club.all[team].town }
 
-pub fn initials(team: TeamId) -> Text { town(team)[..3].upper_ascii() }
-
 pub fn full_name(team: TeamId) -> Text { "{town(team)} {Club.all[team].mascot}" }
 
 pub fn color(team: TeamId) -> Literal { Club.all[team].color }

@@ -3,6 +3,7 @@
 import ./day { Bout, Day, Mat, Minute, Referee, Refusal }
 import ./diary { Change, Diary, Entry, Setup }
 import ./draw { MatchId, Side, TeamId, match_count, team_count }
+import ./kind { Kind }
 import ./luck { Bus }
 import ./needs { Needs, Stakes }
 import ./plan { Orders, Plan, Timings }
@@ -21,7 +22,7 @@ pub type Happening =
 pub data News { at: Minute, what: Happening }
 
 pub type Evening {
-  pub readonly setup: Setup,
+  pub readonly kind: Kind,
   pub readonly today: Day,
   // This changes only with a result, and is costly to work out, so it's kept.
   pub readonly needs: List<Needs>,
@@ -44,7 +45,7 @@ pub type Evening {
     if @today.under_way(id) is some(bout) { @plays.get(bout.mat)?.id == id }
   }
   // A late team is present from the minute that its own bus arrives, and any other from the start.
-  claim every bus in late_buses(@setup) {
+  claim every bus in late_buses(@kind) {
     if @today.now < bus.arrives {
       @today.arrivals[bus.team] is none and @buses.has(bus)
     } else {
@@ -52,17 +53,19 @@ pub type Evening {
     }
   }
   claim every team in 0..team_count {
-    @today.arrivals[team] == 0 or any bus in late_buses(@setup) { bus.team == team }
+    @today.arrivals[team] == 0 or any bus in late_buses(@kind) { bus.team == team }
   }
-  claim every bus in @buses { late_buses(@setup).has(bus) and @today.now < bus.arrives }
+  claim every bus in @buses { late_buses(@kind).has(bus) and @today.now < bus.arrives }
   // The record keeps the rest that was agreed, and is never swapped for one that has lost a match.
-  claim @today.rest == @setup.rest
+  claim @today.rest == @kind.rest()
   claim every method { carries_on(old self, self) }
 
-spec fn late_buses(setup: Setup) -> [Bus] { setup.luck.buses(setup.seed) }
+spec fn late_buses(kind: Kind) -> [Bus] {
+  if kind is :simulated(setup) { setup.luck.buses(setup.seed) } else { [] }
+}
 
 spec fn carries_on(before: Evening, after: Evening) -> Bool {
-  after.setup == before.setup
+  after.kind == before.kind
     and after.today.now >= before.today.now
     and day.keeps_results(before.today.bouts, after.today.bouts)
     and day.keeps_started(before.today, after.today)
@@ -81,7 +84,7 @@ pub proof fn no_team_is_shown_on_two_mats(evening: Evening, first: Mat, second: 
 }
 
 pub fn Evening.new(setup: Setup) -> Evening {
-  claim result.setup == setup
+  claim result.kind == :simulated(setup)
 
   buses = setup.luck.buses(setup.seed)
   var today = Day(setup.rest)
@@ -89,7 +92,7 @@ pub fn Evening.new(setup: Setup) -> Evening {
     if not buses.any(bus => bus.team == team) { today.check_in(team) }
   }
 
-  var evening = Evening { setup, needs: needs.of_all(today), today, buses }
+  var evening = Evening { kind: :simulated(setup), needs: needs.of_all(today), today, buses }
   for bus in buses { evening.announce(:bus_late(bus.team, bus.promised)) }
   evening.make_calls()
   evening
@@ -147,7 +150,7 @@ fn Evening.advance_clock(edit self) {
 fn Evening.play_minute(edit self, mat: Mat) {
   before = copy @plays.get(mat) else return
   var after = before
-  after.step(@setup.luck.stoppage_chance)
+  after.step(@kind.luck().stoppage_chance)
   if before.halt is none and after.halt is some(halt) { @announce(:halted(after.id, halt.reason)) }
   if before.period == :second_half and after.period == :extra_raids {
     @announce(:tied(after.id, after.home.points))
@@ -175,7 +178,7 @@ pub fn Evening.stakes(self, id: MatchId) -> Stakes {
 // Guesses from what the organizer can see. `overrun` is how far a whole match would run over, and
 // one that's under way gets the share of that which it has left to play.
 pub fn Evening.timings(self, overrun: pure fn(MatchId) -> Int) -> Timings {
-  var durations = List.filled_by(match_count, id => play.scheduled_minutes + overrun(id))
+  var durations = List.filled_by(match_count, id => @kind.match_minutes() + overrun(id))
   for _, current in @plays {
     left = current.scheduled_left()
     stopped_for = current.halt?.minutes_left else 0
@@ -193,7 +196,7 @@ pub fn Evening.plan_with(self, timings: Timings) -> Plan {
 
 // The plan if every match from here on overruns by the usual amount.
 pub fn Evening.steady_plan(self) -> Plan {
-  overrun = @setup.luck.allowance()
+  overrun = @kind.luck().allowance()
   @plan_with(@timings(_ => overrun))
 }
 
@@ -208,7 +211,7 @@ fn Evening.call(edit self, id: MatchId, mat: Mat) {
   at_stake = @stakes(id)
   @today.call(id, mat, @freshest_referee())
   bout = copy @today.bouts[id] else panic("the call was accepted")
-  @plays[mat] = Play(@setup.seed, id, bout.home, bout.away)
+  if @kind is :simulated(setup) { @plays[mat] = Play(setup.seed, id, bout.home, bout.away) }
   @orders.forget(id)
   @announce(:called(id, bout, at_stake))
 }
@@ -272,7 +275,10 @@ fn Evening.carry_out(edit self, change: Change) {
   }
 }
 
-pub fn Evening.diary(self) -> Diary { Diary { setup: @setup, changes: @changes, now: @today.now } }
+pub fn Evening.diary(self) -> Diary {
+  :simulated(setup) = @kind else panic("only a simulated evening has a diary")
+  Diary { setup, changes: @changes, now: @today.now }
+}
 
 // Runs an evening again from its diary. A change that can't be made is passed over, since a saved
 // diary may have come from another version of the page.

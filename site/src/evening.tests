@@ -57,7 +57,7 @@ test "no mat stands idle while a match could be called" {
 
 test "a late team's matches wait for its bus, whose first estimate slips" {
   evening = finished_evening(Setup {})
-  [bus] = Luck.usual.buses(evening.setup.seed) else panic("one bus is late")
+  [bus] = Luck.usual.buses(Setup {}.seed) else panic("one bus is late")
   expect evening.today.arrivals[bus.team] == bus.arrives and bus.arrives > bus.promised
   expect evening.news.filter(news => news.what is :bus_late(_, _) | :bus_arrived(_)) == [
     News { at: 0, what: :bus_late(bus.team, bus.promised) },

@@ -1,25 +1,22 @@
 // When the evening is likely to end, and how far off that could be.
 import random
-import ./day { Day, Minute, Refusal, Rest }
+import ./day { Day, Minute, Refusal }
 import ./diary { Change }
 import ./draw { match_count, team_count }
 import ./evening { Evening }
+import ./kind { Kind }
 import ./luck
 import ./needs
 import ./plan { Orders, Plan, Timings }
-import ./play
-
-// The hall is booked until this minute. Play goes on past it, but the organizer would rather not.
-pub const hall_closes: Minute = 375
 
 pub const future_count = 100
 
 // The programme that was printed beforehand, in which nothing overruns and nobody is late.
-pub fn programme(rest: Rest) -> Plan {
-  var today = Day(rest)
+pub fn programme(kind: Kind) -> Plan {
+  var today = Day(kind.rest())
   for team in 0..team_count { today.check_in(team) }
   timings = Timings {
-    durations: List.filled(match_count, play.scheduled_minutes),
+    durations: List.filled(match_count, kind.match_minutes()),
     arrivals: List.filled(team_count, 0),
   }
 
@@ -32,7 +29,7 @@ pub data Spread { finishes: List<Minute> } where finishes.size == future_count
 // Each future draws the same numbers every time, so the spread moves only when the evening does.
 fn finish_of_future(current: Evening, future: Int) -> Minute {
   var rng = random.stream(0, future)
-  past = current.setup.luck.past_overruns()
+  past = current.kind.luck().past_overruns()
   overruns = List.filled_by(match_count, _ => past[rng.below(past.size)])
   var timings = current.timings(id => overruns[id])
   for bus in current.buses {
@@ -82,7 +79,7 @@ const longest_allowance = 12
 pub fn likely_plan(current: Evening, likely_finish: Minute) -> Plan {
   claim result.follows(current.today)
 
-  usual = current.setup.luck.allowance()
+  usual = current.kind.luck().allowance()
   plans = List
     .filled_by(longest_allowance + 1, allowance => allowance)
     .sorted_by(allowance => (allowance - usual).abs())

@@ -1,9 +1,16 @@
 import ./diary { Setup }
+import ./helpers { six_pm, usual_form }
+import ./sheet { Form }
 import ./warm_up
 
 test "the printed programme is twelve turns of 21 minutes and two rests" {
   // The pools take eight turns, the quarter-finals two, and the semi-finals and the final one each.
-  expect programme(20).finish() == 12 * 21 + 2 * 20
+  expect programme(:simulated(Setup {})).finish() == 12 * 21 + 2 * 20
+}
+
+test "a real evening's programme goes by its own halves and rest" {
+  own = Form { ..usual_form(), half: 10, rest: 15 }.checked("", six_pm)
+  expect programme(:real(own)).finish() == 12 * 25 + 2 * 15
 }
 
 test "a spread gives its average, its middle eight tenths and its bars" {

@@ -3,7 +3,6 @@ import ./day { Day, Minute }
 import ./diary { Setup }
 import ./draw { team_count }
 import ./evening { Evening }
-import ./play
 
 // The least time that any team had between a final whistle and its next call.
 pub fn shortest_rest(today: Day) -> Int? {
@@ -21,10 +20,11 @@ pub fn shortest_rest(today: Day) -> Int? {
   rests.min()
 }
 
-pub fn minutes_overrun(today: Day) -> Int {
-  today.bouts
-    .filter_map(entry => (try entry?.finish).at - (try entry).called - play.scheduled_minutes)
-    .sum()
+// A match that runs short doesn't count against the others' overruns.
+pub fn minutes_overrun(tonight: Evening) -> Int {
+  tonight.today.bouts
+    .filter_map(entry => (try entry?.finish).at - (try entry).called)
+    .sum(minutes => max(minutes - tonight.kind.match_minutes(), 0))
 }
 
 pub fn tie_count(tonight: Evening) -> Int { tonight.news.count(news => news.what is :tied(_, _)) }

@@ -1,7 +1,7 @@
 // The page's state: the evening that's being run, and its clock.
 import storage
 import widgets/toasts
-import ./day { Mat }
+import ./day { Mat, Minute }
 import ./diary { Change, Diary, Setup }
 import ./draw { MatchId, TeamId }
 import ./evening { Evening }
@@ -27,12 +27,18 @@ pub var dialog: Dialog? = none
 // How far the latest change moved each team's warm-up. It's shown until the clock moves on.
 pub var shifts = Map<TeamId, Int>()
 
+pub live kind = @tonight.kind
+pub live hall_closes = @kind.hall_closes()
 pub live today = @tonight.today
 pub live spread = forecast.spread(@tonight)
 pub live likely_plan = forecast.likely_plan(@tonight, @spread.likely())
 pub live waiting = @likely_plan.waiting(@today)
 pub live settled_waiting = @waiting.filter(it => @tonight.needs[it.id].feeders.is_empty())
 pub live notices = warm_up.notices(@tonight, @likely_plan)
+
+pub fn clock(minute: Minute) -> Text { words.clock(@kind, minute) }
+
+pub fn full_clock(minute: Minute) -> Text { words.full_clock(@kind, minute) }
 
 task run_clock {
   run while @is_playing and not @tonight.is_over()
@@ -104,7 +110,7 @@ pub fn close() { @dialog = none }
 
 pub fn make(change: Change) {
   changed = @tonight.changed(change) catch reason {
-    toasts.show("{words.refusal(reason)}.", kind: :error)
+    toasts.show("{words.refusal(@kind, reason)}.", kind: :error)
     return
   }
 
@@ -112,12 +118,14 @@ pub fn make(change: Change) {
   update(it => it = copy changed)
   @shifts = warm_up.shifts(notices_before, @notices)
   close()
-  toasts.show("{words.done(change)} {words.outcome(finish_before, @spread.likely(), @shifts.size)}")
+  toasts.show(
+    "{words.done(change)} {words.outcome(@kind, finish_before, @spread.likely(), @shifts.size)}"
+  )
 }
 
 pub fn undo() {
   earlier = @tonight.diary().undone() else return
   @is_playing = false
   update(it => it = evening.replay(earlier))
-  toasts.show("Back at {words.full_clock(earlier.now)}, before your change.")
+  toasts.show("Back at {full_clock(earlier.now)}, before your change.")
 }

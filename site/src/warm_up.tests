@@ -73,7 +73,7 @@ test "changing a call moves the warm-ups of the teams that it affects" {
 }
 
 fn run_to(take current: Evening, time: Str) -> Evening {
-  while clock(current.today.now) != time and not current.is_over() { current.tick() }
+  while clock(current.kind, current.today.now) != time and not current.is_over() { current.tick() }
   current
 }
 
@@ -89,7 +89,7 @@ fn listed(current: Evening, towns: [Str]) -> List<Text> {
   all = notices(current, timeline_of(current))
   towns.map(town => {
     next = all.first_where(it => draw.town(it.team) == town)?.next else return "Out"
-    time = if next.warm_up == current.today.now { "Now" } else { clock(next.warm_up) }
+    time = if next.warm_up == current.today.now { "Now" } else { clock(current.kind, next.warm_up) }
     "{draw.code(next.booking.id)} {time}"
   })
 }
@@ -128,7 +128,7 @@ test "once both sides are settled, the warm-up goes by the likely call" {
   expect listed(current, ["Kodoli", "Bambavade", "Murgud", "Vadgaon", "Malkapur"])
     == ["QF2 8:06", "QF2 8:06", "SF1 8:51", "SF2 9:26", "SF2 9:26"]
   current.run_to_end()
-  expect clock(current.today.now) == "10:36"
+  expect clock(current.kind, current.today.now) == "10:36"
 }
 
 test "teams are warming up when a pool's last result calls them at once" {
@@ -187,7 +187,8 @@ test "a team keeps the timeline's time if only the pool table gives it a chance"
   // above Kurundwad.
   current = evening_at(Setup { seed: 3 }, "7:45")
   likely = timeline_of(current)
-  expect not earliest.calls(current, likely).has(13) and clock(likely.bookings[25].start) == "8:35"
+  expect not earliest.calls(current, likely).has(13)
+    and clock(current.kind, likely.bookings[25].start) == "8:35"
   expect listed(current, ["Malkapur", "Kurundwad"]) == ["QF2 8:25", "QF2 8:25"]
 }
 

@@ -1,20 +1,30 @@
 // How the console words its times, matches and refusals.
-import ./day { Day, Minute, Refusal }
+import locale
+import time { TimeOfDay }
+import ./day { Minute, Refusal }
 import ./diary { Change }
-import ./draw { MatchId, Side, town }
+import ./draw { MatchId, Side }
 import ./evening { Evening }
+import ./kind { Kind }
 import ./needs { Stakes }
 
-// The evening begins at 4:30 pm.
-pub const opening_minute_of_day = 16 * 60 + 30
+// A simulated evening begins at 4:30 pm.
+const simulated_start = TimeOfDay { hour: 16, minute: 30, second: 0, ms: 0 }
 
-pub fn clock(minute: Minute) -> Text {
-  of_day = opening_minute_of_day + minute
-  "{(of_day / 60 + 11) % 12 + 1}:{(of_day % 60).zero_pad(2)}"
+// What a clock in the hall shows at this minute. A real evening's is in the device's zone.
+pub fn time_of_day(kind: Kind, minute: Minute) -> TimeOfDay {
+  :real(own) = kind else return simulated_start.plus(1m * minute)
+  at = own.moment_of(minute)
+  time.time_of_day(at + (locale.utc_offset(at) else panic("a device knows its own zone")))
 }
 
-pub fn full_clock(minute: Minute) -> Text {
-  "{clock(minute)} {if (opening_minute_of_day + minute) / 60 % 24 < 12 { "am" } else { "pm" }}"
+pub fn clock(kind: Kind, minute: Minute) -> Text {
+  shown = time_of_day(kind, minute)
+  "{(shown.hour + 11) % 12 + 1}:{shown.minute.zero_pad(2)}"
+}
+
+pub fn full_clock(kind: Kind, minute: Minute) -> Text {
+  "{clock(kind, minute)} {if time_of_day(kind, minute).hour < 12 { "am" } else { "pm" }}"
 }
 
 pub fn span(minutes: Int) -> Text {
@@ -45,22 +55,26 @@ pub table ordinal(place: Int) -> Str {
   else => "4th"
 }
 
-pub fn side_name(today: Day, side: Side) -> Text {
-  if today.entrant(side) is some(team) { town(team) } else { side.label() }
+pub fn side_name(tonight: Evening, side: Side) -> Text {
+  if tonight.today.entrant(side) is some(team) {
+    tonight.kind.team_name(team)
+  } else {
+    side.label()
+  }
 }
 
-pub fn versus(today: Day, id: MatchId) -> Text {
+pub fn versus(tonight: Evening, id: MatchId) -> Text {
   (home, away) = draw.sides(id)
-  "{side_name(today, home)} v {side_name(today, away)}"
+  "{side_name(tonight, home)} v {side_name(tonight, away)}"
 }
 
-pub fn refusal(reason: Refusal) -> Text {
+pub fn refusal(kind: Kind, reason: Refusal) -> Text {
   match reason {
     :already_called => "That match has already been called"
     :unsettled => "Its teams aren't settled"
-    :absent(team) => "{town(team)} haven't arrived"
-    :playing(team) => "{town(team)} are on a mat"
-    :resting(team, until) => "{town(team)} rest until {clock(until)}"
+    :absent(team) => "{kind.team_name(team)} haven't arrived"
+    :playing(team) => "{kind.team_name(team)} are on a mat"
+    :resting(team, until) => "{kind.team_name(team)} rest until {clock(kind, until)}"
     :mat_in_use => "That mat is in use"
     :referee_in_use => "That referee is on another mat"
     :too_late => "It's too late for that"
@@ -70,6 +84,7 @@ pub fn refusal(reason: Refusal) -> Text {
 // What a match that hasn't been called is waiting for. Of two teams, it names the one that's
 // further from being ready.
 pub fn wait(tonight: Evening, id: MatchId) -> Text {
+  kind = tonight.kind
   wanted = tonight.needs[id]
   if wanted.feeders.size > 3 { return "Waits for {wanted.feeders.size} pool results" }
   if wanted.feeders.size > 0 {
@@ -77,15 +92,15 @@ pub fn wait(tonight: Evening, id: MatchId) -> Text {
   }
 
   hindrances = wanted.teams.filter_map(team => tonight.today.hindrance(team))
-  if hindrances.max_by(distance) is some(reason) { return refusal(reason) }
+  if hindrances.max_by(distance) is some(reason) { return refusal(kind, reason) }
   if tonight.orders.held_until.get(id) is some(until) and tonight.today.now < until {
-    return "Held until {clock(until)}"
+    return "Held until {clock(kind, until)}"
   }
 
   if tonight.orders.mat_for(id) is some(mat) { return "Lined up for {mat.title}" }
   for _, kept in tonight.orders.lined_up {
     team = wanted.teams.first_where(it => tonight.needs[kept].teams.has(it)) else continue
-    return "{town(team)} are kept for {draw.code(kept)}"
+    return "{kind.team_name(team)} are kept for {draw.code(kept)}"
   }
 
   "Ready"
@@ -115,17 +130,22 @@ pub fn done(change: Change) -> Text {
   }
 }
 
-pub fn outcome(finish_before: Minute, finish_after: Minute, warm_ups_moved: Int) -> Text {
+pub fn outcome(
+  kind: Kind,
+  finish_before: Minute,
+  finish_after: Minute,
+  warm_ups_moved: Int,
+) -> Text {
   finish = if finish_after == finish_before {
-    "stays at {clock(finish_after)}"
+    "stays at {clock(kind, finish_after)}"
   } else {
-    "goes from {clock(finish_before)} to {clock(finish_after)}"
+    "goes from {clock(kind, finish_before)} to {clock(kind, finish_after)}"
   }
 
   "The likely finish {finish}, and {warm_ups_moved.with_noun("warm-up moves", "warm-ups move")}."
 }
 
-expect [full_clock(0), full_clock(35), full_clock(449), full_clock(450), full_clock(515)]
+expect [0, 35, 449, 450, 515].map(minute => full_clock(:simulated(diary.Setup {}), minute))
   == ["4:30 pm", "5:05 pm", "11:59 pm", "12:00 am", "1:05 am"]
 
 expect [span(59), span(60), span(125)] == ["59 min", "1 h", "2 h 5 min"]

@@ -1,8 +1,7 @@
 // The knockout, from the quarter-finals to the final.
 import ../day { Bout }
 import ../draw { MatchId, Round, Side }
-import ../session
-import ../words { clock }
+import ../session { clock }
 import ./parts { Code, TeamName }
 
 pub view Bracket() {

@@ -6,8 +6,8 @@ import ../day { Bout, Mat }
 import ../diary { Change }
 import ../draw { MatchId }
 import ../forecast { Effect }
-import ../session
-import ../words { clock }
+import ../session { clock }
+import ../words
 import ./parts { Code, Modal }
 
 data Row { id: MatchId }
@@ -56,7 +56,7 @@ pub view Chooser(mat: Mat, replaces_call: Bool) {
         (change, effect) = @effects.get(row.id) else return
         match field {
           "match" => <span class="versus">
-            <Code id={row.id}/>" {words.versus(session.today, row.id)}"
+            <Code id={row.id}/>" {words.versus(session.tonight, row.id)}"
           </span>
           "stakes" => "{words.stakes(session.tonight.stakes(row.id))}"
           "state" => "{state(row.id, effect, replaces_call)}"
@@ -78,7 +78,7 @@ pub view Chooser(mat: Mat, replaces_call: Bool) {
 // A team that's walking on is free for the match that takes its place.
 fn state(id: MatchId, effect: Effect, replaces_call: Bool) -> Text {
   match effect {
-    :refused(reason) => words.refusal(reason)
+    :refused(reason) => words.refusal(session.kind, reason)
     :finish_at(_) => if replaces_call { "Ready" } else { words.wait(session.tonight, id) }
   }
 }
@@ -95,7 +95,7 @@ view FinishAfter(effect: Effect) {
 pub view MatchDetails(id: MatchId) {
   booking = session.likely_plan.bookings[id]
 
-  <Modal title="{draw.code(id)}: {words.versus(session.today, id)}">
+  <Modal title="{draw.code(id)}: {words.versus(session.tonight, id)}">
     <dl class="facts">
       if session.today.bouts[id] is some(bout) {
         <Called bout={bout}/>
@@ -111,7 +111,7 @@ pub view MatchDetails(id: MatchId) {
 
 view Called(bout: Bout) {
   <dt>"Called"</dt><dd>"{clock(bout.called)} on {bout.mat.title}"</dd>
-  <dt>"Referee"</dt><dd>{bout.referee.title}</dd>
+  <dt>"Referee"</dt><dd>{session.kind.referee_name(bout.referee)}</dd>
   if bout.finish is some(end) {
     <dt>"Result"</dt><dd>"{end.score.home}–{end.score.away}, at {clock(end.at)}"</dd>
   }

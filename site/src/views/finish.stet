@@ -1,12 +1,11 @@
 // The likely finish, and the spread of futures that it comes from.
-import ../forecast { Spread, bar_minutes, hall_closes }
-import ../session
-import ../words { clock, full_clock }
+import ../forecast { Spread, bar_minutes }
+import ../session { clock, full_clock }
+import ../words
 
 pub view Finish() {
   live is_over = session.tonight.is_over()
-  live rest = session.today.rest
-  live printed = forecast.programme(@rest).finish()
+  live printed = forecast.programme(session.kind).finish()
   live likely = session.spread.likely()
   live late_by = @likely - @printed
 
@@ -16,7 +15,9 @@ pub view Finish() {
         <h2>
           {if @is_over { "Finished" } else { "Likely finish" }}
         </h2>
-        <strong id="finish" class.danger={@likely > hall_closes}>{full_clock(@likely)}</strong>
+        <strong id="finish" class.danger={@likely > session.hall_closes}>
+          {full_clock(@likely)}
+        </strong>
       </div>
       <p id="lateness">
         <span class="badge warning">
@@ -37,8 +38,8 @@ view Odds(spread: Spread) {
 
   <p id="odds">
     "8 in 10 futures end from {clock(earliest)} to {clock(latest)}. "
-    <b>"{spread.percent_by(hall_closes)}%"</b>
-    " end by {clock(hall_closes)}, when the hall closes."
+    <b>"{spread.percent_by(session.hall_closes)}%"</b>
+    " end by {clock(session.hall_closes)}, when the hall closes."
   </p>
 }
 
@@ -50,10 +51,13 @@ view Histogram(spread: Spread) {
   tallest = bars.map(bar => bar.count).max() else return
 
   // The axis is in whole half hours, so that it seldom moves.
-  from = min(hall_closes - 45, (spread.finishes[0] - bar_minutes) / 30 * 30)
-  to = max(hall_closes + 45, (spread.finishes[forecast.future_count - 1] + 1).ceil_div(30) * 30)
+  from = min(session.hall_closes - 45, (spread.finishes[0] - bar_minutes) / 30 * 30)
+  to = max(
+    session.hall_closes + 45,
+    (spread.finishes[forecast.future_count - 1] + 1).ceil_div(30) * 30,
+  )
   scale = F64(width) / F64(to - from)
-  closing = F64(hall_closes - from) * scale
+  closing = F64(session.hall_closes - from) * scale
 
   <svg viewBox="0 -12 {width} {bar_height + 28}" role="group" aria-label="When the futures end">
     for bar in bars {
@@ -64,7 +68,7 @@ view Histogram(spread: Spread) {
         tabindex="0"
         role="img"
         aria-label={summary}
-        class.late={bar.until > hall_closes}
+        class.late={bar.until > session.hall_closes}
         x={F64(bar.until - bar_minutes - from) * scale + 1.0}
         y={bar_height - height}
         width={F64(bar_minutes) * scale * 0.88}

@@ -8,13 +8,13 @@ test "the finish panel gives the average, the range and the odds of the hundred 
   finishes = forecast.spread(Evening(Setup {})).finishes
   average = (finishes.sum() + 50) / 100
   tab = open_tab("/")
-  expect tab.texts(css("#finish")) == ["{clock(average)} pm"]
+  expect tab.texts(css("#finish")) == ["{words.clock(:simulated(Setup {}), average)} pm"]
 
   // The programme's 292 minutes end at 9:22.
   expect tab.texts(css("#lateness"))
     == ["Likely to end 1 h {average - 292 - 60} min late The programme said 9:22"]
   expect tab.texts(css("#odds")) == [
-    "8 in 10 futures end from {clock(finishes[10])} to {clock(finishes[89])}. "
+    "8 in 10 futures end from {words.clock(:simulated(Setup {}), finishes[10])} to {words.clock(:simulated(Setup {}), finishes[89])}. "
       + "{finishes.count(it => it <= 375)}% end by 10:45, when the hall closes.",
   ]
   late_bars = Set.of(finishes.filter(it => it > 375).map(it => (it - 1) / 5))

@@ -4,8 +4,8 @@ import ../diary
 import ../draw
 import ../plan { Booking }
 import ../play { Play }
-import ../session
-import ../words { clock }
+import ../session { clock }
+import ../words
 import ./court { Court }
 import ./parts { Code }
 
@@ -24,7 +24,7 @@ view MatCard(mat: Mat) {
       <h2>{mat.title}</h2>
       if @current is some(current) and session.today.bouts[current.id] is some(bout) {
         <Code id={current.id}/>
-        <small class="referee">"Referee {bout.referee.title}"</small>
+        <small class="referee">"Referee {session.kind.referee_name(bout.referee)}"</small>
       }
     </header>
     if @current is some(current) {
@@ -48,7 +48,7 @@ view UpNext(mat: Mat, next: Booking?) {
       <small>
         "{if is_chosen { "Your choice" } else { "Next" }}, about {clock(booking.start)}"
       </small>
-      <span><Code id={booking.id}/>" {words.versus(session.today, booking.id)}"</span>
+      <span><Code id={booking.id}/>" {words.versus(session.tonight, booking.id)}"</span>
     } else {
       <small>"Next"</small>
       <span>"Nothing planned"</span>
@@ -92,9 +92,13 @@ view Actions(mat: Mat, current: Play?) {
 
 view Scoreboard(current: Play) {
   <p class="scoreboard">
-    <span style.border-color={draw.color(current.home.team)}>{draw.town(current.home.team)}</span>
+    <span style.border-color={draw.color(current.home.team)}>
+      {session.kind.team_name(current.home.team)}
+    </span>
     <strong>" {current.home.points}–{current.away.points} "</strong>
-    <span style.border-color={draw.color(current.away.team)}>{draw.town(current.away.team)}</span>
+    <span style.border-color={draw.color(current.away.team)}>
+      {session.kind.team_name(current.away.team)}
+    </span>
   </p>
 }
 

@@ -6,9 +6,9 @@ import ../session
 import ./parts { Modal }
 
 pub view NewEvening() {
-  var seed: Seed? = Seed.of(session.tonight.setup.seed + 1) else 1
-  var rest: Rest? = session.tonight.setup.rest
-  var trouble = session.tonight.setup.luck
+  var seed: Seed? = Seed.of(session.tonight.diary().setup.seed + 1) else 1
+  var rest: Rest? = session.kind.rest()
+  var trouble = session.kind.luck()
 
   fn start() {
     session.start(Setup { seed: @seed else return, rest: @rest else return, luck: @trouble })

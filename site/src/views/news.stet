@@ -2,8 +2,7 @@
 import icons { Icon }
 import ../announcer
 import ../evening { Happening, News }
-import ../session
-import ../words { clock }
+import ../session { clock }
 
 const ticker_size = 3
 
@@ -37,7 +36,7 @@ view Line(news: News) {
   <p class="line">
     <time>"{clock(news.at)} "</time>
     <Symbol what={news.what}/>
-    <span>{announcer.say(news.what)}</span>
+    <span>{announcer.say(session.kind, news.what)}</span>
   </p>
 }
 

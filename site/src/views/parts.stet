@@ -5,7 +5,9 @@ import ../draw { MatchId, TeamId }
 import ../session
 
 pub view TeamName(team: TeamId) {
-  <span class="team"><i style.background-color={draw.color(team)}></i>{draw.town(team)}</span>
+  <span class="team">
+    <i style.background-color={draw.color(team)}></i>{session.kind.team_name(team)}
+  </span>
 }
 
 // A match's short name, in the color of its pool or of the knockout.

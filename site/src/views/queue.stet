@@ -2,8 +2,8 @@
 import fields
 import extra/data_table
 import ../draw { MatchId }
-import ../session
-import ../words { clock }
+import ../session { clock }
+import ../words
 import ./parts { Code }
 
 data Row { id: MatchId }
@@ -31,7 +31,7 @@ pub view Queue() {
       booking = session.likely_plan.bookings[row.id]
       match field {
         "match" => <button class="link" on.click={session.open(:match_details(row.id))}>
-          <Code id={row.id}/>" {words.versus(session.today, row.id)}"
+          <Code id={row.id}/>" {words.versus(session.tonight, row.id)}"
         </button>
         "call" => "{clock(booking.start)} on {booking.mat.title}"
         "stakes" => "{words.stakes(session.tonight.stakes(row.id))}"

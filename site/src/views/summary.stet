@@ -2,13 +2,12 @@
 import icons { Icon }
 import ../announcer
 import ../draw { final_match }
-import ../forecast { hall_closes }
 import ../review
-import ../session
-import ../words { clock, span }
+import ../session { clock }
+import ../words { span }
 
 pub view Summary() {
-  live setup = session.tonight.setup
+  live setup = session.tonight.diary().setup
   live unaided = review.unaided_finish(@setup)
 
   final = session.today.bouts[final_match] else return
@@ -20,13 +19,13 @@ pub view Summary() {
       <Icon name={icons.trophy}/>
     </div>
     <div class="story">
-      <h2>"{draw.full_name(champions)} are district champions"</h2>
-      <p>{announcer.result(final_match, final)}</p>
+      <h2>"{session.kind.full_name(champions)} are district champions"</h2>
+      <p>{announcer.result(session.kind, final_match, final)}</p>
       <p id="verdict">
-        if now <= hall_closes {
-          "You finished at {clock(now)}, with {span(hall_closes - now)} to spare."
+        if now <= session.hall_closes {
+          "You finished at {clock(now)}, with {span(session.hall_closes - now)} to spare."
         } else {
-          "You finished at {clock(now)}, {span(now - hall_closes)} after the hall should have closed."
+          "You finished at {clock(now)}, {span(now - session.hall_closes)} after the hall should have closed."
         }
         if not session.tonight.changes.is_empty() {
           " With none of your changes, it would have been {clock(@unaided)}."
@@ -34,7 +33,7 @@ pub view Summary() {
       </p>
     </div>
     <dl>
-      <div><dt>"Overruns in all"</dt><dd>{span(review.minutes_overrun(session.today))}</dd></div>
+      <div><dt>"Overruns in all"</dt><dd>{span(review.minutes_overrun(session.tonight))}</dd></div>
       <div><dt>"Ties played out"</dt><dd>"{review.tie_count(session.tonight)}"</dd></div>
       if review.shortest_rest(session.today) is some(minutes) {
         <div><dt>"Shortest rest"</dt><dd>{span(minutes)}</dd></div>

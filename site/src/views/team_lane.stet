@@ -1,8 +1,7 @@
 // A lane of the timeline that follows one team, to show the rest between its matches.
 import ../draw { TeamId }
 import ../itinerary { Activity }
-import ../session
-import ../words { clock }
+import ../session { clock }
 import ./timeline { percent }
 
 fn title(activity: Activity) -> Text {
@@ -20,10 +19,10 @@ pub view TeamLane(team: TeamId) {
   <div
     class="team-lane"
     role="group"
-    aria-label="{draw.town(team)}'s evening"
+    aria-label="{session.kind.team_name(team)}'s evening"
     style.color={draw.color(team)}
   >
-    <b>{draw.initials(team)}</b>
+    <b>{session.kind.initials(team)}</b>
     for stretch in @stretches key stretch.from {
       <span
         tabindex="0"

@@ -2,17 +2,15 @@
 import browser
 import ../day { Mat, Minute }
 import ../draw { MatchId, Side, TeamId }
-import ../forecast { hall_closes }
 import ../plan { Booking }
-import ../play
-import ../session
-import ../words { clock }
+import ../session { clock }
+import ../words
 import ./parts
 import ./team_lane { TeamLane }
 
 // The axis grows half an hour at a time, so that it seldom moves.
 live last_minute = (
-  max(hall_closes, max(session.likely_plan.finish(), session.spread.range().1)) + 5
+  max(session.hall_closes, max(session.likely_plan.finish(), session.spread.range().1)) + 5
 ).ceil_div(30) * 30
 
 pub fn percent(minutes: Int) -> F64 { 100.0 * F64(minutes) / F64(@last_minute) }
@@ -25,17 +23,17 @@ pub view Timeline() {
       <h2>"The evening"</h2>
       <select aria-label="Team to follow" value={edit @followed}>
         for team in 0..draw.team_count {
-          <option value="{team}">"Follow {draw.town(team)}"</option>
+          <option value="{team}">"Follow {session.kind.team_name(team)}"</option>
         }
       </select>
       <Legend/>
     </header>
-    <Scroller key={session.tonight.setup}>
+    <Scroller key={session.kind}>
       <div class="chart">
         <Backdrop/>
         for mat in Mat.all { <Lane mat={mat}/> }
         <TeamLane team={@followed}/>
-        <div class="marker closing" style.left="{percent(hall_closes)}%">
+        <div class="marker closing" style.left="{percent(session.hall_closes)}%">
           <span>"Hall closes"</span>
         </div>
         if not session.tonight.is_over() {
@@ -123,10 +121,10 @@ fn look_of(id: MatchId) -> Look {
 view Block(booking: Booking) {
   id = booking.id
   minutes = booking.end - booking.start
-  overrun = min(booking.end, session.today.now) - booking.start - play.scheduled_minutes
+  overrun = min(booking.end, session.today.now) - booking.start - session.kind.match_minutes()
   (home, away) = draw.sides(id)
   times = "{clock(booking.start)} to {clock(booking.end)}"
-  summary = "{draw.code(id)}, {words.versus(session.today, id)}, {times}"
+  summary = "{draw.code(id)}, {words.versus(session.tonight, id)}, {times}"
 
   <button
     class="plain block {look_of(id).name} stage-{parts.stage(id)}"
@@ -146,5 +144,5 @@ view Block(booking: Booking) {
 }
 
 fn initials(side: Side) -> Text {
-  if session.today.entrant(side) is some(team) { draw.initials(team) } else { "?" }
+  if session.today.entrant(side) is some(team) { session.kind.initials(team) } else { "?" }
 }

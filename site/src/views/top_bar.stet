@@ -3,7 +3,6 @@ import icons { Icon }
 import widgets/menus
 import ../draw
 import ../session { Speed }
-import ../words
 
 pub view TopBar() {
   live is_over = session.tonight.is_over()
@@ -14,7 +13,7 @@ pub view TopBar() {
       <p>"District kabaddi · 16 teams, 3 mats, one evening"</p>
     </hgroup>
     <div class="clock">
-      <strong role="timer">{words.full_clock(session.today.now)}</strong>
+      <strong role="timer">{session.full_clock(session.today.now)}</strong>
       <small>"{session.today.finished_count()} of {draw.match_count} played"</small>
     </div>
     <div class="controls">

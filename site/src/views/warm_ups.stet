@@ -3,9 +3,9 @@ import fields
 import extra/data_table
 import ../day { Minute }
 import ../draw { Side, TeamId }
-import ../session
+import ../session { clock }
 import ../warm_up { Next, Status }
-import ../words { clock }
+import ../words
 import ./parts { Code, TeamName }
 
 data Row { team: TeamId, town: Text, warm_up: Minute? }
@@ -15,7 +15,7 @@ Row is fields.Fields
 pub view WarmUps() {
   live rows = session.notices.map(notice => Row {
     team: notice.team,
-    town: draw.town(notice.team),
+    town: session.kind.team_name(notice.team),
     warm_up: notice.next?.warm_up,
   })
 
