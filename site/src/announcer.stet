@@ -22,6 +22,8 @@ pub fn say(kind: Kind, what: Happening) -> Text {
     :bus_late(team, due) =>
       "{kind.team_name(team)}'s bus is late, and now due at {clock(kind, due)}."
     :bus_arrived(team) => "{kind.team_name(team)}'s bus has arrived."
+    :due(team, due) => "{kind.team_name(team)} are due at {clock(kind, due)}."
+    :arrived(team) => "{kind.team_name(team)} have arrived."
   }
 }
 

@@ -4,7 +4,7 @@ import json { Json }
 import ./draw { MatchId, PoolId, Side, TeamId, match_count, team_count }
 import ./pool
 
-// Minutes since the evening began.
+// Minutes since the evening's start. A real evening can be set up before that.
 pub type Minute = Int
 
 pub type Rest = Int where 0 <= it <= 60, "Agree on a rest of 0 to 60 minutes."
@@ -169,13 +169,14 @@ pub type Day {
       if i != j and first is some(a) and second is some(b) { can_both_be(a, b, @rest) }
     }
   }
-  // Nothing is recorded ahead of the clock, and no match ends before its call.
+  // Nothing is called before the start or recorded ahead of the clock, and no match ends before its
+  // call.
   claim every arrival in @arrivals {
     if arrival is some(at) { at <= @now }
   }
   claim every entry in @bouts {
     if entry is some(bout) {
-      bout.called <= @now and (if bout.finish is some(end) { bout.called <= end.at <= @now })
+      0 <= bout.called <= @now and (if bout.finish is some(end) { bout.called <= end.at <= @now })
     }
   }
   // A result is never changed or taken back, and nor is the agreed rest.
@@ -216,17 +217,12 @@ pub proof fn nobody_is_called_tired(today: Day, first: MatchId, second: MatchId,
   }
 }
 
-pub fn Day.new(rest: Rest) -> Day {
-  claim result.now == 0 and result.rest == rest
+pub fn Day.new(rest: Rest, now: Minute = 0) -> Day {
+  claim result.now == now and result.rest == rest
   claim every arrival in result.arrivals { arrival is none }
   claim every entry in result.bouts { entry is none }
 
-  Day {
-    now: 0,
-    rest,
-    arrivals: List.filled(team_count, none),
-    bouts: List.filled(match_count, none),
-  }
+  Day { now, rest, arrivals: List.filled(team_count, none), bouts: List.filled(match_count, none) }
 }
 
 // Each margin in a pool's table is from the match between the two teams that it's counted for.
@@ -293,6 +289,12 @@ pub fn Day.find_current(self, is_wanted: pure fn(Bout) -> Bool) -> MatchId? {
   @bouts.find_where(entry => entry is some(bout) and bout.finish is none and is_wanted(bout))
 }
 
+pub fn Day.on_mat(self, mat: Mat) -> MatchId? {
+  claim every id: MatchId { (result == id) == (@under_way(id)?.mat == mat) }
+
+  @find_current(bout => bout.mat == mat)
+}
+
 // When a team's rest from the matches that it has finished is over. It's none if there are none.
 pub fn Day.rested_at(self, team: TeamId) -> Minute? {
   claim every entry in @bouts {
@@ -326,6 +328,10 @@ pub type Refusal =
   | mat_in_use
   | referee_in_use
   | too_late
+  | before_start
+  | already_here
+  | not_started
+  | already_scored
 
 // Why a team can't be called now, if it can't.
 pub fn Day.hindrance(self, team: TeamId) -> Refusal? {
@@ -358,6 +364,7 @@ pub fn Day.call(edit self, id: MatchId, mat: Mat, referee: Referee) {
   // A call that the rules allow is never refused.
   claim succeeds
     == (old @bouts[id] is none
+      and old @now >= 0
       and (old self).are_free(mat, referee)
       and (old self).teams(id) is some((home, away))
       and (old self).is_fit(home)
@@ -371,6 +378,7 @@ pub fn Day.call(edit self, id: MatchId, mat: Mat, referee: Referee) {
   claim changes_only(old self, self, id)
 
   if @bouts[id] is not none { fail Refusal.already_called }
+  if @now < 0 { fail Refusal.before_start }
   (home, away) = @teams(id) else fail Refusal.unsettled
   if @hindrance(home) is some(refusal) { fail refusal }
   if @hindrance(away) is some(refusal) { fail refusal }
@@ -419,4 +427,11 @@ pub fn Day.tick(edit self) {
   claim @now == old @now + 1 and @arrivals == old @arrivals and @bouts == old @bouts
 
   @now += 1
+}
+
+// The clock waits if it's already past this minute.
+pub fn Day.advance_to(edit self, minute: Minute) {
+  claim @now == max(old @now, minute) and @arrivals == old @arrivals and @bouts == old @bouts
+
+  @now = max(@now, minute)
 }

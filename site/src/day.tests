@@ -77,3 +77,11 @@ test "withdrawing or finishing one quarter-final leaves the next on its mat" {
   day.finish(24, Score { home: 30, away: 20 })
   expect day.bouts[..24] == before[..24] and day.bouts[25..] == before[25..]
 }
+
+test "nothing is called before the start" {
+  var day = Day(20, now: -1)
+  for team in 0..team_count { day.check_in(team) }
+  expect day.call(0, :one, :patil) fails Refusal.before_start
+  day.tick()
+  expect day.call(0, :one, :patil) succeeds
+}

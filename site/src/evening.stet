@@ -1,6 +1,6 @@
-// Runs an evening: the simulated hall says what happens, the plan proposes calls, and Day has the
-// last word on each.
-import ./day { Bout, Day, Mat, Minute, Referee, Refusal }
+// Runs an evening: the simulated hall or the organizer says what happens, the plan proposes calls,
+// and Day has the last word on each.
+import ./day { Bout, Day, Mat, Minute, Referee, Refusal, Score }
 import ./diary { Change, Diary, Entry, Setup }
 import ./draw { MatchId, Side, TeamId, match_count, team_count }
 import ./kind { Kind }
@@ -8,6 +8,7 @@ import ./luck { Bus }
 import ./needs { Needs, Stakes }
 import ./plan { Orders, Plan, Timings }
 import ./play { Halt, Play, Stoppage }
+import ./sheet { Sheet }
 
 pub type Happening =
   | called(MatchId, Bout, Stakes)
@@ -18,6 +19,11 @@ pub type Happening =
   | settled(Side, TeamId)
   | bus_late(TeamId, due: Minute)
   | bus_arrived(TeamId)
+  | due(TeamId, Minute)
+  | arrived(TeamId)
+
+// What the organizer of a real evening tells the console.
+pub type Report = arrived(List<TeamId>) | due(TeamId, Minute) | score(MatchId, Score)
 
 pub data News { at: Minute, what: Happening }
 
@@ -26,12 +32,15 @@ pub type Evening {
   pub readonly today: Day,
   // This changes only with a result, and is costly to work out, so it's kept.
   pub readonly needs: List<Needs>,
+  // The simulated matches. A real evening has none, and no buses.
   pub readonly plays: Map<Mat, Play> = Map(),
   pub readonly orders: Orders = Orders {},
   pub readonly news: List<News> = [],
   pub readonly changes: List<Entry> = [],
   // The buses that are still on the road.
-  pub readonly buses: List<Bus>,
+  pub readonly buses: List<Bus> = [],
+  // When each team of a real evening is due.
+  pub readonly due: List<Minute> = List.filled(team_count, 0),
 }
   // What's on a mat is a match that the record has under way there, between the same two teams.
   claim every mat, current in @plays {
@@ -40,9 +49,11 @@ pub type Evening {
       and bout.home == current.home.team
       and bout.away == current.away.team
   }
-  // Every match that the record has under way is on its mat.
+  // Every simulated match that the record has under way is on its mat.
   claim every id in 0..match_count {
-    if @today.under_way(id) is some(bout) { @plays.get(bout.mat)?.id == id }
+    if @kind is :simulated(_) and @today.under_way(id) is some(bout) {
+      @plays.get(bout.mat)?.id == id
+    }
   }
   // A late team is present from the minute that its own bus arrives, and any other from the start.
   claim every bus in late_buses(@kind) {
@@ -53,9 +64,13 @@ pub type Evening {
     }
   }
   claim every team in 0..team_count {
-    @today.arrivals[team] == 0 or any bus in late_buses(@kind) { bus.team == team }
+    @kind is :real(_)
+      or @today.arrivals[team] == 0
+      or any bus in late_buses(@kind) { bus.team == team }
   }
   claim every bus in @buses { late_buses(@kind).has(bus) and @today.now < bus.arrives }
+  // Nothing in a real evening is simulated.
+  claim if @kind is :real(_) { @plays.is_empty() and @buses.is_empty() }
   // The record keeps the rest that was agreed, and is never swapped for one that has lost a match.
   claim @today.rest == @kind.rest()
   claim every method { carries_on(old self, self) }
@@ -98,6 +113,11 @@ pub fn Evening.new(setup: Setup) -> Evening {
   evening
 }
 
+pub fn Evening.real(own: Sheet) -> Evening {
+  today = Day(own.rest, now: own.set_up)
+  Evening { kind: :real(own), needs: needs.of_all(today), today }
+}
+
 pub fn Evening.is_over(self) -> Bool { @today.finished_count() == match_count }
 
 fn Evening.announce(edit self, what: Happening) { @news.push(News { at: @today.now, what }) }
@@ -119,6 +139,15 @@ pub fn Evening.run_to_end(edit self) { @run_until(Int.max_value()) }
 pub fn Evening.run_to_next_call(edit self) {
   @tick()
   while not @is_over() and not @today.bouts.any(entry => entry?.called == @today.now) { @tick() }
+}
+
+// Brings a real evening up to the device's clock. Nothing is called in the minutes between, since
+// nobody was there to see it.
+pub fn Evening.catch_up(edit self, minute: Minute) {
+  require @kind is :real(_)
+
+  @today.advance_to(minute)
+  @make_calls()
 }
 
 // The buses move with the clock, so that no minute has a team absent whose bus has come.
@@ -156,12 +185,16 @@ fn Evening.play_minute(edit self, mat: Mat) {
     @announce(:tied(after.id, after.home.points))
   }
 
-  if after.final_score() is some(score) { @record_result(mat, score) } else { @plays[mat] = after }
+  if after.final_score() is some(score) {
+    @record_result(after.id, score)
+  } else {
+    @plays[mat] = after
+  }
 }
 
-fn Evening.record_result(edit self, mat: Mat, score: day.Score) {
+fn Evening.record_result(edit self, id: MatchId, score: Score) {
   were_open = draw.qualifying_places().filter(side => @today.entrant(side) is none)
-  id = @plays.swap_remove(mat)?.id else panic("a match finishes on a mat")
+  @plays.retain((_, current) => current.id != id)
   @today.finish(id, score)
   @needs = needs.of_all(@today)
   @announce(:finished(id, @today.bouts[id] else panic("a match that finishes was called")))
@@ -201,7 +234,7 @@ pub fn Evening.steady_plan(self) -> Plan {
 }
 
 fn Evening.make_calls(edit self) {
-  if @plays.size == Mat.all.size { return }
+  if Mat.all.all(mat => @today.on_mat(mat) is not none) { return }
   for booking in @steady_plan().waiting(@today).filter(it => it.start == @today.now) {
     @call(booking.id, booking.mat) catch refusal { panic("the plan broke a rule: {refusal}") }
   }
@@ -249,7 +282,7 @@ pub fn Evening.changed(self, change: Change) -> Evening {
 fn Evening.carry_out(edit self, change: Change) {
   match change {
     :call_instead(mat, id) => {
-      @withdraw(@plays.get(mat)?.id else fail Refusal.too_late)
+      @withdraw(@today.on_mat(mat) else fail Refusal.too_late)
       @call(id, mat)
     }
     :line_up(mat, id) => {
@@ -271,6 +304,42 @@ fn Evening.carry_out(edit self, change: Change) {
       if not current.can_halt() { fail Refusal.too_late }
       current.stop_for(Halt { reason: :injury, minutes_left: diary.injury_minutes })
       @announce(:halted(current.id, :injury))
+    }
+  }
+}
+
+// A real evening after the organizer's report, and the calls that follow from it. It fails with a
+// Refusal if the report doesn't fit the record.
+pub fn Evening.reported(self, report: Report) -> Evening {
+  require @kind is :real(_)
+
+  var next = copy self
+  next.take_down(report)
+  next.make_calls()
+  next
+}
+
+fn Evening.take_down(edit self, report: Report) {
+  require @kind is :real(_)
+
+  match report {
+    :arrived(teams) => {
+      absent = teams.filter(team => @today.arrivals[team] is none)
+      if absent.is_empty() { fail Refusal.already_here }
+      for team in absent {
+        @today.check_in(team)
+        @announce(:arrived(team))
+      }
+    }
+    :due(team, minute) => {
+      if @today.arrivals[team] is not none { fail Refusal.already_here }
+      @due[team] = minute
+      @announce(:due(team, minute))
+    }
+    :score(id, score) => {
+      if @today.is_finished(id) { fail Refusal.already_scored }
+      if @today.bouts[id] is none or @today.can_withdraw(id) { fail Refusal.not_started }
+      @record_result(id, score)
     }
   }
 }

@@ -1,7 +1,10 @@
 import random
-import ./helpers { any_change }
+import ./helpers {
+  after_any_deed, any_change, everyone, mat_calls, real_evening, usual_form, watch_until,
+}
 import ./luck { Luck }
 import ./pool
+import ./words
 
 fn finished_evening(setup: Setup) -> Evening {
   var evening = Evening(setup)
@@ -195,6 +198,53 @@ test "each Undo brings back the evening as it was just before a change" (
   expect evening.diary().undone() is none
 }
 
+test "a real evening calls the teams that have been marked, from its start" {
+  var evening = real_evening([0, 1, 2, 3]).reported(:due(4, 5))
+  watch_until(edit evening, -1)
+  expect mat_calls(evening) == ["free", "free", "free"]
+  watch_until(edit evening, 2)
+  evening = evening.reported(:arrived([7]))
+  watch_until(edit evening, 7)
+  expect mat_calls(evening) == ["A1 at 0", "A2 at 0", "free"]
+  expect mat_calls(evening.reported(:arrived([4])))[2] == "B1 at 7"
+  expect evening.reported(:arrived([7])) fails Refusal.already_here
+  expect evening.reported(:arrived(everyone)).today.arrivals[3..8] == [-10, 7, 7, 7, 2]
+}
+
+test "a real match takes one score, after its walk on, and goes on until then" {
+  won = Report.score(0, Score { home: 30, away: 25 })
+  var evening = real_evening([0, 1, 2, 3])
+  expect evening.reported(won) fails Refusal.not_started
+  watch_until(edit evening, 2)
+  expect evening.reported(won) fails Refusal.not_started
+  watch_until(edit evening, 3)
+  expect end_of(evening.reported(won), 0) == 3
+  expect evening.changed(:injure(:one)) fails _
+  watch_until(edit evening, 90)
+  expect evening.reported(won).today.rested_at(0) == 110
+  expect evening.reported(won).reported(won) fails Refusal.already_scored
+}
+
+test "a real evening in which every match takes its 21 minutes keeps to the programme" {
+  var evening = real_evening(everyone)
+  while not evening.is_over() {
+    watch_until(edit evening, evening.today.now + 1)
+    for id in 0..match_count {
+      if evening.today.bouts[id]?.called != evening.today.now - 21 { continue }
+      evening = evening.reported(:score(id, Score { home: 30, away: 20 }))
+    }
+  }
+
+  expect [24, 25, 26, 27, 30].map(id => words.versus(evening, id)) == [
+    "Kagal v Shirol",
+    "Vadgaon v Malkapur",
+    "Panhala v Hupari",
+    "Gargoti v Kodoli",
+    "Kagal v Panhala",
+  ]
+  expect end_of(evening, draw.final_match) == 4 * 60 + 52
+}
+
 // What follows is a slow model of the console's calls, from README.md. It asks Day what's allowed,
 // and knows nothing of the plan or of Needs.
 const all_matches: List<MatchId> = List.filled_by(match_count, id => id)
@@ -229,29 +279,35 @@ fn highest_place(results: pool.Results, seat: pool.Seat) -> Int {
   highest
 }
 
+// With margins of hundreds, a pool's table often leaves a chance that no score gives (README.md,
+// Limits). The calls go by the table.
+fn highest_in_table(results: pool.Results, seat: pool.Seat) -> Int {
+  pool.reach(results, seat).best
+}
+
+type Highest = fn(pool.Results, pool.Seat) -> Int
+
 // The matches with an unsettled side that this one has a say in.
-fn decided_by(today: Day, id: MatchId) -> List<MatchId> {
+fn decided_by(today: Day, id: MatchId, highest: Highest) -> List<MatchId> {
   all_matches.filter(later => sides_of(later).any(side => match side {
     :team(_) => false
     :place(group, place) => id / 6 == group
       and today.entrant(side) is none
-      and known_teams(today, id).any(team => highest_place(today.results(group), team % 4) <= place)
+      and known_teams(today, id).any(team => highest(today.results(group), team % 4) <= place)
     :winner(earlier) => earlier == id
   }))
 }
 
-fn model_stakes(today: Day, id: MatchId) -> Stakes {
-  var rounds = 0, later = Set<MatchId>(), round = decided_by(today, id)
+fn model_stakes(today: Day, id: MatchId, highest: Highest) -> Stakes {
+  var rounds = 0, later = Set<MatchId>(), round = decided_by(today, id, highest)
   while not round.is_empty() {
     rounds += 1
     for next in round { later.add(next) }
-    round = round.flat_map(next => decided_by(today, next))
+    round = round.flat_map(next => decided_by(today, next, highest))
   }
 
-  // A team's other matches can only be in its pool, since each round of the knockout waits for the
-  // last.
-  uncalled =
-    all_matches[..draw.pool_match_count].filter(other => other != id and today.bouts[other] is none)
+  // A team that wins by hundreds can be in a quarter-final before its last pool game.
+  uncalled = all_matches.filter(other => other != id and today.bouts[other] is none)
   others =
     known_teams(today, id).map(team => uncalled.count(other => known_teams(today, other).has(team)))
   Stakes { chain: rounds + (others.max() else 0), followers: later.size + others.sum() }
@@ -266,7 +322,7 @@ fn with_call(today: Day, id: MatchId, mat: Mat) -> Day? {
   after
 }
 
-fn model_choice(today: Day, orders: Orders, mat: Mat) -> MatchId? {
+fn model_choice(today: Day, orders: Orders, mat: Mat, highest: Highest) -> MatchId? {
   if orders.lined_up.get(mat) is some(id) and today.bouts[id] is none { return id }
   kept = orders.lined_up.values()
     .filter(id => today.bouts[id] is none)
@@ -275,14 +331,14 @@ fn model_choice(today: Day, orders: Orders, mat: Mat) -> MatchId? {
     .filter(id => today.bouts[id] is none and (orders.held_until.get(id) else 0) <= today.now)
     .filter(id => with_call(today, id, mat) is not none)
     .filter(id => not known_teams(today, id).any(team => kept.has(team)))
-    .max_by(id => (model_stakes(today, id), -id))
+    .max_by(id => (model_stakes(today, id, highest), -id))
 }
 
-fn model_calls(before: Day, orders: Orders) -> List<(Mat, MatchId)> {
+fn model_calls(before: Day, orders: Orders, highest: Highest) -> List<(Mat, MatchId)> {
   var today = copy before, calls = List<(Mat, MatchId)>()
   for mat in Mat.all {
     if today.find_current(bout => bout.mat == mat) is not none { continue }
-    id = model_choice(today, orders, mat) else continue
+    id = model_choice(today, orders, mat, highest) else continue
     today = with_call(today, id, mat) else continue
     calls.push((mat, id))
   }
@@ -299,21 +355,42 @@ test "each free mat gets the organizer's choice, or else the ready match that mo
   while not evening.is_over() {
     if rng.chance(0.1) {
       evening = evening.changed(any_change(evening, edit rng)) catch _ { continue }
-      expect model_calls(evening.today, evening.orders).is_empty()
+      expect model_calls(evening.today, evening.orders, highest_place).is_empty()
     }
 
     orders = copy evening.orders
     evening.tick()
+    expect_model_calls(evening, orders, highest_place)
+  }
+}
 
-    // Taking back this minute's calls gives the record that the console chose from.
-    var before = copy evening.today, calls = List<(Mat, MatchId)>()
-    for mat in Mat.all {
-      id = evening.plays.get(mat)?.id else continue
-      if before.bouts[id]?.called != before.now { continue }
-      before.withdraw(id)
-      calls.push((mat, id))
-    }
+fn expect_model_calls(evening: Evening, orders: Orders, highest: Highest) {
+  // Taking back this minute's calls gives the record that the console chose from.
+  var before = copy evening.today, calls = List<(Mat, MatchId)>()
+  for mat in Mat.all {
+    id = before.on_mat(mat) else continue
+    if before.bouts[id]?.called != before.now { continue }
+    before.withdraw(id)
+    calls.push((mat, id))
+  }
 
-    expect calls == model_calls(before, orders)
+  expect calls == model_calls(before, orders, highest)
+}
+
+test "a real evening makes the same choices, whenever its page is open, and comes to an end" (
+  rest: day.Rest,
+  half: sheet.Half,
+  seed: u16,
+) {
+  set_time_limit(120s)
+  var evening = real_evening([0], sheet.Form { ..usual_form(), rest, half })
+  var rng = random.new(seed)
+  while not evening.is_over() {
+    evening = after_any_deed(evening, edit rng) catch _ { copy evening }
+    expect model_calls(evening.today, evening.orders, highest_in_table).is_empty()
+
+    orders = copy evening.orders
+    evening.catch_up(evening.today.now + rng.between(1, 9))
+    expect_model_calls(evening, orders, highest_in_table)
   }
 }

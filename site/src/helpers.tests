@@ -2,8 +2,9 @@ import random { Rng }
 import time
 import ./day { Day, Mat, Points, Referee, Rest, Score }
 import ./diary { Change, Setup }
-import ./draw { MatchId }
+import ./draw { MatchId, TeamId }
 import ./evening { Evening }
+import ./pool
 import ./sheet { Form }
 
 // A day on which every team has arrived.
@@ -67,5 +68,44 @@ pub fn usual_form() -> Form {
     closes: six_pm + 390m,
     rest: 20,
     half: 8,
+  }
+}
+
+pub const everyone: List<TeamId> = List.filled_by(draw.team_count, team => team)
+
+// A real evening at 5:50, when these teams have been marked.
+pub fn real_evening(arrived: [TeamId], form: Form = usual_form()) -> Evening {
+  Evening.real(form.checked("tonight", six_pm - 10m)).reported(:arrived(arrived))
+}
+
+// Keeps a real evening's page open until this minute.
+pub fn watch_until(edit current: Evening, minute: Int) {
+  while current.today.now < minute { current.catch_up(current.today.now + 1) }
+}
+
+// Each mat's match, and the minute of its call.
+pub fn mat_calls(current: Evening) -> List<Text> {
+  Mat.all.map(mat => {
+    id = current.today.on_mat(mat) else return "free"
+    "{draw.code(id)} at {current.today.bouts[id]?.called else panic("it's on a mat")}"
+  })
+}
+
+// A result of any size, though most are close, since that's where score differences decide.
+pub fn any_score(edit rng: Rng) -> Score {
+  margin = rng.between(1, [3, 12, 40, pool.max_points][rng.below(4)])
+  if rng.chance(0.5) { Score { home: margin, away: 0 } } else { Score { home: 0, away: margin } }
+}
+
+// A real evening after something that its organizer might do, which may be refused.
+pub fn after_any_deed(current: Evening, edit rng: Rng) -> Evening {
+  team = rng.below(draw.team_count)
+  id = current.today.on_mat(Mat.all[rng.below(Mat.all.size)]) else rng.below(draw.match_count)
+  match rng.below(20) {
+    0 => current.reported(:arrived(everyone[..team + 1]))
+    1..=4 => current.reported(:arrived([team]))
+    5..=6 => current.reported(:due(team, current.today.now + rng.between(-5, 60)))
+    7..=9 => current.changed(any_change(current, edit rng))
+    else => current.reported(:score(id, any_score(edit rng)))
   }
 }

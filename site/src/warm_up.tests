@@ -1,8 +1,8 @@
 import random
-import ./day { Referee, Score }
+import ./day { Referee }
 import ./diary { Change, Setup }
 import ./forecast
-import ./helpers { meddled_evening }
+import ./helpers { any_score, meddled_evening }
 import ./needs
 import ./words { clock }
 
@@ -200,12 +200,6 @@ test "a team that can only be first or third isn't listed for the match of its p
   // Panhala and Murgud are in B3 until after QF1 is called, and its winner goes to QF3.
   current = evening_at(Setup { seed: 100, rest: 0, luck: :rough }, "8:07")
   expect listed(current, ["Panhala", "Murgud"]).map(it => it[..3]) == ["QF3", "QF3"]
-}
-
-// A result of any size, though most are close, since that's where score differences decide.
-fn any_score(edit rng: random.Rng) -> Score {
-  margin = rng.between(1, [3, 12, 40, pool.max_points][rng.below(4)])
-  if rng.chance(0.5) { Score { home: margin, away: 0 } } else { Score { home: 0, away: margin } }
 }
 
 // Plays on as the console would, with drawn results, and with each match as long as the timeline

@@ -78,6 +78,10 @@ pub fn refusal(kind: Kind, reason: Refusal) -> Text {
     :mat_in_use => "That mat is in use"
     :referee_in_use => "That referee is on another mat"
     :too_late => "It's too late for that"
+    :before_start => "Nothing is called before {clock(kind, 0)}"
+    :already_here => "They've already arrived"
+    :not_started => "That match hasn't started"
+    :already_scored => "That match already has its score"
   }
 }
 

@@ -47,7 +47,7 @@ view Symbol(what: Happening) {
     :halted(_, _) | :tied(_, _) => <Icon class="warning" name={icons.timer}/>
     :finished(_, _) => <Icon name={icons.flag}/>
     :settled(_, _) => <Icon class="success" name={icons.lock}/>
-    :bus_late(_, _) => <Icon class="danger" name={icons.bus}/>
-    :bus_arrived(_) => <Icon class="success" name={icons.bus}/>
+    :bus_late(_, _) | :due(_, _) => <Icon class="danger" name={icons.bus}/>
+    :bus_arrived(_) | :arrived(_) => <Icon class="success" name={icons.bus}/>
   }
 }
