@@ -69,6 +69,7 @@ pub type Evening {
       or any bus in late_buses(@kind) { bus.team == team }
   }
   claim every bus in @buses { late_buses(@kind).has(bus) and @today.now < bus.arrives }
+  claim @due.size == team_count
   // Nothing in a real evening is simulated.
   claim if @kind is :real(_) { @plays.is_empty() and @buses.is_empty() }
   // The record keeps the rest that was agreed, and is never swapped for one that has lost a match.
@@ -208,8 +209,18 @@ pub fn Evening.stakes(self, id: MatchId) -> Stakes {
   @needs[id].stakes(needs.matches_left(@today, @needs))
 }
 
-// Guesses from what the organizer can see. `overrun` is how far a whole match would run over, and
-// one that's under way gets the share of that which it has left to play.
+pub const overdue_minutes = 10
+
+pub fn Evening.is_overdue(self, team: TeamId) -> Bool { @due[team] < @today.now }
+
+// When a team that's absent from a real evening is planned for.
+pub fn Evening.expected_at(self, team: TeamId) -> Minute {
+  if @is_overdue(team) { @today.now + overdue_minutes } else { max(@due[team], @today.now + 1) }
+}
+
+// Guesses from what the organizer can see. `overrun` is how far a whole match would run over. A
+// simulated one that's under way gets the share of that which it has left to play. A real one gets
+// all of it, since the console isn't told of its stoppages.
 pub fn Evening.timings(self, overrun: pure fn(MatchId) -> Int) -> Timings {
   var durations = List.filled_by(match_count, id => @kind.match_minutes() + overrun(id))
   for _, current in @plays {
@@ -220,6 +231,13 @@ pub fn Evening.timings(self, overrun: pure fn(MatchId) -> Int) -> Timings {
 
   var arrivals = List.filled(team_count, 0)
   for bus in @buses { arrivals[bus.team] = bus.due(@today.now) }
+  if @kind is :real(_) {
+    for team in 0..team_count { arrivals[team] = @expected_at(team) }
+    for id, entry in @today.bouts {
+      if entry is some(bout) and bout.finish is none { durations[id] -= @today.now - bout.called }
+    }
+  }
+
   Timings { durations, arrivals }
 }
 

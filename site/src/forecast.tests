@@ -1,5 +1,5 @@
 import ./diary { Setup }
-import ./helpers { six_pm, usual_form }
+import ./helpers { everyone, real_evening, six_pm, usual_form }
 import ./sheet { Form }
 import ./warm_up
 
@@ -11,6 +11,15 @@ test "the printed programme is twelve turns of 21 minutes and two rests" {
 test "a real evening's programme goes by its own halves and rest" {
   own = Form { ..usual_form(), half: 10, rest: 15 }.checked("", six_pm)
   expect programme(:real(own)).finish() == 12 * 25 + 2 * 15
+}
+
+test "a real match is allowed a usual overrun, and after that is a minute from its end" {
+  var current = real_evening(everyone, Form { ..usual_form(), half: 10 })
+  for (now, end) in [(-10, 31), (0, 31), (24, 31), (30, 31), (45, 46)] {
+    current.catch_up(now)
+    expect likely_plan(current, spread(current).likely()).bookings[0]
+      == plan.Booking { id: 0, mat: :one, start: 0, end }
+  }
 }
 
 test "a spread gives its average, its middle eight tenths and its bars" {

@@ -109,3 +109,15 @@ pub fn after_any_deed(current: Evening, edit rng: Rng) -> Evening {
     else => current.reported(:score(id, any_score(edit rng)))
   }
 }
+
+// A real evening that's stopped at any stage before its end, or before its start.
+pub fn any_real_evening(rest: Rest, half: sheet.Half, edit rng: Rng) -> Evening {
+  var current = real_evening([0], Form { ..usual_form(), rest, half })
+  for _ in 0..rng.below([10, 200][rng.below(2)]) {
+    if current.today.finished_count() == draw.match_count - 1 { break }
+    current = after_any_deed(current, edit rng) catch _ { copy current }
+    current.catch_up(current.today.now + rng.between(-2, 9))
+  }
+
+  current
+}

@@ -14,7 +14,7 @@ pub fn of_team(tonight: Evening, likely: Plan, notice: Notice) -> List<Stretch> 
   arrival = if notice.status is :on_bus(due) {
     due
   } else {
-    tonight.today.arrivals[notice.team] else 0
+    tonight.today.arrivals[notice.team] else tonight.expected_at(notice.team)
   }
 
   if arrival > 0 {

@@ -1,8 +1,10 @@
 import random
 import ./day { Referee, Rest, Score }
 import ./diary { Setup }
+import ./evening { Evening }
 import ./forecast
-import ./helpers { full_hall, meddled_evening, play_out }
+import ./helpers { any_real_evening, full_hall, meddled_evening, play_out }
+import ./sheet { Half }
 
 fn steady(minutes: Int) -> Timings {
   Timings { durations: List.filled(match_count, minutes), arrivals: List.filled(team_count, 0) }
@@ -101,6 +103,17 @@ test "the timeline keeps every rule and order from any point of an evening, whoe
   set_time_limit(120s)
   var rng = random.new(seed)
   current = meddled_evening(setup, edit rng)
+  expect_timeline_keeps_rules(current, edit rng)
+}
+
+test "so does a real evening's timeline" (rest: Rest, half: Half, seed: u16) {
+  set_time_limit(120s)
+  var rng = random.new(seed)
+  current = any_real_evening(rest, half, edit rng)
+  expect_timeline_keeps_rules(current, edit rng)
+}
+
+fn expect_timeline_keeps_rules(current: Evening, edit rng: random.Rng) {
   plan = forecast.likely_plan(current, forecast.spread(current).likely())
   waiting = plan.waiting(current.today)
   for id, until in current.orders.held_until { expect plan.bookings[id].start >= until }
@@ -113,6 +126,12 @@ test "the timeline keeps every rule and order from any point of an evening, whoe
     today.tick()
     for bus in current.buses {
       if bus.due(current.today.now) == today.now { today.check_in(bus.team) }
+    }
+
+    for team in 0..team_count {
+      if current.kind is :real(_) and current.expected_at(team) == today.now {
+        today.check_in(team)
+      }
     }
 
     for booking in plan.bookings.filter(it => it.end == today.now) {

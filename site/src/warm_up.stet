@@ -42,6 +42,9 @@ pub data Next {
 
 pub type Status =
   | on_bus(due: Minute)
+  // These two are for a team that's absent from a real evening.
+  | awaited(due: Minute)
+  | overdue(due: Minute)
   | playing(Mat)
   | resting(until: Minute)
   | ready
@@ -52,16 +55,21 @@ pub data Notice { key team: TeamId, status: Status, next: Next? }
 
 // Where the notice says that a team is, the record, the buses and the mats agree.
 spec fn is_placed_rightly(current: Evening, notice: Notice) -> Bool {
-  (notice.status is :on_bus(_)) == (current.today.arrivals[notice.team] is none)
+  (notice.status is :on_bus(_) | :awaited(_) | :overdue(_))
+      == (current.today.arrivals[notice.team] is none)
     and (if notice.status is :on_bus(due) {
       any bus in current.buses {
         bus.team == notice.team and due == bus.due(current.today.now)
       }
     })
+    and (if notice.status is :awaited(due) | :overdue(due) {
+      current.kind is :real(_) and due == current.due[notice.team]
+    })
     and every mat: Mat {
       (notice.status == :playing(mat))
-        == (current.plays.get(mat) is some(it)
-          and (it.home.team == notice.team or it.away.team == notice.team))
+        == (current.today.on_mat(mat) is some(id)
+          and current.today.bouts[id] is some(bout)
+          and day.plays_in(notice.team, bout))
     }
 }
 
@@ -73,6 +81,8 @@ spec fn is_labeled_rightly(today: Day, notice: Notice) -> Bool {
     :champions => today.bouts[draw.final_match]?.winner() == notice.team
     :out => notice.next is none and today.bouts[draw.final_match]?.winner() != notice.team
     :on_bus(due) => today.now < due
+    :awaited(due) => today.now <= due
+    :overdue(due) => due < today.now
     :playing(_) => true
   }
 }
@@ -81,7 +91,9 @@ spec fn is_labeled_rightly(today: Day, notice: Notice) -> Bool {
 spec fn free_from(current: Evening, likely: Plan, status: Status) -> Minute {
   match status {
     :on_bus(due) => due
-    :playing(mat) if current.plays.get(mat) is some(it) => likely.bookings[it.id].end
+    :awaited(due) => max(due, current.today.now + 1)
+    :overdue(_) => current.today.now + 10
+    :playing(mat) if current.today.on_mat(mat) is some(id) => likely.bookings[id].end
     else => current.today.now
   }
 }
@@ -170,6 +182,15 @@ fn notice_for(
       team,
       status: :on_bus(due),
       next: next_match(current, waiting, calls, team, due),
+    }
+  }
+
+  if today.arrivals[team] is none {
+    due = current.due[team]
+    return Notice {
+      team,
+      status: if current.is_overdue(team) { :overdue(due) } else { :awaited(due) },
+      next: next_match(current, waiting, calls, team, current.expected_at(team)),
     }
   }
 

@@ -2,7 +2,7 @@ import random
 import ./day { Referee }
 import ./diary { Change, Setup }
 import ./forecast
-import ./helpers { any_score, meddled_evening }
+import ./helpers { any_score, meddled_evening, real_evening }
 import ./needs
 import ./words { clock }
 
@@ -70,6 +70,16 @@ test "changing a call moves the warm-ups of the teams that it affects" {
   before = Evening(Setup { luck: :calm })
   moved = shifts(notices_of(before), notices_of(before.changed(:line_up(:one, 18))))
   expect moved.get(12) == -24 and moved.get(15) == -24 and not moved.has(5)
+}
+
+test "an absent team is planned for when it's due, and once overdue, as ten minutes away" {
+  var current = real_evening([0, 1, 2, 3, 7]).reported(:due(4, 5))
+  expect notices_of(current)[5].status == :awaited(0)
+    and notices_of(current)[0].next?.warm_up == -10
+  current.catch_up(5)
+  expect notices_of(current)[4].status == :awaited(5) and notices_of(current)[4].next?.warm_up == 6
+  current.catch_up(6)
+  expect notices_of(current)[4].status == :overdue(5) and notices_of(current)[4].next?.warm_up == 16
 }
 
 fn run_to(take current: Evening, time: Str) -> Evening {

@@ -6,7 +6,7 @@ import ./timeline { percent }
 
 fn title(activity: Activity) -> Text {
   match activity {
-    :bus => "On the bus"
+    :bus => if session.kind is :real(_) { "Not here" } else { "On the bus" }
     :sure(id) => draw.code(id)
     :possible(id) => "{draw.code(id)}?"
     :rest => "Rest"

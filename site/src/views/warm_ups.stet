@@ -60,6 +60,8 @@ pub view WarmUps() {
 view Whereabouts(status: Status) {
   match status {
     :on_bus(due) => <span class="danger">"Bus due {clock(due)}"</span>
+    :awaited(due) => <span class="warning">"Due {clock(due)}"</span>
+    :overdue(_) => <span class="danger">"Overdue"</span>
     :playing(mat) => <span class="success">"On {mat.title}"</span>
     :resting(until) => <span class="muted">"Rest to {clock(until)}"</span>
     :ready => "Ready"
