@@ -29,7 +29,7 @@ pub table Referee | title: Str {
 }
 
 // A tie is played out, so a finished match always has a winner.
-pub data Score { home: Points, away: Points } where home != away
+pub data Score is Json { home: Points, away: Points } where home != away
 pub data Finish { at: Minute, score: Score }
 
 // A match that has been called. It has its teams, its mat and its referee until it finishes.

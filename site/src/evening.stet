@@ -3,6 +3,7 @@
 import ./day { Bout, Day, Mat, Minute, Referee, Refusal, Score }
 import ./diary { Change, Diary, Entry, Setup }
 import ./draw { MatchId, Side, TeamId, match_count, team_count }
+import ./journal { Event, Journal, Line, Report }
 import ./kind { Kind }
 import ./luck { Bus }
 import ./needs { Needs, Stakes }
@@ -22,9 +23,6 @@ pub type Happening =
   | due(TeamId, Minute)
   | arrived(TeamId)
 
-// What the organizer of a real evening tells the console.
-pub type Report = arrived(List<TeamId>) | due(TeamId, Minute) | score(MatchId, Score)
-
 pub data News { at: Minute, what: Happening }
 
 pub type Evening {
@@ -41,6 +39,9 @@ pub type Evening {
   pub readonly buses: List<Bus> = [],
   // When each team of a real evening is due.
   pub readonly due: List<Minute> = List.filled(team_count, 0),
+  // These two are for a real evening's journal.
+  lines: List<Line> = [],
+  deed_count: Int = 0,
 }
   // What's on a mat is a match that the record has under way there, between the same two teams.
   claim every mat, current in @plays {
@@ -254,7 +255,25 @@ pub fn Evening.steady_plan(self) -> Plan {
 fn Evening.make_calls(edit self) {
   if Mat.all.all(mat => @today.on_mat(mat) is not none) { return }
   for booking in @steady_plan().waiting(@today).filter(it => it.start == @today.now) {
-    @call(booking.id, booking.mat) catch refusal { panic("the plan broke a rule: {refusal}") }
+    @enter(:called(booking.mat, booking.id)) catch refusal {
+      panic("the plan broke a rule: {refusal}")
+    }
+  }
+}
+
+fn Evening.enter(edit self, event: Event) {
+  match event {
+    :called(mat, id) => @call(id, mat)
+    :changed(change) => {
+      @carry_out(change)
+      @changes.push(Entry { at: @today.now, change })
+    }
+    :reported(report) => @take_down(report)
+  }
+
+  if @kind is :real(_) {
+    @lines.push(Line { at: @today.now, event })
+    @deed_count += Int(event is not :called(_, _))
   }
 }
 
@@ -291,8 +310,7 @@ pub fn Evening.changed(self, change: Change) -> Evening {
   claim if succeeds { carries_on(self, result) and result.today.now == @today.now }
 
   var next = copy self
-  next.carry_out(change)
-  next.changes.push(Entry { at: @today.now, change })
+  next.enter(:changed(change))
   next.make_calls()
   next
 }
@@ -332,7 +350,7 @@ pub fn Evening.reported(self, report: Report) -> Evening {
   require @kind is :real(_)
 
   var next = copy self
-  next.take_down(report)
+  next.enter(:reported(report))
   next.make_calls()
   next
 }
@@ -377,5 +395,26 @@ pub fn replay(kept: Diary) -> Evening {
   }
 
   evening.run_until(kept.now)
+  evening
+}
+
+pub fn Evening.journal(self) -> Journal? {
+  :real(own) = @kind else return none
+  Journal { sheet: own, lines: @lines, now: @today.now, deed_count: @deed_count }
+}
+
+// Brings a real evening back, and makes no call of its own. Each line goes through Day again, and
+// one that's refused is passed over, as in `replay`.
+pub fn restore(kept: Journal) -> Evening {
+  var evening = Evening.real(kept.sheet)
+  for line in kept.lines {
+    evening.today.advance_to(line.at)
+    var next = copy evening
+    next.enter(line.event) catch _ { continue }
+    evening = next
+  }
+
+  evening.today.advance_to(kept.now)
+  evening.deed_count = kept.deed_count
   evening
 }

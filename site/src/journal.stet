@@ -1,0 +1,33 @@
+// What's saved of a real evening. Unlike a diary, it has the console's calls too, since those
+// depend on when the page was open, and mustn't be worked out again.
+import json { Json }
+import ./day { Mat, Minute, Score }
+import ./diary { Change }
+import ./draw { MatchId, TeamId }
+import ./sheet { Sheet }
+
+// What the organizer of a real evening tells the console.
+pub type Report = arrived(List<TeamId>) | due(TeamId, Minute) | score(MatchId, Score)
+
+pub Report is Json
+
+pub type Event = called(Mat, MatchId) | changed(Change) | reported(Report)
+
+pub Event is Json
+
+pub data Line is Json { at: Minute, event: Event }
+
+pub data Journal {
+  sheet: Sheet,
+  lines: List<Line>,
+  now: Minute,
+  // How many things the organizer has done, counting each Undo as one more.
+  deed_count: Int,
+}
+
+pub Journal is Json { is_saved = true }
+
+// Whether the other is an earlier state of the same evening.
+pub fn Journal.is_ahead_of(self, other: Journal) -> Bool {
+  @sheet.id == other.sheet.id and (@deed_count, @now) > (other.deed_count, other.now)
+}
