@@ -1,0 +1,30 @@
+// Undo in a real evening, where the clock can't go back and a match that has started can't be
+// stopped.
+import ./draw { MatchId }
+import ./evening { Evening }
+import ./journal { Journal, Report }
+
+pub type Obstacle = nothing_done | was_change | was_due_time | started(MatchId)
+
+pub data Undone { evening: Evening, report: Report, withdrawn: List<MatchId> }
+
+// Takes back the organizer's latest score or marking of arrival, or fails with an Obstacle.
+pub fn latest(current: Evening) -> Undone {
+  kept = current.journal() else panic("a simulated evening is undone by its diary")
+  last = kept.lines.find_last_where(line => line.event is not :called(_, _))
+    else fail Obstacle.nothing_done
+  :reported(report) = kept.lines[last].event else fail Obstacle.was_change
+  if report is :due(_, _) { fail Obstacle.was_due_time }
+
+  var withdrawn = List<MatchId>()
+  for line in kept.lines[last + 1..] {
+    :called(_, id) = line.event else panic("only calls follow the last deed")
+    if not current.today.can_withdraw(id) { fail Obstacle.started(id) }
+    withdrawn.push(id)
+  }
+
+  var earlier =
+    evening.restore(Journal { ..kept, lines: kept.lines[..last], deed_count: kept.deed_count + 1 })
+  earlier.catch_up(kept.now)
+  Undone { evening: earlier, report, withdrawn }
+}

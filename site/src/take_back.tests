@@ -1,0 +1,79 @@
+import random
+import ./day { Rest, Score }
+import ./helpers {
+  after_any_deed, any_real_evening, everyone, mat_calls, real_evening, watch_until,
+}
+import ./sheet { Half }
+
+fn after_first_score(take current: Evening) -> Evening {
+  watch_until(edit current, 24)
+  current.reported(:score(0, Score { home: 30, away: 25 }))
+}
+
+test "a score can be taken back until a match that was called since has started" {
+  var current = after_first_score(real_evening(everyone))
+  watch_until(edit current, 26)
+  expect mat_calls(current) == ["B2 at 24", "A2 at 0", "B1 at 0"]
+  undone = latest(current)
+  expect mat_calls(undone.evening) == ["A1 at 0", "A2 at 0", "B1 at 0"] and undone.withdrawn == [7]
+  expect undone.evening.today.now == 26 and undone.evening.today.finished_count() == 0
+  expect latest(undone.evening) fails Obstacle.started(0)
+  watch_until(edit current, 27)
+  expect latest(current) fails Obstacle.started(7)
+}
+
+test "a call that didn't need what's taken back is made afresh, and timed from now" {
+  var current = real_evening([1, 2]).reported(:arrived(everyone))
+  watch_until(edit current, 2)
+  once = latest(current).evening
+  expect mat_calls(once) == ["A2 at 2", "free", "free"]
+  expect once.today.arrivals[..4] == [none, -10, -10, none]
+  expect latest(latest(once).evening) fails Obstacle.nothing_done
+}
+
+test "a match that was lined up is lined up again when its call is withdrawn" {
+  current = after_first_score(real_evening([0, 3, 4, 7, 5, 6]))
+  var kept = current.changed(:line_up(:two, 18)).reported(:arrived([12, 15]))
+  kept = kept.reported(:score(6, Score { home: 1, away: 0 }))
+  expect mat_calls(kept)[1] == "D1 at 24" and latest(kept).evening.orders.mat_for(18) == :two
+}
+
+test "a change or a due time can't be taken back, and nor can what came before it" {
+  expect latest(real_evening([0]).changed(:hold(3))) fails Obstacle.was_change
+  expect latest(real_evening([0]).reported(:due(1, 5))) fails Obstacle.was_due_time
+}
+
+// This looks only at the record, and knows nothing of the journal.
+test "Undo leaves the record as it was before the deed, and never stops a match that has started" (
+  rest: Rest,
+  half: Half,
+  seed: u16,
+) {
+  set_time_limit(120s)
+  var rng = random.new(seed)
+  before = any_real_evening(rest, half, edit rng)
+  for _ in 0..5 {
+    var after = after_any_deed(before, edit rng) catch _ { continue }
+    watch_until(edit after, after.today.now + rng.below(6))
+    (was, today) = (before.today, after.today)
+    is_undoable = today.arrivals != was.arrivals or today.finished_count() != was.finished_count()
+    has_started = any id, entry in today.bouts {
+      was.bouts[id] is none and entry is some(bout) and today.now - bout.called >= 3
+    }
+
+    if has_started or not is_undoable {
+      expect latest(after) fails _
+      continue
+    }
+
+    undone = latest(after).evening
+    expect undone.today.now == today.now and undone.today.arrivals == was.arrivals
+    for id, entry in undone.today.bouts {
+      expect entry == was.bouts[id] or was.bouts[id] is none and entry?.called == today.now
+    }
+
+    var asleep = copy before
+    asleep.catch_up(today.now)
+    expect undone.today == asleep.today and undone.orders == asleep.orders
+  }
+}
