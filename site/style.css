@@ -88,6 +88,7 @@ html, body { background: light-dark(#f1f0f6, #0e0d1c) }
 .modal.wide { width: min(54rem, 100vw - 1rem) }
 .modal > header { display: flex; align-items: center; justify-content: space-between; gap: 1rem }
 .modal > header h2 { margin: 0 }
+.pairs { display: grid; grid-template-columns: repeat(2, minmax(0, 1fr)); align-items: end; gap: 0.6rem }
 .toasts { --toasts-inset: auto auto 1rem 1rem }
 
 @media (min-width: 800px) {

@@ -1,3 +1,4 @@
+import widgets/dialog
 import widgets/shortcuts
 import widgets/toasts
 import widgets/tooltips
@@ -28,12 +29,14 @@ claim never uses Evening.new except [
   review.unaided_finish,
 ]
 
+claim never uses Evening.real except [session.load, session.start]
+
 view Page() {
   var keys = shortcuts.Listener()
 
   <div
     class="console"
-    on.keydown={if @keys.press(event, help.commands) is some(shortcut) { help.run(shortcut) }}
+    on.keydown={if @keys.press(event, help.offered) is some(shortcut) { help.run(shortcut) }}
   >
     <TopBar/>
     <main>
@@ -53,6 +56,7 @@ view Page() {
       some(:help) => <Help/>
       none => {}
     }
+    <dialog.ConfirmDialog/>
     <toasts.ToastList/>
     <tooltips.Tooltips/>
   </div>

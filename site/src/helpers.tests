@@ -1,4 +1,5 @@
 import random { Rng }
+import test_tabs { BrowserTab, css, open_blank_tab, wait }
 import time
 import ./day { Day, Mat, Points, Referee, Rest, Score }
 import ./diary { Change, Setup }
@@ -121,3 +122,35 @@ pub fn any_real_evening(rest: Rest, half: sheet.Half, edit rng: Rng) -> Evening 
 
   current
 }
+
+// Waits until the device's clock shows a time of the evening, such as "6:25".
+pub fn wait_until(shown: Str) {
+  at = time.parse("2027-03-01T{shown.pad_start(5, fill: '0')}:00Z") else panic("it's a time")
+  wait(at + 12h + 500ms - Clock.now())
+}
+
+pub fn open_real_form(tab: BrowserTab) {
+  tab.click("More")
+  tab.click("New evening…")
+  tab.click("Real")
+}
+
+// A phone at 5:50, with the form filled in for an evening from 6:00 until 12:30.
+pub fn phone_at_form() -> BrowserTab {
+  tab = open_blank_tab()
+  tab.resize(360, 740)
+  wait_until("5:50")
+  tab.visit("/")
+  open_real_form(tab)
+  tab.type("Start, today", "18:00")
+  tab.type("Hall closes", "00:30")
+  tab
+}
+
+pub fn phone_in_hall() -> BrowserTab {
+  tab = phone_at_form()
+  tab.click("Replace this evening")
+  tab
+}
+
+pub fn time_on(tab: BrowserTab) -> Text { tab.texts(css("[role=timer]")).join("") }

@@ -1,11 +1,16 @@
 // The page's state: the evening that's being run, and its clock.
 import storage
+import tab
+import widgets/dialog as dialogs
 import widgets/toasts
 import ./day { Mat, Minute }
-import ./diary { Change, Diary, Setup }
+import ./diary { Change, Diary }
 import ./draw { MatchId, TeamId }
 import ./evening { Evening }
 import ./forecast
+import ./keeping
+import ./kind { Kind }
+import ./sheet
 import ./warm_up
 import ./words
 
@@ -17,7 +22,10 @@ pub table Speed | title: Str | minute: Duration {
 
 pub type Dialog = change_call(Mat) | choose_next(Mat) | match_details(MatchId) | new_evening | help
 
-live saved = storage.slot("evening", Diary {}, on.outside_change: follow_other_tab())
+live saved =
+  storage.slot("evening", Diary {}, on.outside_change: if not @is_real { follow_other_tab() })
+
+live other_tabs = storage.watch(keeping.key, on.outside_change: check_other_tabs())
 
 pub var tonight = load()
 pub var is_playing = false
@@ -28,6 +36,7 @@ pub var dialog: Dialog? = none
 pub var shifts = Map<TeamId, Int>()
 
 pub live kind = @tonight.kind
+pub live is_real = @kind is :real(_)
 pub live hall_closes = @kind.hall_closes()
 pub live today = @tonight.today
 pub live spread = forecast.spread(@tonight)
@@ -49,13 +58,19 @@ task run_clock {
   }
 }
 
-live lost_count = @saved.value.changes.size - @tonight.changes.size
+live lost_count = match (@tonight.journal(), keeping.kept) {
+  (none, _) => @saved.value.changes.size - @tonight.changes.size
+  (some(own), some(kept)) if not keeping.has_failed => kept.lines.size - own.lines.size
+  else => 0
+}
 
 // What was saved may have come from another version of the page, and the next save replaces it.
 task report_losses {
-  restart on @lost_count, @saved.is_unreadable
+  restart on @lost_count, @saved.is_unreadable, keeping.is_unreadable
 
-  if @saved.is_unreadable {
+  if keeping.is_unreadable {
+    warn("Your real evening couldn't be read, so this is a simulated one.")
+  } else if @saved.is_unreadable and not @is_real {
     warn("Your saved evening couldn't be read, so this is a new one.")
   }
 
@@ -67,20 +82,61 @@ task report_losses {
 
 fn warn(text: Str) { toasts.show(text, kind: :warning, duration: 0s) }
 
-fn load() -> Evening { evening.replay(@saved.value) }
+// A page that's out of sight makes no calls, since nobody would announce them. It looks at the
+// clock every second, since that can jump.
+task follow_device {
+  run while tab.visible
+  restart on @is_real
+
+  loop {
+    _ = bring_up_to_date()
+    if not @is_real { return }
+    await sleep(1s - Duration.from_ms(Clock.now().ms().floor_mod(1000)))
+  }
+}
+
+// This comes before all that the organizer does, since a tab that has slept may have missed the
+// time, and another tab's saves. Returns false if that tab has replaced the evening.
+fn bring_up_to_date() -> Bool {
+  before = copy @kind
+  check_other_tabs()
+  if @kind is :real(own) {
+    minute = sheet.minutes_from(own.starts, Clock.now())
+    if minute > @today.now { update(it => it.catch_up(minute)) }
+  }
+
+  @kind == before
+}
+
+fn load() -> Evening {
+  if keeping.kept is some(kept) { evening.restore(kept) } else { evening.replay(@saved.value) }
+}
 
 // Whatever this tab does to the evening goes through here, and so is saved.
 fn update(change: pure fn(edit Evening)) {
   change(edit @tonight)
   @shifts = Map()
-  @saved.set(@tonight.diary())
+  if @is_real { keeping.save(@tonight.journal()) } else { @saved.set(@tonight.diary()) }
+}
+
+// A tab may save its clock just as this one saves a score, or without a score that this one
+// couldn't save. The score then stands.
+fn check_other_tabs() {
+  if not keeping.read_again() { return }
+  if @tonight.journal() is some(own) and keeping.kept is some(kept) and own.is_ahead_of(kept) {
+    keeping.save(own)
+  } else {
+    follow_other_tab()
+  }
 }
 
 // There's one evening, so a tab stops its own clock and follows whichever was used last.
 fn follow_other_tab() {
   @is_playing = false
   @shifts = Map()
+  before = copy @kind
   @tonight = load()
+  if @kind != before and @dialog != :new_evening { close() }
 }
 
 pub fn toggle_clock() { @is_playing = not @is_playing }
@@ -94,13 +150,33 @@ pub fn skip_to_next_call() {
 
 pub fn skip_to_end() { update(it => it.run_to_end()) }
 
-pub fn start(setup: Setup) {
+pub action start(wanted: Kind) {
+  skip if running
+
+  _ = bring_up_to_date()
+  if @is_real and not @tonight.is_over() {
+    is_agreed = await dialogs.confirm(
+      "Replace your real evening?",
+      detail: "It isn't finished. Its arrivals, calls and scores will be lost for good.",
+      accept: "Replace it",
+      decline: "Keep it",
+      is_destructive: true,
+    )
+    if not is_agreed { return }
+  }
+
   @is_playing = false
   close()
-  update(it => it = Evening(setup))
+  match wanted {
+    :simulated(setup) => {
+      update(it => it = Evening(setup))
+      keeping.save(none)
+    }
+    :real(own) => update(it => it = Evening.real(own))
+  }
 }
 
-// The clock stops, so that the choices stay true while the organizer thinks.
+// A simulated clock stops, so that the choices stay true while the organizer thinks.
 pub fn open(wanted: Dialog) {
   @is_playing = false
   @dialog = wanted
@@ -109,6 +185,7 @@ pub fn open(wanted: Dialog) {
 pub fn close() { @dialog = none }
 
 pub fn make(change: Change) {
+  if not bring_up_to_date() { return }
   changed = @tonight.changed(change) catch reason {
     toasts.show("{words.refusal(@kind, reason)}.", kind: :error)
     return
@@ -124,6 +201,7 @@ pub fn make(change: Change) {
 }
 
 pub fn undo() {
+  if @is_real { return }
   earlier = @tonight.diary().undone() else return
   @is_playing = false
   update(it => it = evening.replay(earlier))

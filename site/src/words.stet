@@ -7,6 +7,7 @@ import ./draw { MatchId, Side }
 import ./evening { Evening }
 import ./kind { Kind }
 import ./needs { Stakes }
+import ./sheet { Mistake, Role }
 
 // A simulated evening begins at 4:30 pm.
 const simulated_start = TimeOfDay { hour: 16, minute: 30, second: 0, ms: 0 }
@@ -82,6 +83,22 @@ pub fn refusal(kind: Kind, reason: Refusal) -> Text {
     :already_here => "They've already arrived"
     :not_started => "That match hasn't started"
     :already_scored => "That match already has its score"
+  }
+}
+
+pub fn field_label(role: Role, at: Int) -> Text {
+  "{if role == :team { "Team" } else { "Referee" }} {at + 1}"
+}
+
+pub fn mistake(found: Mistake) -> Text {
+  match found {
+    :blank(role, at) => "{field_label(role, at)} needs a name."
+    :too_long(role, at) => "{field_label(role, at)} has a name of over {sheet.longest_name} characters."
+    :same_name(role, first, second) => "{field_label(role, first)} and {field_label(role, second)} can't have the same name."
+    :no_start => "Give a time for the start."
+    :no_closing => "Give the time that the hall closes."
+    :bad_rest => "Agree on a rest of 0 to 60 minutes."
+    :bad_half => "A half must be 5 to 20 minutes."
   }
 }
 

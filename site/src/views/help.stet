@@ -5,12 +5,14 @@ import ./parts { Modal }
 
 pub type Shortcut = toggle_clock | next_call | undo | help
 
-pub const commands: List<Command<Shortcut>> = [
+const commands: List<Command<Shortcut>> = [
   Command { id: :toggle_clock, label: "Play or pause", keys: "p" },
   Command { id: :next_call, label: "Skip to the next call", keys: "n" },
   Command { id: :undo, label: "Undo your last change", keys: "mod+z" },
   Command { id: :help, label: "How it works", keys: "?" },
 ]
+
+pub live offered = commands.filter(it => not session.is_real or it.id is :undo | :help)
 
 pub fn run(shortcut: Shortcut) {
   match shortcut {
@@ -28,8 +30,9 @@ pub view Help() {
         <h3>"The tournament"</h3>
         <p>
           "In kabaddi, a raider crosses the mat to tag defenders, and has to get back without "
-          "being tackled. Here four pools of four lead to a knockout. A match should take 21 "
-          "minutes from its call, but play stops often, and a tie needs extra raids."
+          "being tackled. Here four pools of four lead to a knockout. A match should take "
+          "{session.kind.match_minutes()} minutes from its call, but play stops often, and a tie "
+          "needs extra raids."
         </p>
         <h3>"The rules, which bind you too"</h3>
         <ul>
@@ -52,10 +55,15 @@ pub view Help() {
           <li>
             <b>"Click a match"</b>" on the timeline to hold it back, or to take back a choice."
           </li>
-          <li><b>"Injury"</b>" stops play, to see how the console copes."</li>
+          if session.is_real {
+            <li><b>"Keep this page in sight,"</b>" since it makes no calls while it's asleep."</li>
+          } else {
+            <li><b>"Injury"</b>" stops play, to see how the console copes."</li>
+            <li><b>"New evening"</b>" can also set up a real one, with your own teams."</li>
+          }
         </ul>
         <h3>"Keys"</h3>
-        <shortcuts.Sheet commands={commands}/>
+        <shortcuts.Sheet commands={@offered}/>
       </div>
     </div>
   </Modal>

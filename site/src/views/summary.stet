@@ -42,7 +42,7 @@ pub view Summary() {
     </dl>
     <footer>
       <button class="primary" on.click={session.open(:new_evening)}>"Run another evening"</button>
-      <button on.click={session.start(@setup)}>"Try this one again"</button>
+      <button on.click={session.start(session.kind)}>"Try this one again"</button>
     </footer>
   </section>
 }

@@ -18,6 +18,7 @@ hgroup p, .clock small { margin: 0; font-size: 0.8rem; color: #b9b6dd }
 .clock strong { font-size: 1.7rem; font-variant-numeric: tabular-nums }
 .controls { display: flex; flex-wrap: wrap; align-items: center; gap: 0.5rem }
 .play { min-width: 6rem }
+.alert { width: 100%; margin: 0 }
 
 @media (max-width: 800px) {
   hgroup p { display: none }
@@ -26,4 +27,6 @@ hgroup p, .clock small { margin: 0; font-size: 0.8rem; color: #b9b6dd }
   .controls button { min-width: 0; padding-inline: 0.5rem; font-size: 0.85rem }
   .controls > button:not(.icon) :global(svg) { display: none }
   .controls .play { min-width: 3.6rem }
+  .real { column-gap: 0.5rem }
+  .real .controls { width: auto }
 }

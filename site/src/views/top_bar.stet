@@ -2,12 +2,13 @@
 import icons { Icon }
 import widgets/menus
 import ../draw
+import ../keeping
 import ../session { Speed }
 
-pub view TopBar() {
-  live is_over = session.tonight.is_over()
+live is_over = session.tonight.is_over()
 
-  <header class="top-bar dark">
+pub view TopBar() {
+  <header class="top-bar dark" class.real={session.is_real}>
     <hgroup>
       <h1>"Running Late"</h1>
       <p>"District kabaddi · 16 teams, 3 mats, one evening"</p>
@@ -17,23 +18,7 @@ pub view TopBar() {
       <small>"{session.today.finished_count()} of {draw.match_count} played"</small>
     </div>
     <div class="controls">
-      <button class="primary play" disabled={@is_over} on.click={session.toggle_clock()}>
-        if session.is_playing and not @is_over {
-          <Icon name={icons.pause}/>"Pause"
-        } else {
-          <Icon name={icons.play}/>"Play"
-        }
-      </button>
-      <button disabled={@is_over} on.click={session.skip_to_next_call()}>
-        <Icon name={icons.skip_forward}/>"Next call"
-      </button>
-      <div class="segmented" role="group" aria-label="Speed">
-        for speed in Speed.all {
-          <button aria-pressed={session.speed == speed} on.click={session.set_speed(speed)}>
-            {speed.title}
-          </button>
-        }
-      </div>
+      if not session.is_real { <Playback/> }
       <button
         class="ghost icon"
         aria-label="Undo"
@@ -45,12 +30,39 @@ pub view TopBar() {
       </button>
       <menus.Menu class="ghost icon" aria-label="More">
         view label() { <Icon name={icons.ellipsis_vertical}/> }
-        <menus.MenuItem disabled={@is_over} on.click={session.skip_to_end()}>
-          "Skip to the end"
-        </menus.MenuItem>
+        if not session.is_real {
+          <menus.MenuItem disabled={@is_over} on.click={session.skip_to_end()}>
+            "Skip to the end"
+          </menus.MenuItem>
+        }
         <menus.MenuItem on.click={session.open(:new_evening)}>"New evening…"</menus.MenuItem>
         <menus.MenuItem on.click={session.open(:help)}>"How it works"</menus.MenuItem>
       </menus.Menu>
     </div>
+    if keeping.has_failed {
+      <p class="alert danger" role="alert">
+        "This evening can't be saved. Keep the page open, or what you enter will be lost."
+      </p>
+    }
   </header>
+}
+
+view Playback() {
+  <button class="primary play" disabled={@is_over} on.click={session.toggle_clock()}>
+    if session.is_playing and not @is_over {
+      <Icon name={icons.pause}/>"Pause"
+    } else {
+      <Icon name={icons.play}/>"Play"
+    }
+  </button>
+  <button disabled={@is_over} on.click={session.skip_to_next_call()}>
+    <Icon name={icons.skip_forward}/>"Next call"
+  </button>
+  <div class="segmented" role="group" aria-label="Speed">
+    for speed in Speed.all {
+      <button aria-pressed={session.speed == speed} on.click={session.set_speed(speed)}>
+        {speed.title}
+      </button>
+    }
+  </div>
 }

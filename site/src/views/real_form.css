@@ -1,0 +1,9 @@
+/* The form is long, so its buttons and any refusal stay in sight. */
+footer {
+  position: sticky;
+  bottom: -1.5rem;
+  flex-wrap: wrap;
+  padding-block: 0.6rem;
+  background: var(--popover, var(--card));
+}
+.alert { width: 100%; margin: 0 }
