@@ -5,6 +5,7 @@ import widgets/tooltips
 import ./evening { Evening }
 import ./review
 import ./session
+import ./views/arrivals { Arrivals, DueTime }
 import ./views/boards { Boards }
 import ./views/choices { Chooser, MatchDetails }
 import ./views/finish { Finish }
@@ -43,6 +44,7 @@ view Page() {
       <Ticker/>
       <div class="floor">
         if session.tonight.is_over() { <Summary/> } else { <Mats/> }
+        if session.is_real { <Arrivals/> }
         <Timeline/>
         <Boards/>
       </div>
@@ -52,6 +54,7 @@ view Page() {
       some(:change_call(mat)) => <Chooser mat={mat} replaces_call={true}/>
       some(:choose_next(mat)) => <Chooser mat={mat} replaces_call={false}/>
       some(:match_details(id)) => <MatchDetails id={id}/>
+      some(:due_time(team)) => <DueTime team={team}/>
       some(:new_evening) => <NewEvening/>
       some(:help) => <Help/>
       none => {}

@@ -154,3 +154,14 @@ pub fn phone_in_hall() -> BrowserTab {
 }
 
 pub fn time_on(tab: BrowserTab) -> Text { tab.texts(css("[role=timer]")).join("") }
+
+pub fn mark_pool_a(tab: BrowserTab) {
+  for team in 0..4 { tab.click("Mark {draw.town(team)} arrived") }
+}
+
+pub fn teams_on_mats(tab: BrowserTab) -> List<Text> { tab.texts(css(".scoreboard")) }
+
+// A team's row in the warm-ups, or in the table that's named.
+pub fn row_of(tab: BrowserTab, name: Str, table: Str = ".warm-ups") -> Text? {
+  tab.texts(css("{table} tbody td")).chunks(4).first_where(cells => cells[0] == name)?.join("|")
+}

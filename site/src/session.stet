@@ -3,11 +3,12 @@ import storage
 import tab
 import widgets/dialog as dialogs
 import widgets/toasts
-import ./day { Mat, Minute }
+import ./day { Mat, Minute, Refusal }
 import ./diary { Change, Diary }
 import ./draw { MatchId, TeamId }
 import ./evening { Evening }
 import ./forecast
+import ./journal { Report }
 import ./keeping
 import ./kind { Kind }
 import ./sheet
@@ -20,7 +21,7 @@ pub table Speed | title: Str | minute: Duration {
   fast          | "10×"      | 100ms
 }
 
-pub type Dialog = change_call(Mat) | choose_next(Mat) | match_details(MatchId) | new_evening | help
+pub type Dialog = change_call(Mat) | choose_next(Mat) | match_details(MatchId) | due_time(TeamId) | new_evening | help
 
 live saved =
   storage.slot("evening", Diary {}, on.outside_change: if not @is_real { follow_other_tab() })
@@ -184,20 +185,35 @@ pub fn open(wanted: Dialog) {
 
 pub fn close() { @dialog = none }
 
-pub fn make(change: Change) {
-  if not bring_up_to_date() { return }
-  changed = @tonight.changed(change) catch reason {
+// Returns false, having said why, if the organizer's deed is refused.
+fn attempt(deed: pure fn(Evening) -> Evening fails Refusal) -> Bool {
+  if not bring_up_to_date() { return false }
+  changed = deed(@tonight) catch reason {
     toasts.show("{words.refusal(@kind, reason)}.", kind: :error)
-    return
+    return false
   }
 
-  (finish_before, notices_before) = (@spread.likely(), copy @notices)
+  notices_before = copy @notices
   update(it => it = copy changed)
   @shifts = warm_up.shifts(notices_before, @notices)
   close()
+  true
+}
+
+pub fn make(change: Change) {
+  finish_before = @spread.likely()
+  if not attempt(it => it.changed(change)) { return }
   toasts.show(
     "{words.done(change)} {words.outcome(@kind, finish_before, @spread.likely(), @shifts.size)}"
   )
+}
+
+// On a phone the mats may be out of sight, so this says what has been called as a result.
+pub fn report(what: Report) {
+  before = copy @today
+  if not attempt(it => it.reported(what)) { return }
+  calls = words.calls_since(before, @today)
+  if not calls.is_empty() { toasts.show(calls.join(" ")) }
 }
 
 pub fn undo() {

@@ -1,7 +1,7 @@
 // How the console words its times, matches and refusals.
 import locale
 import time { TimeOfDay }
-import ./day { Minute, Refusal }
+import ./day { Day, Mat, Minute, Refusal }
 import ./diary { Change }
 import ./draw { MatchId, Side }
 import ./evening { Evening }
@@ -124,7 +124,7 @@ pub fn wait(tonight: Evening, id: MatchId) -> Text {
     return "{kind.team_name(team)} are kept for {draw.code(kept)}"
   }
 
-  "Ready"
+  if tonight.today.now < 0 { refusal(kind, :before_start) } else { "Ready" }
 }
 
 fn distance(hindrance: Refusal) -> (Int, Minute) {
@@ -149,6 +149,14 @@ pub fn done(change: Change) -> Text {
     :release(id) => "{draw.code(id)} is back in the queue."
     :injure(mat) => "Play stops on {mat.title} for {diary.injury_minutes} minutes."
   }
+}
+
+pub fn calls_since(before: Day, today: Day) -> List<Text> {
+  Mat.all.filter_map(mat => {
+    id = try today.on_mat(mat)
+    is_new = today.bouts[id]?.called != before.bouts[id]?.called
+    if is_new { done(:call_instead(mat, id)) } else { none }
+  })
 }
 
 pub fn outcome(

@@ -1,7 +1,7 @@
 // A card for each mat: what's on it, and what's next.
-import ../day { Mat }
+import ../day { Bout, Mat }
 import ../diary
-import ../draw
+import ../draw { MatchId, TeamId }
 import ../plan { Booking }
 import ../play { Play }
 import ../session { clock }
@@ -16,28 +16,36 @@ pub view Mats() {
 }
 
 view MatCard(mat: Mat) {
+  live id: MatchId? = session.today.on_mat(mat)
+  live bout: Bout? = if @id is some(id) { session.today.bouts[id] } else { none }
   live current: Play? = session.tonight.plays.get(mat)
   live next: Booking? = session.waiting.first_where(booking => booking.mat == mat)
 
   <section class="mat panel" id="mat-{mat.name}" aria-label={mat.title}>
     <header>
       <h2>{mat.title}</h2>
-      if @current is some(current) and session.today.bouts[current.id] is some(bout) {
-        <Code id={current.id}/>
+      if @id is some(id) and @bout is some(bout) {
+        <Code id={id}/>
         <small class="referee">"Referee {session.kind.referee_name(bout.referee)}"</small>
       }
     </header>
-    if @current is some(current) {
-      <Scoreboard current={current}/>
+    if @bout is some(bout) {
+      <Scoreboard bout={bout} current={@current}/>
     } else {
       <p class="scoreboard free">
         {if @next is none { "No more matches here" } else { "Free" }}
       </p>
     }
-    <Court current={@current}/>
-    if @current is some(current) { <Progress current={current}/> } else { <Idle next={@next}/> }
+    if not session.is_real { <Court current={@current}/> }
+    if @current is some(current) {
+      <Progress current={current}/>
+    } else if @bout is some(bout) {
+      <Elapsed bout={bout}/>
+    } else {
+      <Idle next={@next}/>
+    }
     <UpNext mat={mat} next={@next}/>
-    <Actions mat={mat} current={@current}/>
+    <Actions mat={mat} id={@id} current={@current}/>
   </section>
 }
 
@@ -56,16 +64,14 @@ view UpNext(mat: Mat, next: Booking?) {
   </p>
 }
 
-view Actions(mat: Mat, current: Play?) {
+view Actions(mat: Mat, id: MatchId?, current: Play?) {
   has_choices = not session.settled_waiting.is_empty()
 
   <footer>
     <button
       class="small"
       aria-label="Change call on {mat.title}"
-      disabled={
-        not (has_choices and current is some(called) and session.today.can_withdraw(called.id))
-      }
+      disabled={not (has_choices and id is some(called) and session.today.can_withdraw(called))}
       on.click={session.open(:change_call(mat))}
     >
       "Change call"
@@ -78,28 +84,34 @@ view Actions(mat: Mat, current: Play?) {
     >
       "Choose next"
     </button>
-    <button
-      class="small ghost"
-      aria-label="Simulate an injury on {mat.title}"
-      data-tip="Simulate a {diary.injury_minutes}-minute injury"
-      disabled={current?.can_halt() != true}
-      on.click={session.make(:injure(mat))}
-    >
-      "Injury"
-    </button>
+    if not session.is_real {
+      <button
+        class="small ghost"
+        aria-label="Simulate an injury on {mat.title}"
+        data-tip="Simulate a {diary.injury_minutes}-minute injury"
+        disabled={current?.can_halt() != true}
+        on.click={session.make(:injure(mat))}
+      >
+        "Injury"
+      </button>
+    }
   </footer>
 }
 
-view Scoreboard(current: Play) {
+view Scoreboard(bout: Bout, current: Play?) {
   <p class="scoreboard">
-    <span style.border-color={draw.color(current.home.team)}>
-      {session.kind.team_name(current.home.team)}
-    </span>
-    <strong>" {current.home.points}–{current.away.points} "</strong>
-    <span style.border-color={draw.color(current.away.team)}>
-      {session.kind.team_name(current.away.team)}
-    </span>
+    <Contestant team={bout.home}/>
+    if current is some(shown) {
+      <strong>" {shown.home.points}–{shown.away.points} "</strong>
+    } else {
+      <small class="muted">" v "</small>
+    }
+    <Contestant team={bout.away}/>
   </p>
+}
+
+view Contestant(team: TeamId) {
+  <span style.border-color={draw.color(team)}>{session.kind.team_name(team)}</span>
 }
 
 view Progress(current: Play) {
@@ -115,6 +127,21 @@ view Progress(current: Play) {
       </span>
     }
     if behind > 0 { <span class="badge warning">"{behind} min over"</span> }
+  </p>
+}
+
+// All that the console knows of a real match is when it was called.
+view Elapsed(bout: Bout) {
+  minutes = session.today.now - bout.called
+  over = minutes - session.kind.match_minutes()
+
+  <p class="progress">
+    if minutes < day.walk_on_minutes {
+      <span class="status">"Walking on, {day.walk_on_minutes - minutes} min left"</span>
+    } else {
+      <span class="status success">"Playing, called at {clock(bout.called)}"</span>
+    }
+    if over > 0 { <span class="badge warning">"{words.span(over)} over"</span> }
   </p>
 }
 

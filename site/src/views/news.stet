@@ -11,7 +11,12 @@ fn is_headline(news: News) -> Bool { news.what is not :called(_, _, _) | :halted
 
 pub view Ticker() {
   <div class="ticker">
-    if session.today.now == 0 {
+    if session.is_real and session.tonight.news.is_empty() {
+      <p class="welcome">
+        <b>"This is a real evening. "</b>
+        "Mark each team under Arrivals, and keep this page in sight for the calls."
+      </p>
+    } else if not session.is_real and session.today.now == 0 {
       <p class="welcome">
         <b>"You're the organizer. "</b>
         "Press Play, and the console calls each match as a mat comes free. "

@@ -9,7 +9,7 @@ import ../session
 import ../sheet { Form, Mistake, Referees, Teams }
 import ../words
 
-fn moment_on(days_from_today: Int, of_day: TimeOfDay?, now: Moment) -> Moment? {
+pub fn moment_on(days_from_today: Int, of_day: TimeOfDay?, now: Moment) -> Moment? {
   locale.moment_at(try locale.local_date(now)?.plus_days(days_from_today), try of_day)
 }
 
