@@ -13,6 +13,7 @@ import ./views/help { Help }
 import ./views/mats { Mats }
 import ./views/new_evening { NewEvening }
 import ./views/news { Ticker }
+import ./views/score_form { ScoreForm }
 import ./views/summary { Summary }
 import ./views/timeline { Timeline }
 import ./views/top_bar { TopBar }
@@ -55,6 +56,7 @@ view Page() {
       some(:choose_next(mat)) => <Chooser mat={mat} replaces_call={false}/>
       some(:match_details(id)) => <MatchDetails id={id}/>
       some(:due_time(team)) => <DueTime team={team}/>
+      some(:score(id)) => <ScoreForm id={id}/>
       some(:new_evening) => <NewEvening/>
       some(:help) => <Help/>
       none => {}

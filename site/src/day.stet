@@ -30,6 +30,18 @@ pub table Referee | title: Str {
 
 // A tie is played out, so a finished match always has a winner.
 pub data Score is Json { home: Points, away: Points } where home != away
+
+pub type BadScore = out_of_range | level
+
+pub fn Score.checked(home: Int, away: Int) -> Score {
+  claim succeeds == (0 <= home <= 999 and 0 <= away <= 999 and home != away)
+  claim if succeeds { result.home == home and result.away == away }
+
+  (some(first), some(second)) = (Points.of(home), Points.of(away)) else fail BadScore.out_of_range
+  if first == second { fail BadScore.level }
+  Score { home: first, away: second }
+}
+
 pub data Finish { at: Minute, score: Score }
 
 // A match that has been called. It has its teams, its mat and its referee until it finishes.

@@ -165,3 +165,14 @@ pub fn teams_on_mats(tab: BrowserTab) -> List<Text> { tab.texts(css(".scoreboard
 pub fn row_of(tab: BrowserTab, name: Str, table: Str = ".warm-ups") -> Text? {
   tab.texts(css("{table} tbody td")).chunks(4).first_where(cells => cells[0] == name)?.join("|")
 }
+
+pub fn type_score(tab: BrowserTab, home: Str, away: Str) {
+  tab.type(css("dialog label:first-child input"), home)
+  tab.type(css("dialog label:last-child input"), away)
+}
+
+pub fn enter_score(tab: BrowserTab, mat: Mat, home: Str, away: Str) {
+  tab.click("Enter score on {mat.title}")
+  type_score(tab, home, away)
+  tab.click("Save score")
+}

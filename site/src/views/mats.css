@@ -49,7 +49,7 @@ footer {
   padding: 0 0.5rem 0.7rem 0.85rem;
 }
 footer button { padding-inline: 0.45rem; font-size: min(0.875rem, 4.9cqw) }
-footer .ghost { margin-inline-start: auto }
+footer button:last-child { margin-inline-start: auto }
 
 @media (max-width: 800px) {
   .mats { grid-template-columns: minmax(0, 1fr) }

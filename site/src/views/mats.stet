@@ -84,7 +84,16 @@ view Actions(mat: Mat, id: MatchId?, current: Play?) {
     >
       "Choose next"
     </button>
-    if not session.is_real {
+    if session.is_real {
+      <button
+        class="small primary"
+        aria-label="Enter score on {mat.title}"
+        disabled={not (id is some(called) and not session.today.can_withdraw(called))}
+        on.click={session.open(:score(id else return))}
+      >
+        "Enter score"
+      </button>
+    } else {
       <button
         class="small ghost"
         aria-label="Simulate an injury on {mat.title}"
