@@ -31,7 +31,7 @@ claim never uses Evening.new except [
   review.unaided_finish,
 ]
 
-claim never uses Evening.real except [session.load, session.start]
+claim never uses Evening.real except [session.load, session.undo, session.start]
 
 view Page() {
   var keys = shortcuts.Listener()

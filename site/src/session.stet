@@ -12,6 +12,7 @@ import ./journal { Report }
 import ./keeping
 import ./kind { Kind }
 import ./sheet
+import ./take_back
 import ./warm_up
 import ./words
 
@@ -217,9 +218,21 @@ pub fn report(what: Report) {
 }
 
 pub fn undo() {
-  if @is_real { return }
+  if not bring_up_to_date() { return }
+  if @is_real { return undo_report() }
   earlier = @tonight.diary().undone() else return
   @is_playing = false
   update(it => it = evening.replay(earlier))
   toasts.show("Back at {full_clock(earlier.now)}, before your change.")
+}
+
+fn undo_report() {
+  undone = take_back.latest(@tonight) catch obstacle {
+    toasts.show(words.obstacle(obstacle), kind: :error)
+    return
+  }
+
+  before = copy @today
+  update(it => it = copy undone.evening)
+  toasts.show(words.taken_back(undone, before), duration: 10s)
 }

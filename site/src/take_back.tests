@@ -1,7 +1,9 @@
 import random
+import test_tabs { css }
 import ./day { Rest, Score }
 import ./helpers {
-  after_any_deed, any_real_evening, everyone, mat_calls, real_evening, watch_until,
+  after_any_deed, any_real_evening, enter_score, phone_in_hall, row_of, teams_on_mats, time_on,
+  wait_until, everyone, mat_calls, real_evening, watch_until,
 }
 import ./sheet { Half }
 
@@ -76,4 +78,39 @@ test "Undo leaves the record as it was before the deed, and never stops a match 
     asleep.catch_up(today.now)
     expect undone.today == asleep.today and undone.orders == asleep.orders
   }
+}
+
+fn phone_after_first_score() -> test_tabs.BrowserTab {
+  tab = phone_in_hall()
+  tab.click("Undo")
+  expect tab.is_visible("There's nothing to undo.")
+  tab.click("Mark all arrived")
+  wait_until("6:24")
+  enter_score(tab, :one, "30", "25")
+  expect teams_on_mats(tab)[0] == "Shirol v Murgud"
+  tab
+}
+
+test "the page's Undo puts a match back on its mat, and the clock stays" with test_tabs {
+  set_time_limit(120s)
+  tab = phone_after_first_score()
+  wait_until("6:26")
+  tab.click("Undo")
+  expect tab.is_visible("A1's score is taken back. B2's call is withdrawn.")
+  for _ in 0..2 {
+    expect teams_on_mats(tab) == ["Kagal v Nesari", "Hupari v Ajara", "Panhala v Uttur"]
+    expect tab.texts(css("#mat-one .status")) == ["Playing, called at 6:00"]
+    expect row_of(tab, "Kagal", ".pool") == "Kagal|0–0|0|1–4" and time_on(tab) == "6:26 pm"
+    tab.reload()
+  }
+}
+
+test "the page says which match has started, and changes nothing" with test_tabs {
+  set_time_limit(120s)
+  tab = phone_after_first_score()
+  wait_until("6:27")
+  before = (tab.texts(css("main")), tab.stored(:local, "real-evening"))
+  tab.click("Undo")
+  expect tab.is_visible("It's too late to undo that, since B2 has started.")
+  expect (tab.texts(css("main")), tab.stored(:local, "real-evening")) == before
 }

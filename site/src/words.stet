@@ -8,6 +8,7 @@ import ./evening { Evening }
 import ./kind { Kind }
 import ./needs { Stakes }
 import ./sheet { Mistake, Role }
+import ./take_back { Obstacle, Undone }
 
 // A simulated evening begins at 4:30 pm.
 const simulated_start = TimeOfDay { hour: 16, minute: 30, second: 0, ms: 0 }
@@ -154,9 +155,32 @@ pub fn done(change: Change) -> Text {
 pub fn calls_since(before: Day, today: Day) -> List<Text> {
   Mat.all.filter_map(mat => {
     id = try today.on_mat(mat)
-    is_new = today.bouts[id]?.called != before.bouts[id]?.called
+    is_new = before.bouts[id]?.mat != mat or before.bouts[id]?.called != today.bouts[id]?.called
     if is_new { done(:call_instead(mat, id)) } else { none }
   })
+}
+
+pub fn obstacle(found: Obstacle) -> Text {
+  only = "Undo takes back only a score or an arrival"
+  match found {
+    :nothing_done => "There's nothing to undo."
+    :was_change => "{only}, and the last thing you did was to change the calls."
+    :was_due_time => "{only}, and the last thing you did was to say when a team is due."
+    :started(id) => "It's too late to undo that, since {draw.code(id)} has started."
+  }
+}
+
+pub fn taken_back(undone: Undone, before: Day) -> Text {
+  today = undone.evening.today
+  what: Text = match undone.report {
+    :score(id, _) => "{draw.code(id)}'s score is"
+    :arrived([team]) => "{undone.evening.kind.team_name(team)}'s arrival is"
+    else => "Those arrivals are"
+  }
+
+  gone = undone.withdrawn.filter(id => today.bouts[id] is none)
+  sentences = gone.map(id => "{draw.code(id)}'s call is withdrawn.") + calls_since(before, today)
+  (["{what} taken back."] + sentences).join(" ")
 }
 
 pub fn outcome(

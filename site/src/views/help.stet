@@ -56,6 +56,7 @@ pub view Help() {
             <b>"Click a match"</b>" on the timeline to hold it back, or to take back a choice."
           </li>
           if session.is_real {
+            <li><b>"Undo"</b>" takes back a score or an arrival, until a later call's whistle."</li>
             <li><b>"Keep this page in sight,"</b>" since it makes no calls while it's asleep."</li>
           } else {
             <li><b>"Injury"</b>" stops play, to see how the console copes."</li>
