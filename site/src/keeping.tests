@@ -1,0 +1,172 @@
+import test_tabs { BrowserTab, css, open_blank_tab, open_tab, wait }
+import ./day { Score }
+import ./helpers {
+  enter_score, open_real_form, real_evening, teams_on_mats, time_on, type_score, wait_until,
+  watch_until,
+}
+
+with test_tabs
+
+// Only Pool A has come. A1 ended at 6:25 and A2 at 6:40, and the page was open until 6:41. This
+// opens it when the device's clock says `shown`.
+fn after_two_scores(shown: Str) -> BrowserTab {
+  var current = real_evening([0, 1, 2, 3])
+  watch_until(edit current, 25)
+  current = current.reported(:score(0, Score { home: 30, away: 25 }))
+  watch_until(edit current, 40)
+  current = current.reported(:score(1, Score { home: 28, away: 20 }))
+  watch_until(edit current, 41)
+  tab = open_blank_tab()
+  tab.store(:local, key, json.encode(current.journal()))
+  wait_until(shown)
+  tab.visit("/")
+  tab
+}
+
+// The calls and the results, latest first.
+fn record_on(tab: BrowserTab) -> List<Text> {
+  tab.click("Log")
+  tab.texts(css(".log p"))
+    .filter(line => not line.contains("arrived"))
+    .map(line => Text(line.cut('.').0))
+}
+
+fn record_with_calls_at(shown: Str) -> List<Text> {
+  [
+    "{shown} A4: Hupari and Nesari to Mat 2",
+    "{shown} A3: Kagal and Ajara to Mat 1",
+    "6:40 A2: Hupari beat Ajara 28–20",
+    "6:25 A1: Kagal beat Nesari 30–25",
+    "6:00 A2: Hupari and Ajara to Mat 2",
+    "6:00 A1: Kagal and Nesari to Mat 1",
+  ]
+}
+
+test "a call that falls due while the page is closed is made when it opens, and then stays put" {
+  after_two_scores("6:41").close()
+  wait_until("7:10")
+  tab = open_tab("/")
+  wait_until("7:12")
+  expect tab.is_enabled("Change call on Mat 1") and tab.is_enabled("Change call on Mat 2")
+  wait_until("7:20")
+  tab.reload()
+  expect record_on(tab) == record_with_calls_at("7:10")
+  tab.close()
+  wait(7 * 24h)
+  later = open_tab("/")
+  expect teams_on_mats(later) == ["Kagal v Ajara", "Hupari v Nesari", "Free"]
+  expect record_on(later) == record_with_calls_at("7:10")
+}
+
+test "a page that's out of sight makes its calls when it's next seen" {
+  tab = after_two_scores("6:41")
+  tab.hide()
+  wait_until("7:10")
+  tab.show()
+  expect record_on(tab) == record_with_calls_at("7:10")
+}
+
+test "the evening waits for a device whose clock has gone back" {
+  set_time_limit(120s)
+  tab = after_two_scores("6:10")
+  for device in ["6:11", "6:40", "6:41"] {
+    wait_until(device)
+    expect time_on(tab) == "6:41 pm"
+    tab.reload()
+    expect time_on(tab) == "6:41 pm"
+  }
+
+  wait_until("6:42")
+  expect time_on(tab) == "6:42 pm"
+  wait_until("7:00")
+  expect record_on(tab) == record_with_calls_at("7:00")
+}
+
+test "two tabs make each call once, and a match takes only the first of their scores" {
+  (first, second) = (after_two_scores("6:59"), open_tab("/"))
+  wait_until("7:03")
+  first.click("Enter score on Mat 1")
+  type_score(first, "1", "2")
+  enter_score(second, :one, "9", "8")
+  first.click("Save score")
+  expect first.is_visible("That match already has its score.")
+  first.click("Cancel")
+  for tab in [first, second] {
+    expect record_on(tab) == ["7:03 A3: Kagal beat Ajara 9–8"] + record_with_calls_at("7:00")
+  }
+}
+
+// What another tab would save after this deed, starting from what this one has saved.
+fn saved_elsewhere(tab: BrowserTab, deed: fn(BrowserTab)) -> Text? {
+  other = open_blank_tab(browser: "other")
+  other.store(:local, key, tab.stored(:local, key))
+  other.visit("/")
+  deed(other)
+  other.stored(:local, key)
+}
+
+test "a tab that slept through another's score doesn't write over it" {
+  tab = after_two_scores("7:00")
+  wait_until("7:03")
+  tab.store(
+    :local,
+    key,
+    saved_elsewhere(tab, it => enter_score(it, :one, "9", "8")),
+    is_heard: false,
+  )
+  if each(true, false) { wait(1m) } else { tab.click("Mark Uttur arrived") }
+  tab.reload()
+  expect record_on(tab)[0] == "7:03 A3: Kagal beat Ajara 9–8"
+}
+
+test "a score outlasts another tab's clock, saved at the same instant" {
+  tab = after_two_scores("7:00")
+  wait_until("7:03")
+  ticked = tab.stored(:local, key)?.replace(`"now":63`, `"now":64`)
+  enter_score(tab, :one, "9", "8")
+  tab.store(:local, key, ticked)
+  tab.reload()
+  expect record_on(tab)[0] == "7:03 A3: Kagal beat Ajara 9–8"
+}
+
+test "what's meant for one evening isn't entered in another that has replaced it" {
+  tab = after_two_scores("7:00")
+  replaced = saved_elsewhere(tab, other => {
+    open_real_form(other)
+    other.click("Replace this evening")
+    other.click("Replace it")
+  })
+
+  tab.store(:local, key, replaced, is_heard: false)
+  tab.click("Mark Uttur arrived")
+  expect tab.stored(:local, key) == replaced and tab.is_visible("Mark all arrived")
+}
+
+test "the page says so for as long as it can't save, and then saves all of it" {
+  tab = after_two_scores("7:00")
+  tab.set_storage_full(true)
+  wait_until("7:03")
+  enter_score(tab, :one, "9", "8")
+  wait(2m)
+  expect tab.has_text(css(".top-bar .alert"), "This evening can't be saved.")
+  tab.set_storage_full(false)
+  wait(1m)
+  expect tab.count(css(".top-bar .alert")) == 0
+  tab.reload()
+  expect record_on(tab)[0] == "7:03 A3: Kagal beat Ajara 9–8"
+}
+
+test "a real evening that can't be read, or not all of it, isn't dropped without a word" {
+  tab = after_two_scores("6:41")
+  saved = tab.stored(:local, key)
+  tab.close()
+  wait(2m)
+  (damaged, warning) = each(
+    (saved?.replace(`"away":25`, `"away":30`), "Your real evening couldn't be read"),
+    (saved?.replace(`"score":[1,`, `"score":[9,`), "is back without 1 change"),
+  )
+  again = open_blank_tab()
+  again.store(:local, key, damaged)
+  again.visit("/")
+  expect again.has_text(css("[data-kind=warning]"), warning)
+}
