@@ -45,17 +45,20 @@ view Odds(spread: Spread) {
 
 const width = 360
 const bar_height = 38
+const longest_reach = 360
+const most_labels = 11
 
 view Histogram(spread: Spread) {
   bars = spread.bars()
   tallest = bars.map(bar => bar.count).max() else return
 
-  // The axis is in whole half hours, so that it seldom moves.
-  from = min(session.hall_closes - 45, (spread.finishes[0] - bar_minutes) / 30 * 30)
-  to = max(
-    session.hall_closes + 45,
-    (spread.finishes[forecast.future_count - 1] + 1).ceil_div(30) * 30,
-  )
+  // The axis is in whole half hours, so that it seldom moves. It reaches the hall's closing, unless
+  // that's so far off that the bars would vanish.
+  (first, last) = (spread.finishes[0], spread.finishes[forecast.future_count - 1])
+  reach = session.hall_closes.clamp(first - longest_reach, last + longest_reach)
+  from = min(reach - 45, (first - bar_minutes) / 30 * 30)
+  to = max(reach + 45, (last + 1).ceil_div(30) * 30)
+  step = 30 * (to - from).ceil_div(30 * most_labels)
   scale = F64(width) / F64(to - from)
   closing = F64(session.hall_closes - from) * scale
 
@@ -78,9 +81,13 @@ view Histogram(spread: Spread) {
       />
     }
     <path class="axis" d="M0 {bar_height}h{width}"/>
-    <path class="closing" d="M{closing} -11V{bar_height}"/>
-    <text class="closing-label" x={closing + 4.0} y="-3">"Hall closes"</text>
-    for minute in from + 30..to by 30 {
+    if reach == session.hall_closes {
+      <path class="closing" d="M{closing} -11V{bar_height}"/>
+      <text class="closing-label" x={closing + (if closing > 300.0 { -58.0 } else { 4.0 })} y="-3">
+        "Hall closes"
+      </text>
+    }
+    for minute in from + step..to by step {
       <text x={F64(minute - from) * scale} y={bar_height + 13} text-anchor="middle">
         {clock(minute)}
       </text>

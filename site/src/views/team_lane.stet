@@ -2,7 +2,7 @@
 import ../draw { TeamId }
 import ../itinerary { Activity }
 import ../session { clock }
-import ./timeline { percent }
+import ./timeline { percent, position }
 
 fn title(activity: Activity) -> Text {
   match activity {
@@ -29,7 +29,7 @@ pub view TeamLane(team: TeamId) {
         class.bus={stretch.activity == :bus}
         class.rest={stretch.activity == :rest}
         class.possible={stretch.activity is :possible(_)}
-        style.left="{percent(stretch.from)}%"
+        style.left="{position(stretch.from)}%"
         style.width="{percent(stretch.to - stretch.from)}%"
         data-tip="{title(stretch.activity)}, {clock(stretch.from)} to {clock(stretch.to)}"
       >

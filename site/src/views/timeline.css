@@ -27,7 +27,7 @@ select {
 .legend i.overrun { height: 4px }
 
 .scroller { overflow-x: auto; margin-top: 0.4rem; scroll-padding-left: 3rem }
-.chart { position: relative; min-width: 40rem; margin: 0 0.2rem 1.2rem 3rem }
+.chart { position: relative; margin: 0 0.2rem 1.2rem 3rem }
 .axis { position: relative; height: 1.3rem; font-size: 0.72rem; color: var(--muted-foreground) }
 .axis span { position: absolute; translate: -50% }
 .lane { position: relative; height: 3.3rem; border-top: 1px solid var(--border) }

@@ -13,7 +13,22 @@ live last_minute = (
   max(session.hall_closes, max(session.likely_plan.finish(), session.spread.range().1)) + 5
 ).ceil_div(30) * 30
 
-pub fn percent(minutes: Int) -> F64 { 100.0 * F64(minutes) / F64(@last_minute) }
+// Shortly before a real evening's start, the axis reaches back to Now.
+live first_minute = if -90 <= session.today.now < 0 {
+  session.today.now.floor_div(30) * 30
+} else {
+  0
+}
+
+live axis_minutes = @last_minute - @first_minute
+
+// A real evening can be left for days. It then scrolls, so that its matches can still be read.
+const most_minutes_a_rem = 15
+const most_labels = 400
+
+pub fn percent(minutes: Int) -> F64 { 100.0 * F64(minutes) / F64(@axis_minutes) }
+
+pub fn position(minute: Minute) -> F64 { percent(minute - @first_minute) }
 
 pub view Timeline() {
   var followed: TeamId = 0
@@ -29,15 +44,15 @@ pub view Timeline() {
       <Legend/>
     </header>
     <Scroller key={session.kind}>
-      <div class="chart">
+      <div class="chart" style.min-width="{max(40, @axis_minutes / most_minutes_a_rem)}rem">
         <Backdrop/>
         for mat in Mat.all { <Lane mat={mat}/> }
         <TeamLane team={@followed}/>
-        <div class="marker closing" style.left="{percent(session.hall_closes)}%">
+        <div class="marker closing" style.left="{position(session.hall_closes)}%">
           <span>"Hall closes"</span>
         </div>
-        if not session.tonight.is_over() {
-          <div class="marker now" style.left="{percent(session.today.now)}%">
+        if not session.tonight.is_over() and @first_minute <= session.today.now {
+          <div class="marker now" style.left="{position(session.today.now)}%">
             <span>"Now"</span>
           </div>
         }
@@ -55,7 +70,8 @@ view Scroller(children: view()) {
     element = @box else return
     furthest = F64(element.scroll_width - element.client_width)
     if (element.scroll_left - min(@left_at, furthest)).abs() > 1.0 { return }
-    now = F64(element.scroll_width) * percent(session.today.now) / 100.0
+    now = F64(element.scroll_width) * position(min(session.today.now, session.likely_plan.finish()))
+      / 100.0
     element.scroll_left = now - F64(element.client_width) / 4.0
     @left_at = element.scroll_left
   }
@@ -90,13 +106,13 @@ view Backdrop() {
   (earliest, latest) = session.spread.range()
 
   <div class="axis">
-    for minute in 0..@last_minute by 30 {
-      <span style.left="{percent(minute)}%">{clock(minute)}</span>
+    for minute in @first_minute..@last_minute by 30 * @axis_minutes.ceil_div(30 * most_labels) {
+      <span style.left="{position(minute)}%">{clock(minute)}</span>
     }
   </div>
   <div
     class="band"
-    style.left="{percent(earliest)}%"
+    style.left="{position(earliest)}%"
     style.width="{percent(latest - earliest)}%"
   ></div>
 }
@@ -128,7 +144,7 @@ view Block(booking: Booking) {
 
   <button
     class="plain block {look_of(id).name} stage-{parts.stage(id)}"
-    style.left="{percent(booking.start)}%"
+    style.left="{position(booking.start)}%"
     style.width="{percent(minutes)}%"
     aria-label={summary}
     data-tip={summary}

@@ -1,4 +1,5 @@
-import test_tabs { BrowserTab, css, open_blank_tab, open_tab }
+import test_tabs { BrowserTab, css, open_blank_tab, open_tab, wait }
+import ../helpers { phone_in_hall }
 
 with test_tabs
 
@@ -88,4 +89,18 @@ test "a timeline that the organizer has scrolled stays put" {
   tab.scroll_by(css(".scroller"), -1000.0, 0.0)
   tab.click("Next call")
   expect is_in_sight(tab, css(".block[aria-label^=C2]"))
+}
+
+test "a real evening has Now and its next match in sight, before its start and a year after" {
+  first = phone_in_hall()
+  first.click("Mark all arrived")
+  first.close()
+  wait(each(0s, 7 * 24h, 365 * 24h))
+  tab = open_blank_tab()
+  tab.resize(360, 740)
+  tab.visit("/")
+  next = css(".block[aria-label^=B2]")
+  expect is_in_sight(tab, css(".marker.now")) and is_in_sight(tab, next)
+  expect tab.bounding_box(next).width > 24.0 and tab.count(css(".axis span")) <= 400
+  expect tab.count(css(".finish text")) <= 12
 }
