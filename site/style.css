@@ -56,6 +56,7 @@ html, body { background: light-dark(#f1f0f6, #0e0d1c) }
 }
 
 .team { display: inline-flex; align-items: center; gap: 0.45em; white-space: nowrap }
+.team.long { white-space: normal; overflow-wrap: anywhere; line-height: 1.15 }
 .team i { flex: none; width: 0.65em; height: 0.65em; border-radius: 50% }
 
 .panel-heading {
@@ -78,6 +79,7 @@ html, body { background: light-dark(#f1f0f6, #0e0d1c) }
   .warm-ups { padding-inline: 0.5rem }
 }
 
+.compact :is(.link, .versus) { white-space: normal; overflow-wrap: anywhere; text-align: start }
 .compact .link { color: inherit; text-decoration: none }
 .compact .link:hover { text-decoration: underline }
 .shift { color: var(--primary-text); font-weight: 700 }
@@ -86,9 +88,22 @@ html, body { background: light-dark(#f1f0f6, #0e0d1c) }
 
 .modal { width: min(31rem, 100vw - 1rem); max-width: none }
 .modal.wide { width: min(54rem, 100vw - 1rem) }
-.modal > header { display: flex; align-items: center; justify-content: space-between; gap: 1rem }
+.modal > header {
+  display: flex;
+  flex-wrap: nowrap;
+  align-items: center;
+  justify-content: space-between;
+  gap: 1rem;
+}
 .modal > header h2 { margin: 0 }
-.pairs { display: grid; grid-template-columns: repeat(2, minmax(0, 1fr)); align-items: end; gap: 0.6rem }
+.pairs {
+  display: grid;
+  grid-template-columns: repeat(2, minmax(0, 1fr));
+  align-items: end;
+  gap: 0.6rem;
+}
+.modal :is(h2, label, p, dd), .toasts, .summary .story { overflow-wrap: anywhere }
+.modal > header button { flex: none }
 .toasts { --toasts-inset: auto auto 1rem 1rem }
 
 @media (min-width: 800px) {

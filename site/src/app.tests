@@ -1,4 +1,5 @@
 import test_tabs { css, open_tab, wait }
+import ./helpers { phone_at_form, type_score, wait_until }
 
 with test_tabs
 
@@ -103,4 +104,46 @@ test "nothing is cut off on a small laptop, even with the longest names" {
   for part in ["#mat-one", "#mat-two", "#mat-three", ".warm-ups .compact", ".scroller"] {
     expect not tab.overflows_horizontally(css(part))
   }
+}
+
+test "a real evening with the longest names fits a phone and a laptop" {
+  set_time_limit(120s)
+  names = List.filled_by(16, at => "Shivchhatrapatikreedamandal{(at + 1).zero_pad(3)}")
+  tab = phone_at_form()
+  width = each(360, 1280)
+  tab.resize(width, 740)
+  for at, name in names { tab.type("Team {at + 1}", name) }
+  tab.type("Referee 1", names[0])
+  expect not tab.overflows_horizontally(css("dialog"))
+  tab.click("Replace this evening")
+  for name in names[..4] { tab.click("Mark {name} arrived") }
+  wait_until("6:03")
+  for board in ["Knockout", "Queue", "Log", "Pools"] {
+    tab.click(board)
+    expect not tab.overflows_horizontally(css("html, .mat, .arrivals, .compact"))
+  }
+
+  for opener in [
+    "Choose next on Mat 3",
+    "Due 6:00: change the time for {names[9]}",
+    css(".block[aria-label^=B1]"),
+    "Enter score on Mat 1",
+  ] {
+    tab.press("escape")
+    tab.click(opener)
+    expect not tab.overflows_horizontally(css("dialog, dialog .compact"))
+  }
+
+  type_score(tab, "999", "998")
+  expect not tab.overflows_horizontally(css("dialog"))
+}
+
+test "clicking and typing at random breaks no real evening" {
+  set_time_limit(120s)
+  tab = phone_at_form()
+  tab.type("Start, today", "17:00")
+  tab.click("Replace this evening")
+  for name in ["Kagal", "Nesari"] { tab.click("Mark {name} arrived") }
+  wait_until("5:53")
+  tab.run_random_steps(80)
 }

@@ -7,7 +7,6 @@ header { display: flex; justify-content: space-between; align-items: center; gap
   white-space: nowrap;
 }
 #lateness { display: grid; justify-items: end; gap: 0.2rem; text-align: end }
-#lateness .badge { white-space: normal }
 p { margin: 0; font-size: 0.85rem; color: var(--muted-foreground) }
 b { color: var(--foreground) }
 
@@ -22,4 +21,8 @@ text { font-size: 10px; fill: var(--muted-foreground) }
 @media (min-width: 801px) and (max-width: 1200px) {
   .finish { grid-template-columns: 1fr 1fr; column-gap: 3rem }
   svg { grid-area: 1 / 2 / span 2 }
+}
+@media (max-width: 430px) {
+  header { flex-wrap: wrap; gap: 0.2rem }
+  #lateness { width: 100%; justify-items: start }
 }

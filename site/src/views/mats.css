@@ -9,14 +9,16 @@
 }
 .mat > header, .progress, .next, .scoreboard { padding-inline: 0.85rem; margin: 0 }
 .mat > header { display: flex; align-items: center; gap: 0.5rem; padding-top: 0.6rem }
-.referee { margin-inline-start: auto; color: var(--muted-foreground); white-space: nowrap }
+.referee { margin-inline-start: auto; color: var(--muted-foreground); text-align: end }
+.mat h2, .progress .badge { flex: none }
+.referee, .scoreboard span, .progress .status { white-space: normal; overflow-wrap: anywhere }
 
 .scoreboard {
   display: grid;
   grid-template-columns: 1fr auto 1fr;
   align-items: center;
   gap: 0.4rem;
-  height: 3rem;
+  min-height: 3rem;
   font-size: min(1rem, 5cqw);
   font-weight: 600;
 }
@@ -26,7 +28,7 @@
   letter-spacing: -0.02em;
 }
 .scoreboard span { justify-self: start; border-bottom: 3px solid }
-.scoreboard span:last-child { justify-self: end }
+.scoreboard span:last-child { justify-self: end; text-align: end }
 .scoreboard.free { display: flex; justify-content: center; color: var(--muted-foreground) }
 
 .progress {

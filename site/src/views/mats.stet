@@ -91,7 +91,7 @@ view Actions(mat: Mat, id: MatchId?, current: Play?) {
         disabled={not (id is some(called) and not session.today.can_withdraw(called))}
         on.click={session.open(:score(id else return))}
       >
-        "Enter score"
+        "Score"
       </button>
     } else {
       <button

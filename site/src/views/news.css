@@ -1,5 +1,6 @@
 p { margin: 0 }
 .line { display: flex; align-items: center; gap: 0.45rem; font-size: 0.9rem }
+.line span { overflow-wrap: anywhere }
 .line :global(svg) { flex: none }
 time { color: var(--muted-foreground); font-variant-numeric: tabular-nums }
 

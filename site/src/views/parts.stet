@@ -4,9 +4,14 @@ import widgets/dialog
 import ../draw { MatchId, TeamId }
 import ../session
 
+// A name that's longer than this may be broken, to fit its column.
+const unbroken_width = 10
+
 pub view TeamName(team: TeamId) {
-  <span class="team">
-    <i style.background-color={draw.color(team)}></i>{session.kind.team_name(team)}
+  name = session.kind.team_name(team)
+
+  <span class="team" class.long={name.char_count() > unbroken_width}>
+    <i style.background-color={draw.color(team)}></i>{name}
   </span>
 }
 

@@ -7,3 +7,4 @@ footer {
   background: var(--popover, var(--card));
 }
 .alert { width: 100%; margin: 0 }
+input { scroll-margin-bottom: 4rem }

@@ -1,6 +1,7 @@
 header { display: flex; flex-wrap: wrap; align-items: center; gap: 0.3rem 1rem }
 select {
   width: auto;
+  max-width: 100%;
   min-height: 0;
   height: 1.8rem;
   padding-block: 0;
