@@ -88,7 +88,47 @@ spec fn carries_on(before: Evening, after: Evening) -> Bool {
     and day.keeps_started(before.today, after.today)
 }
 
-// The page draws the mats from `plays`, so this is the rule as the organizer sees it.
+// No team has arrived and no match has ended. Any new call is timed from the later record's minute.
+spec fn only_adds_calls(before: Day, after: Day) -> Bool {
+  after.arrivals == before.arrivals and every id in 0..match_count {
+    after.bouts[id] == before.bouts[id]
+      or before.bouts[id] is none and after.under_way(id)?.called == after.now
+  }
+}
+
+spec fn has_same_reports(before: Day, after: Day) -> Bool {
+  after.arrivals == before.arrivals
+    and every id in 0..match_count { after.bouts[id]?.finish == before.bouts[id]?.finish }
+}
+
+spec fn fits(report: Report, today: Day) -> Bool {
+  match report {
+    :arrived(teams) => any team in teams { today.arrivals[team] is none }
+    :due(team, _) => today.arrivals[team] is none
+    :score(id, _) => today.under_way(id) is some(bout) and today.now - bout.called >= 3
+  }
+}
+
+// The record has gained just the arrivals or the score that were reported, as of this minute.
+spec fn only_adds(report: Report, before: Day, after: Day) -> Bool {
+  after.now == before.now
+    and (every team in 0..team_count {
+      if report is :arrived(teams) and teams.has(team) and before.arrivals[team] is none {
+        after.arrivals[team] == before.now
+      } else {
+        after.arrivals[team] == before.arrivals[team]
+      }
+    })
+    and every id in 0..match_count {
+      if report is :score(scored, score) and scored == id {
+        after.bouts[id]?.finish == day.Finish { at: before.now, score }
+      } else {
+        after.bouts[id]?.finish == before.bouts[id]?.finish
+      }
+    }
+}
+
+// The page draws the courts from `plays`, so this is the rule as the organizer sees it.
 pub proof fn no_team_is_shown_on_two_mats(evening: Evening, first: Mat, second: Mat) {
   require first != second
   claim if evening.plays.get(first) is some(a) and evening.plays.get(second) is some(b) {
@@ -116,6 +156,10 @@ pub fn Evening.new(setup: Setup) -> Evening {
 }
 
 pub fn Evening.real(own: Sheet) -> Evening {
+  claim result.kind == :real(own)
+  claim every arrival in result.today.arrivals { arrival is none }
+  claim every entry in result.today.bouts { entry is none }
+
   today = Day(own.rest, now: own.set_up)
   Evening { kind: :real(own), needs: needs.of_all(today), today }
 }
@@ -126,6 +170,8 @@ fn Evening.announce(edit self, what: Happening) { @news.push(News { at: @today.n
 
 // Lets a minute go by.
 pub fn Evening.tick(edit self) {
+  require @kind is :simulated(_)
+
   if @is_over() { return }
   @advance_clock()
   for mat in Mat.all { @play_minute(mat) }
@@ -147,6 +193,8 @@ pub fn Evening.run_to_next_call(edit self) {
 // nobody was there to see it.
 pub fn Evening.catch_up(edit self, minute: Minute) {
   require @kind is :real(_)
+  claim @today.now == max(old @today.now, minute)
+  claim only_adds_calls(old @today, @today)
 
   @today.advance_to(minute)
   @make_calls()
@@ -253,8 +301,12 @@ pub fn Evening.steady_plan(self) -> Plan {
 }
 
 fn Evening.make_calls(edit self) {
+  claim @today.now == old @today.now and only_adds_calls(old @today, @today)
+
   if Mat.all.all(mat => @today.on_mat(mat) is not none) { return }
   for booking in @steady_plan().waiting(@today).filter(it => it.start == @today.now) {
+    invariant @today.now == old @today.now and only_adds_calls(old @today, @today)
+
     @enter(:called(booking.mat, booking.id)) catch refusal {
       panic("the plan broke a rule: {refusal}")
     }
@@ -262,6 +314,14 @@ fn Evening.make_calls(edit self) {
 }
 
 fn Evening.enter(edit self, event: Event) {
+  claim @today.now == old @today.now
+  claim match event {
+    :called(_, _) => only_adds_calls(old @today, @today)
+    :changed(_) => has_same_reports(old @today, @today)
+    :reported(report) => succeeds == fits(report, old @today)
+      and (if succeeds { only_adds(report, old @today, @today) })
+  }
+
   match event {
     :called(mat, id) => @call(id, mat)
     :changed(change) => {
@@ -308,6 +368,7 @@ fn Evening.withdraw(edit self, id: MatchId) {
 // fails with a Refusal if the change can't be made.
 pub fn Evening.changed(self, change: Change) -> Evening {
   claim if succeeds { carries_on(self, result) and result.today.now == @today.now }
+  claim if succeeds { has_same_reports(@today, result.today) }
 
   var next = copy self
   next.enter(:changed(change))
@@ -348,6 +409,10 @@ fn Evening.carry_out(edit self, change: Change) {
 // Refusal if the report doesn't fit the record.
 pub fn Evening.reported(self, report: Report) -> Evening {
   require @kind is :real(_)
+  claim succeeds == fits(report, @today)
+  claim if succeeds {
+    carries_on(self, result) and only_adds(report, @today, result.today)
+  }
 
   var next = copy self
   next.enter(:reported(report))
@@ -357,6 +422,8 @@ pub fn Evening.reported(self, report: Report) -> Evening {
 
 fn Evening.take_down(edit self, report: Report) {
   require @kind is :real(_)
+  claim succeeds == fits(report, old @today)
+  claim if succeeds { only_adds(report, old @today, @today) }
 
   match report {
     :arrived(teams) => {
@@ -406,6 +473,8 @@ pub fn Evening.journal(self) -> Journal? {
 // Brings a real evening back, and makes no call of its own. Each line goes through Day again, and
 // one that's refused is passed over, as in `replay`.
 pub fn restore(kept: Journal) -> Evening {
+  claim result.kind == :real(kept.sheet) and result.today.now >= kept.now
+
   var evening = Evening.real(kept.sheet)
   for line in kept.lines {
     evening.today.advance_to(line.at)

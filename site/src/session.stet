@@ -22,7 +22,14 @@ pub table Speed | title: Str | minute: Duration {
   fast          | "10×"      | 100ms
 }
 
-pub type Dialog = change_call(Mat) | choose_next(Mat) | match_details(MatchId) | due_time(TeamId) | score(MatchId) | new_evening | help
+pub type Dialog =
+  | change_call(Mat)
+  | choose_next(Mat)
+  | match_details(MatchId)
+  | due_time(TeamId)
+  | score(MatchId)
+  | new_evening
+  | help
 
 live saved =
   storage.slot("evening", Diary {}, on.outside_change: if not @is_real { follow_other_tab() })

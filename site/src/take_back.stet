@@ -10,6 +10,10 @@ pub data Undone { evening: Evening, report: Report, withdrawn: List<MatchId> }
 
 // Takes back the organizer's latest score or marking of arrival, or fails with an Obstacle.
 pub fn latest(current: Evening) -> Undone {
+  claim if succeeds {
+    result.evening.kind == current.kind and result.evening.today.now >= current.today.now
+  }
+
   kept = current.journal() else panic("a simulated evening is undone by its diary")
   last = kept.lines.find_last_where(line => line.event is not :called(_, _))
     else fail Obstacle.nothing_done

@@ -94,8 +94,10 @@ pub fn field_label(role: Role, at: Int) -> Text {
 pub fn mistake(found: Mistake) -> Text {
   match found {
     :blank(role, at) => "{field_label(role, at)} needs a name."
-    :too_long(role, at) => "{field_label(role, at)} has a name of over {sheet.longest_name} characters."
-    :same_name(role, first, second) => "{field_label(role, first)} and {field_label(role, second)} can't have the same name."
+    :too_long(role, at) =>
+      "{field_label(role, at)} has a name of over {sheet.longest_name} characters."
+    :same_name(role, first, second) =>
+      "{field_label(role, first)} and {field_label(role, second)} can't have the same name."
     :no_start => "Give a time for the start."
     :no_closing => "Give the time that the hall closes."
     :bad_rest => "Agree on a rest of 0 to 60 minutes."

@@ -16,7 +16,13 @@ pub view NewEvening() {
   var choice: Choice = if session.is_real { :real } else { :simulated }
 
   <Modal title="New evening">
-    <tabs.Tabs id="kinds" aria-label="Kind of evening" items={Choice.all} selected={@choice} on.select={@choice = value}>
+    <tabs.Tabs
+      id="kinds"
+      aria-label="Kind of evening"
+      items={Choice.all}
+      selected={@choice}
+      on.select={@choice = value}
+    >
       view label(tab) { {tab.title} }
     </tabs.Tabs>
     <tabs.Panel id="kinds">
@@ -55,9 +61,7 @@ view SimulatedForm() {
     <label>
       "Evening number"
       <input inputmode="numeric" required value={edit @seed}/>
-      <small>
-        "The same number and trouble give the same evening, so you can race a friend."
-      </small>
+      <small>"The same number and trouble give the same evening, so you can race a friend."</small>
     </label>
     <footer>
       <button type="button" on.click={session.close()}>"Cancel"</button>

@@ -8,7 +8,11 @@ import ../session { clock }
 import ../words { span }
 
 pub view Summary() {
-  live unaided: Minute? = if session.kind is :simulated(setup) { review.unaided_finish(setup) } else { none }
+  live unaided: Minute? = if session.kind is :simulated(setup) {
+    review.unaided_finish(setup)
+  } else {
+    none
+  }
 
   final = session.today.bouts[final_match] else return
   champions = final.winner() else return

@@ -22,7 +22,13 @@ pub view TopBar() {
       <button
         class="ghost icon"
         aria-label="Undo"
-        data-tip={if session.is_real { "Take back your last score or arrival" } else { "Go back to just before your last change" }}
+        data-tip={
+          if session.is_real {
+            "Take back your last score or arrival"
+          } else {
+            "Go back to just before your last change"
+          }
+        }
         disabled={not session.is_real and session.tonight.changes.is_empty()}
         on.click={session.undo()}
       >
