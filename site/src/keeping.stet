@@ -18,6 +18,7 @@ pub fn read_again() -> Bool {
   latest = Storage.get(:local, key)
   if latest == @text { return false }
   @text = latest
+  @has_failed = false
   true
 }
 

@@ -156,6 +156,16 @@ test "the page says so for as long as it can't save, and then saves all of it" {
   expect record_on(tab)[0] == "7:03 A3: Kagal beat Ajara 9–8"
 }
 
+test "a tab that couldn't save still follows another" {
+  tab = after_two_scores("7:00")
+  tab.set_storage_full(true)
+  tab.click("Mark Uttur arrived")
+  expect tab.count(css(".top-bar .alert")) == 1
+  tab.set_storage_full(false)
+  tab.store(:local, key, none)
+  expect tab.is_visible("Play") and tab.count(css(".top-bar .alert")) == 0
+}
+
 test "a real evening that can't be read, or not all of it, isn't dropped without a word" {
   tab = after_two_scores("6:41")
   saved = tab.stored(:local, key)
