@@ -23,7 +23,7 @@ live first_minute = if -90 <= session.today.now < 0 {
 live axis_minutes = @last_minute - @first_minute
 
 // A real evening can be left for days. It then scrolls, so that its matches can still be read.
-const most_minutes_a_rem = 15
+const most_minutes_a_rem = 13
 const most_labels = 400
 
 pub fn percent(minutes: Int) -> F64 { 100.0 * F64(minutes) / F64(@axis_minutes) }
