@@ -1,8 +1,9 @@
 # Running Late
 
-A console for a kabaddi tournament: sixteen teams, three mats and one simulated evening, in which
-matches overrun, ties go to extra raids and a bus is late. It calls a match whenever a mat is free,
-keeps the pool tables and the bracket, and forecasts each team's warm-up and the finish.
+A console for a kabaddi tournament: sixteen teams, three mats and one evening. That's either a real
+one, with your own teams and scores, or a simulated one, in which matches overrun, ties go to extra
+raids and a bus is late. It calls a match whenever a mat is free, keeps the pool tables and the
+bracket, and forecasts each team's warm-up and the finish.
 
 It's a web page with no server, written in Stet. Stet's pages are experimental, and this one has
 been tried only in Chromium.
@@ -12,9 +13,19 @@ been tried only in Chromium.
     stet prove
     stet release        # writes the site to site/dist
 
+## Questions for the owner
+
+1. **How should a wrong score be put right, once Undo can't?** It can't be, so a slip that's noticed
+   after the next match has started stays in the table.
+2. **What if a team never comes?** There's no walkover. To finish the evening, you have to mark it
+   arrived, and enter a score for each of its matches.
+3. **Should a page that's out of sight make calls?** It doesn't, since nobody would announce them.
+4. **May Undo be pressed again?** It may, and takes back the thing before, by the same rule.
+
 ## Using it
 
-Press **Play**, or step with **Next call**. Try to finish before the hall closes at 10:45.
+The page first opens on a simulated evening. Press **Play**, or step with **Next call**. Try to
+finish before the hall closes at 10:45.
 
 - **Change call** swaps a match during the three minutes that its teams walk on.
 - **Choose next** keeps a mat for a match, even if the mat has to stand empty.
@@ -30,6 +41,7 @@ If a saved evening can't be read, or has a change that can no longer be made, th
 ## A real evening
 
 **New evening** also sets up a real one, with the same format, calls, changes, warm-ups and forecast.
+It has no Play, speeds, skipping, Injury, running score, Try this one again or comparison.
 
 - **Setting up.** Give sixteen teams in draw order, four referees, the start, the hall's closing
   time, the rest and the length of a half (5 to 20 minutes). The form offers the present evening's.
@@ -58,16 +70,18 @@ If a saved evening can't be read, or has a change that can no longer be made, th
 
 ### Proved
 
-These hold for the console's calls and the organizer's alike.
+These hold for the console's calls and the organizer's alike, in both kinds of evening, and after
+Undo or a reload.
 
 **Calls** (`day.stet`, `evening.stet`)
 
 - A match is called only when both of its teams are settled and have arrived, and each has had the
-  agreed rest since its last final whistle.
+  agreed rest since its last final whistle. Nothing is called before the start.
 - No team or referee is in two matches at once, and no mat has two.
 - The matches on the mats are just those that the record has under way, each on its own mat and
   with its own teams.
-- A late team is present from the minute that its own bus arrives, and any other from the start.
+- In a simulated evening, a late team is present from the minute that its own bus arrives, and any
+  other from the start.
 - The record never refuses a call that keeps those rules, once it has found both teams settled. It
   finds a side settled at the latest when all the matches that decide it are over.
 
@@ -77,10 +91,21 @@ These hold for the console's calls and the organizer's alike.
   or a minute going by.
 - A call can be withdrawn for three minutes. After that, its teams, mat and referee are final.
 - A match never ends level. As an evening goes on, no result changes, and nor does the agreed rest.
-- **That stops at Undo and New evening, which replace the record.** Undo drops every result since
-  your last change, and New evening or Try this one again drops them all. A reload rebuilds the
-  record from what's saved, and so does a change in another tab. The compiler checks that nothing
-  else on the page builds an evening afresh, apart from the summary's comparison (`app.stet`).
+- **That stops at Undo and New evening, which replace the record.** A simulated evening's Undo drops
+  every result since your last change, a real one's may drop a score, and New evening or Try this
+  one again drops them all. A reload rebuilds the record from what's saved, and so does a change in
+  another tab. The compiler checks that nothing else on the page builds an evening afresh, apart
+  from the summary's comparison (`app.stet`).
+
+**A real evening** (`evening.stet`, `day.stet`, `take_back.stet`)
+
+- It begins with no arrival and no call. A marking adds just those teams, and a score just that
+  result, at the evening's present minute. Neither the clock nor a change of calls adds either.
+- A score is taken just when its match is past its walk on and has no score yet, and its points are
+  from 0 to 999 and not level.
+- When the clock catches up, every earlier call stays as it was, and any new one is timed from then.
+- The clock doesn't go back, whether by the device's, by Undo or by bringing back what's saved. That
+  those last two keep the rest of the record is only tested.
 
 **Pools** (`pool.stet`, `day.stet`)
 
@@ -95,10 +120,12 @@ These hold for the console's calls and the organizer's alike.
 
 - No team's warm-up is due while it's on its bus or in a match. Nor is one listed for before the
   bus is due, or before the timeline ends that match.
+- A team that's absent from a real evening is listed as due, or as overdue once its time has passed.
+  Its warm-up is never due yet, nor before that time, and if it's overdue, is ten minutes or more away.
 - A row that isn't marked "earliest" starts ten minutes before the timeline's call to its match, or
   else as soon as the team is free. If that match has both teams settled, the row's team is one of
   them. Finding a team's next match, and which rows get the mark, is only tested.
-- A team is listed as on its bus or on a mat just when it is. One that's listed as ready has had
+- A team is listed as absent or on a mat just when it is. One that's listed as ready has had
   its rest, and one that's resting has the right time.
 
 The proofs take the draw as given: who meets whom, and which places and winners lead to which
@@ -126,9 +153,14 @@ rule out a panic.
 - That the result on the record, and in the announcements, is the one that was played.
 - That an evening ends whatever the organizer does, and comes back the same after a reload, and
   that Undo brings back the evening as it was before the change.
+- That a real evening's record is the same after a reload and in a second tab, even one that has
+  slept or saves at the same instant. That its Undo takes back just the one deed and the calls since,
+  and never a match that has started.
+- The checks on the setup form, reading the device's clock, asking before a real evening is replaced,
+  and saying when it can't be saved.
 - That if matches end when the timeline says and the organizer changes nothing, a team that waits
   on a result is never called before its listed warm-up, whoever wins. A team that's listed as out
-  plays no more.
+  plays no more. Both are tried on simulated evenings.
 - The simulation and the forecast, and that the forecast doesn't use what tonight has in store. Of
   60 simulated evenings, at least 42 end within the range that was forecast. Over many more, it's
   about two in three (see Limits).
@@ -163,8 +195,8 @@ rule out a panic.
   - A pool's table sometimes leaves a team a chance that no score really gives it. That team stays
     in the list, at the timeline's time.
 - **The likely finish** is the average of a hundred futures, with overruns from other simulated
-  evenings. It uses only what the organizer can see, and not what tonight has in store. How late
-  that is is worded as a forecast until the evening ends.
+  evenings. It uses only what the organizer can see, and not what tonight has in store. Its
+  lateness is worded as a forecast until the evening ends.
 - **A timeline that's too wide for the screen** opens at Now, and follows it until you scroll it.
 
 ## Limits
@@ -179,10 +211,13 @@ rule out a panic.
   no score can save still shows a chance, and is told to warm up. On 3 in 1,000, a place is locked a
   match later than it could be.
 - **A simulated evening doesn't ask before it drops results,** and there's no Redo.
+- **A real evening is kept in one browser on one device.** A browser that's killed, as by a flat
+  battery, can lose its last minute of saves.
+- **A device's clock that's put forward by mistake** takes the evening with it, which then waits.
 
 ## The code
 
-It's all in `site/src`. Only `session.stet`, `app.stet` and `views/` have vars or views.
+It's all in `site/src`. Only `session`, `keeping`, `app` and `views/` have vars or views.
 
 | Files | Job |
 |-|-|
@@ -190,6 +225,8 @@ It's all in `site/src`. Only `session.stet`, `app.stet` and `views/` have vars o
 | `needs`, `plan` | What depends on each match, and the plan that proposes calls |
 | `play`, `luck` | The simulated matches and buses |
 | `evening`, `diary` | Running an evening, changing it and replaying it |
+| `kind`, `sheet` | The names and times of each kind of evening, and setting up a real one |
+| `journal`, `take_back`, `keeping` | What's saved of a real evening, its Undo, and saving it |
 | `forecast`, `warm_up`, `earliest`, `itinerary`, `review` | The figures that the page shows |
 | `words`, `announcer` | Its sentences |
 
@@ -197,6 +234,7 @@ The page uses Stet's look, data tables, dialogs, tabs, menus, toasts, tooltips, 
 It leaves out these parts:
 
 - `extra/sortable`, since the queue isn't an order to drag. It follows from rest and results.
+- `extra/data_table` for Arrivals, which is a list of buttons that flows into columns.
 - `extra/undo`, since the saved diary is already a history, and one that outlasts a reload.
 - `extra/zoomable` and `extra/panes`, since the whole evening fits a laptop's width, and scrolls
   sideways on a phone.
