@@ -121,7 +121,8 @@ Undo or a reload.
 - No team's warm-up is due while it's on its bus or in a match. Nor is one listed for before the
   bus is due, or before the timeline ends that match.
 - A team that's absent from a real evening is listed as due, or as overdue once its time has passed.
-  Its warm-up is never due yet, nor before that time, and if it's overdue, is ten minutes or more away.
+  Its warm-up is still to come, and no sooner than that time. If it's overdue, its warm-up is at
+  least ten minutes away.
 - A row that isn't marked "earliest" starts ten minutes before the timeline's call to its match, or
   else as soon as the team is free. If that match has both teams settled, the row's team is one of
   them. Finding a team's next match, and which rows get the mark, is only tested.
