@@ -15,12 +15,10 @@ been tried only in Chromium.
 
 ## Questions for the owner
 
-1. **How should a wrong score be put right, once Undo can't?** It can't be, so a slip that's noticed
-   after the next match has started stays in the table.
-2. **What if a team never comes?** There's no walkover. To finish the evening, you have to mark it
-   arrived, and enter a score for each of its matches.
-3. **Should a page that's out of sight make calls?** It doesn't, since nobody would announce them.
-4. **May Undo be pressed again?** It may, and takes back the thing before, by the same rule.
+1. **What if a wrong score has sent the wrong team into a match that has started?** The ticket
+   doesn't say. The correction is refused, and the page names that match, since a match is only ever
+   between the teams that the results settled on, and its teams are final from its first whistle.
+   If that match is still walking on, the correction is taken and its call is withdrawn.
 
 ## Using it
 
@@ -51,7 +49,7 @@ It has no Play, speeds, skipping, Injury, running score, Try this one again or c
 - **The clock** is the device's, and doesn't stop for a dialog. If the device's goes back, the
   evening's waits. Nothing is called before the start. A call that falls due while the page is
   closed or asleep is made when it's next open, and timed from then. A page that's out of sight,
-  behind another tab or a locked screen, counts as asleep.
+  behind another tab or a locked screen, counts as asleep, since nobody would announce its calls.
 - **Arrivals.** A team is absent until you mark it, singly or with all the rest. It's due at the
   start unless you give another time, which is taken as the nearest such time to now, or to the
   start if that's still to come. From the minute after, it's overdue, and planned for as ten minutes
@@ -59,12 +57,23 @@ It has no Play, speeds, skipping, Injury, running score, Try this one again or c
 - **Scores.** After a match's walk on, enter its final score: whole numbers from 0 to 999, never
   level. The minute that you save is the final whistle. Until then the match goes on. It's forecast
   to end after its scheduled time and a usual evening's overrun, or in a minute if that has passed.
+- **Correct score** is offered when you open a finished match, even once the evening is over, and as
+  often as you like. It takes the same scores. The match keeps its call, mat, referee and final
+  whistle, and all else goes by the new score. The log keeps the first result and gains the
+  correction, with any place that it settles or reopens. Saving the score unchanged does nothing.
+  - If it changes who's in a knockout match, or leaves that unsettled, a call that's still walking on
+    is withdrawn, and the console calls afresh. If that match has started or is over, the correction
+    is refused. A match that's lined up goes back to the console if it's no longer settled.
+  - Whenever a correction isn't taken, the page says why and changes nothing.
 - **Undo** takes back the last thing that you did, if that was a score or a marking of arrival, and
   every match called since is still walking on. Those calls are withdrawn and leave the log, the
-  console calls afresh, and the clock doesn't go back. Otherwise it says why it can't.
-- **Keeping it.** The record has just the arrivals and scores that you entered, and the calls made
-  while the page was open. A reload or a second tab never loses, adds or moves one. Replacing an
-  unfinished real evening asks first. If one can't be saved, the page says so until it can.
+  console calls afresh, and the clock doesn't go back. Otherwise it says why it can't. Pressed
+  again, it takes back the thing before, by the same rule. It never takes back a correction, or
+  anything before one.
+- **Keeping it.** The record has just the arrivals, scores and corrections that you entered, and the
+  calls made while the page was open. A reload or a second tab never loses, adds or moves one.
+  Replacing an unfinished real evening asks first. If one can't be saved, the page says so until it
+  can.
 
 ## The rules
 
@@ -212,6 +221,8 @@ rule out a panic.
   no score can save still shows a chance, and is told to warm up. On 3 in 1,000, a place is locked a
   match later than it could be.
 - **A simulated evening doesn't ask before it drops results,** and there's no Redo.
+- **There's no walkover.** To finish an evening without a team that never comes, mark it arrived,
+  and enter a score for each of its matches.
 - **A real evening is kept in one browser on one device.** A browser that's killed, as by a flat
   battery, can lose its last minute of saves.
 - **A device's clock that's put forward by mistake** takes the evening with it, which then waits.
