@@ -114,6 +114,15 @@ pub spec fn keeps_results(before: Bouts, after: Bouts) -> Bool {
   }
 }
 
+// A match that's over is still there, with the same call and the same final whistle.
+pub spec fn keeps_whistles(before: Bouts, after: Bouts) -> Bool {
+  every id in 0..match_count {
+    if before[id] is some(was) and was.finish is some(end) {
+      after[id] is some(bout) and is_same_call(was, bout) and bout.finish?.at == end.at
+    }
+  }
+}
+
 // More results only rule out ways for a pool to end.
 proof fn all_stay_settled(before: Bouts, after: Bouts) {
   require keeps_results(before, after)
@@ -191,8 +200,10 @@ pub type Day {
       0 <= bout.called <= @now and (if bout.finish is some(end) { bout.called <= end.at <= @now })
     }
   }
-  // A result is never changed or taken back, and nor is the agreed rest.
-  claim every method { keeps_results(old @bouts, @bouts) and @rest == old @rest }
+  // Only a correction changes a score.
+  claim every method except [correct] { keeps_results(old @bouts, @bouts) }
+  // A final whistle is never moved or taken back, and nor is the agreed rest.
+  claim every method { keeps_whistles(old @bouts, @bouts) and @rest == old @rest }
   // Nor is a call, once its first whistle has blown.
   claim every method { keeps_started(old self, self) }
   // The clock never goes back, and an arrival is never changed.
@@ -262,6 +273,16 @@ spec fn Day.is_decided(self, side: Side) -> Bool {
   }
 }
 
+fn entrant_of(bouts: Bouts, side: Side) -> TeamId? {
+  claim if result is some(team) { is_settled(bouts, side, team) }
+
+  match side {
+    :team(team) => team
+    :place(group, place) => draw.team_in(group, try pool.holder(results_of(bouts, group), place))
+    :winner(id) => (try bouts[id]).winner()
+  }
+}
+
 // The team that a side belongs to, if it's settled.
 pub fn Day.entrant(self, side: Side) -> TeamId? {
   claim if result is some(team) { is_settled(@bouts, side, team) }
@@ -269,11 +290,7 @@ pub fn Day.entrant(self, side: Side) -> TeamId? {
   // A side is found as soon as the matches that decide it are over, if not before.
   claim if @is_decided(side) { result is not none }
 
-  match side {
-    :team(team) => team
-    :place(group, place) => draw.team_in(group, try pool.holder(@results(group), place))
-    :winner(id) => (try @bouts[id]).winner()
-  }
+  entrant_of(@bouts, side)
 }
 
 // A match's two teams, if both are settled.
@@ -344,6 +361,10 @@ pub type Refusal =
   | already_here
   | not_started
   | already_scored
+  | no_score
+  | same_score
+  // This match has started, and a correction would leave it without one of its teams.
+  | would_upset(MatchId)
 
 // Why a team can't be called now, if it can't.
 pub fn Day.hindrance(self, team: TeamId) -> Refusal? {
@@ -425,6 +446,33 @@ pub fn Day.finish(edit self, id: MatchId, score: Score) {
 
   if edit @bouts[id] is some(bout) { bout.finish = Finish { at: @now, score } }
   proof all_stay_settled(old @bouts, @bouts)
+}
+
+// Whether a match has been called with teams that these results don't settle on.
+fn is_upset(bouts: Bouts, id: MatchId) -> Bool {
+  bout = bouts[id] else return false
+  (home, away) = draw.sides(id)
+  entrant_of(bouts, home) != bout.home or entrant_of(bouts, away) != bout.away
+}
+
+// Changes a finished match's score, and withdraws any call that rested on the old one.
+pub fn Day.correct(edit self, id: MatchId, score: Score) {
+  claim if fails { identical(self, old self) }
+
+  bout = @bouts[id] else fail Refusal.no_score
+  end = bout.finish else fail Refusal.no_score
+  if end.score == score { fail Refusal.same_score }
+  var amended: Bouts = copy @bouts
+  amended[id] = Bout { ..bout, finish: Finish { at: end.at, score } }
+
+  var kept = copy amended
+  for other in 0..match_count {
+    if not is_upset(amended, other) { continue }
+    if not @can_withdraw(other) { fail Refusal.would_upset(other) }
+    kept[other] = none
+  }
+
+  @bouts = kept
 }
 
 pub fn Day.check_in(edit self, team: TeamId) {

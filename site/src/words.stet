@@ -84,6 +84,10 @@ pub fn refusal(kind: Kind, reason: Refusal) -> Text {
     :already_here => "They've already arrived"
     :not_started => "That match hasn't started"
     :already_scored => "That match already has its score"
+    :no_score => "That match has no score to correct"
+    :same_score => "That match already has that score"
+    :would_upset(id) =>
+      "It's too late for that score, since {draw.code(id)} has started, and it could change who's in it"
   }
 }
 
