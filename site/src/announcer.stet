@@ -1,5 +1,5 @@
 // Puts what has happened into words.
-import ./day { Bout }
+import ./day { Bout, Score }
 import ./diary { Setup }
 import ./draw { MatchId, code }
 import ./evening { Happening }
@@ -18,7 +18,9 @@ pub fn say(kind: Kind, what: Happening) -> Text {
     :halted(id, reason) => "{code(id)} is stopped: {reason.title.lower_ascii()}."
     :tied(id, points) => "{code(id)} is tied at {points}–{points}, and goes to extra raids."
     :finished(id, bout) => result(kind, id, bout)
+    :corrected(id, bout, was) => correction(kind, id, bout, was)
     :settled(side, team) => "{kind.team_name(team)} are settled as {side.label()}."
+    :reopened(side) => "{side.label()} is no longer settled."
     :bus_late(team, due) =>
       "{kind.team_name(team)}'s bus is late, and now due at {clock(kind, due)}."
     :bus_arrived(team) => "{kind.team_name(team)}'s bus has arrived."
@@ -35,6 +37,13 @@ pub fn result(kind: Kind, id: MatchId, bout: Bout) -> Text {
   } else {
     "{code(id)}: {away} beat {home} {score.away}–{score.home}."
   }
+}
+
+// Both scores are in the order of the teams, so that a swap shows.
+fn correction(kind: Kind, id: MatchId, bout: Bout, was: Score) -> Text {
+  score = bout.finish?.score else panic("only a finished match is corrected")
+  teams = "{kind.team_name(bout.home)} v {kind.team_name(bout.away)}"
+  "{code(id)}: {teams} is corrected from {was.home}–{was.away} to {score.home}–{score.away}."
 }
 
 expect say(:simulated(Setup {}), :tied(24, 19)) == "QF1 is tied at 19–19, and goes to extra raids."

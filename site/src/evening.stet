@@ -17,7 +17,9 @@ pub type Happening =
   | halted(MatchId, Stoppage)
   | tied(MatchId, points: Int)
   | finished(MatchId, Bout)
+  | corrected(MatchId, Bout, was: Score)
   | settled(Side, TeamId)
+  | reopened(Side)
   | bus_late(TeamId, due: Minute)
   | bus_arrived(TeamId)
   | due(TeamId, Minute)
@@ -76,6 +78,8 @@ pub type Evening {
   // The record keeps the rest that was agreed, and is never swapped for one that has lost a match.
   claim @today.rest == @kind.rest()
   claim every method { carries_on(old self, self) }
+  // Only a correction changes a score. `enter` says so of the other events.
+  claim every method except [correct, enter] { day.keeps_results(old @today.bouts, @today.bouts) }
 
 spec fn late_buses(kind: Kind) -> [Bus] {
   if kind is :simulated(setup) { setup.luck.buses(setup.seed) } else { [] }
@@ -84,7 +88,7 @@ spec fn late_buses(kind: Kind) -> [Bus] {
 spec fn carries_on(before: Evening, after: Evening) -> Bool {
   after.kind == before.kind
     and after.today.now >= before.today.now
-    and day.keeps_results(before.today.bouts, after.today.bouts)
+    and day.keeps_whistles(before.today.bouts, after.today.bouts)
     and day.keeps_started(before.today, after.today)
 }
 
@@ -243,13 +247,19 @@ fn Evening.play_minute(edit self, mat: Mat) {
 }
 
 fn Evening.record_result(edit self, id: MatchId, score: Score) {
-  were_open = draw.qualifying_places().filter(side => @today.entrant(side) is none)
+  before = copy @today
   @plays.retain((_, current) => current.id != id)
   @today.finish(id, score)
   @needs = needs.of_all(@today)
   @announce(:finished(id, @today.bouts[id] else panic("a match that finishes was called")))
-  for side in were_open {
-    if @today.entrant(side) is some(team) { @announce(:settled(side, team)) }
+  @announce_places(before)
+}
+
+fn Evening.announce_places(edit self, before: Day) {
+  for side in draw.qualifying_places() {
+    holder = @today.entrant(side)
+    if holder == before.entrant(side) { continue }
+    @announce(if holder is some(team) { :settled(side, team) } else { :reopened(side) })
   }
 }
 
@@ -320,6 +330,7 @@ fn Evening.enter(edit self, event: Event) {
     :changed(_) => has_same_reports(old @today, @today)
     :reported(report) => succeeds == fits(report, old @today)
       and (if succeeds { only_adds(report, old @today, @today) })
+    :corrected(_, _) => true
   }
 
   match event {
@@ -329,6 +340,7 @@ fn Evening.enter(edit self, event: Event) {
       @changes.push(Entry { at: @today.now, change })
     }
     :reported(report) => @take_down(report)
+    :corrected(id, score) => @correct(id, score)
   }
 
   if @kind is :real(_) {
@@ -444,6 +456,35 @@ fn Evening.take_down(edit self, report: Report) {
       if @today.bouts[id] is none or @today.can_withdraw(id) { fail Refusal.not_started }
       @record_result(id, score)
     }
+  }
+}
+
+// A real evening with a finished match's score put right, and the calls that follow from that. It
+// fails with a Refusal if the record won't take the score.
+pub fn Evening.corrected(self, id: MatchId, score: Score) -> Evening {
+  require @kind is :real(_)
+
+  var next = copy self
+  next.enter(:corrected(id, score))
+  next.make_calls()
+  next
+}
+
+fn Evening.correct(edit self, id: MatchId, score: Score) {
+  require @kind is :real(_)
+
+  before = copy @today
+  @today.correct(id, score)
+  @needs = needs.of_all(@today)
+
+  // As in `carry_out`, no mat may wait for a match that isn't settled.
+  @orders.lined_up.retain((_, kept) => @today.teams(kept) is not none)
+
+  was = before.bouts[id]?.finish?.score else panic("a match that's corrected had a score")
+  @announce(:corrected(id, @today.bouts[id] else panic("it's still on the record"), was))
+  @announce_places(before)
+  for other, entry in before.bouts {
+    if entry is not none and @today.bouts[other] is none { @announce(:withdrawn(other)) }
   }
 }
 

@@ -1,6 +1,8 @@
 import random
+import ./announcer
 import ./helpers {
-  after_any_deed, any_change, everyone, mat_calls, real_evening, usual_form, watch_until,
+  after_any_deed, any_change, any_score, everyone, mat_calls, play_until, real_evening, usual_form,
+  watch_until,
 }
 import ./luck { Luck }
 import ./pool
@@ -227,14 +229,7 @@ test "a real match takes one score, after its walk on, and goes on until then" {
 
 test "a real evening in which every match takes its 21 minutes keeps to the programme" {
   var evening = real_evening(everyone)
-  while not evening.is_over() {
-    watch_until(edit evening, evening.today.now + 1)
-    for id in 0..match_count {
-      if evening.today.bouts[id]?.called != evening.today.now - 21 { continue }
-      evening = evening.reported(:score(id, Score { home: 30, away: 20 }))
-    }
-  }
-
+  play_until(edit evening, it => it.is_over())
   expect [24, 25, 26, 27, 30].map(id => words.versus(evening, id)) == [
     "Kagal v Shirol",
     "Vadgaon v Malkapur",
@@ -243,6 +238,124 @@ test "a real evening in which every match takes its 21 minutes keeps to the prog
     "Kagal v Panhala",
   ]
   expect end_of(evening, draw.final_match) == 4 * 60 + 52
+}
+
+const swapped = Score { home: 20, away: 30 }
+
+fn announced_since(before: Evening, after: Evening) -> List<Text> {
+  after.news[before.news.size..].map(news => announcer.say(after.kind, news.what))
+}
+
+test "a correction that swaps two places has their quarter-finals called afresh" {
+  var evening = real_evening(everyone)
+  play_until(edit evening, it => it.today.now == 149)
+  expect mat_calls(evening) == ["QF3 at 147", "D5 at 147", "QF1 at 147"]
+  after = evening.corrected(4, swapped)
+  expect mat_calls(after) == ["QF1 at 149", "D5 at 147", "QF3 at 149"]
+  expect announced_since(evening, after) == [
+    "A5: Kagal v Hupari is corrected from 30–20 to 20–30.",
+    "Hupari are settled as Pool A winner.",
+    "Kagal are settled as Pool A second.",
+    "QF1: the call is withdrawn.",
+    "QF3: the call is withdrawn.",
+    "QF1: Hupari and Shirol to Mat 1. 2 matches depend on it.",
+    "QF3: Panhala and Kagal to Mat 3. 2 matches depend on it.",
+  ]
+
+  watch_until(edit evening, 150)
+  expect evening.corrected(4, swapped) fails Refusal.would_upset(24)
+}
+
+test "a mat isn't kept for a match that a correction unsettles" {
+  var evening = real_evening(everyone)
+  play_until(edit evening, it => it.today.now == 126)
+  evening = evening.changed(:line_up(:two, 24)).changed(:line_up(:one, 22)).changed(:hold(26))
+  expect evening.corrected(4, swapped).orders == evening.orders
+
+  // With a win in A6, Ajara could now pass both Kagal and Hupari.
+  var after = evening.corrected(2, swapped)
+  expect announced_since(evening, after) == [
+    "A3: Kagal v Ajara is corrected from 30–20 to 20–30.",
+    "Pool A winner is no longer settled.",
+    "Pool A second is no longer settled.",
+  ]
+  expect after.orders.lined_up.values() == [22] and after.orders.is_holding(26, 126)
+  play_until(edit after, it => it.is_over())
+}
+
+// Who would take a side if one match had this score. It works from the scores alone.
+fn model_entrant(today: Day, side: Side, id: MatchId, score: Score) -> TeamId? {
+  scores =
+    all_matches.map(it => if it == id { some(score) } else { today.bouts[it]?.finish?.score })
+  margins: List<pool.Margin?> = scores.map(entry => entry.map(it => it.home - it.away))
+  match side {
+    :team(team) => team
+    :place(group, place) => 4 * group + (try pool.holder(margins[6 * group..6 * group + 6], place))
+    :winner(earlier) => {
+      bout = try today.bouts[earlier]
+      if (try margins[earlier]) > 0 { bout.home } else { bout.away }
+    }
+  }
+}
+
+fn expect_model_correction(before: Evening, id: MatchId, score: Score) {
+  was = before.today
+  some(Bout { finish: some(end), .. }) = was.bouts[id] else {
+    expect before.corrected(id, score) fails Refusal.no_score
+    return
+  }
+
+  upset = all_matches.filter(
+    other => was.bouts[other] is some(bout)
+      and sides_of(other).map(side => model_entrant(was, side, id, score))
+        != [some(bout.home), some(bout.away)]
+  )
+  has_started = any other in upset {
+    was.bouts[other] is some(bout) and was.now - bout.called >= 3
+  }
+
+  if has_started or score == end.score {
+    expect before.corrected(id, score) fails _
+    return
+  }
+
+  after = before.corrected(id, score)
+  expect after.today.now == was.now and after.today.arrivals == was.arrivals
+  for other, entry in after.today.bouts {
+    if other == id {
+      expect entry == was.bouts[id].map(it => Bout { ..it, finish: day.Finish { ..end, score } })
+    } else if was.bouts[other] is none or upset.has(other) {
+      expect entry is none or entry?.called == was.now and entry?.finish is none
+    } else {
+      expect entry == was.bouts[other]
+    }
+  }
+
+  expect after.news[..before.news.size] == before.news and after.needs == needs.of_all(after.today)
+  expect model_calls(after.today, after.orders, highest_in_table).is_empty()
+  again = restore(after.journal() else panic("it's real"))
+  expect again.today == after.today and again.news == after.news and again.orders == after.orders
+}
+
+test "a correction is taken unless a match that has started rests on the old score" (
+  rest: day.Rest,
+  seed: u16,
+) {
+  set_time_limit(120s)
+  var evening = real_evening(everyone, sheet.Form { ..usual_form(), rest })
+  var rng = random.new(seed)
+
+  // Most can go wrong in the minutes after a knockout match's call.
+  awaited = rng.between(draw.pool_match_count - 2, draw.final_match)
+  while evening.today.bouts[awaited] is none {
+    evening = after_any_deed(evening, edit rng) catch _ { copy evening }
+    evening.catch_up(evening.today.now + rng.below(9))
+  }
+
+  evening.catch_up(evening.today.now + rng.below(4))
+  for _ in 0..4 {
+    expect_model_correction(evening, rng.below(awaited), any_score(edit rng))
+  }
 }
 
 // What follows is a slow model of the console's calls, from README.md. It asks Day what's allowed,

@@ -84,6 +84,18 @@ pub fn watch_until(edit current: Evening, minute: Int) {
   while current.today.now < minute { current.catch_up(current.today.now + 1) }
 }
 
+// Runs a real evening in which the first-named team wins each match 30–20, 21 minutes after its
+// call.
+pub fn play_until(edit current: Evening, is_done: fn(Evening) -> Bool) {
+  while not is_done(current) {
+    watch_until(edit current, current.today.now + 1)
+    for id in 0..draw.match_count {
+      if current.today.bouts[id]?.called != current.today.now - 21 { continue }
+      current = current.reported(:score(id, Score { home: 30, away: 20 }))
+    }
+  }
+}
+
 // Each mat's match, and the minute of its call.
 pub fn mat_calls(current: Evening) -> List<Text> {
   Mat.all.map(mat => {
@@ -102,11 +114,12 @@ pub fn any_score(edit rng: Rng) -> Score {
 pub fn after_any_deed(current: Evening, edit rng: Rng) -> Evening {
   team = rng.below(draw.team_count)
   id = current.today.on_mat(Mat.all[rng.below(Mat.all.size)]) else rng.below(draw.match_count)
-  match rng.below(20) {
+  match rng.below(23) {
     0 => current.reported(:arrived(everyone[..team + 1]))
     1..=4 => current.reported(:arrived([team]))
     5..=6 => current.reported(:due(team, current.today.now + rng.between(-5, 60)))
     7..=9 => current.changed(any_change(current, edit rng))
+    10..=12 => current.corrected(rng.below(draw.match_count), any_score(edit rng))
     else => current.reported(:score(id, any_score(edit rng)))
   }
 }

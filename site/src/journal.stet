@@ -11,7 +11,11 @@ pub type Report = arrived(List<TeamId>) | due(TeamId, Minute) | score(MatchId, S
 
 pub Report is Json
 
-pub type Event = called(Mat, MatchId) | changed(Change) | reported(Report)
+pub type Event =
+  | called(Mat, MatchId)
+  | changed(Change)
+  | reported(Report)
+  | corrected(MatchId, Score)
 
 pub Event is Json
 

@@ -4,7 +4,7 @@ import ./draw { MatchId }
 import ./evening { Evening }
 import ./journal { Journal, Report }
 
-pub type Obstacle = nothing_done | was_change | was_due_time | started(MatchId)
+pub type Obstacle = nothing_done | was_change | was_due_time | was_correction | started(MatchId)
 
 pub data Undone { evening: Evening, report: Report, withdrawn: List<MatchId> }
 
@@ -17,6 +17,7 @@ pub fn latest(current: Evening) -> Undone {
   kept = current.journal() else panic("a simulated evening is undone by its diary")
   last = kept.lines.find_last_where(line => line.event is not :called(_, _))
     else fail Obstacle.nothing_done
+  if kept.lines[last].event is :corrected(_, _) { fail Obstacle.was_correction }
   :reported(report) = kept.lines[last].event else fail Obstacle.was_change
   if report is :due(_, _) { fail Obstacle.was_due_time }
 

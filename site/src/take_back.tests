@@ -45,6 +45,14 @@ test "a change or a due time can't be taken back, and nor can what came before i
   expect latest(real_evening([0]).reported(:due(1, 5))) fails Obstacle.was_due_time
 }
 
+test "nor can a correction, though a score that follows it can" {
+  fixed = after_first_score(real_evening(everyone)).corrected(0, Score { home: 25, away: 30 })
+  expect latest(fixed) fails Obstacle.was_correction
+  undone = latest(fixed.reported(:score(1, Score { home: 28, away: 20 }))).evening
+  expect undone.today == fixed.today and undone.news == fixed.news
+  expect latest(undone) fails Obstacle.was_correction
+}
+
 // This looks only at the record, and knows nothing of the journal.
 test "Undo leaves the record as it was before the deed, and never stops a match that has started" (
   rest: Rest,

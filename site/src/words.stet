@@ -86,8 +86,7 @@ pub fn refusal(kind: Kind, reason: Refusal) -> Text {
     :already_scored => "That match already has its score"
     :no_score => "That match has no score to correct"
     :same_score => "That match already has that score"
-    :would_upset(id) =>
-      "It's too late for that score, since {draw.code(id)} has started, and it could change who's in it"
+    :would_upset(id) => "It's too late for that score, since {draw.code(id)} has started, and it could change who's in it"
   }
 }
 
@@ -172,6 +171,7 @@ pub fn obstacle(found: Obstacle) -> Text {
     :nothing_done => "There's nothing to undo."
     :was_change => "{only}, and the last thing you did was to change the calls."
     :was_due_time => "{only}, and the last thing you did was to say when a team is due."
+    :was_correction => "Undo doesn't take back a correction, or anything before it."
     :started(id) => "It's too late to undo that, since {draw.code(id)} has started."
   }
 }

@@ -51,7 +51,9 @@ view Symbol(what: Happening) {
     :withdrawn(_) => <Icon name={icons.undo_2}/>
     :halted(_, _) | :tied(_, _) => <Icon class="warning" name={icons.timer}/>
     :finished(_, _) => <Icon name={icons.flag}/>
+    :corrected(_, _, _) => <Icon name={icons.pencil}/>
     :settled(_, _) => <Icon class="success" name={icons.lock}/>
+    :reopened(_) => <Icon class="warning" name={icons.lock_open}/>
     :bus_late(_, _) | :due(_, _) => <Icon class="danger" name={icons.bus}/>
     :bus_arrived(_) | :arrived(_) => <Icon class="success" name={icons.bus}/>
   }
