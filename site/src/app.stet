@@ -57,6 +57,7 @@ view Page() {
       some(:match_details(id)) => <MatchDetails id={id}/>
       some(:due_time(team)) => <DueTime team={team}/>
       some(:score(id)) => <ScoreForm id={id}/>
+      some(:correction(id, recorded)) => <ScoreForm id={id} recorded={recorded}/>
       some(:new_evening) => <NewEvening/>
       some(:help) => <Help/>
       none => {}

@@ -1,3 +1,4 @@
+import json
 import random { Rng }
 import test_tabs { BrowserTab, css, open_blank_tab, wait }
 import time
@@ -166,6 +167,16 @@ pub fn phone_in_hall() -> BrowserTab {
   tab
 }
 
+// A phone that opens this evening at its present minute.
+pub fn phone_with(current: Evening) -> BrowserTab {
+  tab = open_blank_tab()
+  tab.resize(360, 740)
+  tab.store(:local, "real-evening", json.encode(current.journal()))
+  wait(six_pm + 1m * current.today.now + 500ms - Clock.now())
+  tab.visit("/")
+  tab
+}
+
 pub fn time_on(tab: BrowserTab) -> Text { tab.texts(css("[role=timer]")).join("") }
 
 pub fn mark_pool_a(tab: BrowserTab) {
@@ -188,4 +199,25 @@ pub fn enter_score(tab: BrowserTab, mat: Mat, home: Str, away: Str) {
   tab.click("Enter score on {mat.title}")
   type_score(tab, home, away)
   tab.click("Save score")
+}
+
+pub fn open_match(tab: BrowserTab, code: Str) { tab.click(css(".block[aria-label^='{code},']")) }
+
+pub fn open_correction(tab: BrowserTab, code: Str) {
+  open_match(tab, code)
+  tab.click("Correct score")
+}
+
+pub fn correct_score(tab: BrowserTab, code: Str, home: Str, away: Str) {
+  open_correction(tab, code)
+  type_score(tab, home, away)
+  tab.click("Save score")
+}
+
+// The log, latest first.
+pub fn log_on(tab: BrowserTab) -> List<Text> {
+  tab.click("Log")
+  lines = tab.texts(css(".log p"))
+  tab.click("Pools")
+  lines
 }

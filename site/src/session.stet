@@ -3,7 +3,8 @@ import storage
 import tab
 import widgets/dialog as dialogs
 import widgets/toasts
-import ./day { Mat, Minute, Refusal }
+import ./announcer
+import ./day { Mat, Minute, Refusal, Score }
 import ./diary { Change, Diary }
 import ./draw { MatchId, TeamId }
 import ./evening { Evening }
@@ -28,6 +29,7 @@ pub type Dialog =
   | match_details(MatchId)
   | due_time(TeamId)
   | score(MatchId)
+  | correction(MatchId, recorded: Score)
   | new_evening
   | help
 
@@ -222,6 +224,24 @@ pub fn report(what: Report) {
   if not attempt(it => it.reported(what)) { return }
   calls = words.calls_since(before, @today)
   if not calls.is_empty() { toasts.show(calls.join(" ")) }
+}
+
+// `recorded` is the score that the form opened with. Saving that does nothing, even if another tab
+// has corrected it since.
+pub fn correct(id: MatchId, recorded: Score, score: Score) {
+  if score == recorded {
+    close()
+    return toasts.show("You didn't change {draw.code(id)}'s score, so nothing was corrected.")
+  }
+
+  if not bring_up_to_date() {
+    return toasts.show("Another tab has replaced that evening, so nothing was corrected.", kind: :error)
+  }
+
+  heard = @tonight.news.size
+  if not attempt(it => it.corrected(id, score)) { return }
+  fresh = @tonight.news[heard..].filter(news => news.what is not :settled(_, _) | :reopened(_))
+  toasts.show(fresh.map(news => announcer.say(@kind, news.what)).join(" "), duration: 10s)
 }
 
 pub fn undo() {

@@ -86,7 +86,7 @@ pub fn refusal(kind: Kind, reason: Refusal) -> Text {
     :already_scored => "That match already has its score"
     :no_score => "That match has no score to correct"
     :same_score => "That match already has that score"
-    :would_upset(id) => "It's too late for that score, since {draw.code(id)} has started, and it could change who's in it"
+    :would_upset(id) => "That score could change who's in {draw.code(id)}, which has already started"
   }
 }
 

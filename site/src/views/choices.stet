@@ -106,6 +106,11 @@ pub view MatchDetails(id: MatchId) {
       }
     </dl>
     <Orders id={id}/>
+    if session.is_real and session.today.bouts[id]?.finish is some(end) {
+      <footer>
+        <button on.click={session.open(:correction(id, end.score))}>"Correct score"</button>
+      </footer>
+    }
   </Modal>
 }
 

@@ -57,6 +57,7 @@ pub view Help() {
           </li>
           if session.is_real {
             <li><b>"Undo"</b>" takes back a score or an arrival, until a later call's whistle."</li>
+            <li><b>"Correct score"</b>" is there when you click a match that has finished."</li>
             <li><b>"Keep this page in sight,"</b>" since it makes no calls while it's asleep."</li>
           } else {
             <li><b>"Injury"</b>" stops play, to see how the console copes."</li>

@@ -1,4 +1,4 @@
-// The form for a real match's final score.
+// The form for a real match's final score, and for correcting one that's recorded.
 import ../day { Bout, Score }
 import ../draw { MatchId }
 import ../session { clock }
@@ -15,20 +15,23 @@ fn verdict(bout: Bout, home: Int?, away: Int?) -> Text {
   "{winner} win {max(score.home, score.away)}–{min(score.home, score.away)}."
 }
 
-pub view ScoreForm(id: MatchId) {
-  var home: Int? = none
-  var away: Int? = none
+pub view ScoreForm(id: MatchId, recorded: Score? = none) {
+  var home: Int? = recorded?.home
+  var away: Int? = recorded?.away
   var is_refused = false
 
   fn save() {
     @is_refused = true
     score = Score.checked(@home else return, @away else return) catch _ { return }
-    session.report(:score(id, score))
+    match recorded {
+      some(was) => session.correct(id, was, score)
+      none => session.report(:score(id, score))
+    }
   }
 
   bout = session.today.bouts[id] else return
 
-  <Modal title="Final score of {draw.code(id)}">
+  <Modal title="{if recorded is none { "Final" } else { "Correct the" }} score of {draw.code(id)}">
     <form on.submit={save()} on.input={@is_refused = false}>
       <div class="pairs">
         <label>
@@ -44,7 +47,12 @@ pub view ScoreForm(id: MatchId) {
         <b>{verdict(bout, @home, @away)}</b>
       </p>
       <small class="muted">
-        "The minute that you save is the final whistle. It's now {clock(session.today.now)}."
+        if recorded is none {
+          "The minute that you save is the final whistle. It's now {clock(session.today.now)}."
+        } else if bout.finish is some(end) {
+          "It's recorded as {end.score.home}–{end.score.away}. The final whistle stays at "
+          "{clock(end.at)}, and Undo doesn't take back a correction."
+        }
       </small>
       <footer>
         <button type="button" on.click={session.close()}>"Cancel"</button>
