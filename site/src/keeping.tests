@@ -1,8 +1,8 @@
 import test_tabs { BrowserTab, css, open_blank_tab, open_tab, wait }
 import ./day { Score }
 import ./helpers {
-  enter_score, open_real_form, real_evening, teams_on_mats, time_on, type_score, wait_until,
-  watch_until,
+  correct_score, open_correction, row_of, enter_score, open_real_form, real_evening, teams_on_mats,
+  time_on, type_score, wait_until, watch_until,
 }
 
 with test_tabs
@@ -179,4 +179,83 @@ test "a real evening that can't be read, or not all of it, isn't dropped without
   again.store(:local, key, damaged)
   again.visit("/")
   expect again.has_text(css("[data-kind=warning]"), warning)
+}
+
+test "an evening that was saved before there were corrections opens as it was, and takes one" {
+  set_time_limit(120s)
+  saved = concat([
+    `{"sheet":{"id":"4a9d4987-eb2e-4a93-85e7-c1d42214a0ee","teams":["Kagal","Hupari","Ajara",`,
+    `"Nesari","Panhala","Shirol","Murgud","Uttur","Vadgaon","Kodoli","Chandgad","Rukadi",`,
+    `"Gargoti","Malkapur","Bambavade","Kurundwad"],"referees":["S. Patil","A. Shaikh",`,
+    `"R. Kamble","M. Desai"],"starts":"2027-03-01T18:00:00.000Z","set_up":-10,"closes":390,`,
+    `"rest":20,"half":8},"lines":[{"at":-10,"event":{"reported":{"arrived":[0,1,2,3,4,5,6,7,8,9,`,
+    `10,11,12,13,14,15]}}},{"at":0,"event":{"called":["one",0]}},{"at":0,"event":{"called":`,
+    `["two",1]}},{"at":0,"event":{"called":["three",6]}},{"at":24,"event":{"reported":{"score":`,
+    `[0,{"home":30,"away":25}]}}},{"at":24,"event":{"called":["one",7]}}],"now":29,`,
+    `"deed_count":2}`,
+  ]).utf8_lossy()
+  tab = open_blank_tab()
+  tab.store(:local, key, saved)
+  wait_until("6:29")
+  tab.visit("/")
+  record: List<Text> = [
+    "6:24 B2: Shirol and Murgud to Mat 1",
+    "6:24 A1: Kagal beat Nesari 30–25",
+    "6:00 B1: Panhala and Uttur to Mat 3",
+    "6:00 A2: Hupari and Ajara to Mat 2",
+    "6:00 A1: Kagal and Nesari to Mat 1",
+  ]
+  expect record_on(tab) == record and tab.count(css(".toast")) == 0
+  wait_until("6:30")
+  correct_score(tab, "A1", "25", "30")
+  tab.reload()
+  expect row_of(tab, "Nesari", ".pool") == "Nesari|1–0|+5|1–4"
+  expect record_on(tab) == ["6:30 A1: Kagal v Nesari is corrected from 30–25 to 25–30"] + record
+}
+
+test "a correction goes by what another tab has done since its form was opened" {
+  set_time_limit(120s)
+  (first, second) = (after_two_scores("6:41"), open_tab("/"))
+  open_correction(first, "A2")
+  correct_score(second, "A2", "20", "28")
+  theirs = "6:41 A2: Hupari v Ajara is corrected from 28–20 to 20–28"
+  (home, away, said, latest) = each(
+    ("28", "20", "You didn't change A2's score", theirs),
+    ("20", "28", "That match already has that score.", theirs),
+    ("29", "20", "to 29–20.", "6:41 A2: Hupari v Ajara is corrected from 20–28 to 29–20"),
+  )
+  type_score(first, home, away)
+  first.click("Save score")
+  expect first.has_text(css(".toast"), said)
+  first.reload()
+  expect record_on(first)[0] == latest and record_on(first) == record_on(second)
+}
+
+test "a tab that slept says why its correction isn't taken, if the score or the evening has gone" {
+  set_time_limit(120s)
+  tab = after_two_scores("6:41")
+  open_correction(tab, "A2")
+  type_score(tab, "20", "28")
+  is_replaced = each(false, true)
+  elsewhere = saved_elsewhere(tab, other => {
+    if not is_replaced { return other.click("Undo") }
+    open_real_form(other)
+    other.click("Replace this evening")
+    other.click("Replace it")
+  })
+
+  tab.store(:local, key, elsewhere, is_heard: false)
+  tab.click("Save score")
+  why = if is_replaced { "Another tab has replaced that evening" } else { "no score to correct" }
+  expect tab.has_text(css(".toast"), why) and tab.stored(:local, key) == elsewhere
+}
+
+test "a correction outlasts another tab's clock, saved at the same instant" {
+  set_time_limit(120s)
+  tab = after_two_scores("6:41")
+  ticked = tab.stored(:local, key)?.replace(`"now":41`, `"now":42`)
+  correct_score(tab, "A1", "25", "30")
+  tab.store(:local, key, ticked)
+  tab.reload()
+  expect record_on(tab)[0] == "6:41 A1: Kagal v Nesari is corrected from 30–25 to 25–30"
 }
