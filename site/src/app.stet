@@ -33,6 +33,9 @@ claim never uses Evening.new except [
 
 claim never uses Evening.real except [session.load, session.undo, session.start]
 
+// A score changes only when the organizer corrects it.
+claim never uses Evening.corrected except [session.correct]
+
 view Page() {
   var keys = shortcuts.Listener()
 

@@ -264,12 +264,12 @@ pub fn Day.results(self, group: PoolId) -> pool.Results {
   results_of(@bouts, group)
 }
 
-spec fn Day.is_decided(self, side: Side) -> Bool {
+spec fn is_decided(bouts: Bouts, side: Side) -> Bool {
   match side {
     :team(_) => true
     :place(group, place) => 1 <= place <= 4
-      and every game in 0..6 { @bouts[group * 6 + game]?.finish is not none }
-    :winner(id) => @bouts[id]?.finish is not none
+      and every game in 0..6 { bouts[group * 6 + game]?.finish is not none }
+    :winner(id) => bouts[id]?.finish is not none
   }
 }
 
@@ -288,7 +288,7 @@ pub fn Day.entrant(self, side: Side) -> TeamId? {
   claim if result is some(team) { is_settled(@bouts, side, team) }
 
   // A side is found as soon as the matches that decide it are over, if not before.
-  claim if @is_decided(side) { result is not none }
+  claim if is_decided(@bouts, side) { result is not none }
 
   entrant_of(@bouts, side)
 }
@@ -299,7 +299,9 @@ pub fn Day.teams(self, id: MatchId) -> (TeamId, TeamId)? {
     is_settled(@bouts, draw.sides(id).0, both.0) and is_settled(@bouts, draw.sides(id).1, both.1)
   }
 
-  claim if @is_decided(draw.sides(id).0) and @is_decided(draw.sides(id).1) { result is not none }
+  claim if is_decided(@bouts, draw.sides(id).0) and is_decided(@bouts, draw.sides(id).1) {
+    result is not none
+  }
 
   (home, away) = draw.sides(id)
   (try @entrant(home), try @entrant(away))
@@ -448,31 +450,84 @@ pub fn Day.finish(edit self, id: MatchId, score: Score) {
   proof all_stay_settled(old @bouts, @bouts)
 }
 
+fn rescored(bouts: Bouts, id: MatchId, score: Score) -> Bouts {
+  var amended: Bouts = copy bouts
+  if edit amended[id] is some(bout) and edit bout.finish is some(end) { end.score = score }
+  amended
+}
+
+spec fn is_in_doubt(bouts: Bouts, side: Side, team: TeamId) -> Bool {
+  not is_decided(bouts, side)
+    or any other: TeamId { other != team and is_settled(bouts, side, other) }
+}
+
 // Whether a match has been called with teams that these results don't settle on.
 fn is_upset(bouts: Bouts, id: MatchId) -> Bool {
+  claim if result {
+    bouts[id] is some(bout)
+      and (is_in_doubt(bouts, draw.sides(id).0, bout.home)
+        or is_in_doubt(bouts, draw.sides(id).1, bout.away))
+  }
+
   bout = bouts[id] else return false
   (home, away) = draw.sides(id)
   entrant_of(bouts, home) != bout.home or entrant_of(bouts, away) != bout.away
 }
 
+pub spec fn Day.can_correct(self, id: MatchId, score: Score) -> Bool {
+  @bouts[id]?.finish is some(end) and end.score != score and every other in 0..match_count {
+    if is_upset(rescored(@bouts, id, score), other) { is_walking_on(@bouts[other], @now) }
+  }
+}
+
+// The match has the new score, with its old call and whistle. No other result has changed, and nor
+// have the clock and the arrivals.
+pub spec fn only_rescores(before: Day, after: Day, id: MatchId, score: Score) -> Bool {
+  after.now == before.now
+    and after.arrivals == before.arrivals
+    and before.bouts[id] is some(was)
+    and was.finish is some(end)
+    and after.bouts[id] == Bout { ..was, finish: Finish { at: end.at, score } }
+    and every other in 0..match_count {
+      other == id or after.bouts[other]?.finish == before.bouts[other]?.finish
+    }
+}
+
 // Changes a finished match's score, and withdraws any call that rested on the old one.
 pub fn Day.correct(edit self, id: MatchId, score: Score) {
-  claim if fails { identical(self, old self) }
+  claim succeeds == (old self).can_correct(id, score)
+  claim if fails { identical(self, old self) } else { only_rescores(old self, self, id, score) }
+  claim every other in 0..match_count {
+    other == id
+      or @bouts[other] == old @bouts[other]
+      or @bouts[other] is none and is_upset(rescored(old @bouts, id, score), other)
+  }
 
-  bout = @bouts[id] else fail Refusal.no_score
-  end = bout.finish else fail Refusal.no_score
+  // No pool match ever stands in the way of a correction, or loses its call to one.
+  claim if fails Refusal.would_upset(other) { other >= draw.pool_match_count }
+  claim every other in 0..draw.pool_match_count {
+    other == id or @bouts[other] == old @bouts[other]
+  }
+
+  end = @bouts[id]?.finish else fail Refusal.no_score
   if end.score == score { fail Refusal.same_score }
-  var amended: Bouts = copy @bouts
-  amended[id] = Bout { ..bout, finish: Finish { at: end.at, score } }
-
+  amended = rescored(@bouts, id, score)
   var kept = copy amended
   for other in 0..match_count {
+    invariant every done, entry in kept[..other] {
+      if entry is some(bout) {
+        is_settled(amended, draw.sides(done).0, bout.home)
+          and is_settled(amended, draw.sides(done).1, bout.away)
+      }
+    }
+
     if not is_upset(amended, other) { continue }
     if not @can_withdraw(other) { fail Refusal.would_upset(other) }
     kept[other] = none
   }
 
   @bouts = kept
+  proof all_stay_settled(amended, @bouts)
 }
 
 pub fn Day.check_in(edit self, team: TeamId) {

@@ -88,6 +88,7 @@ spec fn late_buses(kind: Kind) -> [Bus] {
 spec fn carries_on(before: Evening, after: Evening) -> Bool {
   after.kind == before.kind
     and after.today.now >= before.today.now
+    and (before.kind is :real(_) or day.keeps_results(before.today.bouts, after.today.bouts))
     and day.keeps_whistles(before.today.bouts, after.today.bouts)
     and day.keeps_started(before.today, after.today)
 }
@@ -330,8 +331,11 @@ fn Evening.enter(edit self, event: Event) {
     :changed(_) => has_same_reports(old @today, @today)
     :reported(report) => succeeds == fits(report, old @today)
       and (if succeeds { only_adds(report, old @today, @today) })
-    :corrected(_, _) => true
+    :corrected(id, score) => succeeds == (old @today).can_correct(id, score)
+      and (if succeeds { day.only_rescores(old @today, @today, id, score) })
   }
+
+  claim event is :corrected(_, _) or day.keeps_results(old @today.bouts, @today.bouts)
 
   match event {
     :called(mat, id) => @call(id, mat)
@@ -463,6 +467,10 @@ fn Evening.take_down(edit self, report: Report) {
 // fails with a Refusal if the record won't take the score.
 pub fn Evening.corrected(self, id: MatchId, score: Score) -> Evening {
   require @kind is :real(_)
+  claim succeeds == @today.can_correct(id, score)
+  claim if succeeds {
+    carries_on(self, result) and day.only_rescores(@today, result.today, id, score)
+  }
 
   var next = copy self
   next.enter(:corrected(id, score))
@@ -472,6 +480,8 @@ pub fn Evening.corrected(self, id: MatchId, score: Score) -> Evening {
 
 fn Evening.correct(edit self, id: MatchId, score: Score) {
   require @kind is :real(_)
+  claim succeeds == (old @today).can_correct(id, score)
+  claim if succeeds { day.only_rescores(old @today, @today, id, score) }
 
   before = copy @today
   @today.correct(id, score)

@@ -235,7 +235,10 @@ pub fn correct(id: MatchId, recorded: Score, score: Score) {
   }
 
   if not bring_up_to_date() {
-    return toasts.show("Another tab has replaced that evening, so nothing was corrected.", kind: :error)
+    return toasts.show(
+      "Another tab has replaced that evening, so nothing was corrected.",
+      kind: :error,
+    )
   }
 
   heard = @tonight.news.size

@@ -86,7 +86,8 @@ pub fn refusal(kind: Kind, reason: Refusal) -> Text {
     :already_scored => "That match already has its score"
     :no_score => "That match has no score to correct"
     :same_score => "That match already has that score"
-    :would_upset(id) => "That score could change who's in {draw.code(id)}, which has already started"
+    :would_upset(id) =>
+      "That score could change who's in {draw.code(id)}, which has already started"
   }
 }
 
