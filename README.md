@@ -61,9 +61,9 @@ It has no Play, speeds, skipping, Injury, running score, Try this one again or c
   often as you like. It takes the same scores. The match keeps its call, mat, referee and final
   whistle, and all else goes by the new score. The log keeps the first result and gains the
   correction, with any place that it settles or reopens. Saving the score unchanged does nothing.
-  - If it changes who's in a knockout match, or leaves that unsettled, a call that's still walking on
-    is withdrawn, and the console calls afresh. If that match has started or is over, the correction
-    is refused. A match that's lined up goes back to the console if it's no longer settled.
+  - If it changes who's in a knockout match, or leaves that unsettled, a call that's still walking
+    on is withdrawn, and the console calls afresh. If that match has started or is over, the
+    correction is refused. A match that's lined up goes back to the console if it's unsettled again.
   - Whenever a correction isn't taken, the page says why and changes nothing.
 - **Undo** takes back the last thing that you did, if that was a score or a marking of arrival, and
   every match called since is still walking on. Those calls are withdrawn and leave the log, the
@@ -80,7 +80,7 @@ It has no Play, speeds, skipping, Injury, running score, Try this one again or c
 ### Proved
 
 These hold for the console's calls and the organizer's alike, in both kinds of evening, and after
-Undo or a reload.
+Undo, a correction or a reload.
 
 **Calls** (`day.stet`, `evening.stet`)
 
@@ -99,12 +99,13 @@ Undo or a reload.
 - Calling, withdrawing or finishing a match changes no other match, and nor does a team's arrival
   or a minute going by.
 - A call can be withdrawn for three minutes. After that, its teams, mat and referee are final.
-- A match never ends level. As an evening goes on, no result changes, and nor does the agreed rest.
+- A match never ends level. As an evening goes on, no final whistle moves, and nor does the agreed
+  rest. No score changes, except by a correction in a real evening.
 - **That stops at Undo and New evening, which replace the record.** A simulated evening's Undo drops
   every result since your last change, a real one's may drop a score, and New evening or Try this
   one again drops them all. A reload rebuilds the record from what's saved, and so does a change in
   another tab. The compiler checks that nothing else on the page builds an evening afresh, apart
-  from the summary's comparison (`app.stet`).
+  from the summary's comparison, and that only its own form makes a new correction (`app.stet`).
 
 **A real evening** (`evening.stet`, `day.stet`, `take_back.stet`)
 
@@ -112,6 +113,13 @@ Undo or a reload.
   result, at the evening's present minute. Neither the clock nor a change of calls adds either.
 - A score is taken just when its match is past its walk on and has no score yet, and its points are
   from 0 to 999 and not level.
+- A correction gives its match the new score, and keeps its teams, call, mat, referee and final
+  whistle. It changes no other match's score, and moves no final whistle or arrival.
+- After a correction, every match that has been called is still between the teams that the results
+  settle on. A call is withdrawn only if it's walking on, and a pool match's never is.
+- A correction is refused only if the match has no score or already has that one, or for a knockout
+  match that has started. That match then has a side that would be another team's, or whose
+  deciding matches aren't all over.
 - When the clock catches up, every earlier call stays as it was, and any new one is timed from then.
 - The clock doesn't go back, whether by the device's, by Undo or by bringing back what's saved. That
   those last two keep the rest of the record is only tested.
@@ -166,6 +174,9 @@ rule out a panic.
 - That a real evening's record is the same after a reload and in a second tab, even one that has
   slept or saves at the same instant. That its Undo takes back just the one deed and the calls since,
   and never a match that has started.
+- That a correction is in the log and outlasts a reload, that Undo stops at it, and that the plan
+  and the organizer's line-ups follow it. That one isn't refused over a place that stays settled on
+  the same team, in a pool that's still being played.
 - The checks on the setup form, reading the device's clock, asking before a real evening is replaced,
   and saying when it can't be saved.
 - That if matches end when the timeline says and the organizer changes nothing, a team that waits
@@ -219,8 +230,10 @@ rule out a panic.
   no rest, that's 61% and 5 minutes.
 - **A pool's table errs toward leaving places open.** On about 7 usual evenings in 100, a team that
   no score can save still shows a chance, and is told to warm up. On 3 in 1,000, a place is locked a
-  match later than it could be.
+  match later than it could be. A correction goes by the same table, so it too errs toward refusing.
 - **A simulated evening doesn't ask before it drops results,** and there's no Redo.
+- **Corrections are taken one at a time.** If two scores are wrong, and putting either right alone
+  would change who's in a match that has started, neither is taken.
 - **There's no walkover.** To finish an evening without a team that never comes, mark it arrived,
   and enter a score for each of its matches.
 - **A real evening is kept in one browser on one device.** A browser that's killed, as by a flat
