@@ -117,9 +117,9 @@ Undo, a correction or a reload.
   whistle. It changes no other match's score, and moves no final whistle or arrival.
 - After a correction, every match that has been called is still between the teams that the results
   settle on. A call is withdrawn only if it's walking on, and a pool match's never is.
-- A correction is refused only if the match has no score or already has that one, or for a knockout
-  match that has started. That match then has a side that would be another team's, or whose
-  deciding matches aren't all over.
+- The record refuses a correction only if the match has no score or already has that one, or for the
+  sake of a knockout match that has started. That match then has a side that would be another
+  team's, or whose deciding matches aren't all over.
 - When the clock catches up, every earlier call stays as it was, and any new one is timed from then.
 - The clock doesn't go back, whether by the device's, by Undo or by bringing back what's saved. That
   those last two keep the rest of the record is only tested.
