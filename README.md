@@ -79,10 +79,17 @@ It has no Play, speeds, skipping, Injury, running score, Try this one again or c
 
 ### Proved
 
-These hold for the console's calls and the organizer's alike, in both kinds of evening, and after
-Undo, a correction or a reload.
+These rules are about *the record*: the console's list of arrivals, calls and scores. They hold for
+the console's calls and the organizer's alike, in both kinds of evening. They share three gaps:
 
-**Calls** (`day.stet`, `evening.stet`)
+- **The page around the record is only tested.** That includes passing on the team, match, score or
+  time that you entered, saving the record, and showing it. So is who meets whom in the draw.
+- **Times are whole minutes,** and a real evening's come from the device's clock. So a rest or a walk
+  on can be up to a minute short, or far shorter if that clock jumps forward.
+- **A step could still stop with an error.** The proofs cover the steps that finish.
+
+**Calls**, which keep these rules after Undo, a correction or a reload too (`day.stet`,
+`evening.stet`)
 
 - A match is called only when both of its teams are settled and have arrived, and each has had the
   agreed rest since its last final whistle. Nothing is called before the start.
@@ -92,7 +99,7 @@ Undo, a correction or a reload.
 - In a simulated evening, a late team is present from the minute that its own bus arrives, and any
   other from the start.
 - The record never refuses a call that keeps those rules, once it has found both teams settled. It
-  finds a side settled at the latest when all the matches that decide it are over.
+  finds a match's winner when that match ends, and a pool's places by the end of its last match.
 
 **The record** (`day.stet`, `evening.stet`, `play.stet`)
 
@@ -101,54 +108,55 @@ Undo, a correction or a reload.
 - A call can be withdrawn for three minutes. After that, its teams, mat and referee are final.
 - A match never ends level. As an evening goes on, no final whistle moves, and nor does the agreed
   rest. No score changes, except by a correction in a real evening.
-- **That stops at Undo and New evening, which replace the record.** A simulated evening's Undo drops
-  every result since your last change, a real one's may drop a score, and New evening or Try this
-  one again drops them all. A reload rebuilds the record from what's saved, and so does a change in
-  another tab. The compiler checks that nothing else on the page builds an evening afresh, apart
-  from the summary's comparison, and that only its own form makes a new correction (`app.stet`).
+- **Those three rules aren't proved across Undo, a reload, a change in another tab or a new
+  evening,** since each builds the record afresh. A simulated evening's Undo drops every result since
+  your last change, a real one's may drop a score, and New evening or Try this one again drops them
+  all. That the rest comes back unchanged is only tested.
+- The page builds an evening only to load one, to undo, to start one, or for the summary's
+  comparison. It makes new corrections in just one function (`app.stet`).
 
 **A real evening** (`evening.stet`, `day.stet`, `take_back.stet`)
 
-- It begins with no arrival and no call. A marking adds just those teams, and a score just that
-  result, at the evening's present minute. Neither the clock nor a change of calls adds either.
-- A score is taken just when its match is past its walk on and has no score yet, and its points are
-  from 0 to 999 and not level.
+- It begins with no arrival and no call. Marking teams adds just their arrivals, and entering a score
+  just that result, at the present minute. Time passing or a change of calls adds neither.
+- A score is taken if its match is past its walk on and has no score yet, and its points are from 0
+  to 999 and not level. Any other is refused.
 - A correction gives its match the new score, and keeps its teams, call, mat, referee and final
   whistle. It changes no other match's score, and moves no final whistle or arrival.
 - After a correction, every match that has been called is still between the teams that the results
-  settle on. A call is withdrawn only if it's walking on, and a pool match's never is.
-- The record refuses a correction only if the match has no score or already has that one, or for the
-  sake of a knockout match that has started. That match then has a side that would be another
-  team's, or whose deciding matches aren't all over.
-- When the clock catches up, every earlier call stays as it was, and any new one is timed from then.
-- The clock doesn't go back, whether by the device's, by Undo or by bringing back what's saved. That
-  those last two keep the rest of the record is only tested.
+  settle on. To keep that so, the record withdraws only knockout matches that are still walking on.
+- The record takes any new score for a finished match, unless a knockout match that has started
+  would have a different team, or has a team from a pool that's still being played. In that last
+  case it should refuse only if the team's place is in doubt, which is only tested.
+- When a page wakes, every earlier call stays as it was, and any new one is timed from then.
+- The evening's clock doesn't go back with the device's, or with Undo. A reload opens no earlier than
+  the minute that was saved.
 
 **Pools** (`pool.stet`, `day.stet`)
 
 - A pool place is settled only when every way that the remaining matches could end gives it to the
   same team. That covers any score up to 999 points. A team's final place is always within the
-  range worked out for it, and once a pool's matches are all played, every place is settled.
-- A game that isn't counted as deciding a place can't change who takes it. That the plan goes by
-  that count is only tested.
-- Each margin that counts for two teams comes from the score of their own match.
+  range worked out for it, and once a pool's matches are all played, every place is settled. All of
+  that goes by the scores as they stand, so a correction or Undo can reopen a place or move it.
+- The console lists the games that decide a place, and no other game can change who takes it. That
+  the plan waits for the listed ones is only tested.
+- Places go by each team's own scores. The wins, losses and score differences that a pool's table
+  shows are added up separately, and are only tested.
 
 **Warm-ups** (`warm_up.stet`)
+
+These cover the warm-ups that are listed. That every team with a match to come has one, for the right
+match, is only tested, and so is which rows are marked "earliest" or "just in case".
 
 - No team's warm-up is due while it's on its bus or in a match. Nor is one listed for before the
   bus is due, or before the timeline ends that match.
 - A team that's absent from a real evening is listed as due, or as overdue once its time has passed.
   Its warm-up is still to come, and no sooner than that time. If it's overdue, its warm-up is at
   least ten minutes away.
-- A row that isn't marked "earliest" starts ten minutes before the timeline's call to its match, or
-  else as soon as the team is free. If that match has both teams settled, the row's team is one of
-  them. Finding a team's next match, and which rows get the mark, is only tested.
-- A team is listed as absent or on a mat just when it is. One that's listed as ready has had
-  its rest, and one that's resting has the right time.
-
-The proofs take the draw as given: who meets whom, and which places and winners lead to which
-match. They end at the values that the page draws from. They're about calls that return, and don't
-rule out a panic.
+- A warm-up with neither mark starts ten minutes before the timeline's call to its match, or else as
+  soon as the team is free. If that match has both teams settled, the row's team is one of them.
+- A team is listed as absent or on a mat when it is, and at no other time. One that's listed as ready
+  has had its rest, and one that's resting has the right time.
 
 ### Checked as it runs
 
@@ -160,7 +168,7 @@ rule out a panic.
 
 ### Only tested
 
-- The draw.
+- The draw: who meets whom, and which places and winners lead to which match.
 - That a place is settled early when it can be. The check errs toward waiting, so in a rare
   coincidence of score differences it may wait for a match that couldn't have changed the place.
 - That a quarter-final waits for just the games that could change who's in it.
