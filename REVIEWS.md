@@ -58,3 +58,77 @@ already names or implies most of them.
     in five opened its neighbor.
 12. **An evening that's set up after midnight can't have started before it.** At 12:10 am, a start
     of 11:30 pm is taken as 23 hours away, and the mats say "Nothing is called before 11:30".
+
+## 2027-01-09, a second review, at 7f9d483
+
+**Two bugs were found.** Neither breaks a rule about calls or places, or loses anything from a real
+evening. This review looked where the first didn't, and the first one's gaps still stand.
+
+### Bugs
+
+1. **On a phone, the lists under Change call, Choose next and Queue print over themselves.**
+   - *Input.* On a touch screen 430 px wide, set up a real evening from 6:00, with Team 1 as
+     `Shri Shivaji Krida Mandal` and Team 2 as `Jai Hanuman Sports Club`. Mark everyone at 5:50. At
+     6:21, enter 30–25 on Mats 1 and 2. Open Choose next on Mat 1, and scroll to A3.
+   - *Right answer.* Each match's teams and state can be read, in its own row. Names may have 30
+     characters, and this list is where the organizer sees who's resting before overruling a call.
+   - *What it did.* "Shri Shivaji Krida Mandal rest until 6:41" runs down through A4's row, over its
+     teams and its state, so that its "6:41" can't be read. A4's state does the same to B3's row. At
+     360 px the states cross the next row's teams, and so do the Queue's.
+   - It doesn't take long names. On the page's first screen at 360 or 390 px, Change call prints
+     "Choose" over "9 matches, 5 in a row", and each Call button hangs over the line into the next
+     match's row. With only Pool A marked, at 390 px, "Kodoli haven't arrived" covers the end of
+     "Gargoti v Kurundwad". The buttons can still be tapped.
+2. **A change to a simulated evening can be confirmed and then lost, while another window plays it.**
+   - *Input.* Open simulated evening 4 in two windows that are both in sight. Play it at 10× in the
+     first. In the second, open D6 from the timeline, and press Hold for 15 minutes.
+   - *Right answer.* D6 is held in both, and the first window stops its clock, as it does on most
+     tries. If the hold can't be kept, the page shouldn't say that it was.
+   - *What it did.* On 3 tries in 30, the second window said "D6 is held for 15 minutes", but the
+     saved evening had no change, and the first window played on. Nothing said so. Replace this
+     evening, with number 77, closed its form and left evening 4 playing on 4 tries in 30, and on 1
+     in 30 at the default 3×.
+
+### What was tried
+
+The built page was run in Chromium. Nothing was tried on a real phone, or in another browser.
+
+- 26 simulated evenings were played to the end, at rests from 0 to 60, with 840 random changes, 156
+  Undos and 96 reloads. Calls, tables, bracket, statuses and summary matched a separate model that
+  read the log. Each change gave the finish that it had previewed, and each Undo and reload brought
+  back the same screen.
+- Warm-ups were taken from 880 points of simulated evenings with changes, and each was played on with
+  ten sets of results. No "earliest" time was too late, and no team that was out played again.
+- Real evenings in seven languages and zones, among them Marathi, Arabic, Persian and Thai, and on
+  the nights when clocks change.
+- A real score, and a new real evening, were each saved 17 times within 24 ms of another window's
+  change of minute. None was lost.
+- Widths from 320 to 1440 px, a phone on its side, dark mode, typing a score as the minute turns,
+  double clicks on Call, Line up and Hold, and bad numbers in the simulated form.
+- With the processor slowed six times, Choose next opened in 2 seconds, or in 7 with a team that's
+  due in twelve hours.
+
+### For the owner to decide
+
+Worst first. Each was seen. Real evenings start at 6:00, with 20 minutes' rest.
+
+1. **A call that falls due by the clock comes with no alert.** Mark only Pool A, and score A1 and A2
+   at 6:21. At 6:41, A3 and A4 are called with no message, and the ticker still shows 6:21's result.
+   On a phone the mats may be scrolled out of sight, and in three minutes both count as playing.
+2. **A team that's marked by mistake can't be made absent again, once Undo can't reach it.** Mark
+   Kagal and Nesari, and then give Hupari a due time. Undo refuses. A1 is called at 6:00, and from
+   6:03 only a score frees its mat. The same goes for a team that arrives and then leaves.
+3. **The figure beside a warm-up can point the wrong way.** On the first screen, change Mat 3's call
+   to C1. Vadgaon are called 27 minutes sooner, and show "+70". Shirol are put back 27 minutes, and
+   show "−54". Each figure compares the warm-ups for two different matches.
+4. **The setup form drops the names that were typed, without asking.** A tap just outside it, Escape,
+   or a look at the Simulated tab is enough. And once the evening is set up, a name, a referee or
+   the hall's closing time can be changed only by replacing it.
+5. **A slip between am and pm isn't queried, and doesn't show.** Give 10:45 am as the hall's closing.
+   The page says "8 in 10 futures end from 11:42 to 12:06. 100% end by 10:45, when the hall closes."
+6. **A team can be called straight off its bus,** as README.md's limits allow. In simulated evening
+   24, usual, Uttur's bus arrives at 5:41, and they're called in that minute.
+7. **Teams can look alike.** `Shivaji A` and `Shivneri` are both "SHI" on the timeline. `Kagal A` is
+   accepted twice if one has two spaces, and the two then look the same.
+8. **Clearing the browser's data ends a real evening that's open, without a word.** The page turns to
+   a simulated one. There's no way to keep a copy of the results outside the browser.
