@@ -1,4 +1,5 @@
 import test_tabs { BrowserTab, css, open_tab }
+import ../helpers { enter_score, phone_in_hall, wait_until }
 
 with test_tabs
 
@@ -85,4 +86,30 @@ test "with no rest, a team on a mat is told to warm up at its final whistle, and
   rows = rows_of(tab)
   expect rows.has("Kodoli|On Mat 2|SF1 if they win|8:18 earliest")
   expect not rows.any(row => row.contains("|On Mat") and row.contains("Now"))
+}
+
+// Each team that has a figure beside its warm-up, and that figure.
+fn figures_on(tab: BrowserTab) -> List<Text> {
+  teams = tab.texts(css(".warm-ups tr:has(.shift) .team"))
+  figures = tab.texts(css(".warm-ups .shift"))
+  List.filled_by(teams.size, at => "{teams[at]} {figures[at]}").sorted()
+}
+
+test "a changed call leaves no figure beside the teams that it calls or sends back" {
+  tab = open_tab("/")
+  tab.click("Change call on Mat 3")
+  tab.click("Call C1")
+  expect figures_on(tab) == ["Ajara −11", "Kagal −1", "Panhala +27"]
+  expect tab.has_text(css(".toast"), "and 3 warm-ups move.")
+}
+
+test "a score leaves no figure beside the teams that are called after it" {
+  set_time_limit(120s)
+  tab = phone_in_hall()
+  tab.click("Mark all arrived")
+  wait_until("6:21")
+  enter_score(tab, :one, "30", "25")
+  figures = figures_on(tab)
+  expect not figures.any(it => it.starts_with("Shirol") or it.starts_with("Murgud"))
+  for name in ["Gargoti", "Kurundwad", "Hupari", "Nesari"] { expect figures.has("{name} −6") }
 }
