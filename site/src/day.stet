@@ -151,7 +151,7 @@ spec fn is_walking_on(entry: Bout?, now: Minute) -> Bool {
   entry is some(bout) and bout.finish is none and now - bout.called < 3
 }
 
-spec fn is_same_call(a: Bout, b: Bout) -> Bool {
+pub spec fn is_same_call(a: Bout, b: Bout) -> Bool {
   (a.home, a.away, a.mat, a.referee, a.called) == (b.home, b.away, b.mat, b.referee, b.called)
 }
 

@@ -203,9 +203,9 @@ fn attempt(deed: pure fn(Evening) -> Evening fails Refusal) -> Bool {
     return false
   }
 
-  notices_before = copy @notices
+  (earlier, notices_before) = (copy @today, copy @notices)
   update(it => it = copy changed)
-  @shifts = warm_up.shifts(notices_before, @notices)
+  @shifts = warm_up.shifts(earlier, notices_before, @today, @notices)
   close()
   true
 }

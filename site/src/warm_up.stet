@@ -242,8 +242,32 @@ pub fn notices(current: Evening, likely: Plan) -> List<Notice> {
   List.filled_by(team_count, team => notice_for(current, likely, waiting, calls, team))
 }
 
+// Every call that a team has on the one record is on the other too.
+spec fn keeps_calls(one: Day, other: Day, team: TeamId) -> Bool {
+  every id in 0..draw.match_count {
+    if one.bouts[id] is some(bout) and day.plays_in(team, bout) {
+      other.bouts[id] is some(same) and day.is_same_call(bout, same)
+    }
+  }
+}
+
 // How many minutes later each team's warm-up is after a change, for those whose time has moved.
-pub fn shifts(before: [Notice], after: [Notice]) -> Map<TeamId, Int> {
+pub fn shifts(earlier: Day, before: [Notice], today: Day, after: [Notice]) -> Map<TeamId, Int> {
+  require before.size == team_count and after.size == team_count
+
+  // A team that has gained or lost a call has no figure. Every other has how far its time moved.
+  claim every team in 0..team_count {
+    if keeps_calls(earlier, today, team)
+        and keeps_calls(today, earlier, team)
+        and before[team].next is some(was)
+        and after[team].next is some(now)
+        and now.warm_up != was.warm_up {
+      result.get(team) is some(minutes) and was.warm_up + minutes == now.warm_up
+    } else {
+      not result.has(team)
+    }
+  }
+
   var moved = Map<TeamId, Int>()
   for team, notice in after {
     if notice.next is some(now) and before[team].next is some(was) and now.warm_up != was.warm_up {

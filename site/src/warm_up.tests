@@ -68,7 +68,8 @@ test "a team is told of a match for as long as it has one to come, and is out on
 
 test "changing a call moves the warm-ups of the teams that it affects" {
   before = Evening(Setup { luck: :calm })
-  moved = shifts(notices_of(before), notices_of(before.changed(:line_up(:one, 18))))
+  after = before.changed(:line_up(:one, 18))
+  moved = shifts(before.today, notices_of(before), after.today, notices_of(after))
   expect moved.get(12) == -24 and moved.get(15) == -24 and not moved.has(5)
 }
 
