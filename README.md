@@ -32,7 +32,8 @@ finish before the hall closes at 10:45.
 - **Injury** stops a match for ten minutes, to see how the console copes.
 
 Each choice shows what it would do to the likely finish, and afterward the warm-up list shows whose
-time moved. **Undo** goes back to just before your last change, clock and all. The
+time moved. A team that has just been called, or whose call has just been withdrawn, has no figure
+there, and isn't counted. **Undo** goes back to just before your last change, clock and all. The
 evening is saved in the browser, and **New evening** sets the agreed rest and how much goes wrong.
 If a saved evening can't be read, or has a change that can no longer be made, the page says so.
 
@@ -157,6 +158,9 @@ match, is only tested, and so is which rows are marked "earliest" or "just in ca
   soon as the team is free. If that match has both teams settled, the row's team is one of them.
 - A team is listed as absent or on a mat when it is, and at no other time. One that's listed as ready
   has had its rest, and one that's resting has the right time.
+- A team that has gained or lost a call gets no figure beside its warm-up. Any other gets how far its
+  warm-up has moved, if it has. That the page compares the evening from just before and just after
+  what you did is only tested.
 
 ### Checked as it runs
 

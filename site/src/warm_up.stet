@@ -1,6 +1,6 @@
 // Where each team is, and when it should start to warm up. A team whose next match isn't settled
 // warms up for the earliest call that some result could bring it.
-import ./day { Day, Mat, Minute }
+import ./day { Bout, Day, Mat, Minute }
 import ./draw { MatchId, Side, TeamId, team_count }
 import ./earliest { Call, Calls }
 import ./evening { Evening }
@@ -251,25 +251,50 @@ spec fn keeps_calls(one: Day, other: Day, team: TeamId) -> Bool {
   }
 }
 
-// How many minutes later each team's warm-up is after a change, for those whose time has moved.
+// A team that has gained or lost a call has no figure. Every other has how far its time has moved.
+spec fn figure(earlier: Day, was: Notice, today: Day, now: Notice, team: TeamId) -> Int? {
+  if keeps_calls(earlier, today, team)
+      and keeps_calls(today, earlier, team)
+      and was.next is some(from)
+      and now.next is some(to)
+      and to.warm_up != from.warm_up {
+    to.warm_up - from.warm_up
+  } else {
+    none
+  }
+}
+
+// A team's call to a match, apart from how that has ended.
+fn call_of(entry: Bout?, team: TeamId) -> Bout? {
+  if entry is some(bout) and bout.has(team) { Bout { ..bout, finish: none } } else { none }
+}
+
+fn has_same_calls(earlier: Day, today: Day, team: TeamId) -> Bool {
+  claim result == (keeps_calls(earlier, today, team) and keeps_calls(today, earlier, team))
+
+  every id in 0..draw.match_count {
+    call_of(today.bouts[id], team) == call_of(earlier.bouts[id], team)
+  }
+}
+
+// How many minutes later each team's warm-up is after a change, for those whose time has moved. A
+// team that the change has called or sent back is left out, since its two warm-ups are for
+// different matches.
 pub fn shifts(earlier: Day, before: [Notice], today: Day, after: [Notice]) -> Map<TeamId, Int> {
   require before.size == team_count and after.size == team_count
-
-  // A team that has gained or lost a call has no figure. Every other has how far its time moved.
   claim every team in 0..team_count {
-    if keeps_calls(earlier, today, team)
-        and keeps_calls(today, earlier, team)
-        and before[team].next is some(was)
-        and after[team].next is some(now)
-        and now.warm_up != was.warm_up {
-      result.get(team) is some(minutes) and was.warm_up + minutes == now.warm_up
-    } else {
-      not result.has(team)
-    }
+    result.get(team) == figure(earlier, before[team], today, after[team], team)
   }
 
   var moved = Map<TeamId, Int>()
   for team, notice in after {
+    invariant every done in 0..team {
+      moved.get(done) == figure(earlier, before[done], today, after[done], done)
+    }
+
+    invariant every done, _ in moved { done < team }
+
+    if not has_same_calls(earlier, today, team) { continue }
     if notice.next is some(now) and before[team].next is some(was) and now.warm_up != was.warm_up {
       moved[team] = now.warm_up - was.warm_up
     }

@@ -11,13 +11,13 @@ test "changing a call swaps the match, and does to the finish what it said that 
   expect tab.texts(css("#mat-one .scoreboard")) == ["Gargoti 0–0 Kurundwad"]
   expect tab.texts(css("#finish")) == ["10:37 pm"]
   expect tab.is_visible(
-    "D1 is called to Mat 1. The likely finish goes from 10:36 to 10:37, and 7 warm-ups move."
+    "D1 is called to Mat 1. The likely finish goes from 10:36 to 10:37, and 3 warm-ups move."
   )
 
-  // Hupari had been on the mat with A4 to come at 5:24, and now open at 4:57.
+  // Hupari had been on the mat, and now open at 4:57.
   expect tab.texts(css(".warm-ups tbody tr:first-child td"))
-    == ["Hupari", "Ready", "A2 Mat 1", "−27 4:47"]
-  expect tab.count(css(".shift")) == 7
+    == ["Hupari", "Ready", "A2 Mat 1", "4:47"]
+  expect tab.count(css(".shift")) == 3
   tab.click("Next call")
   expect tab.count(css(".shift")) == 0
 }
