@@ -168,8 +168,9 @@ pub fn phone_in_hall() -> BrowserTab {
 }
 
 // A phone that opens this evening at its present minute.
-pub fn phone_with(current: Evening) -> BrowserTab {
+pub fn phone_with(current: Evening, has_touch_screen: Bool = false) -> BrowserTab {
   tab = open_blank_tab()
+  if has_touch_screen { tab.add_touch_screen() }
   tab.resize(360, 740)
   tab.store(:local, "real-evening", json.encode(current.journal()))
   wait(six_pm + 1m * current.today.now + 500ms - Clock.now())

@@ -1,0 +1,83 @@
+// The layout of the lists under Change call, Choose next and Queue.
+import test_tabs { BoundingBox, BrowserTab, css, open_blank_tab }
+import ../day { Score }
+import ../helpers { everyone, phone_with, real_evening, usual_form, watch_until }
+import ../sheet { Form, Teams }
+
+with test_tabs
+
+// Sizes are rounded, so half a pixel doesn't count.
+fn inset(box: BoundingBox) -> BoundingBox {
+  BoundingBox { x: box.x + 0.5, y: box.y + 0.5, width: box.width - 1.0, height: box.height - 1.0 }
+}
+
+fn holds(outer: BoundingBox, box: BoundingBox) -> Bool {
+  inner = inset(box)
+  outer.x <= inner.x
+    and outer.y <= inner.y
+    and inner.x + inner.width <= outer.x + outer.width
+    and inner.y + inner.height <= outer.y + outer.height
+}
+
+// Whatever is in a cell stays there, each cell stays in its row, and no two cells overlap.
+fn expect_tidy(tab: BrowserTab, list: Str) {
+  row = "{list} tbody tr:has(button)"
+  rows = tab.bounding_boxes(css(row))
+  cells = tab.bounding_boxes(css("{row} > td"))
+  per_row = cells.size / rows.size
+  for at, cell in cells {
+    expect holds(rows[at / per_row], cell)
+    expect not cells[..at].any(other => inset(other).overlaps(inset(cell)))
+  }
+
+  for part in tab.bounding_boxes(css("{row} > td *")) {
+    expect cells.any(cell => holds(cell, part))
+  }
+
+  expect not tab.overflows_horizontally(css("html, {list} .compact, {row} > td"))
+}
+
+fn expect_tidy_lists(tab: BrowserTab, widths: [Int]) {
+  for (opener, list) in [
+    ("Change call on Mat 1", "dialog"),
+    ("Choose next on Mat 1", "dialog"),
+    ("Queue", ".boards"),
+  ] {
+    tab.press("escape")
+    tab.click(opener)
+    for width in widths {
+      tab.resize(width, 740)
+      expect_tidy(tab, list)
+    }
+  }
+}
+
+// A1 and A2 have just been scored, at 6:21.
+fn phone_with_names(teams: Teams) -> BrowserTab {
+  var current = real_evening(everyone, Form { ..usual_form(), teams })
+  watch_until(edit current, 21)
+  for id in 0..2 {
+    current = current.reported(:score(id, Score { home: 30, away: 25 }))
+  }
+
+  phone_with(current, has_touch_screen: true)
+}
+
+const phone_widths = [320, 360, 390, 430]
+
+test "nothing overlaps in the first screen's lists, on a phone" {
+  set_time_limit(120s)
+  tab = open_blank_tab()
+  tab.add_touch_screen()
+  tab.visit("/")
+  expect_tidy_lists(tab, phone_widths)
+}
+
+test "nothing overlaps in the lists with a club's full name, on a phone" {
+  set_time_limit(120s)
+  var teams = usual_form().teams
+  teams[0] = "Shri Shivaji Krida Mandal"
+  teams[1] = "Jai Hanuman Sports Club"
+  tab = phone_with_names(teams)
+  expect_tidy_lists(tab, phone_widths)
+}
