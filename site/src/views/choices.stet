@@ -58,8 +58,8 @@ pub view Chooser(mat: Mat, replaces_call: Bool) {
           "match" => <span class="versus">
             <Code id={row.id}/>" {words.versus(session.tonight, row.id)}"
           </span>
-          "stakes" => "{words.stakes(session.tonight.stakes(row.id))}"
-          "state" => "{state(row.id, effect, replaces_call)}"
+          "stakes" => <span>{words.stakes(session.tonight.stakes(row.id))}</span>
+          "state" => <span>{state(row.id, effect, replaces_call)}</span>
           "finish" => <FinishAfter effect={effect}/>
           else => <button
             class="small"

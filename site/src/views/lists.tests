@@ -34,6 +34,8 @@ fn expect_tidy(tab: BrowserTab, list: Str) {
     expect cells.any(cell => holds(cell, part))
   }
 
+  // Words can only be measured in an element of their own.
+  expect tab.texts(css("{row} > td:not(:has(*))")).all(text => text.is_empty())
   expect not tab.overflows_horizontally(css("html, {list} .compact, {row} > td"))
 }
 
@@ -80,4 +82,11 @@ test "nothing overlaps in the lists with a club's full name, on a phone" {
   teams[1] = "Jai Hanuman Sports Club"
   tab = phone_with_names(teams)
   expect_tidy_lists(tab, phone_widths)
+}
+
+test "the lists are tidy at any width, with names of any shape up to 30 characters" {
+  set_time_limit(240s)
+  stem = each("T", "Shri Shivaji Krida Mandal No", "Shivchhatrapatikreedamandala", "W".repeat(28))
+  tab = phone_with_names(List.filled_by(16, at => "{stem}{(at + 1).zero_pad(2)}"))
+  expect_tidy_lists(tab, [320, 375, 480, 481, 600, 768, 799, 800, 801, 900, 1200, 1201, 1440])
 }

@@ -33,9 +33,9 @@ pub view Queue() {
         "match" => <button class="link" on.click={session.open(:match_details(row.id))}>
           <Code id={row.id}/>" {words.versus(session.tonight, row.id)}"
         </button>
-        "call" => "{clock(booking.start)} on {booking.mat.title}"
-        "stakes" => "{words.stakes(session.tonight.stakes(row.id))}"
-        else => "{words.wait(session.tonight, row.id)}"
+        "call" => <span>"{clock(booking.start)} on {booking.mat.title}"</span>
+        "stakes" => <span>{words.stakes(session.tonight.stakes(row.id))}</span>
+        else => <span>{words.wait(session.tonight, row.id)}</span>
       }
     }
   </data_table.Table>
