@@ -197,7 +197,8 @@ match, is only tested, and so is which rows are marked "earliest" or "just in ca
 - The simulation and the forecast, and that the forecast doesn't use what tonight has in store. Of
   60 simulated evenings, at least 42 end within the range that was forecast. Over many more, it's
   about two in three (see Limits).
-- Everything that the page draws, including the word "Now" and the order of a pool's table.
+- Everything that the page draws, including the word "Now" and the order of a pool's table. The lists
+  under Change call, Choose next and Queue are measured from 320 px up, with names of 30 characters.
 
 ## What the brief left open
 

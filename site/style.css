@@ -110,6 +110,15 @@ html, body { background: light-dark(#f1f0f6, #0e0d1c) }
   .compact.roomy td { height: 2.4rem }
 }
 
+/* A list of matches. On a phone its rows become cards, whose cells are as tall as their label and
+   words. A state may name a team, so there it has a line to itself. */
+.matches td { white-space: normal }
+.matches td.state { overflow-wrap: anywhere }
+@media (width < 800px) {
+  .matches td { height: auto }
+  .matches td.state { flex-basis: 100%; order: 1 }
+}
+
 .boards { padding-top: 0.2rem; container-type: inline-size }
 .boards [role=tabpanel] { margin: 0; padding-top: 0.4rem }
 .footnote { margin: 0.5rem 0 0; font-size: 0.8rem; color: var(--muted-foreground) }

@@ -33,9 +33,9 @@ pub view Chooser(mat: Mat, replaces_call: Bool) {
   live columns = [
     data_table.column("match", "Match", cell_class: "card-top", has_data: false),
     data_table.column("stakes", "What depends on it", has_data: false),
-    data_table.column("state", "State", has_data: false),
+    data_table.column("state", "State", cell_class: "state", has_data: false),
     data_table.column("finish", "Likely finish", has_data: false),
-    data_table.column("choose", "Choose", has_data: false),
+    data_table.column("choose", "Choose", cell_class: "card-top", has_data: false),
   ]
   live table = data_table.table(@rows, row => "{row.id}", @columns)
 
@@ -51,7 +51,12 @@ pub view Chooser(mat: Mat, replaces_call: Bool) {
       }
       " Matches whose teams aren't settled aren't listed."
     </p>
-    <data_table.Table table={@table} label="Choices" class="compact roomy" style.max-height="62vh">
+    <data_table.Table
+      table={@table}
+      label="Choices"
+      class="compact roomy matches"
+      style.max-height="62vh"
+    >
       view cell(row, field) {
         (change, effect) = @effects.get(row.id) else return
         match field {

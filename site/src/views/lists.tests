@@ -24,9 +24,11 @@ fn expect_tidy(tab: BrowserTab, list: Str) {
   row = "{list} tbody tr:has(button)"
   rows = tab.bounding_boxes(css(row))
   cells = tab.bounding_boxes(css("{row} > td"))
-  per_row = cells.size / rows.size
+  first_cells = tab.bounding_boxes(css("{row} > td:first-child"))
   for at, cell in cells {
-    expect holds(rows[at / per_row], cell)
+    // A card leaves out a cell that's empty, so rows differ in how many they have.
+    own_row = rows[cells[..at + 1].count(it => first_cells.has(it)) - 1]
+    expect holds(own_row, cell)
     expect not cells[..at].any(other => inset(other).overlaps(inset(cell)))
   }
 
@@ -36,7 +38,9 @@ fn expect_tidy(tab: BrowserTab, list: Str) {
 
   // Words can only be measured in an element of their own.
   expect tab.texts(css("{row} > td:not(:has(*))")).all(text => text.is_empty())
-  expect not tab.overflows_horizontally(css("html, {list} .compact, {row} > td"))
+  for box in ["html", "{list} .compact", "{row} > td"] {
+    expect not tab.overflows_horizontally(css(box))
+  }
 }
 
 fn expect_tidy_lists(tab: BrowserTab, widths: [Int]) {
@@ -82,6 +86,15 @@ test "nothing overlaps in the lists with a club's full name, on a phone" {
   teams[1] = "Jai Hanuman Sports Club"
   tab = phone_with_names(teams)
   expect_tidy_lists(tab, phone_widths)
+
+  // It fits on one line, so no word is split.
+  tab.click("Choose next on Mat 1")
+  state = css("tr:has([aria-label='Line up A3']) .state span")
+  expect tab.texts(state) == ["Shri Shivaji Krida Mandal rest until 6:41"]
+  for width in phone_widths {
+    tab.resize(width, 740)
+    expect tab.bounding_box(state).height < 25.0
+  }
 }
 
 test "the lists are tidy at any width, with names of any shape up to 30 characters" {

@@ -16,7 +16,7 @@ pub view Queue() {
     data_table.column("match", "Match", width: 290, cell_class: "card-top", has_data: false),
     data_table.column("call", "Likely call", has_data: false),
     data_table.column("stakes", "What depends on it", has_data: false),
-    data_table.column("state", "State", has_data: false),
+    data_table.column("state", "State", cell_class: "state", has_data: false),
   ]
   live table = data_table.table(@rows, row => "{row.id}", @columns, is_paged: false)
 
@@ -24,7 +24,7 @@ pub view Queue() {
     table={@table}
     label="Queue"
     empty="Every match has been called."
-    class="compact"
+    class="compact matches"
     style.max-height="20rem"
   >
     view cell(row, field) {

@@ -30,3 +30,7 @@ hgroup p, .clock small { margin: 0; font-size: 0.8rem; color: #b9b6dd }
   .real { column-gap: 0.5rem }
   .real .controls { width: auto }
 }
+@media (width < 360px) {
+  .controls button { padding-inline: 0.25rem }
+  .controls :global(.icon) { width: 2rem; min-width: 0 }
+}
