@@ -1,7 +1,11 @@
 // Two windows that save at the same instant. Each is in a browser of its own here, so that neither
 // hears of the other's save until the test passes it on.
 import test_tabs { BrowserTab, css, open_blank_tab, open_tab, wait }
-import ./helpers { open_match }
+import ./day { Score }
+import ./helpers {
+  correct_score, enter_score, everyone, log_on, open_match, open_real_form, phone_with,
+  real_evening, watch_until,
+}
 
 with test_tabs
 
@@ -64,10 +68,11 @@ fn replace_with_simulated(tab: BrowserTab, number: Str) {
   tab.click("Replace this evening")
 }
 
-// The clock, the mats and the queue.
+// The clock, the mats, the queue and the log.
 fn evening_on(tab: BrowserTab) -> List<Text> {
+  log = log_on(tab)
   tab.click("Queue")
-  tab.texts(css("[role=timer], .mats, .boards tbody tr:has(button)"))
+  tab.texts(css("[role=timer], .mats, .boards tbody tr:has(button)")) + log
 }
 
 fn expect_both_show(first: BrowserTab, second: BrowserTab, expected: [Text]) {
@@ -99,4 +104,72 @@ test "a new evening stands in both windows" {
   second = second_window(first)
   race(first, second, 100ms, () => replace_with_simulated(second, "77"))
   expect_both_show(first, second, evening_on(alone))
+}
+
+// The first window's clock is saved last, and the second is reloaded before it can hear of that.
+fn expect_kept(first: BrowserTab, minute_in: Duration, deed: fn(BrowserTab)) {
+  second = second_window(first)
+  (before, untouched) = (contents(first), evening_on(second))
+  deed(second)
+  expect evening_on(second) != untouched
+  wait(minute_in)
+  expected = evening_on(second)
+  ticked = writes_since(before, first)
+  expect not ticked.is_empty()
+  for key, text in ticked { second.store(:local, key, text, is_heard: false) }
+  second.reload()
+  expect evening_on(second) == expected
+}
+
+type Deed = hold | undo | skip | injure | restart | go_real | score | correct | arrive | simulate
+
+fn do(tab: BrowserTab, deed: Deed) {
+  match deed {
+    :hold => hold(tab, "C5")
+    :undo => tab.click("Undo")
+    :skip => tab.click("Next call")
+    :injure => tab.click("Simulate an injury on Mat 1")
+    :restart => replace_with_simulated(tab, "4")
+    :go_real => {
+      open_real_form(tab)
+      tab.click("Replace this evening")
+    }
+    :score => enter_score(tab, :two, "28", "20")
+    :correct => correct_score(tab, "A1", "25", "30")
+    :arrive => tab.click("Mark Kurundwad arrived")
+    :simulate => replace_with_simulated(tab, "77")
+  }
+
+  if tab.is_visible("Replace it") { tab.click("Replace it") }
+}
+
+test "whatever is done to a simulated evening outlasts another window's clock" {
+  set_time_limit(120s)
+  deed = each(Deed.hold, Deed.undo, Deed.skip, Deed.injure, Deed.restart, Deed.go_real)
+  first = open_tab("/")
+  if deed == :undo { hold(first, "D5") }
+  first.click("10×")
+  first.click("Play")
+  wait(450ms)
+  expect_kept(first, 100ms, second => do(second, deed))
+}
+
+test "whatever is done to a real evening outlasts another window's clock" {
+  set_time_limit(120s)
+  deed =
+    each(Deed.go_real, Deed.simulate, Deed.score, Deed.correct, Deed.arrive, Deed.undo, Deed.hold)
+  var current = real_evening(everyone[..15])
+  watch_until(edit current, 24)
+  first = phone_with(current.reported(:score(0, Score { home: 30, away: 25 })))
+  expect_kept(first, 1m, second => do(second, deed))
+}
+
+test "a window that missed a change stops at its next minute, and doesn't write over it" {
+  set_time_limit(120s)
+  first = playing_window()
+  second = second_window(first)
+  before = contents(second)
+  hold(second, "D6")
+  for key, text in writes_since(before, second) { first.store(:local, key, text, is_heard: false) }
+  expect_both_show(first, second, evening_on(second))
 }
