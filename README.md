@@ -37,6 +37,9 @@ there, and isn't counted. **Undo** goes back to just before your last change, cl
 evening is saved in the browser, and **New evening** sets the agreed rest and how much goes wrong.
 If a saved evening can't be read, or has a change that can no longer be made, the page says so.
 
+Every window shows the same evening, and one that's playing stops when another changes it. In either
+kind of evening the clock is saved apart from what you do, so no window's clock can undo a change.
+
 ## A real evening
 
 **New evening** also sets up a real one, with the same format, calls, changes, warm-ups and forecast.
@@ -186,6 +189,8 @@ match, is only tested, and so is which rows are marked "earliest" or "just in ca
 - That a real evening's record is the same after a reload and in a second tab, even one that has
   slept or saves at the same instant. That its Undo takes back just the one deed and the calls since,
   and never a match that has started.
+- That a change, a score, an Undo or a new evening outlasts another window's clock, even one that's
+  saved at the same instant, and that the other window then stops playing.
 - That a correction is in the log and outlasts a reload, that Undo stops at it, and that the plan
   and the organizer's line-ups follow it. That one isn't refused over a place that stays settled on
   the same team, in a pool that's still being played.

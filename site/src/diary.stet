@@ -27,10 +27,26 @@ pub Change is Json
 
 pub data Entry is Json { at: Minute, change: Change }
 
-pub data Diary is Json { setup: Setup = Setup {}, changes: List<Entry> = [], now: Minute = 0 }
+pub data Diary is Json {
+  setup: Setup = Setup {},
+  changes: List<Entry> = [],
+  now: Minute = 0,
+  // Tells one save from another that's just like it, as when an evening is started again.
+  save_id: Text = "",
+}
+
+// How far the clock has run since a diary was saved.
+pub data Progress is Json { from: Diary = Diary {}, now: Minute = 0 }
+
+// Progress counts only for the diary that it was made from.
+pub fn Diary.after(self, progress: Progress) -> Diary {
+  claim result.setup == @setup and result.changes == @changes
+
+  Diary { ..self, now: if progress.from == self { progress.now } else { @now } }
+}
 
 // The evening just before the latest change.
 pub fn Diary.undone(self) -> Diary? {
   latest = try @changes.last()
-  Diary { setup: @setup, changes: @changes[..@changes.size - 1], now: latest.at }
+  Diary { ..self, changes: @changes[..@changes.size - 1], now: latest.at }
 }

@@ -35,3 +35,8 @@ pub Journal is Json { is_saved = true }
 pub fn Journal.is_ahead_of(self, other: Journal) -> Bool {
   @sheet.id == other.sheet.id and (@deed_count, @now) > (other.deed_count, other.now)
 }
+
+// Whether the two differ by no more than the time that has passed, and the calls that it brought.
+pub fn Journal.has_same_deeds(self, other: Journal) -> Bool {
+  @sheet.id == other.sheet.id and @deed_count == other.deed_count
+}

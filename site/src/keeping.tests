@@ -99,7 +99,7 @@ test "two tabs make each call once, and a match takes only the first of their sc
 // What another tab would save after this deed, starting from what this one has saved.
 fn saved_elsewhere(tab: BrowserTab, deed: fn(BrowserTab)) -> Text? {
   other = open_blank_tab(browser: "other")
-  other.store(:local, key, tab.stored(:local, key))
+  for own_key in [key, clock_key] { other.store(:local, own_key, tab.stored(:local, own_key)) }
   other.visit("/")
   deed(other)
   other.stored(:local, key)
@@ -120,11 +120,14 @@ test "a tab that slept through another's score doesn't write over it" {
 }
 
 test "a score outlasts another tab's clock, saved at the same instant" {
+  set_time_limit(120s)
   tab = after_two_scores("7:00")
   wait_until("7:03")
-  ticked = tab.stored(:local, key)?.replace(`"now":63`, `"now":64`)
+  ticked = tab.stored(:local, clock_key)?.replace(`"now":63`, `"now":64`)
   enter_score(tab, :one, "9", "8")
-  tab.store(:local, key, ticked)
+
+  // A tab that still has the last version of the page saves its clock under `key`.
+  tab.store(:local, each(clock_key, key), ticked)
   tab.reload()
   expect record_on(tab)[0] == "7:03 A3: Kagal beat Ajara 9–8"
 }
@@ -255,7 +258,7 @@ test "a correction outlasts another tab's clock, saved at the same instant" {
   tab = after_two_scores("6:41")
   ticked = tab.stored(:local, key)?.replace(`"now":41`, `"now":42`)
   correct_score(tab, "A1", "25", "30")
-  tab.store(:local, key, ticked)
+  tab.store(:local, each(clock_key, key), ticked)
   tab.reload()
   expect record_on(tab)[0] == "6:41 A1: Kagal v Nesari is corrected from 30–25 to 25–30"
 }

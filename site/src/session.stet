@@ -1,11 +1,12 @@
 // The page's state: the evening that's being run, and its clock.
+import page
 import storage
 import tab
 import widgets/dialog as dialogs
 import widgets/toasts
 import ./announcer
 import ./day { Mat, Minute, Refusal, Score }
-import ./diary { Change, Diary }
+import ./diary { Change, Diary, Progress }
 import ./draw { MatchId, TeamId }
 import ./evening { Evening }
 import ./forecast
@@ -36,6 +37,10 @@ pub type Dialog =
 live saved =
   storage.slot("evening", Diary {}, on.outside_change: if not @is_real { follow_other_tab() })
 
+// As in `keeping`, the clock has a key of its own, so that it can't write over another tab's
+// change.
+live played = storage.slot("evening-clock", Progress {}, on.outside_change: follow_other_clock())
+
 live other_tabs = storage.watch(keeping.key, on.outside_change: check_other_tabs())
 
 pub var tonight = load()
@@ -65,8 +70,17 @@ task run_clock {
 
   loop {
     await sleep(@speed.minute)
-    update(it => it.tick())
+    check_other_tabs()
+    if @is_playing { play_minute() }
   }
+}
+
+// The diary is saved too only if what's saved isn't this evening's.
+fn play_minute() {
+  if @saved.has_failed or @saved.is_unreadable or @lost_count > 0 { return update(it => it.tick()) }
+  @tonight.tick()
+  @shifts = Map()
+  @played.set(Progress { from: @saved.value, now: @today.now })
 }
 
 live lost_count = match (@tonight.journal(), keeping.kept) {
@@ -120,19 +134,22 @@ fn bring_up_to_date() -> Bool {
 }
 
 fn load() -> Evening {
-  if keeping.kept is some(kept) { evening.restore(kept) } else { evening.replay(@saved.value) }
+  if keeping.kept is some(kept) { return evening.restore(kept) }
+  evening.replay(@saved.value.after(@played.value))
 }
 
-// Whatever this tab does to the evening goes through here, and so is saved.
+// Whatever else this tab does to the evening goes through here, and so is saved.
 fn update(change: pure fn(edit Evening)) {
   change(edit @tonight)
   @shifts = Map()
-  if @is_real { keeping.save(@tonight.journal()) } else { @saved.set(@tonight.diary()) }
+  if @is_real { return keeping.save(@tonight.journal()) }
+  @saved.set(Diary { ..@tonight.diary(), save_id: page.uuid() })
 }
 
-// A tab may save its clock just as this one saves a score, or without a score that this one
-// couldn't save. The score then stands.
+// Another tab may save its clock without a score that this one couldn't save. The score then
+// stands.
 fn check_other_tabs() {
+  @saved.read_again()
   if not keeping.read_again() { return }
   if @tonight.journal() is some(own) and keeping.kept is some(kept) and own.is_ahead_of(kept) {
     keeping.save(own)
@@ -150,16 +167,23 @@ fn follow_other_tab() {
   if @kind != before and @dialog != :new_evening { close() }
 }
 
+// A tab may play a minute more of an evening that has just been changed, which doesn't count.
+fn follow_other_clock() {
+  if not @is_real and @played.value.from == @saved.value { follow_other_tab() }
+}
+
 pub fn toggle_clock() { @is_playing = not @is_playing }
 
 pub fn set_speed(chosen: Speed) { @speed = chosen }
 
 pub fn skip_to_next_call() {
   @is_playing = false
-  update(it => it.run_to_next_call())
+  if bring_up_to_date() { update(it => it.run_to_next_call()) }
 }
 
-pub fn skip_to_end() { update(it => it.run_to_end()) }
+pub fn skip_to_end() {
+  if bring_up_to_date() { update(it => it.run_to_end()) }
+}
 
 pub action start(wanted: Kind) {
   skip if running

@@ -156,3 +156,34 @@ test "the summary compares the organizer's evening with the console's own" {
   expect tab.has_text(css("#verdict"), "after the hall should have closed.")
   expect tab.has_text(css("#verdict"), "With none of your changes, it would have been 10:36.")
 }
+
+test "a reload comes back to the minute that was played to, unless the evening was started again" {
+  tab = open_tab("/")
+  for _ in 0..2 {
+    tab.click("More")
+    tab.click("New evening…")
+    tab.type(css("dialog label:nth-child(3) input"), "4")
+    tab.click("Replace this evening")
+    tab.reload()
+    expect tab.texts(css("[role=timer]")) == ["4:30 pm"]
+    tab.click("1×")
+    tab.click("Play")
+    wait(2500ms)
+    tab.reload()
+    expect tab.texts(css("[role=timer]")) == ["4:32 pm"]
+  }
+}
+
+test "a change that couldn't be saved is saved with the next minute that can be" {
+  tab = open_tab("/")
+  tab.set_storage_full(true)
+  tab.click("Change call on Mat 3")
+  tab.click("Call D2")
+  tab.set_storage_full(false)
+  tab.click("1×")
+  tab.click("Play")
+  wait(2500ms)
+  tab.reload()
+  expect tab.texts(css("[role=timer]")) == ["4:32 pm"]
+  expect tab.texts(css("#mat-three .scoreboard")) == ["Malkapur 0–0 Bambavade"]
+}

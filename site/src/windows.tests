@@ -128,7 +128,7 @@ fn do(tab: BrowserTab, deed: Deed) {
     :hold => hold(tab, "C5")
     :undo => tab.click("Undo")
     :skip => tab.click("Next call")
-    :injure => tab.click("Simulate an injury on Mat 1")
+    :injure => tab.click("Simulate an injury on Mat 2")
     :restart => replace_with_simulated(tab, "4")
     :go_real => {
       open_real_form(tab)
