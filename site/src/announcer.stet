@@ -2,7 +2,7 @@
 import ./day { Bout, Score }
 import ./diary { Setup }
 import ./draw { MatchId, code }
-import ./evening { Happening }
+import ./evening { Happening, News }
 import ./kind { Kind }
 import ./words { clock }
 
@@ -27,6 +27,12 @@ pub fn say(kind: Kind, what: Happening) -> Text {
     :due(team, due) => "{kind.team_name(team)} are due at {clock(kind, due)}."
     :arrived(team) => "{kind.team_name(team)} have arrived."
   }
+}
+
+// What goes along the top, latest first. The mats show calls and stoppages as they happen, so those
+// are left out.
+pub fn headlines(log: [News]) -> List<News> {
+  log.filter(news => news.what is not :called(_, _, _) | :halted(_, _)).reversed()
 }
 
 pub fn result(kind: Kind, id: MatchId, bout: Bout) -> Text {

@@ -6,9 +6,6 @@ import ../session { clock }
 
 const ticker_size = 3
 
-// The mats show calls and stoppages as they happen, so the ticker leaves those out.
-fn is_headline(news: News) -> Bool { news.what is not :called(_, _, _) | :halted(_, _) }
-
 pub view Ticker() {
   <div class="ticker">
     if session.is_real and session.tonight.news.is_empty() {
@@ -24,7 +21,7 @@ pub view Ticker() {
         <button class="link" on.click={session.open(:help)}>"Tell me more"</button>
       </p>
     } else {
-      for i, news in session.tonight.news.filter(is_headline).reversed() key i {
+      for i, news in announcer.headlines(session.tonight.news) key i {
         if i < ticker_size { <Line news={news}/> }
       }
     }
