@@ -37,6 +37,9 @@ there, and isn't counted. **Undo** goes back to just before your last change, cl
 evening is saved in the browser, and **New evening** sets the agreed rest and how much goes wrong.
 If a saved evening can't be read, or has a change that can no longer be made, the page says so.
 
+The top lines have the latest news, but not a withdrawal once its match has been called again. The
+log has everything.
+
 Every window shows the same evening, and one that's playing stops when another changes it. In either
 kind of evening the clock is saved apart from what you do, so no window's clock can undo a change.
 
@@ -184,6 +187,7 @@ match, is only tested, and so is which rows are marked "earliest" or "just in ca
 - That the timeline keeps the rules and the organizer's orders from any point of an evening, and
   leaves a full rest for an unknown opponent, whoever wins.
 - That the result on the record, and in the announcements, is the one that was played.
+- That the top lines say a call is withdrawn only while its match is still to be called.
 - That an evening ends whatever the organizer does, and comes back the same after a reload, and
   that Undo brings back the evening as it was before the change.
 - That a real evening's record is the same after a reload and in a second tab, even one that has

@@ -30,9 +30,19 @@ pub fn say(kind: Kind, what: Happening) -> Text {
 }
 
 // What goes along the top, latest first. The mats show calls and stoppages as they happen, so those
-// are left out.
+// are left out. So is a withdrawal, once its match has been called again.
 pub fn headlines(log: [News]) -> List<News> {
-  log.filter(news => news.what is not :called(_, _, _) | :halted(_, _)).reversed()
+  var top = List<News>(), called_later = Set<MatchId>()
+  for news in log.reversed() {
+    match news.what {
+      :called(id, _, _) => called_later.add(id)
+      :withdrawn(id) if called_later.has(id) => {}
+      :halted(_, _) => {}
+      else => top.push(news)
+    }
+  }
+
+  top
 }
 
 pub fn result(kind: Kind, id: MatchId, bout: Bout) -> Text {
