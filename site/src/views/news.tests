@@ -9,8 +9,12 @@ test "the top lines don't say that the final is withdrawn once it's called again
   play_until(edit current, it => it.today.now == 270)
   tab = phone_with(current)
   tab.resize(1280, 800)
+  wait_until("10:31")
+  expect tab.has_text(css(".toast"), "10:31 Final, Kagal v Panhala, is called to Mat 1.")
   wait_until("10:32")
   correct_score(tab, "SF1", "20", "30")
+  expect tab.has_text(css(".toast"), "Final: Vadgaon and Panhala to Mat 1.")
+  expect not tab.has_text(css(".toast"), "Kagal v Panhala")
   for shown in ["10:32", "10:45"] {
     wait_until(shown)
     expect tab.texts(css(".ticker p"))[0]
