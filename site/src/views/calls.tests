@@ -1,6 +1,13 @@
 // The page tells of every call in a real evening.
+import random { Rng }
 import test_tabs { BrowserTab, css, open_tab, wait }
-import ../helpers { enter_score, mark_pool_a, open_match, phone_in_hall, wait_until }
+import ../day { Mat }
+import ../draw
+import ../helpers {
+  enter_score, everyone, log_on, mark_pool_a, open_match, phone_in_hall, phone_with, real_evening,
+  usual_form, wait_until,
+}
+import ../sheet { Form }
 
 with test_tabs
 
@@ -72,4 +79,67 @@ test "a hold tells of the call that takes its mat, and no message still has the 
   open_match(tab, "A1")
   tab.click("Hold for 15 minutes")
   expect tab.is_visible("B2 is called to Mat 1.") and not messages(tab).contains("A1, Kagal")
+}
+
+// Clicks one of the buttons whose label starts like this. Returns false if none can be clicked.
+fn click_any(tab: BrowserTab, label: Str, edit rng: Rng) -> Bool {
+  endings = Mat.all.map(mat => Text(mat.title)) + List.filled_by(12, id => draw.code(id))
+  offered = endings
+    .map(ending => "{label} {ending}")
+    .filter(it => tab.count(css("button[aria-label='{it}']:not(:disabled)")) > 0)
+  if offered.is_empty() { return false }
+  tab.click(offered[rng.below(offered.size)])
+  true
+}
+
+// Lets time pass, with the page in sight or not, or does something that may lead to a call.
+fn take_any_step(tab: BrowserTab, edit rng: Rng) {
+  match rng.below(9) {
+    0..=1 => wait(1m * rng.between(1, 6))
+    2 => {
+      tab.hide()
+      wait(1m * rng.between(1, 16))
+      if rng.chance(0.5) { tab.reload() }
+      tab.show()
+    }
+    3..=4 => if click_any(tab, "Enter score on", edit rng) {
+      helpers.type_score(tab, "30", "20")
+      tab.click("Save score")
+    }
+    5 => if click_any(tab, "Change call on", edit rng) { _ = click_any(tab, "Call", edit rng) }
+    6 => if click_any(tab, "Choose next on", edit rng) { _ = click_any(tab, "Line up", edit rng) }
+    7 => {
+      open_match(tab, tab.texts(css(".mat .code"))[rng.below(3)])
+      order =
+        ["Leave it to the console", "Hold for 15 minutes"].first_where(it => tab.is_visible(it))
+      if order is some(label) { tab.click(label) }
+    }
+    else => tab.click("Undo")
+  }
+
+  if tab.count(css("dialog")) > 0 { tab.click("Close") }
+}
+
+test "whatever leads to a call, a message gives its match and mat" {
+  set_time_limit(240s)
+  var rng = random.new(each(0..3)), told = 0
+  tab = phone_with(real_evening(everyone[..8], Form { ..usual_form(), rest: 5 }))
+  tab.resize(1280, 800)
+  wait_until("5:59")
+  for _ in 0..25 {
+    before = log_on(tab)
+    take_any_step(tab, edit rng)
+    said = messages(tab).split('.').list()
+    for line in log_on(tab).filter(it => it.contains(" to Mat ") and not before.has(it)) {
+      code = line.words().list()[1].cut(':').0
+      mat = Mat.all.first_where(it => line.contains(it.title)) else panic("a call has a mat")
+      expect said.any(it => it.contains(code) and it.ends_with("to {mat.title}"))
+      told += 1
+    }
+
+    // No old message may stand in for a new one.
+    while tab.is_visible("Dismiss") { tab.click(css(".toast:last-of-type [aria-label=Dismiss]")) }
+  }
+
+  expect told >= 5
 }
