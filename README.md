@@ -57,6 +57,11 @@ It has no Play, speeds, skipping, Injury, running score, Try this one again or c
   evening's waits. Nothing is called before the start. A call that falls due while the page is
   closed or asleep is made when it's next open, and timed from then. A page that's out of sight,
   behind another tab or a locked screen, counts as asleep, since nobody would announce its calls.
+- **Every call is told.** One that falls due by the clock, or is made as the page wakes or opens,
+  brings a message with its time, match, teams and mat. That's in sight wherever you've scrolled, in
+  every tab and after a reload, until you dismiss it, or the call is withdrawn, or the match is
+  scored. So does a call that's made afresh after Undo. One that follows at once from anything else
+  that you do is told in a message that goes by itself.
 - **Arrivals.** A team is absent until you mark it, singly or with all the rest. It's due at the
   start unless you give another time, which is taken as the nearest such time to now, or to the
   start if that's still to come. From the minute after, it's overdue, and planned for as ten minutes
@@ -136,6 +141,9 @@ the console's calls and the organizer's alike, in both kinds of evening. They sh
   would have a different team, or has a team from a pool that's still being played. In that last
   case it should refuse only if the team's place is in doubt, which is only tested.
 - When a page wakes, every earlier call stays as it was, and any new one is timed from then.
+- Each call that's made as time passes or a page wakes is put in the message of calls, and time
+  passing takes none out. That message never has a match that has been withdrawn or scored. Showing
+  it, and keeping it until it's dismissed, are only tested.
 - The evening's clock doesn't go back with the device's, or with Undo. A reload opens no earlier than
   the minute that was saved.
 
@@ -193,6 +201,7 @@ match, is only tested, and so is which rows are marked "earliest" or "just in ca
 - That a real evening's record is the same after a reload and in a second tab, even one that has
   slept or saves at the same instant. That its Undo takes back just the one deed and the calls since,
   and never a match that has started.
+- That every call in a real evening is told, whatever led to it.
 - That a change, a score, an Undo or a new evening outlasts another window's clock, even one that's
   saved at the same instant, and that the other window then stops playing.
 - That a correction is in the log and outlasts a reload, that Undo stops at it, and that the plan

@@ -104,7 +104,13 @@ html, body { background: light-dark(#f1f0f6, #0e0d1c) }
 }
 .modal :is(h2, label, p, dd), .toasts, .summary .story { overflow-wrap: anywhere }
 .modal > header button { flex: none }
-.toasts { --toasts-inset: auto auto 1rem 1rem }
+.toasts { --toasts-inset: auto auto 1rem 1rem; white-space: pre-line }
+
+/* A message of calls stays up, so on a phone it takes little room, and its × does for "Got it". */
+@media (max-width: 480px), (max-height: 480px) {
+  .toast:has(button + button) { font-size: 0.875rem; line-height: 1.3 }
+  .toast button:has(+ button) { display: none }
+}
 
 @media (min-width: 800px) {
   .compact.roomy td { height: 2.4rem }

@@ -2,7 +2,7 @@
 import ./day { Bout, Score }
 import ./diary { Setup }
 import ./draw { MatchId, code }
-import ./evening { Happening, News }
+import ./evening { Evening, Happening, News }
 import ./kind { Kind }
 import ./words { clock }
 
@@ -27,6 +27,21 @@ pub fn say(kind: Kind, what: Happening) -> Text {
     :due(team, due) => "{kind.team_name(team)} are due at {clock(kind, due)}."
     :arrived(team) => "{kind.team_name(team)} have arrived."
   }
+}
+
+fn summons(kind: Kind, id: MatchId, bout: Bout) -> Text {
+  teams = "{kind.team_name(bout.home)} v {kind.team_name(bout.away)}"
+  "{code(id)}, {teams}, is called to {bout.mat.title}."
+}
+
+// The message for the calls that the clock has made, with a line for each.
+pub fn alert(current: Evening) -> Text {
+  current.alerts
+    .map(id => {
+      bout = current.today.bouts[id] else panic("an alert is for a match that's under way")
+      "{clock(current.kind, bout.called)} {summons(current.kind, id, bout)}"
+    })
+    .join("\n")
 }
 
 // What goes along the top, latest first. The mats show calls and stoppages as they happen, so those

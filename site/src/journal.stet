@@ -25,8 +25,9 @@ pub data Journal {
   sheet: Sheet,
   lines: List<Line>,
   now: Minute,
-  // How many things the organizer has done, counting each Undo as one more.
+  // How many things the organizer has done, counting each Undo or dismissal as one more.
   deed_count: Int,
+  alerts: List<MatchId> = [],
 }
 
 pub Journal is Json { is_saved = true }

@@ -120,6 +120,20 @@ task follow_device {
   }
 }
 
+live alert = announcer.alert(@tonight)
+
+// The toast goes when this task does, so it never has a call that's been withdrawn or scored.
+task tell_of_calls {
+  restart on @alert
+
+  seen = copy @tonight.alerts
+  if seen.is_empty() { return }
+  _ = await toasts.show_with_button(@alert, "Got it", kind: :warning, duration: 0s)
+  if not bring_up_to_date() { return }
+  @tonight.dismiss(seen)
+  keeping.save(@tonight.journal())
+}
+
 // This comes before all that the organizer does, since a tab that has slept may have missed the
 // time, and another tab's saves. Returns false if that tab has replaced the evening.
 fn bring_up_to_date() -> Bool {
@@ -235,18 +249,22 @@ fn attempt(deed: pure fn(Evening) -> Evening fails Refusal) -> Bool {
 }
 
 pub fn make(change: Change) {
-  finish_before = @spread.likely()
+  (before, finish_before) = (copy @today, @spread.likely())
   if not attempt(it => it.changed(change)) { return }
-  toasts.show(
-    "{words.done(change)} {words.outcome(@kind, finish_before, @spread.likely(), @shifts.size)}"
-  )
+  done = words.done(change)
+  toasts.show("{done} {words.outcome(@kind, finish_before, @spread.likely(), @shifts.size)}")
+  if @is_real {
+    tell(words.calls_since(before, @today).filter(call => call != done))
+  }
 }
 
-// On a phone the mats may be out of sight, so this says what has been called as a result.
 pub fn report(what: Report) {
   before = copy @today
-  if not attempt(it => it.reported(what)) { return }
-  calls = words.calls_since(before, @today)
+  if attempt(it => it.reported(what)) { tell(words.calls_since(before, @today)) }
+}
+
+// On a phone the mats may be out of sight, so this says what has been called as a result of a deed.
+fn tell(calls: [Text]) {
   if not calls.is_empty() { toasts.show(calls.join(" ")) }
 }
 

@@ -126,7 +126,7 @@ test "whatever leads to a call, a message gives its match and mat" {
   tab = phone_with(real_evening(everyone[..8], Form { ..usual_form(), rest: 5 }))
   tab.resize(1280, 800)
   wait_until("5:59")
-  for _ in 0..25 {
+  for _ in 0..32 {
     before = log_on(tab)
     take_any_step(tab, edit rng)
     said = messages(tab).split('.').list()
