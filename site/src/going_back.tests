@@ -1,0 +1,102 @@
+// A real evening that's ahead of the device. A test can't put a tab's clock forward or back, so
+// these save what a tab would have saved while it was forward.
+import json
+import test_tabs { BrowserTab, css, open_tab, wait }
+import ./day { Score }
+import ./evening { Evening }
+import ./helpers {
+  enter_score, everyone, log_on, phone_with, real_evening, row_of, teams_on_mats, time_on,
+  wait_until, watch_until,
+}
+
+with test_tabs
+
+fn save_ahead(tab: BrowserTab, current: Evening) {
+  tab.store(:local, "real-evening", json.encode(current.journal()))
+}
+
+fn notice_on(tab: BrowserTab) -> Text { tab.texts(css(".top-bar .waiting span")).join("") }
+
+fn question_on(tab: BrowserTab) -> Text { tab.texts(css("dialog :is(h2, p)")).join(" ") }
+
+test "an evening that's a day ahead says so, and goes back with nothing dropped" {
+  set_time_limit(120s)
+  var current = real_evening(everyone)
+  watch_until(edit current, 25)
+  (tab, other) = (phone_with(current), open_tab("/"))
+  expect notice_on(tab) == ""
+  current.catch_up(25 + 24 * 60)
+  save_ahead(tab, current)
+  wait_until("6:26")
+  for _ in 0..2 {
+    expect notice_on(tab) == "This evening is waiting, about 24 hours ahead of the device's clock."
+    tab.reload()
+  }
+
+  tab.click("Go back to 6:26 pm")
+  expect question_on(tab).ends_with("Nothing was recorded after that, so nothing is dropped.")
+  tab.click("Go back")
+  for window in [tab, other] {
+    expect time_on(window) == "6:26 pm" and notice_on(window) == ""
+    expect teams_on_mats(window) == ["Kagal v Nesari", "Hupari v Ajara", "Panhala v Uttur"]
+    expect window.texts(css(".progress span")).chunks(2).map(it => it.join(", "))
+      == List<Text>.filled(3, "Playing, called at 6:00, 5 min over")
+  }
+
+  wait_until("6:27")
+  enter_score(tab, :one, "30", "25")
+  expect teams_on_mats(tab)[0] == "Shirol v Murgud"
+  wait_until("6:29")
+  expect tab.is_disabled("Enter score on Mat 1")
+  wait_until("6:30")
+  tab.reload()
+  expect tab.is_enabled("Enter score on Mat 1")
+    and tab.texts(css(".mats")) == other.texts(css(".mats"))
+}
+
+// Only Pool A has come. At 6:25 the device jumped an hour, and at its 7:29 A3 was scored. It has
+// been put right, to 6:29.
+fn phone_an_hour_ahead() -> BrowserTab {
+  var current = real_evening([0, 1, 2, 3])
+  watch_until(edit current, 21)
+  for id in 0..2 {
+    current = current.reported(:score(id, Score { home: 30, away: 25 }))
+  }
+
+  tab = phone_with(current)
+  current.catch_up(85)
+  watch_until(edit current, 89)
+  save_ahead(tab, current.reported(:score(2, Score { home: 30, away: 20 })))
+  wait_until("6:29")
+  tab
+}
+
+test "going back names what it drops, and drops just that, once it's agreed" {
+  set_time_limit(120s)
+  tab = phone_an_hour_ahead()
+  expect notice_on(tab) == "This evening is waiting, 1 h ahead of the device's clock."
+  before = (tab.texts(css("main")), log_on(tab))
+  tab.click("Go back to 6:29 pm")
+  expect question_on(tab).ends_with(
+    [
+      "This drops for good:",
+      "7:25 A3, Kagal v Ajara, is called to Mat 1.",
+      "7:25 A4, Hupari v Nesari, is called to Mat 2.",
+      "7:29 A3: Kagal beat Ajara 30–20.",
+    ].join(" ")
+  )
+  tab.click("Keep waiting")
+  tab.reload()
+  expect (tab.texts(css("main")), log_on(tab)) == before and time_on(tab) == "7:29 pm"
+
+  tab.click("Go back to 6:29 pm")
+  tab.click("Go back")
+  expect log_on(tab) == before.1[3..] and teams_on_mats(tab) == ["Free", "Free", "Free"]
+  expect row_of(tab, "Kagal", ".pool") == "Kagal|1–0|+5|1–4" and tab.count(css(".toast")) == 0
+  expect row_of(tab, "Kagal")?.starts_with("Kagal|Rest to 6:41|") == true
+  wait_until("6:40")
+  expect teams_on_mats(tab) == ["Free", "Free", "Free"]
+  wait_until("6:41")
+  expect teams_on_mats(tab) == ["Kagal v Ajara", "Hupari v Nesari", "Free"]
+  expect tab.has_text(css(".toast"), "6:41 A3, Kagal v Ajara, is called to Mat 1.")
+}
