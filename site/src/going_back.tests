@@ -1,13 +1,16 @@
 // A real evening that's ahead of the device. A test can't put a tab's clock forward or back, so
 // these save what a tab would have saved while it was forward.
 import json
-import test_tabs { BrowserTab, css, open_tab, wait }
+import random
+import test_tabs { BrowserTab, css, open_blank_tab, open_tab, wait }
 import ./day { Score }
 import ./evening { Evening }
 import ./helpers {
-  enter_score, everyone, log_on, phone_with, real_evening, row_of, teams_on_mats, time_on,
-  wait_until, watch_until,
+  any_real_evening, six_pm, enter_score, everyone, log_on, phone_with, real_evening, row_of,
+  teams_on_mats, time_on, wait_until, watch_until,
 }
+import ./journal { Journal }
+import ./words
 
 with test_tabs
 
@@ -99,4 +102,32 @@ test "going back names what it drops, and drops just that, once it's agreed" {
   wait_until("6:41")
   expect teams_on_mats(tab) == ["Kagal v Ajara", "Hupari v Nesari", "Free"]
   expect tab.has_text(css(".toast"), "6:41 A3, Kagal v Ajara, is called to Mat 1.")
+}
+
+test "however far ahead an evening is, it says so, and can go back with all up to that minute" {
+  set_time_limit(240s)
+  (seed, jump) = each((1, 1), (2, 60), (3, 24 * 60), (4, 400 * 24 * 60), (5, 7), (6, 30))
+  var rng = random.new(seed)
+  var current = any_real_evening(20, 8, edit rng)
+
+  // The evening was set up at 5:50.
+  device = if seed == 6 { -40 } else { rng.between(-10, current.today.now) }
+  minute = max(device, -10)
+  current.catch_up(current.today.now + jump)
+  tab = open_blank_tab()
+  save_ahead(tab, current)
+  wait(six_pm + 1m * device + 500ms - Clock.now())
+  tab.visit("/")
+  expect notice_on(tab).starts_with("This evening is waiting")
+
+  tab.click("Go back to {words.full_clock(current.kind, minute)}")
+  tab.click("Go back")
+  tab.reload()
+  expect time_on(tab) == words.full_clock(current.kind, minute)
+  expect (notice_on(tab) == "") == (device == minute) and tab.count(css(".waiting button")) == 0
+
+  kept = (current.journal()?.lines else []).filter(line => line.at <= minute)
+  saved = json.decode<Journal>(tab.stored(:local, "real-evening") else "").lines
+  expect saved[..kept.size] == kept
+  expect saved[kept.size..].all(line => line.at == minute and line.event is :called(_, _))
 }
