@@ -1,5 +1,5 @@
 // Puts what has happened into words.
-import ./day { Bout, Score }
+import ./day { Bout, Minute, Score }
 import ./diary { Setup }
 import ./draw { MatchId, code }
 import ./evening { Evening, Happening, News }
@@ -42,6 +42,20 @@ pub fn alert(current: Evening) -> Text {
       "{clock(current.kind, bout.called)} {summons(current.kind, id, bout)}"
     })
     .join("\n")
+}
+
+// All that's recorded later than this minute, in order, with its times.
+pub fn later_than(current: Evening, minute: Minute) -> List<Text> {
+  changes = current.changes.map(entry => (entry.at, words.done(entry.change)))
+  news = current.news.map(it => match it.what {
+    :called(id, bout, _) => (it.at, summons(current.kind, id, bout))
+    else => (it.at, say(current.kind, it.what))
+  })
+
+  (changes + news)
+    .filter(((at, _)) => at > minute)
+    .sorted_by(((at, _)) => at)
+    .map(((at, said)) => "{clock(current.kind, at)} {said}")
 }
 
 // What goes along the top, latest first. The mats show calls and stoppages as they happen, so those

@@ -554,6 +554,9 @@ pub fn Evening.journal(self) -> Journal? {
 // one that's refused is passed over, as in `replay`.
 pub fn restore(kept: Journal) -> Evening {
   claim result.kind == :real(kept.sheet) and result.today.now >= kept.now
+  claim if kept.sheet.set_up <= kept.now and kept.lines.all(line => line.at <= kept.now) {
+    result.today.now == kept.now
+  }
 
   var evening = Evening.real(kept.sheet)
   for line in kept.lines {

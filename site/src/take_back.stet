@@ -1,5 +1,6 @@
-// Undo in a real evening, where the clock can't go back and a match that has started can't be
-// stopped.
+// The two ways to take something back in a real evening. Undo can't move the clock or stop a match
+// that has started. Going back does both, for an evening that's ahead of the device.
+import ./day { Minute }
 import ./draw { MatchId }
 import ./evening { Evening }
 import ./journal { Journal, Report }
@@ -32,4 +33,35 @@ pub fn latest(current: Evening) -> Undone {
     evening.restore(Journal { ..kept, lines: kept.lines[..last], deed_count: kept.deed_count + 1 })
   earlier.catch_up(kept.now)
   Undone { evening: earlier, report, withdrawn }
+}
+
+// The minute that an evening may go back to, if it's ahead of the device.
+pub fn way_back(current: Evening, device: Minute) -> Minute? {
+  claim every minute: Minute {
+    (result == minute)
+      == (current.kind is :real(own)
+        and minute == max(device, own.set_up)
+        and minute < current.today.now)
+  }
+
+  :real(own) = current.kind else return none
+  minute = max(device, own.set_up)
+  if minute < current.today.now { minute } else { none }
+}
+
+// The evening without what's recorded after this minute, and with the calls that are then due.
+pub fn to_minute(current: Evening, minute: Minute) -> Evening {
+  require current.kind is :real(own) and own.set_up <= minute < current.today.now
+  claim result.kind == current.kind and result.today.now == minute
+
+  kept = current.journal() else panic("a real evening has a journal")
+  var earlier = evening.restore(Journal {
+    ..kept,
+    lines: kept.lines.filter(line => line.at <= minute),
+    now: minute,
+    deed_count: kept.deed_count + 1,
+  })
+
+  earlier.catch_up(minute)
+  earlier
 }

@@ -1,6 +1,8 @@
 import random
 import test_tabs { css }
+import ./announcer
 import ./day { Rest, Score }
+import ./diary
 import ./helpers {
   after_any_deed, any_real_evening, enter_score, phone_in_hall, row_of, teams_on_mats, time_on,
   wait_until, everyone, mat_calls, real_evening, watch_until,
@@ -86,6 +88,62 @@ test "Undo leaves the record as it was before the deed, and never stops a match 
     asleep.catch_up(today.now)
     expect undone.today == asleep.today and undone.orders == asleep.orders
   }
+}
+
+// This goes by the evening as it stood at the end of each minute, and knows nothing of the journal.
+test "going back leaves the evening as it was at that minute, and names all that it drops" (
+  rest: Rest,
+  seed: u16,
+) {
+  set_time_limit(120s)
+  Intl.utc_offset_seconds.answer_next(0)
+  var rng = random.new(seed)
+  var current = any_real_evening(rest, 8, edit rng)
+  was = copy current
+  minute = was.today.now + rng.below(4)
+  current.catch_up(minute + [1, 2, 60, 24 * 60][rng.below(4)])
+  for _ in 0..rng.below(8) {
+    current = after_any_deed(current, edit rng) catch _ { continue }
+    current.catch_up(current.today.now + rng.below(5))
+  }
+
+  expect way_back(current, minute) == minute
+  back = to_minute(current, minute)
+  var woken = copy was
+  woken.catch_up(minute)
+  expect back.today == woken.today and back.news == woken.news and back.changes == woken.changes
+  expect back.orders == woken.orders and back.due == woken.due
+  for id, entry in back.today.bouts {
+    if entry != was.today.bouts[id] { expect back.alerts.has(id) }
+  }
+
+  expect announcer.later_than(current, minute).size
+    == current.news.size - was.news.size + current.changes.size - was.changes.size
+  expect back.journal() is some(own) and current.journal() is some(left) and own.is_ahead_of(left)
+}
+
+test "an evening goes back only if it's ahead, and never to before it was set up" {
+  var current = real_evening(everyone)
+  expect way_back(current, -60) is none
+  watch_until(edit current, 25)
+  expect [-60, -10, 24, 25, 26].map(device => way_back(current, device))
+    == [-10, -10, 24, none, none]
+  expect to_minute(current, -10).today == real_evening(everyone).today
+  expect way_back(Evening(diary.Setup {}), -60) is none
+}
+
+test "going back names a change, a due time, an arrival and a correction too" {
+  Intl.utc_offset_seconds.answer_next(0)
+  var current = after_first_score(real_evening([0, 1, 2, 3]))
+  current.catch_up(30)
+  current = current.changed(:hold(5)).reported(:due(4, 45)).reported(:arrived([5]))
+  current.catch_up(31)
+  expect announcer.later_than(current.corrected(0, Score { home: 25, away: 30 }), 24) == [
+    "6:30 A6 is held for 15 minutes.",
+    "6:30 Panhala are due at 6:45.",
+    "6:30 Shirol have arrived.",
+    "6:31 A1: Kagal v Nesari is corrected from 30–25 to 25–30.",
+  ]
 }
 
 fn phone_after_first_score() -> test_tabs.BrowserTab {
