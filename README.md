@@ -53,15 +53,19 @@ It has no Play, speeds, skipping, Injury, running score, Try this one again or c
   Names are trimmed, and have 1 to 30 characters, where a letter with its marks counts as one. Two
   teams, or two referees, can't share a name, ignoring case. The start is today, and may be past.
   The hall closes at the first such time after it.
-- **The clock** is the device's, and doesn't stop for a dialog. If the device's goes back, the
-  evening's waits. Nothing is called before the start. A call that falls due while the page is
-  closed or asleep is made when it's next open, and timed from then. A page that's out of sight,
-  behind another tab or a locked screen, counts as asleep, since nobody would announce its calls.
+- **The clock** is the device's, and doesn't stop for a dialog. Nothing is called before the start.
+  A call that falls due while the page is closed or asleep is made when it's next open, and timed
+  from then. A page that's out of sight, behind another tab or a locked screen, counts as asleep,
+  since nobody would announce its calls.
+- **While the evening is ahead of the device,** it waits, and says by how much. It offers to go back
+  to the device's minute, or to the minute that it was set up if that's later. Going back drops
+  whatever is recorded after that minute, and the console calls afresh. It asks first, and names
+  those things. If more is recorded while it asks, or the device catches up, it says so and stays.
 - **Every call is told.** One that falls due by the clock, or is made as the page wakes or opens,
   brings a message with its time, match, teams and mat. That's in sight wherever you've scrolled, in
   every tab and after a reload, until you dismiss it, or the call is withdrawn, or the match is
-  scored. So does a call that's made afresh after Undo. One that follows at once from anything else
-  that you do is told in a message that goes by itself.
+  scored. So does a call that's made afresh after Undo or going back. One that follows at once from
+  anything else that you do is told in a message that goes by itself.
 - **Arrivals.** A team is absent until you mark it, singly or with all the rest. It's due at the
   start unless you give another time, which is taken as the nearest such time to now, or to the
   start if that's still to come. From the minute after, it's overdue, and planned for as ten minutes
@@ -100,7 +104,7 @@ the console's calls and the organizer's alike, in both kinds of evening. They sh
   on can be up to a minute short, or far shorter if that clock jumps forward.
 - **A step could still stop with an error.** The proofs cover the steps that finish.
 
-**Calls**, which keep these rules after Undo, a correction or a reload too (`day.stet`,
+**Calls**, which keep these rules after Undo, going back, a correction or a reload too (`day.stet`,
 `evening.stet`)
 
 - A match is called only when both of its teams are settled and have arrived, and each has had the
@@ -120,12 +124,13 @@ the console's calls and the organizer's alike, in both kinds of evening. They sh
 - A call can be withdrawn for three minutes. After that, its teams, mat and referee are final.
 - A match never ends level. As an evening goes on, no final whistle moves, and nor does the agreed
   rest. No score changes, except by a correction in a real evening.
-- **Those three rules aren't proved across Undo, a reload, a change in another tab or a new
-  evening,** since each builds the record afresh. A simulated evening's Undo drops every result since
-  your last change, a real one's may drop a score, and New evening or Try this one again drops them
-  all. That the rest comes back unchanged is only tested.
-- The page builds an evening only to load one, to undo, to start one, or for the summary's
-  comparison. It makes new corrections in just one function (`app.stet`).
+- **Those three rules aren't proved across Undo, going back, a reload, a change in another tab or a
+  new evening,** since each builds the record afresh. A simulated evening's Undo drops every result
+  since your last change, a real one's may drop a score, going back drops what's later than its
+  minute, and New evening or Try this one again drops them all. That the rest comes back unchanged
+  is only tested.
+- The page builds an evening only to load one, to undo, to go back, to start one, or for the
+  summary's comparison. It makes new corrections in just one function (`app.stet`).
 
 **A real evening** (`evening.stet`, `day.stet`, `take_back.stet`)
 
@@ -146,6 +151,9 @@ the console's calls and the organizer's alike, in both kinds of evening. They sh
   it, and keeping it until it's dismissed, are only tested.
 - The evening's clock doesn't go back with the device's, or with Undo. A reload opens no earlier than
   the minute that was saved.
+- Going back is on offer just when the evening is later than both the device's minute and its own
+  set-up, and to the later of those. It leaves the clock at the minute that it's given, and is done
+  only after a yes. That it's given the right minute, and what it keeps and names, are only tested.
 
 **Pools** (`pool.stet`, `day.stet`)
 
@@ -201,6 +209,8 @@ match, is only tested, and so is which rows are marked "earliest" or "just in ca
 - That a real evening's record is the same after a reload and in a second tab, even one that has
   slept or saves at the same instant. That its Undo takes back just the one deed and the calls since,
   and never a match that has started.
+- That going back leaves the evening as it was at that minute, in every tab, and drops nothing that
+  its question didn't name. A test can't move a page's clock, so those save an evening that's ahead.
 - That every call in a real evening is told, whatever led to it.
 - That a change, a score, an Undo or a new evening outlasts another window's clock, even one that's
   saved at the same instant, and that the other window then stops playing.
@@ -269,7 +279,13 @@ match, is only tested, and so is which rows are marked "earliest" or "just in ca
   and enter a score for each of its matches.
 - **A real evening is kept in one browser on one device.** A browser that's killed, as by a flat
   battery, can lose its last minute of saves.
-- **A device's clock that's put forward by mistake** takes the evening with it, which then waits.
+- **The page can't know which time is right.** A device's clock that's put forward by mistake takes
+  the evening with it at once, which cuts short any rest or walk on, and may call teams. Nothing
+  warns of that until the device is put right. Going back then drops all that's timed later, even a
+  true score, and whatever you entered while the evening waited. Those have to be entered again,
+  and are timed from then. If it's the device that's now wrong, put it right and don't go back.
+- **An evening that was set up while the device was ahead** can't go back to before that. It waits
+  until then, unless you replace it.
 
 ## The code
 
@@ -282,7 +298,7 @@ It's all in `site/src`. Only `session`, `keeping`, `app` and `views/` have vars 
 | `play`, `luck` | The simulated matches and buses |
 | `evening`, `diary` | Running an evening, changing it and replaying it |
 | `kind`, `sheet` | The names and times of each kind of evening, and setting up a real one |
-| `journal`, `take_back`, `keeping` | What's saved of a real evening, its Undo, and saving it |
+| `journal`, `take_back`, `keeping` | What's saved of a real evening, its Undo and going back, and saving it |
 | `forecast`, `warm_up`, `earliest`, `itinerary`, `review` | The figures that the page shows |
 | `words`, `announcer` | Its sentences |
 

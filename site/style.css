@@ -102,9 +102,11 @@ html, body { background: light-dark(#f1f0f6, #0e0d1c) }
   align-items: end;
   gap: 0.6rem;
 }
-.modal :is(h2, label, p, dd), .toasts, .summary .story { overflow-wrap: anywhere }
+.modal :is(h2, label, p, dd), .toasts, .confirm p, .summary .story { overflow-wrap: anywhere }
 .modal > header button { flex: none }
-.toasts { --toasts-inset: auto auto 1rem 1rem; white-space: pre-line }
+.toasts { --toasts-inset: auto auto 1rem 1rem }
+.toasts, .confirm p { white-space: pre-line }
+.confirm p { max-height: 55vh; overflow-y: auto }
 
 /* A message of calls stays up, so on a phone it takes little room, and its × does for "Got it". */
 @media (max-width: 480px), (max-height: 480px) {

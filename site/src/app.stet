@@ -5,6 +5,7 @@ import widgets/tooltips
 import ./evening { Evening }
 import ./review
 import ./session
+import ./take_back
 import ./views/arrivals { Arrivals, DueTime }
 import ./views/boards { Boards }
 import ./views/choices { Chooser, MatchDetails }
@@ -20,8 +21,8 @@ import ./views/top_bar { TopBar }
 import ./views/warm_ups { WarmUps }
 
 // An evening keeps its results, so losing one takes another evening. The page makes one only to
-// load what's saved, for Undo, to start again, and to work out the summary's finish without any
-// changes.
+// load what's saved, for Undo, to go back, to start again, and to work out the summary's finish
+// without any changes.
 claim never uses evening.replay except [session.load, session.undo]
 
 claim never uses Evening.new except [
@@ -31,7 +32,10 @@ claim never uses Evening.new except [
   review.unaided_finish,
 ]
 
-claim never uses Evening.real except [session.load, session.undo, session.start]
+claim never uses Evening.real except [session.load, session.undo, session.go_back, session.start]
+
+// A real evening goes back only when the organizer has agreed.
+claim before take_back.to_minute(_, _) { dialog.confirm returned true }
 
 // A score changes only when the organizer corrects it.
 claim never uses Evening.corrected except [session.correct]

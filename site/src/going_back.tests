@@ -10,7 +10,6 @@ import ./helpers {
   teams_on_mats, time_on, wait_until, watch_until,
 }
 import ./journal { Journal }
-import ./words
 
 with test_tabs
 
@@ -37,7 +36,7 @@ test "an evening that's a day ahead says so, and goes back with nothing dropped"
   }
 
   tab.click("Go back to 6:26 pm")
-  expect question_on(tab).ends_with("Nothing was recorded after that, so nothing is dropped.")
+  expect question_on(tab).ends_with("Nothing was recorded later, so nothing is dropped.")
   tab.click("Go back")
   for window in [tab, other] {
     expect time_on(window) == "6:26 pm" and notice_on(window) == ""
@@ -104,6 +103,12 @@ test "going back names what it drops, and drops just that, once it's agreed" {
   expect tab.has_text(css(".toast"), "6:41 A3, Kagal v Ajara, is called to Mat 1.")
 }
 
+// What the page's clock shows, this many minutes after 6:00 pm.
+fn clock_at(minute: Int) -> Text {
+  hour = (18 + minute.floor_div(60)) % 24
+  "{(hour + 11) % 12 + 1}:{minute.floor_mod(60).zero_pad(2)} {if hour < 12 { "am" } else { "pm" }}"
+}
+
 test "however far ahead an evening is, it says so, and can go back with all up to that minute" {
   set_time_limit(240s)
   (seed, jump) = each((1, 1), (2, 60), (3, 24 * 60), (4, 400 * 24 * 60), (5, 7), (6, 30))
@@ -120,14 +125,50 @@ test "however far ahead an evening is, it says so, and can go back with all up t
   tab.visit("/")
   expect notice_on(tab).starts_with("This evening is waiting")
 
-  tab.click("Go back to {words.full_clock(current.kind, minute)}")
+  tab.click("Go back to {clock_at(minute)}")
   tab.click("Go back")
   tab.reload()
-  expect time_on(tab) == words.full_clock(current.kind, minute)
+  expect time_on(tab) == clock_at(minute)
   expect (notice_on(tab) == "") == (device == minute) and tab.count(css(".waiting button")) == 0
 
   kept = (current.journal()?.lines else []).filter(line => line.at <= minute)
   saved = json.decode<Journal>(tab.stored(:local, "real-evening") else "").lines
   expect saved[..kept.size] == kept
   expect saved[kept.size..].all(line => line.at == minute and line.event is :called(_, _))
+}
+
+test "a yes drops nothing that the question didn't name" {
+  set_time_limit(120s)
+  tab = phone_an_hour_ahead()
+  other = open_tab("/")
+  tab.click("Go back to 6:29 pm")
+  if each(true, false) { other.click("Mark Uttur arrived") } else { wait_until("7:30") }
+  before = log_on(other)
+  tab.click("Go back")
+  expect tab.is_visible("The evening has changed since you were asked, so it hasn't gone back.")
+  expect log_on(other) == before and time_on(other).starts_with("7:")
+}
+
+test "a late yes goes back to the device's minute by then, and tells of the calls that are due" {
+  set_time_limit(120s)
+  tab = phone_an_hour_ahead()
+  tab.click("Go back to 6:29 pm")
+  wait_until("6:50")
+  tab.click("Go back")
+  wait(10s)
+  expect time_on(tab) == "6:50 pm"
+  expect tab.has_text(css(".toast"), "6:50 A3, Kagal v Ajara, is called to Mat 1.")
+}
+
+test "a tab that slept through going back doesn't bring the wrong time back" {
+  set_time_limit(120s)
+  tab = phone_an_hour_ahead()
+  other = open_blank_tab(browser: "other")
+  other.store(:local, "real-evening", tab.stored(:local, "real-evening"))
+  other.visit("/")
+  other.click("Go back to 6:29 pm")
+  other.click("Go back")
+  tab.store(:local, "real-evening", other.stored(:local, "real-evening"), is_heard: false)
+  wait_until("6:30")
+  expect time_on(tab) == "6:30 pm" and log_on(tab) == log_on(other)
 }

@@ -25,7 +25,8 @@ pub data Journal {
   sheet: Sheet,
   lines: List<Line>,
   now: Minute,
-  // How many things the organizer has done, counting each Undo, dismissal or going back as one more.
+  // How many things the organizer has done, counting each Undo, dismissal or going back as one
+  // more.
   deed_count: Int,
   alerts: List<MatchId> = [],
 }

@@ -51,6 +51,9 @@ pub var dialog: Dialog? = none
 // How far the latest change moved each team's warm-up. It's shown until the clock moves on.
 pub var shifts = Map<TeamId, Int>()
 
+// What the device's clock said when it was last read.
+var device_time = Clock.now()
+
 pub live kind = @tonight.kind
 pub live is_real = @kind is :real(_)
 pub live hall_closes = @kind.hall_closes()
@@ -60,6 +63,16 @@ pub live likely_plan = forecast.likely_plan(@tonight, @spread.likely())
 pub live waiting = @likely_plan.waiting(@today)
 pub live settled_waiting = @waiting.filter(it => @tonight.needs[it.id].feeders.is_empty())
 pub live notices = warm_up.notices(@tonight, @likely_plan)
+
+// A simulated evening has no device to keep up with.
+live device_minute = if @kind is :real(own) {
+  sheet.minutes_from(own.starts, @device_time)
+} else {
+  @today.now
+}
+
+pub live minutes_ahead = @today.now - @device_minute
+pub live way_back = take_back.way_back(@tonight, @device_minute)
 
 pub fn clock(minute: Minute) -> Text { words.clock(@kind, minute) }
 
@@ -139,11 +152,9 @@ task tell_of_calls {
 fn bring_up_to_date() -> Bool {
   before = copy @kind
   check_other_tabs()
-  if @kind is :real(own) {
-    minute = sheet.minutes_from(own.starts, Clock.now())
-    if minute > @today.now { update(it => it.catch_up(minute)) }
-  }
-
+  @device_time = Clock.now()
+  minute = @device_minute
+  if minute > @today.now { update(it => it.catch_up(minute)) }
   @kind == before
 }
 
@@ -178,6 +189,7 @@ fn follow_other_tab() {
   @shifts = Map()
   before = copy @kind
   @tonight = load()
+  @device_time = Clock.now()
   if @kind != before and @dialog != :new_evening { close() }
 }
 
@@ -307,4 +319,34 @@ fn undo_report() {
   before = copy @today
   update(it => it = copy undone.evening)
   toasts.show(words.taken_back(undone, before), duration: 10s)
+}
+
+pub action go_back() {
+  skip if running
+
+  if not bring_up_to_date() { return }
+  offered = @way_back else return
+  (asked_of, dropped) = (copy @kind, announcer.later_than(@tonight, offered))
+  is_agreed = await dialogs.confirm(
+    "Go back to {full_clock(offered)}?",
+    detail: words.going_back(dropped),
+    accept: "Go back",
+    decline: "Keep waiting",
+    is_destructive: true,
+  )
+  if not is_agreed { return }
+
+  // The device and other tabs have gone on meanwhile, and nothing is dropped that wasn't named.
+  _ = bring_up_to_date()
+  if @way_back is some(minute)
+      and @kind == asked_of
+      and announcer.later_than(@tonight, offered) == dropped {
+    earlier = take_back.to_minute(@tonight, max(minute, offered))
+    update(it => it = copy earlier)
+  } else {
+    toasts.show(
+      "The evening has changed since you were asked, so it hasn't gone back.",
+      kind: :error,
+    )
+  }
 }

@@ -190,6 +190,28 @@ pub fn taken_back(undone: Undone, before: Day) -> Text {
   (["{what} taken back."] + sentences).join(" ")
 }
 
+pub fn waiting(minutes_ahead: Int) -> Text {
+  hours = (minutes_ahead + 30) / 60
+  lead = if minutes_ahead < 120 {
+    span(minutes_ahead)
+  } else if hours < 72 {
+    "about {hours} hours"
+  } else {
+    "about {((hours + 12) / 24).with_commas()} days"
+  }
+
+  "This evening is waiting, {lead} ahead of the device's clock."
+}
+
+pub fn going_back(dropped: [Text]) -> Text {
+  caution = "Go back only if the device's clock is correct."
+  if dropped.is_empty() {
+    return "{caution} Nothing was recorded later, so nothing is dropped."
+  }
+
+  "{caution} This drops for good:\n{dropped.join("\n")}"
+}
+
 pub fn outcome(
   kind: Kind,
   finish_before: Minute,

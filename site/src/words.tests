@@ -25,3 +25,15 @@ test "an idle mat always has a reason to give" (setup: Setup, steps: List<(Chang
     }
   }
 }
+
+test "an evening's lead on the device is rounded once it's two hours" {
+  for (minutes, lead) in [
+    (1, "1 min"),
+    (119, "1 h 59 min"),
+    (120, "about 2 hours"),
+    (1439, "about 24 hours"),
+    (365 * 1440 - 1, "about 365 days"),
+  ] {
+    expect waiting(minutes) == "This evening is waiting, {lead} ahead of the device's clock."
+  }
+}

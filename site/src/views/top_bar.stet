@@ -4,6 +4,7 @@ import widgets/menus
 import ../draw
 import ../keeping
 import ../session { Speed }
+import ../words
 
 live is_over = session.tonight.is_over()
 
@@ -45,12 +46,26 @@ pub view TopBar() {
         <menus.MenuItem on.click={session.open(:help)}>"How it works"</menus.MenuItem>
       </menus.Menu>
     </div>
+    if session.minutes_ahead > 0 { <Waiting/> }
     if keeping.has_failed {
       <p class="alert danger" role="alert">
         "This evening can't be saved. Keep the page open, or what you enter will be lost."
       </p>
     }
   </header>
+}
+
+view Waiting() {
+  <p class="alert warning waiting" role="status">
+    <span>{words.waiting(session.minutes_ahead)}</span>
+    if session.way_back is some(minute) {
+      <button class="small primary" on.click={session.go_back()}>
+        "Go back to {session.full_clock(minute)}"
+      </button>
+    } else {
+      <small>"It can't go back to before it was set up."</small>
+    }
+  </p>
 }
 
 view Playback() {
