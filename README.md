@@ -13,13 +13,6 @@ been tried only in Chromium.
     stet prove
     stet release        # writes the site to site/dist
 
-## Questions for the owner
-
-1. **What if a wrong score has sent the wrong team into a match that has started?** The ticket
-   doesn't say. The correction is refused, and the page names that match, since a match is only ever
-   between the teams that the results settled on, and its teams are final from its first whistle.
-   If that match is still walking on, the correction is taken and its call is withdrawn.
-
 ## Using it
 
 The page first opens on a simulated evening. Press **Play**, or step with **Next call**. Try to
@@ -78,8 +71,11 @@ It has no Play, speeds, skipping, Injury, running score, Try this one again or c
   whistle, and all else goes by the new score. The log keeps the first result and gains the
   correction, with any place that it settles or reopens. Saving the score unchanged does nothing.
   - If it changes who's in a knockout match, or leaves that unsettled, a call that's still walking
-    on is withdrawn, and the console calls afresh. If that match has started or is over, the
-    correction is refused. A match that's lined up goes back to the console if it's unsettled again.
+    on is withdrawn, and the console calls afresh. A match that's lined up goes back to the console
+    if it's unsettled again.
+  - If a wrong score has sent the wrong team into a match that has started or is over, the correction
+    is refused, and the page names that match. A match is only ever between the teams that the
+    results settled on, and its teams are final from its first whistle.
   - Whenever a correction isn't taken, the page says why and changes nothing.
 - **Undo** takes back the last thing that you did, if that was a score or a marking of arrival, and
   every match called since is still walking on. Those calls are withdrawn and leave the log, the
