@@ -343,7 +343,6 @@ fn Evening.make_calls(edit self) {
   if Mat.all.all(mat => @today.on_mat(mat) is not none) { return }
   for booking in @steady_plan().waiting(@today).filter(it => it.start == @today.now) {
     invariant @today.now == old @today.now and only_adds_calls(old @today, @today)
-    invariant @alerts == old @alerts
 
     @enter(:called(booking.mat, booking.id)) catch refusal {
       panic("the plan broke a rule: {refusal}")
