@@ -73,9 +73,9 @@ It has no Play, speeds, skipping, Injury, running score, Try this one again or c
   - If it changes who's in a knockout match, or leaves that unsettled, a call that's still walking
     on is withdrawn, and the console calls afresh. A match that's lined up goes back to the console
     if it's unsettled again.
-  - If a wrong score has sent the wrong team into a match that has started or is over, the correction
-    is refused, and the page names that match. A match is only ever between the teams that the
-    results settled on, and its teams are final from its first whistle.
+  - If a wrong score has sent the wrong team into a match that has started or is over, the
+    correction is refused, and the page names that match. A match is only ever between the teams
+    that the results settled on, and its teams are final from its first whistle.
   - Whenever a correction isn't taken, the page says why and changes nothing.
 - **Undo** takes back the last thing that you did, if that was a score or a marking of arrival, and
   every match called since is still walking on. Those calls are withdrawn and leave the log, the
@@ -176,9 +176,9 @@ match, is only tested, and so is which rows are marked "earliest" or "just in ca
   soon as the team is free. If that match has both teams settled, the row's team is one of them.
 - A team is listed as absent or on a mat when it is, and at no other time. One that's listed as ready
   has had its rest, and one that's resting has the right time.
-- A team that has gained or lost a call gets no figure beside its warm-up. Any other gets how far its
-  warm-up has moved, if it has. That the page compares the evening from just before and just after
-  what you did is only tested.
+- A team that has gained or lost a call gets no figure beside its warm-up. Any other gets how far
+  its warm-up has moved, if it has. That the page compares the evening from just before and just
+  after what you did is only tested.
 
 ### Checked as it runs
 
@@ -221,8 +221,9 @@ match, is only tested, and so is which rows are marked "earliest" or "just in ca
 - The simulation and the forecast, and that the forecast doesn't use what tonight has in store. Of
   60 simulated evenings, at least 42 end within the range that was forecast. Over many more, it's
   about two in three (see Limits).
-- Everything that the page draws, including the word "Now" and the order of a pool's table. The lists
-  under Change call, Choose next and Queue are measured from 320 px up, with names of 30 characters.
+- Everything that the page draws, including the word "Now" and the order of a pool's table. The
+  lists under Change call, Choose next and Queue are measured from 320 px up, with names of 30
+  characters.
 
 ## What the brief left open
 
@@ -294,7 +295,7 @@ It's all in `site/src`. Only `session`, `keeping`, `app` and `views/` have vars 
 | `play`, `luck` | The simulated matches and buses |
 | `evening`, `diary` | Running an evening, changing it and replaying it |
 | `kind`, `sheet` | The names and times of each kind of evening, and setting up a real one |
-| `journal`, `take_back`, `keeping` | What's saved of a real evening, its Undo and going back, and saving it |
+| `journal`, `take_back`, `keeping` | A real evening's journal, Undo and going back, and saving it |
 | `forecast`, `warm_up`, `earliest`, `itinerary`, `review` | The figures that the page shows |
 | `words`, `announcer` | Its sentences |
 

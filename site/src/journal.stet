@@ -28,6 +28,7 @@ pub data Journal {
   // How many things the organizer has done, counting each Undo, dismissal or going back as one
   // more.
   deed_count: Int,
+  // The calls whose message is still up.
   alerts: List<MatchId> = [],
 }
 

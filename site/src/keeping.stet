@@ -8,7 +8,8 @@ import ./journal { Journal }
 pub const key = "real-evening"
 
 // The evening as the clock has moved it on since. A browser has no lock on its storage, so under
-// one key, a tab's clock could write over what another tab has just saved.
+// one key, a tab's clock could write over what another tab has just saved. It starts with `key`, so
+// that one watch hears of both.
 const clock_key = "{key}-clock"
 
 // What this tab last read or wrote.

@@ -19,7 +19,13 @@ hgroup p, .clock small { margin: 0; font-size: 0.8rem; color: #b9b6dd }
 .controls { display: flex; flex-wrap: wrap; align-items: center; gap: 0.5rem }
 .play { min-width: 6rem }
 .alert { width: 100%; margin: 0 }
-.waiting { display: flex; flex-wrap: wrap; align-items: center; gap: 0.3rem 1rem; padding-block: 0.4rem }
+.waiting {
+  display: flex;
+  flex-wrap: wrap;
+  align-items: center;
+  gap: 0.3rem 1rem;
+  padding-block: 0.4rem;
+}
 
 @media (max-width: 800px) {
   hgroup p { display: none }
