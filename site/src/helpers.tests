@@ -1,6 +1,6 @@
 import json
 import random { Rng }
-import test_tabs { BrowserTab, css, open_blank_tab, wait }
+import test_tabs { BoundingBox, BrowserTab, css, open_blank_tab, wait }
 import time
 import ./day { Day, Mat, Points, Referee, Rest, Score }
 import ./diary { Change, Setup }
@@ -221,4 +221,17 @@ pub fn log_on(tab: BrowserTab) -> List<Text> {
   lines = tab.texts(css(".log p"))
   tab.click("Pools")
   lines
+}
+
+// Sizes are rounded, so half a pixel doesn't count.
+pub fn inset(box: BoundingBox) -> BoundingBox {
+  BoundingBox { x: box.x + 0.5, y: box.y + 0.5, width: box.width - 1.0, height: box.height - 1.0 }
+}
+
+pub fn holds(outer: BoundingBox, box: BoundingBox) -> Bool {
+  inner = inset(box)
+  outer.x <= inner.x
+    and outer.y <= inner.y
+    and inner.x + inner.width <= outer.x + outer.width
+    and inner.y + inner.height <= outer.y + outer.height
 }

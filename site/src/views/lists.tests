@@ -1,23 +1,10 @@
 // The layout of the lists under Change call, Choose next and Queue.
-import test_tabs { BoundingBox, BrowserTab, css, open_blank_tab }
+import test_tabs { BrowserTab, css, open_blank_tab }
 import ../day { Score }
-import ../helpers { everyone, phone_with, real_evening, usual_form, watch_until }
+import ../helpers { everyone, holds, inset, phone_with, real_evening, usual_form, watch_until }
 import ../sheet { Form, Teams }
 
 with test_tabs
-
-// Sizes are rounded, so half a pixel doesn't count.
-fn inset(box: BoundingBox) -> BoundingBox {
-  BoundingBox { x: box.x + 0.5, y: box.y + 0.5, width: box.width - 1.0, height: box.height - 1.0 }
-}
-
-fn holds(outer: BoundingBox, box: BoundingBox) -> Bool {
-  inner = inset(box)
-  outer.x <= inner.x
-    and outer.y <= inner.y
-    and inner.x + inner.width <= outer.x + outer.width
-    and inner.y + inner.height <= outer.y + outer.height
-}
 
 // Whatever is in a cell stays there, each cell stays in its row, and no two cells overlap.
 fn expect_tidy(tab: BrowserTab, list: Str) {
