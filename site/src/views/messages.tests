@@ -1,10 +1,13 @@
 // A message that stays up is in sight, and in the way of nothing.
+import json
 import test_tabs { BoundingBox, BrowserTab, css, role, wait }
-import ../day { Mat }
+import ../day { Mat, Score }
 import ../draw { TeamId }
 import ../helpers {
   everyone, holds, inset, log_on, phone_with, real_evening, type_score, usual_form, wait_until,
+  watch_until,
 }
+import ../session { Dialog }
 import ../sheet { Form, Teams }
 
 with test_tabs
@@ -140,4 +143,181 @@ test "the ends of the page, a list, a form and a question are clear of the messa
   expect_clear(tab, css(".confirm-buttons button"))
   tab.tap("Keep it")
   expect told(tab) == ["A1", "A2", "B1"]
+}
+
+// The message has B1, A3 and A4. A1 is over, A3 is walking on, B1 needs a score and most teams are
+// absent. The device is behind, so the top bar is tall, and going back has a long question.
+fn phone_with_everything(teams: Teams, has_touch_screen: Bool = true) -> BrowserTab {
+  var current = real_evening([0, 1, 2, 3, 4, 7], Form { ..usual_form(), teams })
+  tab = phone_with(current, has_touch_screen: has_touch_screen)
+  watch_until(edit current, 21)
+  for id in 0..2 {
+    current = current.reported(:score(id, Score { home: 30, away: 25 }))
+  }
+
+  watch_until(edit current, 41)
+  tab.store(:local, "real-evening", json.encode(current.journal()))
+  expect told(tab) == ["A3", "A4", "B1"]
+  tab
+}
+
+const every_dialog: List<Dialog> = [
+  :change_call(:one),
+  :choose_next(:one),
+  :match_details(0),
+  :due_time(15),
+  :score(6),
+  :correction(0, recorded: Score { home: 30, away: 25 }),
+  :new_evening,
+  :help,
+]
+
+// A new kind of dialog needs an arm here, and then belongs in `every_dialog` too.
+fn open(tab: BrowserTab, dialog: Dialog) {
+  match dialog {
+    :change_call(mat) => tab.click("Change call on {mat.title}")
+    :choose_next(mat) => tab.click("Choose next on {mat.title}")
+    :match_details(id) => helpers.open_match(tab, draw.code(id))
+    :due_time(_) => tab.click(css(".arrivals li:last-child [aria-label^=Due]"))
+    :score(_) => tab.click("Enter score on Mat 3")
+    :correction(id, _) => helpers.open_correction(tab, draw.code(id))
+    :new_evening => helpers.open_real_form(tab)
+    :help => {
+      tab.click("More")
+      tab.click("How it works")
+    }
+  }
+}
+
+const screens = [(320, 568), (390, 664), (568, 320), (740, 360), (768, 1024), (1280, 720)]
+
+// The least height in which a field or a button can be used.
+const finger = 44.0
+
+// The messages that stay are in the window. Whatever else is open is wholly above them, and has
+// room to scroll in, beside any bar that doesn't scroll.
+fn expect_room(tab: BrowserTab, width: Int, height: Int) {
+  window = BoundingBox { x: 0.0, y: 0.0, width: F64(width), height: F64(height) }
+  staying = tab.bounding_boxes(message)
+  expect staying.all(box => holds(window, box))
+  above = BoundingBox { ..window, height: staying.map(box => box.y).min() else panic("one's up") }
+  if tab.count(css("dialog")) == 0 {
+    expect tab.bounding_box(css(".top-bar")).height + finger <= above.height
+    scroll_to_end(tab, css(".top-bar"))
+    page = tab.bounding_box(css("main"))
+    expect page.y + page.height <= above.height + 1.0
+    return
+  }
+
+  boxes = tab.bounding_boxes(css("dialog"))
+  expect boxes.all(box => holds(above, box))
+  if tab.count(css("dialog fieldset ~ footer")) > 0 {
+    expect tab.bounding_box(css("dialog fieldset ~ footer")).height + finger <= boxes[0].height
+  }
+}
+
+fn expect_room_on_every_screen(tab: BrowserTab) {
+  for (width, height) in screens {
+    tab.resize(width, height)
+    expect_room(tab, width, height)
+  }
+}
+
+test "on any screen, the page and every dialog and question have room beside the message" {
+  set_time_limit(240s)
+  (teams, has_touch_screen) =
+    each((usual_form().teams, true), (numbered("W".repeat(28)), true), (numbered(club), false))
+  tab = phone_with_everything(teams, has_touch_screen: has_touch_screen)
+  for dialog in every_dialog {
+    open(tab, dialog)
+    expect_room_on_every_screen(tab)
+    if dialog == :new_evening {
+      tab.click("Replace this evening")
+      expect_room_on_every_screen(tab)
+      tab.click("Keep it")
+    }
+
+    tab.click("Close")
+  }
+
+  tab.click("Go back to 5:50 pm")
+  expect_room_on_every_screen(tab)
+  tab.click("Keep waiting")
+  expect_room_on_every_screen(tab)
+  expect told(tab) == ["A3", "A4", "B1"]
+}
+
+test "on any screen, all of the message can be read, and typing doesn't change it on a phone" {
+  set_time_limit(240s)
+  tab = phone_with_everything(each(usual_form().teams, numbered(club), numbered("W".repeat(28))))
+  text = css(".toast > span")
+  for (width, height) in screens {
+    tab.resize(width, height)
+    tab.reload()
+    before = tab.bounding_box(message)
+    open(tab, :score(6))
+    type_score(tab, "30", "25")
+    expect tab.bounding_box(message) == before and not tab.overflows_horizontally(message)
+
+    start = tab.bounding_box(text)
+    scroll_to_end(tab, message)
+    end = tab.bounding_box(text)
+    expect before.y <= start.y and end.y + end.height <= before.y + before.height
+    expect tab.is_visible("Scroll") == (end != start)
+    expect holds(before, tab.bounding_box("Dismiss"))
+  }
+}
+
+test "short messages come and go above the message of calls, and never move it" {
+  set_time_limit(120s)
+  (width, height) = each((320, 568), (740, 360))
+  tab = phone_at_start(width, height)
+  wait_until("6:21")
+  for _ in 0..6 {
+    tab.press("ctrl+z")
+    expect_room(tab, width, height)
+  }
+
+  // This message of calls is newer than the short one.
+  wait(10s)
+  helpers.enter_score(tab, :one, "30", "25")
+  expect_clear(tab, css(".toast", showing: "B2 is called to Mat 1."))
+  before = tab.bounding_box(message)
+  wait(6s)
+  expect tab.count(css(".toast")) == 1 and tab.bounding_box(message) == before
+}
+
+test "any other message that stays has room too, and each gives it back when it's dismissed" {
+  set_time_limit(120s)
+  var current = real_evening(everyone)
+  tab = phone_with(current, has_touch_screen: true)
+  watch_until(edit current, 0)
+  var kept = current.journal() else panic("it's a real evening")
+  kept.lines.push(kept.lines.last() else panic("it has calls"))
+  tab.store(:local, "real-evening", json.encode(kept))
+  wait_until("6:01")
+  expect tab.count(message) == 2
+  open(tab, :help)
+  expect_room_on_every_screen(tab)
+
+  tab.resize(360, 640)
+  for _ in 0..2 {
+    before = tab.bounding_box(css("dialog")).height
+    tab.tap(css(".toast:last-of-type [aria-label=Dismiss]"))
+    wait(1s)
+    expect tab.bounding_box(css("dialog")).height > before
+  }
+
+  box = tab.bounding_box(css("dialog"))
+  expect tab.count(message) == 0 and box.y + box.height == 640.0 - box.y
+}
+
+test "F8 and Enter dismiss the message, in a window of any size" {
+  set_time_limit(120s)
+  tab = phone_with_everything(usual_form().teams, has_touch_screen: false)
+  tab.resize(each(360, 1280), 640)
+  tab.press("F8")
+  expect tab.is_focused("Got it") and holds(tab.bounding_box(message), tab.bounding_box("Got it"))
+  tab.press("enter")
+  expect tab.count(message) == 0
 }
