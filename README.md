@@ -59,6 +59,11 @@ It has no Play, speeds, skipping, Injury, running score, Try this one again or c
   every tab and after a reload, until you dismiss it, or the call is withdrawn, or the match is
   scored. So does a call that's made afresh after Undo or going back. One that follows at once from
   anything else that you do is told in a message that goes by itself.
+- **The message of calls is in the way of nothing,** on screens from 320 by 568 up, either way round.
+  It has the bottom of the window to itself, and the page and every dialog end above it. It takes a
+  third of the height at most, and beyond that it scrolls, and says so. On a phone, typing doesn't
+  make it grow. A warning about a saved evening, which also stays, has room in the same way. Short
+  messages go above those, and over the page.
 - **Arrivals.** A team is absent until you mark it, singly or with all the rest. It's due at the
   start unless you give another time, which is taken as the nearest such time to now, or to the
   start if that's still to come. From the minute after, it's overdue, and planned for as ten minutes
@@ -208,6 +213,9 @@ match, is only tested, and so is which rows are marked "earliest" or "just in ca
 - That going back leaves the evening as it was at that minute, in every tab, and drops nothing that
   its question didn't name. A test can't move a page's clock, so those save an evening that's ahead.
 - That every call in a real evening is told, whatever led to it.
+- That the page and each dialog and question have room above the message of calls, and that all of
+  the message can be read. That's measured on six screens, with three calls and names of 30
+  characters.
 - That a change, a score, an Undo or a new evening outlasts another window's clock, even one that's
   saved at the same instant, and that the other window then stops playing.
 - That a correction is in the log and outlasts a reload, that Undo stops at it, and that the plan

@@ -6,6 +6,7 @@
   --gutter: 0.85rem;
   --margin: clamp(0.6rem, 1.5vw, 1.5rem);
   --font-size: 15px;
+  --warnings-height: 0px;
   --late: light-dark(#c92a2a, #ff8080);
 }
 
@@ -106,12 +107,46 @@ html, body { background: light-dark(#f1f0f6, #0e0d1c) }
 .modal > header button { flex: none }
 .toasts { --toasts-inset: auto auto 1rem 1rem }
 .toasts, .confirm p { white-space: pre-line }
-.confirm p { max-height: 55vh; overflow-y: auto }
+.confirm p { max-height: max(55vh - var(--warnings-height), 3rem); overflow-y: auto }
+.modal .matches { max-height: max(62vh - var(--warnings-height), 12rem) }
 
-/* A message of calls stays up, so on a phone it takes little room, and its × does for "Got it". */
+/* A warning stays up, so it has the bottom of the window to itself. The page and its dialogs end
+   above it, and short messages go on top. views/messages.stet measures it. */
+html { scroll-padding-bottom: var(--warnings-height) }
+body { padding-bottom: var(--warnings-height) }
+dialog {
+  bottom: var(--warnings-height);
+  max-height: calc(100% - max(var(--warnings-height) + 1rem, 38px));
+}
+.toasts:has([data-kind=warning]) {
+  --toasts-inset: auto auto 0 1rem;
+  display: flex;
+  flex-direction: column;
+  justify-content: end;
+}
+.toast { flex: none }
+.toast[data-kind=warning] {
+  order: 1;
+  align-items: start;
+  width: 100vw;
+  max-height: 33dvh;
+  margin: 0 0 0 -1rem;
+  padding-inline: var(--margin);
+  border-radius: 0;
+  overflow-y: auto;
+  overscroll-behavior: contain;
+}
+.toast[data-kind=warning] > span { align-self: safe center }
+.toast[data-kind=warning] > :not(span) { position: sticky; top: 0 }
+.scroll-hint:not([hidden]) { display: grid; justify-items: center; font-weight: 700 }
+
+/* On a phone it takes little room, and its × does for "Got it", unless a key goes to that. */
+@media (max-width: 480px), (max-height: 480px), (pointer: coarse) {
+  .toast kbd { display: none }
+}
 @media (max-width: 480px), (max-height: 480px) {
-  .toast:has(button + button) { font-size: 0.875rem; line-height: 1.3 }
-  .toast button:has(+ button) { display: none }
+  .toast[data-kind=warning] { font-size: 0.875rem; line-height: 1.3 }
+  .toast [aria-keyshortcuts]:not(:focus) { position: absolute; scale: 0 }
 }
 
 @media (min-width: 800px) {

@@ -1,6 +1,5 @@
 import widgets/dialog
 import widgets/shortcuts
-import widgets/toasts
 import widgets/tooltips
 import ./evening { Evening }
 import ./review
@@ -12,6 +11,7 @@ import ./views/choices { Chooser, MatchDetails }
 import ./views/finish { Finish }
 import ./views/help { Help }
 import ./views/mats { Mats }
+import ./views/messages { Messages }
 import ./views/new_evening { NewEvening }
 import ./views/news { Ticker }
 import ./views/score_form { ScoreForm }
@@ -70,7 +70,7 @@ view Page() {
       none => {}
     }
     <dialog.ConfirmDialog/>
-    <toasts.ToastList/>
+    <Messages/>
     <tooltips.Tooltips/>
   </div>
 }

@@ -51,12 +51,7 @@ pub view Chooser(mat: Mat, replaces_call: Bool) {
       }
       " Matches whose teams aren't settled aren't listed."
     </p>
-    <data_table.Table
-      table={@table}
-      label="Choices"
-      class="compact roomy matches"
-      style.max-height="62vh"
-    >
+    <data_table.Table table={@table} label="Choices" class="compact roomy matches">
       view cell(row, field) {
         (change, effect) = @effects.get(row.id) else return
         match field {

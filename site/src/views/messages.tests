@@ -202,9 +202,9 @@ fn expect_room(tab: BrowserTab, width: Int, height: Int) {
   expect staying.all(box => holds(window, box))
   above = BoundingBox { ..window, height: staying.map(box => box.y).min() else panic("one's up") }
   if tab.count(css("dialog")) == 0 {
-    expect tab.bounding_box(css(".top-bar")).height + finger <= above.height
     scroll_to_end(tab, css(".top-bar"))
-    page = tab.bounding_box(css("main"))
+    (bar, page) = (tab.bounding_box(css(".top-bar")), tab.bounding_box(css("main")))
+    expect bar.y + bar.height + finger <= above.height
     expect page.y + page.height <= above.height + 1.0
     return
   }
@@ -243,6 +243,10 @@ test "on any screen, the page and every dialog and question have room beside the
   tab.click("Go back to 5:50 pm")
   expect_room_on_every_screen(tab)
   tab.click("Keep waiting")
+  expect_room_on_every_screen(tab)
+  tab.set_storage_full(true)
+  tab.click("Mark {teams[15]} arrived")
+  expect tab.count(css(".top-bar .alert")) == 2
   expect_room_on_every_screen(tab)
   expect told(tab) == ["A3", "A4", "B1"]
 }

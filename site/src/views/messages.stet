@@ -1,0 +1,44 @@
+// The messages along the bottom. Every warning, such as the message of calls, stays until it's
+// dismissed, so the page and its dialogs make room for those.
+import browser
+import icons { Icon }
+import widgets/toasts
+
+pub view Messages() {
+  fn watch(holder: HTMLElement) {
+    list = holder.query_selector(".toasts") else panic("the list is always drawn")
+    ResizeObserver(_ => make_room()).observe(list)
+  }
+
+  <div on.mount={watch(element)}>
+    <toasts.ToastList>
+      view icon(kind) {
+        if kind == :warning { <ScrollHint/> }
+      }
+    </toasts.ToastList>
+  </div>
+}
+
+// style.css keeps everything else out of this much of the window.
+fn make_room() {
+  warnings = document.query_selector_all(".toast[data-kind=warning]").list()
+  height = warnings.sum(it => it.get_bounding_client_rect().height)
+  document.document_element.style.set_property("--warnings-height", "{height}px")
+}
+
+// A phone has no scroll bar to show that there's more.
+view ScrollHint() {
+  var overflows = false
+
+  fn watch(hint: HTMLElement) {
+    toast = hint.closest(".toast") else panic("an icon is drawn in its toast")
+    ResizeObserver(_ => {
+      @overflows = toast.scroll_height > toast.client_height
+      make_room()
+    }).observe(toast)
+  }
+
+  <small class="scroll-hint" aria-hidden="true" hidden={not @overflows} on.mount={watch(element)}>
+    <Icon name={icons.chevrons_up_down}/>"Scroll"
+  </small>
+}
