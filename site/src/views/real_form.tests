@@ -1,4 +1,4 @@
-import test_tabs { css, open_blank_tab, wait }
+import test_tabs { css, open_blank_tab, role, wait }
 import ../helpers { open_real_form, phone_at_form, phone_in_hall, time_on, wait_until }
 
 with test_tabs
@@ -82,4 +82,15 @@ test "replacing an unfinished real evening asks first" {
   tab.click("Replace it")
   tab.reload()
   expect time_on(tab) == "4:30 pm" and tab.is_visible("Play")
+}
+
+test "a refusal has a line to itself on a phone, and leaves the buttons their size" {
+  set_time_limit(120s)
+  tab = phone_at_form()
+  tab.resize(390, 664)
+  before = tab.bounding_box("Replace this evening")
+  tab.type("Team 2", "Kagal")
+  tab.click("Replace this evening")
+  (refusal, button) = (tab.bounding_box(role(:alert)), tab.bounding_box("Replace this evening"))
+  expect button.height == before.height and refusal.y + refusal.height <= button.y
 }
