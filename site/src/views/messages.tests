@@ -235,6 +235,10 @@ test "on any screen, the page and every dialog and question have room beside the
       tab.click("Replace this evening")
       expect_room_on_every_screen(tab)
       tab.click("Keep it")
+      tab.type("Team 2", teams[0])
+      tab.click("Replace this evening")
+      expect tab.is_visible(css("dialog .alert"))
+      expect_room_on_every_screen(tab)
     }
 
     tab.click("Close")
