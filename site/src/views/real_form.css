@@ -6,5 +6,5 @@ footer {
   padding-block: 0.6rem;
   background: var(--popover, var(--card));
 }
-.alert { width: 100%; margin: 0 }
+.alert { flex: 0 0 100%; margin: 0 }
 input { scroll-margin-bottom: 4rem }
