@@ -329,3 +329,15 @@ test "F8 and Enter dismiss the message, in a window of any size" {
   tab.press("enter")
   expect tab.count(message) == 0
 }
+
+test "a call that comes while a field is being typed in leaves that field in sight" {
+  set_time_limit(120s)
+  (width, height, field) = each((360, 640, "Team 3"), (320, 568, "Team 1"), (568, 320, "Team 9"))
+  tab = phone_with(real_evening(everyone), has_touch_screen: true)
+  tab.resize(width, height)
+  helpers.open_real_form(tab)
+  tab.tap(field)
+  wait_until("6:00")
+  expect_clear(tab, field)
+  expect not tab.bounding_box(field).overlaps(tab.bounding_box(css("dialog footer")))
+}
