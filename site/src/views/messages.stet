@@ -4,10 +4,28 @@ import browser
 import icons { Icon }
 import widgets/toasts
 
+var warnings_height = 0.0
+
+fn measure() {
+  warnings = document.query_selector_all(".toast[data-kind=warning]").list()
+  @warnings_height = warnings.sum(it => it.get_bounding_client_rect().height)
+}
+
+// style.css keeps everything else out of that much of the window. A dialog that gets shorter could
+// lose sight of the field that's being typed in.
+task make_room {
+  restart on @warnings_height
+
+  document.document_element.style.set_property("--warnings-height", "{@warnings_height}px")
+  if document.query_selector("dialog input:focus") is some(field) {
+    field.scroll_into_view(block: :center)
+  }
+}
+
 pub view Messages() {
   fn watch(holder: HTMLElement) {
     list = holder.query_selector(".toasts") else panic("the list is always drawn")
-    ResizeObserver(_ => make_room()).observe(list)
+    ResizeObserver(_ => measure()).observe(list)
   }
 
   <div on.mount={watch(element)}>
@@ -19,13 +37,6 @@ pub view Messages() {
   </div>
 }
 
-// style.css keeps everything else out of this much of the window.
-fn make_room() {
-  warnings = document.query_selector_all(".toast[data-kind=warning]").list()
-  height = warnings.sum(it => it.get_bounding_client_rect().height)
-  document.document_element.style.set_property("--warnings-height", "{height}px")
-}
-
 // A phone has no scroll bar to show that there's more.
 view ScrollHint() {
   var overflows = false
@@ -34,7 +45,7 @@ view ScrollHint() {
     toast = hint.closest(".toast") else panic("an icon is drawn in its toast")
     ResizeObserver(_ => {
       @overflows = toast.scroll_height > toast.client_height
-      make_room()
+      measure()
     }).observe(toast)
   }
 
