@@ -284,6 +284,9 @@ match, is only tested, and so is which rows are marked "earliest" or "just in ca
   and enter a score for each of its matches.
 - **A real evening is kept in one browser on one device.** A browser that's killed, as by a flat
   battery, can lose its last minute of saves.
+- **A phone's keyboard may hide the message of calls** until it's put away. The page asks the browser
+  to shorten the window instead, which Chrome on Android does and an iPhone may not. It has been
+  tried in a short window, but not with a real keyboard.
 - **The page can't know which time is right.** A device's clock that's put forward by mistake takes
   the evening with it at once, which cuts short any rest or walk on, and may call teams. Nothing
   warns of that until the device is put right. Going back then drops all that's timed later, even a

@@ -341,3 +341,22 @@ test "a call that comes while a field is being typed in leaves that field in sig
   expect_clear(tab, field)
   expect not tab.bounding_box(field).overlaps(tab.bounding_box(css("dialog footer")))
 }
+
+// A test has no keyboard on its screen, so this leaves the window as short as one would.
+test "above a phone's keyboard, the message and the field that's typed in are both in sight" {
+  set_time_limit(120s)
+  (width, height) = each((320, 280), (740, 160))
+  tab = phone_with_everything(numbered(club))
+  for dialog in [Dialog.score(6), :due_time(15), :new_evening] {
+    tab.resize(width, 568)
+    open(tab, dialog)
+    tab.resize(width, height)
+    expect tab.bounding_box(message).y + tab.bounding_box(message).height <= F64(height) + 0.5
+    field = if dialog == :new_evening { "Team 9" } else { css("dialog [autofocus]") }
+    tab.tap(field)
+    tab.press("1")
+    expect_clear(tab, field)
+    expect not tab.bounding_box(field).overlaps(tab.bounding_box(css("dialog footer")))
+    tab.press("escape")
+  }
+}

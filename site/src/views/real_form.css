@@ -8,3 +8,8 @@ footer {
 }
 .alert { flex: 0 0 100%; margin: 0 }
 input { scroll-margin-bottom: 4rem }
+
+/* Above a phone's keyboard, there may be room for just the field. */
+@media (height < 320px) {
+  footer { position: static }
+}
