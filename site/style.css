@@ -114,9 +114,12 @@ html, body { background: light-dark(#f1f0f6, #0e0d1c) }
    above it, and short messages go on top. views/messages.stet measures it. */
 html { scroll-padding-bottom: var(--warnings-height) }
 body { padding-bottom: var(--warnings-height) }
-dialog {
-  bottom: var(--warnings-height);
-  max-height: calc(100% - max(var(--warnings-height) + 1rem, 38px));
+@media screen {
+  dialog {
+    bottom: var(--warnings-height);
+    /* With no warning up, it keeps the browser's own margin. */
+    max-height: calc(100% - max(var(--warnings-height) + 1rem, 38px));
+  }
 }
 .toasts:has([data-kind=warning]) {
   --toasts-inset: auto auto 0 1rem;
