@@ -59,11 +59,11 @@ It has no Play, speeds, skipping, Injury, running score, Try this one again or c
   every tab and after a reload, until you dismiss it, or the call is withdrawn, or the match is
   scored. So does a call that's made afresh after Undo or going back. One that follows at once from
   anything else that you do is told in a message that goes by itself.
-- **The message of calls is in the way of nothing,** on screens from 320 by 568 up, either way round.
-  It has the bottom of the window to itself, and the page and every dialog end above it. It takes a
-  third of the height at most, and beyond that it scrolls, and says so. On a phone, typing doesn't
-  make it grow. A warning about a saved evening, which also stays, has room in the same way. Short
-  messages go above those, and over the page.
+- **The message of calls is in the way of nothing,** on screens from 320 by 568 up, either way
+  round. It has the bottom of the window to itself, and the page and every dialog end above it. It
+  takes a third of the height at most, and beyond that it scrolls, and says so. On a phone, typing
+  doesn't make it grow. A warning about a saved evening, which also stays, has room in the same way.
+  Short messages go above those, and over the page.
 - **Arrivals.** A team is absent until you mark it, singly or with all the rest. It's due at the
   start unless you give another time, which is taken as the nearest such time to now, or to the
   start if that's still to come. From the minute after, it's overdue, and planned for as ten minutes
@@ -284,9 +284,9 @@ match, is only tested, and so is which rows are marked "earliest" or "just in ca
   and enter a score for each of its matches.
 - **A real evening is kept in one browser on one device.** A browser that's killed, as by a flat
   battery, can lose its last minute of saves.
-- **A phone's keyboard may hide the message of calls** until it's put away. The page asks the browser
-  to shorten the window instead, which Chrome on Android does and an iPhone may not. It has been
-  tried in a short window, but not with a real keyboard.
+- **A phone's keyboard may hide the message of calls** until it's put away. The page asks the
+  browser to shorten the window instead, which Chrome on Android does and an iPhone may not. It has
+  been tried in a short window, but not with a real keyboard.
 - **The page can't know which time is right.** A device's clock that's put forward by mistake takes
   the evening with it at once, which cuts short any rest or walk on, and may call teams. Nothing
   warns of that until the device is put right. Going back then drops all that's timed later, even a
