@@ -280,6 +280,14 @@ match, is only tested, and so is which rows are marked "earliest" or "just in ca
 - **A simulated evening doesn't ask before it drops results,** and there's no Redo.
 - **Corrections are taken one at a time.** If two scores are wrong, and putting either right alone
   would change who's in a match that has started, neither is taken.
+- **A score for the wrong mat ends that match.** Once Undo can't reach it, its whistle can't be moved.
+- **A team that was marked by mistake** can't be made absent, once Undo can't reach that.
+- **A correction can call a team that was shown as out,** with no warm-up.
+- **A finished real evening is replaced without a question.** There's no copy outside the browser, so
+  clearing its data ends the evening.
+- **The setup form drops what was typed if it's closed.** Its names and times can't be changed
+  afterward. A slip between am and pm isn't queried, and the start can't be yesterday.
+- **Two teams can look alike on the timeline,** and a very short match is hard to tap there.
 - **There's no walkover.** To finish an evening without a team that never comes, mark it arrived,
   and enter a score for each of its matches.
 - **A real evening is kept in one browser on one device.** A browser that's killed, as by a flat
