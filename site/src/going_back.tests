@@ -7,7 +7,7 @@ import ./day { Score }
 import ./evening { Evening }
 import ./helpers {
   any_real_evening, six_pm, enter_score, everyone, log_on, phone_with, real_evening, row_of,
-  teams_on_mats, time_on, wait_until, watch_until,
+  teams_on_mats, time_on, usual_form, wait_until, watch_until,
 }
 import ./journal { Journal }
 
@@ -171,4 +171,21 @@ test "a tab that slept through going back doesn't bring the wrong time back" {
   tab.store(:local, "real-evening", other.stored(:local, "real-evening"), is_heard: false)
   wait_until("6:30")
   expect time_on(tab) == "6:30 pm" and log_on(tab) == log_on(other)
+}
+
+test "an evening can't go back to before it was set up, and says so until then" {
+  set_time_limit(120s)
+  tab = open_blank_tab()
+  save_ahead(tab, Evening.real(usual_form().checked("tonight", six_pm - 10m)))
+  wait_until("5:20")
+  tab.visit("/")
+  expect time_on(tab) == "5:50 pm"
+  expect tab.texts(css(".top-bar .waiting > *")) == [
+    "This evening is waiting, 30 min ahead of the device's clock.",
+    "It can't go back to before it was set up.",
+  ]
+  wait_until("5:49")
+  expect notice_on(tab) == "This evening is waiting, 1 min ahead of the device's clock."
+  wait_until("5:50")
+  expect tab.count(css(".top-bar .waiting")) == 0 and time_on(tab) == "5:50 pm"
 }

@@ -235,3 +235,27 @@ pub fn holds(outer: BoundingBox, box: BoundingBox) -> Bool {
     and inner.x + inner.width <= outer.x + outer.width
     and inner.y + inner.height <= outer.y + outer.height
 }
+
+// The messages that go by themselves, oldest first.
+pub fn short_messages(tab: BrowserTab) -> List<Text> {
+  tab.texts(css(".toast:not([data-kind=warning]) > span")).reversed()
+}
+
+pub fn give_time(tab: BrowserTab, name: Str, due: Str) {
+  tab.click("Due 6:00: change the time for {name}")
+  tab.type("Due at", due)
+  tab.click("Save time")
+}
+
+pub fn hold(tab: BrowserTab, code: Str) {
+  open_match(tab, code)
+  tab.click("Hold for 15 minutes")
+}
+
+pub fn replace_with_simulated(tab: BrowserTab, number: Str) {
+  tab.click("More")
+  tab.click("New evening…")
+  tab.click("Simulated")
+  tab.type(css("dialog label:nth-child(3) input"), number)
+  tab.click("Replace this evening")
+}

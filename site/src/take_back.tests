@@ -1,11 +1,11 @@
 import random
-import test_tabs { css }
+import test_tabs { css, wait }
 import ./announcer
 import ./day { Rest, Score }
 import ./diary
 import ./helpers {
-  after_any_deed, any_real_evening, enter_score, phone_in_hall, row_of, teams_on_mats, time_on,
-  wait_until, everyone, mat_calls, real_evening, watch_until,
+  after_any_deed, any_real_evening, enter_score, give_time, hold, phone_in_hall, row_of,
+  teams_on_mats, time_on, wait_until, everyone, mat_calls, real_evening, watch_until,
 }
 import ./sheet { Half }
 
@@ -179,4 +179,26 @@ test "the page says which match has started, and changes nothing" with test_tabs
   tab.click("Undo")
   expect tab.is_visible("It's too late to undo that, since B2 has started.")
   expect (tab.texts(css("main")), tab.stored(:local, "real-evening")) == before
+}
+
+test "Undo says which arrivals it takes back, or why it takes back none" with test_tabs {
+  set_time_limit(120s)
+  tab = phone_in_hall()
+  tab.click("Mark Kagal arrived")
+  tab.click("Undo")
+  expect tab.is_visible("Kagal's arrival is taken back.")
+  tab.click("Mark all arrived")
+  tab.press("ctrl+z")
+  expect tab.is_visible("Those arrivals are taken back.") and tab.count(css(".arrivals li")) == 16
+
+  only = "Undo takes back only a score or an arrival, and the last thing you did was"
+  tab.click("Mark Kagal arrived")
+  give_time(tab, "Hupari", "18:30")
+  tab.click("Undo")
+  expect tab.is_visible("{only} to say when a team is due.")
+  wait(10s)
+  hold(tab, "D6")
+  tab.click("Undo")
+  expect tab.is_visible("{only} to change the calls.")
+  expect row_of(tab, "Kagal")?.starts_with("Kagal|Ready|") == true
 }

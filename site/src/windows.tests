@@ -3,8 +3,8 @@
 import test_tabs { BrowserTab, css, open_blank_tab, open_tab, wait }
 import ./day { Score }
 import ./helpers {
-  correct_score, enter_score, everyone, log_on, open_match, open_real_form, phone_with,
-  real_evening, watch_until,
+  correct_score, enter_score, everyone, hold, log_on, open_real_form, phone_with, real_evening,
+  replace_with_simulated, watch_until,
 }
 
 with test_tabs
@@ -53,19 +53,6 @@ fn playing_window() -> BrowserTab {
   first.click("Play")
   wait(250ms)
   first
-}
-
-fn hold(tab: BrowserTab, code: Str) {
-  open_match(tab, code)
-  tab.click("Hold for 15 minutes")
-}
-
-fn replace_with_simulated(tab: BrowserTab, number: Str) {
-  tab.click("More")
-  tab.click("New evening…")
-  tab.click("Simulated")
-  tab.type(css("dialog label:nth-child(3) input"), number)
-  tab.click("Replace this evening")
 }
 
 // The clock, the mats, the queue and the log.

@@ -1,13 +1,9 @@
-import test_tabs { BrowserTab, css }
-import ../helpers { mark_pool_a, phone_at_form, phone_in_hall, row_of, teams_on_mats, wait_until }
+import test_tabs { css }
+import ../helpers {
+  give_time, mark_pool_a, phone_at_form, phone_in_hall, row_of, teams_on_mats, wait_until,
+}
 
 with test_tabs
-
-fn give_time(tab: BrowserTab, name: Str, due: Str) {
-  tab.click("Due 6:00: change the time for {name}")
-  tab.type("Due at", due)
-  tab.click("Save time")
-}
 
 test "the organizer's names are called at the start, and the simulation's show nowhere" {
   tab = phone_at_form()

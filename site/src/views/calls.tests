@@ -4,8 +4,8 @@ import test_tabs { BrowserTab, css, open_tab, wait }
 import ../day { Mat }
 import ../draw
 import ../helpers {
-  enter_score, everyone, log_on, mark_pool_a, open_match, phone_in_hall, phone_with, real_evening,
-  usual_form, wait_until,
+  enter_score, everyone, hold, log_on, mark_pool_a, open_match, phone_in_hall, phone_with,
+  real_evening, short_messages, usual_form, wait_until,
 }
 import ../sheet { Form }
 
@@ -79,6 +79,28 @@ test "a hold tells of the call that takes its mat, and no message still has the 
   open_match(tab, "A1")
   tab.click("Hold for 15 minutes")
   expect tab.is_visible("B2 is called to Mat 1.") and not messages(tab).contains("A1, Kagal")
+}
+
+test "a call that follows a change is told once, in a short message" {
+  set_time_limit(120s)
+  tab = phone_with(real_evening(everyone))
+  wait_until("6:01")
+  tab.click("Change call on Mat 3")
+  tab.click("Call C1")
+  expect short_messages(tab)
+    == ["C1 is called to Mat 3. The likely finish goes from 11:54 to 11:55, and 4 warm-ups move."]
+  (first, second) =
+    ("6:00 A1, Kagal v Nesari, is called to Mat 1.", "6:00 A2, Hupari v Ajara, is called to Mat 2.")
+  message_of_calls = css(".toast[data-kind=warning] > span")
+  expect tab.texts(message_of_calls) == ["{first} {second}"]
+
+  wait(6s)
+  hold(tab, "A1")
+  expect short_messages(tab) == [
+    "A1 is held for 15 minutes. The likely finish goes from 11:55 to 12:00, and 6 warm-ups move.",
+    "B1 is called to Mat 1.",
+  ]
+  expect tab.texts(message_of_calls) == [second]
 }
 
 // Clicks one of the buttons whose label starts like this. Returns false if none can be clicked.

@@ -1,4 +1,5 @@
 import test_tabs { css, open_tab, wait }
+import ../helpers { everyone, open_match, phone_with, real_evening, time_on, wait_until }
 
 with test_tabs
 
@@ -91,4 +92,35 @@ test "a match whose teams aren't settled can be held, but not lined up" {
   expect tab.texts(css("dialog h2")) == ["SF1: QF1 winner v QF2 winner"]
   expect tab.texts(css("dialog dd"))[1..] == ["Waits for QF1, QF2", "1 match"]
   expect tab.texts(css(".orders button")) == ["Hold for 15 minutes"]
+}
+
+test "a choice and its release say what they do to the finish, and Undo brings the choice back" {
+  tab = open_tab("/")
+  open_match(tab, "D6")
+  tab.click("Next on Mat 2")
+  expect tab.is_visible(
+    "D6 goes next on Mat 2. The likely finish goes from 10:36 to 10:37, and 2 warm-ups move."
+  )
+  open_match(tab, "D6")
+  tab.click("Leave it to the console")
+  expect tab.is_visible(
+    "D6 is back in the queue. The likely finish goes from 10:37 to 10:36, and 2 warm-ups move."
+  )
+  tab.click("Next call")
+  expect time_on(tab) == "4:51 pm"
+  tab.click("Undo")
+  expect tab.is_visible("Back at 4:30 pm, before your change.")
+  expect tab.has_text(css("#mat-two .next small"), "Your choice")
+  expect tab.texts(css("#mat-two .next .code")) == ["D6"]
+}
+
+test "in a real evening, a list that's left open past the whistle can't change the call" {
+  set_time_limit(120s)
+  tab = phone_with(real_evening(everyone))
+  wait_until("6:02")
+  tab.click("Change call on Mat 3")
+  expect tab.texts(css("tr:has([aria-label='Call C1']) .state span")) == ["Ready"]
+  wait_until("6:03")
+  expect tab.texts(css("dialog .state span")) == List<Text>.filled(21, "It's too late for that")
+  expect tab.count(css("dialog tbody button:disabled")) == 21
 }

@@ -1,6 +1,7 @@
 import test_tabs { css, open_tab }
 import ../diary { Diary }
 import ../evening
+import ../helpers { everyone, phone_with, play_until, real_evening, teams_on_mats, time_on }
 
 with test_tabs
 
@@ -20,4 +21,17 @@ test "each mat shows its own score, and benches the players who are out" {
   }
 
   expect tab.count(css(".player.out")) > 0
+}
+
+test "once the final is called, no mat or queue has another match" {
+  set_time_limit(120s)
+  var current = real_evening(everyone)
+  play_until(edit current, it => it.today.now == 275)
+  tab = phone_with(current)
+  expect time_on(tab) == "10:35 pm" and tab.texts(css(".mat > header .code")) == ["Final"]
+  expect teams_on_mats(tab) == ["Kagal v Panhala", "No more matches here", "No more matches here"]
+  expect tab.texts(css("#mat-one .status")) == ["Playing, called at 10:31"]
+  expect tab.texts(css(".mat .next > span")) == List<Text>.filled(3, "Nothing planned")
+  tab.click("Queue")
+  expect tab.is_visible("Every match has been called.")
 }

@@ -4,7 +4,7 @@ import ../draw
 import ../helpers {
   correct_score, everyone, log_on, open_correction, open_match, phone_with, play_until,
   real_evening, enter_score, mark_pool_a, open_real_form, phone_in_hall, row_of, teams_on_mats,
-  time_on, type_score, wait_until,
+  short_messages, time_on, type_score, wait_until,
 }
 
 with test_tabs
@@ -278,4 +278,29 @@ test "a correction calls a quarter-final afresh, until it has started" {
   tab.click("Cancel")
   wait(10s)
   expect state_of(tab) == before
+}
+
+test "a correction that reopens a place takes its quarter-final off the mat that was kept for it" {
+  set_time_limit(120s)
+  var current = real_evening(everyone)
+  play_until(edit current, it => it.today.now == 126)
+  tab = phone_with(current)
+  tab.click("Choose next on Mat 2")
+  tab.click("Line up QF1")
+  expect tab.has_text(css("#mat-two .next small"), "Your choice")
+  expect tab.texts(css("#mat-two .next > span")) == ["QF1 Kagal v Shirol"]
+
+  wait(6s)
+  correct_score(tab, "A3", "20", "30")
+  expect short_messages(tab) == ["A3: Kagal v Ajara is corrected from 30–20 to 20–30."]
+  expect log_on(tab)[..3] == [
+    "8:06 Pool A second is no longer settled.",
+    "8:06 Pool A winner is no longer settled.",
+    "8:06 A3: Kagal v Ajara is corrected from 30–20 to 20–30.",
+  ]
+  expect not tab.has_text(css(".mats"), "Your choice")
+
+  tab.reload()
+  tab.click("Queue")
+  expect row_of(tab, "QF1 Pool A winner v Shirol", ".boards")?.ends_with("|Waits for A6") == true
 }
