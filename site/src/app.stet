@@ -3,7 +3,8 @@ import widgets/shortcuts
 import widgets/tooltips
 import ./evening { Evening }
 import ./review
-import ./session
+import ./state/dialogs
+import ./state/session
 import ./take_back
 import ./views/arrivals { Arrivals, DueTime }
 import ./views/boards { Boards }
@@ -58,7 +59,7 @@ view Page() {
       </div>
       <div class="outlook"><Finish/><WarmUps/></div>
     </main>
-    match session.dialog {
+    match dialogs.current {
       some(:change_call(mat)) => <Chooser mat={mat} replaces_call={true}/>
       some(:choose_next(mat)) => <Chooser mat={mat} replaces_call={false}/>
       some(:match_details(id)) => <MatchDetails id={id}/>

@@ -1,8 +1,9 @@
 // The teams that a real evening is still waiting for.
 import time { TimeOfDay }
 import ../draw { TeamId }
-import ../session { clock }
 import ../sheet
+import ../state/dialogs
+import ../state/session { clock }
 import ../words
 import ./parts { Modal, TeamName }
 import ./real_form { moment_on }
@@ -43,7 +44,7 @@ view Absentee(team: TeamId) {
     <button
       class="small"
       aria-label="{due}: change the time for {name}"
-      on.click={session.open(:due_time(team))}
+      on.click={dialogs.open(:due_time(team))}
     >
       {due}
     </button>
@@ -73,7 +74,7 @@ pub view DueTime(team: TeamId) {
     <form on.submit={save()}>
       <label>"Due at" <input type="time" required autofocus value={edit @due}/></label>
       <footer>
-        <button type="button" on.click={session.close()}>"Cancel"</button>
+        <button type="button" on.click={dialogs.close()}>"Cancel"</button>
         <button class="primary">"Save time"</button>
       </footer>
     </form>

@@ -1,7 +1,8 @@
 // The knockout, from the quarter-finals to the final.
 import ../day { Bout }
 import ../draw { MatchId, Round, Side }
-import ../session { clock }
+import ../state/dialogs
+import ../state/session { clock }
 import ./parts { Code, TeamName }
 
 pub view Bracket() {
@@ -37,7 +38,7 @@ view Fixture(id: MatchId) {
   <button
     class="plain fixture"
     class.current={bout is not none and bout?.finish is none}
-    on.click={session.open(:match_details(id))}
+    on.click={dialogs.open(:match_details(id))}
   >
     <span class="when">
       <Code id={id}/>

@@ -6,7 +6,8 @@ import ../day { Bout, Mat }
 import ../diary { Change }
 import ../draw { MatchId }
 import ../forecast { Effect }
-import ../session { clock }
+import ../state/dialogs
+import ../state/session { clock }
 import ../words
 import ./parts { Code, Modal }
 
@@ -108,7 +109,7 @@ pub view MatchDetails(id: MatchId) {
     <Orders id={id}/>
     if session.is_real and session.today.bouts[id]?.finish is some(end) {
       <footer>
-        <button on.click={session.open(:correction(id, end.score))}>"Correct score"</button>
+        <button on.click={dialogs.open(:correction(id, end.score))}>"Correct score"</button>
       </footer>
     }
   </Modal>

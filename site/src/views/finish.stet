@@ -1,6 +1,6 @@
 // The likely finish, and the spread of futures that it comes from.
 import ../forecast { Spread, bar_minutes }
-import ../session { clock, full_clock }
+import ../state/session { clock, full_clock }
 import ../words
 
 pub view Finish() {

@@ -1,6 +1,8 @@
 // How the console works, and its keyboard shortcuts.
 import widgets/shortcuts { Command }
-import ../session
+import ../state/dialogs
+import ../state/playback
+import ../state/session
 import ./parts { Modal }
 
 pub type Shortcut = toggle_clock | next_call | undo | help
@@ -16,10 +18,10 @@ pub live offered = commands.filter(it => not session.is_real or it.id is :undo |
 
 pub fn run(shortcut: Shortcut) {
   match shortcut {
-    :toggle_clock => session.toggle_clock()
+    :toggle_clock => playback.toggle()
     :next_call => session.skip_to_next_call()
     :undo => session.undo()
-    :help => session.open(:help)
+    :help => dialogs.open(:help)
   }
 }
 

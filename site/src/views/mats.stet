@@ -4,7 +4,8 @@ import ../diary
 import ../draw { MatchId, TeamId }
 import ../plan { Booking }
 import ../play { Play }
-import ../session { clock }
+import ../state/dialogs
+import ../state/session { clock }
 import ../words
 import ./court { Court }
 import ./parts { Code }
@@ -72,7 +73,7 @@ view Actions(mat: Mat, id: MatchId?, current: Play?) {
       class="small"
       aria-label="Change call on {mat.title}"
       disabled={not (has_choices and id is some(called) and session.today.can_withdraw(called))}
-      on.click={session.open(:change_call(mat))}
+      on.click={dialogs.open(:change_call(mat))}
     >
       "Change call"
     </button>
@@ -80,7 +81,7 @@ view Actions(mat: Mat, id: MatchId?, current: Play?) {
       class="small"
       aria-label="Choose next on {mat.title}"
       disabled={not has_choices}
-      on.click={session.open(:choose_next(mat))}
+      on.click={dialogs.open(:choose_next(mat))}
     >
       "Choose next"
     </button>
@@ -89,7 +90,7 @@ view Actions(mat: Mat, id: MatchId?, current: Play?) {
         class="small primary"
         aria-label="Enter score on {mat.title}"
         disabled={not (id is some(called) and not session.today.can_withdraw(called))}
-        on.click={session.open(:score(id else return))}
+        on.click={dialogs.open(:score(id else return))}
       >
         "Score"
       </button>

@@ -7,7 +7,7 @@ import ../helpers {
   everyone, holds, inset, log_on, phone_with, real_evening, type_score, usual_form, wait_until,
   watch_until,
 }
-import ../session { Dialog }
+import ../state/dialogs { Dialog }
 import ../sheet { Form, Teams }
 
 with test_tabs

@@ -3,7 +3,8 @@ import widgets/tabs
 import ../day { Rest }
 import ../diary { Seed, Setup }
 import ../luck { Luck }
-import ../session
+import ../state/dialogs
+import ../state/session
 import ./parts { Modal }
 import ./real_form { RealForm }
 
@@ -64,7 +65,7 @@ view SimulatedForm() {
       <small>"The same number and trouble give the same evening, so you can race a friend."</small>
     </label>
     <footer>
-      <button type="button" on.click={session.close()}>"Cancel"</button>
+      <button type="button" on.click={dialogs.close()}>"Cancel"</button>
       <button class="primary">"Replace this evening"</button>
     </footer>
   </form>

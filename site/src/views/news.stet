@@ -2,7 +2,8 @@
 import icons { Icon }
 import ../announcer
 import ../evening { Happening, News }
-import ../session { clock }
+import ../state/dialogs
+import ../state/session { clock }
 
 const ticker_size = 3
 
@@ -18,7 +19,7 @@ pub view Ticker() {
         <b>"You're the organizer. "</b>
         "Press Play, and the console calls each match as a mat comes free. "
         "Overrule it when you like, and try to finish before the hall closes. "
-        <button class="link" on.click={session.open(:help)}>"Tell me more"</button>
+        <button class="link" on.click={dialogs.open(:help)}>"Tell me more"</button>
       </p>
     } else {
       for i, news in announcer.headlines(session.tonight.news) key i {

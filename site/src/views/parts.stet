@@ -2,7 +2,8 @@
 import icons { Icon }
 import widgets/dialog
 import ../draw { MatchId, TeamId }
-import ../session
+import ../state/dialogs
+import ../state/session
 
 // A name that's longer than this may be broken, to fit its column.
 const unbroken_width = 10
@@ -24,10 +25,10 @@ pub view Code(id: MatchId) {
 pub fn stage(id: MatchId) -> Int { min(id / 6, 4) }
 
 pub view Modal(title: Str, is_wide: Bool = false, children: view()) {
-  <dialog.Dialog class="modal" class.wide={is_wide} aria-label={title} on.close={session.close()}>
+  <dialog.Dialog class="modal" class.wide={is_wide} aria-label={title} on.close={dialogs.close()}>
     <header>
       <h2>{title}</h2>
-      <button class="ghost icon" aria-label="Close" on.click={session.close()}>
+      <button class="ghost icon" aria-label="Close" on.click={dialogs.close()}>
         <Icon name={icons.x}/>
       </button>
     </header>

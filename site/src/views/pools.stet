@@ -4,7 +4,7 @@ import icons { Icon }
 import extra/data_table
 import ../draw { PoolId, TeamId }
 import ../pool { Reach }
-import ../session
+import ../state/session
 import ../words
 import ./parts { TeamName }
 

@@ -2,7 +2,8 @@
 import fields
 import extra/data_table
 import ../draw { MatchId }
-import ../session { clock }
+import ../state/dialogs
+import ../state/session { clock }
 import ../words
 import ./parts { Code }
 
@@ -30,7 +31,7 @@ pub view Queue() {
     view cell(row, field) {
       booking = session.likely_plan.bookings[row.id]
       match field {
-        "match" => <button class="link" on.click={session.open(:match_details(row.id))}>
+        "match" => <button class="link" on.click={dialogs.open(:match_details(row.id))}>
           <Code id={row.id}/>" {words.versus(session.tonight, row.id)}"
         </button>
         "call" => <span>"{clock(booking.start)} on {booking.mat.title}"</span>

@@ -5,8 +5,9 @@ import time { TimeOfDay }
 import ../day { Referee }
 import ../draw
 import ../pool
-import ../session
 import ../sheet { Form, Mistake, Referees, Teams }
+import ../state/dialogs
+import ../state/session
 import ../words
 
 pub fn moment_on(days_from_today: Int, of_day: TimeOfDay?, now: Moment) -> Moment? {
@@ -68,7 +69,7 @@ pub view RealForm() {
       if @mistake is some(found) {
         <p class="alert danger" role="alert">{words.mistake(found)}</p>
       }
-      <button type="button" on.click={session.close()}>"Cancel"</button>
+      <button type="button" on.click={dialogs.close()}>"Cancel"</button>
       <button class="primary">"Replace this evening"</button>
     </footer>
   </form>

@@ -1,7 +1,8 @@
 // The form for a real match's final score, and for correcting one that's recorded.
 import ../day { Bout, Score }
 import ../draw { MatchId }
-import ../session { clock }
+import ../state/dialogs
+import ../state/session { clock }
 import ./parts { Modal }
 
 // Who would win, or else why the score can't be saved.
@@ -55,7 +56,7 @@ pub view ScoreForm(id: MatchId, recorded: Score? = none) {
         }
       </small>
       <footer>
-        <button type="button" on.click={session.close()}>"Cancel"</button>
+        <button type="button" on.click={dialogs.close()}>"Cancel"</button>
         <button class="primary">"Save score"</button>
       </footer>
     </form>

@@ -4,7 +4,8 @@ import ../announcer
 import ../day { Minute }
 import ../draw { final_match }
 import ../review
-import ../session { clock }
+import ../state/dialogs
+import ../state/session { clock }
 import ../words { span }
 
 pub view Summary() {
@@ -47,7 +48,7 @@ pub view Summary() {
       <div><dt>"Your changes"</dt><dd>"{session.tonight.changes.size}"</dd></div>
     </dl>
     <footer>
-      <button class="primary" on.click={session.open(:new_evening)}>"Run another evening"</button>
+      <button class="primary" on.click={dialogs.open(:new_evening)}>"Run another evening"</button>
       if not session.is_real {
         <button on.click={session.start(session.kind)}>"Try this one again"</button>
       }

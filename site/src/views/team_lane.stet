@@ -1,7 +1,7 @@
 // A lane of the timeline that follows one team, to show the rest between its matches.
 import ../draw { TeamId }
 import ../itinerary { Activity }
-import ../session { clock }
+import ../state/session { clock }
 import ./timeline { percent, position }
 
 fn title(activity: Activity) -> Text {

@@ -3,7 +3,8 @@ import browser
 import ../day { Mat, Minute }
 import ../draw { MatchId, Side, TeamId }
 import ../plan { Booking }
-import ../session { clock }
+import ../state/dialogs
+import ../state/session { clock }
 import ../words
 import ./parts
 import ./team_lane { TeamLane }
@@ -148,7 +149,7 @@ view Block(booking: Booking) {
     style.width="{percent(minutes)}%"
     aria-label={summary}
     data-tip={summary}
-    on.click={session.open(:match_details(id))}
+    on.click={dialogs.open(:match_details(id))}
   >
     <b>{draw.code(id)}</b>
     <span>{initials(home)}</span>

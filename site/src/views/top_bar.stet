@@ -2,8 +2,10 @@
 import icons { Icon }
 import widgets/menus
 import ../draw
-import ../keeping
-import ../session { Speed }
+import ../state/dialogs
+import ../state/keeping
+import ../state/playback { Speed }
+import ../state/session
 import ../words
 
 live is_over = session.tonight.is_over()
@@ -42,8 +44,8 @@ pub view TopBar() {
             "Skip to the end"
           </menus.MenuItem>
         }
-        <menus.MenuItem on.click={session.open(:new_evening)}>"New evening…"</menus.MenuItem>
-        <menus.MenuItem on.click={session.open(:help)}>"How it works"</menus.MenuItem>
+        <menus.MenuItem on.click={dialogs.open(:new_evening)}>"New evening…"</menus.MenuItem>
+        <menus.MenuItem on.click={dialogs.open(:help)}>"How it works"</menus.MenuItem>
       </menus.Menu>
     </div>
     if session.minutes_ahead > 0 { <Waiting/> }
@@ -69,8 +71,8 @@ view Waiting() {
 }
 
 view Playback() {
-  <button class="primary play" disabled={@is_over} on.click={session.toggle_clock()}>
-    if session.is_playing and not @is_over {
+  <button class="primary play" disabled={@is_over} on.click={playback.toggle()}>
+    if playback.is_playing and not @is_over {
       <Icon name={icons.pause}/>"Pause"
     } else {
       <Icon name={icons.play}/>"Play"
@@ -81,7 +83,7 @@ view Playback() {
   </button>
   <div class="segmented" role="group" aria-label="Speed">
     for speed in Speed.all {
-      <button aria-pressed={session.speed == speed} on.click={session.set_speed(speed)}>
+      <button aria-pressed={playback.speed == speed} on.click={playback.set_speed(speed)}>
         {speed.title}
       </button>
     }

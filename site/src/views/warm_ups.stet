@@ -3,7 +3,8 @@ import fields
 import extra/data_table
 import ../day { Minute }
 import ../draw { Side, TeamId }
-import ../session { clock }
+import ../state/session { clock }
+import ../state/shifts
 import ../warm_up { Next, Status }
 import ../words
 import ./parts { Code, TeamName }
@@ -42,7 +43,7 @@ pub view WarmUps() {
           "status" => <Whereabouts status={notice.status}/>
           "next" => if notice.next is some(next) { <NextMatch next={next}/> }
           else => if notice.next is some(next) {
-            <WarmUpTime next={next} shift={session.shifts.get(row.team)}/>
+            <WarmUpTime next={next} shift={shifts.by_team.get(row.team)}/>
           }
         }
       }

@@ -1,7 +1,7 @@
 import json
 import random
 import test_tabs { css, open_tab, wait }
-import ./helpers { any_change }
+import ../helpers { any_change }
 
 with test_tabs
 

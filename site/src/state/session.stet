@@ -2,37 +2,24 @@
 import page
 import storage
 import tab
-import widgets/dialog as dialogs
+import widgets/dialog
 import widgets/toasts
-import ./announcer
-import ./day { Mat, Minute, Refusal, Score }
-import ./diary { Change, Diary, Progress }
-import ./draw { MatchId, TeamId }
-import ./evening { Evening }
-import ./forecast
-import ./journal { Report }
+import ../announcer
+import ../day { Minute, Refusal, Score }
+import ../diary { Change, Diary, Progress }
+import ../draw { MatchId }
+import ../evening { Evening }
+import ../forecast
+import ../journal { Report }
+import ../kind { Kind }
+import ../take_back
+import ../warm_up
+import ../words
+import ./device
+import ./dialogs
 import ./keeping
-import ./kind { Kind }
-import ./sheet
-import ./take_back
-import ./warm_up
-import ./words
-
-pub table Speed | title: Str | minute: Duration {
-  steady        | "1×"       | 1s
-  brisk         | "3×"       | 333ms
-  fast          | "10×"      | 100ms
-}
-
-pub type Dialog =
-  | change_call(Mat)
-  | choose_next(Mat)
-  | match_details(MatchId)
-  | due_time(TeamId)
-  | score(MatchId)
-  | correction(MatchId, recorded: Score)
-  | new_evening
-  | help
+import ./playback
+import ./shifts
 
 live saved =
   storage.slot("evening", Diary {}, on.outside_change: if not @is_real { follow_other_tab() })
@@ -44,15 +31,6 @@ live played = storage.slot("evening-clock", Progress {}, on.outside_change: foll
 live other_tabs = storage.watch(keeping.key, on.outside_change: check_other_tabs())
 
 pub var tonight = load()
-pub var is_playing = false
-pub var speed = Speed.brisk
-pub var dialog: Dialog? = none
-
-// How far the latest change moved each team's warm-up. It's shown until the clock moves on.
-pub var shifts = Map<TeamId, Int>()
-
-// What the device's clock said when it was last read.
-var device_time = Clock.now()
 
 pub live kind = @tonight.kind
 pub live is_real = @kind is :real(_)
@@ -65,11 +43,7 @@ pub live settled_waiting = @waiting.filter(it => @tonight.needs[it.id].feeders.i
 pub live notices = warm_up.notices(@tonight, @likely_plan)
 
 // A simulated evening has no device to keep up with.
-live device_minute = if @kind is :real(own) {
-  sheet.minutes_from(own.starts, @device_time)
-} else {
-  @today.now
-}
+live device_minute = if @kind is :real(own) { device.minute_of(own) } else { @today.now }
 
 pub live minutes_ahead = @today.now - @device_minute
 pub live way_back = take_back.way_back(@tonight, @device_minute)
@@ -79,12 +53,12 @@ pub fn clock(minute: Minute) -> Text { words.clock(@kind, minute) }
 pub fn full_clock(minute: Minute) -> Text { words.full_clock(@kind, minute) }
 
 task run_clock {
-  run while @is_playing and not @tonight.is_over()
+  run while playback.is_playing and not @tonight.is_over()
 
   loop {
-    await sleep(@speed.minute)
+    await sleep(playback.speed.minute)
     check_other_tabs()
-    if @is_playing { play_minute() }
+    if playback.is_playing { play_minute() }
   }
 }
 
@@ -92,7 +66,7 @@ task run_clock {
 fn play_minute() {
   if @saved.has_failed or @saved.is_unreadable or @lost_count > 0 { return update(it => it.tick()) }
   @tonight.tick()
-  @shifts = Map()
+  shifts.clear()
   @played.set(Progress { from: @saved.value, now: @today.now })
 }
 
@@ -152,7 +126,7 @@ task tell_of_calls {
 fn bring_up_to_date() -> Bool {
   before = copy @kind
   check_other_tabs()
-  @device_time = Clock.now()
+  device.read_clock()
   minute = @device_minute
   if minute > @today.now { update(it => it.catch_up(minute)) }
   @kind == before
@@ -166,7 +140,7 @@ fn load() -> Evening {
 // Whatever else this tab does to the evening goes through here, and so is saved.
 fn update(change: pure fn(edit Evening)) {
   change(edit @tonight)
-  @shifts = Map()
+  shifts.clear()
   if @is_real { return keeping.save(@tonight.journal()) }
   @saved.set(Diary { ..@tonight.diary(), save_id: page.uuid() })
 }
@@ -185,12 +159,12 @@ fn check_other_tabs() {
 
 // There's one evening, so a tab stops its own clock and follows whichever was used last.
 fn follow_other_tab() {
-  @is_playing = false
-  @shifts = Map()
+  playback.pause()
+  shifts.clear()
   before = copy @kind
   @tonight = load()
-  @device_time = Clock.now()
-  if @kind != before and @dialog != :new_evening { close() }
+  device.read_clock()
+  if @kind != before and dialogs.current != :new_evening { dialogs.close() }
 }
 
 // A tab may play a minute more of an evening that has just been changed, which doesn't count.
@@ -198,12 +172,8 @@ fn follow_other_clock() {
   if not @is_real and @played.value.from == @saved.value { follow_other_tab() }
 }
 
-pub fn toggle_clock() { @is_playing = not @is_playing }
-
-pub fn set_speed(chosen: Speed) { @speed = chosen }
-
 pub fn skip_to_next_call() {
-  @is_playing = false
+  playback.pause()
   if bring_up_to_date() { update(it => it.run_to_next_call()) }
 }
 
@@ -216,7 +186,7 @@ pub action start(wanted: Kind) {
 
   _ = bring_up_to_date()
   if @is_real and not @tonight.is_over() {
-    is_agreed = await dialogs.confirm(
+    is_agreed = await dialog.confirm(
       "Replace your real evening?",
       detail: "It isn't finished. Its arrivals, calls and scores will be lost for good.",
       accept: "Replace it",
@@ -226,8 +196,8 @@ pub action start(wanted: Kind) {
     if not is_agreed { return }
   }
 
-  @is_playing = false
-  close()
+  playback.pause()
+  dialogs.close()
   match wanted {
     :simulated(setup) => {
       update(it => it = Evening(setup))
@@ -236,14 +206,6 @@ pub action start(wanted: Kind) {
     :real(own) => update(it => it = Evening.real(own))
   }
 }
-
-// A simulated clock stops, so that the choices stay true while the organizer thinks.
-pub fn open(wanted: Dialog) {
-  @is_playing = false
-  @dialog = wanted
-}
-
-pub fn close() { @dialog = none }
 
 // Returns false, having said why, if the organizer's deed is refused.
 fn attempt(deed: pure fn(Evening) -> Evening fails Refusal) -> Bool {
@@ -255,8 +217,8 @@ fn attempt(deed: pure fn(Evening) -> Evening fails Refusal) -> Bool {
 
   (earlier, notices_before) = (copy @today, copy @notices)
   update(it => it = copy changed)
-  @shifts = warm_up.shifts(earlier, notices_before, @today, @notices)
-  close()
+  shifts.show(warm_up.shifts(earlier, notices_before, @today, @notices))
+  dialogs.close()
   true
 }
 
@@ -264,7 +226,7 @@ pub fn make(change: Change) {
   (before, finish_before) = (copy @today, @spread.likely())
   if not attempt(it => it.changed(change)) { return }
   done = words.done(change)
-  toasts.show("{done} {words.outcome(@kind, finish_before, @spread.likely(), @shifts.size)}")
+  toasts.show("{done} {words.outcome(@kind, finish_before, @spread.likely(), shifts.by_team.size)}")
   if @is_real {
     tell(words.calls_since(before, @today).filter(call => call != done))
   }
@@ -284,7 +246,7 @@ fn tell(calls: [Text]) {
 // has corrected it since.
 pub fn correct(id: MatchId, recorded: Score, score: Score) {
   if score == recorded {
-    close()
+    dialogs.close()
     return toasts.show("You didn't change {draw.code(id)}'s score, so nothing was corrected.")
   }
 
@@ -305,7 +267,7 @@ pub fn undo() {
   if not bring_up_to_date() { return }
   if @is_real { return undo_report() }
   earlier = @tonight.diary().undone() else return
-  @is_playing = false
+  playback.pause()
   update(it => it = evening.replay(earlier))
   toasts.show("Back at {full_clock(earlier.now)}, before your change.")
 }
@@ -327,7 +289,7 @@ pub action go_back() {
   if not bring_up_to_date() { return }
   offered = @way_back else return
   (asked_of, dropped) = (copy @kind, announcer.later_than(@tonight, offered))
-  is_agreed = await dialogs.confirm(
+  is_agreed = await dialog.confirm(
     "Go back to {full_clock(offered)}?",
     detail: words.going_back(dropped),
     accept: "Go back",

@@ -1,6 +1,6 @@
 import test_tabs { BrowserTab, css, open_blank_tab, open_tab, wait }
-import ./day { Score }
-import ./helpers {
+import ../day { Score }
+import ../helpers {
   correct_score, open_correction, row_of, enter_score, open_real_form, real_evening, teams_on_mats,
   time_on, type_score, wait_until, watch_until,
 }

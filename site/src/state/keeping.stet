@@ -2,7 +2,7 @@
 // simulating can't write over it. This isn't a storage.slot, since one whose save has failed stops
 // hearing other tabs.
 import json
-import ./journal { Journal }
+import ../journal { Journal }
 
 // The evening as the organizer's latest deed left it.
 pub const key = "real-evening"
