@@ -4,6 +4,7 @@ import widgets/tooltips
 import ./evening { Evening }
 import ./review
 import ./state/dialogs
+import ./state/keeping
 import ./state/session
 import ./take_back
 import ./views/arrivals { Arrivals, DueTime }
@@ -24,16 +25,16 @@ import ./views/warm_ups { WarmUps }
 // An evening keeps its results, so losing one takes another evening. The page makes one only to
 // load what's saved, for Undo, to go back, to start again, and to work out the summary's finish
 // without any changes.
-claim never uses evening.replay except [session.load, session.undo]
+claim never uses evening.replay except [keeping.load, session.undo]
 
 claim never uses Evening.new except [
-  session.load,
+  keeping.load,
   session.undo,
   session.start,
   review.unaided_finish,
 ]
 
-claim never uses Evening.real except [session.load, session.undo, session.go_back, session.start]
+claim never uses Evening.real except [keeping.load, session.undo, session.go_back, session.start]
 
 // A real evening goes back only when the organizer has agreed.
 claim before take_back.to_minute(_, _) { dialog.confirm returned true }

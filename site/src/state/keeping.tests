@@ -17,7 +17,7 @@ fn after_two_scores(shown: Str) -> BrowserTab {
   current = current.reported(:score(1, Score { home: 28, away: 20 }))
   watch_until(edit current, 41)
   tab = open_blank_tab()
-  tab.store(:local, key, json.encode(current.journal()))
+  tab.store(:local, deed_key, json.encode(current.journal()))
   wait_until(shown)
   tab.visit("/")
   tab
@@ -99,10 +99,10 @@ test "two tabs make each call once, and a match takes only the first of their sc
 // What another tab would save after this deed, starting from what this one has saved.
 fn saved_elsewhere(tab: BrowserTab, deed: fn(BrowserTab)) -> Text? {
   other = open_blank_tab(browser: "other")
-  for own_key in [key, clock_key] { other.store(:local, own_key, tab.stored(:local, own_key)) }
+  for own_key in [deed_key, clock_key] { other.store(:local, own_key, tab.stored(:local, own_key)) }
   other.visit("/")
   deed(other)
-  other.stored(:local, key)
+  other.stored(:local, deed_key)
 }
 
 test "a tab that slept through another's score doesn't write over it" {
@@ -110,7 +110,7 @@ test "a tab that slept through another's score doesn't write over it" {
   wait_until("7:03")
   tab.store(
     :local,
-    key,
+    deed_key,
     saved_elsewhere(tab, it => enter_score(it, :one, "9", "8")),
     is_heard: false,
   )
@@ -126,8 +126,8 @@ test "a score outlasts another tab's clock, saved at the same instant" {
   ticked = tab.stored(:local, clock_key)?.replace(`"now":63`, `"now":64`)
   enter_score(tab, :one, "9", "8")
 
-  // A tab that still has the last version of the page saves its clock under `key`.
-  tab.store(:local, each(clock_key, key), ticked)
+  // A tab that still has the last version of the page saves its clock under `deed_key`.
+  tab.store(:local, each(clock_key, deed_key), ticked)
   tab.reload()
   expect record_on(tab)[0] == "7:03 A3: Kagal beat Ajara 9–8"
 }
@@ -140,9 +140,9 @@ test "what's meant for one evening isn't entered in another that has replaced it
     other.click("Replace it")
   })
 
-  tab.store(:local, key, replaced, is_heard: false)
+  tab.store(:local, deed_key, replaced, is_heard: false)
   tab.click("Mark Uttur arrived")
-  expect tab.stored(:local, key) == replaced and tab.is_visible("Mark all arrived")
+  expect tab.stored(:local, deed_key) == replaced and tab.is_visible("Mark all arrived")
 }
 
 test "the page says so for as long as it can't save, and then saves all of it" {
@@ -165,13 +165,13 @@ test "a tab that couldn't save still follows another" {
   tab.click("Mark Uttur arrived")
   expect tab.count(css(".top-bar .alert")) == 1
   tab.set_storage_full(false)
-  tab.store(:local, key, none)
+  tab.store(:local, deed_key, none)
   expect tab.is_visible("Play") and tab.count(css(".top-bar .alert")) == 0
 }
 
 test "a real evening that can't be read, or not all of it, isn't dropped without a word" {
   tab = after_two_scores("6:41")
-  saved = tab.stored(:local, key)
+  saved = tab.stored(:local, deed_key)
   tab.close()
   wait(2m)
   (damaged, warning) = each(
@@ -179,7 +179,7 @@ test "a real evening that can't be read, or not all of it, isn't dropped without
     (saved?.replace(`"score":[1,`, `"score":[9,`), "is back without 1 change"),
   )
   again = open_blank_tab()
-  again.store(:local, key, damaged)
+  again.store(:local, deed_key, damaged)
   again.visit("/")
   expect again.has_text(css("[data-kind=warning]"), warning)
 }
@@ -198,7 +198,7 @@ test "an evening that was saved before there were corrections opens as it was, a
     `"deed_count":2}`,
   ]).utf8_lossy()
   tab = open_blank_tab()
-  tab.store(:local, key, saved)
+  tab.store(:local, deed_key, saved)
   wait_until("6:29")
   tab.visit("/")
   record: List<Text> = [
@@ -247,18 +247,18 @@ test "a tab that slept says why its correction isn't taken, if the score or the 
     other.click("Replace it")
   })
 
-  tab.store(:local, key, elsewhere, is_heard: false)
+  tab.store(:local, deed_key, elsewhere, is_heard: false)
   tab.click("Save score")
   why = if is_replaced { "Another tab has replaced that evening" } else { "no score to correct" }
-  expect tab.has_text(css(".toast"), why) and tab.stored(:local, key) == elsewhere
+  expect tab.has_text(css(".toast"), why) and tab.stored(:local, deed_key) == elsewhere
 }
 
 test "a correction outlasts another tab's clock, saved at the same instant" {
   set_time_limit(120s)
   tab = after_two_scores("6:41")
-  ticked = tab.stored(:local, key)?.replace(`"now":41`, `"now":42`)
+  ticked = tab.stored(:local, deed_key)?.replace(`"now":41`, `"now":42`)
   correct_score(tab, "A1", "25", "30")
-  tab.store(:local, each(clock_key, key), ticked)
+  tab.store(:local, each(clock_key, deed_key), ticked)
   tab.reload()
   expect record_on(tab)[0] == "6:41 A1: Kagal v Nesari is corrected from 30–25 to 25–30"
 }

@@ -1,12 +1,10 @@
 // The page's state: the evening that's being run, and its clock.
-import page
-import storage
 import tab
 import widgets/dialog
 import widgets/toasts
 import ../announcer
 import ../day { Minute, Refusal, Score }
-import ../diary { Change, Diary, Progress }
+import ../diary { Change }
 import ../draw { MatchId }
 import ../evening { Evening }
 import ../forecast
@@ -21,17 +19,7 @@ import ./keeping
 import ./playback
 import ./shifts
 
-live saved =
-  storage.slot("evening", Diary {}, on.outside_change: if not @is_real { follow_other_tab() })
-
-// As in `keeping`, the clock has a key of its own, so that it can't write over another tab's
-// change.
-live played = storage.slot("evening-clock", Progress {}, on.outside_change: follow_other_clock())
-
-live other_tabs = storage.watch(keeping.key, on.outside_change: check_other_tabs())
-
-pub var tonight = load()
-
+pub live tonight = keeping.tonight
 pub live kind = @tonight.kind
 pub live is_real = @kind is :real(_)
 pub live hall_closes = @kind.hall_closes()
@@ -57,42 +45,10 @@ task run_clock {
 
   loop {
     await sleep(playback.speed.minute)
-    check_other_tabs()
-    if playback.is_playing { play_minute() }
+    keeping.check_other_tabs()
+    if playback.is_playing { keeping.pass_time(it => it.tick()) }
   }
 }
-
-// The diary is saved too only if what's saved isn't this evening's.
-fn play_minute() {
-  if @saved.has_failed or @saved.is_unreadable or @lost_count > 0 { return update(it => it.tick()) }
-  @tonight.tick()
-  shifts.clear()
-  @played.set(Progress { from: @saved.value, now: @today.now })
-}
-
-live lost_count = match (@tonight.journal(), keeping.kept) {
-  (none, _) => @saved.value.changes.size - @tonight.changes.size
-  (some(own), some(kept)) if not keeping.has_failed => kept.lines.size - own.lines.size
-  else => 0
-}
-
-// What was saved may have come from another version of the page, and the next save replaces it.
-task report_losses {
-  restart on @lost_count, @saved.is_unreadable, keeping.is_unreadable
-
-  if keeping.is_unreadable {
-    warn("Your real evening couldn't be read, so this is a simulated one.")
-  } else if @saved.is_unreadable and not @is_real {
-    warn("Your saved evening couldn't be read, so this is a new one.")
-  }
-
-  if @lost_count > 0 {
-    changes = @lost_count.with_noun("change", "changes")
-    warn("Your saved evening is back without {changes} that can no longer be made.")
-  }
-}
-
-fn warn(text: Str) { toasts.show(text, kind: :warning, duration: 0s) }
 
 // A page that's out of sight makes no calls, since nobody would announce them. It looks at the
 // clock every second, since that can jump.
@@ -116,69 +72,27 @@ task tell_of_calls {
   seen = copy @tonight.alerts
   if seen.is_empty() { return }
   _ = await toasts.show_with_button(@alert, "Got it", kind: :warning, duration: 0s)
-  if not bring_up_to_date() { return }
-  @tonight.dismiss(seen)
-  keeping.save(@tonight.journal())
+  if bring_up_to_date() { keeping.dismiss(seen) }
 }
 
 // This comes before all that the organizer does, since a tab that has slept may have missed the
 // time, and another tab's saves. Returns false if that tab has replaced the evening.
 fn bring_up_to_date() -> Bool {
   before = copy @kind
-  check_other_tabs()
+  keeping.check_other_tabs()
   device.read_clock()
   minute = @device_minute
-  if minute > @today.now { update(it => it.catch_up(minute)) }
+  if minute > @today.now { keeping.pass_time(it => it.catch_up(minute)) }
   @kind == before
-}
-
-fn load() -> Evening {
-  if keeping.kept is some(kept) { return evening.restore(kept) }
-  evening.replay(@saved.value.after(@played.value))
-}
-
-// Whatever else this tab does to the evening goes through here, and so is saved.
-fn update(change: pure fn(edit Evening)) {
-  change(edit @tonight)
-  shifts.clear()
-  if @is_real { return keeping.save(@tonight.journal()) }
-  @saved.set(Diary { ..@tonight.diary(), save_id: page.uuid() })
-}
-
-// Another tab may save its clock without a score that this one couldn't save. The score then
-// stands.
-fn check_other_tabs() {
-  @saved.read_again()
-  if not keeping.read_again() { return }
-  if @tonight.journal() is some(own) and keeping.kept is some(kept) and own.is_ahead_of(kept) {
-    keeping.save(own)
-  } else {
-    follow_other_tab()
-  }
-}
-
-// There's one evening, so a tab stops its own clock and follows whichever was used last.
-fn follow_other_tab() {
-  playback.pause()
-  shifts.clear()
-  before = copy @kind
-  @tonight = load()
-  device.read_clock()
-  if @kind != before and dialogs.current != :new_evening { dialogs.close() }
-}
-
-// A tab may play a minute more of an evening that has just been changed, which doesn't count.
-fn follow_other_clock() {
-  if not @is_real and @played.value.from == @saved.value { follow_other_tab() }
 }
 
 pub fn skip_to_next_call() {
   playback.pause()
-  if bring_up_to_date() { update(it => it.run_to_next_call()) }
+  if bring_up_to_date() { keeping.do_deed(it => it.run_to_next_call()) }
 }
 
 pub fn skip_to_end() {
-  if bring_up_to_date() { update(it => it.run_to_end()) }
+  if bring_up_to_date() { keeping.do_deed(it => it.run_to_end()) }
 }
 
 pub action start(wanted: Kind) {
@@ -198,13 +112,10 @@ pub action start(wanted: Kind) {
 
   playback.pause()
   dialogs.close()
-  match wanted {
-    :simulated(setup) => {
-      update(it => it = Evening(setup))
-      keeping.save(none)
-    }
-    :real(own) => update(it => it = Evening.real(own))
-  }
+  keeping.begin(match wanted {
+    :simulated(setup) => Evening(setup)
+    :real(own) => Evening.real(own)
+  })
 }
 
 // Returns false, having said why, if the organizer's deed is refused.
@@ -216,7 +127,7 @@ fn attempt(deed: pure fn(Evening) -> Evening fails Refusal) -> Bool {
   }
 
   (earlier, notices_before) = (copy @today, copy @notices)
-  update(it => it = copy changed)
+  keeping.do_deed(it => it = copy changed)
   shifts.show(warm_up.shifts(earlier, notices_before, @today, @notices))
   dialogs.close()
   true
@@ -268,7 +179,7 @@ pub fn undo() {
   if @is_real { return undo_report() }
   earlier = @tonight.diary().undone() else return
   playback.pause()
-  update(it => it = evening.replay(earlier))
+  keeping.do_deed(it => it = evening.replay(earlier))
   toasts.show("Back at {full_clock(earlier.now)}, before your change.")
 }
 
@@ -279,7 +190,7 @@ fn undo_report() {
   }
 
   before = copy @today
-  update(it => it = copy undone.evening)
+  keeping.do_deed(it => it = copy undone.evening)
   toasts.show(words.taken_back(undone, before), duration: 10s)
 }
 
@@ -304,7 +215,7 @@ pub action go_back() {
       and @kind == asked_of
       and announcer.later_than(@tonight, offered) == dropped {
     earlier = take_back.to_minute(@tonight, max(minute, offered))
-    update(it => it = copy earlier)
+    keeping.do_deed(it => it = copy earlier)
   } else {
     toasts.show(
       "The evening has changed since you were asked, so it hasn't gone back.",

@@ -72,7 +72,7 @@ test "a reload says so if it can't bring back a change, or the evening" {
 
 test "every change that was saved is there to undo after a reload, or is counted as lost" {
   set_time_limit(120s)
-  var rng = random.new(each(0..8)), kept = Diary {}
+  var rng = random.new(each(0..8)), kept = diary.Diary {}
   for _ in 0..rng.between(1, 4) {
     kept.now += rng.below(4)
     kept.changes.push(diary.Entry {

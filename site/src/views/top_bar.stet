@@ -49,7 +49,7 @@ pub view TopBar() {
       </menus.Menu>
     </div>
     if session.minutes_ahead > 0 { <Waiting/> }
-    if keeping.has_failed {
+    if keeping.is_journal_unsaved {
       <p class="alert danger" role="alert">
         "This evening can't be saved. Keep the page open, or what you enter will be lost."
       </p>
