@@ -3,6 +3,7 @@ import widgets/shortcuts
 import widgets/tooltips
 import ./evening { Evening }
 import ./review
+import ./state/deeds
 import ./state/dialogs
 import ./state/keeping
 import ./state/session
@@ -25,22 +26,17 @@ import ./views/warm_ups { WarmUps }
 // An evening keeps its results, so losing one takes another evening. The page makes one only to
 // load what's saved, for Undo, to go back, to start again, and to work out the summary's finish
 // without any changes.
-claim never uses evening.replay except [keeping.load, session.undo]
+claim never uses evening.replay except [keeping.load, deeds.undo]
 
-claim never uses Evening.new except [
-  keeping.load,
-  session.undo,
-  session.start,
-  review.unaided_finish,
-]
+claim never uses Evening.new except [keeping.load, deeds.undo, deeds.start, review.unaided_finish]
 
-claim never uses Evening.real except [keeping.load, session.undo, session.go_back, session.start]
+claim never uses Evening.real except [keeping.load, deeds.undo, deeds.go_back, deeds.start]
 
 // A real evening goes back only when the organizer has agreed.
 claim before take_back.to_minute(_, _) { dialog.confirm returned true }
 
 // A score changes only when the organizer corrects it.
-claim never uses Evening.corrected except [session.correct]
+claim never uses Evening.corrected except [deeds.correct]
 
 view Page() {
   var keys = shortcuts.Listener()

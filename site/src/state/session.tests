@@ -1,6 +1,8 @@
 import json
 import random
 import test_tabs { css, open_tab, wait }
+import ../diary { Diary }
+import ../evening { Evening }
 import ../helpers { any_change }
 
 with test_tabs

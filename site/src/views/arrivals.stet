@@ -2,6 +2,7 @@
 import time { TimeOfDay }
 import ../draw { TeamId }
 import ../sheet
+import ../state/deeds
 import ../state/dialogs
 import ../state/session { clock }
 import ../words
@@ -16,7 +17,7 @@ pub view Arrivals() {
   <section class="arrivals panel" aria-label="Arrivals" tabindex="-1">
     <header class="panel-heading">
       <h2>"Arrivals"</h2>
-      <button class="small" on.click={session.report(:arrived(absent))}>
+      <button class="small" on.click={deeds.report(:arrived(absent))}>
         {
           if absent.size == draw.team_count {
             "Mark all arrived"
@@ -51,7 +52,7 @@ view Absentee(team: TeamId) {
     <button
       class="small"
       aria-label="Mark {name} arrived"
-      on.click={session.report(:arrived([team]))}
+      on.click={deeds.report(:arrived([team]))}
     >
       "Arrived"
     </button>
@@ -67,7 +68,7 @@ pub view DueTime(team: TeamId) {
     near = own.moment_of(max(session.today.now, 0))
     moments = [-1, 0, 1].filter_map(days => moment_on(days, @due, near))
     at = moments.min_by(it => (it - near).ms().abs()) else return
-    session.report(:due(team, sheet.minutes_from(own.starts, at)))
+    deeds.report(:due(team, sheet.minutes_from(own.starts, at)))
   }
 
   <Modal title="When are {session.kind.team_name(team)} due?">

@@ -6,6 +6,7 @@ import ../day { Bout, Mat }
 import ../diary { Change }
 import ../draw { MatchId }
 import ../forecast { Effect }
+import ../state/deeds
 import ../state/dialogs
 import ../state/session { clock }
 import ../words
@@ -66,7 +67,7 @@ pub view Chooser(mat: Mat, replaces_call: Bool) {
             class="small"
             aria-label="{if replaces_call { "Call" } else { "Line up" }} {draw.code(row.id)}"
             disabled={effect is :refused(_)}
-            on.click={session.make(change)}
+            on.click={deeds.make(change)}
           >
             {if replaces_call { "Call" } else { "Line up" }}
           </button>
@@ -145,6 +146,6 @@ view Orders(id: MatchId) {
 view Order(label: Str, change: Change) {
   live effect = forecast.effect(session.tonight, change)
 
-  <button on.click={session.make(change)}>{label}</button>
+  <button on.click={deeds.make(change)}>{label}</button>
   <span>"Likely finish " <FinishAfter effect={@effect}/></span>
 }

@@ -1,5 +1,6 @@
 // How the console works, and its keyboard shortcuts.
 import widgets/shortcuts { Command }
+import ../state/deeds
 import ../state/dialogs
 import ../state/playback
 import ../state/session
@@ -19,8 +20,8 @@ pub live offered = commands.filter(it => not session.is_real or it.id is :undo |
 pub fn run(shortcut: Shortcut) {
   match shortcut {
     :toggle_clock => playback.toggle()
-    :next_call => session.skip_to_next_call()
-    :undo => session.undo()
+    :next_call => deeds.skip_to_next_call()
+    :undo => deeds.undo()
     :help => dialogs.open(:help)
   }
 }

@@ -4,6 +4,7 @@ import ../diary
 import ../draw { MatchId, TeamId }
 import ../plan { Booking }
 import ../play { Play }
+import ../state/deeds
 import ../state/dialogs
 import ../state/session { clock }
 import ../words
@@ -100,7 +101,7 @@ view Actions(mat: Mat, id: MatchId?, current: Play?) {
         aria-label="Simulate an injury on {mat.title}"
         data-tip="Simulate a {diary.injury_minutes}-minute injury"
         disabled={current?.can_halt() != true}
-        on.click={session.make(:injure(mat))}
+        on.click={deeds.make(:injure(mat))}
       >
         "Injury"
       </button>

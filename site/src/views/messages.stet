@@ -3,6 +3,21 @@
 import browser
 import icons { Icon }
 import widgets/toasts
+import ../announcer
+import ../state/deeds
+import ../state/session
+
+live alert = announcer.alert(session.tonight)
+
+// The toast goes when this task does, so it never has a call that's been withdrawn or scored.
+task tell_of_calls {
+  restart on @alert
+
+  seen = copy session.tonight.alerts
+  if seen.is_empty() { return }
+  _ = await toasts.show_with_button(@alert, "Got it", kind: :warning, duration: 0s)
+  deeds.dismiss(seen)
+}
 
 var warnings_height = 0.0
 

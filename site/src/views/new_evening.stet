@@ -3,6 +3,7 @@ import widgets/tabs
 import ../day { Rest }
 import ../diary { Seed, Setup }
 import ../luck { Luck }
+import ../state/deeds
 import ../state/dialogs
 import ../state/session
 import ./parts { Modal }
@@ -44,7 +45,7 @@ view SimulatedForm() {
 
   fn start() {
     setup = Setup { seed: @seed else return, rest: @rest else return, luck: @trouble }
-    session.start(:simulated(setup))
+    deeds.start(:simulated(setup))
   }
 
   <form on.submit={start()}>

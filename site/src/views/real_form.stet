@@ -6,6 +6,7 @@ import ../day { Referee }
 import ../draw
 import ../pool
 import ../sheet { Form, Mistake, Referees, Teams }
+import ../state/deeds
 import ../state/dialogs
 import ../state/session
 import ../words
@@ -40,7 +41,7 @@ pub view RealForm() {
       return
     }
 
-    session.start(:real(own))
+    deeds.start(:real(own))
   }
 
   <form on.submit={start()} on.input={@mistake = none}>

@@ -1,6 +1,7 @@
 // The form for a real match's final score, and for correcting one that's recorded.
 import ../day { Bout, Score }
 import ../draw { MatchId }
+import ../state/deeds
 import ../state/dialogs
 import ../state/session { clock }
 import ./parts { Modal }
@@ -25,8 +26,8 @@ pub view ScoreForm(id: MatchId, recorded: Score? = none) {
     @is_refused = true
     score = Score.checked(@home else return, @away else return) catch _ { return }
     match recorded {
-      some(was) => session.correct(id, was, score)
-      none => session.report(:score(id, score))
+      some(was) => deeds.correct(id, was, score)
+      none => deeds.report(:score(id, score))
     }
   }
 

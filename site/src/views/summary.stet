@@ -4,6 +4,7 @@ import ../announcer
 import ../day { Minute }
 import ../draw { final_match }
 import ../review
+import ../state/deeds
 import ../state/dialogs
 import ../state/session { clock }
 import ../words { span }
@@ -50,7 +51,7 @@ pub view Summary() {
     <footer>
       <button class="primary" on.click={dialogs.open(:new_evening)}>"Run another evening"</button>
       if not session.is_real {
-        <button on.click={session.start(session.kind)}>"Try this one again"</button>
+        <button on.click={deeds.start(session.kind)}>"Try this one again"</button>
       }
     </footer>
   </section>

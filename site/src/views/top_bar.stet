@@ -2,6 +2,8 @@
 import icons { Icon }
 import widgets/menus
 import ../draw
+import ../state/clocks
+import ../state/deeds
 import ../state/dialogs
 import ../state/keeping
 import ../state/playback { Speed }
@@ -33,14 +35,14 @@ pub view TopBar() {
           }
         }
         disabled={not session.is_real and session.tonight.changes.is_empty()}
-        on.click={session.undo()}
+        on.click={deeds.undo()}
       >
         <Icon name={icons.undo_2}/>
       </button>
       <menus.Menu class="ghost icon" aria-label="More">
         view label() { <Icon name={icons.ellipsis_vertical}/> }
         if not session.is_real {
-          <menus.MenuItem disabled={@is_over} on.click={session.skip_to_end()}>
+          <menus.MenuItem disabled={@is_over} on.click={deeds.skip_to_end()}>
             "Skip to the end"
           </menus.MenuItem>
         }
@@ -48,7 +50,7 @@ pub view TopBar() {
         <menus.MenuItem on.click={dialogs.open(:help)}>"How it works"</menus.MenuItem>
       </menus.Menu>
     </div>
-    if session.minutes_ahead > 0 { <Waiting/> }
+    if clocks.minutes_ahead > 0 { <Waiting/> }
     if keeping.is_journal_unsaved {
       <p class="alert danger" role="alert">
         "This evening can't be saved. Keep the page open, or what you enter will be lost."
@@ -59,9 +61,9 @@ pub view TopBar() {
 
 view Waiting() {
   <p class="alert warning waiting" role="status">
-    <span>{words.waiting(session.minutes_ahead)}</span>
-    if session.way_back is some(minute) {
-      <button class="small primary" on.click={session.go_back()}>
+    <span>{words.waiting(clocks.minutes_ahead)}</span>
+    if clocks.way_back is some(minute) {
+      <button class="small primary" on.click={deeds.go_back()}>
         "Go back to {session.full_clock(minute)}"
       </button>
     } else {
@@ -78,7 +80,7 @@ view Playback() {
       <Icon name={icons.play}/>"Play"
     }
   </button>
-  <button disabled={@is_over} on.click={session.skip_to_next_call()}>
+  <button disabled={@is_over} on.click={deeds.skip_to_next_call()}>
     <Icon name={icons.skip_forward}/>"Next call"
   </button>
   <div class="segmented" role="group" aria-label="Speed">

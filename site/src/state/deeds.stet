@@ -1,0 +1,164 @@
+// What the organizer can do to the evening.
+import widgets/dialog
+import widgets/toasts
+import ../announcer
+import ../day { Refusal, Score }
+import ../diary { Change }
+import ../draw { MatchId }
+import ../evening { Evening }
+import ../journal { Report }
+import ../kind { Kind }
+import ../take_back
+import ../warm_up
+import ../words
+import ./clocks
+import ./dialogs
+import ./keeping
+import ./playback
+import ./session { full_clock }
+import ./shifts
+
+pub fn skip_to_next_call() {
+  playback.pause()
+  if clocks.bring_up_to_date() { keeping.do_deed(it => it.run_to_next_call()) }
+}
+
+pub fn skip_to_end() {
+  if clocks.bring_up_to_date() { keeping.do_deed(it => it.run_to_end()) }
+}
+
+pub action start(wanted: Kind) {
+  skip if running
+
+  _ = clocks.bring_up_to_date()
+  if session.is_real and not session.tonight.is_over() {
+    is_agreed = await dialog.confirm(
+      "Replace your real evening?",
+      detail: "It isn't finished. Its arrivals, calls and scores will be lost for good.",
+      accept: "Replace it",
+      decline: "Keep it",
+      is_destructive: true,
+    )
+    if not is_agreed { return }
+  }
+
+  playback.pause()
+  dialogs.close()
+  keeping.begin(match wanted {
+    :simulated(setup) => Evening(setup)
+    :real(own) => Evening.real(own)
+  })
+}
+
+// Returns false, having said why, if the organizer's deed is refused.
+fn attempt(deed: pure fn(Evening) -> Evening fails Refusal) -> Bool {
+  if not clocks.bring_up_to_date() { return false }
+  changed = deed(session.tonight) catch reason {
+    toasts.show("{words.refusal(session.kind, reason)}.", kind: :error)
+    return false
+  }
+
+  (earlier, notices_before) = (copy session.today, copy session.notices)
+  keeping.do_deed(it => it = copy changed)
+  shifts.show(warm_up.shifts(earlier, notices_before, session.today, session.notices))
+  dialogs.close()
+  true
+}
+
+pub fn make(change: Change) {
+  (before, finish_before) = (copy session.today, session.spread.likely())
+  if not attempt(it => it.changed(change)) { return }
+  done = words.done(change)
+  toasts.show(
+    "{done} {words.outcome(session.kind, finish_before, session.spread.likely(), shifts.by_team.size)}"
+  )
+  if session.is_real {
+    tell(words.calls_since(before, session.today).filter(call => call != done))
+  }
+}
+
+pub fn report(what: Report) {
+  before = copy session.today
+  if attempt(it => it.reported(what)) { tell(words.calls_since(before, session.today)) }
+}
+
+// On a phone the mats may be out of sight, so this says what has been called as a result of a deed.
+fn tell(calls: [Text]) {
+  if not calls.is_empty() { toasts.show(calls.join(" ")) }
+}
+
+// `recorded` is the score that the form opened with. Saving that does nothing, even if another tab
+// has corrected it since.
+pub fn correct(id: MatchId, recorded: Score, score: Score) {
+  if score == recorded {
+    dialogs.close()
+    return toasts.show("You didn't change {draw.code(id)}'s score, so nothing was corrected.")
+  }
+
+  if not clocks.bring_up_to_date() {
+    return toasts.show(
+      "Another tab has replaced that evening, so nothing was corrected.",
+      kind: :error,
+    )
+  }
+
+  heard = session.tonight.news.size
+  if not attempt(it => it.corrected(id, score)) { return }
+  fresh =
+    session.tonight.news[heard..].filter(news => news.what is not :settled(_, _) | :reopened(_))
+  toasts.show(fresh.map(news => announcer.say(session.kind, news.what)).join(" "), duration: 10s)
+}
+
+pub fn undo() {
+  if not clocks.bring_up_to_date() { return }
+  if session.is_real { return undo_report() }
+  earlier = session.tonight.diary().undone() else return
+  playback.pause()
+  keeping.do_deed(it => it = evening.replay(earlier))
+  toasts.show("Back at {full_clock(earlier.now)}, before your change.")
+}
+
+fn undo_report() {
+  undone = take_back.latest(session.tonight) catch obstacle {
+    toasts.show(words.obstacle(obstacle), kind: :error)
+    return
+  }
+
+  before = copy session.today
+  keeping.do_deed(it => it = copy undone.evening)
+  toasts.show(words.taken_back(undone, before), duration: 10s)
+}
+
+pub action go_back() {
+  skip if running
+
+  if not clocks.bring_up_to_date() { return }
+  offered = clocks.way_back else return
+  (asked_of, dropped) = (copy session.kind, announcer.later_than(session.tonight, offered))
+  is_agreed = await dialog.confirm(
+    "Go back to {full_clock(offered)}?",
+    detail: words.going_back(dropped),
+    accept: "Go back",
+    decline: "Keep waiting",
+    is_destructive: true,
+  )
+  if not is_agreed { return }
+
+  // The device and other tabs have gone on meanwhile, and nothing is dropped that wasn't named.
+  _ = clocks.bring_up_to_date()
+  if clocks.way_back is some(minute)
+      and session.kind == asked_of
+      and announcer.later_than(session.tonight, offered) == dropped {
+    earlier = take_back.to_minute(session.tonight, max(minute, offered))
+    keeping.do_deed(it => it = copy earlier)
+  } else {
+    toasts.show(
+      "The evening has changed since you were asked, so it hasn't gone back.",
+      kind: :error,
+    )
+  }
+}
+
+pub fn dismiss(seen: [MatchId]) {
+  if clocks.bring_up_to_date() { keeping.dismiss(seen) }
+}
