@@ -1,14 +1,15 @@
-// How the console words its times, matches and refusals.
+// Words for how things stand: times, matches, and why something can't be done. Whatever tells of
+// something that has happened is in announcer.stet.
 import locale
 import time { TimeOfDay }
-import ./day { Day, Mat, Minute, Refusal }
-import ./diary { Change }
+import ./day { Minute, Refusal }
+import ./diary
 import ./draw { MatchId, Side }
 import ./evening { Evening }
 import ./kind { Kind }
 import ./needs { Stakes }
 import ./sheet { Mistake, Role }
-import ./take_back { Obstacle, Undone }
+import ./take_back { Obstacle }
 
 // A simulated evening begins at 4:30 pm.
 const simulated_start = TimeOfDay { hour: 16, minute: 30, second: 0, ms: 0 }
@@ -148,24 +149,6 @@ pub fn stakes(at_stake: Stakes) -> Text {
   "{at_stake.followers} matches, {at_stake.chain} in a row"
 }
 
-pub fn done(change: Change) -> Text {
-  match change {
-    :call_instead(mat, id) => "{draw.code(id)} is called to {mat.title}."
-    :line_up(mat, id) => "{draw.code(id)} goes next on {mat.title}."
-    :hold(id) => "{draw.code(id)} is held for {diary.hold_minutes} minutes."
-    :release(id) => "{draw.code(id)} is back in the queue."
-    :injure(mat) => "Play stops on {mat.title} for {diary.injury_minutes} minutes."
-  }
-}
-
-pub fn calls_since(before: Day, today: Day) -> List<Text> {
-  Mat.all.filter_map(mat => {
-    id = try today.on_mat(mat)
-    is_new = before.bouts[id]?.mat != mat or before.bouts[id]?.called != today.bouts[id]?.called
-    if is_new { done(:call_instead(mat, id)) } else { none }
-  })
-}
-
 pub fn obstacle(found: Obstacle) -> Text {
   only = "Undo takes back only a score or an arrival"
   match found {
@@ -175,19 +158,6 @@ pub fn obstacle(found: Obstacle) -> Text {
     :was_correction => "Undo doesn't take back a correction, or anything before it."
     :started(id) => "It's too late to undo that, since {draw.code(id)} has started."
   }
-}
-
-pub fn taken_back(undone: Undone, before: Day) -> Text {
-  today = undone.evening.today
-  what: Text = match undone.report {
-    :score(id, _) => "{draw.code(id)}'s score is"
-    :arrived([team]) => "{undone.evening.kind.team_name(team)}'s arrival is"
-    else => "Those arrivals are"
-  }
-
-  gone = undone.withdrawn.filter(id => today.bouts[id] is none)
-  sentences = gone.map(id => "{draw.code(id)}'s call is withdrawn.") + calls_since(before, today)
-  (["{what} taken back."] + sentences).join(" ")
 }
 
 pub fn waiting(minutes_ahead: Int) -> Text {
@@ -201,30 +171,6 @@ pub fn waiting(minutes_ahead: Int) -> Text {
   }
 
   "This evening is waiting, {lead} ahead of the device's clock."
-}
-
-pub fn going_back(dropped: [Text]) -> Text {
-  caution = "Go back only if the device's clock is correct."
-  if dropped.is_empty() {
-    return "{caution} Nothing was recorded later, so nothing is dropped."
-  }
-
-  "{caution} This drops for good:\n{dropped.join("\n")}"
-}
-
-pub fn outcome(
-  kind: Kind,
-  finish_before: Minute,
-  finish_after: Minute,
-  warm_ups_moved: Int,
-) -> Text {
-  finish = if finish_after == finish_before {
-    "stays at {clock(kind, finish_after)}"
-  } else {
-    "goes from {clock(kind, finish_before)} to {clock(kind, finish_after)}"
-  }
-
-  "The likely finish {finish}, and {warm_ups_moved.with_noun("warm-up moves", "warm-ups move")}."
 }
 
 expect [0, 35, 449, 450, 515].map(minute => full_clock(:simulated(diary.Setup {}), minute))

@@ -1,5 +1,5 @@
 import ./day { Mat }
-import ./diary { Setup }
+import ./diary { Change, Setup }
 
 test "a match says so when it's lined up or held, or its team is kept for another" {
   tonight = Evening(Setup {}).changed(:line_up(:two, 12)).changed(:hold(18))

@@ -1,7 +1,7 @@
-// What the organizer can do to the evening.
+// What the organizer can do to the evening. What's said after each deed is in `announcer.after`.
 import widgets/dialog
 import widgets/toasts
-import ../announcer
+import ../announcer { Outcome }
 import ../day { Refusal, Score }
 import ../diary { Change }
 import ../draw { MatchId }
@@ -65,26 +65,23 @@ fn attempt(deed: pure fn(Evening) -> Evening fails Refusal) -> Bool {
   true
 }
 
-pub fn make(change: Change) {
-  (before, finish_before) = (copy session.today, session.spread.likely())
-  if not attempt(it => it.changed(change)) { return }
-  done = words.done(change)
-  toasts.show(
-    "{done} {words.outcome(session.kind, finish_before, session.spread.likely(), shifts.by_team.size)}"
-  )
-  if session.is_real {
-    tell(words.calls_since(before, session.today).filter(call => call != done))
+// `before` is the evening that the organizer last heard of.
+fn tell(deed: announcer.Deed, before: Evening) {
+  for message in announcer.after(deed, before, session.tonight) {
+    toasts.show(message.text, duration: message.duration)
   }
 }
 
-pub fn report(what: Report) {
-  before = copy session.today
-  if attempt(it => it.reported(what)) { tell(words.calls_since(before, session.today)) }
+pub fn make(change: Change) {
+  (before, finish_before) = (copy session.tonight, session.spread.likely())
+  if not attempt(it => it.changed(change)) { return }
+  (finish_after, warm_ups_moved) = (session.spread.likely(), shifts.by_team.size)
+  tell(:changed(change, Outcome { finish_before, finish_after, warm_ups_moved }), before)
 }
 
-// On a phone the mats may be out of sight, so this says what has been called as a result of a deed.
-fn tell(calls: [Text]) {
-  if not calls.is_empty() { toasts.show(calls.join(" ")) }
+pub fn report(what: Report) {
+  before = copy session.tonight
+  if attempt(it => it.reported(what)) { tell(:reported, before) }
 }
 
 // `recorded` is the score that the form opened with. Saving that does nothing, even if another tab
@@ -102,31 +99,26 @@ pub fn correct(id: MatchId, recorded: Score, score: Score) {
     )
   }
 
-  heard = session.tonight.news.size
-  if not attempt(it => it.corrected(id, score)) { return }
-  fresh =
-    session.tonight.news[heard..].filter(news => news.what is not :settled(_, _) | :reopened(_))
-  toasts.show(fresh.map(news => announcer.say(session.kind, news.what)).join(" "), duration: 10s)
+  before = copy session.tonight
+  if attempt(it => it.corrected(id, score)) { tell(:corrected, before) }
 }
 
 pub fn undo() {
   if not clocks.bring_up_to_date() { return }
-  if session.is_real { return undo_report() }
-  earlier = session.tonight.diary().undone() else return
-  playback.pause()
-  keeping.do_deed(it => it = evening.replay(earlier))
-  toasts.show("Back at {full_clock(earlier.now)}, before your change.")
-}
+  before = copy session.tonight
+  if session.is_real {
+    undone = take_back.latest(before) catch obstacle {
+      return toasts.show(words.obstacle(obstacle), kind: :error)
+    }
 
-fn undo_report() {
-  undone = take_back.latest(session.tonight) catch obstacle {
-    toasts.show(words.obstacle(obstacle), kind: :error)
-    return
+    keeping.do_deed(it => it = copy undone.evening)
+    tell(:taken_back(undone.report, undone.withdrawn), before)
+  } else {
+    earlier = before.diary().undone() else return
+    playback.pause()
+    keeping.do_deed(it => it = evening.replay(earlier))
+    tell(:rewound, before)
   }
-
-  before = copy session.today
-  keeping.do_deed(it => it = copy undone.evening)
-  toasts.show(words.taken_back(undone, before), duration: 10s)
 }
 
 pub action go_back() {
@@ -137,7 +129,7 @@ pub action go_back() {
   (asked_of, dropped) = (copy session.kind, announcer.later_than(session.tonight, offered))
   is_agreed = await dialog.confirm(
     "Go back to {full_clock(offered)}?",
-    detail: words.going_back(dropped),
+    detail: announcer.going_back(dropped),
     accept: "Go back",
     decline: "Keep waiting",
     is_destructive: true,

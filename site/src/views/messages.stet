@@ -7,15 +7,15 @@ import ../announcer
 import ../state/deeds
 import ../state/session
 
-live alert = announcer.alert(session.tonight)
+live message_of_calls = announcer.message_of_calls(session.tonight)
 
 // The toast goes when this task does, so it never has a call that's been withdrawn or scored.
 task tell_of_calls {
-  restart on @alert
+  restart on @message_of_calls
 
   seen = copy session.tonight.alerts
   if seen.is_empty() { return }
-  _ = await toasts.show_with_button(@alert, "Got it", kind: :warning, duration: 0s)
+  _ = await toasts.show_with_button(@message_of_calls, "Got it", kind: :warning, duration: 0s)
   deeds.dismiss(seen)
 }
 
