@@ -6,7 +6,7 @@
   --gutter: 0.85rem;
   --margin: clamp(0.6rem, 1.5vw, 1.5rem);
   --font-size: 15px;
-  --warnings-height: 0px;
+  --lasting-height: 0px;
   --late: light-dark(#c92a2a, #ff8080);
 }
 
@@ -107,18 +107,19 @@ html, body { background: light-dark(#f1f0f6, #0e0d1c) }
 .modal > header button { flex: none }
 .toasts { --toasts-inset: auto auto 1rem 1rem }
 .toasts, .confirm p { white-space: pre-line }
-.confirm p { max-height: max(55vh - var(--warnings-height), 3rem); overflow-y: auto }
-.modal .matches { max-height: max(62vh - var(--warnings-height), 12rem) }
+.confirm p { max-height: max(55vh - var(--lasting-height), 3rem); overflow-y: auto }
+.modal .matches { max-height: max(62vh - var(--lasting-height), 12rem) }
 
-/* A warning stays up, so it has the bottom of the window to itself. The page and its dialogs end
-   above it, and short messages go on top. views/messages.stet measures it. */
-html { scroll-padding-bottom: var(--warnings-height) }
-body { padding-bottom: var(--warnings-height) }
+/* A lasting message, such as the message of calls, has the bottom of the window to itself. The page
+   and its dialogs end above it, and short messages go on top. views/messages.stet measures it. The
+   toasts widget marks one with data-kind=warning. */
+html { scroll-padding-bottom: var(--lasting-height) }
+body { padding-bottom: var(--lasting-height) }
 @media screen {
   dialog {
-    bottom: var(--warnings-height);
-    /* With no warning up, it keeps the browser's own margin. */
-    max-height: calc(100% - max(var(--warnings-height) + 1rem, 38px));
+    bottom: var(--lasting-height);
+    /* With no lasting message up, it keeps the browser's own margin. */
+    max-height: calc(100% - max(var(--lasting-height) + 1rem, 38px));
   }
 }
 .toasts:has([data-kind=warning]) {

@@ -98,7 +98,7 @@ fn taken_back(kind: Kind, report: Report) -> Text {
 
 // The message that stays up, with a line for each call that the clock has made.
 pub fn message_of_calls(current: Evening) -> Text {
-  current.alerts
+  current.in_message
     .map(id => {
       bout = current.today.bouts[id] else panic("the message has only matches that are under way")
       "{clock(current.kind, bout.called)} {summons(current.kind, id, bout)}"

@@ -42,7 +42,7 @@ pub type Evening {
   // When each team of a real evening is due.
   pub readonly due: List<Minute> = List.filled(team_count, 0),
   // The matches that a real evening's clock has called, whose message hasn't been dismissed.
-  pub readonly alerts: List<MatchId> = [],
+  pub readonly in_message: List<MatchId> = [],
   // These two are for a real evening's journal.
   lines: List<Line> = [],
   deed_count: Int = 0,
@@ -76,7 +76,7 @@ pub type Evening {
   claim every bus in @buses { late_buses(@kind).has(bus) and @today.now < bus.arrives }
   claim @due.size == team_count
   // No message calls teams to a match that has been withdrawn or scored.
-  claim every id in @alerts { @today.under_way(id) is not none }
+  claim every id in @in_message { @today.under_way(id) is not none }
   // Nothing in a real evening is simulated.
   claim if @kind is :real(_) { @plays.is_empty() and @buses.is_empty() }
   // The record keeps the rest that was agreed, and is never swapped for one that has lost a match.
@@ -207,25 +207,25 @@ pub fn Evening.catch_up(edit self, minute: Minute) {
 
   // Each new call brings a message, and time passing takes none away.
   claim every id in 0..match_count {
-    @alerts.has(id) == ((old @alerts).has(id) or @today.bouts[id] != old @today.bouts[id])
+    @in_message.has(id) == ((old @in_message).has(id) or @today.bouts[id] != old @today.bouts[id])
   }
 
   before = copy @today
   @today.advance_to(minute)
   @make_calls()
   ids = List<MatchId>.filled_by(match_count, id => id)
-  @alerts += ids.filter(id => @today.bouts[id] != before.bouts[id])
+  @in_message += ids.filter(id => @today.bouts[id] != before.bouts[id])
 }
 
 // This is a deed, so that it outlasts another tab's clock, but it's nothing for Undo to take back.
 pub fn Evening.dismiss(edit self, seen: [MatchId]) {
   claim every id in 0..match_count {
-    @alerts.has(id) == ((old @alerts).has(id) and not seen.has(id))
+    @in_message.has(id) == ((old @in_message).has(id) and not seen.has(id))
   }
 
   claim @today == old @today
 
-  @alerts.retain(id => not seen.has(id))
+  @in_message.retain(id => not seen.has(id))
   @deed_count += 1
 }
 
@@ -274,7 +274,7 @@ fn Evening.play_minute(edit self, mat: Mat) {
 fn Evening.record_result(edit self, id: MatchId, score: Score) {
   before = copy @today
   @plays.retain((_, current) => current.id != id)
-  @alerts.retain(other => other != id)
+  @in_message.retain(other => other != id)
   @today.finish(id, score)
   @needs = needs.of_all(@today)
   @announce(:finished(id, @today.bouts[id] else panic("a match that finishes was called")))
@@ -338,7 +338,7 @@ pub fn Evening.steady_plan(self) -> Plan {
 
 fn Evening.make_calls(edit self) {
   claim @today.now == old @today.now and only_adds_calls(old @today, @today)
-  claim @alerts == old @alerts
+  claim @in_message == old @in_message
 
   if Mat.all.all(mat => @today.on_mat(mat) is not none) { return }
   for booking in @steady_plan().waiting(@today).filter(it => it.start == @today.now) {
@@ -353,7 +353,7 @@ fn Evening.make_calls(edit self) {
 fn Evening.enter(edit self, event: Event) {
   claim @today.now == old @today.now
   claim match event {
-    :called(_, _) => only_adds_calls(old @today, @today) and @alerts == old @alerts
+    :called(_, _) => only_adds_calls(old @today, @today) and @in_message == old @in_message
     :changed(_) => has_same_reports(old @today, @today)
     :reported(report) => succeeds == fits(report, old @today)
       and (if succeeds { only_adds(report, old @today, @today) })
@@ -403,7 +403,7 @@ fn Evening.freshest_referee(self) -> Referee {
 fn Evening.withdraw(edit self, id: MatchId) {
   @today.withdraw(id)
   @plays.retain((_, current) => current.id != id)
-  @alerts.retain(other => other != id)
+  @in_message.retain(other => other != id)
   @announce(:withdrawn(id))
 }
 
@@ -512,7 +512,7 @@ fn Evening.correct(edit self, id: MatchId, score: Score) {
 
   before = copy @today
   @today.correct(id, score)
-  @alerts.retain(other => @today.bouts[other] is not none)
+  @in_message.retain(other => @today.bouts[other] is not none)
   @needs = needs.of_all(@today)
 
   // As in `carry_out`, no mat may wait for a match that isn't settled.
@@ -546,7 +546,13 @@ pub fn replay(kept: Diary) -> Evening {
 
 pub fn Evening.journal(self) -> Journal? {
   :real(own) = @kind else return none
-  Journal { sheet: own, lines: @lines, now: @today.now, deed_count: @deed_count, alerts: @alerts }
+  Journal {
+    sheet: own,
+    lines: @lines,
+    now: @today.now,
+    deed_count: @deed_count,
+    in_message: @in_message,
+  }
 }
 
 // Brings a real evening back, and makes no call of its own. Each line goes through Day again, and
@@ -567,7 +573,7 @@ pub fn restore(kept: Journal) -> Evening {
 
   evening.today.advance_to(kept.now)
   evening.deed_count = kept.deed_count
-  evening.alerts =
-    kept.alerts.filter(id => evening.today.bouts[id] is some(bout) and bout.finish is none)
+  evening.in_message =
+    kept.in_message.filter(id => evening.today.bouts[id] is some(bout) and bout.finish is none)
   evening
 }

@@ -28,11 +28,14 @@ pub data Journal {
   // How many things the organizer has done, counting each Undo, dismissal or going back as one
   // more.
   deed_count: Int,
-  // The calls whose message is still up.
-  alerts: List<MatchId> = [],
+  // The matches in the message of calls.
+  in_message: List<MatchId> = [],
 }
 
-pub Journal is Json { is_saved = true }
+pub Journal is Json {
+  is_saved = true
+  in_message as "alerts"
+}
 
 // Whether the other is an earlier state of the same evening.
 pub fn Journal.is_ahead_of(self, other: Journal) -> Bool {

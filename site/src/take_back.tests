@@ -114,7 +114,7 @@ test "going back leaves the evening as it was at that minute, and names all that
   expect back.today == woken.today and back.news == woken.news and back.changes == woken.changes
   expect back.orders == woken.orders and back.due == woken.due
   for id, entry in back.today.bouts {
-    if entry != was.today.bouts[id] { expect back.alerts.has(id) }
+    if entry != was.today.bouts[id] { expect back.in_message.has(id) }
   }
 
   expect announcer.later_than(current, minute).size

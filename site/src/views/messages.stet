@@ -1,5 +1,6 @@
-// The messages along the bottom. Every warning, such as the message of calls, stays until it's
-// dismissed, so the page and its dialogs make room for those.
+// The messages along the bottom. A lasting one stays until it's dismissed, so the page and its
+// dialogs make room for it. Those are the message of calls and any about a saved evening, and they
+// alone have the toasts' kind :warning.
 import browser
 import icons { Icon }
 import widgets/toasts
@@ -10,28 +11,28 @@ import ../state/session
 live message_of_calls = announcer.message_of_calls(session.tonight)
 
 // The toast goes when this task does, so it never has a call that's been withdrawn or scored.
-task tell_of_calls {
+task show_message_of_calls {
   restart on @message_of_calls
 
-  seen = copy session.tonight.alerts
+  seen = copy session.tonight.in_message
   if seen.is_empty() { return }
   _ = await toasts.show_with_button(@message_of_calls, "Got it", kind: :warning, duration: 0s)
   deeds.dismiss(seen)
 }
 
-var warnings_height = 0.0
+var lasting_height = 0.0
 
 fn measure() {
-  warnings = document.query_selector_all(".toast[data-kind=warning]").list()
-  @warnings_height = warnings.sum(it => it.get_bounding_client_rect().height)
+  lasting = document.query_selector_all(".toast[data-kind=warning]").list()
+  @lasting_height = lasting.sum(it => it.get_bounding_client_rect().height)
 }
 
 // style.css keeps everything else out of that much of the window. A dialog that gets shorter could
 // lose sight of the field that's being typed in.
 task make_room {
-  restart on @warnings_height
+  restart on @lasting_height
 
-  document.document_element.style.set_property("--warnings-height", "{@warnings_height}px")
+  document.document_element.style.set_property("--lasting-height", "{@lasting_height}px")
   if document.query_selector("dialog input:focus") is some(field) {
     field.scroll_into_view(block: :center)
   }

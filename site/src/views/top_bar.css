@@ -42,7 +42,7 @@ hgroup p, .clock small { margin: 0; font-size: 0.8rem; color: #b9b6dd }
   .controls :global(.icon) { width: 2rem; min-width: 0 }
 }
 
-/* On a phone's side, two alerts and a message of calls would leave no room for the page. */
+/* On a phone's side, the bar's two notices and the message of calls would hide the page. */
 @media (max-height: 480px) {
   .top-bar:has(.alert + .alert) { position: static }
 }
