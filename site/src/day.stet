@@ -360,9 +360,6 @@ pub type Refusal =
   | referee_in_use
   | too_late
   | before_start
-  | already_here
-  | not_started
-  | already_scored
   | no_score
   | same_score
   // This match has started, and a correction would leave it without one of its teams.
@@ -536,12 +533,6 @@ pub fn Day.check_in(edit self, team: TeamId) {
   claim @now == old @now and @bouts == old @bouts
 
   if @arrivals[team] is none { @arrivals[team] = @now }
-}
-
-pub fn Day.tick(edit self) {
-  claim @now == old @now + 1 and @arrivals == old @arrivals and @bouts == old @bouts
-
-  @now += 1
 }
 
 // The clock waits if it's already past this minute.

@@ -36,7 +36,7 @@ test "rest runs from the final whistle, however late that is, to the minute" {
   day.finish(0, Score { home: 30, away: 20 })
   pass(edit day, 19)
   expect day.call(2, :one, :patil) fails Refusal.resting(0, 57)
-  day.tick()
+  pass(edit day, 1)
   day.call(2, :one, :patil)
 }
 
@@ -82,7 +82,7 @@ test "nothing is called before the start" {
   var day = Day(20, now: -1)
   for team in 0..team_count { day.check_in(team) }
   expect day.call(0, :one, :patil) fails Refusal.before_start
-  day.tick()
+  pass(edit day, 1)
   expect day.call(0, :one, :patil) succeeds
 }
 

@@ -3,7 +3,7 @@
 import ./day { Bout, Day, Mat, Minute, Referee, Refusal, Score }
 import ./diary { Change, Diary, Entry, Setup }
 import ./draw { MatchId, Side, TeamId, match_count, team_count }
-import ./journal { Event, Journal, Line, Report }
+import ./journal { BadReport, Event, Journal, Line, Report }
 import ./kind { Kind }
 import ./luck { Bus }
 import ./needs { Needs, Stakes }
@@ -231,7 +231,7 @@ pub fn Evening.dismiss(edit self, seen: [MatchId]) {
 
 // The buses move with the clock, so that no minute has a team absent whose bus has come.
 fn Evening.advance_clock(edit self) {
-  @today.tick()
+  @today.advance_to(@today.now + 1)
   now = @today.now
   on_road = copy @buses
   for at, bus in on_road {
@@ -344,35 +344,23 @@ fn Evening.make_calls(edit self) {
   for booking in @steady_plan().waiting(@today).filter(it => it.start == @today.now) {
     invariant @today.now == old @today.now and only_adds_calls(old @today, @today)
 
-    @enter(:called(booking.mat, booking.id)) catch refusal {
+    @call_by_plan(booking.id, booking.mat) catch refusal {
       panic("the plan broke a rule: {refusal}")
     }
   }
 }
 
-fn Evening.enter(edit self, event: Event) {
-  claim @today.now == old @today.now
-  claim match event {
-    :called(_, _) => only_adds_calls(old @today, @today) and @in_message == old @in_message
-    :changed(_) => has_same_reports(old @today, @today)
-    :reported(report) => succeeds == fits(report, old @today)
-      and (if succeeds { only_adds(report, old @today, @today) })
-    :corrected(id, score) => succeeds == (old @today).can_correct(id, score)
-      and (if succeeds { day.only_rescores(old @today, @today, id, score) })
-  }
+fn Evening.call_by_plan(edit self, id: MatchId, mat: Mat) {
+  claim @today.now == old @today.now and only_adds_calls(old @today, @today)
+  claim @in_message == old @in_message
 
-  claim event is :corrected(_, _) or day.keeps_results(old @today.bouts, @today.bouts)
+  @call(id, mat)
+  @write_down(:called(mat, id))
+}
 
-  match event {
-    :called(mat, id) => @call(id, mat)
-    :changed(change) => {
-      @carry_out(change)
-      @changes.push(Entry { at: @today.now, change })
-    }
-    :reported(report) => @take_down(report)
-    :corrected(id, score) => @correct(id, score)
-  }
-
+// Keeps what it takes to bring the evening back.
+fn Evening.write_down(edit self, event: Event) {
+  if event is :changed(change) { @changes.push(Entry { at: @today.now, change }) }
   if @kind is :real(_) {
     @lines.push(Line { at: @today.now, event })
     @deed_count += Int(event is not :called(_, _))
@@ -407,19 +395,26 @@ fn Evening.withdraw(edit self, id: MatchId) {
   @announce(:withdrawn(id))
 }
 
-// The evening as it would be after the organizer's change, and the calls that follow from it. It
-// fails with a Refusal if the change can't be made.
-pub fn Evening.changed(self, change: Change) -> Evening {
-  claim if succeeds { carries_on(self, result) and result.today.now == @today.now }
-  claim if succeeds { has_same_reports(@today, result.today) }
-
+// The evening as it would be after a deed of the organizer's, and the calls that follow from it.
+// The deed is done to a copy, so that no part of one that fails is left.
+fn Evening.after<E>(self, deed: pure fn(edit Evening) fails E) -> Evening fails E {
   var next = copy self
-  next.enter(:changed(change))
+  deed(edit next)
   next.make_calls()
   next
 }
 
+// Fails with a Refusal if the change can't be made.
+pub fn Evening.changed(self, change: Change) -> Evening {
+  claim if succeeds { carries_on(self, result) and result.today.now == @today.now }
+  claim if succeeds { has_same_reports(@today, result.today) }
+
+  @after(it => it.carry_out(change))
+}
+
 fn Evening.carry_out(edit self, change: Change) {
+  claim @today.now == old @today.now and has_same_reports(old @today, @today)
+
   match change {
     :call_instead(mat, id) => {
       @withdraw(@today.on_mat(mat) else fail Refusal.too_late)
@@ -446,10 +441,11 @@ fn Evening.carry_out(edit self, change: Change) {
       @announce(:halted(current.id, :injury))
     }
   }
+
+  @write_down(:changed(change))
 }
 
-// A real evening after the organizer's report, and the calls that follow from it. It fails with a
-// Refusal if the report doesn't fit the record.
+// Fails with a BadReport if the report doesn't fit the record.
 pub fn Evening.reported(self, report: Report) -> Evening {
   require @kind is :real(_)
   claim succeeds == fits(report, @today)
@@ -457,10 +453,7 @@ pub fn Evening.reported(self, report: Report) -> Evening {
     carries_on(self, result) and only_adds(report, @today, result.today)
   }
 
-  var next = copy self
-  next.enter(:reported(report))
-  next.make_calls()
-  next
+  @after(it => it.take_down(report))
 }
 
 fn Evening.take_down(edit self, report: Report) {
@@ -471,27 +464,28 @@ fn Evening.take_down(edit self, report: Report) {
   match report {
     :arrived(teams) => {
       absent = teams.filter(team => @today.arrivals[team] is none)
-      if absent.is_empty() { fail Refusal.already_here }
+      if absent.is_empty() { fail BadReport.already_here }
       for team in absent {
         @today.check_in(team)
         @announce(:arrived(team))
       }
     }
     :due(team, minute) => {
-      if @today.arrivals[team] is not none { fail Refusal.already_here }
+      if @today.arrivals[team] is not none { fail BadReport.already_here }
       @due[team] = minute
       @announce(:due(team, minute))
     }
     :score(id, score) => {
-      if @today.is_finished(id) { fail Refusal.already_scored }
-      if @today.bouts[id] is none or @today.can_withdraw(id) { fail Refusal.not_started }
+      if @today.is_finished(id) { fail BadReport.already_scored }
+      if @today.bouts[id] is none or @today.can_withdraw(id) { fail BadReport.not_started }
       @record_result(id, score)
     }
   }
+
+  @write_down(:reported(report))
 }
 
-// A real evening with a finished match's score put right, and the calls that follow from that. It
-// fails with a Refusal if the record won't take the score.
+// Puts a finished match's score right. Fails with a Refusal if the record won't take the score.
 pub fn Evening.corrected(self, id: MatchId, score: Score) -> Evening {
   require @kind is :real(_)
   claim succeeds == @today.can_correct(id, score)
@@ -499,10 +493,7 @@ pub fn Evening.corrected(self, id: MatchId, score: Score) -> Evening {
     carries_on(self, result) and day.only_rescores(@today, result.today, id, score)
   }
 
-  var next = copy self
-  next.enter(:corrected(id, score))
-  next.make_calls()
-  next
+  @after(it => it.correct(id, score))
 }
 
 fn Evening.correct(edit self, id: MatchId, score: Score) {
@@ -524,6 +515,8 @@ fn Evening.correct(edit self, id: MatchId, score: Score) {
   for other, entry in before.bouts {
     if entry is not none and @today.bouts[other] is none { @announce(:withdrawn(other)) }
   }
+
+  @write_down(:corrected(id, score))
 }
 
 pub fn Evening.diary(self) -> Diary {
@@ -576,4 +569,18 @@ pub fn restore(kept: Journal) -> Evening {
   evening.in_message =
     kept.in_message.filter(id => evening.today.bouts[id] is some(bout) and bout.finish is none)
   evening
+}
+
+// Does again what a line of the journal says was done.
+fn Evening.enter(edit self, event: Event) {
+  require @kind is :real(_)
+  claim @today.now == old @today.now
+  claim event is :corrected(_, _) or day.keeps_results(old @today.bouts, @today.bouts)
+
+  match event {
+    :called(mat, id) => @call_by_plan(id, mat)
+    :changed(change) => @carry_out(change)
+    :reported(report) => @take_down(report)
+    :corrected(id, score) => @correct(id, score)
+  }
 }

@@ -209,22 +209,22 @@ test "a real evening calls the teams that have been marked, from its start" {
   watch_until(edit evening, 7)
   expect mat_calls(evening) == ["A1 at 0", "A2 at 0", "free"]
   expect mat_calls(evening.reported(:arrived([4])))[2] == "B1 at 7"
-  expect evening.reported(:arrived([7])) fails Refusal.already_here
+  expect evening.reported(:arrived([7])) fails BadReport.already_here
   expect evening.reported(:arrived(everyone)).today.arrivals[3..8] == [-10, 7, 7, 7, 2]
 }
 
 test "a real match takes one score, after its walk on, and goes on until then" {
   won = Report.score(0, Score { home: 30, away: 25 })
   var evening = real_evening([0, 1, 2, 3])
-  expect evening.reported(won) fails Refusal.not_started
+  expect evening.reported(won) fails BadReport.not_started
   watch_until(edit evening, 2)
-  expect evening.reported(won) fails Refusal.not_started
+  expect evening.reported(won) fails BadReport.not_started
   watch_until(edit evening, 3)
   expect end_of(evening.reported(won), 0) == 3
   expect evening.changed(:injure(:one)) fails _
   watch_until(edit evening, 90)
   expect evening.reported(won).today.rested_at(0) == 110
-  expect evening.reported(won).reported(won) fails Refusal.already_scored
+  expect evening.reported(won).reported(won) fails BadReport.already_scored
 }
 
 test "a real evening in which every match takes its 21 minutes keeps to the programme" {

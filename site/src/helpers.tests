@@ -16,9 +16,7 @@ pub fn full_hall(rest: Rest = 20) -> Day {
   today
 }
 
-pub fn pass(edit today: Day, minutes: Int) {
-  for _ in 0..minutes { today.tick() }
-}
+pub fn pass(edit today: Day, minutes: Int) { today.advance_to(today.now + minutes) }
 
 // Plays a match on Mat 1, and waits until its teams have rested.
 pub fn play_out(edit today: Day, id: MatchId, home: Points, away: Points) {

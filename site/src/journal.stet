@@ -11,6 +11,9 @@ pub type Report = arrived(List<TeamId>) | due(TeamId, Minute) | score(MatchId, S
 
 pub Report is Json
 
+// Why a report doesn't fit the record.
+pub type BadReport = already_here | not_started | already_scored
+
 pub type Event =
   | called(Mat, MatchId)
   | changed(Change)

@@ -3,7 +3,7 @@ import ./day { Referee, Rest, Score }
 import ./diary { Setup }
 import ./evening { Evening }
 import ./forecast
-import ./helpers { any_real_evening, full_hall, meddled_evening, play_out }
+import ./helpers { any_real_evening, full_hall, meddled_evening, pass, play_out }
 import ./sheet { Half }
 
 fn steady(minutes: Int) -> Timings {
@@ -79,7 +79,7 @@ test "a plan keeps every rule, whoever wins" (seed: u16, rest: Rest) {
   var today = Day(rest)
   plan = plan_for(today, timings: timings)
   while today.now < plan.finish() {
-    today.tick()
+    pass(edit today, 1)
     for team, arrival in timings.arrivals {
       if arrival == today.now { today.check_in(team) }
     }
@@ -123,7 +123,7 @@ fn expect_timeline_keeps_rules(current: Evening, edit rng: random.Rng) {
 
   var today = copy current.today
   while today.now < plan.finish() {
-    today.tick()
+    pass(edit today, 1)
     for bus in current.buses {
       if bus.due(current.today.now) == today.now { today.check_in(bus.team) }
     }

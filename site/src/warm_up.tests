@@ -2,7 +2,7 @@ import random
 import ./day { Referee }
 import ./diary { Change, Setup }
 import ./forecast
-import ./helpers { any_score, meddled_evening, real_evening }
+import ./helpers { any_score, meddled_evening, pass, real_evening }
 import ./needs
 import ./words { clock }
 
@@ -220,7 +220,7 @@ fn play_on(current: Evening, likely: Plan, edit rng: random.Rng) -> Day {
   var timings = current.timings(_ => 0)
   timings.durations = likely.bookings.map(it => it.end - it.start)
   while today.finished_count() < draw.match_count {
-    today.tick()
+    pass(edit today, 1)
     for bus in current.buses {
       if timings.arrivals[bus.team] == today.now { today.check_in(bus.team) }
     }

@@ -6,6 +6,7 @@ import ./day { Minute, Refusal }
 import ./diary
 import ./draw { MatchId, Side }
 import ./evening { Evening }
+import ./journal { BadReport }
 import ./kind { Kind }
 import ./needs { Stakes }
 import ./sheet { Mistake, Role }
@@ -82,14 +83,17 @@ pub fn refusal(kind: Kind, reason: Refusal) -> Text {
     :referee_in_use => "That referee is on another mat"
     :too_late => "It's too late for that"
     :before_start => "Nothing is called before {clock(kind, 0)}"
-    :already_here => "They've already arrived"
-    :not_started => "That match hasn't started"
-    :already_scored => "That match already has its score"
     :no_score => "That match has no score to correct"
     :same_score => "That match already has that score"
     :would_upset(id) =>
       "That score could change who's in {draw.code(id)}, which has already started"
   }
+}
+
+pub table bad_report(reason: BadReport) -> Str {
+  :already_here   => "They've already arrived"
+  :not_started    => "That match hasn't started"
+  :already_scored => "That match already has its score"
 }
 
 pub fn field_label(role: Role, at: Int) -> Text {

@@ -6,7 +6,7 @@ import ../day { Refusal, Score }
 import ../diary { Change }
 import ../draw { MatchId }
 import ../evening { Evening }
-import ../journal { Report }
+import ../journal { BadReport, Report }
 import ../kind { Kind }
 import ../take_back
 import ../warm_up
@@ -51,10 +51,15 @@ pub action start(wanted: Kind) {
 }
 
 // Returns false, having said why, if the organizer's deed is refused.
-fn attempt(deed: pure fn(Evening) -> Evening fails Refusal) -> Bool {
+fn attempt(deed: pure fn(Evening) -> Evening fails Refusal | BadReport) -> Bool {
   if not clocks.bring_up_to_date() { return false }
-  changed = deed(session.tonight) catch reason {
-    toasts.show("{words.refusal(session.kind, reason)}.", kind: :error)
+  changed = deed(session.tonight) catch failure {
+    why: Text = match failure {
+      Refusal(reason) => words.refusal(session.kind, reason)
+      BadReport(reason) => words.bad_report(reason)
+    }
+
+    toasts.show("{why}.", kind: :error)
     return false
   }
 
