@@ -98,7 +98,7 @@ fn taken_back(kind: Kind, report: Report) -> Text {
 
 // The message that stays up, with a line for each call that the clock has made.
 pub fn message_of_calls(current: Evening) -> Text {
-  current.in_message
+  current.in_message()
     .map(id => {
       bout = current.today.bouts[id] else panic("the message has only matches that are under way")
       "{clock(current.kind, bout.called)} {summons(current.kind, id, bout)}"
@@ -113,7 +113,7 @@ fn summons(kind: Kind, id: MatchId, bout: Bout) -> Text {
 
 // All that's recorded later than this minute, in order, with its times.
 pub fn later_than(current: Evening, minute: Minute) -> List<Text> {
-  changes = current.changes.map(entry => (entry.at, done(entry.change)))
+  changes = current.changes().map(entry => (entry.at, done(entry.change)))
   news = current.news.map(it => match it.what {
     :called(id, bout, _) => (it.at, summons(current.kind, id, bout))
     else => (it.at, say(current.kind, it.what))

@@ -313,6 +313,12 @@ pub fn Day.is_finished(self, id: MatchId) -> Bool {
   @bouts[id]?.finish is not none
 }
 
+pub fn Day.is_under_way(self, id: MatchId) -> Bool {
+  claim result == (@under_way(id) is not none)
+
+  @bouts[id] is some(bout) and bout.finish is none
+}
+
 pub fn Day.finished_count(self) -> Int { @bouts.count(entry => entry?.finish is not none) }
 
 // Finds a match that has been called and hasn't finished.

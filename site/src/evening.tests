@@ -48,7 +48,7 @@ test "no mat stands idle while a match could be called" {
   for seed in 1..=3 {
     var evening = Evening(Setup { seed, luck: :rough })
     while not evening.is_over() {
-      if Mat.all.first_where(mat => not evening.plays.has(mat)) is some(mat) {
+      if Mat.all.first_where(mat => evening.play_on(mat) is none) is some(mat) {
         var today = copy evening.today
         for id in 0..match_count {
           expect today.call(id, mat, evening.freshest_referee()) fails _
@@ -98,7 +98,7 @@ fn end_of(evening: Evening, id: MatchId) -> Minute {
 }
 
 fn on_mats(evening: Evening) -> List<Text> {
-  Mat.all.map(mat => evening.plays.get(mat).map(current => draw.code(current.id)) else "free")
+  Mat.all.map(mat => evening.play_on(mat).map(current => draw.code(current.id)) else "free")
 }
 
 test "a game that decides nothing doesn't take a mat from one that the knockout waits for" {

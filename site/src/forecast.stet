@@ -32,7 +32,7 @@ fn finish_of_future(current: Evening, future: Int) -> Minute {
   past = current.kind.luck().past_overruns()
   overruns = List.filled_by(match_count, _ => past[rng.below(past.size)])
   var timings = current.timings(id => overruns[id])
-  for bus in current.buses {
+  for bus in current.buses() {
     if current.today.now < bus.corrected_at() {
       timings.arrivals[bus.team] += rng.between(luck.shortest_slip, luck.longest_slip)
     }

@@ -1,3 +1,4 @@
+import ./day { Mat }
 import ./diary { Setup }
 import ./helpers { everyone, real_evening, six_pm, usual_form }
 import ./sheet { Form }
@@ -37,7 +38,9 @@ test "once the evening is over, every future is what happened" {
 
 test "an injury in the final puts the likely finish back by all of its ten minutes" {
   var current = Evening(Setup {})
-  while not current.plays.any((_, it) => it.id == draw.final_match and it.can_halt()) {
+  while not Mat.all.any(
+    mat => current.play_on(mat) is some(it) and it.id == draw.final_match and it.can_halt()
+  ) {
     current.tick()
   }
 
@@ -85,9 +88,9 @@ test "evenings that look alike have the same outlook, whatever they have in stor
     // Until the first raid, all that shows of an evening is whose bus is late, and its promise.
     var current = Evening(Setup { seed })
     current.run_until(3)
-    [bus] = current.buses else panic("one bus is late")
+    [bus] = current.buses() else panic("one bus is late")
     other = seen.get_or_insert((bus.team, bus.promised), copy current)
-    if other.buses != current.buses {
+    if other.buses() != current.buses() {
       expect outlook(current) == outlook(other)
       pairs += 1
     }

@@ -103,6 +103,8 @@ pub fn mat_calls(current: Evening) -> List<Text> {
   })
 }
 
+pub fn due_times(current: Evening) -> List<Int> { everyone.map(team => current.due(team)) }
+
 // A result of any size, though most are close, since that's where score differences decide.
 pub fn any_score(edit rng: Rng) -> Score {
   margin = rng.between(1, [3, 12, 40, pool.max_points][rng.below(4)])

@@ -1,7 +1,7 @@
 import random
 import ./day { Rest }
 import ./evening { restore }
-import ./helpers { any_real_evening, mat_calls, real_evening, watch_until }
+import ./helpers { any_real_evening, mat_calls, real_evening, due_times, watch_until }
 import ./sheet { Half }
 
 fn journal_of(current: evening.Evening) -> Journal { current.journal() else panic("it's real") }
@@ -15,7 +15,9 @@ test "a real evening comes back from its saved text just as it was" (
   var rng = random.new(seed)
   current = any_real_evening(rest, half, edit rng)
   again = restore(json.decode<Journal>(json.encode(journal_of(current))))
-  expect again.today == current.today and again.news == current.news and again.due == current.due
+  expect again.today == current.today
+    and again.news == current.news
+    and due_times(again) == due_times(current)
   expect again.orders == current.orders and again.journal() == current.journal()
 }
 

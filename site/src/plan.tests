@@ -124,7 +124,7 @@ fn expect_timeline_keeps_rules(current: Evening, edit rng: random.Rng) {
   var today = copy current.today
   while today.now < plan.finish() {
     pass(edit today, 1)
-    for bus in current.buses {
+    for bus in current.buses() {
       if bus.due(current.today.now) == today.now { today.check_in(bus.team) }
     }
 

@@ -4,7 +4,7 @@ import ./announcer
 import ./day { Rest, Score }
 import ./diary
 import ./helpers {
-  after_any_deed, any_real_evening, enter_score, give_time, hold, phone_in_hall, row_of,
+  after_any_deed, any_real_evening, due_times, enter_score, give_time, hold, phone_in_hall, row_of,
   teams_on_mats, time_on, wait_until, everyone, mat_calls, real_evening, watch_until,
 }
 import ./sheet { Half }
@@ -111,14 +111,14 @@ test "going back leaves the evening as it was at that minute, and names all that
   back = to_minute(current, minute)
   var woken = copy was
   woken.catch_up(minute)
-  expect back.today == woken.today and back.news == woken.news and back.changes == woken.changes
-  expect back.orders == woken.orders and back.due == woken.due
+  expect back.today == woken.today and back.news == woken.news and back.changes() == woken.changes()
+  expect back.orders == woken.orders and due_times(back) == due_times(woken)
   for id, entry in back.today.bouts {
-    if entry != was.today.bouts[id] { expect back.in_message.has(id) }
+    if entry != was.today.bouts[id] { expect back.in_message().has(id) }
   }
 
   expect announcer.later_than(current, minute).size
-    == current.news.size - was.news.size + current.changes.size - was.changes.size
+    == current.news.size - was.news.size + current.changes().size - was.changes().size
   expect back.journal() is some(own) and current.journal() is some(left) and own.is_ahead_of(left)
 }
 

@@ -58,12 +58,12 @@ spec fn is_placed_rightly(current: Evening, notice: Notice) -> Bool {
   (notice.status is :on_bus(_) | :awaited(_) | :overdue(_))
       == (current.today.arrivals[notice.team] is none)
     and (if notice.status is :on_bus(due) {
-      any bus in current.buses {
+      any bus in current.buses() {
         bus.team == notice.team and due == bus.due(current.today.now)
       }
     })
     and (if notice.status is :awaited(due) | :overdue(due) {
-      current.kind is :real(_) and due == current.due[notice.team]
+      current.kind is :real(_) and due == current.due(notice.team)
     })
     and every mat: Mat {
       (notice.status == :playing(mat))
@@ -176,7 +176,7 @@ fn notice_for(
   claim if result.next is some(next) { next.is_earliest or waiting.has(next.booking) }
 
   today = current.today
-  if current.buses.first_where(bus => bus.team == team) is some(bus) {
+  if current.buses().first_where(bus => bus.team == team) is some(bus) {
     due = bus.due(today.now)
     return Notice {
       team,
@@ -186,7 +186,7 @@ fn notice_for(
   }
 
   if today.arrivals[team] is none {
-    due = current.due[team]
+    due = current.due(team)
     return Notice {
       team,
       status: if current.is_overdue(team) { :overdue(due) } else { :awaited(due) },

@@ -35,7 +35,8 @@ test "nobody is told to warm up on a bus, or in the middle of a match" (seed: di
       expect current.today.now <= next.warm_up <= next.booking.start
       if notice.status is :on_bus(due) { expect next.warm_up >= due > current.today.now }
       if notice.status is :playing(mat) {
-        expect next.warm_up >= likely.bookings[current.plays[mat].id].end > current.today.now
+        id = current.play_on(mat)?.id else panic("a team that's playing has a match")
+        expect next.warm_up >= likely.bookings[id].end > current.today.now
       }
     }
 
@@ -221,7 +222,7 @@ fn play_on(current: Evening, likely: Plan, edit rng: random.Rng) -> Day {
   timings.durations = likely.bookings.map(it => it.end - it.start)
   while today.finished_count() < draw.match_count {
     pass(edit today, 1)
-    for bus in current.buses {
+    for bus in current.buses() {
       if timings.arrivals[bus.team] == today.now { today.check_in(bus.team) }
     }
 

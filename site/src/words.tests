@@ -19,7 +19,7 @@ test "an idle mat always has a reason to give" (setup: Setup, steps: List<(Chang
     tonight = tonight.changed(change) catch _ { continue }
     tonight.run_until(tonight.today.now + gap)
     waiting = tonight.steady_plan().waiting(tonight.today)
-    for mat in Mat.all.filter(mat => not tonight.plays.has(mat)) {
+    for mat in Mat.all.filter(mat => tonight.play_on(mat) is none) {
       next = waiting.first_where(booking => booking.mat == mat) else continue
       expect wait(tonight, next.id) != "Ready"
     }

@@ -71,7 +71,7 @@ live is_journal_unreadable = @deed_text is not none and @kept_journal is none
 
 // How much of what's saved was passed over in loading it.
 live lost_count = match (@tonight.journal(), @kept_journal) {
-  (none, _) => @diary_at_deed.value.changes.size - @tonight.changes.size
+  (none, _) => @diary_at_deed.value.changes.size - @tonight.changes().size
   (some(own), some(kept)) if not @is_journal_unsaved => kept.lines.size - own.lines.size
   else => 0
 }

@@ -35,7 +35,7 @@ pub view Arrivals() {
 
 view Absentee(team: TeamId) {
   name = session.kind.team_name(team)
-  due = "Due {clock(session.tonight.due[team])}"
+  due = "Due {clock(session.tonight.due(team))}"
 
   <li>
     <div>
@@ -60,7 +60,7 @@ view Absentee(team: TeamId) {
 }
 
 pub view DueTime(team: TeamId) {
-  var due: TimeOfDay? = words.time_of_day(session.kind, session.tonight.due[team])
+  var due: TimeOfDay? = words.time_of_day(session.kind, session.tonight.due(team))
 
   // An evening may run past midnight, so this takes the nearest such time.
   fn save() {

@@ -21,7 +21,7 @@ pub view Bracket() {
 fn points(id: MatchId) -> (Int, Int)? {
   bout = try session.today.bouts[id]
   if bout.finish is some(end) { return (end.score.home, end.score.away) }
-  current = try session.tonight.plays.get(bout.mat)
+  current = try session.tonight.play_on(bout.mat)
   (current.home.points, current.away.points)
 }
 

@@ -20,7 +20,7 @@ pub view Mats() {
 view MatCard(mat: Mat) {
   live id: MatchId? = session.today.on_mat(mat)
   live bout: Bout? = if @id is some(id) { session.today.bouts[id] } else { none }
-  live current: Play? = session.tonight.plays.get(mat)
+  live current: Play? = session.tonight.play_on(mat)
   live next: Booking? = session.waiting.first_where(booking => booking.mat == mat)
 
   <section class="mat panel" id="mat-{mat.name}" aria-label={mat.title}>

@@ -1,4 +1,5 @@
 import test_tabs { css, open_tab }
+import ../day { Mat }
 import ../diary { Diary }
 import ../evening
 import ../helpers { everyone, phone_with, play_until, real_evening, teams_on_mats, time_on }
@@ -10,7 +11,8 @@ test "each mat shows its own score, and benches the players who are out" {
   tab.store(:local, "evening", `{"now":15}`)
   tab.reload()
   tonight = evening.replay(Diary { now: 15 })
-  for mat, current in tonight.plays {
+  for mat in Mat.all {
+    current = tonight.play_on(mat) else panic("every mat is in use")
     expect tab.texts(css("#mat-{mat.name} .scoreboard strong"))
       == ["{current.home.points}–{current.away.points}"]
     for squad in [current.home, current.away] {

@@ -14,7 +14,7 @@ live message_of_calls = announcer.message_of_calls(session.tonight)
 task show_message_of_calls {
   restart on @message_of_calls
 
-  seen = copy session.tonight.in_message
+  seen = copy session.tonight.in_message()
   if seen.is_empty() { return }
   _ = await toasts.show_with_button(@message_of_calls, "Got it", kind: :warning, duration: 0s)
   deeds.dismiss(seen)

@@ -33,7 +33,7 @@ pub view Summary() {
         } else {
           "You finished at {clock(ended)}, {span(ended - session.hall_closes)} after the hall should have closed."
         }
-        if @unaided is some(unaided) and not session.tonight.changes.is_empty() {
+        if @unaided is some(unaided) and not session.tonight.changes().is_empty() {
           " With none of your changes, it would have been {clock(unaided)}."
         }
       </p>
@@ -46,7 +46,7 @@ pub view Summary() {
       if review.shortest_rest(session.today) is some(minutes) {
         <div><dt>"Shortest rest"</dt><dd>{span(minutes)}</dd></div>
       }
-      <div><dt>"Your changes"</dt><dd>"{session.tonight.changes.size}"</dd></div>
+      <div><dt>"Your changes"</dt><dd>"{session.tonight.changes().size}"</dd></div>
     </dl>
     <footer>
       <button class="primary" on.click={dialogs.open(:new_evening)}>"Run another evening"</button>

@@ -34,7 +34,7 @@ pub view TopBar() {
             "Go back to just before your last change"
           }
         }
-        disabled={not session.is_real and session.tonight.changes.is_empty()}
+        disabled={not session.is_real and session.tonight.changes().is_empty()}
         on.click={deeds.undo()}
       >
         <Icon name={icons.undo_2}/>
