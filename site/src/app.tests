@@ -52,7 +52,7 @@ test "the keys do what the help says, but not behind a dialog" {
 
 test "the keyboard can read a bar of the forecast, and the times of a team's lane" {
   tab = open_tab("/")
-  tab.focus(css(".team-lane .bus"))
+  tab.focus(css(".team-lane .absent"))
   wait(1s)
   expect tab.texts(css("[role=tooltip]")) == ["On the bus, 4:30 to 5:40"]
   tab.focus(css(".finish rect:first-of-type"))

@@ -47,7 +47,7 @@ test "an injury in the final puts the likely finish back by all of its ten minut
   expect spread(current.changed(:injure(:one))).likely() == spread(current).likely() + 10
 }
 
-test "about eight evenings in ten end within the range that was forecast" {
+test "of 60 evenings, 42 to 56 end within the range that was forecast" {
   set_time_limit(120s)
   var hits = 0, error = 0
   for seed in 1..=60 {

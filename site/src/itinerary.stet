@@ -5,7 +5,7 @@ import ./evening { Evening }
 import ./plan { Plan }
 import ./warm_up { Notice }
 
-pub type Activity = bus | sure(MatchId) | possible(MatchId) | rest
+pub type Activity = absent | sure(MatchId) | possible(MatchId) | rest
 
 pub data Stretch { from: Minute, to: Minute, activity: Activity }
 
@@ -18,7 +18,7 @@ pub fn of_team(tonight: Evening, likely: Plan, notice: Notice) -> List<Stretch> 
   }
 
   if arrival > 0 {
-    stretches.push(Stretch { from: 0, to: arrival, activity: :bus })
+    stretches.push(Stretch { from: 0, to: arrival, activity: :absent })
   }
 
   var last_end: Minute? = none

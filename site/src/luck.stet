@@ -52,7 +52,7 @@ const past_match_count = 400
 
 fn simulate_overruns(luck: Luck) -> List<Int> {
   List.filled_by(past_match_count, number => {
-    // These seeds are negative, so none of them is a real evening's.
+    // These seeds are negative, so no simulated evening that can be chosen has one of them.
     past = Play(-1 - number, 0, number % 8, 8 + number % 7)
     play.length_of(past, luck.stoppage_chance) - play.scheduled_minutes
   })

@@ -1,5 +1,7 @@
 // How a real evening is set up, and the checks on what the organizer fills in.
 import json { Json }
+import locale
+import time { TimeOfDay }
 import unicode
 import ./day { Minute, Referee, Rest }
 import ./draw { team_count }
@@ -26,6 +28,11 @@ pub data Sheet is Json {
 pub fn minutes_from(starts: Moment, at: Moment) -> Minute { (at - starts).ms().floor_div(60_000) }
 
 pub fn Sheet.moment_of(self, minute: Minute) -> Moment { @starts + 1m * minute }
+
+// A time of day in the device's zone, this many days from the date of `now`.
+pub fn moment_on(days: Int, of_day: TimeOfDay?, now: Moment) -> Moment? {
+  locale.moment_at(try locale.local_date(now)?.plus_days(days), try of_day)
+}
 
 // What's on the form. A field that's blank, or doesn't read, is none.
 pub data Form {

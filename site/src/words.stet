@@ -114,9 +114,9 @@ pub fn mistake(found: Mistake) -> Text {
   }
 }
 
-// What a match that hasn't been called is waiting for. Of two teams, it names the one that's
-// further from being ready.
-pub fn wait(tonight: Evening, id: MatchId) -> Text {
+// Whether a match that hasn't been called is ready, or else what it's waiting for. Of two teams, it
+// names the one that's further from being ready.
+pub fn readiness(tonight: Evening, id: MatchId) -> Text {
   kind = tonight.kind
   wanted = tonight.needs[id]
   if wanted.feeders.size > 3 { return "Waits for {wanted.feeders.size} pool results" }
@@ -164,7 +164,7 @@ pub fn obstacle(found: Obstacle) -> Text {
   }
 }
 
-pub fn waiting(minutes_ahead: Int) -> Text {
+pub fn ahead_of_device(minutes_ahead: Int) -> Text {
   hours = (minutes_ahead + 30) / 60
   lead = if minutes_ahead < 120 {
     span(minutes_ahead)

@@ -3,11 +3,11 @@ import ./diary { Change, Setup }
 
 test "a match says so when it's lined up or held, or its team is kept for another" {
   tonight = Evening(Setup {}).changed(:line_up(:two, 12)).changed(:hold(18))
-  expect wait(tonight, 12) == "Lined up for Mat 2"
-  expect wait(tonight, 14) == "Vadgaon are kept for C1"
-  expect wait(tonight, 18) == "Held until 4:45"
-  expect wait(tonight, 13) == "Ready"
-  expect wait(tonight, 24) == "Waits for 12 pool results"
+  expect readiness(tonight, 12) == "Lined up for Mat 2"
+  expect readiness(tonight, 14) == "Vadgaon are kept for C1"
+  expect readiness(tonight, 18) == "Held until 4:45"
+  expect readiness(tonight, 13) == "Ready"
+  expect readiness(tonight, 24) == "Waits for 12 pool results"
 }
 
 type Gap = Int where 0 <= it <= 40
@@ -21,7 +21,7 @@ test "an idle mat always has a reason to give" (setup: Setup, steps: List<(Chang
     waiting = tonight.steady_plan().waiting(tonight.today)
     for mat in Mat.all.filter(mat => tonight.play_on(mat) is none) {
       next = waiting.first_where(booking => booking.mat == mat) else continue
-      expect wait(tonight, next.id) != "Ready"
+      expect readiness(tonight, next.id) != "Ready"
     }
   }
 }
@@ -34,6 +34,7 @@ test "an evening's lead on the device is rounded once it's two hours" {
     (1439, "about 24 hours"),
     (365 * 1440 - 1, "about 365 days"),
   ] {
-    expect waiting(minutes) == "This evening is waiting, {lead} ahead of the device's clock."
+    expect ahead_of_device(minutes)
+      == "This evening is waiting, {lead} ahead of the device's clock."
   }
 }

@@ -12,8 +12,8 @@ pub live hall_closes = @kind.hall_closes()
 pub live today = @tonight.today
 pub live spread = forecast.spread(@tonight)
 pub live likely_plan = forecast.likely_plan(@tonight, @spread.likely())
-pub live waiting = @likely_plan.waiting(@today)
-pub live settled_waiting = @waiting.filter(it => @tonight.needs[it.id].feeders.is_empty())
+pub live queue = @likely_plan.waiting(@today)
+pub live settled_queue = @queue.filter(it => @tonight.needs[it.id].feeders.is_empty())
 pub live notices = warm_up.notices(@tonight, @likely_plan)
 
 pub fn clock(minute: Minute) -> Text { words.clock(@kind, minute) }

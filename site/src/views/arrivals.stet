@@ -7,7 +7,6 @@ import ../state/dialogs
 import ../state/session { clock }
 import ../words
 import ./parts { Modal, TeamName }
-import ./real_form { moment_on }
 
 pub view Arrivals() {
   absent = session.notices.filter(it => it.status is :awaited(_) | :overdue(_)).map(it => it.team)
@@ -66,7 +65,7 @@ pub view DueTime(team: TeamId) {
   fn save() {
     :real(own) = session.kind else return
     near = own.moment_of(max(session.today.now, 0))
-    moments = [-1, 0, 1].filter_map(days => moment_on(days, @due, near))
+    moments = [-1, 0, 1].filter_map(days => sheet.moment_on(days, @due, near))
     at = moments.min_by(it => (it - near).ms().abs()) else return
     deeds.report(:due(team, sheet.minutes_from(own.starts, at)))
   }

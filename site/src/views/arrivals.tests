@@ -51,5 +51,5 @@ test "a time after midnight is later tonight, and one just before the start is t
   give_time(tab, "Kagal", "00:10")
   give_time(tab, "Hupari", "17:45")
   expect tab.texts(css(".arrivals li div"))[..2] == ["Kagal", "Hupari Overdue"]
-  expect tab.attribute(css(".team-lane .bus"), "data-tip") == "Not here, 6:00 to 12:10"
+  expect tab.attribute(css(".team-lane .absent"), "data-tip") == "Not here, 6:00 to 12:10"
 }

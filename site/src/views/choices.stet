@@ -17,7 +17,7 @@ data Row { id: MatchId }
 Row is fields.Fields
 
 pub view Chooser(mat: Mat, replaces_call: Bool) {
-  live changes = session.settled_waiting.map(
+  live changes = session.settled_queue.map(
     booking => (
       booking.id,
       if replaces_call {
@@ -81,7 +81,7 @@ pub view Chooser(mat: Mat, replaces_call: Bool) {
 fn state(id: MatchId, effect: Effect, replaces_call: Bool) -> Text {
   match effect {
     :refused(reason) => words.refusal(session.kind, reason)
-    :finish_at(_) => if replaces_call { "Ready" } else { words.wait(session.tonight, id) }
+    :finish_at(_) => if replaces_call { "Ready" } else { words.readiness(session.tonight, id) }
   }
 }
 
@@ -103,7 +103,7 @@ pub view MatchDetails(id: MatchId) {
         <Called bout={bout}/>
       } else {
         <dt>"Likely call"</dt><dd>"{clock(booking.start)} on {booking.mat.title}"</dd>
-        <dt>"State"</dt><dd>{words.wait(session.tonight, id)}</dd>
+        <dt>"State"</dt><dd>{words.readiness(session.tonight, id)}</dd>
         <dt>"What depends on it"</dt><dd>{words.stakes(session.tonight.stakes(id))}</dd>
       }
     </dl>

@@ -21,7 +21,7 @@ view MatCard(mat: Mat) {
   live id: MatchId? = session.today.on_mat(mat)
   live bout: Bout? = if @id is some(id) { session.today.bouts[id] } else { none }
   live current: Play? = session.tonight.play_on(mat)
-  live next: Booking? = session.waiting.first_where(booking => booking.mat == mat)
+  live next: Booking? = session.queue.first_where(booking => booking.mat == mat)
 
   <section class="mat panel" id="mat-{mat.name}" aria-label={mat.title}>
     <header>
@@ -67,7 +67,7 @@ view UpNext(mat: Mat, next: Booking?) {
 }
 
 view Actions(mat: Mat, id: MatchId?, current: Play?) {
-  has_choices = not session.settled_waiting.is_empty()
+  has_choices = not session.settled_queue.is_empty()
 
   <footer>
     <button
@@ -160,7 +160,7 @@ view Elapsed(bout: Bout) {
 view Idle(next: Booking?) {
   <p class="progress">
     if next is some(booking) {
-      <span class="status warning">{words.wait(session.tonight, booking.id)}</span>
+      <span class="status warning">{words.readiness(session.tonight, booking.id)}</span>
     }
   </p>
 }

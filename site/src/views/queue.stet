@@ -12,7 +12,7 @@ data Row { id: MatchId }
 Row is fields.Fields
 
 pub view Queue() {
-  live rows = session.waiting.map(booking => Row { id: booking.id })
+  live rows = session.queue.map(booking => Row { id: booking.id })
   live columns = [
     data_table.column("match", "Match", width: 290, cell_class: "card-top", has_data: false),
     data_table.column("call", "Likely call", has_data: false),
@@ -36,7 +36,7 @@ pub view Queue() {
         </button>
         "call" => <span>"{clock(booking.start)} on {booking.mat.title}"</span>
         "stakes" => <span>{words.stakes(session.tonight.stakes(row.id))}</span>
-        else => <span>{words.wait(session.tonight, row.id)}</span>
+        else => <span>{words.readiness(session.tonight, row.id)}</span>
       }
     }
   </data_table.Table>

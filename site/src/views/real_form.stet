@@ -1,5 +1,4 @@
 // The form that sets up a real evening. It begins with the present evening's names and times.
-import locale
 import page
 import time { TimeOfDay }
 import ../day { Referee }
@@ -10,10 +9,6 @@ import ../state/deeds
 import ../state/dialogs
 import ../state/session
 import ../words
-
-pub fn moment_on(days_from_today: Int, of_day: TimeOfDay?, now: Moment) -> Moment? {
-  locale.moment_at(try locale.local_date(now)?.plus_days(days_from_today), try of_day)
-}
 
 pub view RealForm() {
   var teams: Teams = List.filled_by(draw.team_count, team => session.kind.team_name(team))
@@ -30,8 +25,8 @@ pub view RealForm() {
     form = Form {
       teams: @teams,
       referees: @referees,
-      starts: moment_on(0, @starts, now),
-      closes: moment_on(Int(closes_tomorrow), @closes, now),
+      starts: sheet.moment_on(0, @starts, now),
+      closes: sheet.moment_on(Int(closes_tomorrow), @closes, now),
       rest: @rest,
       half: @half,
     }

@@ -13,6 +13,6 @@ span {
   font-weight: 700;
 }
 .possible { border-style: dashed; background: none }
-.bus, .rest { border: 0; font-weight: 400 }
-.bus { background: color-mix(in srgb, var(--late) 16%, var(--card)) }
+.absent, .rest { border: 0; font-weight: 400 }
+.absent { background: color-mix(in srgb, var(--late) 16%, var(--card)) }
 .rest { background: repeating-linear-gradient(135deg, var(--border) 0 2px, transparent 2px 5px) }

@@ -6,7 +6,7 @@ import ./timeline { percent, position }
 
 fn title(activity: Activity) -> Text {
   match activity {
-    :bus => if session.kind is :real(_) { "Not here" } else { "On the bus" }
+    :absent => if session.kind is :real(_) { "Not here" } else { "On the bus" }
     :sure(id) => draw.code(id)
     :possible(id) => "{draw.code(id)}?"
     :rest => "Rest"
@@ -26,7 +26,7 @@ pub view TeamLane(team: TeamId) {
     for stretch in @stretches key stretch.from {
       <span
         tabindex="0"
-        class.bus={stretch.activity == :bus}
+        class.absent={stretch.activity == :absent}
         class.rest={stretch.activity == :rest}
         class.possible={stretch.activity is :possible(_)}
         style.left="{position(stretch.from)}%"

@@ -33,7 +33,7 @@ test "a block sits under its time on the axis, and the line at the present minut
 test "following a team shows its bus, its matches and the rest between them" {
   tab = open_tab("/")
   expect tab.texts(css(".team-lane span")) == ["On the bus", "A3", "Rest", "A1", "Rest", "A5"]
-  expect tab.attribute(css(".team-lane .bus"), "data-tip") == "On the bus, 4:30 to 5:40"
+  expect tab.attribute(css(".team-lane .absent"), "data-tip") == "On the bus, 4:30 to 5:40"
   expect tab.attribute(css(".team-lane span:nth-of-type(3)"), "data-tip") == "Rest, 6:18 to 6:38"
 
   for _ in 0..20 { tab.click("Next call") }

@@ -50,7 +50,7 @@ pub view TopBar() {
         <menus.MenuItem on.click={dialogs.open(:help)}>"How it works"</menus.MenuItem>
       </menus.Menu>
     </div>
-    if clocks.minutes_ahead > 0 { <Waiting/> }
+    if clocks.minutes_ahead > 0 { <AheadOfDevice/> }
     if keeping.is_journal_unsaved {
       <p class="alert danger" role="alert">
         "This evening can't be saved. Keep the page open, or what you enter will be lost."
@@ -59,9 +59,9 @@ pub view TopBar() {
   </header>
 }
 
-view Waiting() {
+view AheadOfDevice() {
   <p class="alert warning waiting" role="status">
-    <span>{words.waiting(clocks.minutes_ahead)}</span>
+    <span>{words.ahead_of_device(clocks.minutes_ahead)}</span>
     if clocks.way_back is some(minute) {
       <button class="small primary" on.click={deeds.go_back()}>
         "Go back to {session.full_clock(minute)}"

@@ -9,24 +9,24 @@ import ../warm_up { Next, Status }
 import ../words
 import ./parts { Code, TeamName }
 
-data Row { team: TeamId, town: Text, warm_up: Minute? }
+data Row { team: TeamId, name: Text, warm_up: Minute? }
 
 Row is fields.Fields
 
 pub view WarmUps() {
   live rows = session.notices.map(notice => Row {
     team: notice.team,
-    town: session.kind.team_name(notice.team),
+    name: session.kind.team_name(notice.team),
     warm_up: notice.next?.warm_up,
   })
 
   live columns = [
-    data_table.column("town", "Team"),
+    data_table.column("name", "Team"),
     data_table.column("status", "Now", has_data: false),
     data_table.column("next", "Next", has_data: false),
     data_table.column("warm_up", "Warm-up"),
   ]
-  live table = data_table.table(@rows, row => row.town, @columns, default_sort: "warm_up")
+  live table = data_table.table(@rows, row => row.name, @columns, default_sort: "warm_up")
 
   <section class="warm-ups panel">
     <header class="panel-heading">
@@ -39,7 +39,7 @@ pub view WarmUps() {
       view cell(row, field) {
         notice = session.notices[row.team]
         match field {
-          "town" => <TeamName team={row.team}/>
+          "name" => <TeamName team={row.team}/>
           "status" => <Whereabouts status={notice.status}/>
           "next" => if notice.next is some(next) { <NextMatch next={next}/> }
           else => if notice.next is some(next) {
