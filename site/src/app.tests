@@ -1,5 +1,5 @@
 import test_tabs { css, open_tab, wait }
-import ./helpers { phone_at_form, type_score, wait_until }
+import ./page_helpers { phone_at_form, type_score, wait_until }
 
 with test_tabs
 

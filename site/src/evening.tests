@@ -1,8 +1,8 @@
 import random
 import ./announcer
 import ./helpers {
-  after_any_deed, any_change, any_score, everyone, mat_calls, play_until, real_evening, usual_form,
-  watch_until,
+  Gap, Steps, after_any_deed, any_change, any_score, everyone, mat_calls, play_until, real_evening,
+  usual_form, watch_until,
 }
 import ./luck { Luck }
 import ./pool
@@ -155,9 +155,6 @@ test "an injury puts a match's finish back ten minutes" {
   injured.run_to_end()
   expect end_of(injured, 0) == end_of(evening, 0) + 10
 }
-
-type Gap = Int where 0 <= it <= 25
-type Steps = List<(Gap, Change)> where it.size <= 8
 
 test "whatever the organizer does, the evening ends, and its diary brings it back" (
   setup: Setup,

@@ -6,16 +6,15 @@ import test_tabs { BrowserTab, css, open_blank_tab, open_tab, wait }
 import ./day { Score }
 import ./evening { Evening }
 import ./helpers {
-  any_real_evening, six_pm, enter_score, everyone, log_on, phone_with, real_evening, row_of,
-  teams_on_mats, time_on, usual_form, wait_until, watch_until,
+  after_first_round, any_real_evening, everyone, real_evening, six_pm, usual_form, watch_until,
 }
 import ./journal { Journal }
+import ./page_helpers {
+  deed_key, enter_score, log_on, minute_at, open_evening, phone_with, row_of, second_window,
+  store_evening, teams_on_mats, time_on, wait_until,
+}
 
 with test_tabs
-
-fn save_ahead(tab: BrowserTab, current: Evening) {
-  tab.store(:local, "real-evening", json.encode(current.journal()))
-}
 
 fn notice_on(tab: BrowserTab) -> Text { tab.texts(css(".top-bar .waiting span")).join("") }
 
@@ -28,7 +27,7 @@ test "an evening that's a day ahead says so, and goes back with nothing dropped"
   (tab, other) = (phone_with(current), open_tab("/"))
   expect notice_on(tab) == ""
   current.catch_up(25 + 24 * 60)
-  save_ahead(tab, current)
+  store_evening(tab, current)
   wait_until("6:26")
   for _ in 0..2 {
     expect notice_on(tab) == "This evening is waiting, about 24 hours ahead of the device's clock."
@@ -59,16 +58,11 @@ test "an evening that's a day ahead says so, and goes back with nothing dropped"
 // Only Pool A has come. At 6:25 the device jumped an hour, and at its 7:29 A3 was scored. It has
 // been put right, to 6:29.
 fn phone_an_hour_ahead() -> BrowserTab {
-  var current = real_evening([0, 1, 2, 3])
-  watch_until(edit current, 21)
-  for id in 0..2 {
-    current = current.reported(:score(id, Score { home: 30, away: 25 }))
-  }
-
+  var current = after_first_round(real_evening([0, 1, 2, 3]))
   tab = phone_with(current)
   current.catch_up(85)
   watch_until(edit current, 89)
-  save_ahead(tab, current.reported(:score(2, Score { home: 30, away: 20 })))
+  store_evening(tab, current.reported(:score(2, Score { home: 30, away: 20 })))
   wait_until("6:29")
   tab
 }
@@ -120,9 +114,7 @@ test "however far ahead an evening is, it says so, and can go back with all up t
   minute = max(device, -10)
   current.catch_up(current.today.now + jump)
   tab = open_blank_tab()
-  save_ahead(tab, current)
-  wait(six_pm + 1m * device + 500ms - Clock.now())
-  tab.visit("/")
+  open_evening(tab, current, device)
   expect notice_on(tab).starts_with("This evening is waiting")
 
   tab.click("Go back to {clock_at(minute)}")
@@ -132,7 +124,7 @@ test "however far ahead an evening is, it says so, and can go back with all up t
   expect (notice_on(tab) == "") == (device == minute) and tab.count(css(".waiting button")) == 0
 
   kept = (current.journal()?.lines else []).filter(line => line.at <= minute)
-  saved = json.decode<Journal>(tab.stored(:local, "real-evening") else "").lines
+  saved = json.decode<Journal>(tab.stored(:local, deed_key) else "").lines
   expect saved[..kept.size] == kept
   expect saved[kept.size..].all(line => line.at == minute and line.event is :called(_, _))
 }
@@ -163,12 +155,10 @@ test "a late yes goes back to the device's minute by then, and tells of the call
 test "a tab that slept through going back doesn't bring the wrong time back" {
   set_time_limit(120s)
   tab = phone_an_hour_ahead()
-  other = open_blank_tab(browser: "other")
-  other.store(:local, "real-evening", tab.stored(:local, "real-evening"))
-  other.visit("/")
+  other = second_window(tab)
   other.click("Go back to 6:29 pm")
   other.click("Go back")
-  tab.store(:local, "real-evening", other.stored(:local, "real-evening"), is_heard: false)
+  tab.store(:local, deed_key, other.stored(:local, deed_key), is_heard: false)
   wait_until("6:30")
   expect time_on(tab) == "6:30 pm" and log_on(tab) == log_on(other)
 }
@@ -176,9 +166,7 @@ test "a tab that slept through going back doesn't bring the wrong time back" {
 test "an evening can't go back to before it was set up, and says so until then" {
   set_time_limit(120s)
   tab = open_blank_tab()
-  save_ahead(tab, Evening.real(usual_form().checked("tonight", six_pm - 10m)))
-  wait_until("5:20")
-  tab.visit("/")
+  open_evening(tab, Evening.real(usual_form().checked("tonight", six_pm - 10m)), minute_at("5:20"))
   expect time_on(tab) == "5:50 pm"
   expect tab.texts(css(".top-bar .waiting > *")) == [
     "This evening is waiting, 30 min ahead of the device's clock.",

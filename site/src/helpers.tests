@@ -1,13 +1,12 @@
-import json
+// Days and evenings for the tests to start from. page_helpers.tests has what drives the page.
 import random { Rng }
-import test_tabs { BoundingBox, BrowserTab, css, open_blank_tab, wait }
 import time
 import ./day { Day, Mat, Points, Referee, Rest, Score }
 import ./diary { Change, Setup }
 import ./draw { MatchId, TeamId }
 import ./evening { Evening }
 import ./pool
-import ./sheet { Form }
+import ./sheet { Form, Teams }
 
 // A day on which every team has arrived.
 pub fn full_hall(rest: Rest = 20) -> Day {
@@ -42,6 +41,10 @@ pub fn any_change(evening: Evening, edit rng: Rng) -> Change {
   }
 }
 
+// The minutes between one change and the next.
+pub type Gap = Int where 0 <= it <= 40
+pub type Steps = List<(Gap, Change)> where it.size <= 8
+
 // An evening that's stopped at any stage before its end, with a change about every ten minutes.
 pub fn meddled_evening(setup: Setup, edit rng: Rng) -> Evening {
   var evening = Evening(setup)
@@ -71,6 +74,9 @@ pub fn usual_form() -> Form {
   }
 }
 
+// Sixteen names that end in 01, 02 and so on.
+pub fn numbered(stem: Str) -> Teams { List.filled_by(16, at => "{stem}{(at + 1).zero_pad(2)}") }
+
 pub const everyone: List<TeamId> = List.filled_by(draw.team_count, team => team)
 
 // A real evening at 5:50, when these teams have been marked.
@@ -81,6 +87,16 @@ pub fn real_evening(arrived: [TeamId], form: Form = usual_form()) -> Evening {
 // Keeps a real evening's page open until this minute.
 pub fn watch_until(edit current: Evening, minute: Int) {
   while current.today.now < minute { current.catch_up(current.today.now + 1) }
+}
+
+// The evening at 6:21, when A1 and A2 have just been scored 30–25.
+pub fn after_first_round(take current: Evening) -> Evening {
+  watch_until(edit current, 21)
+  for id in 0..2 {
+    current = current.reported(:score(id, Score { home: 30, away: 25 }))
+  }
+
+  current
 }
 
 // Runs a real evening in which the first-named team wins each match 30–20, 21 minutes after its
@@ -135,127 +151,4 @@ pub fn any_real_evening(rest: Rest, half: sheet.Half, edit rng: Rng) -> Evening 
   }
 
   current
-}
-
-// Waits until the device's clock shows a time of the evening, such as "6:25".
-pub fn wait_until(shown: Str) {
-  at = time.parse("2027-03-01T{shown.pad_start(5, fill: '0')}:00Z") else panic("it's a time")
-  wait(at + 12h + 500ms - Clock.now())
-}
-
-pub fn open_real_form(tab: BrowserTab) {
-  tab.click("More")
-  tab.click("New evening…")
-  tab.click("Real")
-}
-
-// A phone at 5:50, with the form filled in for an evening from 6:00 until 12:30.
-pub fn phone_at_form() -> BrowserTab {
-  tab = open_blank_tab()
-  tab.resize(360, 740)
-  wait_until("5:50")
-  tab.visit("/")
-  open_real_form(tab)
-  tab.type("Start, today", "18:00")
-  tab.type("Hall closes", "00:30")
-  tab
-}
-
-pub fn phone_in_hall() -> BrowserTab {
-  tab = phone_at_form()
-  tab.click("Replace this evening")
-  tab
-}
-
-// A phone that opens this evening at its present minute.
-pub fn phone_with(current: Evening, has_touch_screen: Bool = false) -> BrowserTab {
-  tab = open_blank_tab()
-  if has_touch_screen { tab.add_touch_screen() }
-  tab.resize(360, 740)
-  tab.store(:local, "real-evening", json.encode(current.journal()))
-  wait(six_pm + 1m * current.today.now + 500ms - Clock.now())
-  tab.visit("/")
-  tab
-}
-
-pub fn time_on(tab: BrowserTab) -> Text { tab.texts(css("[role=timer]")).join("") }
-
-pub fn mark_pool_a(tab: BrowserTab) {
-  for team in 0..4 { tab.click("Mark {draw.town(team)} arrived") }
-}
-
-pub fn teams_on_mats(tab: BrowserTab) -> List<Text> { tab.texts(css(".scoreboard")) }
-
-// A team's row in the warm-ups, or in the table that's named.
-pub fn row_of(tab: BrowserTab, name: Str, table: Str = ".warm-ups") -> Text? {
-  tab.texts(css("{table} tbody td")).chunks(4).first_where(cells => cells[0] == name)?.join("|")
-}
-
-pub fn type_score(tab: BrowserTab, home: Str, away: Str) {
-  tab.type(css("dialog label:first-child input"), home)
-  tab.type(css("dialog label:last-child input"), away)
-}
-
-pub fn enter_score(tab: BrowserTab, mat: Mat, home: Str, away: Str) {
-  tab.click("Enter score on {mat.title}")
-  type_score(tab, home, away)
-  tab.click("Save score")
-}
-
-pub fn open_match(tab: BrowserTab, code: Str) { tab.click(css(".block[aria-label^='{code},']")) }
-
-pub fn open_correction(tab: BrowserTab, code: Str) {
-  open_match(tab, code)
-  tab.click("Correct score")
-}
-
-pub fn correct_score(tab: BrowserTab, code: Str, home: Str, away: Str) {
-  open_correction(tab, code)
-  type_score(tab, home, away)
-  tab.click("Save score")
-}
-
-// The log, latest first.
-pub fn log_on(tab: BrowserTab) -> List<Text> {
-  tab.click("Log")
-  lines = tab.texts(css(".log p"))
-  tab.click("Pools")
-  lines
-}
-
-// Sizes are rounded, so half a pixel doesn't count.
-pub fn inset(box: BoundingBox) -> BoundingBox {
-  BoundingBox { x: box.x + 0.5, y: box.y + 0.5, width: box.width - 1.0, height: box.height - 1.0 }
-}
-
-pub fn holds(outer: BoundingBox, box: BoundingBox) -> Bool {
-  inner = inset(box)
-  outer.x <= inner.x
-    and outer.y <= inner.y
-    and inner.x + inner.width <= outer.x + outer.width
-    and inner.y + inner.height <= outer.y + outer.height
-}
-
-// The messages that go by themselves, oldest first.
-pub fn short_messages(tab: BrowserTab) -> List<Text> {
-  tab.texts(css(".toast:not([data-kind=warning]) > span")).reversed()
-}
-
-pub fn give_time(tab: BrowserTab, name: Str, due: Str) {
-  tab.click("Due 6:00: change the time for {name}")
-  tab.type("Due at", due)
-  tab.click("Save time")
-}
-
-pub fn hold(tab: BrowserTab, code: Str) {
-  open_match(tab, code)
-  tab.click("Hold for 15 minutes")
-}
-
-pub fn replace_with_simulated(tab: BrowserTab, number: Str) {
-  tab.click("More")
-  tab.click("New evening…")
-  tab.click("Simulated")
-  tab.type(css("dialog label:nth-child(3) input"), number)
-  tab.click("Replace this evening")
 }

@@ -1,7 +1,7 @@
 import random
 import ./day { Rest }
 import ./evening { restore }
-import ./helpers { any_real_evening, mat_calls, real_evening, due_times, watch_until }
+import ./helpers { any_real_evening, due_times, mat_calls, real_evening, watch_until }
 import ./sheet { Half }
 
 fn journal_of(current: evening.Evening) -> Journal { current.journal() else panic("it's real") }

@@ -4,8 +4,10 @@ import ./announcer
 import ./day { Rest, Score }
 import ./diary
 import ./helpers {
-  after_any_deed, any_real_evening, due_times, enter_score, give_time, hold, phone_in_hall, row_of,
-  teams_on_mats, time_on, wait_until, everyone, mat_calls, real_evening, watch_until,
+  after_any_deed, any_real_evening, due_times, everyone, mat_calls, real_evening, watch_until,
+}
+import ./page_helpers {
+  deed_key, enter_score, give_time, hold, phone_in_hall, row_of, teams_on_mats, time_on, wait_until,
 }
 import ./sheet { Half }
 
@@ -175,10 +177,10 @@ test "the page says which match has started, and changes nothing" with test_tabs
   set_time_limit(120s)
   tab = phone_after_first_score()
   wait_until("6:27")
-  before = (tab.texts(css("main")), tab.stored(:local, "real-evening"))
+  before = (tab.texts(css("main")), tab.stored(:local, deed_key))
   tab.click("Undo")
   expect tab.is_visible("It's too late to undo that, since B2 has started.")
-  expect (tab.texts(css("main")), tab.stored(:local, "real-evening")) == before
+  expect (tab.texts(css("main")), tab.stored(:local, deed_key)) == before
 }
 
 test "Undo says which arrivals it takes back, or why it takes back none" with test_tabs {

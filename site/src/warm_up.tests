@@ -2,7 +2,7 @@ import random
 import ./day { Referee }
 import ./diary { Change, Setup }
 import ./forecast
-import ./helpers { any_score, meddled_evening, pass, real_evening }
+import ./helpers { Steps, any_score, meddled_evening, pass, real_evening }
 import ./needs
 import ./words { clock }
 
@@ -255,16 +255,13 @@ fn next_call(today: Day, team: TeamId, after: Minute) -> Minute? {
     .min()
 }
 
-type Gap = Int where 0 <= it <= 25
-type Steps = List<(Gap, Change)> where it.size <= 8
-
 // Runs an evening into its last round of pool matches or beyond, with the organizer's changes.
 fn late_evening(setup: Setup, steps: Steps, edit rng: random.Rng) -> Evening {
   var current = Evening(setup)
   played = rng.between(14, 25)
   while current.today.finished_count() < played { current.tick() }
   for (gap, change) in steps {
-    current.run_until(current.today.now + gap / 4)
+    current.run_until(current.today.now + gap / 6)
     current = current.changed(change) catch _ { continue }
   }
 

@@ -1,33 +1,20 @@
 // Two windows that save at the same instant. Each is in a browser of its own here, so that neither
 // hears of the other's save until the test passes it on.
-import test_tabs { BrowserTab, css, open_blank_tab, open_tab, wait }
+import test_tabs { BrowserTab, css, open_tab, wait }
 import ./day { Score }
-import ./helpers {
-  correct_score, enter_score, everyone, hold, log_on, open_real_form, phone_with, real_evening,
-  replace_with_simulated, watch_until,
+import ./helpers { everyone, real_evening, watch_until }
+import ./page_helpers {
+  Writes, contents, correct_score, enter_score, hold, log_on, open_real_form, phone_with,
+  replace_with_simulated, second_window,
 }
 
 with test_tabs
-
-// What a window has saved under each key, or none where it has removed one.
-type Writes = Map<Text, Text?>
-
-fn contents(tab: BrowserTab) -> Writes {
-  Map.of(tab.stored_keys(:local), key => (Text(key), tab.stored(:local, key)))
-}
 
 fn writes_since(before: Writes, tab: BrowserTab) -> Writes {
   keys = (before.keys() + tab.stored_keys(:local)).filter(
     key => tab.stored(:local, key) != (before.get(key) else none)
   )
   Map.of(keys, key => (Text(key), tab.stored(:local, key)))
-}
-
-fn second_window(first: BrowserTab) -> BrowserTab {
-  second = open_blank_tab(browser: "second")
-  for key, text in contents(first) { second.store(:local, key, text) }
-  second.visit("/")
-  second
 }
 
 // The second window does a deed while the first changes minute. The browser may put either save

@@ -1,5 +1,6 @@
 import ./day { Mat }
 import ./diary { Change, Setup }
+import ./helpers { Gap }
 
 test "a match says so when it's lined up or held, or its team is kept for another" {
   tonight = Evening(Setup {}).changed(:line_up(:two, 12)).changed(:hold(18))
@@ -9,8 +10,6 @@ test "a match says so when it's lined up or held, or its team is kept for anothe
   expect readiness(tonight, 13) == "Ready"
   expect readiness(tonight, 24) == "Waits for 12 pool results"
 }
-
-type Gap = Int where 0 <= it <= 40
 
 test "an idle mat always has a reason to give" (setup: Setup, steps: List<(Change, Gap)>) {
   set_time_limit(120s)

@@ -1,8 +1,9 @@
 import test_tabs { BrowserTab, css, open_blank_tab, open_tab, wait }
 import ../day { Score }
-import ../helpers {
-  correct_score, open_correction, row_of, enter_score, open_real_form, real_evening, teams_on_mats,
-  time_on, type_score, wait_until, watch_until,
+import ../helpers { real_evening, watch_until }
+import ../page_helpers {
+  correct_score, enter_score, minute_at, open_correction, open_evening, open_real_form, row_of,
+  second_window, teams_on_mats, time_on, type_score, wait_until,
 }
 
 with test_tabs
@@ -17,9 +18,7 @@ fn after_two_scores(shown: Str) -> BrowserTab {
   current = current.reported(:score(1, Score { home: 28, away: 20 }))
   watch_until(edit current, 41)
   tab = open_blank_tab()
-  tab.store(:local, deed_key, json.encode(current.journal()))
-  wait_until(shown)
-  tab.visit("/")
+  open_evening(tab, current, minute_at(shown))
   tab
 }
 
@@ -98,9 +97,7 @@ test "two tabs make each call once, and a match takes only the first of their sc
 
 // What another tab would save after this deed, starting from what this one has saved.
 fn saved_elsewhere(tab: BrowserTab, deed: fn(BrowserTab)) -> Text? {
-  other = open_blank_tab(browser: "other")
-  for own_key in [deed_key, clock_key] { other.store(:local, own_key, tab.stored(:local, own_key)) }
-  other.visit("/")
+  other = second_window(tab)
   deed(other)
   other.stored(:local, deed_key)
 }

@@ -1,5 +1,5 @@
 import test_tabs { css }
-import ../helpers {
+import ../page_helpers {
   give_time, mark_pool_a, phone_at_form, phone_in_hall, row_of, teams_on_mats, wait_until,
 }
 

@@ -1,4 +1,5 @@
 import test_tabs { css, open_tab }
+import ../page_helpers { rows_of }
 
 with test_tabs
 
@@ -8,16 +9,11 @@ test "a pool's winner is locked in while two of its games are still to finish" {
   for _ in 0..20 { tab.click("Next call") }
 
   // Hupari beat Ajara 27–24, Nesari 21–19 and Kagal 25–23, and Nesari beat Ajara 22–21.
-  expect tab.texts(css(".pool.stage-0 tbody td")).chunks(4).map(cells => cells.join(" ")) == [
-    "Hupari 3–0 +7 1st",
-    "Nesari 1–1 −1 2–4",
-    "Kagal 0–1 −2 2–4",
-    "Ajara 0–2 −4 2–4",
-  ]
+  expect rows_of(tab, ".pool.stage-0")
+    == ["Hupari|3–0|+7|1st", "Nesari|1–1|−1|2–4", "Kagal|0–1|−2|2–4", "Ajara|0–2|−4|2–4"]
 
   // Vadgaon beat Kodoli, but are a point behind them on difference.
-  expect tab.texts(css(".pool.stage-2 tbody td"))[..8]
-    == ["Kodoli", "2–1", "+5", "1st", "Vadgaon", "2–1", "+4", "2nd"]
+  expect rows_of(tab, ".pool.stage-2")[..2] == ["Kodoli|2–1|+5|1st", "Vadgaon|2–1|+4|2nd"]
   expect tab.texts(css("#mat-two .scoreboard")) == ["Hupari 0–0 Murgud"]
 }
 
@@ -45,7 +41,7 @@ test "the queue says when each match is likely, what depends on it and what it w
   tab = open_tab("/")
   for _ in 0..20 { tab.click("Next call") }
   tab.click("Queue")
-  rows = tab.texts(css(".boards tbody td:not(:empty)")).chunks(4).map(cells => cells.join("|"))
+  rows = rows_of(tab, ".boards")
   expect rows.size == 7
 
   // A3 now decides only Pool A's second place, which leads to QF3, SF2 and the final.

@@ -3,9 +3,10 @@ import random { Rng }
 import test_tabs { BrowserTab, css, open_tab, wait }
 import ../day { Mat }
 import ../draw
-import ../helpers {
-  enter_score, everyone, hold, log_on, mark_pool_a, open_match, phone_in_hall, phone_with,
-  real_evening, short_messages, usual_form, wait_until,
+import ../helpers { everyone, real_evening, usual_form }
+import ../page_helpers {
+  enter_score, hold, log_on, mark_pool_a, open_match, phone_in_hall, phone_with, short_messages,
+  type_score, wait_until,
 }
 import ../sheet { Form }
 
@@ -125,7 +126,7 @@ fn take_any_step(tab: BrowserTab, edit rng: Rng) {
       tab.show()
     }
     3..=4 => if click_any(tab, "Enter score on", edit rng) {
-      helpers.type_score(tab, "30", "20")
+      type_score(tab, "30", "20")
       tab.click("Save score")
     }
     5 => if click_any(tab, "Change call on", edit rng) { _ = click_any(tab, "Call", edit rng) }

@@ -1,5 +1,6 @@
 import test_tabs { css, open_tab, wait }
-import ../helpers { everyone, open_match, phone_with, real_evening, time_on, wait_until }
+import ../helpers { everyone, real_evening }
+import ../page_helpers { open_match, phone_with, time_on, wait_until }
 
 with test_tabs
 

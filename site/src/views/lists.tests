@@ -1,7 +1,7 @@
 // The layout of the lists under Change call, Choose next and Queue.
 import test_tabs { BrowserTab, css, open_blank_tab }
-import ../day { Score }
-import ../helpers { everyone, holds, inset, phone_with, real_evening, usual_form, watch_until }
+import ../helpers { after_first_round, everyone, numbered, real_evening, usual_form }
+import ../page_helpers { holds, inset, phone_with }
 import ../sheet { Form, Teams }
 
 with test_tabs
@@ -47,12 +47,7 @@ fn expect_tidy_lists(tab: BrowserTab, widths: [Int]) {
 
 // A1 and A2 have just been scored, at 6:21.
 fn phone_with_names(teams: Teams) -> BrowserTab {
-  var current = real_evening(everyone, Form { ..usual_form(), teams })
-  watch_until(edit current, 21)
-  for id in 0..2 {
-    current = current.reported(:score(id, Score { home: 30, away: 25 }))
-  }
-
+  current = after_first_round(real_evening(everyone, Form { ..usual_form(), teams }))
   phone_with(current, has_touch_screen: true)
 }
 
@@ -87,6 +82,6 @@ test "nothing overlaps in the lists with a club's full name, on a phone" {
 test "the lists are tidy at any width, with names of any shape up to 30 characters" {
   set_time_limit(240s)
   stem = each("T", "Shri Shivaji Krida Mandal No", "Shivchhatrapatikreedamandala", "W".repeat(28))
-  tab = phone_with_names(List.filled_by(16, at => "{stem}{(at + 1).zero_pad(2)}"))
+  tab = phone_with_names(numbered(stem))
   expect_tidy_lists(tab, [320, 375, 480, 481, 600, 768, 799, 800, 801, 900, 1200, 1201, 1440])
 }

@@ -2,7 +2,8 @@ import test_tabs { css, open_tab }
 import ../day { Mat }
 import ../diary { Diary }
 import ../evening
-import ../helpers { everyone, phone_with, play_until, real_evening, teams_on_mats, time_on }
+import ../helpers { everyone, play_until, real_evening }
+import ../page_helpers { phone_with, teams_on_mats, time_on }
 
 with test_tabs
 

@@ -1,21 +1,19 @@
 // A message that stays up is in sight, and in the way of nothing.
-import json
 import test_tabs { BoundingBox, BrowserTab, css, role, wait }
 import ../day { Mat, Score }
 import ../draw { TeamId }
-import ../helpers {
-  everyone, holds, inset, log_on, phone_with, real_evening, type_score, usual_form, wait_until,
-  watch_until,
+import ../helpers { after_first_round, everyone, numbered, real_evening, usual_form, watch_until }
+import ../page_helpers {
+  enter_score, holds, inset, log_on, open_correction, open_match, open_real_form, phone_with,
+  store_evening, store_journal, type_score, wait_until,
 }
-import ../state/dialogs { Dialog }
 import ../sheet { Form, Teams }
+import ../state/dialogs { Dialog }
 
 with test_tabs
 
 const message = css(".toast[data-kind=warning]")
 const club = "Shri Shivaji Krida Mandal No"
-
-fn numbered(stem: Str) -> Teams { List.filled_by(16, at => "{stem}{(at + 1).zero_pad(2)}") }
 
 // A touch screen at 6:00, when the first calls have just been made.
 fn phone_at_start(
@@ -136,7 +134,7 @@ test "the ends of the page, a list, a form and a question are clear of the messa
   expect_clear(tab, css("tr:has([aria-label='Call B6']) .state span"))
   tab.tap("Close")
 
-  helpers.open_real_form(tab)
+  open_real_form(tab)
   scroll_to_end(tab, css("dialog"))
   expect_clear(tab, "Replace this evening")
   tab.tap("Replace this evening")
@@ -150,13 +148,9 @@ test "the ends of the page, a list, a form and a question are clear of the messa
 fn phone_with_everything(teams: Teams, has_touch_screen: Bool = true) -> BrowserTab {
   var current = real_evening([0, 1, 2, 3, 4, 7], Form { ..usual_form(), teams })
   tab = phone_with(current, has_touch_screen: has_touch_screen)
-  watch_until(edit current, 21)
-  for id in 0..2 {
-    current = current.reported(:score(id, Score { home: 30, away: 25 }))
-  }
-
+  current = after_first_round(current)
   watch_until(edit current, 41)
-  tab.store(:local, "real-evening", json.encode(current.journal()))
+  store_evening(tab, current)
   expect told(tab) == ["A3", "A4", "B1"]
   tab
 }
@@ -177,11 +171,11 @@ fn open(tab: BrowserTab, dialog: Dialog) {
   match dialog {
     :change_call(mat) => tab.click("Change call on {mat.title}")
     :choose_next(mat) => tab.click("Choose next on {mat.title}")
-    :match_details(id) => helpers.open_match(tab, draw.code(id))
+    :match_details(id) => open_match(tab, draw.code(id))
     :due_time(_) => tab.click(css(".arrivals li:last-child [aria-label^=Due]"))
     :score(_) => tab.click("Enter score on Mat 3")
-    :correction(id, _) => helpers.open_correction(tab, draw.code(id))
-    :new_evening => helpers.open_real_form(tab)
+    :correction(id, _) => open_correction(tab, draw.code(id))
+    :new_evening => open_real_form(tab)
     :help => {
       tab.click("More")
       tab.click("How it works")
@@ -288,7 +282,7 @@ test "short messages come and go above the message of calls, and never move it" 
 
   // This message of calls is newer than the short one.
   wait(10s)
-  helpers.enter_score(tab, :one, "30", "25")
+  enter_score(tab, :one, "30", "25")
   expect_clear(tab, css(".toast", showing: "B2 is called to Mat 1."))
   before = tab.bounding_box(message)
   wait(6s)
@@ -302,7 +296,7 @@ test "any other message that stays has room too, and each gives it back when it'
   watch_until(edit current, 0)
   var kept = current.journal() else panic("it's a real evening")
   kept.lines.push(kept.lines.last() else panic("it has calls"))
-  tab.store(:local, "real-evening", json.encode(kept))
+  store_journal(tab, kept)
   wait_until("6:01")
   expect tab.count(message) == 2
   open(tab, :help)
@@ -335,7 +329,7 @@ test "a call that comes while a field is being typed in leaves that field in sig
   (width, height, field) = each((360, 640, "Team 3"), (320, 568, "Team 1"), (568, 320, "Team 9"))
   tab = phone_with(real_evening(everyone), has_touch_screen: true)
   tab.resize(width, height)
-  helpers.open_real_form(tab)
+  open_real_form(tab)
   tab.tap(field)
   wait_until("6:00")
   expect_clear(tab, field)

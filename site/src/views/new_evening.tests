@@ -1,5 +1,5 @@
 import test_tabs { css, open_tab }
-import ../helpers { replace_with_simulated }
+import ../page_helpers { replace_with_simulated }
 
 with test_tabs
 

@@ -1,7 +1,6 @@
 import test_tabs { css }
-import ../helpers {
-  correct_score, everyone, log_on, phone_with, play_until, real_evening, wait_until,
-}
+import ../helpers { everyone, play_until, real_evening }
+import ../page_helpers { correct_score, log_on, phone_with, wait_until }
 
 test "the top lines don't say that the final is withdrawn once it's called again" with test_tabs {
   set_time_limit(120s)

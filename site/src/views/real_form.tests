@@ -1,5 +1,7 @@
 import test_tabs { css, open_blank_tab, role, wait }
-import ../helpers { open_real_form, phone_at_form, phone_in_hall, time_on, wait_until }
+import ../page_helpers {
+  deed_key, open_real_form, phone_at_form, phone_in_hall, time_on, wait_until,
+}
 
 with test_tabs
 
@@ -21,7 +23,7 @@ test "a refused form says why, and leaves the old evening as it was" {
     tab.type(field, bad)
     tab.click("Replace this evening")
     expect tab.texts(css("dialog .alert")) == [why] and time_on(tab) == "4:30 pm"
-    expect tab.stored(:local, "real-evening") is none
+    expect tab.stored(:local, deed_key) is none
     tab.type(field, good)
   }
 }
@@ -34,7 +36,7 @@ test "the programme goes by the halves, and the hall closes after midnight" {
   expect time_on(tab) == "5:50 pm"
   expect tab.texts(css("#lateness small")) == ["The programme said {printed}"]
   expect tab.has_text(css("#odds"), "end by 12:30, when the hall closes.")
-  expect tab.stored(:local, "real-evening")?.contains(`"closes":390`) == true
+  expect tab.stored(:local, deed_key)?.contains(`"closes":390`) == true
 }
 
 test "the start is today in the device's zone, may be past, and is offered again" {
@@ -50,7 +52,7 @@ test "the start is today in the device's zone, may be past, and is offered again
   tab.type("Team 16", " Ichalkaranji ")
   tab.click("Replace this evening")
   expect time_on(tab) == "1:30 am"
-  expect tab.stored(:local, "real-evening")?.contains(`"set_up":20,"closes":1440`) == true
+  expect tab.stored(:local, deed_key)?.contains(`"set_up":20,"closes":1440`) == true
   open_real_form(tab)
   expect ["Start, today", "Hall closes", "Team 16"].map(it => tab.value(it))
     == ["01:10", "01:10", "Ichalkaranji"]
@@ -72,11 +74,11 @@ test "a real evening's clock is the device's, and no control, key or dialog move
 
 test "replacing an unfinished real evening asks first" {
   tab = phone_in_hall()
-  before = tab.stored(:local, "real-evening")
+  before = tab.stored(:local, deed_key)
   open_real_form(tab)
   tab.click("Replace this evening")
   tab.click("Keep it")
-  expect tab.stored(:local, "real-evening") == before
+  expect tab.stored(:local, deed_key) == before
   tab.click("Simulated")
   tab.click("Replace this evening")
   tab.click("Replace it")

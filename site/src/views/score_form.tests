@@ -1,10 +1,11 @@
 import test_tabs { BrowserTab, css, open_tab, wait }
 import ../day { Mat }
 import ../draw
-import ../helpers {
-  correct_score, everyone, log_on, open_correction, open_match, phone_with, play_until,
-  real_evening, enter_score, mark_pool_a, open_real_form, phone_in_hall, row_of, teams_on_mats,
-  short_messages, time_on, type_score, wait_until,
+import ../helpers { everyone, play_until, real_evening }
+import ../page_helpers {
+  correct_score, deed_key, enter_score, log_on, mark_pool_a, open_correction, open_match,
+  open_real_form, phone_in_hall, phone_with, row_of, rows_of, short_messages, teams_on_mats,
+  time_on, type_score, wait_until,
 }
 
 with test_tabs
@@ -103,13 +104,11 @@ fn phone_with_wrong_score() -> BrowserTab {
   tab
 }
 
-fn pool_a(tab: BrowserTab) -> List<Text> {
-  tab.texts(css(".pool tbody td")).chunks(4).map(cells => cells.join("|"))[..4]
-}
+fn pool_a(tab: BrowserTab) -> List<Text> { rows_of(tab, ".pool")[..4] }
 
 // All that the page shows and has saved.
 fn state_of(tab: BrowserTab) -> (List<Text>, List<Text>, Text?) {
-  (tab.texts(css("main")), log_on(tab), tab.stored(:local, "real-evening"))
+  (tab.texts(css("main")), log_on(tab), tab.stored(:local, deed_key))
 }
 
 test "two scores that were swapped are put right, and the match keeps its times" {

@@ -1,5 +1,7 @@
 import test_tabs { BrowserTab, css, open_blank_tab, open_tab, wait }
-import ../helpers { phone_in_hall }
+import ../diary { Diary }
+import ../evening
+import ../page_helpers { phone_in_hall, phone_with }
 
 with test_tabs
 
@@ -54,17 +56,7 @@ test "only minutes that have really been overrun are marked, and a played match 
   expect tab.count(css(".orders button")) == 0
 }
 
-fn phone_at_ten_to_eight() -> BrowserTab {
-  tab = open_blank_tab()
-  tab.resize(360, 740)
-  tab.store(
-    :local,
-    "evening",
-    `{"setup":{"seed":4,"rest":20,"luck":"usual"},"changes":[],"now":200}`,
-  )
-  tab.visit("/")
-  tab
-}
+fn phone_at_ten_to_eight() -> BrowserTab { phone_with(evening.replay(Diary { now: 200 })) }
 
 // Whether all of something is between the lanes' names and the timeline's right edge.
 fn is_in_sight(tab: BrowserTab, target: Str) -> Bool {

@@ -1,11 +1,7 @@
 import test_tabs { BrowserTab, css, open_tab }
-import ../helpers { enter_score, phone_in_hall, wait_until }
+import ../page_helpers { enter_score, phone_in_hall, rows_of, wait_until }
 
 with test_tabs
-
-fn rows_of(tab: BrowserTab) -> List<Text> {
-  tab.texts(css(".warm-ups tbody td")).chunks(4).map(cells => cells.join("|"))
-}
 
 test "warm-ups are listed soonest first, ten minutes before each team's call" {
   tab = open_tab("/")
