@@ -10,8 +10,8 @@ import ./helpers {
 }
 import ./journal { Journal }
 import ./page_helpers {
-  deed_key, enter_score, log_on, minute_at, open_evening, phone_with, row_of, second_window,
-  store_evening, teams_on_mats, time_on, wait_until,
+  deed_key, enter_score, log_on, minute_at, open_evening, phone_with, row_of, store_evening,
+  teams_on_mats, time_on, wait_until,
 }
 
 with test_tabs
@@ -57,7 +57,7 @@ test "an evening that's a day ahead says so, and goes back with nothing dropped"
 
 // Only Pool A has come. At 6:25 the device jumped an hour, and at its 7:29 A3 was scored. It has
 // been put right, to 6:29.
-fn phone_an_hour_ahead() -> BrowserTab {
+pub fn phone_an_hour_ahead() -> BrowserTab {
   var current = after_first_round(real_evening([0, 1, 2, 3]))
   tab = phone_with(current)
   current.catch_up(85)
@@ -150,17 +150,6 @@ test "a late yes goes back to the device's minute by then, and tells of the call
   wait(10s)
   expect time_on(tab) == "6:50 pm"
   expect tab.has_text(css(".toast"), "6:50 A3, Kagal v Ajara, is called to Mat 1.")
-}
-
-test "a tab that slept through going back doesn't bring the wrong time back" {
-  set_time_limit(120s)
-  tab = phone_an_hour_ahead()
-  other = second_window(tab)
-  other.click("Go back to 6:29 pm")
-  other.click("Go back")
-  tab.store(:local, deed_key, other.stored(:local, deed_key), is_heard: false)
-  wait_until("6:30")
-  expect time_on(tab) == "6:30 pm" and log_on(tab) == log_on(other)
 }
 
 test "an evening can't go back to before it was set up, and says so until then" {

@@ -2,10 +2,10 @@
 import json
 import test_tabs { BoundingBox, BrowserTab, css, open_blank_tab, wait }
 import time
-import ./day { Mat, Minute }
+import ./day { Mat, Minute, Score }
 import ./draw
 import ./evening { Evening }
-import ./helpers { six_pm }
+import ./helpers { real_evening, six_pm, watch_until }
 import ./journal { Journal }
 
 // The minutes from 6:00 pm to a time of the evening, such as "6:25".
@@ -147,6 +147,40 @@ pub fn replace_with_simulated(tab: BrowserTab, number: Str) {
   tab.click("Simulated")
   tab.type(css("dialog label:nth-child(3) input"), number)
   tab.click("Replace this evening")
+}
+
+// Only Pool A has come. A1 ended at 6:25 and A2 at 6:40, and the page was open until 6:41. This
+// opens it when the device's clock says `shown`.
+pub fn after_two_scores(shown: Str) -> BrowserTab {
+  var current = real_evening([0, 1, 2, 3])
+  watch_until(edit current, 25)
+  current = current.reported(:score(0, Score { home: 30, away: 25 }))
+  watch_until(edit current, 40)
+  current = current.reported(:score(1, Score { home: 28, away: 20 }))
+  watch_until(edit current, 41)
+  tab = open_blank_tab()
+  open_evening(tab, current, minute_at(shown))
+  tab
+}
+
+// The calls and the results, latest first.
+pub fn record_on(tab: BrowserTab) -> List<Text> {
+  tab.click("Log")
+  tab.texts(css(".log p"))
+    .filter(line => not line.contains("arrived"))
+    .map(line => Text(line.cut('.').0))
+}
+
+// The record after `after_two_scores`, once the next two matches have been called.
+pub fn record_with_calls_at(shown: Str) -> List<Text> {
+  [
+    "{shown} A4: Hupari and Nesari to Mat 2",
+    "{shown} A3: Kagal and Ajara to Mat 1",
+    "6:40 A2: Hupari beat Ajara 28–20",
+    "6:25 A1: Kagal beat Nesari 30–25",
+    "6:00 A2: Hupari and Ajara to Mat 2",
+    "6:00 A1: Kagal and Nesari to Mat 1",
+  ]
 }
 
 // What a window has saved under each key, or none where it has removed one.

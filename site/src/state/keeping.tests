@@ -1,146 +1,111 @@
-import test_tabs { BrowserTab, css, open_blank_tab, open_tab, wait }
-import ../day { Score }
-import ../helpers { real_evening, watch_until }
+// Saving and loading in one window. windows.tests has two.
+import random
+import test_tabs { css, open_blank_tab, open_tab, wait }
+import ../helpers { any_change }
 import ../page_helpers {
-  correct_score, enter_score, minute_at, open_correction, open_evening, open_real_form, row_of,
-  second_window, teams_on_mats, time_on, type_score, wait_until,
+  after_two_scores, correct_score, enter_score, record_on, row_of, wait_until,
 }
 
 with test_tabs
 
-// Only Pool A has come. A1 ended at 6:25 and A2 at 6:40, and the page was open until 6:41. This
-// opens it when the device's clock says `shown`.
-fn after_two_scores(shown: Str) -> BrowserTab {
-  var current = real_evening([0, 1, 2, 3])
-  watch_until(edit current, 25)
-  current = current.reported(:score(0, Score { home: 30, away: 25 }))
-  watch_until(edit current, 40)
-  current = current.reported(:score(1, Score { home: 28, away: 20 }))
-  watch_until(edit current, 41)
-  tab = open_blank_tab()
-  open_evening(tab, current, minute_at(shown))
-  tab
-}
+// A simulated evening.
 
-// The calls and the results, latest first.
-fn record_on(tab: BrowserTab) -> List<Text> {
-  tab.click("Log")
-  tab.texts(css(".log p"))
-    .filter(line => not line.contains("arrived"))
-    .map(line => Text(line.cut('.').0))
-}
-
-fn record_with_calls_at(shown: Str) -> List<Text> {
-  [
-    "{shown} A4: Hupari and Nesari to Mat 2",
-    "{shown} A3: Kagal and Ajara to Mat 1",
-    "6:40 A2: Hupari beat Ajara 28–20",
-    "6:25 A1: Kagal beat Nesari 30–25",
-    "6:00 A2: Hupari and Ajara to Mat 2",
-    "6:00 A1: Kagal and Nesari to Mat 1",
-  ]
-}
-
-test "a call that falls due while the page is closed is made when it opens, and then stays put" {
-  after_two_scores("6:41").close()
-  wait_until("7:10")
+test "a reload brings back the evening, with its changes still there to undo" {
   tab = open_tab("/")
-  wait_until("7:12")
-  expect tab.is_enabled("Change call on Mat 1") and tab.is_enabled("Change call on Mat 2")
-  wait_until("7:20")
+  tab.click("Next call")
+  tab.click("Change call on Mat 3")
+  tab.click("Call D2")
+  tab.click("Next call")
+  before = tab.texts(css("main"))
   tab.reload()
-  expect record_on(tab) == record_with_calls_at("7:10")
-  tab.close()
-  wait(7 * 24h)
-  later = open_tab("/")
-  expect teams_on_mats(later) == ["Kagal v Ajara", "Hupari v Nesari", "Free"]
-  expect record_on(later) == record_with_calls_at("7:10")
+  expect tab.texts(css("main")) == before
+  tab.click("Undo")
+  expect tab.texts(css("[role=timer]")) == ["4:51 pm"]
+  expect tab.texts(css("#mat-three .scoreboard")) == ["Vadgaon 0–0 Rukadi"]
 }
 
-test "a page that's out of sight makes its calls when it's next seen" {
-  tab = after_two_scores("6:41")
-  tab.hide()
-  wait_until("7:10")
-  tab.show()
-  expect record_on(tab) == record_with_calls_at("7:10")
+test "a saved evening that's damaged, or has a change that breaks a rule, does no harm" {
+  tab = open_tab("/")
+  tab.store(:local, "evening", `{"setup":{"rest":-5},"now":50}`)
+  tab.reload()
+  expect tab.texts(css("[role=timer]")) == ["4:30 pm"]
+  tab.store(:local, "evening", `{"changes":[{"at":0,"change":{"call_instead":["one",0]}}],"now":1}`)
+  tab.reload()
+  expect tab.texts(css("[role=timer]")) == ["4:31 pm"]
+  expect tab.texts(css("#mat-one .scoreboard")) == ["Hupari 0–0 Ajara"]
 }
 
-test "the evening waits for a device whose clock has gone back" {
+test "a reload says so if it can't bring back a change, or the evening" {
+  // An earlier version of the page hadn't called C5 by 7:07, so it could be lined up.
+  tab = open_tab("/")
+  change = `{"at":157,"change":{"line_up":["one",16]}}`
+  tab.store(:local, "evening", `{"setup":{"seed":2},"changes":[` + change + `],"now":160}`)
+  tab.reload()
+  expect tab.is_disabled("Undo")
+  expect tab.is_visible("Your saved evening is back without 1 change that can no longer be made.")
+
+  tab.store(:local, "evening", `{"now":"soon"}`)
+  tab.reload()
+  expect tab.is_visible("Your saved evening couldn't be read, so this is a new one.")
+}
+
+test "every change that was saved is there to undo after a reload, or is counted as lost" {
   set_time_limit(120s)
-  tab = after_two_scores("6:10")
-  for device in ["6:11", "6:40", "6:41"] {
-    wait_until(device)
-    expect time_on(tab) == "6:41 pm"
+  var rng = random.new(each(0..8)), kept = diary.Diary {}
+  for _ in 0..rng.between(1, 4) {
+    kept.now += rng.below(4)
+    kept.changes.push(diary.Entry {
+      at: kept.now,
+      change: any_change(Evening(kept.setup), edit rng),
+    })
+  }
+
+  tab = open_tab("/")
+  tab.store(:local, "evening", json.encode(kept))
+  tab.reload()
+  warnings = tab.texts(css("[data-kind=warning]"))
+  var lost = kept.changes.size
+  while not tab.is_disabled("Undo") {
+    tab.click("Undo")
+    lost -= 1
+  }
+
+  expect warnings.size == Int(lost > 0)
+  expect warnings.all(warning => warning.contains("without {lost} change"))
+}
+
+test "a reload comes back to the minute that was played to, unless the evening was started again" {
+  tab = open_tab("/")
+  for _ in 0..2 {
+    tab.click("More")
+    tab.click("New evening…")
+    tab.type(css("dialog label:nth-child(3) input"), "4")
+    tab.click("Replace this evening")
     tab.reload()
-    expect time_on(tab) == "6:41 pm"
-  }
-
-  wait_until("6:42")
-  expect time_on(tab) == "6:42 pm"
-  wait_until("7:00")
-  expect record_on(tab) == record_with_calls_at("7:00")
-}
-
-test "two tabs make each call once, and a match takes only the first of their scores" {
-  (first, second) = (after_two_scores("6:59"), open_tab("/"))
-  wait_until("7:03")
-  first.click("Enter score on Mat 1")
-  type_score(first, "1", "2")
-  enter_score(second, :one, "9", "8")
-  first.click("Save score")
-  expect first.is_visible("That match already has its score.")
-  first.click("Cancel")
-  for tab in [first, second] {
-    expect record_on(tab) == ["7:03 A3: Kagal beat Ajara 9–8"] + record_with_calls_at("7:00")
+    expect tab.texts(css("[role=timer]")) == ["4:30 pm"]
+    tab.click("1×")
+    tab.click("Play")
+    wait(2500ms)
+    tab.reload()
+    expect tab.texts(css("[role=timer]")) == ["4:32 pm"]
   }
 }
 
-// What another tab would save after this deed, starting from what this one has saved.
-fn saved_elsewhere(tab: BrowserTab, deed: fn(BrowserTab)) -> Text? {
-  other = second_window(tab)
-  deed(other)
-  other.stored(:local, deed_key)
-}
-
-test "a tab that slept through another's score doesn't write over it" {
-  tab = after_two_scores("7:00")
-  wait_until("7:03")
-  tab.store(
-    :local,
-    deed_key,
-    saved_elsewhere(tab, it => enter_score(it, :one, "9", "8")),
-    is_heard: false,
-  )
-  if each(true, false) { wait(1m) } else { tab.click("Mark Uttur arrived") }
+test "a change that couldn't be saved is saved with the next minute that can be" {
+  tab = open_tab("/")
+  tab.set_storage_full(true)
+  tab.click("Change call on Mat 3")
+  tab.click("Call D2")
+  tab.set_storage_full(false)
+  tab.click("1×")
+  tab.click("Play")
+  wait(2500ms)
   tab.reload()
-  expect record_on(tab)[0] == "7:03 A3: Kagal beat Ajara 9–8"
+  expect tab.texts(css("[role=timer]")) == ["4:32 pm"]
+  expect tab.texts(css("#mat-three .scoreboard")) == ["Malkapur 0–0 Bambavade"]
 }
 
-test "a score outlasts another tab's clock, saved at the same instant" {
-  set_time_limit(120s)
-  tab = after_two_scores("7:00")
-  wait_until("7:03")
-  ticked = tab.stored(:local, clock_key)?.replace(`"now":63`, `"now":64`)
-  enter_score(tab, :one, "9", "8")
-
-  // A tab that still has the last version of the page saves its clock under `deed_key`.
-  tab.store(:local, each(clock_key, deed_key), ticked)
-  tab.reload()
-  expect record_on(tab)[0] == "7:03 A3: Kagal beat Ajara 9–8"
-}
-
-test "what's meant for one evening isn't entered in another that has replaced it" {
-  tab = after_two_scores("7:00")
-  replaced = saved_elsewhere(tab, other => {
-    open_real_form(other)
-    other.click("Replace this evening")
-    other.click("Replace it")
-  })
-
-  tab.store(:local, deed_key, replaced, is_heard: false)
-  tab.click("Mark Uttur arrived")
-  expect tab.stored(:local, deed_key) == replaced and tab.is_visible("Mark all arrived")
-}
+// A real evening.
 
 test "the page says so for as long as it can't save, and then saves all of it" {
   tab = after_two_scores("7:00")
@@ -154,16 +119,6 @@ test "the page says so for as long as it can't save, and then saves all of it" {
   expect tab.count(css(".top-bar .alert")) == 0
   tab.reload()
   expect record_on(tab)[0] == "7:03 A3: Kagal beat Ajara 9–8"
-}
-
-test "a tab that couldn't save still follows another" {
-  tab = after_two_scores("7:00")
-  tab.set_storage_full(true)
-  tab.click("Mark Uttur arrived")
-  expect tab.count(css(".top-bar .alert")) == 1
-  tab.set_storage_full(false)
-  tab.store(:local, deed_key, none)
-  expect tab.is_visible("Play") and tab.count(css(".top-bar .alert")) == 0
 }
 
 test "a real evening that can't be read, or not all of it, isn't dropped without a word" {
@@ -211,51 +166,4 @@ test "an evening that was saved before there were corrections opens as it was, a
   tab.reload()
   expect row_of(tab, "Nesari", ".pool") == "Nesari|1–0|+5|1–4"
   expect record_on(tab) == ["6:30 A1: Kagal v Nesari is corrected from 30–25 to 25–30"] + record
-}
-
-test "a correction goes by what another tab has done since its form was opened" {
-  set_time_limit(120s)
-  (first, second) = (after_two_scores("6:41"), open_tab("/"))
-  open_correction(first, "A2")
-  correct_score(second, "A2", "20", "28")
-  theirs = "6:41 A2: Hupari v Ajara is corrected from 28–20 to 20–28"
-  (home, away, said, latest) = each(
-    ("28", "20", "You didn't change A2's score", theirs),
-    ("20", "28", "That match already has that score.", theirs),
-    ("29", "20", "to 29–20.", "6:41 A2: Hupari v Ajara is corrected from 20–28 to 29–20"),
-  )
-  type_score(first, home, away)
-  first.click("Save score")
-  expect first.has_text(css(".toast"), said)
-  first.reload()
-  expect record_on(first)[0] == latest and record_on(first) == record_on(second)
-}
-
-test "a tab that slept says why its correction isn't taken, if the score or the evening has gone" {
-  set_time_limit(120s)
-  tab = after_two_scores("6:41")
-  open_correction(tab, "A2")
-  type_score(tab, "20", "28")
-  is_replaced = each(false, true)
-  elsewhere = saved_elsewhere(tab, other => {
-    if not is_replaced { return other.click("Undo") }
-    open_real_form(other)
-    other.click("Replace this evening")
-    other.click("Replace it")
-  })
-
-  tab.store(:local, deed_key, elsewhere, is_heard: false)
-  tab.click("Save score")
-  why = if is_replaced { "Another tab has replaced that evening" } else { "no score to correct" }
-  expect tab.has_text(css(".toast"), why) and tab.stored(:local, deed_key) == elsewhere
-}
-
-test "a correction outlasts another tab's clock, saved at the same instant" {
-  set_time_limit(120s)
-  tab = after_two_scores("6:41")
-  ticked = tab.stored(:local, deed_key)?.replace(`"now":41`, `"now":42`)
-  correct_score(tab, "A1", "25", "30")
-  tab.store(:local, each(clock_key, deed_key), ticked)
-  tab.reload()
-  expect record_on(tab)[0] == "6:41 A1: Kagal v Nesari is corrected from 30–25 to 25–30"
 }
