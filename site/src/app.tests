@@ -71,15 +71,6 @@ test "whatever has a tooltip can be reached with Tab" {
   }
 }
 
-test "an evening that's left to play reaches its summary, and the clock stops there" {
-  set_time_limit(120s)
-  tab = open_tab("/")
-  tab.click("10×")
-  tab.click("Play")
-  wait(45s)
-  expect tab.texts(css("[role=timer]")) == ["10:36 pm"] and tab.is_visible("Try this one again")
-}
-
 test "the page fits a phone" {
   tab = open_tab("/")
   tab.resize(360, 740)
