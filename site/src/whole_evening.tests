@@ -1,9 +1,29 @@
 // Evenings that are run on the page, from their start.
-import test_tabs { css, open_tab, wait }
+import test_tabs { css, open_blank_tab, open_tab, wait }
 import ./day { Mat }
-import ./page_helpers { enter_score, open_real_form, phone_in_hall, time_on, wait_until }
+import ./page_helpers {
+  enter_score, open_real_form, phone_in_hall, rows_of, teams_on_mats, time_on, wait_until,
+}
 
 with test_tabs
+
+test "README.md's example runs as it's shown, at any time of day" {
+  set_time_limit(120s)
+  (hours_later, present) = each((0, "09:00"), (9, "18:00"), (14, "23:00"))
+  tab = open_blank_tab()
+  wait(1h * hours_later)
+  tab.visit("/")
+  open_real_form(tab)
+  tab.type("Start, today", present)
+  tab.click("Replace this evening")
+  tab.click("Mark all arrived")
+  expect tab.is_visible("A1 is called to Mat 1. A2 is called to Mat 2. B1 is called to Mat 3.")
+  expect teams_on_mats(tab)[0] == "Kagal v Nesari"
+  wait(3m)
+  enter_score(tab, :one, "30", "25")
+  expect tab.is_visible("B2 is called to Mat 1.") and teams_on_mats(tab)[0] == "Shirol v Murgud"
+  expect rows_of(tab, ".pool")[0] == "Kagal|1–0|+5|1–4"
+}
 
 fn after_six(minutes: Int) -> Text { "{6 + minutes / 60}:{(minutes % 60).zero_pad(2)}" }
 
