@@ -127,17 +127,17 @@ fn save_deed() {
   }
 }
 
-// Whether the saved deed is this evening's latest, so that a clock can follow on from it.
-live is_deed_saved = match @tonight.journal() {
-  some(own) => @journal_at_deed is some(done) and own.has_same_deeds(done)
-  none => not (@diary_at_deed.has_failed or @diary_at_deed.is_unreadable or @lost_count > 0)
-}
+live is_diary_saved =
+  not (@diary_at_deed.has_failed or @diary_at_deed.is_unreadable or @lost_count > 0)
 
+// A clock can follow on only from this evening's latest deed. Failing that, it's saved as a deed.
 fn save_clock() {
-  if not @is_deed_saved { return save_deed() }
   match @tonight.journal() {
-    some(own) => write_clock_text(json.encode(own))
-    none => @diary_clock.set(Progress { from: @diary_at_deed.value, now: @tonight.today.now })
+    some(own) if @journal_at_deed is some(done) and own.has_same_deeds(done) =>
+      write_clock_text(json.encode(own))
+    none if @is_diary_saved =>
+      @diary_clock.set(Progress { from: @diary_at_deed.value, now: @tonight.today.now })
+    else => save_deed()
   }
 }
 
